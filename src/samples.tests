@@ -1,0 +1,30 @@
+// An airport for the tests. Both piers close for the night. By day an escorted bus joins them, and
+// otherwise the way between them is through the country.
+import json
+import ./airport { Airport }
+
+pub const tables_json: Str = `
+  {
+    "time_zone": "UTC",
+    "areas": [
+      {"id": "pier-a", "terminal": "1", "side": "airside", "closed": [{"from": "23:00", "until": "05:00"}]},
+      {"id": "pier-b", "terminal": "2", "side": "airside", "closed": [{"from": "23:00", "until": "05:00"}]},
+      {"id": "hall", "terminal": "1", "side": "landside"}
+    ],
+    "links": [
+      {"id": "bus", "from": "pier-a", "to": "pier-b", "minutes": 20, "escorted": true,
+       "closed": [{"from": "20:00", "until": "08:00"}]},
+      {"id": "border-1", "from": "pier-a", "to": "hall", "minutes": 30},
+      {"id": "border-2", "from": "hall", "to": "pier-b", "minutes": 40}
+    ],
+    "documents": [
+      {"kind": "passport", "issuer": "FREE", "transit": "alone", "entry": "free"},
+      {"kind": "passport", "transit": "alone", "entry": "with_permit"},
+      {"kind": "laissez-passer", "transit": "escorted", "entry": "refused"}
+    ]
+  }
+  `
+
+pub fn sample_airport() -> Airport {
+  json.try_decode<Airport>(tables_json) else panic("the sample is valid")
+}
