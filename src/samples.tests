@@ -1,6 +1,7 @@
 // An airport for the tests. Both piers close for the night. By day an escorted bus joins them, and
 // otherwise the way between them is through the country.
 import json
+import time
 import ./airport { Airport }
 
 pub const tables_json: Str = `
@@ -27,4 +28,9 @@ pub const tables_json: Str = `
 
 pub fn sample_airport() -> Airport {
   json.try_decode<Airport>(tables_json) else panic("the sample is valid")
+}
+
+// A time in March 2027, such as `at("02T06:30")`, in UTC.
+pub fn at(day_and_time: Str) -> Moment {
+  time.parse("2027-03-{day_and_time}:00Z") else panic("that isn't a time")
 }
