@@ -1,0 +1,143 @@
+// Finds the best route through a layover. It doesn't look at anyone's papers: the best route enters
+// the country as seldom as any can, so papers that don't cover it cover no other.
+//
+// This is Dijkstra's search, over each area's open periods. Someone who reaches an open period
+// sooner can wait in it, so a dearer way there is only followed if it's sooner than every cheaper
+// one.
+import ./route { Leg, Trip, Walk, is_permitted }
+import ./timetable { Path, Period, Timetable, open_periods }
+
+// Costs are compared field by field, in this order.
+data Cost { entries: Int = 0, escorts: Int = 0, walking: Duration = 0s }
+Cost is Ordered
+
+// How a visit was reached: from an earlier visit, along one of the timetable's paths.
+data Step { previous: Size, path: Size, sets_off: Moment }
+
+// An arrival in one of a place's open periods. Only the start can be in a closed place.
+data Visit { place: Size, period: Size?, arrives: Moment, cost: Cost, step: Step? }
+
+fn Visit.comes_before(self, other: Visit) -> Bool {
+  (@cost, @arrives) < (other.cost, other.arrives)
+}
+
+// An open period of a place, and what the search knows of it.
+data Opening { period: Period, soonest_visit: Moment? = none, best_queued: Visit? = none }
+
+// Returns whether a visit is worth queueing, and if so takes note of it.
+fn Opening.offer(edit self, visit: Visit) -> Bool {
+  if @soonest_visit is some(soonest) and soonest <= visit.arrives { return false }
+  if @best_queued is some(best) and not visit.comes_before(best) {
+    return visit.arrives < best.arrives
+  }
+
+  @best_queued = visit
+  true
+}
+
+// Of the permitted routes, returns one with the fewest entries into the country, then the fewest
+// escorted legs, and then the least walking. Each of its walks begins as early as it can.
+pub fn best_route(times: Timetable, trip: Trip) -> List<Leg>? {
+  claim if result is some(found) { is_permitted(times, trip, found) }
+
+  legs = try search(times, trip)
+  if not is_permitted(times, trip, legs) { panic("the search found a route that isn't permitted") }
+  legs
+}
+
+fn search(times: Timetable, trip: Trip) -> List<Leg>? {
+  if trip.end < trip.start { return none }
+  (start, gate) = (try times.position(trip.from), try times.position(trip.to))
+
+  // It runs past the end, since reaching the gate just at the end is in time.
+  span = Period { from: trip.start, until: trip.end + 1ms }
+  var openings =
+    times.places.map(place => open_periods(place.closed, span).map(period => Opening { period }))
+  path_periods = times.paths.map(path => open_periods(path.closed, span))
+  var paths_from = List.filled(times.places.size, List<Size>())
+  for i, path in times.paths { paths_from[path.from].push(i) }
+
+  var queue = Heap<Visit>(), visits = List<Visit>()
+  first_period = openings[start].find_where(opening => opening.period.from == trip.start)
+  queue.push(
+    Visit { place: start, period: first_period, arrives: trip.start, cost: Cost {}, step: none },
+    Visit.comes_before,
+  )
+
+  while queue.pop(Visit.comes_before) is some(visit) {
+    var leave_by = visit.arrives
+    if visit.period is some(period) {
+      edit opening = openings[visit.place][period]
+      if opening.soonest_visit is some(soonest) and soonest <= visit.arrives { continue }
+      opening.soonest_visit = visit.arrives
+      leave_by = opening.period.until
+    }
+
+    previous = visits.size
+    visits.push(visit)
+    if visit.place == gate and trip.end <= leave_by { return legs_to_last(visits, times, trip.end) }
+
+    for i in paths_from[visit.place] {
+      path = times.paths[i]
+      cost = cost_after(visit.cost, times, path)
+      first = openings[path.to].partition_point(
+        opening => opening.period.until <= visit.arrives + path.takes
+      )
+      for period in first..openings[path.to].size {
+        edit opening = openings[path.to][period]
+        ready = max(visit.arrives, opening.period.from - path.takes)
+        sets_off = first_chance(path_periods[i], ready, path.takes) else break
+        arrives = sets_off + path.takes
+        if sets_off > leave_by or arrives > trip.end { break }
+        if arrives >= opening.period.until { continue }
+
+        next = Visit {
+          place: path.to,
+          period,
+          arrives,
+          cost,
+          step: Step { previous, path: i, sets_off },
+        }
+
+        if opening.offer(next) { queue.push(next, Visit.comes_before) }
+      }
+    }
+  }
+
+  none
+}
+
+fn cost_after(cost: Cost, times: Timetable, path: Path) -> Cost {
+  (from, to) = (times.places[path.from].area.side, times.places[path.to].area.side)
+  Cost {
+    entries: cost.entries + Int(from is :airside and to is :landside),
+    escorts: cost.escorts + Int(path.escorted or times.places[path.to].area.escorted),
+    walking: cost.walking + path.takes,
+  }
+}
+
+// The first time from `ready` on at which a whole walk fits in one open period.
+fn first_chance(open: [Period], ready: Moment, takes: Duration) -> Moment? {
+  for period in open[open.partition_point(it => it.until < ready + takes)..] {
+    sets_off = max(ready, period.from)
+    if sets_off + takes <= period.until { return sets_off }
+  }
+
+  none
+}
+
+fn legs_to_last(visits: [Visit], times: Timetable, end: Moment) -> List<Leg> {
+  var legs = List<Leg>(), at = visits.size - 1, until = end
+  loop {
+    visit = visits[at]
+    walk =
+      visit.step.map(step => Walk { link: times.paths[step.path].link, sets_off: step.sets_off })
+    legs.push(Leg { area: times.places[visit.place].area.id, walk, from: visit.arrives, until })
+    step = visit.step else break
+    at = step.previous
+    until = step.sets_off
+  }
+
+  legs.reverse()
+  legs
+}

@@ -1,0 +1,190 @@
+import random
+import time
+import ./airport { Airport, Area, Closing, Link }
+import ./samples { at, sample_airport }
+
+// Each leg's area and times, from pier A to pier B.
+fn way(start: Str, end: Str, to: Str = "pier-b") -> List<(Text, Moment, Moment)>? {
+  trip = Trip { from: "pier-a", start: at(start), to, end: at(end) }
+  legs = try best_route(Timetable(sample_airport(), trip.start, trip.end), trip)
+  legs.map(leg => ("{leg.area}", leg.from, leg.until))
+}
+
+test "by day the bus keeps people behind the border" {
+  expect way("01T10:00", "01T12:00")
+    == [("pier-a", at("01T10:00"), at("01T10:00")), ("pier-b", at("01T10:20"), at("01T12:00"))]
+}
+
+test "a night is spent in the country, even between flights at one pier" {
+  expect way("01T22:00", "02T07:00", to: "pier-a") == [
+    ("pier-a", at("01T22:00"), at("01T22:00")),
+    ("hall", at("01T22:30"), at("02T04:30")),
+    ("pier-a", at("02T05:00"), at("02T07:00")),
+  ]
+}
+
+test "there's no way to a flight that's too soon, that has left or whose gate is closed" {
+  expect way("01T10:00", "01T10:20") is not none and way("01T10:00", "01T10:19") is none
+  expect way("03T10:00", "01T10:00") is none and way("01T10:00", "02T03:00") is none
+  expect way("01T10:00", "01T12:00", to: "moon") is none
+}
+
+// Small airports in which everything takes whole hours, so that a model can try every hour.
+type Spot = Int where 0 <= it <= 3
+type Hour = Int where 0 <= it <= 23
+type Hours = Int where 1 <= it <= 3
+type Shut = List<(Hour, Hour)> where it.size <= 2
+data SmallArea { is_landside: Bool, escorted: Bool, shut: Shut }
+data SmallLink { from: Spot, to: Spot, hours: Hours, one_way: Bool, escorted: Bool, shut: Shut }
+data World { areas: List<SmallArea>, links: List<SmallLink> }
+
+fn random_world(edit rng: random.Rng) -> World {
+  var world = World { areas: [], links: [] }
+  for _ in 0..4 {
+    world.areas.push(SmallArea {
+      is_landside: rng.below(3) == 0,
+      escorted: rng.below(4) == 0,
+      shut: random_shut(edit rng),
+    })
+  }
+
+  for _ in 0..2 + rng.below(7) {
+    from = rng.below(4)
+    world.links.push(SmallLink {
+      from,
+      to: (from + 1 + rng.below(3)) % 4,
+      hours: 1 + rng.below(3),
+      one_way: rng.below(3) == 0,
+      escorted: rng.below(4) == 0,
+      shut: random_shut(edit rng),
+    })
+  }
+
+  world
+}
+
+fn random_shut(edit rng: random.Rng) -> Shut {
+  var shut = List<(Hour, Hour)>()
+  for _ in 0..rng.below(3) {
+    from = rng.below(24)
+    shut.push((from, (from + rng.below(10)) % 24))
+  }
+
+  shut
+}
+
+fn closings(shut: Shut) -> List<Closing> {
+  shut.map(((from, until)) => Closing {
+    from: time.TimeOfDay { hour: from, minute: 0, second: 0, ms: 0 },
+    until: time.TimeOfDay { hour: until, minute: 0, second: 0, ms: 0 },
+  })
+}
+
+fn World.tables(self) -> Airport {
+  var tables = Airport { time_zone: "UTC", areas: [], links: [], documents: [] }
+  for i, area in @areas {
+    tables.areas.push(Area {
+      id: "{i}",
+      terminal: "1",
+      side: if area.is_landside { :landside } else { :airside },
+      escorted: area.escorted,
+      closed: closings(area.shut),
+    })
+  }
+
+  for i, link in @links {
+    tables.links.push(Link {
+      id: "{i}",
+      from: "{link.from}",
+      to: "{link.to}",
+      minutes: link.hours * 60,
+      one_way: link.one_way,
+      escorted: link.escorted,
+      closed: closings(link.shut),
+    })
+  }
+
+  tables
+}
+
+// Whether the hour that begins at `hour` is closed.
+fn is_shut(shut: Shut, hour: Int) -> Bool {
+  shut.any(((from, until)) => if from < until {
+    from <= hour % 24 < until
+  } else {
+    hour % 24 >= from or hour % 24 < until
+  })
+}
+
+// Entries, escorted legs and hours of walking.
+type Price = (Int, Int, Int)
+
+fn World.price_after(self, price: Price, link: SmallLink, from: Int, to: Int) -> Price {
+  enters = @areas[to].is_landside and not @areas[from].is_landside
+  (price.0 + Int(enters), price.1 + Int(link.escorted or @areas[to].escorted), price.2 + link.hours)
+}
+
+// The model. Each hour, a traveler either waits or sets off along a link.
+fn World.lowest_price(self, start: Int, end: Int, gate: Int) -> Price? {
+  var lowest = Map<(Int, Int), Price>()
+  lowest[(start, 0)] = (0, 0, 0)
+  for hour in start..end {
+    for here in 0..4 {
+      price = copy (lowest.get((hour, here)) else continue)
+      var moves = List<(Int, Int, Price)>()
+      if not is_shut(@areas[here].shut, hour) { moves.push((hour + 1, here, price)) }
+      for link in @links {
+        if link.from != here and (link.one_way or link.to != here) { continue }
+        there = link.from + link.to - here
+        var is_clear = not is_shut(@areas[there].shut, hour + link.hours)
+        for walking in hour..hour + link.hours {
+          if is_shut(link.shut, walking) { is_clear = false }
+        }
+
+        if is_clear {
+          moves.push((hour + link.hours, there, @price_after(price, link, here, there)))
+        }
+      }
+
+      for (then, there, total) in moves {
+        if total <= (lowest.get((then, there)) else total) { lowest[(then, there)] = total }
+      }
+    }
+  }
+
+  lowest.get((end, gate))
+}
+
+fn World.price_of(self, legs: [Leg]) -> Price {
+  var price = (0, 0, 0)
+  for i in 1..legs.size {
+    link = @links[number(legs[i].walk?.link else panic("it has a walk"))]
+    price = @price_after(price, link, number(legs[i - 1].area), number(legs[i].area))
+  }
+
+  price
+}
+
+fn number(id: Str) -> Int { id.to_int() else panic("these ids are numbers") }
+
+test "the search finds a route whenever a model does, and one that's as good" {
+  var rng = random.new(1), found = 0, entering_twice = 0
+  for _ in 0..5_000 {
+    world = random_world(edit rng)
+    (start, gate) = (rng.below(24), rng.below(4))
+    end = start + rng.below(60)
+    midnight = at("01T00:00")
+    trip = Trip { from: "0", start: midnight + 1h * start, to: "{gate}", end: midnight + 1h * end }
+    price = best_route(Timetable(world.tables(), trip.start, trip.end), trip)
+      .map(legs => world.price_of(legs))
+    expect price == world.lowest_price(start, end, gate)
+
+    if price is some((entries, _, _)) {
+      found += 1
+      entering_twice += Int(entries >= 2)
+    }
+  }
+
+  // The worlds are neither too easy nor too hard.
+  expect 1_000 < found < 4_000 and entering_twice > 50
+}
