@@ -2,7 +2,8 @@
 // otherwise the way between them is through the country.
 import json
 import time
-import ./airport { Airport }
+import ./airport { Airport, Code }
+import ./papers { Document, Entries, Permit, Permits }
 
 pub const tables_json: Str = `
   {
@@ -33,4 +34,15 @@ pub fn sample_airport() -> Airport {
 // A time in March 2027, such as `at("02T06:30")`, in UTC.
 pub fn at(day_and_time: Str) -> Moment {
   time.parse("2027-03-{day_and_time}:00Z") else panic("that isn't a time")
+}
+
+pub fn march(day: Int) -> time.Date { time.Date.of(2027, 3, day) else panic("that isn't a day") }
+
+// One that's valid throughout March 2027. The airport lets in FREE's without a permit.
+pub fn passport(issuer: Code, take permits: Permits = []) -> Document {
+  Document { kind: "passport", issuer, number: "P1", expires: march(31), permits }
+}
+
+pub fn permit(number: Code, entries: Entries = :single) -> Permit {
+  Permit { number, entries, valid_from: march(1), expires: march(31) }
 }

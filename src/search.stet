@@ -1,5 +1,5 @@
 // Finds the best route through a layover. It doesn't look at anyone's papers: the best route enters
-// the country as seldom as any can, so papers that don't cover it cover no other.
+// the country as seldom as any can, so someone with too few permits for it has too few for any.
 //
 // This is Dijkstra's search, over each area's open periods. Someone who reaches an open period
 // sooner can wait in it, so a dearer way there is only followed if it's sooner than every cheaper

@@ -1,0 +1,110 @@
+// A traveler's documents and permits, and what they allow at this airport.
+import json { Json }
+import time { Date }
+import ./airport { Airport, Code, Id, Transit }
+
+pub data DocumentId { kind: Id, issuer: Code, number: Code }
+pub DocumentId is Json
+
+pub type Entries = single | multiple
+
+// An entry permit, such as a visa. Its number identifies it, whoever presents it.
+pub data Permit { number: Code, entries: Entries, valid_from: Date, expires: Date }
+pub type Permits = List<Permit> where it.size <= 10
+
+// A document or a permit is still valid on the day that it expires.
+pub data Document { kind: Id, issuer: Code, number: Code, expires: Date, permits: Permits = [] }
+pub Document is Json
+
+pub type Documents = List<Document> where it.size <= 10
+
+pub fn Document.id(self) -> DocumentId {
+  DocumentId { kind: @kind, issuer: @issuer, number: @number }
+}
+
+// The papers on which someone enters the country.
+pub data Entry { document: DocumentId, permit: Permit? }
+pub Entry is Json
+
+// The number of the permit that this entry uses up, if it does.
+pub fn Entry.single_permit(self) -> Code? {
+  permit = try @permit
+  if permit.entries is :single { permit.number } else { none }
+}
+
+// The local days of a stay in the country, from the first entry to the onward flight.
+pub data Stay { first_day: Date, last_day: Date }
+
+// Returns none if the airport accepts none of the documents that last until `last_day`.
+pub fn transit(documents: [Document], tables: Airport, last_day: Date) -> Transit? {
+  var best: Transit? = none
+  for document in documents {
+    row = tables.acceptance(document.kind, document.issuer) else continue
+    if last_day <= document.expires and best is not some(:alone) { best = row.transit }
+  }
+
+  best
+}
+
+// Whether a permit would help, which it doesn't if no document could carry one.
+pub fn could_use_permit(documents: [Document], tables: Airport, last_day: Date) -> Bool {
+  documents.any(document => {
+    last_day <= document.expires
+      and tables.acceptance(document.kind, document.issuer)?.entry == :with_permit
+  })
+}
+
+// The ways in which the holder may enter the country, best first: with no permit, on one for
+// multiple entries, and then on the single-entry permit that expires soonest. `taken` has the
+// numbers of the permits that are spent or promised elsewhere.
+pub fn ways_in(documents: [Document], tables: Airport, stay: Stay, taken: [Code]) -> List<Entry> {
+  claim every entry in result {
+    any document in documents { admits(document, entry, tables, stay, taken) }
+  }
+
+  var ways = List<Entry>()
+  for document in documents { ways.extend(ways_in_on(document, tables, stay, taken)) }
+  ways.sorted_by(entry => match entry.permit {
+    none => (0, stay.last_day)
+    some(permit) => (if permit.entries is :multiple { 1 } else { 2 }, permit.expires)
+  })
+}
+
+fn ways_in_on(document: Document, tables: Airport, stay: Stay, taken: [Code]) -> List<Entry> {
+  claim every entry in result { admits(document, entry, tables, stay, taken) }
+
+  row = tables.acceptance(document.kind, document.issuer) else return []
+  if document.expires < stay.last_day { return [] }
+  match row.entry {
+    :refused => []
+    :free => [Entry { document: document.id(), permit: none }]
+    :with_permit => document.permits
+      .filter(
+        permit => permit.valid_from <= stay.first_day
+          and stay.last_day <= permit.expires
+          and not taken.has(permit.number)
+      )
+      .map(permit => Entry { document: document.id(), permit })
+  }
+}
+
+spec fn admits(
+  document: Document,
+  entry: Entry,
+  tables: Airport,
+  stay: Stay,
+  taken: [Code],
+) -> Bool {
+  row = tables.acceptance(document.kind, document.issuer) else return false
+  is_this_one = entry.document.kind == document.kind
+    and entry.document.issuer == document.issuer
+    and entry.document.number == document.number
+  is_this_one and stay.last_day <= document.expires and match entry.permit {
+    none => row.entry is :free
+    some(permit) => row.entry is :with_permit
+      and document.permits.has(permit)
+      and not taken.has(permit.number)
+      and permit.valid_from <= stay.first_day
+      and stay.last_day <= permit.expires
+  }
+}
