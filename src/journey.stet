@@ -26,6 +26,7 @@ pub type Journey {
   }
 
   // No two passes count the same single-entry permit.
+  // allow(slow-guard): A route has few legs, and only this server writes them.
   claim every i, pass in @passes {
     every j in 0..i {
       pass.border.single_permit() is none
@@ -68,6 +69,12 @@ pub fn Journey.reissued(self, stops: [Stop], ways_in: [Entry]) -> Journey? {
   borders = try crossings(@entered_on, stops.map(stop => stop.side), ways_in)
   var passes = List<Pass>(), issued = @issued, unmatched = 0
   for i, stop in stops {
+    invariant passes.size == i and issued >= @issued and every j, pass in passes {
+      pass.stop == stops[j]
+        and pass.border == borders[j]
+        and (pass.number > @issued or @passes.any(earlier => earlier.number == pass.number))
+    }
+
     if @passes[unmatched..].find_where(pass => pass.stop.leg.area == stop.leg.area)
         is some(offset) {
       passes.push(@passes[unmatched + offset].amended(stop, borders[i]))
