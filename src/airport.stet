@@ -4,6 +4,7 @@ import error
 import json { Json }
 import time { TimeOfDay }
 import tzdata
+import zone
 
 // Staff choose these, for areas, links and travelers. They have one spelling, and fit in a path.
 pub type Id = Text
@@ -58,6 +59,10 @@ pub data Airport { time_zone: Label, areas: Areas, links: Links, documents: Acce
 pub Airport is Json
 
 pub fn Airport.area(self, id: Str) -> read Area? { @areas.first_where(area => area.id == id) }
+
+pub fn Airport.local_zone(self) -> zone.Zone {
+  tzdata.load(@time_zone) else panic("the tables' time zone was validated")
+}
 
 // Returns none if the airport doesn't accept such a document.
 pub fn Airport.acceptance(self, kind: Str, issuer: Str) -> read AcceptedDocument? {

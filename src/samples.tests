@@ -2,7 +2,8 @@
 // otherwise the way between them is through the country.
 import json
 import time
-import ./airport { Airport, Code }
+import ./airport { Airport, Code, Id }
+import ./layover { Flight, Flights }
 import ./papers { Document, Entries, Permit, Permits }
 
 pub const tables_json: Str = `
@@ -45,4 +46,12 @@ pub fn passport(issuer: Code, take permits: Permits = []) -> Document {
 
 pub fn permit(number: Code, entries: Entries = :single) -> Permit {
   Permit { number, entries, valid_from: march(1), expires: march(31) }
+}
+
+// From pier A to pier B, or another gate.
+pub fn flights(arrives: Str, departs: Str, gate: Id = "pier-b") -> Flights {
+  Flights {
+    arrival: Flight { flight: "IN 1", area: "pier-a", at: at(arrives) },
+    departure: Flight { flight: "OUT 2", area: gate, at: at(departs) },
+  }
 }

@@ -1,5 +1,4 @@
 // The airport during one layover, with its daily closing hours turned into instants.
-import tzdata
 import zone { LocalTime, Zone }
 import ./airport { Airport, Area, Closing, Id }
 
@@ -22,7 +21,7 @@ pub data Timetable { places: List<Place>, paths: List<Path> }
 
 // It has every closing that touches `from`, `until` or the time between them.
 pub fn Timetable.new(tables: Airport, from: Moment, until: Moment) -> Timetable {
-  local = tzdata.load(tables.time_zone) else panic("the tables' time zone was validated")
+  local = tables.local_zone()
   places = tables.areas.map(area => Place {
     area,
     closed: closed_periods(area.closed, local, from, until),

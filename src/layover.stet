@@ -1,0 +1,115 @@
+// A party's flights, and the routes that the airport offers between them.
+import json { Json }
+import time { Date }
+import zone { Zone }
+import ./airport { Airport, Id, Label, Side, invalid }
+import ./journey { Stop }
+import ./papers { Stay }
+import ./route { Leg, Trip, is_permitted }
+import ./search { best_route }
+import ./timetable { Timetable }
+
+pub type FlightTime = Moment
+  where 1970 <= time.date(it).year <= 9998, "must be in the years 1970 to 9998"
+
+// `at` is when the party comes off an arriving flight, or when a departing one's gate closes.
+pub data Flight { flight: Label, area: Id, at: FlightTime }
+pub Flight is Json
+
+const max_days = 14
+
+// The departure may be before the arrival, which is a missed connection.
+pub data Flights { arrival: Flight, departure: Flight }
+
+// Fails with 400 unless these are flights that a party may be booked on.
+pub fn Flights.validate(self, tables: Airport) {
+  for (field, flight) in [("arrival.area", @arrival), ("departure.area", @departure)] {
+    if tables.area(flight.area)?.side != :airside { fail invalid(field, "isn't an airside area") }
+  }
+
+  if @departure.at - @arrival.at > 24h * max_days {
+    fail invalid("departure.at", "is more than {max_days} days after the arrival")
+  }
+}
+
+// What's needed to plan one party's way at one moment.
+pub type Layover {
+  pub readonly tables: Airport,
+  flights: Flights,
+  now: Moment,
+  local: Zone,
+  times: Timetable,
+  // Those who set out from the same area share one search.
+  routes_from: Map<Id, List<Leg>?> = Map(),
+}
+
+pub fn Layover.new(take tables: Airport, take flights: Flights, now: Moment) -> Layover {
+  local = tables.local_zone()
+  times = Timetable(tables, flights.arrival.at, flights.departure.at)
+  Layover { tables, flights, now, local, times }
+}
+
+// The day until which papers have to be valid.
+pub fn Layover.last_day(self) -> Date { @local.to_local(@flights.departure.at).date }
+
+// Returns none if these stops don't enter the country.
+pub fn Layover.stay(self, stops: [Stop]) -> Stay? {
+  for i in 1..stops.size {
+    if stops[i - 1].side is :airside and stops[i].side is :landside {
+      return Stay { first_day: @local.to_local(stops[i - 1].leg.until).date, last_day: @last_day() }
+    }
+  }
+
+  none
+}
+
+// `seen_in` is where people were last scanned. Until then, they're in their arrival area.
+fn Layover.trip(self, seen_in: Id?, start: Moment) -> Trip {
+  Trip {
+    from: seen_in else @flights.arrival.area,
+    start,
+    to: @flights.departure.area,
+    end: @flights.departure.at,
+  }
+}
+
+// The best route from now on, or from the arrival if that's still to come.
+pub fn Layover.fresh_route(edit self, seen_in: Id?) -> List<Leg>? {
+  trip = @trip(seen_in, max(@now, @flights.arrival.at))
+  if @routes_from.get(trip.from) is some(known) { return known }
+  legs = best_route(@times, trip)
+  @routes_from[trip.from] = legs
+  legs
+}
+
+// Whether a route that was issued earlier is still permitted, from its own start.
+pub fn Layover.still_permits(self, seen_in: Id?, legs: [Leg]) -> Bool {
+  start = legs.first()?.from else return false
+  start >= @flights.arrival.at and is_permitted(@times, @trip(seen_in, start), legs)
+}
+
+// A permitted route as one traveler is to take it. `is_watched` says that their documents don't let
+// them change terminals alone.
+pub fn Layover.stops(self, legs: [Leg], is_watched: Bool) -> List<Stop> {
+  claim result.size == legs.size and every i, stop in result { stop.leg == legs[i] }
+
+  var stops = List<Stop>()
+  for leg in legs {
+    area = @tables.area(leg.area) else panic("a permitted route's areas exist")
+    by_escorted_link =
+      leg.walk is some(walk) and @tables.links.any(link => link.id == walk.link and link.escorted)
+    changes_terminal_airside = stops.last() is some(previous)
+      and previous.terminal != area.terminal
+      and previous.side is :airside
+      and area.side is :airside
+    stops.push(Stop {
+      leg,
+      terminal: area.terminal,
+      side: area.side,
+      escorted_walk: by_escorted_link or (is_watched and changes_terminal_airside),
+      escorted_stay: area.escorted,
+    })
+  }
+
+  stops
+}
