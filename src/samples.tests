@@ -3,8 +3,9 @@
 import json
 import time
 import ./airport { Airport, Code, Id }
+import ./group { Traveler }
 import ./layover { Flight, Flights }
-import ./papers { Document, Entries, Permit, Permits }
+import ./papers { Document, Documents, Entries, Permit, Permits }
 
 pub const tables_json: Str = `
   {
@@ -54,4 +55,8 @@ pub fn flights(arrives: Str, departs: Str, gate: Id = "pier-b") -> Flights {
     arrival: Flight { flight: "IN 1", area: "pier-a", at: at(arrives) },
     departure: Flight { flight: "OUT 2", area: gate, at: at(departs) },
   }
+}
+
+pub fn traveler(id: Id, take documents: Documents) -> Traveler {
+  Traveler { id, name: id, documents }
 }

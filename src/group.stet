@@ -1,0 +1,137 @@
+// An adult and the children who are with them, who always share one route.
+import server/store
+import ./airport { Code, Id, Label }
+import ./journey { Journey, Stop }
+import ./layover { Layover }
+import ./papers { Documents }
+import ./route { Leg }
+
+// What staff have to arrange for a traveler.
+pub type Need = escort | entry_permit | document | rebooking
+
+// `lacks` has every need but an escort, which the passes show.
+pub data Traveler {
+  id: Id,
+  name: Label,
+  documents: Documents,
+  journey: Journey = Journey(),
+  lacks: List<Need> = [],
+}
+
+pub fn Traveler.needs(self) -> List<Need> {
+  if @journey.passes.any(pass => pass.needs_escort()) { @lacks + [Need.escort] } else { @lacks }
+}
+
+// The first traveler is the adult. `seen_in` is the area of the group's last scan.
+pub type Group { pub readonly travelers: List<Traveler>, pub readonly seen_in: Id? }
+  claim @travelers.size >= 1
+
+  // A child's passes are for the same areas, links and times as the adult's.
+  claim every traveler in @travelers { same_route(traveler.journey, @travelers[0].journey) }
+
+pub Group is store.Row, Equal
+
+fn same_route(a: Journey, b: Journey) -> Bool {
+  a.passes.size == b.passes.size
+    and every i, pass in a.passes { pass.stop.leg == b.passes[i].stop.leg }
+}
+
+// A group that has no passes yet.
+pub fn Group.new(adult: Traveler, children: [Traveler]) -> Group {
+  Group {
+    travelers: ([adult] + children).map(traveler => Traveler { ..traveler, journey: Journey() }),
+    seen_in: none,
+  }
+}
+
+// Whether passes that are still permitted stay as they are, or are planned again from now.
+pub type Rework = keep_if_permitted | start_afresh
+
+// Issues passes to everyone in the group, or else withdraws everyone's. `taken` has the numbers of
+// the permits that are spent or promised elsewhere.
+pub fn Group.rework(edit self, edit layover: Layover, taken: [Code], how: Rework) {
+  self = planned(@travelers, @seen_in, edit layover, taken, how)
+}
+
+fn planned(
+  travelers: [Traveler],
+  seen_in: Id?,
+  edit layover: Layover,
+  taken: [Code],
+  how: Rework,
+) -> Group {
+  require travelers.size >= 1
+
+  current = travelers[0].journey.route()
+  if how is :keep_if_permitted and layover.still_permits(seen_in, current) {
+    kept = sent_along(travelers, seen_in, current, layover, taken)
+    if kept.has_passes() { return kept }
+  }
+
+  legs = layover.fresh_route(seen_in) else []
+  sent_along(travelers, seen_in, legs, layover, taken)
+}
+
+pub fn Group.has_passes(self) -> Bool { not @travelers[0].journey.passes.is_empty() }
+
+fn sent_along(
+  travelers: [Traveler],
+  seen_in: Id?,
+  legs: [Leg],
+  layover: Layover,
+  taken: [Code],
+) -> Group {
+  require travelers.size >= 1
+
+  each_alone = travelers.map(traveler => traveler.along(legs, layover, taken))
+  if each_alone.all(traveler => not traveler.journey.passes.is_empty()) {
+    return Group { travelers: each_alone, seen_in }
+  }
+
+  var held_back = List<Traveler>()
+  for i, traveler in travelers {
+    held_back.push(Traveler {
+      ..traveler,
+      journey: traveler.journey.withdrawn(),
+      lacks: each_alone[i].lacks,
+    })
+  }
+
+  Group { travelers: held_back, seen_in }
+}
+
+// Returns the traveler with passes for `legs`, or else with none, and with what they lack. There
+// are no legs if there's no route.
+fn Traveler.along(self, legs: [Leg], layover: Layover, taken: [Code]) -> Traveler {
+  claim result.journey.passes.is_empty()
+    or (result.journey.passes.size == legs.size
+      and every i, pass in result.journey.passes { pass.stop.leg == legs[i] })
+
+  last_day = layover.last_day()
+  transit = papers.transit(@documents, layover.tables, last_day)
+  stops = layover.stops(legs, transit is some(:escorted))
+  ways_in = if layover.stay(stops) is some(stay) {
+    papers.ways_in(@documents, layover.tables, stay, taken)
+  } else {
+    List<papers.Entry>()
+  }
+
+  has_route = @can_take(stops)
+  issued = if has_route and transit is not none { @journey.reissued(stops, ways_in) } else { none }
+
+  is_kept_out = has_route and issued is none
+  permit_would_help = papers.could_use_permit(@documents, layover.tables, last_day)
+  var lacks = List<Need>()
+  if not has_route { lacks.push(:rebooking) }
+  if transit is none or (is_kept_out and not permit_would_help) { lacks.push(:document) }
+  if is_kept_out and permit_would_help { lacks.push(:entry_permit) }
+  Traveler { ..self, journey: issued else @journey.withdrawn(), lacks }
+}
+
+// New tables may have moved an area to the other side of the border, and nobody crosses it that
+// way.
+fn Traveler.can_take(self, stops: [Stop]) -> Bool {
+  first = stops.first() else return false
+  (first.side is :landside) == (@journey.entered_on is not none)
+    and stops[stops.size - 1].side is :airside
+}

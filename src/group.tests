@@ -1,0 +1,83 @@
+import ./airport { Airport }
+import ./layover { Flights }
+import ./papers { Document }
+import ./samples { at, flights, march, passport, permit, sample_airport, traveler }
+
+fn by_day() -> Flights { flights("01T10:00", "01T14:00") }
+fn overnight() -> Flights { flights("01T22:00", "02T07:00") }
+
+fn family(adult: Documents, child: Documents) -> Group {
+  Group(traveler("ann", adult), [traveler("kid", child)])
+}
+
+fn Group.book(
+  edit self,
+  booked: Flights,
+  now: Str = "01T09:00",
+  how: Rework = :start_afresh,
+  tables: Airport = sample_airport(),
+) {
+  var layover = Layover(tables, booked, at(now))
+  @rework(edit layover, [], how)
+}
+
+fn Group.areas(self) -> List<Text> { @travelers[1].journey.route().map(leg => "{leg.area}") }
+fn Group.needs(self) -> List<List<Need>> { @travelers.map(it => it.needs()) }
+
+test "a delay turns an escorted bus ride into a night in the country, on each one's own papers" {
+  var group = family([passport("FREE")], [passport("VISA", [permit("V1")])])
+  group.book(by_day())
+  expect group.areas() == ["pier-a", "pier-b"] and group.needs() == [[:escort], [:escort]]
+
+  group.book(overnight())
+  expect group.areas() == ["pier-a", "hall", "pier-b"] and group.needs() == [[], []]
+  expect group.travelers.map(it => it.journey.passes[1].border.single_permit()) == [none, "V1"]
+}
+
+test "if either of them can't enter, neither has passes, and only that one needs a permit" {
+  (adult, child) = each(("FREE", "VISA"), ("VISA", "FREE"))
+  var group = family([passport(adult)], [passport(child)])
+  group.book(by_day())
+  group.book(overnight())
+  expect group.travelers.all(it => it.journey.passes.is_empty())
+  expect group.needs()
+    == if adult == "VISA" { [[:entry_permit], []] } else { [[], [:entry_permit]] }
+}
+
+test "someone needs another document if theirs has expired, or can't carry a permit" {
+  var group = family(
+    [Document { ..passport("FREE"), expires: march(1) }],
+    [Document { ..passport("UN"), kind: "laissez-passer" }],
+  )
+  group.book(by_day())
+  expect group.has_passes()
+  group.book(overnight())
+  expect not group.has_passes() and group.needs() == [[:document], [:document]]
+}
+
+test "a missed connection withdraws the passes, and needs a rebooking" {
+  var group = family([passport("FREE")], [passport("FREE")])
+  group.book(by_day())
+  group.book(flights("01T15:00", "01T14:00"))
+  expect not group.has_passes() and group.needs() == [[:rebooking], [:rebooking]]
+}
+
+test "passes that are still permitted are kept, and others are planned again from now" {
+  var group = family([passport("FREE")], [passport("FREE")]), tables = sample_airport()
+  group.book(by_day())
+  before = copy group
+  group.book(by_day(), "01T13:55", :keep_if_permitted)
+  expect group == before
+
+  _ = tables.links.remove(0)
+  group.book(by_day(), "01T11:00", :keep_if_permitted, tables)
+  expect group.areas() == ["pier-a", "hall", "pier-b"]
+  expect group.travelers[0].journey.route()[0].from == at("01T11:00")
+}
+
+test "nobody crosses the border because the tables moved it" {
+  var group = family([passport("FREE")], [passport("FREE")]), tables = sample_airport()
+  tables.areas[each(0, 1)].side = :landside
+  group.book(by_day(), tables: tables)
+  expect not group.has_passes() and group.needs() == [[:rebooking], [:rebooking]]
+}
