@@ -10,11 +10,13 @@ import server/http
 import server/members
 import server/saved_state
 import ./accounts
+import ./party_routes
 import ./state { database, supervisor }
 import ./table_routes
 
 fn add_routes(edit router: http.Router<Text>) {
   accounts.add_routes(edit router)
+  party_routes.add_routes(edit router)
   table_routes.add_routes(edit router)
   router.health("/healthz", () => true)
 }

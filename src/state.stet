@@ -3,13 +3,20 @@ import error
 import server/saved_state { Tx }
 import server/store
 import ./airport { Airport }
+import ./party { Party }
+import ./permits { Register }
 
 // The role of those who set the tables and manage accounts. Agents have role 0.
 pub const supervisor = 1
 
 const tables_key = "current"
 
-pub type State { tables: store.Table<Text, Airport> = store.Table() }
+pub type State {
+  tables: store.Table<Text, Airport> = store.Table(),
+  pub parties: store.Table<Text, Party> = store.Table(),
+  pub permits: Register = Register(),
+}
+
 pub State is store.Tables
 
 pub const database = saved_state.Database<State>.new()
@@ -31,9 +38,30 @@ pub State is saved_state.Stored {
   // saved.
   fn rules(before: State, after: State, edit tx: Tx) {
     // A new table won't compile until it's listed here.
-    State { tables } = after
+    State { tables, parties, permits } = after
 
     by_supervisor = tables.all_changes(before.tables, (_, _, _) => tx.role >= supervisor)
     tx.guard_rule("only a supervisor changes the tables", by_supervisor)
+
+    // Together, these three mean that a single-entry permit is on one pass at most, and on none
+    // once it's spent.
+    counted_once = parties.all_changes(before.parties, (id, _, party) => {
+      numbers = party?.promised_permits() else []
+      Set.of(numbers).size == numbers.size
+        and numbers.all(number => permits.rows.get(number) == :promised(id))
+    })
+
+    tx.guard_rule("a party counts only on permits that are promised to it, and once", counted_once)
+
+    promises_kept = permits.rows.all_changes(before.permits.rows, (number, was, _) => {
+      some(:promised(id)) = was else return true
+      permits.rows.get(number) == was
+        or not (parties.get(id)?.promised_permits() else []).any(it => it == number)
+    })
+
+    tx.guard_rule("a permit stays promised while passes count on it", promises_kept)
+
+    stays_spent = permits.rows.all_old_rows(before.permits.rows, standing => standing is not :spent)
+    tx.guard_rule("a spent permit stays spent", stays_spent)
   }
 }

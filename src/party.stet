@@ -1,0 +1,52 @@
+// People who travel on the same flights.
+import error
+import ./airport { Code, Id }
+import ./group { Group, Rework, Traveler }
+import ./layover { Flights, Layover }
+import ./papers { Permit }
+import ./permits { Register }
+
+const max_travelers = 100
+
+pub data Party { flights: Flights, groups: List<Group> }
+
+pub fn Party.travelers(self) -> List<Traveler> { @groups.flat_map(group => group.travelers) }
+
+fn Party.permits(self) -> List<Permit> {
+  @travelers().flat_map(traveler => traveler.documents.flat_map(document => document.permits))
+}
+
+// The single-entry permits that the party's passes count on.
+pub fn Party.promised_permits(self) -> List<Code> {
+  @travelers()
+    .flat_map(traveler => traveler.journey.passes.filter_map(pass => pass.border.single_permit()))
+}
+
+// Fails with 400 unless each traveler and each permit is listed once.
+pub fn Party.validate(self) {
+  ids = @travelers().map(traveler => traveler.id)
+  error.check(
+    1 <= ids.size <= max_travelers,
+    "A party has 1 to {max_travelers} travelers.",
+    code: "party_size",
+  )
+  error.check(
+    Set.of(ids).size == ids.size,
+    "Two travelers have the same id.",
+    code: "duplicate_traveler",
+  )
+
+  numbers = @permits().map(permit => permit.number)
+  error.check(
+    Set.of(numbers).size == numbers.size,
+    "A permit is listed twice.",
+    code: "duplicate_permit",
+  )
+}
+
+// `id` is the party's own.
+pub fn Party.rework(edit self, id: Str, edit layover: Layover, register: Register, how: Rework) {
+  taken =
+    @permits().filter(permit => not register.is_available(permit, id)).map(permit => permit.number)
+  for edit group in @groups { group.rework(edit layover, taken, how) }
+}

@@ -1,0 +1,83 @@
+// What clients are sent. These types are apart from the stored ones, so that either can change.
+import json { Json }
+import ./airport { Code, Id, Label, Side }
+import ./group { Need, Traveler }
+import ./journey { Pass }
+import ./layover { Flight }
+import ./papers { DocumentId, Documents }
+import ./party { Party }
+
+pub data WalkView { link: Id, sets_off: Moment, escort: Bool }
+pub type Direction = enter | leave
+pub data CrossingView { direction: Direction, document: DocumentId, permit: Code? }
+
+pub data PassView {
+  number: Int,
+  revision: Int,
+  area: Id,
+  terminal: Label,
+  side: Side,
+  from: Moment,
+  until: Moment,
+  escort: Bool,
+  walk: WalkView?,
+  crossing: CrossingView?,
+}
+
+fn of_pass(pass: Pass) -> PassView {
+  stop = pass.stop
+  PassView {
+    number: pass.number,
+    revision: pass.revision,
+    area: stop.leg.area,
+    terminal: stop.terminal,
+    side: stop.side,
+    from: stop.leg.from,
+    until: stop.leg.until,
+    escort: stop.escorted_stay,
+    walk: stop.leg.walk.map(walk => WalkView {
+      link: walk.link,
+      sets_off: walk.sets_off,
+      escort: stop.escorted_walk,
+    }),
+    crossing: match pass.border {
+      :enter(entry) => CrossingView {
+        direction: :enter,
+        document: entry.document,
+        permit: entry.permit?.number,
+      }
+      :leave(document) => CrossingView { direction: :leave, document, permit: none }
+      :airside | :inside(_) => none
+    },
+  }
+}
+
+pub data TravelerView {
+  id: Id,
+  name: Label,
+  accompanied_by: Id?,
+  documents: Documents,
+  needs: List<Need>,
+  passes: List<PassView>,
+}
+
+pub data PartyView { id: Text, arrival: Flight, departure: Flight, travelers: List<TravelerView> }
+pub PartyView is Json
+
+pub fn of_party(id: Str, party: Party) -> PartyView {
+  var travelers = List<TravelerView>()
+  for group in party.groups {
+    for i, traveler in group.travelers {
+      travelers.push(TravelerView {
+        id: traveler.id,
+        name: traveler.name,
+        accompanied_by: if i > 0 { group.travelers[0].id } else { none },
+        documents: traveler.documents,
+        needs: traveler.needs(),
+        passes: traveler.journey.passes.map(of_pass),
+      })
+    }
+  }
+
+  PartyView { id, arrival: party.flights.arrival, departure: party.flights.departure, travelers }
+}
