@@ -157,3 +157,74 @@ test "of three parties that present one single-entry permit at once, one gets pa
     expect parties.count(party => areas(party) == "" and needs(party, 1) == `["entry_permit"]`) == 2
   })
 }
+
+fn path_of(party: Reply) -> Text { "/parties/{party.text_at("id")}" }
+
+fn rebook(agent: TestClient, party: Reply, booked: Flights) -> Reply {
+  agent.post(
+    "{path_of(party)}/rebook",
+    json.object().put("arrival", booked.arrival).put("departure", booked.departure).finish(),
+  )
+}
+
+// Each change in a reply, as in "ann amended 1".
+fn changes(reply: Reply, list: Str = "changes") -> List<Text> {
+  List.filled_by(reply.int_at("{list}.size"), i => {
+    "{reply.text_at("{list}.{i}.traveler")} {reply.text_at("{list}.{i}.action")} {reply.int_at("{list}.{i}.pass.number")}"
+  })
+}
+
+test "a rebooking amends, issues and withdraws passes, and shows who needs what" with scenarios {
+  with_server(() => {
+    agent = open_desk()
+    party =
+      register(agent, by_day(), [adult("ann", passport("FREE")), adult("bo", passport("VISA"))])
+    expect changes(party) == ["ann issued 1", "ann issued 2", "bo issued 1", "bo issued 2"]
+    expect needs(party, 0) == `["escort"]` and needs(party, 1) == `["escort"]`
+    expect changes(rebook(agent, party, by_day())).is_empty()
+
+    delayed = rebook(agent, party, overnight())
+    expect changes(delayed)
+      == ["ann amended 1", "ann issued 3", "ann amended 2", "bo withdrawn 1", "bo withdrawn 2"]
+    expect needs(delayed, 0) == "[]" and needs(delayed, 1) == `["entry_permit"]`
+
+    first_page = agent.get("{path_of(party)}/history?limit=2")
+    last_page = agent.get("{path_of(party)}/history?from={first_page.text_at("next")}")
+    expect first_page.text_at("events.0.cause") == "registered"
+      and last_page.text_at("events.0.by") == "agent"
+    expect last_page.int_at("events.size") == 1
+      and changes(last_page, "events.0.changes") == changes(delayed)
+  })
+}
+
+test "a late arrival alone withdraws the passes, and a refused rebooking changes nothing"
+    with scenarios {
+  with_server(() => {
+    agent = open_desk()
+    party = register(agent, by_day(), family())
+    expect rebook(agent, party, flights("01T10:00", "20T10:00")).status() == 400
+    expect agent.get(path_of(party)).json_at("travelers") == party.json_at("travelers")
+
+    missed = agent.post(
+      "{path_of(party)}/rebook",
+      `{"arrival":{"flight":"IN 1","area":"pier-a","at":"2027-03-01T14:50:00+01:00"}}`,
+    )
+    expect areas(missed) == ""
+      and needs(missed, 0) == `["rebooking"]`
+      and needs(missed, 1) == `["rebooking"]`
+    expect agent.post("/parties/none/rebook", `{}`).status() == 404
+      and agent.get("/parties/none/history").status() == 404
+  })
+}
+
+test "a permit moves with a rebooking, and is free again once no pass counts on it" with scenarios {
+  with_server(() => {
+    agent = open_desk()
+    (first, second) =
+      (register(agent, overnight(), family()), register(agent, overnight(), family()))
+    expect areas(rebook(agent, first, flights("01T21:00", "02T09:00"))) == "pier-a hall pier-b"
+    expect areas(rebook(agent, second, overnight())) == ""
+    expect areas(rebook(agent, first, by_day())) == "pier-a pier-b"
+    expect areas(rebook(agent, second, overnight())) == "pier-a hall pier-b"
+  })
+}

@@ -1,4 +1,5 @@
 // The routes for parties and their passes. All of the staff may use them.
+import error
 import json { Json }
 import server/http { Request, Response, SignedIn }
 import server/verbs { Verbs }
@@ -9,15 +10,31 @@ import ./layover { Flight, Flights }
 import ./papers { Documents }
 import ./party { Party }
 import ./state { database }
-import ./views { PartyView }
+import ./views { EventView, PartyView }
 
 pub fn add_routes(edit router: http.Router<Text>) {
   router.read("GET /parties/:id", show)
+  router.read("GET /parties/:id/history", show_history)
+  router.write("POST /parties/:id/rebook", rebook)
   router.with(http.Options { max_body: 2_000_000 }, group => group.write("POST /parties", register))
 }
 
 fn show(_: SignedIn<Text>, request: Request, id: Str) -> PartyView {
   database.read(request, state => views.of_party(id, desk.find(state, id)))
+}
+
+type PageSize = Int where 1 <= it <= 200
+data Wanted is http.Query { from: Text = "", limit: PageSize = 50 }
+data History is Json { events: List<EventView>, next: Text? }
+
+fn show_history(_: SignedIn<Text>, request: Request, id: Str, wanted: Wanted) -> History {
+  database.read(request, state => {
+    if not state.parties.has(id) { fail error.not_found() }
+    page = state.history.all()
+      .under(id)
+      .page(wanted.from, wanted.limit, (_, event) => views.of_event(event))
+    History { events: page.items, next: page.next }
+  })
 }
 
 // A child is listed under an adult, so there's no way to register one alone.
@@ -35,7 +52,17 @@ fn register(caller: SignedIn<Text>, request: Request, new: NewParty) -> Response
   flights = Flights { arrival: new.arrival, departure: new.departure }
   party = Party { flights, groups: new.adults.map(adult => adult.group()) }
   database.write(request, caller, (state, tx) => {
-    id = desk.register(edit state, edit tx, party)
-    http.json_of(201, views.of_party(id, desk.find(state, id)))
+    http.json_of(201, views.of_outcome(desk.register(edit state, edit tx, party)))
+  })
+}
+
+data Rebooking is Json { arrival: Flight?, departure: Flight? }
+
+fn rebook(caller: SignedIn<Text>, request: Request, id: Str, sent: Rebooking) -> Response {
+  database.write(request, caller, (state, tx) => {
+    http.json_of(
+      200,
+      views.of_outcome(desk.rebook(edit state, tx, id, sent.arrival, sent.departure)),
+    )
   })
 }

@@ -3,6 +3,7 @@ import error
 import server/saved_state { Tx }
 import server/store
 import ./airport { Airport }
+import ./history { Event }
 import ./party { Party }
 import ./permits { Register }
 
@@ -14,6 +15,7 @@ const tables_key = "current"
 pub type State {
   tables: store.Table<Text, Airport> = store.Table(),
   pub parties: store.Table<Text, Party> = store.Table(),
+  pub history: store.Table<(Text, Int), Event> = store.Table(),  // by party, in order
   pub permits: Register = Register(),
 }
 
@@ -38,7 +40,7 @@ pub State is saved_state.Stored {
   // saved.
   fn rules(before: State, after: State, edit tx: Tx) {
     // A new table won't compile until it's listed here.
-    State { tables, parties, permits } = after
+    State { tables, parties, history, permits } = after
 
     by_supervisor = tables.all_changes(before.tables, (_, _, _) => tx.role >= supervisor)
     tx.guard_rule("only a supervisor changes the tables", by_supervisor)
@@ -63,5 +65,8 @@ pub State is saved_state.Stored {
 
     stays_spent = permits.rows.all_old_rows(before.permits.rows, standing => standing is not :spent)
     tx.guard_rule("a spent permit stays spent", stays_spent)
+
+    is_fixed = history.all_changes(before.history, (_, was, _) => was is none)
+    tx.guard_rule("a party's history is only added to", is_fixed)
   }
 }

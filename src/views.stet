@@ -1,7 +1,9 @@
 // What clients are sent. These types are apart from the stored ones, so that either can change.
 import json { Json }
 import ./airport { Code, Id, Label, Side }
+import ./desk { Outcome }
 import ./group { Need, Traveler }
+import ./history { Action, Cause, Change, Event }
 import ./journey { Pass }
 import ./layover { Flight }
 import ./papers { DocumentId, Documents }
@@ -61,7 +63,15 @@ pub data TravelerView {
   passes: List<PassView>,
 }
 
-pub data PartyView { id: Text, arrival: Flight, departure: Flight, travelers: List<TravelerView> }
+// Only the reply to a change has `changes`.
+pub data PartyView {
+  id: Text,
+  arrival: Flight,
+  departure: Flight,
+  travelers: List<TravelerView>,
+  changes: List<ChangeView>? = none,
+}
+
 pub PartyView is Json
 
 pub fn of_party(id: Str, party: Party) -> PartyView {
@@ -80,4 +90,26 @@ pub fn of_party(id: Str, party: Party) -> PartyView {
   }
 
   PartyView { id, arrival: party.flights.arrival, departure: party.flights.departure, travelers }
+}
+
+pub data ChangeView { traveler: Id, action: Action, pass: PassView }
+
+fn of_change(change: Change) -> ChangeView {
+  ChangeView { traveler: change.traveler, action: change.action, pass: of_pass(change.pass) }
+}
+
+pub fn of_outcome(outcome: Outcome) -> PartyView {
+  PartyView { ..of_party(outcome.id, outcome.party), changes: outcome.changes.map(of_change) }
+}
+
+pub data EventView { at: Moment, by: Text?, cause: Cause, changes: List<ChangeView> }
+pub EventView is Json
+
+pub fn of_event(event: Event) -> EventView {
+  EventView {
+    at: event.at,
+    by: event.by,
+    cause: event.cause,
+    changes: event.changes.map(of_change),
+  }
 }

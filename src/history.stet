@@ -1,0 +1,43 @@
+// What happened to a party's passes, and why.
+import json { Json }
+import ./airport { Id }
+import ./journey { Pass }
+import ./party { Party }
+
+pub type Cause = registered | rebooked
+pub Cause is Json
+
+pub type Action = issued | amended | withdrawn
+pub Action is Json
+
+// `pass` is as it was after the change, or just before it was withdrawn.
+pub data Change { traveler: Id, action: Action, pass: Pass }
+
+// `by` is the name of the member of staff.
+pub data Event { at: Moment, by: Text?, cause: Cause, changes: List<Change> }
+
+// What a rework did to each traveler's passes.
+pub fn changes(before: Party, after: Party) -> List<Change> {
+  earlier = Map.of(before.travelers(), traveler => (traveler.id, traveler.journey.passes))
+  var found = List<Change>()
+  for traveler in after.travelers() {
+    old_passes = earlier.get(traveler.id) else panic("a rework adds no traveler")
+    new_passes = traveler.journey.passes
+    for pass in old_passes {
+      if new_passes.any(it => it.number == pass.number) { continue }
+      found.push(Change { traveler: traveler.id, action: :withdrawn, pass })
+    }
+
+    for pass in new_passes {
+      was = old_passes.first_where(it => it.number == pass.number)
+      if was?.revision == pass.revision { continue }
+      found.push(Change {
+        traveler: traveler.id,
+        action: if was is none { :issued } else { :amended },
+        pass,
+      })
+    }
+  }
+
+  found
+}
