@@ -3,7 +3,7 @@ import server/store
 import ./airport { Code, Id, Label }
 import ./journey { Journey, Stop }
 import ./layover { Layover }
-import ./papers { Documents }
+import ./papers { DocumentId, Documents }
 import ./route { Leg }
 
 // What staff have to arrange for a traveler.
@@ -134,4 +134,20 @@ fn Traveler.can_take(self, stops: [Stop]) -> Bool {
   first = stops.first() else return false
   (first.side is :landside) == (@journey.entered_on is not none)
     and stops[stops.size - 1].side is :airside
+}
+
+// Moves the whole group to the area of their passes at `position`, so a child never goes on alone.
+// `shown` has the document that each traveler showed.
+pub fn Group.advance(edit self, position: Size, now: Moment, shown: Map<Id, DocumentId>) {
+  require position < @travelers[0].journey.passes.size
+
+  var travelers = List<Traveler>()
+  for traveler in @travelers {
+    travelers.push(Traveler {
+      ..traveler,
+      journey: traveler.journey.advanced(position, now, shown.get(traveler.id)),
+    })
+  }
+
+  self = Group { travelers, seen_in: @travelers[0].journey.passes[position].stop.leg.area }
 }

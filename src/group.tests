@@ -1,3 +1,4 @@
+import error
 import ./airport { Airport }
 import ./layover { Flights }
 import ./papers { Document }
@@ -80,4 +81,18 @@ test "nobody crosses the border because the tables moved it" {
   tables.areas[each(0, 1)].side = :landside
   group.book(by_day(), tables: tables)
   expect not group.has_passes() and group.needs() == [[:rebooking], [:rebooking]]
+}
+
+test "nobody crosses the border unless the whole group shows its documents" {
+  var group = family([passport("FREE")], [passport("VISA", [permit("V1")])])
+  var shown = Map<Id, DocumentId>()
+  group.book(overnight())
+  before = copy group
+  shown["ann"] = passport("FREE").id()
+  expect group.advance(1, at("01T22:30"), shown) fails error.Error { code: "wrong_document", .. }
+  expect group == before
+
+  shown["kid"] = passport("VISA").id()
+  group.advance(1, at("01T22:30"), shown)
+  expect group.seen_in == "hall" and group.areas() == ["hall", "pier-b"]
 }

@@ -1,4 +1,5 @@
 // One traveler's passes, and which side of the border they're on.
+import error
 import server/store
 import ./airport { Label, Side }
 import ./border { Border, crossings, may_follow }
@@ -91,4 +92,54 @@ pub fn Journey.reissued(self, stops: [Stop], ways_in: [Entry]) -> Journey? {
 fn Pass.amended(self, stop: Stop, border: Border) -> Pass {
   is_changed = stop != @stop or border != @border
   Pass { number: @number, revision: @revision + Int(is_changed), stop, border }
+}
+
+// Returns the journey of someone who has just reached the area of the pass at `position`, and has
+// shown `shown`. The passes before it are used up. Fails with 409 if that takes them across the
+// border without the right document.
+pub fn Journey.advanced(self, position: Size, now: Moment, shown: DocumentId?) -> Journey {
+  require position < @passes.size
+
+  // Someone in the country stays there on the same papers, or leaves by showing the same document.
+  claim if succeeds and @entered_on is some(entry) {
+    result.entered_on == entry or (result.entered_on is none and shown == entry.document)
+  }
+
+  // Someone enters on the papers that this pass names, and by showing that document.
+  claim if succeeds and @entered_on is none and result.entered_on is some(entry) {
+    @passes[position].border == :enter(entry) and shown == entry.document
+  }
+
+  claim if succeeds {
+    result.issued == @issued
+      and result.passes.size == @passes.size - position
+      and every i, pass in result.passes {
+        earlier = @passes[position + i]
+        pass.number == earlier.number
+          and pass.stop.leg == if i == 0 { earlier.stop.leg.reached(now) } else { earlier.stop.leg }
+      }
+  }
+
+  for pass in @passes[..position] {
+    if pass.border.document_to_show() is not none {
+      fail error.conflict(
+        "An earlier pass crosses the border, so scan that first.",
+        code: "border_first",
+      )
+    }
+  }
+
+  pass = @passes[position]
+  if pass.border.document_to_show() is some(document) and shown != document {
+    fail error.conflict(
+      "Each traveler has to show the document that their pass names.",
+      code: "wrong_document",
+    )
+  }
+
+  entered_on = pass.border.entry()
+  var passes = copy @passes[position..]
+  passes[0].stop = Stop { ..pass.stop, leg: pass.stop.leg.reached(now), escorted_walk: false }
+  passes[0].border = if entered_on is some(entry) { :inside(entry) } else { :airside }
+  Journey { entered_on, passes, issued: @issued }
 }

@@ -36,3 +36,30 @@ test "two stays in one area have two passes" {
   expect Journey().along([stop("a", "01T12:00")]).along(night).numbers() == [(1, 2), (2, 1), (3, 1)]
   expect Journey().reissued(night, []) is none
 }
+
+fn night() -> Journey {
+  Journey().along([
+    stop("a", "01T11:00"),
+    stop("hall", "01T12:00"),
+    stop("b", "01T13:00"),
+    stop("c", "01T14:00"),
+  ])
+}
+
+test "the border is crossed one pass at a time, and on the pass's document" {
+  (now, right, wrong) = (at("01T11:00"), visa().document, each(none, some(passport("FREE").id())))
+  expect night().advanced(1, now, wrong) fails error.Error { code: "wrong_document", .. }
+  expect night().advanced(each(2, 3), now, right) fails error.Error { code: "border_first", .. }
+
+  inside = night().advanced(1, now, right)
+  expect inside.entered_on == visa() and inside.numbers() == [(2, 1), (3, 1), (4, 1)]
+  expect inside.passes[0].border.single_permit() is none
+  expect inside.advanced(1, now, wrong) fails error.Error { code: "wrong_document", .. }
+  expect inside.advanced(2, now, right) fails error.Error { code: "border_first", .. }
+  expect inside.advanced(1, now, right).entered_on is none
+}
+
+test "passes on one side of the border may be skipped" {
+  journey = Journey().along([stop("a", "01T11:00"), stop("b", "01T12:00"), stop("c", "01T13:00")])
+  expect journey.advanced(2, at("01T12:00"), none).numbers() == [(3, 1)]
+}

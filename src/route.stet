@@ -12,6 +12,9 @@ pub Walk is Json
 // A stay in one area, and the walk that leads to it. A route's first leg has no walk.
 pub data Leg { area: Id, walk: Walk?, from: Moment, until: Moment }
 
+// What's left of a leg for someone who has just reached its area.
+pub fn Leg.reached(self, now: Moment) -> Leg { Leg { ..self, walk: none, from: now } }
+
 pub fn is_permitted(times: Timetable, trip: Trip, legs: [Leg]) -> Bool {
   first = legs.first() else return false
   last = legs.last() else return false
