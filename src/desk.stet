@@ -2,9 +2,11 @@
 // change.
 import error
 import server/saved_state { Tx }
+import ./airport { Id }
 import ./group { Rework }
 import ./history { Cause, Change, Event }
-import ./layover { Flight, Flights, Layover }
+import ./layover { Flight, Flights, Layover, too_late }
+import ./papers { DocumentId, Entry }
 import ./party { Party }
 import ./state { State }
 
@@ -23,6 +25,14 @@ pub fn register(edit state: State, edit tx: Tx, party: Party) -> Outcome {
 // A flight that's left out stays as it is.
 pub fn rebook(edit state: State, tx: Tx, id: Str, arrival: Flight?, departure: Flight?) -> Outcome {
   var party = find(state, id)
+  has_arrived = party.groups.any(group => group.seen_in is not none)
+  if has_arrived and arrival is some(flight) and flight != party.flights.arrival {
+    fail error.conflict(
+      "The party has been scanned, so its arrival can't change.",
+      code: "already_arrived",
+    )
+  }
+
   party.flights = Flights {
     arrival: arrival else party.flights.arrival,
     departure: departure else party.flights.departure,
@@ -30,6 +40,54 @@ pub fn rebook(edit state: State, tx: Tx, id: Str, arrival: Flight?, departure: F
 
   party.flights.validate(state.airport())
   rework(edit state, tx, id, party, :start_afresh, :rebooked)
+}
+
+// Amends the passes that the tables or the register of permits no longer allow.
+pub fn review(edit state: State, tx: Tx, id: Str) -> Outcome {
+  rework(edit state, tx, id, find(state, id), :keep_if_permitted, :reviewed)
+}
+
+// Records that a traveler's group has reached the area of one of their passes. If they're late, the
+// rest of their way is planned again from there.
+pub fn scan(
+  edit state: State,
+  tx: Tx,
+  id: Str,
+  traveler: Str,
+  number: Int,
+  shown: Map<Id, DocumentId>,
+) -> Outcome {
+  Outcome { party: reviewed, changes: review_changes, .. } = review(edit state, tx, id)
+  (group, member) = reviewed.locate(traveler)
+  before = reviewed.groups[group]
+  passes = before.travelers[member].journey.passes
+  position = passes.find_where(pass => pass.number == number) else fail error.conflict(
+    "This pass has been withdrawn or used, or was never issued.",
+    code: "pass_not_valid",
+  )
+  if position == 0 and before.seen_in is not none {
+    fail error.conflict("This pass has been scanned already.", code: "already_scanned")
+  }
+
+  var layover = Layover(state.airport(), reviewed.flights, this_minute(tx)), moved = copy reviewed
+  layover.check_can_reach(passes[position].stop.leg)
+  moved.groups[group].advance(position, this_minute(tx), shown)
+
+  var scanned = List<Change>()
+  for each_traveler in before.travelers {
+    pass = each_traveler.journey.passes[position]
+    if pass.border is :enter(Entry { permit: some(permit), .. }) {
+      state.permits.use_up(permit, id)
+    }
+
+    scanned.push(Change { traveler: each_traveler.id, action: :scanned, pass })
+  }
+
+  var reworked = copy moved
+  reworked.rework(id, edit layover, state.permits, :keep_if_permitted)
+  if not reworked.groups[group].has_passes() { fail too_late() }
+  saved = save(edit state, tx, id, reworked, :scanned, scanned + history.changes(moved, reworked))
+  Outcome { ..saved, changes: review_changes + saved.changes }
 }
 
 fn rework(edit state: State, tx: Tx, id: Str, party: Party, how: Rework, cause: Cause) -> Outcome {
@@ -51,8 +109,11 @@ fn save(
   state.permits.replace_promises(id, promised_before, party.promised_permits())
   state.parties.put(id, party)
 
-  event = Event { at: tx.now, by: tx.members.get(tx.user_id)?.name, cause, changes }
-  state.history.insert((id, state.history.count_under(id)), event)
+  if cause is not :reviewed or not changes.is_empty() {
+    event = Event { at: tx.now, by: tx.members.get(tx.user_id)?.name, cause, changes }
+    state.history.insert((id, state.history.count_under(id)), event)
+  }
+
   Outcome { id, party, changes }
 }
 

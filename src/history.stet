@@ -4,13 +4,13 @@ import ./airport { Id }
 import ./journey { Pass }
 import ./party { Party }
 
-pub type Cause = registered | rebooked
+pub type Cause = registered | rebooked | scanned | reviewed
 pub Cause is Json
 
-pub type Action = issued | amended | withdrawn
+pub type Action = issued | amended | withdrawn | scanned
 pub Action is Json
 
-// `pass` is as it was after the change, or just before it was withdrawn.
+// `pass` is as it was after the change, or just before it was withdrawn or scanned.
 pub data Change { traveler: Id, action: Action, pass: Pass }
 
 // `by` is the name of the member of staff.

@@ -1,4 +1,5 @@
 // A party's flights, and the routes that the airport offers between them.
+import error
 import json { Json }
 import time { Date }
 import zone { Zone }
@@ -7,7 +8,7 @@ import ./journey { Stop }
 import ./papers { Stay }
 import ./route { Leg, Trip, is_permitted }
 import ./search { best_route }
-import ./timetable { Timetable }
+import ./timetable { Timetable, is_open }
 
 pub type FlightTime = Moment
   where 1970 <= time.date(it).year <= 9998, "must be in the years 1970 to 9998"
@@ -86,6 +87,25 @@ pub fn Layover.fresh_route(edit self, seen_in: Id?) -> List<Leg>? {
 pub fn Layover.still_permits(self, seen_in: Id?, legs: [Leg]) -> Bool {
   start = legs.first()?.from else return false
   start >= @flights.arrival.at and is_permitted(@times, @trip(seen_in, start), legs)
+}
+
+// Fails with 409 unless people may come into this leg's area now. The leg is of a permitted route.
+pub fn Layover.check_can_reach(self, leg: Leg) {
+  if @now + 1m <= (leg.walk?.sets_off else leg.from) {
+    fail error.conflict("This pass's time hasn't come.", code: "too_early")
+  }
+
+  if @now > @flights.departure.at { fail too_late() }
+
+  // People can't help where their flight has left them.
+  place = @times.position(leg.area) else panic("a permitted route's areas exist")
+  if leg.walk is not none and not is_open(@times.places[place].closed, @now, @now) {
+    fail error.conflict("This pass's area is closed.", code: "area_closed")
+  }
+}
+
+pub fn too_late() -> error.Error {
+  error.conflict("There's no longer a permitted way from here to the flight.", code: "too_late")
 }
 
 // A permitted route as one traveler is to take it. `is_watched` says that their documents don't let

@@ -2,10 +2,11 @@
 // 2027-03-01, just after 09:00 UTC.
 import json
 import tasks
-import server/scenarios { Reply, TestClient, anonymous, as_user, power_loss, start }
+import server/scenarios { Reply, TestClient, anonymous, as_user, power_loss, start, wait }
+import ./airport { Code }
 import ./layover { Flights }
 import ./papers { Document }
-import ./samples { flights, passport, permit, tables_json }
+import ./samples { at, flights, passport, permit, tables_json }
 
 fn with_server(scene: fn()) {
   scenarios.run(main, settings: ["ADMIN_NAME=boss", "ADMIN_PASSWORD=boss password"], scene)
@@ -226,5 +227,112 @@ test "a permit moves with a rebooking, and is free again once no pass counts on 
     expect areas(rebook(agent, second, overnight())) == ""
     expect areas(rebook(agent, first, by_day())) == "pier-a pier-b"
     expect areas(rebook(agent, second, overnight())) == "pier-a hall pier-b"
+  })
+}
+
+// A long wait can end a millisecond short, so this aims a second into the minute.
+fn wait_until(day_and_time: Str) { wait(at(day_and_time) + 1s - Clock.now()) }
+
+// Scans one of Ann's passes. The issuers are those of the passports that she and her child show.
+fn scan(
+  agent: TestClient,
+  party: Reply,
+  pass: Int,
+  ann: Code = "FREE",
+  kid: Code = "VISA",
+) -> Reply {
+  shown = json.object().put("ann", passport(ann).id()).put("kid", passport(kid).id())
+  agent.post(
+    "{path_of(party)}/scans",
+    json.object().put("traveler", "ann").put("pass", pass).object("shown", shown).finish(),
+  )
+}
+
+test "a family goes through a night, and its permit is then spent for good" with scenarios {
+  with_server(() => {
+    agent = open_desk()
+    party = register(agent, overnight(), family())
+    expect scan(agent, party, 1).text_at("error") == "too_early"
+
+    wait_until("01T22:00")
+    expect changes(scan(agent, party, 1)) == ["ann scanned 1", "kid scanned 1"]
+    expect scan(agent, party, 1).text_at("error") == "already_scanned"
+    expect rebook(agent, party, flights("01T22:10", "02T07:00")).text_at("error")
+      == "already_arrived"
+
+    wait_until("01T22:30")
+    expect scan(agent, party, 2, kid: "FREE").text_at("error") == "wrong_document"
+    entered = scan(agent, party, 2)
+    expect areas(entered, 1) == "hall pier-b"
+      and entered.text_at("travelers.1.entered_on.issuer") == "VISA"
+    expect scan(agent, party, 1).text_at("error") == "pass_not_valid"
+
+    wait_until("02T04:30")
+    expect scan(agent, party, 3).text_at("error") == "area_closed"
+    wait_until("02T05:00")
+    left = scan(agent, party, 3)
+    expect areas(left, 1) == "pier-b" and not left.contains("entered_on")
+
+    // A second night would take a second permit, whether it's for this party or another.
+    second_night = rebook(agent, party, flights("01T22:00", "03T07:00"))
+    expect areas(second_night) == "" and needs(second_night, 1) == `["entry_permit"]`
+    expect needs(register(agent, flights("08T22:00", "09T07:00"), family()), 1)
+      == `["entry_permit"]`
+  })
+}
+
+test "a rebooking starts from the last scan, and a longer stay takes no second permit"
+    with scenarios {
+  with_server(() => {
+    agent = open_desk()
+    party = register(agent, overnight(), family())
+    wait_until("01T22:30")
+    expect scan(agent, party, 2).status() == 200
+
+    longer = rebook(agent, party, flights("01T22:00", "04T07:00", "pier-a"))
+    expect areas(longer, 1) == "hall pier-a" and needs(longer, 1) == "[]"
+    expect longer.text_at("travelers.1.passes.1.crossing.document.issuer") == "VISA"
+
+    wait_until("02T06:00")
+    expect scan(agent, party, 3).text_at("error") == "pass_not_valid"
+  })
+}
+
+test "a late scan amends the passes, unless it leaves no way to the flight" with scenarios {
+  with_server(() => {
+    agent = open_desk()
+    party = register(agent, overnight(), family())
+    wait_until("02T06:30")
+    expect scan(agent, party, 2).text_at("error") == "too_late"
+
+    // That refusal spent nothing.
+    expect areas(rebook(agent, party, flights("02T06:00", "02T07:50")), 1) == "pier-a hall pier-b"
+    wait_until("02T07:05")
+    late = scan(agent, party, 2)
+    expect changes(late).has("kid amended 3")
+      and late.text_at("travelers.1.passes.1.from") == "2027-03-02T07:45:00.000Z"
+
+    wait_until("02T07:51")
+    expect scan(agent, party, 3).text_at("error") == "too_late"
+  })
+}
+
+test "when a scan races with a rebooking, the permit is either spent or free" with scenarios {
+  with_server(() => {
+    agent = open_desk()
+    party = register(agent, flights("01T09:00", "02T07:00"), family())
+    wait_until("01T09:30")
+    replies = simulate(only: [], () => tasks.map_index(3, i => {
+      if i == 0 {
+        rebook(agent, party, flights("01T09:00", "01T14:00"))
+      } else {
+        scan(agent, party, 2)
+      }
+    }))
+
+    entries = replies[1..].count(reply => reply.status() == 200)
+    expect replies[0].status() == 200 and entries <= 1
+    expect agent.get(path_of(party)).contains("entered_on") == (entries == 1)
+    expect (areas(register(agent, overnight(), family())) == "") == (entries == 1)
   })
 }

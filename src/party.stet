@@ -12,6 +12,15 @@ pub data Party { flights: Flights, groups: List<Group> }
 
 pub fn Party.travelers(self) -> List<Traveler> { @groups.flat_map(group => group.travelers) }
 
+// The positions of a traveler's group, and of the traveler in it. Fails with 404.
+pub fn Party.locate(self, traveler: Str) -> (Size, Size) {
+  for i, group in @groups {
+    if group.travelers.find_where(it => it.id == traveler) is some(j) { return (i, j) }
+  }
+
+  fail error.not_found("The party has no such traveler.")
+}
+
 fn Party.permits(self) -> List<Permit> {
   @travelers().flat_map(traveler => traveler.documents.flat_map(document => document.permits))
 }

@@ -7,7 +7,7 @@ import ./airport { Id, Label }
 import ./desk
 import ./group { Group, Traveler }
 import ./layover { Flight, Flights }
-import ./papers { Documents }
+import ./papers { DocumentId, Documents }
 import ./party { Party }
 import ./state { database }
 import ./views { EventView, PartyView }
@@ -16,6 +16,7 @@ pub fn add_routes(edit router: http.Router<Text>) {
   router.read("GET /parties/:id", show)
   router.read("GET /parties/:id/history", show_history)
   router.write("POST /parties/:id/rebook", rebook)
+  router.write("POST /parties/:id/scans", scan)
   router.with(http.Options { max_body: 2_000_000 }, group => group.write("POST /parties", register))
 }
 
@@ -63,6 +64,18 @@ fn rebook(caller: SignedIn<Text>, request: Request, id: Str, sent: Rebooking) ->
     http.json_of(
       200,
       views.of_outcome(desk.rebook(edit state, tx, id, sent.arrival, sent.departure)),
+    )
+  })
+}
+
+// At the border, `shown` has a document for everyone in the group, by their ids.
+data Scan is Json { traveler: Id, pass: Int, shown: Map<Id, DocumentId> = Map() }
+
+fn scan(caller: SignedIn<Text>, request: Request, id: Str, sent: Scan) -> Response {
+  database.write(request, caller, (state, tx) => {
+    http.json_of(
+      200,
+      views.of_outcome(desk.scan(edit state, tx, id, sent.traveler, sent.pass, sent.shown)),
     )
   })
 }

@@ -59,6 +59,8 @@ pub data TravelerView {
   name: Label,
   accompanied_by: Id?,
   documents: Documents,
+  seen_in: Id?,
+  entered_on: DocumentId?,
   needs: List<Need>,
   passes: List<PassView>,
 }
@@ -83,6 +85,8 @@ pub fn of_party(id: Str, party: Party) -> PartyView {
         name: traveler.name,
         accompanied_by: if i > 0 { group.travelers[0].id } else { none },
         documents: traveler.documents,
+        seen_in: group.seen_in,
+        entered_on: traveler.journey.entered_on?.document,
         needs: traveler.needs(),
         passes: traveler.journey.passes.map(of_pass),
       })
