@@ -6,7 +6,7 @@ import ./airport { Id }
 import ./group { Rework }
 import ./history { Cause, Change, Event }
 import ./layover { Flight, Flights, Layover, too_late }
-import ./papers { DocumentId, Entry }
+import ./papers { DocumentId, Documents, Entry }
 import ./party { Party }
 import ./state { State }
 
@@ -40,6 +40,22 @@ pub fn rebook(edit state: State, tx: Tx, id: Str, arrival: Flight?, departure: F
 
   party.flights.validate(state.airport())
   rework(edit state, tx, id, party, :start_afresh, :rebooked)
+}
+
+// Replaces a traveler's documents and permits. If they're in the country, they still leave on the
+// document that they entered on, whether or not it's among the new ones.
+pub fn set_documents(
+  edit state: State,
+  tx: Tx,
+  id: Str,
+  traveler: Str,
+  documents: Documents,
+) -> Outcome {
+  var party = find(state, id)
+  (group, member) = party.locate(traveler)
+  party.groups[group].set_documents(member, documents)
+  party.validate()
+  rework(edit state, tx, id, party, :keep_if_permitted, :new_documents)
 }
 
 // Amends the passes that the tables or the register of permits no longer allow.

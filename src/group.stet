@@ -1,4 +1,5 @@
 // An adult and the children who are with them, who always share one route.
+import time { Date }
 import server/store
 import ./airport { Code, Id, Label }
 import ./journey { Journey, Stop }
@@ -124,8 +125,17 @@ fn Traveler.along(self, legs: [Leg], layover: Layover, taken: [Code]) -> Travele
   var lacks = List<Need>()
   if not has_route { lacks.push(:rebooking) }
   if transit is none or (is_kept_out and not permit_would_help) { lacks.push(:document) }
-  if is_kept_out and permit_would_help { lacks.push(:entry_permit) }
+  if (is_kept_out and permit_would_help) or @outstays_permit(last_day) { lacks.push(:entry_permit) }
   Traveler { ..self, journey: issued else @journey.withdrawn(), lacks }
+}
+
+// A delay can keep someone in the country after their permit ends. They keep their passes, since
+// they have to be able to leave, and staff can extend the permit among their documents.
+fn Traveler.outstays_permit(self, last_day: Date) -> Bool {
+  used = @journey.entered_on?.permit else return false
+  listed =
+    @documents.flat_map(document => document.permits).filter(permit => permit.number == used.number)
+  (listed.first()?.expires else used.expires) < last_day
 }
 
 // New tables may have moved an area to the other side of the border, and nobody crosses it that
@@ -150,4 +160,11 @@ pub fn Group.advance(edit self, position: Size, now: Moment, shown: Map<Id, Docu
   }
 
   self = Group { travelers, seen_in: @travelers[0].journey.passes[position].stop.leg.area }
+}
+
+// The passes may no longer be right afterward, so rework the group before it's saved.
+pub fn Group.set_documents(edit self, member: Size, take documents: Documents) {
+  require member < @travelers.size
+
+  @travelers[member].documents = documents
 }

@@ -5,8 +5,8 @@ import tasks
 import server/scenarios { Reply, TestClient, anonymous, as_user, power_loss, start, wait }
 import ./airport { Code }
 import ./layover { Flights }
-import ./papers { Document }
-import ./samples { at, flights, passport, permit, tables_json }
+import ./papers { Document, Permit }
+import ./samples { at, flights, march, passport, permit, tables_json }
 
 fn with_server(scene: fn()) {
   scenarios.run(main, settings: ["ADMIN_NAME=boss", "ADMIN_PASSWORD=boss password"], scene)
@@ -334,5 +334,70 @@ test "when a scan races with a rebooking, the permit is either spent or free" wi
     expect replies[0].status() == 200 and entries <= 1
     expect agent.get(path_of(party)).contains("entered_on") == (entries == 1)
     expect (areas(register(agent, overnight(), family())) == "") == (entries == 1)
+  })
+}
+
+fn set_documents(
+  agent: TestClient,
+  party: Reply,
+  traveler: Str,
+  documents: List<Document>,
+) -> Reply {
+  agent.put(
+    "{path_of(party)}/travelers/{traveler}/documents",
+    json.object().put("documents", documents).finish(),
+  )
+}
+
+test "passes follow a permit as it's granted and taken away" with scenarios {
+  with_server(() => {
+    agent = open_desk()
+    party = register(agent, overnight(), family() + [adult("bo", passport("VISA"))])
+    expect needs(party, 2) == `["entry_permit"]`
+    expect set_documents(agent, party, "bo", [passport("VISA", [permit("V1")])]).text_at("error")
+      == "duplicate_permit"
+    expect set_documents(agent, party, "cy", []).status() == 404
+
+    granted = set_documents(agent, party, "bo", [passport("VISA", [permit("V2")])])
+    expect changes(granted) == ["bo issued 1", "bo issued 2", "bo issued 3"]
+      and needs(granted, 2) == "[]"
+
+    revoked = set_documents(agent, party, "kid", [passport("VISA")])
+    expect areas(revoked, 0) == "" and areas(revoked, 1) == "" and areas(revoked, 2) != ""
+    wait_until("01T22:30")
+    expect scan(agent, party, 2).text_at("error") == "pass_not_valid"
+  })
+}
+
+test "someone leaves on the document they entered on, even after it's replaced by a better one"
+    with scenarios {
+  with_server(() => {
+    agent = open_desk()
+    party = register(agent, overnight(), family())
+    wait_until("01T22:30")
+    expect scan(agent, party, 2).status() == 200
+    expect changes(set_documents(agent, party, "kid", [passport("FREE")])).is_empty()
+
+    // That holds even if the passes are withdrawn, and new ones issued.
+    expect areas(rebook(agent, party, flights("01T22:00", "01T22:40"))) == ""
+    expect changes(rebook(agent, party, overnight())).has("kid issued 5")
+    wait_until("02T05:00")
+    expect scan(agent, party, 5, kid: "FREE").text_at("error") == "wrong_document"
+    expect scan(agent, party, 5, kid: "VISA").status() == 200
+  })
+}
+
+test "someone whose stay outlasts their permit needs it extended, and can still leave"
+    with scenarios {
+  with_server(() => {
+    agent = open_desk()
+    short = Permit { ..permit("V1"), expires: march(2) }
+    party = register(agent, overnight(), [adult("ann", passport("VISA", [short]))])
+    wait_until("01T22:30")
+    expect needs(scan(agent, party, 2, ann: "VISA")) == "[]"
+
+    longer = rebook(agent, party, flights("01T22:00", "03T07:00"))
+    expect areas(longer) == "hall pier-b" and needs(longer) == `["entry_permit"]`
+    expect needs(set_documents(agent, party, "ann", [passport("VISA", [permit("V1")])])) == "[]"
   })
 }

@@ -17,6 +17,7 @@ pub fn add_routes(edit router: http.Router<Text>) {
   router.read("GET /parties/:id/history", show_history)
   router.write("POST /parties/:id/rebook", rebook)
   router.write("POST /parties/:id/scans", scan)
+  router.write("PUT /parties/:id/travelers/:traveler/documents", set_documents)
   router.with(http.Options { max_body: 2_000_000 }, group => group.write("POST /parties", register))
 }
 
@@ -76,6 +77,23 @@ fn scan(caller: SignedIn<Text>, request: Request, id: Str, sent: Scan) -> Respon
     http.json_of(
       200,
       views.of_outcome(desk.scan(edit state, tx, id, sent.traveler, sent.pass, sent.shown)),
+    )
+  })
+}
+
+data NewDocuments is Json { documents: Documents }
+
+fn set_documents(
+  caller: SignedIn<Text>,
+  request: Request,
+  id: Str,
+  traveler: Str,
+  sent: NewDocuments,
+) -> Response {
+  database.write(request, caller, (state, tx) => {
+    http.json_of(
+      200,
+      views.of_outcome(desk.set_documents(edit state, tx, id, traveler, sent.documents)),
     )
   })
 }
