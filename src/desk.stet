@@ -58,6 +58,13 @@ pub fn set_documents(
   rework(edit state, tx, id, party, :keep_if_permitted, :new_documents)
 }
 
+pub fn hand_over(edit state: State, tx: Tx, id: Str, child: Str, adult: Str) -> Outcome {
+  party = find(state, id)
+  var layover = Layover(state.airport(), party.flights, this_minute(tx)), reworked = copy party
+  reworked.hand_over(id, child, adult, edit layover, state.permits)
+  save(edit state, tx, id, reworked, :handed_over, history.changes(party, reworked))
+}
+
 // Amends the passes that the tables or the register of permits no longer allow.
 pub fn review(edit state: State, tx: Tx, id: Str) -> Outcome {
   rework(edit state, tx, id, find(state, id), :keep_if_permitted, :reviewed)

@@ -168,3 +168,15 @@ pub fn Group.set_documents(edit self, member: Size, take documents: Documents) {
 
   @travelers[member].documents = documents
 }
+
+// Removes one of the children, and returns them with the passes that they had.
+pub fn Group.release(edit self, member: Size) -> Traveler {
+  require 1 <= member < @travelers.size
+
+  @travelers.remove(member)
+}
+
+// Takes in a child who is where the group is, and gives them the same route as the adult.
+pub fn Group.adopt(edit self, child: Traveler, edit layover: Layover, taken: [Code]) {
+  self = planned(@travelers + [child], @seen_in, edit layover, taken, :keep_if_permitted)
+}

@@ -4,7 +4,7 @@ import ./airport { Id }
 import ./journey { Pass }
 import ./party { Party }
 
-pub type Cause = registered | rebooked | scanned | reviewed | new_documents
+pub type Cause = registered | rebooked | scanned | reviewed | new_documents | handed_over
 pub Cause is Json
 
 pub type Action = issued | amended | withdrawn | scanned

@@ -401,3 +401,27 @@ test "someone whose stay outlasts their permit needs it extended, and can still 
     expect needs(set_documents(agent, party, "ann", [passport("VISA", [permit("V1")])])) == "[]"
   })
 }
+
+fn hand_over(agent: TestClient, party: Reply, child: Str, to: Str) -> Reply {
+  agent.put("{path_of(party)}/travelers/{child}/adult", json.object().put("adult", to).finish())
+}
+
+test "a child who's handed to another adult shares that adult's route, or lack of one"
+    with scenarios {
+  with_server(() => {
+    agent = open_desk()
+    party = register(agent, overnight(), family() + [adult("bo", passport("VISA"))])
+    with_bo = hand_over(agent, party, "kid", "bo")
+    expect changes(with_bo) == ["kid withdrawn 1", "kid withdrawn 2", "kid withdrawn 3"]
+    expect with_bo.text_at("travelers.2.accompanied_by") == "bo"
+    expect changes(hand_over(agent, party, "kid", "ann"))
+      == ["kid issued 4", "kid issued 5", "kid issued 6"]
+    expect changes(hand_over(agent, party, "kid", "ann")).is_empty()
+    expect hand_over(agent, party, "bo", "ann").text_at("error") == "not_child_and_adult"
+    expect hand_over(agent, party, "kid", "kid").text_at("error") == "not_child_and_adult"
+
+    wait_until("01T22:30")
+    expect scan(agent, party, 2).status() == 200
+    expect hand_over(agent, party, "kid", "bo").text_at("error") == "not_together"
+  })
+}

@@ -53,9 +53,42 @@ pub fn Party.validate(self) {
   )
 }
 
-// `id` is the party's own.
+// The numbers of the party's permits that are spent or promised elsewhere. Here and below, `id` is
+// the party's own.
+fn Party.taken_permits(self, id: Str, register: Register) -> List<Code> {
+  @permits().filter(permit => not register.is_available(permit, id)).map(permit => permit.number)
+}
+
 pub fn Party.rework(edit self, id: Str, edit layover: Layover, register: Register, how: Rework) {
-  taken =
-    @permits().filter(permit => not register.is_available(permit, id)).map(permit => permit.number)
+  taken = @taken_permits(id, register)
   for edit group in @groups { group.rework(edit layover, taken, how) }
+}
+
+// Puts a child with another of the party's adults, who has to be in the same area.
+pub fn Party.hand_over(
+  edit self,
+  id: Str,
+  child: Str,
+  adult: Str,
+  edit layover: Layover,
+  register: Register,
+) {
+  (from, member) = @locate(child)
+  (to, adult_member) = @locate(adult)
+  if member == 0 or adult_member != 0 {
+    fail error.conflict(
+      "Only a child can be handed over, and only to an adult.",
+      code: "not_child_and_adult",
+    )
+  }
+
+  arrival = @flights.arrival.area
+  if (@groups[from].seen_in else arrival) != (@groups[to].seen_in else arrival) {
+    fail error.conflict("The child and the adult are in different areas.", code: "not_together")
+  }
+
+  taken = @taken_permits(id, register)
+  released = @groups[from].release(member)
+  @groups[to].adopt(released, edit layover, taken)
+  @groups[from].rework(edit layover, taken, :keep_if_permitted)
 }

@@ -18,6 +18,7 @@ pub fn add_routes(edit router: http.Router<Text>) {
   router.write("POST /parties/:id/rebook", rebook)
   router.write("POST /parties/:id/scans", scan)
   router.write("PUT /parties/:id/travelers/:traveler/documents", set_documents)
+  router.write("PUT /parties/:id/travelers/:traveler/adult", hand_over)
   router.with(http.Options { max_body: 2_000_000 }, group => group.write("POST /parties", register))
 }
 
@@ -95,5 +96,19 @@ fn set_documents(
       200,
       views.of_outcome(desk.set_documents(edit state, tx, id, traveler, sent.documents)),
     )
+  })
+}
+
+data Handover is Json { adult: Id }
+
+fn hand_over(
+  caller: SignedIn<Text>,
+  request: Request,
+  id: Str,
+  traveler: Str,
+  sent: Handover,
+) -> Response {
+  database.write(request, caller, (state, tx) => {
+    http.json_of(200, views.of_outcome(desk.hand_over(edit state, tx, id, traveler, sent.adult)))
   })
 }
