@@ -13,7 +13,7 @@ pub Action is Json
 // `pass` is as it was after the change, or just before it was withdrawn or scanned.
 pub data Change { traveler: Id, action: Action, pass: Pass }
 
-// `by` is the name of the member of staff.
+// `by` is the name of the member of staff, and none if new tables made the server act by itself.
 pub data Event { at: Moment, by: Text?, cause: Cause, changes: List<Change> }
 
 // What a rework did to each traveler's passes.

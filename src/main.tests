@@ -2,7 +2,7 @@
 // 2027-03-01, just after 09:00 UTC.
 import json
 import tasks
-import server/scenarios { Reply, TestClient, anonymous, as_user, power_loss, start, wait }
+import server/scenarios { Reply, TestClient, anonymous, as_user, kill, power_loss, start, wait }
 import ./airport { Code }
 import ./layover { Flights }
 import ./papers { Document, Permit }
@@ -423,5 +423,48 @@ test "a child who's handed to another adult shares that adult's route, or lack o
     wait_until("01T22:30")
     expect scan(agent, party, 2).status() == 200
     expect hand_over(agent, party, "kid", "bo").text_at("error") == "not_together"
+  })
+}
+
+// The sample tables, with the bus out of service.
+fn without_bus() -> Text { tables_json.replace(`"20:00"`, `"08:00"`) }
+
+test "new tables rework the passes that they don't permit, and no others, despite a crash"
+    with scenarios {
+  with_server(() => {
+    agent = open_desk()
+    by_bus = register(agent, flights("01T09:00", "01T14:00"), [
+      adult("ann", passport("FREE")),
+      adult("bo", passport("VISA")),
+    ])
+    on_foot = register(agent, flights("01T09:00", "02T07:00"), family())
+    gone = register(agent, flights("01T09:00", "01T09:30"), family())
+
+    wait_until("01T10:00")
+    expect log_in("boss").put("/tables", without_bus()).status() == 204
+    kill()
+    start([])
+    wait(1m)
+
+    reworked = agent.get(path_of(by_bus))
+    expect areas(reworked, 0) == "pier-a hall pier-b" and needs(reworked, 1) == `["entry_permit"]`
+    expect agent.get("{path_of(by_bus)}/history").text_at("events.1.cause") == "reviewed"
+    for party in [on_foot, gone] {
+      expect agent.get(path_of(party)).json_at("travelers") == party.json_at("travelers")
+      expect agent.get("{path_of(party)}/history").int_at("events.size") == 1
+    }
+  })
+}
+
+test "a scan goes by the new tables, even if it comes before the party's review" with scenarios {
+  with_server(() => {
+    (agent, boss) = (open_desk(), log_in("boss"))
+    party = register(agent, flights("01T09:00", "02T07:00"), family())
+    refusal = simulate(only: [], () => {
+      expect boss.put("/tables", tables_json.replace(`"with_permit"`, `"refused"`)).status() == 204
+      scan(agent, party, 2)
+    })
+
+    expect refusal.text_at("error") == "pass_not_valid"
   })
 }

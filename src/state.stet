@@ -12,9 +12,24 @@ pub const supervisor = 1
 
 const tables_key = "current"
 
+pub data PartyIndexes { departure: store.Index<Moment> }
+
+pub PartyIndexes is store.Indexes<Text, Party> {
+  fn add_keys(edit self, _id: Text, party: Party) { @departure.add(party.flights.departure.at) }
+}
+
+// A party that's still to be checked against new tables.
+pub data Review { asked_at: Moment }
+pub data ReviewIndexes { due: store.Due }
+
+pub ReviewIndexes is store.Indexes<Text, Review> {
+  fn add_keys(edit self, _party: Text, review: Review) { @due.add(review.asked_at) }
+}
+
 pub type State {
   tables: store.Table<Text, Airport> = store.Table(),
-  pub parties: store.Table<Text, Party> = store.Table(),
+  pub parties: store.Table<Text, Party, store.InMemory, PartyIndexes> = store.Table(),
+  pub reviews: store.Table<Text, Review, store.InMemory, ReviewIndexes> = store.Table(),
   pub history: store.Table<(Text, Int), Event> = store.Table(),  // by party, in order
   pub permits: Register = Register(),
 }
@@ -28,9 +43,14 @@ pub fn State.airport(self) -> Airport {
     else fail error.conflict("The airport's tables haven't been supplied.", code: "no_tables")
 }
 
-pub fn State.set_airport(edit self, take tables: Airport) {
+// Each party whose flight is still to go is then reviewed in a change of its own, since all of them
+// at once would hold up the desk.
+pub fn State.set_airport(edit self, take tables: Airport, now: Moment) {
   tables.validate()
   @tables.put(tables_key, tables)
+  for id in @parties.all_by(it => it.departure).from(now).keys() {
+    @reviews.put(id, Review { asked_at: now })
+  }
 }
 
 pub State is saved_state.Stored {
@@ -40,7 +60,7 @@ pub State is saved_state.Stored {
   // saved.
   fn rules(before: State, after: State, edit tx: Tx) {
     // A new table won't compile until it's listed here.
-    State { tables, parties, history, permits } = after
+    State { tables, parties, reviews: _, history, permits } = after
 
     by_supervisor = tables.all_changes(before.tables, (_, _, _) => tx.role >= supervisor)
     tx.guard_rule("only a supervisor changes the tables", by_supervisor)

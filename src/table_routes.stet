@@ -1,11 +1,15 @@
-// The routes for the airport's tables.
+// The routes for the airport's tables, and the job that brings passes into line with new ones.
 import server/http { Request, Response, SignedIn, Staff }
+import server/jobs
+import server/saved_state { Tx }
 import server/verbs { Verbs }
 import ./airport { Airport }
-import ./state { database }
+import ./desk
+import ./state { State, database }
 
 pub fn add_routes(edit router: http.Router<Text>) {
   router.read("GET /tables", (_: SignedIn<Text>) => database.state().airport())
+  router.background(() => jobs.when_due(database, s => s.reviews.times(it => it.due), review))
   router.with(
     http.Options { max_body: 2_000_000 },
     // allow(mass-assignment): A supervisor is meant to set every field of the tables.
@@ -14,8 +18,13 @@ pub fn add_routes(edit router: http.Router<Text>) {
 }
 
 fn replace_tables(caller: Staff<Text>, request: Request, tables: Airport) -> Response {
-  database.write(request, caller, (state, _) => {
-    state.set_airport(tables)
+  database.write(request, caller, (state, tx) => {
+    state.set_airport(tables, tx.now)
     http.empty(204)
   })
+}
+
+fn review(edit state: State, edit tx: Tx, party: Str) {
+  _ = desk.review(edit state, tx, party)
+  state.reviews.remove(party)
 }
