@@ -17,7 +17,7 @@ pub data Outcome { id: Text, party: Party, changes: List<Change> }
 
 pub fn register(edit state: State, edit tx: Tx, party: Party) -> Outcome {
   party.validate()
-  party.flights.validate(state.airport())
+  party.flights.validate(state.airport(), this_minute(tx))
   id = tx.new_id()
   rework(edit state, tx, id, party, :start_afresh, :registered)
 }
@@ -38,7 +38,7 @@ pub fn rebook(edit state: State, tx: Tx, id: Str, arrival: Flight?, departure: F
     departure: departure else party.flights.departure,
   }
 
-  party.flights.validate(state.airport())
+  party.flights.validate(state.airport(), this_minute(tx), has_arrived)
   rework(edit state, tx, id, party, :start_afresh, :rebooked)
 }
 

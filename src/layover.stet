@@ -22,16 +22,22 @@ const max_days = 14
 // The departure may be before the arrival, which is a missed connection.
 pub data Flights { arrival: Flight, departure: Flight }
 
-// Fails with 400 unless these are flights that a party may be booked on.
-pub fn Flights.validate(self, tables: Airport) {
-  for (field, flight) in [("arrival.area", @arrival), ("departure.area", @departure)] {
-    if tables.area(flight.area)?.side != :airside { fail invalid(field, "isn't an airside area") }
-  }
-
-  if @departure.at - @arrival.at > 24h * max_days {
-    fail invalid("departure.at", "is more than {max_days} days after the arrival")
+// Fails with 400 unless a party may be booked on these flights now. Once it `has_arrived`, where
+// its flight came in no longer matters.
+pub fn Flights.validate(self, tables: Airport, now: Moment, has_arrived: Bool = false) {
+  if not has_arrived { check_airside(tables, "arrival.area", @arrival.area) }
+  check_airside(tables, "departure.area", @departure.area)
+  if max(now, @arrival.at) < @departure.at - 24h * max_days {
+    fail invalid("departure.at", "leaves more than {max_days} days of layover")
   }
 }
+
+fn check_airside(tables: Airport, field: Str, area: Str) {
+  if tables.area(area)?.side != :airside { fail invalid(field, "isn't an airside area") }
+}
+
+// No route between these flights starts before this.
+fn Flights.earliest_start(self) -> Moment { max(@arrival.at, @departure.at - 24h * max_days) }
 
 // What's needed to plan one party's way at one moment.
 pub type Layover {
@@ -46,7 +52,7 @@ pub type Layover {
 
 pub fn Layover.new(take tables: Airport, take flights: Flights, now: Moment) -> Layover {
   local = tables.local_zone()
-  times = Timetable(tables, flights.arrival.at, flights.departure.at)
+  times = Timetable(tables, flights.earliest_start(), flights.departure.at)
   Layover { tables, flights, now, local, times }
 }
 
@@ -76,7 +82,7 @@ fn Layover.trip(self, seen_in: Id?, start: Moment) -> Trip {
 
 // The best route from now on, or from the arrival if that's still to come.
 pub fn Layover.fresh_route(edit self, seen_in: Id?) -> List<Leg>? {
-  trip = @trip(seen_in, max(@now, @flights.arrival.at))
+  trip = @trip(seen_in, max(@now, @flights.earliest_start()))
   if @routes_from.get(trip.from) is some(known) { return known }
   legs = best_route(@times, trip)
   @routes_from[trip.from] = legs
@@ -86,7 +92,7 @@ pub fn Layover.fresh_route(edit self, seen_in: Id?) -> List<Leg>? {
 // Whether a route that was issued earlier is still permitted, from its own start.
 pub fn Layover.still_permits(self, seen_in: Id?, legs: [Leg]) -> Bool {
   start = legs.first()?.from else return false
-  start >= @flights.arrival.at and is_permitted(@times, @trip(seen_in, start), legs)
+  start >= @flights.earliest_start() and is_permitted(@times, @trip(seen_in, start), legs)
 }
 
 // Fails with 409 unless people may come into this leg's area now. The leg is of a permitted route.

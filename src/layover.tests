@@ -1,16 +1,16 @@
 import error
 import ./samples { at, flights, march, sample_airport }
 
-test "flights are between airside areas, and at most two weeks apart" {
+test "flights are between airside areas, and leave at most two weeks of layover" {
   tables = sample_airport()
-  flights("01T10:00", "15T10:00").validate(tables)
-  flights("20T10:00", "01T10:00").validate(tables)
+  flights("01T10:00", "15T10:00").validate(tables, at("01T09:00"))
+  flights("20T10:00", "01T10:00").validate(tables, at("01T09:00"))
   wrong = each(
     flights("01T10:00", "15T10:01"),
     flights("01T10:00", "01T12:00", "hall"),
     flights("01T10:00", "01T12:00", "moon"),
   )
-  expect wrong.validate(tables) fails error.Error { status: 400, .. }
+  expect wrong.validate(tables, at("01T09:00")) fails error.Error { status: 400, .. }
 }
 
 test "a route starts at the arrival or now, whichever is later, and where people were last seen" {
@@ -48,4 +48,16 @@ test "a stay's days are those of the airport's time zone" {
   legs = layover.fresh_route(none) else panic("the hall is open")
   expect layover.stay(layover.stops(legs, true)) == Stay { first_day: march(2), last_day: march(3) }
   expect not layover.stops(legs, true).any(stop => stop.escorted_walk)
+}
+
+test "a party that's stranded can always be rebooked, even if its arrival area has gone" {
+  tables = sample_airport()
+  var booked = flights("01T10:00", "30T10:00")
+  booked.arrival.area = "old-pier"
+  booked.validate(tables, at("20T10:00"), has_arrived: true)
+
+  var layover = Layover(tables, booked, at("20T10:00"))
+  legs = layover.fresh_route("hall") else panic("the hall is open")
+  expect legs.map(leg => leg.from) == [at("20T10:00"), at("30T05:00")]
+    and layover.still_permits("hall", legs)
 }
