@@ -468,3 +468,27 @@ test "a scan goes by the new tables, even if it comes before the party's review"
     expect refusal.text_at("error") == "pass_not_valid"
   })
 }
+
+fn listed(reply: Reply) -> List<Text> {
+  List.filled_by(reply.int_at("parties.size"), i => reply.text_at("parties.{i}.id"))
+}
+
+test "the desk lists who needs an escort or an entry permit, soonest flight first" with scenarios {
+  with_server(() => {
+    agent = open_desk()
+    night = register(agent, overnight(), [adult("bo", passport("VISA"))])
+    day = register(agent, by_day(), family())
+    (night_id, day_id) = (night.text_at("id"), day.text_at("id"))
+    expect listed(agent.get("/parties")) == [day_id, night_id]
+    expect listed(agent.get("/parties?from={agent.get("/parties?limit=1").text_at("next")}"))
+      == [night_id]
+    expect listed(agent.get("/parties?need=escort")) == [day_id]
+    expect agent.get("/parties?need=entry_permit").json_at("parties.0.travelers")
+      == `[{"id":"bo","name":"bo","needs":["entry_permit"]}]`
+
+    _ = rebook(agent, night, flights("01T10:00", "01T12:00"))
+    expect listed(agent.get("/parties?need=escort")) == [night_id, day_id]
+    expect listed(agent.get("/parties?need=entry_permit")).is_empty()
+    expect agent.get("/parties?need=coffee").status() == 400
+  })
+}

@@ -5,14 +5,15 @@ import server/http { Request, Response, SignedIn }
 import server/verbs { Verbs }
 import ./airport { Id, Label }
 import ./desk
-import ./group { Group, Traveler }
+import ./group { Group, Need, Traveler }
 import ./layover { Flight, Flights }
 import ./papers { DocumentId, Documents }
 import ./party { Party }
 import ./state { database }
-import ./views { EventView, PartyView }
+import ./views { EventView, PartySummary, PartyView }
 
 pub fn add_routes(edit router: http.Router<Text>) {
+  router.read("GET /parties", list)
   router.read("GET /parties/:id", show)
   router.read("GET /parties/:id/history", show_history)
   router.write("POST /parties/:id/rebook", rebook)
@@ -27,6 +28,26 @@ fn show(_: SignedIn<Text>, request: Request, id: Str) -> PartyView {
 }
 
 type PageSize = Int where 1 <= it <= 200
+data Search is http.Query { need: Need?, from: Text = "", limit: PageSize = 50 }
+data Parties is Json { parties: List<PartySummary>, next: Text? }
+
+// The soonest departure comes first.
+fn list(_: SignedIn<Text>, request: Request, search: Search) -> Parties {
+  database.read(request, state => {
+    page = match search.need {
+      some(need) => state.parties
+        .all_by(it => it.need)
+        .under(need.name)
+        .page(search.from, search.limit, (id, party) => views.summary(id, party))
+      none => state.parties
+        .all_by(it => it.departure)
+        .page(search.from, search.limit, (id, party) => views.summary(id, party))
+    }
+
+    Parties { parties: page.items, next: page.next }
+  })
+}
+
 data Wanted is http.Query { from: Text = "", limit: PageSize = 50 }
 data History is Json { events: List<EventView>, next: Text? }
 

@@ -3,6 +3,7 @@ import error
 import server/saved_state { Tx }
 import server/store
 import ./airport { Airport }
+import ./group { Need }
 import ./history { Event }
 import ./party { Party }
 import ./permits { Register }
@@ -12,10 +13,16 @@ pub const supervisor = 1
 
 const tables_key = "current"
 
-pub data PartyIndexes { departure: store.Index<Moment> }
+pub data PartyIndexes { departure: store.Index<Moment>, need: store.Index<(Text, Moment)> }
 
 pub PartyIndexes is store.Indexes<Text, Party> {
-  fn add_keys(edit self, _id: Text, party: Party) { @departure.add(party.flights.departure.at) }
+  fn add_keys(edit self, _id: Text, party: Party) {
+    @departure.add(party.flights.departure.at)
+    needs = party.travelers().flat_map(traveler => traveler.needs())
+    for need in Need.all {
+      if needs.has(need) { @need.add((need.name, party.flights.departure.at)) }
+    }
+  }
 }
 
 // A party that's still to be checked against new tables.

@@ -117,3 +117,20 @@ pub fn of_event(event: Event) -> EventView {
     changes: event.changes.map(of_change),
   }
 }
+
+pub data TravelerSummary { id: Id, name: Label, needs: List<Need> }
+
+pub data PartySummary {
+  id: Text,
+  arrival: Flight,
+  departure: Flight,
+  travelers: List<TravelerSummary>,
+}
+
+pub PartySummary is Json
+
+pub fn summary(id: Str, party: Party) -> PartySummary {
+  travelers =
+    party.travelers().map(it => TravelerSummary { id: it.id, name: it.name, needs: it.needs() })
+  PartySummary { id, arrival: party.flights.arrival, departure: party.flights.departure, travelers }
+}
