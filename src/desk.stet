@@ -113,6 +113,19 @@ pub fn scan(
   Outcome { ..saved, changes: review_changes + saved.changes }
 }
 
+// Erases a party that has flown or won't come. Only the permits that it used stay on record.
+pub fn close(edit state: State, id: Str) {
+  party = find(state, id)
+  if party.has_anyone_inside() {
+    fail error.conflict("Someone in this party is still in the country.", code: "still_inside")
+  }
+
+  state.permits.replace_promises(id, party.promised_permits(), [])
+  state.parties.remove(id)
+  state.reviews.remove(id)
+  _ = state.history.remove_range(:under(id))
+}
+
 fn rework(edit state: State, tx: Tx, id: Str, party: Party, how: Rework, cause: Cause) -> Outcome {
   var layover = Layover(state.airport(), party.flights, this_minute(tx)), reworked = copy party
   reworked.rework(id, edit layover, state.permits, how)

@@ -492,3 +492,23 @@ test "the desk lists who needs an escort or an entry permit, soonest flight firs
     expect agent.get("/parties?need=coffee").status() == 400
   })
 }
+
+test "closing a party frees a permit that was only promised, and waits until everyone has left"
+    with scenarios {
+  with_server(() => {
+    agent = open_desk()
+    canceled = register(agent, overnight(), family())
+    expect agent.delete(path_of(canceled)).status() == 204
+    expect agent.get(path_of(canceled)).status() == 404 and listed(agent.get("/parties")).is_empty()
+
+    party = register(agent, overnight(), family())
+    wait_until("01T22:30")
+    expect scan(agent, party, 2).status() == 200
+    expect agent.delete(path_of(party)).text_at("error") == "still_inside"
+
+    wait_until("02T05:00")
+    expect scan(agent, party, 3).status() == 200 and agent.delete(path_of(party)).status() == 204
+    expect needs(register(agent, flights("08T22:00", "09T07:00"), family()), 1)
+      == `["entry_permit"]`
+  })
+}

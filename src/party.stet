@@ -31,6 +31,10 @@ pub fn Party.promised_permits(self) -> List<Code> {
     .flat_map(traveler => traveler.journey.passes.filter_map(pass => pass.border.single_permit()))
 }
 
+pub fn Party.has_anyone_inside(self) -> Bool {
+  @travelers().any(traveler => traveler.journey.entered_on is not none)
+}
+
 // Fails with 400 unless each traveler and each permit is listed once.
 pub fn Party.validate(self) {
   ids = @travelers().map(traveler => traveler.id)

@@ -15,6 +15,7 @@ import ./views { EventView, PartySummary, PartyView }
 pub fn add_routes(edit router: http.Router<Text>) {
   router.read("GET /parties", list)
   router.read("GET /parties/:id", show)
+  router.write("DELETE /parties/:id", close)
   router.read("GET /parties/:id/history", show_history)
   router.write("POST /parties/:id/rebook", rebook)
   router.write("POST /parties/:id/scans", scan)
@@ -131,5 +132,12 @@ fn hand_over(
 ) -> Response {
   database.write(request, caller, (state, tx) => {
     http.json_of(200, views.of_outcome(desk.hand_over(edit state, tx, id, traveler, sent.adult)))
+  })
+}
+
+fn close(caller: SignedIn<Text>, request: Request, id: Str) -> Response {
+  database.write(request, caller, (state, _) => {
+    desk.close(edit state, id)
+    http.empty(204)
   })
 }

@@ -93,7 +93,23 @@ pub State is saved_state.Stored {
     stays_spent = permits.rows.all_old_rows(before.permits.rows, standing => standing is not :spent)
     tx.guard_rule("a spent permit stays spent", stays_spent)
 
-    is_fixed = history.all_changes(before.history, (_, was, _) => was is none)
-    tx.guard_rule("a party's history is only added to", is_fixed)
+    spent_on_entry = parties.all_changes(before.parties, (_, _, party) => {
+      (party?.travelers() else []).all(traveler => {
+        number = traveler.journey.entered_on?.single_permit() else return true
+        permits.rows.get(number) == :spent
+      })
+    })
+
+    tx.guard_rule("entering on a single-entry permit spends it", spent_on_entry)
+
+    is_remembered = parties.all_changes(
+      before.parties,
+      (_, was, party) => party is not none or was?.has_anyone_inside() != true,
+    )
+    tx.guard_rule("a party is kept while any of it is in the country", is_remembered)
+
+    is_fixed =
+      history.all_changes(before.history, ((id, _), was, _) => was is none or not parties.has(id))
+    tx.guard_rule("a party's history is only added to, until the party is closed", is_fixed)
   }
 }
