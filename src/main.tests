@@ -2,6 +2,8 @@
 // 2027-03-01, just after 09:00 UTC.
 import json
 import tasks
+import server/access_test { Customer }
+import server/request_search
 import server/scenarios { Reply, TestClient, anonymous, as_user, kill, power_loss, start, wait }
 import ./airport { Code }
 import ./layover { Flights }
@@ -511,4 +513,63 @@ test "closing a party frees a permit that was only promised, and waits until eve
     expect needs(register(agent, flights("08T22:00", "09T07:00"), family()), 1)
       == `["entry_permit"]`
   })
+}
+
+// This runs many times, each with a different fault: a crash, a power loss, a full disk or a failed
+// sync, at each write and sync in turn.
+test "whatever fails, an entry and its permit are saved together, and a retry counts once"
+    with scenarios {
+  with_server(() => {
+    agent = open_desk()
+    party = register(agent, flights("01T09:00", "02T07:00"), family())
+    officer = agent.with_header("idempotency-key", "entry")
+    first_try = simulate(() => scan(officer, party, 2))
+    if first_try.end is :status(200) { expect agent.get(path_of(party)).contains("entered_on") }
+
+    expect scan(officer, party, 2).status() == 200
+    expect agent.get("{path_of(party)}/history").int_at("events.size") == 2
+    expect areas(register(agent, overnight(), family())) == ""
+  })
+}
+
+// All of the staff share everything, so here a "customer" is just some of them. The next two tests
+// find each route by themselves, and copy these requests for those that they can't work out.
+fn set_up_staff(name: Str) -> Customer {
+  boss = log_in("boss")
+  expect boss.put("/tables", tables_json).status() == 204
+  _ = add_agent(boss, name)
+  _ = boss.delete("/staff/{add_agent(boss, "{name}-temp")}")
+  agent = as_user(name).with_login(
+    log_in(name).post(
+      "/password",
+      json.object()
+        .put("old_password", "{name} password")
+        .put("new_password", "{name} new password")
+        .finish(),
+    )
+  )
+
+  kid = Child { id: "kid", name, documents: [passport("VISA", [permit(name.upper_ascii())])] }
+  adults = [
+    Adult { ..adult("ann", passport("FREE")), children: [kid] },
+    adult("bo", passport("VISA")),
+  ]
+  _ = agent.delete(path_of(register(agent, by_day(), adults)))
+  party = register(agent, by_day(), adults)
+  _ = rebook(agent, party, flights("01T09:00", "02T07:00"))
+  _ = set_documents(agent, party, "bo", [passport("FREE")])
+  _ = hand_over(agent, party, "kid", "ann")
+  expect scan(agent, party, 3).status() == 200
+  Customer { people: [boss, agent], refused: [(agent, "PUT /tables"), (agent, "/staff/*")] }
+}
+
+test "a stranger can use no route, and an agent none of the supervisor's" with scenarios {
+  set_time_limit(5m)
+  access_test.run(with_server, set_up_staff, [:shared("/*")])
+}
+
+test "no sequence of requests breaks a rule or causes a panic" (seed: request_search.Seed)
+    with scenarios {
+  set_time_limit(5m)
+  request_search.run(with_server, seed, set_up_staff)
 }

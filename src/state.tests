@@ -1,0 +1,68 @@
+// These tests break each rule in `State.rules` on purpose. The routes never do, so nothing else
+// would notice if a rule were weakened or removed.
+import ./desk
+import ./group { Group }
+import ./samples { at, flights, passport, permit, sample_airport, traveler }
+
+// A State with one party, whose passes count on the permit V1. Returns the party's id too.
+fn one_party(has_entered: Bool = false) -> (State, Text) {
+  var state = State {}, tx = saved_state.fake_tx("agent", at("01T22:30"))
+  state.set_airport(sample_airport(), tx.now)
+  ann = traveler("ann", [passport("VISA", [permit("V1")])])
+  id = desk.register(edit state, edit tx, Party {
+    flights: flights("01T22:00", "02T07:00"),
+    groups: [Group(ann, [])],
+  }).id
+
+  if has_entered {
+    _ = desk.scan(edit state, tx, id, "ann", 2, Map.of_pairs([(ann.id, passport("VISA").id())]))
+  }
+
+  (state, id)
+}
+
+// The name of the rule that refuses this edit, or "" if none does.
+fn refusal(before: State, role: Int, make_edit: fn(edit State)) -> Text {
+  var after = copy before, tx = saved_state.fake_tx("agent", at("01T22:30"), role)
+  make_edit(edit after)
+  saved_state.run_rules(before, after, edit tx)
+  tx.broken_rule.map(broken => "{broken.text()}") else ""
+}
+
+test "only a supervisor changes the tables" {
+  expect refusal(State {}, supervisor, state => state.set_airport(sample_airport(), at("01T09:00")))
+    == ""
+  expect refusal(State {}, 0, state => state.set_airport(sample_airport(), at("01T09:00")))
+    .contains("only a supervisor")
+}
+
+test "no change can count a promised permit a second time, or free it" {
+  (before, id) = one_party()
+  party = desk.find(before, id)
+  expect refusal(before, 0, state => state.parties.put("other", party)).contains("counts only on")
+  expect refusal(before, 0, state => state.parties.put(id, Party {
+    ..party,
+    groups: party.groups + party.groups,
+  })).contains("counts only on")
+
+  expect refusal(before, 0, state => state.permits = Register()).contains("stays promised")
+  expect refusal(before, 0, state => desk.close(edit state, id)) == ""
+}
+
+test "an entry spends its permit for good, and isn't forgotten" {
+  (inside, id) = one_party(has_entered: true)
+  expect refusal(State {}, 0, state => state.parties.put(id, desk.find(inside, id)))
+    .contains("spends it")
+  expect refusal(inside, 0, state => state.permits = Register()).contains("stays spent")
+  expect refusal(inside, 0, state => state.parties.remove(id)).contains("is kept while")
+}
+
+test "history can't be edited or removed" {
+  (before, id) = one_party()
+  expect refusal(before, 0, state => state.history.remove((id, 0))).contains("only added to")
+  expect refusal(
+    before,
+    0,
+    state => _ = state.history.update((id, 0), event => event.by = "someone else"),
+  ).contains("only added to")
+}
