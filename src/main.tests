@@ -536,7 +536,10 @@ test "whatever fails, an entry and its permit are saved together, and a retry co
 // find each route by themselves, and copy these requests for those that they can't work out.
 fn set_up_staff(name: Str) -> Customer {
   boss = log_in("boss")
-  expect boss.put("/tables", tables_json).status() == 204
+  with_every_field = tables_json
+    .replace(`"minutes": 20`, `"minutes": 20, "one_way": true`)
+    .replace(`"side": "landside"`, `"side": "landside", "escorted": true`)
+  expect boss.put("/tables", with_every_field).status() == 204
   _ = add_agent(boss, name)
   _ = boss.delete("/staff/{add_agent(boss, "{name}-temp")}")
   agent = as_user(name).with_login(

@@ -17,11 +17,15 @@ pub fn add_routes(edit router: http.Router<Text>) {
   router.read("GET /parties/:id", show)
   router.write("DELETE /parties/:id", close)
   router.read("GET /parties/:id/history", show_history)
-  router.write("POST /parties/:id/rebook", rebook)
-  router.write("POST /parties/:id/scans", scan)
-  router.write("PUT /parties/:id/travelers/:traveler/documents", set_documents)
-  router.write("PUT /parties/:id/travelers/:traveler/adult", hand_over)
-  router.with(http.Options { max_body: 2_000_000 }, group => group.write("POST /parties", register))
+
+  // These may search for routes, which at the largest sizes takes near the usual limit of 250 ms.
+  router.with(http.Options { max_body: 2_000_000, cpu: 1s }, group => {
+    group.write("POST /parties", register)
+    group.write("POST /parties/:id/rebook", rebook)
+    group.write("POST /parties/:id/scans", scan)
+    group.write("PUT /parties/:id/travelers/:traveler/documents", set_documents)
+    group.write("PUT /parties/:id/travelers/:traveler/adult", hand_over)
+  })
 }
 
 fn show(_: SignedIn<Text>, request: Request, id: Str) -> PartyView {

@@ -1,0 +1,133 @@
+#!/usr/bin/env python3
+"""Runs the built server on the largest tables and party that it accepts, and then kills it."""
+import datetime
+import json
+import os
+import random
+import subprocess
+import time
+import urllib.error
+import urllib.request
+
+AREAS, LINKS, CLOSINGS, ACCEPTED = 200, 1000, 6, 5000
+TRAVELERS, DOCUMENTS, PERMITS, DAYS = 100, 10, 10, 14
+PASSWORD = "a long password"
+rng = random.Random(1)
+token = ""
+
+
+def start():
+    settings = dict(os.environ, ADMIN_NAME="boss", ADMIN_PASSWORD=PASSWORD)
+    server = subprocess.Popen([os.environ["PROGRAM"]], env=settings, stdout=subprocess.PIPE)
+    assert server.stdout.readline(), "the server didn't start"
+    return server
+
+
+def call(method, path, body=None):
+    headers = {"content-type": "application/json"}
+    if token:
+        headers["authorization"] = f"Bearer {token}"
+    data = None if body is None else json.dumps(body, separators=(",", ":")).encode()
+    request = urllib.request.Request(os.environ["URL"] + path, data, headers, method=method)
+    began = time.monotonic()
+    try:
+        reply = urllib.request.urlopen(request, timeout=60).read()
+    except urllib.error.HTTPError as refusal:
+        raise SystemExit(f"{method} {path}: {refusal.code} {refusal.read()}")
+    print(f"{method} {path}: {len(reply)} bytes in {time.monotonic() - began:.3f} s")
+    return json.loads(reply) if reply else None
+
+
+def clock(minute):
+    return f"{minute // 60 % 24:02}:{minute % 60:02}"
+
+
+def closings():
+    starts = [i * 240 + rng.randrange(180) for i in range(CLOSINGS)]
+    return [{"from": clock(at), "until": clock(at + 5 + rng.randrange(50))} for at in starts]
+
+
+def tables():
+    """The first two areas are the gates. They never close, nor does the landside area that joins them."""
+    areas = [
+        {"id": f"a{i}", "terminal": str(i % 7), "side": "landside" if i % 4 == 3 else "airside",
+         "escorted": i % 5 == 4, "closed": closings()}
+        for i in range(AREAS)
+    ]
+    areas[-1]["closed"] = []
+    for gate in areas[:2]:
+        gate["closed"] = []
+    ends = [(0, AREAS - 1), (1, AREAS - 1)]
+    while len(ends) < LINKS:
+        ends.append(rng.sample([0, *range(2, AREAS)], 2))
+    links = [
+        {"id": f"l{i}", "from": f"a{a}", "to": f"a{b}", "minutes": 1 + rng.randrange(60),
+         "escorted": i % 6 == 5, "closed": closings() if i > 1 else []}
+        for i, (a, b) in enumerate(ends)
+    ]
+    documents = [
+        {"kind": "passport", "issuer": f"C{i}", "transit": "escorted", "entry": "with_permit"}
+        for i in reversed(range(ACCEPTED))
+    ]
+    return {"time_zone": "Europe/Berlin", "areas": areas, "links": links, "documents": documents}
+
+
+def documents(who):
+    dates = {"valid_from": "2000-01-01", "expires": "9999-12-31"}
+    return [
+        {"kind": "passport", "issuer": f"C{d}", "number": f"P{who}", "expires": "9999-12-31",
+         "permits": [{"number": f"V{who}X{d}X{p}", "entries": "single", **dates} for p in range(PERMITS)]}
+        for d in range(DOCUMENTS)
+    ]
+
+
+def flight(area, when):
+    return {"flight": "XX 1", "area": area, "at": when.isoformat(timespec="seconds")}
+
+
+def exercise():
+    """Returns the party, which is left in the country."""
+    global token
+    token = call("POST", "/login", {"name": "boss", "password": PASSWORD})["token"]
+    airport = tables()
+    call("PUT", "/tables", airport)
+    assert len(call("GET", "/tables")["links"]) == LINKS
+
+    # The gate can only be reached through the country, so the search first tries all of the airside.
+    now = datetime.datetime.now(datetime.timezone.utc).replace(second=0, microsecond=0)
+    end = now + datetime.timedelta(days=DAYS)
+    people = [{"id": f"t{i}", "name": "n" * 200, "documents": documents(i)} for i in range(TRAVELERS)]
+    adults = [{**people[i], "children": [people[i + 1]]} for i in range(0, TRAVELERS, 2)]
+    party = call("POST", "/parties", {"arrival": flight("a0", now), "departure": flight("a1", end), "adults": adults})
+    path = f"/parties/{party['id']}"
+    assert all(len(traveler["passes"]) == 3 for traveler in party["travelers"])
+
+    shown = {t["id"]: t["passes"][1]["crossing"]["document"] for t in party["travelers"][:2]}
+    call("POST", f"{path}/scans", {"traveler": "t0", "pass": 2, "shown": shown})
+    call("PUT", f"{path}/travelers/t2/documents", {"documents": documents("NEW")})
+    call("PUT", f"{path}/travelers/t3/adult", {"adult": "t4"})
+
+    # With the gate cut off, the search has to try everything, from both of the party's areas.
+    del airport["links"][1]
+    call("PUT", "/tables", airport)
+    party = call("POST", f"{path}/rebook", {})
+    assert all(traveler["needs"] == ["rebooking"] for traveler in party["travelers"])
+    assert len(call("GET", "/parties?need=rebooking")["parties"]) == 1
+
+    party = call("POST", f"{path}/rebook", {"departure": flight("a0", end)})
+    assert party["travelers"][0]["passes"][-1]["crossing"]["document"] == shown["t0"]
+    assert len(call("GET", f"{path}/history")["events"]) >= 1
+    return party
+
+
+server = start()
+try:
+    party = exercise()
+    server.kill()
+    server.wait()
+    server = start()
+    assert call("GET", f"/parties/{party['id']}")["travelers"] == party["travelers"]
+    server.terminate()
+    assert server.wait(20) == 0
+finally:
+    server.kill()
