@@ -25,6 +25,10 @@ pub fn Border.document_to_show(self) -> DocumentId? {
 
 // The single-entry permit that this leg uses up.
 pub fn Border.single_permit(self) -> Code? {
+  claim if self is :enter(Entry { permit: some(permit), .. }) and permit.entries is :single {
+    result == permit.number
+  }
+
   if self is :enter(entry) { entry.single_permit() } else { none }
 }
 

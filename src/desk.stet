@@ -80,6 +80,8 @@ pub fn scan(
   number: Int,
   shown: Map<Id, DocumentId>,
 ) -> Outcome {
+  // The tables may have changed since the passes were issued, and the job may not have got here
+  // yet.
   Outcome { party: reviewed, changes: review_changes, .. } = review(edit state, tx, id)
   (group, member) = reviewed.locate(traveler)
   before = reviewed.groups[group]
@@ -100,6 +102,7 @@ pub fn scan(
   for each_traveler in before.travelers {
     pass = each_traveler.journey.passes[position]
     if pass.border is :enter(Entry { permit: some(permit), .. }) {
+      // allow(slow-guard): The check is one lookup, and it stops a permit from being spent twice.
       state.permits.use_up(permit, id)
     }
 

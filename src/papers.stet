@@ -28,6 +28,9 @@ pub Entry is Json
 
 // The number of the permit that this entry uses up, if it does.
 pub fn Entry.single_permit(self) -> Code? {
+  claim (result is not none) == (@permit is some(Permit { entries: :single, .. }))
+  claim if result is some(number) { @permit?.number == number }
+
   permit = try @permit
   if permit.entries is :single { permit.number } else { none }
 }
