@@ -1,5 +1,19 @@
 # Notes
 
+## Open questions
+
+- **How does the service learn where people are?** The spec doesn't say. Here staff scan passes, and
+  the service goes by scans alone, never by the clock. A crossing that isn't scanned hasn't happened:
+  its permit isn't spent, and a rebooking starts from the last scan.
+- **Who is a child?** Whoever staff list under an adult. The service keeps no ages. A child has one
+  adult at a time, and a child who flies alone can't be registered as one.
+- **Must a whole party stay together?** Here only an adult and their children must. One adult may get
+  passes for a night in the country while another waits for a permit.
+- **Can one permit cover several people?** Here it can't. A party may list a permit's number once, and
+  staff are trusted on whether it's for a single entry.
+- **How long should records be kept?** Here until staff close the party, which erases its names,
+  documents and history. The numbers of the permits that it used are kept for good.
+
 ## Rules that must always hold
 
 1. I leave the country on the same document that I entered on, however often I'm rebooked.
@@ -11,3 +25,34 @@
 5. I'm never sent across the border without papers that let me in.
 6. A pass that has been withdrawn lets nobody through.
 7. Only the airport's staff see my papers, and only supervisors change the airport's tables.
+
+## Other rules
+
+- The present time is taken to the minute, rounded down.
+- People may arrive as an area opens and leave as it closes. Those who find themselves in a closed
+  area, as after a late flight, get a pass of no length, and have to leave it at once.
+- If a change of the clocks skips or repeats a closing's time, the closing takes its longer reading.
+- Each walk begins as early as it can, so people wait as far along their route as they can get.
+- A document has to be valid through the local day of the onward flight. A permit has to be too, and
+  from the day of the route's first entry. An entry isn't put off to wait for a permit to begin.
+- A traveler enters with no permit if they can, else on a multiple-entry one, else on the single-entry
+  one that expires soonest.
+- A single-entry permit is promised to the first party whose passes count on it, even after its flight
+  has gone, until the passes change or the party is closed. Another party that was waiting for it gets
+  it at its next rework.
+- A permit's number that's spent or promised elsewhere doesn't count even if it's declared `multiple`,
+  and one that was used as `multiple` doesn't count as `single`.
+- Someone in the country whose permit ends before their new flight keeps their passes, and needs an
+  `entry_permit` until that permit's `expires` is extended among their documents.
+- Someone leaves on the document that they entered on even if it has since expired or been removed
+  from their list. They still need some accepted document to be given passes.
+- A pass keeps its number as long as its area stays on the route. Numbers are never used again.
+- A scan may skip earlier passes, unless one of them crosses the border. It's taken from the time its
+  walk sets off, while the area is open. The link's hours aren't checked again, since the walk is over.
+- A scan after the pass's period plans the rest of the way again. If there's none, it's refused.
+- A party's arrival can't change once anyone in it has been scanned.
+- New tables, new documents and handovers leave passes as they are while they're still permitted, even
+  if there's now a better route. New tables don't touch a party whose flight has gone.
+- If new tables remove the area where people are, or move it across the border, they need a
+  `rebooking`, and get no passes until the area is put back.
+- Only agents can be added and removed by a route. Each supervisor comes from `ADMIN_NAME`.
