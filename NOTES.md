@@ -36,7 +36,8 @@
 - A document has to be valid through the local day of the onward flight. A permit has to be too, and
   from the day of the route's first entry. An entry isn't put off to wait for a permit to begin.
 - A traveler enters with no permit if they can, else on a multiple-entry one, else on the single-entry
-  one that expires soonest.
+  one that expires soonest. A scan takes the papers that the pass names while they're still good, even
+  if better ones have come free since.
 - A single-entry permit is promised to the first party whose passes count on it, even after its flight
   has gone, until the passes change or the party is closed. Another party that was waiting for it gets
   it at its next rework.

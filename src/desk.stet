@@ -55,7 +55,7 @@ pub fn set_documents(
   (group, member) = party.locate(traveler)
   party.groups[group].set_documents(member, documents)
   party.validate()
-  rework(edit state, tx, id, party, :keep_if_permitted, :new_documents)
+  rework(edit state, tx, id, party, :keep_route, :new_documents)
 }
 
 pub fn hand_over(edit state: State, tx: Tx, id: Str, child: Str, adult: Str) -> Outcome {
@@ -67,7 +67,7 @@ pub fn hand_over(edit state: State, tx: Tx, id: Str, child: Str, adult: Str) -> 
 
 // Amends the passes that the tables or the register of permits no longer allow.
 pub fn review(edit state: State, tx: Tx, id: Str) -> Outcome {
-  rework(edit state, tx, id, find(state, id), :keep_if_permitted, :reviewed)
+  rework(edit state, tx, id, find(state, id), :keep_route, :reviewed)
 }
 
 // Records that a traveler's group has reached the area of one of their passes. If they're late, the
@@ -81,8 +81,9 @@ pub fn scan(
   shown: Map<Id, DocumentId>,
 ) -> Outcome {
   // The tables may have changed since the passes were issued, and the job may not have got here
-  // yet.
-  Outcome { party: reviewed, changes: review_changes, .. } = review(edit state, tx, id)
+  // yet. This mustn't choose better papers, or it would refuse the ones that the pass names.
+  Outcome { party: reviewed, changes: review_changes, .. } =
+    rework(edit state, tx, id, find(state, id), :keep_route_and_papers, :reviewed)
   (group, member) = reviewed.locate(traveler)
   before = reviewed.groups[group]
   passes = before.travelers[member].journey.passes
@@ -110,7 +111,7 @@ pub fn scan(
   }
 
   var reworked = copy moved
-  reworked.rework(id, edit layover, state.permits, :keep_if_permitted)
+  reworked.rework(id, edit layover, state.permits, :keep_route)
   if not reworked.groups[group].has_passes() { fail too_late() }
   saved = save(edit state, tx, id, reworked, :scanned, scanned + history.changes(moved, reworked))
   Outcome { ..saved, changes: review_changes + saved.changes }

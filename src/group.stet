@@ -45,8 +45,9 @@ pub fn Group.new(adult: Traveler, children: [Traveler]) -> Group {
   }
 }
 
-// Whether passes that are still permitted stay as they are, or are planned again from now.
-pub type Rework = keep_if_permitted | start_afresh
+// What a rework keeps, so long as it's still permitted. With `keep_route` each traveler gets the
+// best of their papers, and with `keep_route_and_papers` those that their passes already name.
+pub type Rework = keep_route_and_papers | keep_route | start_afresh
 
 // Issues passes to everyone in the group, or else withdraws everyone's. `taken` has the numbers of
 // the permits that are spent or promised elsewhere.
@@ -64,13 +65,13 @@ fn planned(
   require travelers.size >= 1
 
   current = travelers[0].journey.route()
-  if how is :keep_if_permitted and layover.still_permits(seen_in, current) {
-    kept = sent_along(travelers, seen_in, current, layover, taken)
+  if how is not :start_afresh and layover.still_permits(seen_in, current) {
+    kept = sent_along(travelers, seen_in, current, layover, taken, how)
     if kept.has_passes() { return kept }
   }
 
   legs = layover.fresh_route(seen_in) else []
-  sent_along(travelers, seen_in, legs, layover, taken)
+  sent_along(travelers, seen_in, legs, layover, taken, how)
 }
 
 pub fn Group.has_passes(self) -> Bool { not @travelers[0].journey.passes.is_empty() }
@@ -81,10 +82,11 @@ fn sent_along(
   legs: [Leg],
   layover: Layover,
   taken: [Code],
+  how: Rework,
 ) -> Group {
   require travelers.size >= 1
 
-  each_alone = travelers.map(traveler => traveler.along(legs, layover, taken))
+  each_alone = travelers.map(traveler => traveler.along(legs, layover, taken, how))
   if each_alone.all(traveler => not traveler.journey.passes.is_empty()) {
     return Group { travelers: each_alone, seen_in }
   }
@@ -103,7 +105,7 @@ fn sent_along(
 
 // Returns the traveler with passes for `legs`, or else with none, and with what they lack. There
 // are no legs if there's no route.
-fn Traveler.along(self, legs: [Leg], layover: Layover, taken: [Code]) -> Traveler {
+fn Traveler.along(self, legs: [Leg], layover: Layover, taken: [Code], how: Rework) -> Traveler {
   claim result.journey.passes.is_empty()
     or (result.journey.passes.size == legs.size
       and every i, pass in result.journey.passes { pass.stop.leg == legs[i] })
@@ -112,7 +114,12 @@ fn Traveler.along(self, legs: [Leg], layover: Layover, taken: [Code]) -> Travele
   transit = papers.transit(@documents, layover.tables, last_day)
   stops = layover.stops(legs, transit is some(:escorted))
   ways_in = if layover.stay(stops) is some(stay) {
-    papers.ways_in(@documents, layover.tables, stay, taken)
+    ways = papers.ways_in(@documents, layover.tables, stay, taken)
+    if how is :keep_route_and_papers {
+      @journey.planned_entries().filter(entry => ways.has(entry)) + ways
+    } else {
+      ways
+    }
   } else {
     List<papers.Entry>()
   }
@@ -178,5 +185,5 @@ pub fn Group.release(edit self, member: Size) -> Traveler {
 
 // Takes in a child who is where the group is, and gives them the same route as the adult.
 pub fn Group.adopt(edit self, child: Traveler, edit layover: Layover, taken: [Code]) {
-  self = planned(@travelers + [child], @seen_in, edit layover, taken, :keep_if_permitted)
+  self = planned(@travelers + [child], @seen_in, edit layover, taken, :keep_route)
 }

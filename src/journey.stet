@@ -41,6 +41,11 @@ pub fn Journey.new() -> Journey { Journey {} }
 
 pub fn Journey.route(self) -> List<Leg> { @passes.map(pass => pass.stop.leg) }
 
+// The papers on which the passes enter the country, in order.
+pub fn Journey.planned_entries(self) -> List<Entry> {
+  @passes.filter_map(pass => if pass.border is :enter(entry) { entry } else { none })
+}
+
 pub fn Journey.withdrawn(self) -> Journey {
   claim result.passes.is_empty() and result.entered_on == @entered_on
 

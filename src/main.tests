@@ -515,6 +515,25 @@ test "closing a party frees a permit that was only promised, and waits until eve
   })
 }
 
+test "a scan takes the papers on the pass, even if a better permit has since come free"
+    with scenarios {
+  with_server(() => {
+    agent = open_desk()
+    rival = register(agent, overnight(), family())
+    documents = [
+      passport("AA", [Permit { ..permit("V1"), expires: march(9) }]),
+      passport("BB", [permit("V2")]),
+    ]
+    party = register(agent, overnight(), [Adult { id: "ann", name: "Ann", documents }])
+    expect agent.delete(path_of(rival)).status() == 204
+    expect agent.get(path_of(party)).text_at("travelers.0.passes.1.crossing.permit") == "V2"
+
+    wait_until("01T22:30")
+    expect changes(scan(agent, party, 2, ann: "BB")) == ["ann scanned 2"]
+    expect areas(register(agent, overnight(), family())) == "pier-a hall pier-b"
+  })
+}
+
 // This runs many times, each with a different fault: a crash, a power loss, a full disk or a failed
 // sync, at each write and sync in turn.
 test "whatever fails, an entry and its permit are saved together, and a retry counts once"

@@ -94,5 +94,5 @@ pub fn Party.hand_over(
   taken = @taken_permits(id, register)
   released = @groups[from].release(member)
   @groups[to].adopt(released, edit layover, taken)
-  @groups[from].rework(edit layover, taken, :keep_if_permitted)
+  @groups[from].rework(edit layover, taken, :keep_route)
 }
