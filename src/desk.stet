@@ -19,6 +19,7 @@ pub fn register(edit state: State, edit tx: Tx, party: Party) -> Outcome {
   party.validate()
   party.flights.validate(state.airport(), this_minute(tx))
   id = tx.new_id()
+  if state.parties.has(id) { panic("a new id isn't in use") }
   rework(edit state, tx, id, party, :start_afresh, :registered)
 }
 
@@ -65,8 +66,10 @@ pub fn hand_over(edit state: State, tx: Tx, id: Str, child: Str, adult: Str) -> 
   save(edit state, tx, id, reworked, :handed_over, history.changes(party, reworked))
 }
 
-// Amends the passes that the tables or the register of permits no longer allow.
+// Amends the passes that the tables or the register of permits no longer allow, and takes the party
+// off the list of those that wait for that.
 pub fn review(edit state: State, tx: Tx, id: Str) -> Outcome {
+  state.reviews.remove(id)
   rework(edit state, tx, id, find(state, id), :keep_route, :reviewed)
 }
 

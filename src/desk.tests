@@ -3,95 +3,72 @@
 import random { Rng }
 import time
 import server/saved_state
-import ./airport { Airport, Code }
+import ./airport { Admission, Airport, Closing, Closings }
 import ./group { Group, Traveler }
-import ./journey { Pass }
-import ./papers { Document }
-import ./samples { at, passport, permit, sample_airport, traveler }
+import ./onlooker { Onlooker }
+import ./papers { Document, Permit }
+import ./state { supervisor }
+import ./samples { at, march, passport, permit, sample_airport, traveler }
 
-type Onlooker {
-  entered_on: Map<(Text, Text), DocumentId> = Map(),
-  used_permits: List<Text> = [],
-  withdrawn: Set<(Text, Text, Int)> = Set(),
-  exits: Int = 0,
-}
+// A `steady` run keeps the sample tables and its four parties, and its permits are for one entry
+// and last the month. A `shifting` one changes all of that, and has fewer permits to go round.
+type Weather = steady | shifting
 
-fn Onlooker.watch(edit self, outcome: Outcome, shown: Map<Id, DocumentId>) {
-  for Change { traveler: who, action, pass } in outcome.changes {
-    expect not @withdrawn.has((outcome.id, who, pass.number))
-    if action is :withdrawn { @withdrawn.add((outcome.id, who, pass.number)) }
-    if action is not :scanned { continue }
-
-    was_inside = @entered_on.has((outcome.id, who))
-    if pass.stop.side is :landside and not was_inside {
-      document = shown.get(who) else panic("someone entered with no document")
-      @entered_on[(outcome.id, who)] = document
-      if document.issuer != "FREE" {
-        @used_permits.push(
-          pass.border.entry()?.permit?.number else panic("someone entered with no permit")
-        )
-      }
-    } else if pass.stop.side is :airside and was_inside {
-      expect @entered_on.swap_remove((outcome.id, who)) == shown.get(who)
-      @exits += 1
-    }
-  }
-}
-
-fn Onlooker.inspect(self, state: State) {
-  var counted = copy @used_permits
-  for (id, party) in state.parties.all().to_list() {
-    for group in party.groups {
-      for person in group.travelers {
-        expect person.journey.route() == group.travelers[0].journey.route()
-        expect person.journey.entered_on?.document == @entered_on.get((id, person.id))
-        for pass in person.journey.passes {
-          if pass.border is :enter(entry) {
-            expect person.documents.any(document => document.id() == entry.document)
-            if entry.permit is some(used) {
-              counted.push(used.number)
-            } else {
-              expect entry.document.issuer == "FREE"
-            }
-          }
-        }
-
-        expect_open_way(person.journey.passes, party.flights.departure)
-      }
-
-      // Nobody is left without passes unless staff are told what's needed.
-      expect group.has_passes() or group.travelers.any(person => not person.needs().is_empty())
-    }
-  }
-
-  expect Set.of(counted).size == counted.size
-}
-
-// The piers are closed from 23:00 to 05:00.
-fn expect_open_way(passes: [Pass], departure: Flight) {
-  for i, pass in passes {
-    leg = pass.stop.leg
-    if i == passes.size - 1 {
-      expect leg.area == departure.area and leg.until == departure.at
-    }
-
-    if leg.area != "hall" and (i > 0 or leg.from < leg.until) {
-      midnight = time.date(leg.from).start_of_day()
-      expect midnight + 5h <= leg.from <= leg.until <= midnight + 23h
-    }
-  }
-}
-
-fn random_documents(edit rng: Rng) -> Documents {
+fn random_documents(edit rng: Rng, weather: Weather) -> Documents {
   var documents = List<Document>()
   for issuer in ["AA", "BB"] {
     if rng.below(4) > 0 {
-      documents.push(passport(issuer, [permit("V{rng.below(40)}")]))
+      documents.push(passport(issuer, [random_permit(edit rng, weather)]))
     }
   }
 
   if rng.below(4) == 0 { documents.push(passport("FREE")) }
+  if weather is :shifting {
+    for edit document in documents { document.expires = march(1 + rng.below(20)) }
+  }
+
   documents
+}
+
+fn random_permit(edit rng: Rng, weather: Weather) -> Permit {
+  if weather is :steady { return permit("V{rng.below(40)}") }
+  Permit {
+    number: "V{rng.below(16)}",
+    entries: if rng.below(5) == 0 { :multiple } else { :single },
+    valid_from: march(1 + rng.below(2) * rng.below(4)),
+    expires: march(1 + rng.below(20)),
+  }
+}
+
+fn random_closings(edit rng: Rng) -> Closings {
+  from = rng.below(24)
+  [Closing { from: on_the_hour(from), until: on_the_hour((from + rng.below(9)) % 24) }]
+}
+
+fn on_the_hour(hour: Int) -> time.TimeOfDay { time.TimeOfDay { hour, minute: 0, second: 0, ms: 0 } }
+
+// The sample tables, with up to three things changed.
+fn random_tables(edit rng: Rng) -> Airport {
+  var tables = sample_airport()
+  for _ in 0..rng.below(4) {
+    row = rng.below(3)
+    match rng.below(8) {
+      0 => tables.time_zone = if row == 0 { "Asia/Tokyo" } else { "America/Phoenix" }
+      1 | 2 => tables.areas[row].closed = random_closings(edit rng)
+      3 => tables.areas[row].side = if row == 2 { :airside } else { :landside }
+      4 => tables.links[row].closed = random_closings(edit rng)
+      5 => tables.links[row].one_way = true
+      6 => tables.links[row].minutes = 10 + 10 * rng.below(9)
+      else => tables.documents[row].entry = Admission.all[rng.below(3)]
+    }
+  }
+
+  if rng.below(12) == 0 {
+    tables.areas.retain(area => area.id != "hall")
+    tables.links.retain(link => link.id == "bus")
+  }
+
+  tables
 }
 
 fn random_flight(edit rng: Rng, after: Moment, hours: Int) -> Flight {
@@ -102,41 +79,8 @@ fn random_flight(edit rng: Rng, after: Moment, hours: Int) -> Flight {
   }
 }
 
-// Does one thing to a party, and returns the outcome and the documents that were shown.
-fn random_work(
-  edit state: State,
-  edit tx: Tx,
-  edit rng: Rng,
-  id: Str,
-) -> (Outcome, Map<Id, DocumentId>) {
-  people = find(state, id).travelers()
-  person = people[rng.below(people.size)]
-  var shown = Map<Id, DocumentId>()
-  outcome = match rng.below(10) {
-    0 | 1 => rebook(edit state, tx, id, none, random_flight(edit rng, tx.now, 30))
-    2 => set_documents(edit state, tx, id, person.id, random_documents(edit rng))
-    3 => hand_over(edit state, tx, id, "kid", person.id)
-    else => {
-      position = rng.below(3)
-      for other in people {
-        named = other.journey.passes.get(position)?.border.document_to_show()
-        shown[other.id] = if rng.below(8) > 0 and named is some(document) {
-          document
-        } else {
-          passport("AA").id()
-        }
-      }
-
-      number = person.journey.passes.get(position)?.number else rng.below(9)
-      scan(edit state, tx, id, person.id, number, shown)
-    }
-  }
-
-  (outcome, shown)
-}
-
-fn random_party(edit rng: Rng, now: Moment) -> Party {
-  [ann, kid, bo] = ["ann", "kid", "bo"].map(id => traveler(id, random_documents(edit rng)))
+fn random_party(edit rng: Rng, weather: Weather, now: Moment) -> Party {
+  [ann, kid, bo] = ["ann", "kid", "bo"].map(id => traveler(id, random_documents(edit rng, weather)))
     else panic("there are three")
   flights = Flights {
     arrival: random_flight(edit rng, now, 2),
@@ -146,38 +90,144 @@ fn random_party(edit rng: Rng, now: Moment) -> Party {
   Party { flights, groups: [Group(ann, [kid]), Group(bo, [])] }
 }
 
-test "no run of rebookings, scans, handovers and new documents breaks a rule" {
-  set_time_limit(120s)
-  var rng = random.new(2), exits = 0, permits_used = 0
-  for _ in 0..40 {
-    var state = State(), onlooker = Onlooker {}, now = at("01T09:00"), ids = List<Text>()
-    state.set_airport(sample_airport(), now)
-    for _ in 0..250 {
-      now += 10m * rng.below(6)
-      var after = copy state, tx = saved_state.fake_tx("agent", now)
-      (outcome, shown) = {
-        if ids.size < 4 {
-          (register(edit after, edit tx, random_party(edit rng, now)), Map<Id, DocumentId>())
-        } else {
-          random_work(edit after, edit tx, edit rng, ids[rng.below(ids.size)])
-        }
-      } catch e {
-        expect e.status is 400 | 409
-        continue
-      }
+type Run {
+  weather: Weather,
+  onlooker: Onlooker,
+  state: State = State(),
+  amending_reviews: Int = 0,
+  closed_parties: Int = 0,
+}
 
-      saved_state.run_rules(state, after, edit tx)
-      expect tx.broken_rule is none
-      state = after
-      ids.push_unique(outcome.id)
-      onlooker.watch(outcome, shown)
-      onlooker.inspect(state)
+fn run(edit rng: Rng, weather: Weather) -> Run {
+  var now = at("01T09:00")
+  var run = Run { weather, onlooker: Onlooker { tables: sample_airport(), tables_set_at: now } }
+  run.state.set_airport(sample_airport(), now)
+  for _ in 0..250 {
+    // A fake Tx's ids come from its time alone, so each registration needs a time of its own.
+    now += 10m * (rng.below(6) + Int(run.state.parties.size() < 4))
+    before = copy run.state
+    var tx = saved_state.fake_tx("boss", now, supervisor)
+    run.step(edit tx, edit rng) catch e {
+      expect e.status is 400 | 409
+      run.state = before
+      continue
     }
 
-    exits += onlooker.exits
-    permits_used += onlooker.used_permits.size
+    saved_state.run_rules(before, run.state, edit tx)
+    expect tx.broken_rule is none
+    run.onlooker.inspect(run.state)
   }
 
+  run
+}
+
+// Makes one change.
+fn Run.step(edit self, edit tx: Tx, edit rng: Rng) {
+  ids = @state.parties.all().keys()
+  if ids.size < 4 {
+    return @watch(register(edit @state, edit tx, random_party(edit rng, @weather, tx.now)), tx)
+  }
+
+  id = ids[rng.below(ids.size)]
+  people = find(@state, id).travelers()
+  person = people[rng.below(people.size)]
+  match rng.below(if @weather is :steady { 10 } else { 12 }) {
+    0 | 1 => @watch(rebook(edit @state, tx, id, none, random_flight(edit rng, tx.now, 30)), tx)
+    2 => @watch(
+      set_documents(edit @state, tx, id, person.id, random_documents(edit rng, @weather)),
+      tx,
+    )
+    // A handover reworks only two groups, so it doesn't bring a party up to date.
+    3 => @onlooker.watch(hand_over(edit @state, tx, id, "kid", person.id), Map(), tx.now)
+    4..=9 => @try_scan(tx, edit rng, id, person)
+    else => match rng.below(8) {
+      0 | 1 => {
+        tables = random_tables(edit rng)
+        @state.set_airport(tables, tx.now)
+        @onlooker.see_tables(tables, tx.now)
+      }
+      2 => @try_closing(id)
+      3 => @watch(rebook(edit @state, tx, id, random_flight(edit rng, tx.now, 2), none), tx)
+      else => @do_next_review(tx)
+    }
+  }
+}
+
+fn Run.watch(edit self, outcome: Outcome, tx: Tx, shown: Map<Id, DocumentId> = Map()) {
+  @onlooker.watch(outcome, shown, tx.now)
+  @onlooker.up_to_date.add(outcome.id)
+}
+
+fn Run.try_scan(edit self, tx: Tx, edit rng: Rng, id: Str, person: Traveler) {
+  position = rng.below(3)
+  var shown = Map<Id, DocumentId>()
+  var is_in_order = @onlooker.up_to_date.has(id) and position < person.journey.passes.size
+  for other in find(@state, id).travelers() {
+    named = other.journey.passes.get(position)?.border.document_to_show()
+    shown[other.id] = if rng.below(8) > 0 and named is some(document) {
+      document
+    } else {
+      passport("AA").id()
+    }
+
+    // A multiple-entry permit isn't promised, so another party may since have taken its number.
+    may_be_taken = other.journey.planned_entries().any(entry => entry.permit?.entries == :multiple)
+    if may_be_taken or (named is not none and named != shown.get(other.id)) { is_in_order = false }
+  }
+
+  number = person.journey.passes.get(position)?.number else rng.below(9)
+  outcome = scan(edit @state, tx, id, person.id, number, shown) catch e {
+    // A saved pass, with the documents that it names, is only refused for when it's scanned.
+    if is_in_order {
+      expect e.code != "pass_not_valid" and e.code != "wrong_document"
+    }
+
+    fail e
+  }
+
+  expect not @onlooker.void_passes.has((id, person.id, number))
+  @watch(outcome, tx, shown)
+}
+
+fn Run.try_closing(edit self, id: Str) {
+  close(edit @state, id) catch e {
+    expect @onlooker.has_anyone_inside(id)
+    fail e
+  }
+
+  @closed_parties += 1
+  expect @state.history.count_under(id) == 0 and not @state.reviews.has(id)
+  expect not @state.permits.rows.all().values().has(:promised(id))
+}
+
+// The job gets its turns at random, so other work often comes before a party's review.
+fn Run.do_next_review(edit self, tx: Tx) {
+  waiting = @state.reviews.all().keys()
+  outcome = review(edit @state, tx, waiting.first() else return)
+  @amending_reviews += Int(not outcome.changes.is_empty())
+  @watch(outcome, tx)
+}
+
+test "no run of rebookings, scans, handovers and new documents breaks a rule" {
+  set_time_limit(120s)
+  var rng = random.new(2)
+  onlookers = List.filled_by(40, _ => run(edit rng, :steady).onlooker)
+
   // The runs really do cross the border.
-  expect exits > 100 and permits_used > 100
+  expect onlookers.sum(it => it.exits) > 100 and onlookers.sum(it => it.spent_permits.size) > 100
+}
+
+test "nor does a run that also changes the tables, closes parties and lets papers expire" {
+  set_time_limit(120s)
+  var rng = random.new(3)
+  runs = List.filled_by(80, _ => run(edit rng, :shifting))
+  expect runs.sum(it => it.onlooker.exits) > 100
+    and runs.sum(it => it.onlooker.spent_permits.size) > 100
+  expect runs.sum(it => it.amending_reviews) > 100 and runs.sum(it => it.closed_parties) > 100
+}
+
+// `stet test --for 5m` goes on to new seeds.
+test "nor does such a run from any other seed" (seed: u32) {
+  var rng = random.new(seed)
+  _ = run(edit rng, :shifting)
 }

@@ -24,7 +24,4 @@ fn replace_tables(caller: Staff<Text>, request: Request, tables: Airport) -> Res
   })
 }
 
-fn review(edit state: State, edit tx: Tx, party: Str) {
-  _ = desk.review(edit state, tx, party)
-  state.reviews.remove(party)
-}
+fn review(edit state: State, edit tx: Tx, party: Str) { _ = desk.review(edit state, tx, party) }

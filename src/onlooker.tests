@@ -1,0 +1,187 @@
+// Someone who watches the desk and the border, and knows only the tables and the rules in NOTES.md.
+// It calls none of the code that plans or checks a route, so it doesn't share that code's mistakes.
+import time { Date }
+import ./airport { Airport, Area, Closing, Id }
+import ./desk { Outcome }
+import ./group { Traveler }
+import ./history { Change }
+import ./journey { Pass }
+import ./layover { Flights }
+import ./papers { DocumentId, Entry }
+import ./state { State }
+
+// Travelers are known by their party's id and their own.
+pub data Onlooker {
+  tables: Airport,
+  tables_set_at: Moment,
+  // The parties that have been reworked since the tables were set.
+  up_to_date: Set<Text> = Set(),
+  entered_on: Map<(Text, Text), DocumentId> = Map(),
+  spent_permits: List<Text> = [],
+  reusable_permits: Set<Text> = Set(),
+  valid_passes: Set<(Text, Text, Int)> = Set(),
+  void_passes: Set<(Text, Text, Int)> = Set(),
+  exits: Int = 0,
+}
+
+pub fn Onlooker.see_tables(edit self, tables: Airport, now: Moment) {
+  (@tables, @tables_set_at, @up_to_date) = (tables, now, Set())
+}
+
+pub fn Onlooker.has_anyone_inside(self, party: Str) -> Bool {
+  @entered_on.any((who, _) => who.0 == party)
+}
+
+// Follows the changes that staff are told of.
+pub fn Onlooker.watch(edit self, outcome: Outcome, shown: Map<Id, DocumentId>, now: Moment) {
+  for Change { traveler: who, action, pass } in outcome.changes {
+    expect not @void_passes.has((outcome.id, who, pass.number))
+    if action is :withdrawn { @void_passes.add((outcome.id, who, pass.number)) }
+    if action is not :scanned { continue }
+
+    was_inside = @entered_on.has((outcome.id, who))
+    is_inside = @area(pass.stop.leg.area).side is :landside
+    if is_inside and not was_inside {
+      entry = pass.border.entry() else panic("someone entered with no papers")
+      person =
+        outcome.party.travelers().first_where(it => it.id == who) else panic("someone vanished")
+      expect shown.get(who) == entry.document
+      @expect_admitted(person, entry, now, outcome.party.flights)
+      @entered_on[(outcome.id, who)] = entry.document
+      if entry.permit is some(permit) {
+        expect not @spent_permits.has(permit.number)
+        if permit.entries is :single {
+          @spent_permits.push(permit.number)
+        } else {
+          @reusable_permits.add(permit.number)
+        }
+      }
+    } else if was_inside and not is_inside {
+      expect @entered_on.swap_remove((outcome.id, who)) == shown.get(who)
+      @exits += 1
+    }
+  }
+}
+
+// Looks at all that's saved.
+pub fn Onlooker.inspect(edit self, state: State) {
+  var counted = @spent_permits + @reusable_permits.keys()
+  var inside = Map<(Text, Text), DocumentId>(), valid = Set<(Text, Text, Int)>()
+  for (id, party) in state.parties.all().to_list() {
+    may_be_stale = not @up_to_date.has(id)
+      and (state.reviews.has(id) or party.flights.departure.at < @tables_set_at)
+    for group in party.groups {
+      for person in group.travelers {
+        expect person.journey.route() == group.travelers[0].journey.route()
+        if person.journey.entered_on is some(entry) { inside[(id, person.id)] = entry.document }
+        if not may_be_stale { @expect_open_way(person, group.seen_in, party.flights) }
+        for pass in person.journey.passes {
+          expect valid.add((id, person.id, pass.number))
+          if pass.border is :enter(Entry { permit: some(permit), .. })
+              and permit.entries is :single {
+            counted.push(permit.number)
+          }
+        }
+      }
+
+      // Nobody is left without passes unless staff are told what's needed.
+      expect group.has_passes() or group.travelers.any(person => not person.needs().is_empty())
+    }
+  }
+
+  expect inside == @entered_on
+  expect Set.of(counted).size == counted.size
+  expect not valid.any(pass => @void_passes.has(pass))
+  @void_passes.add_all(@valid_passes.difference(valid))
+  @valid_passes = valid
+}
+
+fn Onlooker.expect_open_way(self, person: Traveler, seen_in: Id?, flights: Flights) {
+  passes = person.journey.passes
+  (first, last) = (passes.first()?.stop.leg else return, passes[passes.size - 1].stop.leg)
+  expect first.area == (seen_in else flights.arrival.area) and first.from >= flights.arrival.at
+  expect last.area == flights.departure.area and last.until == flights.departure.at
+
+  var inside_on = person.journey.entered_on?.document
+  for i, pass in passes {
+    (leg, area) = (pass.stop.leg, @area(pass.stop.leg.area))
+    expect leg.from <= leg.until
+    if i > 0 or leg.from < leg.until { @expect_open(area.closed, leg.from, leg.until) }
+    if i > 0 { @expect_walk(passes[i - 1], pass) }
+
+    if area.side is :landside and inside_on is none {
+      :enter(entry) = pass.border else panic("someone is sent in with no papers")
+      @expect_admitted(
+        person,
+        entry,
+        leg.walk?.sets_off else panic("an entry has no walk"),
+        flights,
+      )
+      inside_on = entry.document
+    } else if area.side is :airside and inside_on.take() is some(document) {
+      expect pass.border == :leave(document)
+    }
+  }
+
+  expect inside_on is none
+}
+
+fn Onlooker.expect_walk(self, previous: Pass, next: Pass) {
+  (from, to) = (previous.stop.leg, next.stop.leg)
+  link = @tables.links.first_where(it => to.walk?.link == it.id) else panic("there's no such link")
+  expect (link.from, link.to) == (from.area, to.area)
+    or (not link.one_way and (link.to, link.from) == (from.area, to.area))
+  expect to.walk?.sets_off == from.until and to.from - from.until >= 1m * link.minutes
+  @expect_open(link.closed, from.until, to.from)
+}
+
+// In these tests, every closing begins and ends on the hour.
+fn Onlooker.expect_open(self, closings: [Closing], from: Moment, until: Moment) {
+  for closing in closings {
+    for hour in @local_hours(from)..=@local_hours(max(from, until - 1ms)) {
+      hours_closed = (closing.until.hour - closing.from.hour - 1).floor_mod(24) + 1
+      expect (hour - closing.from.hour).floor_mod(24) >= hours_closed
+    }
+  }
+}
+
+fn Onlooker.expect_admitted(
+  self,
+  person: Traveler,
+  entry: Entry,
+  enters: Moment,
+  flights: Flights,
+) {
+  DocumentId { kind, issuer, number } = entry.document
+  (first_day, last_day) = (@local_date(enters), @local_date(flights.departure.at))
+  rows = @tables.documents.filter(row => row.kind == kind and (row.issuer else issuer) == issuer)
+  row = rows.min_by(it => it.issuer is none) else panic("the document isn't accepted")
+  held = person.documents.filter(
+    it => (it.kind, it.issuer, it.number) == (kind, issuer, number) and last_day <= it.expires
+  )
+
+  if entry.permit is some(permit) {
+    expect row.entry is :with_permit and held.any(document => document.permits.has(permit))
+    expect permit.valid_from <= first_day <= last_day <= permit.expires
+  } else {
+    expect row.entry is :free and not held.is_empty()
+  }
+}
+
+fn Onlooker.area(self, id: Str) -> Area {
+  @tables.areas.first_where(area => area.id == id) else panic("there's no such area")
+}
+
+table hours_ahead(time_zone: Str) -> Int {
+  "Asia/Tokyo"      => 9
+  "America/Phoenix" => -7
+  else              => 0
+}
+
+fn Onlooker.local_hours(self, at: Moment) -> Int {
+  at.seconds() / 3600 + hours_ahead(@tables.time_zone)
+}
+
+fn Onlooker.local_date(self, at: Moment) -> Date {
+  time.date(at + 1h * hours_ahead(@tables.time_zone))
+}
