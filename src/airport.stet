@@ -66,6 +66,17 @@ pub fn Airport.local_zone(self) -> zone.Zone {
 
 // Returns none if the airport doesn't accept such a document.
 pub fn Airport.acceptance(self, kind: Str, issuer: Str) -> read AcceptedDocument? {
+  // The claims about papers call this, so only this claim would notice a mistake in it.
+  claim match result {
+    some(row) => @documents.has(row) and row.kind == kind and match row.issuer {
+      some(own) => own == issuer
+      none => not @documents.any(it => it.kind == kind and it.issuer is some(own) and own == issuer)
+    }
+    none => every row in @documents {
+      row.kind != kind or (row.issuer is some(own) and own != issuer)
+    }
+  }
+
   @documents.first_where(row => row.kind == kind and row.issuer is some(own) and own == issuer)
     else @documents.first_where(row => row.kind == kind and row.issuer is none)
 }

@@ -27,6 +27,8 @@ pub fn Border.document_to_show(self) -> DocumentId? {
 pub fn Border.single_permit(self) -> Code? {
   claim if self is :enter(Entry { permit: some(permit), .. }) and permit.entries is :single {
     result == permit.number
+  } else {
+    result is none
   }
 
   if self is :enter(entry) { entry.single_permit() } else { none }
@@ -64,6 +66,14 @@ pub fn crossings(entered_on: Entry?, sides: [Side], ways_in: [Entry]) -> List<Bo
   // Someone who can enter as often as they like is never turned down.
   claim if ways_in.any(entry => entry.single_permit() is none) { result is not none }
 
+  // Nor is someone who has a way in, and has to enter once, or who needn't enter at all.
+  claim if result is none {
+    any i in 0..sides.size {
+      enters_at(entered_on, sides, i)
+        and (ways_in.is_empty() or any j in 0..i { enters_at(entered_on, sides, j) })
+    }
+  }
+
   var borders = List<Border>()
   for side in sides {
     inside_on = if borders.last() is some(last) { last.entry() } else { entered_on }
@@ -78,6 +88,11 @@ pub fn crossings(entered_on: Entry?, sides: [Side], ways_in: [Entry]) -> List<Bo
   }
 
   borders
+}
+
+spec fn enters_at(entered_on: Entry?, sides: [Side], i: Int) -> Bool {
+  sides.get(i) == :landside
+    and if i == 0 { entered_on is none } else { sides.get(i - 1) == :airside }
 }
 
 fn is_unused(entry: Entry, earlier: [Border]) -> Bool {

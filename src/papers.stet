@@ -40,6 +40,10 @@ pub data Stay { first_day: Date, last_day: Date }
 
 // Returns none if the airport accepts none of the documents that last until `last_day`.
 pub fn transit(documents: [Document], tables: Airport, last_day: Date) -> Transit? {
+  claim (result is not none) == any document in documents {
+    last_day <= document.expires and tables.acceptance(document.kind, document.issuer) is not none
+  }
+
   var best: Transit? = none
   for document in documents {
     row = tables.acceptance(document.kind, document.issuer) else continue
@@ -65,6 +69,13 @@ pub fn ways_in(documents: [Document], tables: Airport, stay: Stay, taken: [Code]
     any document in documents { admits(document, entry, tables, stay, taken) }
   }
 
+  // No way is left out.
+  claim every document in documents {
+    every entry: Entry {
+      if admits(document, entry, tables, stay, taken) { result.has(entry) }
+    }
+  }
+
   var ways = List<Entry>()
   for document in documents { ways.extend(ways_in_on(document, tables, stay, taken)) }
   ways.sorted_by(entry => match entry.permit {
@@ -75,6 +86,9 @@ pub fn ways_in(documents: [Document], tables: Airport, stay: Stay, taken: [Code]
 
 fn ways_in_on(document: Document, tables: Airport, stay: Stay, taken: [Code]) -> List<Entry> {
   claim every entry in result { admits(document, entry, tables, stay, taken) }
+  claim every entry: Entry {
+    if admits(document, entry, tables, stay, taken) { result.has(entry) }
+  }
 
   row = tables.acceptance(document.kind, document.issuer) else return []
   if document.expires < stay.last_day { return [] }
