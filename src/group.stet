@@ -37,12 +37,26 @@ fn same_route(a: Journey, b: Journey) -> Bool {
     and every i, pass in a.passes { pass.stop.leg == b.passes[i].stop.leg }
 }
 
-// A group that has no passes yet.
+// A group of newcomers. Anyone else has to be adopted, so that their journey isn't lost.
 pub fn Group.new(adult: Traveler, children: [Traveler]) -> Group {
-  Group {
-    travelers: ([adult] + children).map(traveler => Traveler { ..traveler, journey: Journey() }),
-    seen_in: none,
-  }
+  proved require adult.journey == Journey() and children.all(child => child.journey == Journey())
+
+  Group { travelers: [adult] + children, seen_in: none }
+}
+
+// The same person, with the same papers, on the same side of the border by the same entry, and with
+// no pass that had become void.
+pub spec fn Traveler.carries_on(self, earlier: Traveler) -> Bool {
+  @id == earlier.id
+    and @documents == earlier.documents
+    and @journey.entered_on == earlier.journey.entered_on
+    and @journey.numbers_follow(earlier.journey)
+}
+
+pub spec fn Group.carries_on(self, travelers: [Traveler], seen_in: Id?) -> Bool {
+  @seen_in == seen_in
+    and @travelers.size == travelers.size
+    and every i, traveler in @travelers { traveler.carries_on(travelers[i]) }
 }
 
 // What a rework keeps, so long as it's still permitted. With `keep_route` each traveler gets the
@@ -52,6 +66,8 @@ pub type Rework = keep_route_and_papers | keep_route | start_afresh
 // Issues passes to everyone in the group, or else withdraws everyone's. `taken` has the numbers of
 // the permits that are spent or promised elsewhere.
 pub fn Group.rework(edit self, edit layover: Layover, taken: [Code], how: Rework) {
+  claim @carries_on(old @travelers, old @seen_in)
+
   self = planned(@travelers, @seen_in, edit layover, taken, how)
 }
 
@@ -63,6 +79,7 @@ fn planned(
   how: Rework,
 ) -> Group {
   require travelers.size >= 1
+  claim result.carries_on(travelers, seen_in)
 
   current = travelers[0].journey.route()
   if how is not :start_afresh and layover.still_permits(seen_in, current) {
@@ -85,6 +102,7 @@ fn sent_along(
   how: Rework,
 ) -> Group {
   require travelers.size >= 1
+  claim result.carries_on(travelers, seen_in)
 
   each_alone = travelers.map(traveler => traveler.along(legs, layover, taken, how))
   if each_alone.all(traveler => not traveler.journey.passes.is_empty()) {
@@ -106,6 +124,7 @@ fn sent_along(
 // Returns the traveler with passes for `legs`, or else with none, and with what they lack. There
 // are no legs if there's no route.
 fn Traveler.along(self, legs: [Leg], layover: Layover, taken: [Code], how: Rework) -> Traveler {
+  claim result.carries_on(self)
   claim result.journey.passes.is_empty()
     or (result.journey.passes.size == legs.size
       and every i, pass in result.journey.passes { pass.stop.leg == legs[i] })
@@ -185,5 +204,7 @@ pub fn Group.release(edit self, member: Size) -> Traveler {
 
 // Takes in a child who is where the group is, and gives them the same route as the adult.
 pub fn Group.adopt(edit self, child: Traveler, edit layover: Layover, taken: [Code]) {
+  claim @carries_on(old @travelers + [child], old @seen_in)
+
   self = planned(@travelers + [child], @seen_in, edit layover, taken, :keep_route)
 }

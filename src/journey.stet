@@ -15,7 +15,8 @@ pub data Pass { number: Int, revision: Int, stop: Stop, border: Border }
 pub fn Pass.needs_escort(self) -> Bool { @stop.escorted_walk or @stop.escorted_stay }
 
 // `entered_on` is set while the traveler is in the country, and only a scan changes it. `passes`
-// are those that are valid, in order, from the one for the area where the traveler is.
+// are those that are valid, in order, from the one for the area where the traveler is. `issued` is
+// the highest number that they've been given.
 pub type Journey {
   pub readonly entered_on: Entry? = none,
   pub readonly passes: List<Pass> = [],
@@ -35,6 +36,12 @@ pub type Journey {
     }
   }
 
+  // Each pass has a number of its own, which has been issued.
+  // allow(slow-guard): A route has few legs, and only this server writes them.
+  claim every i, pass in @passes {
+    pass.number <= @issued and every j in 0..i { @passes[j].number != pass.number }
+  }
+
 pub Journey is store.Row, Equal
 
 pub fn Journey.new() -> Journey { Journey {} }
@@ -46,8 +53,32 @@ pub fn Journey.planned_entries(self) -> List<Entry> {
   @passes.filter_map(pass => if pass.border is :enter(entry) { entry } else { none })
 }
 
+// Whether each pass's number was still valid in `earlier`, or has been issued since.
+pub fn Journey.numbers_follow(self, earlier: Journey) -> Bool {
+  @issued >= earlier.issued and @passes.all(pass => {
+    pass.number > earlier.issued or earlier.passes.any(it => it.number == pass.number)
+  })
+}
+
+pub spec fn Journey.has_pass(self, number: Int) -> Bool {
+  any pass in @passes { pass.number == number }
+}
+
+// Whether the pass with this number has been withdrawn, or left behind by a later scan.
+pub spec fn Journey.is_void(self, number: Int) -> Bool {
+  number <= @issued and not @has_pass(number)
+}
+
+// A pass that's taken away is void, and one that's void is never valid again.
+pub proof fn void_for_good(earlier: Journey, later: Journey, number: Int) {
+  require later.numbers_follow(earlier)
+
+  claim if earlier.has_pass(number) { later.has_pass(number) or later.is_void(number) }
+  claim if earlier.is_void(number) { later.is_void(number) }
+}
+
 pub fn Journey.withdrawn(self) -> Journey {
-  claim result.passes.is_empty() and result.entered_on == @entered_on
+  claim result.passes.is_empty() and result.entered_on == @entered_on and result.issued == @issued
 
   Journey { ..self, passes: [] }
 }
@@ -66,19 +97,19 @@ pub fn Journey.reissued(self, stops: [Stop], ways_in: [Entry]) -> Journey? {
   }
 
   // The number of a pass that was withdrawn or used is never valid again.
-  claim if result is some(next) {
-    next.issued >= @issued and every pass in next.passes {
-      pass.number > @issued or @passes.any(earlier => earlier.number == pass.number)
-    }
-  }
+  claim if result is some(next) { next.numbers_follow(self) }
 
   borders = try crossings(@entered_on, stops.map(stop => stop.side), ways_in)
   var passes = List<Pass>(), issued = @issued, unmatched = 0
   for i, stop in stops {
-    invariant passes.size == i and issued >= @issued and every j, pass in passes {
-      pass.stop == stops[j]
-        and pass.border == borders[j]
-        and (pass.number > @issued or @passes.any(earlier => earlier.number == pass.number))
+    invariant passes.size == i
+      and issued >= @issued
+      and every j, pass in passes { pass.stop == stops[j] and pass.border == borders[j] }
+
+    invariant 0 <= unmatched <= @passes.size and every j, pass in passes {
+      pass.number <= issued
+        and (pass.number > @issued or any k in 0..unmatched { @passes[k].number == pass.number })
+        and every k in 0..j { passes[k].number != pass.number }
     }
 
     if @passes[unmatched..].find_where(pass => pass.stop.leg.area == stop.leg.area)
@@ -125,7 +156,17 @@ pub fn Journey.advanced(self, position: Size, now: Moment, shown: DocumentId?) -
       }
   }
 
-  for pass in @passes[..position] {
+  claim if succeeds { result.numbers_follow(self) }
+
+  // The scan makes just the crossing that its pass names.
+  claim if succeeds {
+    may_follow(@entered_on, @passes[position].border)
+      and result.entered_on == @passes[position].border.entry()
+  }
+
+  for i, pass in @passes[..position] {
+    invariant i == 0 or @passes[i - 1].border.entry() == @entered_on
+
     if pass.border.document_to_show() is not none {
       fail error.conflict(
         "An earlier pass crosses the border, so scan that first.",
@@ -135,6 +176,7 @@ pub fn Journey.advanced(self, position: Size, now: Moment, shown: DocumentId?) -
   }
 
   pass = @passes[position]
+  prove may_follow(@entered_on, pass.border)
   if pass.border.document_to_show() is some(document) and shown != document {
     fail error.conflict(
       "Each traveler has to show the document that their pass names.",
