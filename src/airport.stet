@@ -58,7 +58,15 @@ pub type AcceptedDocuments = List<AcceptedDocument> where it.size <= 5_000
 pub data Airport { time_zone: Label, areas: Areas, links: Links, documents: AcceptedDocuments }
 pub Airport is Json
 
-pub fn Airport.area(self, id: Str) -> read Area? { @areas.first_where(area => area.id == id) }
+pub fn Airport.area(self, id: Str) -> read Area? {
+  claim if result is some(area) {
+    @areas.has(area) and area.id == id
+  } else {
+    @areas.all(area => area.id != id)
+  }
+
+  @areas.first_where(area => area.id == id)
+}
 
 pub fn Airport.local_zone(self) -> zone.Zone {
   tzdata.load(@time_zone) else panic("the tables' time zone was validated")

@@ -1,3 +1,4 @@
+import random
 import time
 import ./samples { at, sample_airport }
 
@@ -57,4 +58,47 @@ test "a link has a path each way, unless it's one-way" {
   tables.links[1].one_way = true
   expect Timetable(tables, at("01T09:00"), at("01T12:00")).paths.map(path => (path.from, path.to))
     == [(0, 1), (1, 0), (0, 2), (2, 1), (1, 2)]
+}
+
+fn random_time(edit rng: random.Rng) -> time.TimeOfDay {
+  time.TimeOfDay { hour: rng.below(24), minute: 15 * rng.below(4), second: 0, ms: 0 }
+}
+
+// The proofs rest on `closed_periods`, so this checks it the other way round, from each instant to
+// what the airport's clocks show.
+test "an area is closed whenever the local clock says so, and otherwise only as the clocks change" {
+  var tables = sample_airport(), rng = random.new(1)
+  (time_zone, day) = each(
+    ("Europe/Berlin", "2027-03-28"),
+    ("Europe/Berlin", "2027-10-31"),
+    ("America/Santiago", "2027-04-04"),  // Its clocks change at midnight.
+    ("America/Santiago", "2027-09-05"),
+    ("Australia/Lord_Howe", "2027-10-03"),  // Its change by half an hour.
+    ("Pacific/Kiritimati", "2028-02-29"),
+    ("Pacific/Pago_Pago", "9998-12-27"),
+  )
+  tables.time_zone = time_zone
+  local = tables.local_zone()
+  around = time.parse("{day}T00:00:00Z") else panic("that's a time")
+  for _ in 0..150 {
+    closing = Closing { from: random_time(edit rng), until: random_time(edit rng) }
+    tables.areas[0].closed = [closing]
+    (from, quarters) = (around - 48h + 15m * rng.below(300), rng.below(200))
+    closed = Timetable(tables, from, from + 15m * quarters).places[0].closed
+    for quarter in 0..=quarters {
+      instant = from + 15m * quarter
+      shown = local.to_local(instant).time
+      (has_begun, has_ended) = (closing.from <= shown, closing.until <= shown)
+      is_closed = if closing.from < closing.until {
+        has_begun and not has_ended
+      } else {
+        has_begun or not has_ended
+      }
+
+      clocks_change = local.offset_at(instant - 1h).seconds != local.offset_at(instant + 1h).seconds
+      if is_closed or not clocks_change {
+        expect is_open(closed, instant, instant) == not is_closed
+      }
+    }
+  }
 }
