@@ -1,9 +1,9 @@
 // An adult and the children who are with them, who always share one route.
 import time { Date }
 import server/store
-import ./airport { Code, Id, Label }
+import ./airport { Airport, Code, Id, Label }
 import ./journey { Journey, Stop }
-import ./layover { Layover }
+import ./layover { Flights, Layover }
 import ./papers { DocumentId, Documents }
 import ./route { Leg }
 
@@ -59,6 +59,14 @@ pub spec fn Group.carries_on(self, travelers: [Traveler], seen_in: Id?) -> Bool 
     and every i, traveler in @travelers { traveler.carries_on(travelers[i]) }
 }
 
+// Whether everyone who has passes has an open way to their flight.
+pub spec fn Group.is_routed(self, tables: Airport, flights: Flights) -> Bool {
+  every traveler in @travelers {
+    traveler.journey.passes.is_empty()
+      or flights.are_joined_by(traveler.journey.passes.map(pass => pass.stop.leg), @seen_in, tables)
+  }
+}
+
 // What a rework keeps, so long as it's still permitted. With `keep_route` each traveler gets the
 // best of their papers, and with `keep_route_and_papers` those that their passes already name.
 pub type Rework = keep_route_and_papers | keep_route | start_afresh
@@ -67,6 +75,7 @@ pub type Rework = keep_route_and_papers | keep_route | start_afresh
 // the permits that are spent or promised elsewhere.
 pub fn Group.rework(edit self, edit layover: Layover, taken: [Code], how: Rework) {
   claim @carries_on(old @travelers, old @seen_in)
+  claim @is_routed(layover.tables, layover.flights)
 
   self = planned(@travelers, @seen_in, edit layover, taken, how)
 }
@@ -80,6 +89,7 @@ fn planned(
 ) -> Group {
   require travelers.size >= 1
   claim result.carries_on(travelers, seen_in)
+  claim result.is_routed(layover.tables, layover.flights)
 
   current = travelers[0].journey.route()
   if how is not :start_afresh and layover.still_permits(seen_in, current) {
@@ -102,7 +112,9 @@ fn sent_along(
   how: Rework,
 ) -> Group {
   require travelers.size >= 1
+  proved require legs.is_empty() or layover.flights.are_joined_by(legs, seen_in, layover.tables)
   claim result.carries_on(travelers, seen_in)
+  claim result.is_routed(layover.tables, layover.flights)
 
   each_alone = travelers.map(traveler => traveler.along(legs, layover, taken, how))
   if each_alone.all(traveler => not traveler.journey.passes.is_empty()) {
@@ -205,6 +217,7 @@ pub fn Group.release(edit self, member: Size) -> Traveler {
 // Takes in a child who is where the group is, and gives them the same route as the adult.
 pub fn Group.adopt(edit self, child: Traveler, edit layover: Layover, taken: [Code]) {
   claim @carries_on(old @travelers + [child], old @seen_in)
+  claim @is_routed(layover.tables, layover.flights)
 
   self = planned(@travelers + [child], @seen_in, edit layover, taken, :keep_route)
 }

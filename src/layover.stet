@@ -2,13 +2,14 @@
 import error
 import json { Json }
 import time { Date }
+import tzdata
 import zone { Zone }
 import ./airport { Airport, Id, Label, Side, invalid }
 import ./journey { Stop }
 import ./papers { Stay }
-import ./route { Leg, Trip, is_permitted }
+import ./route { Leg, Trip, is_open_way, is_permitted }
 import ./search { best_route }
-import ./timetable { Timetable, is_open }
+import ./timetable { Period, Timetable, is_open }
 
 pub type FlightTime = Moment
   where 1970 <= time.date(it).year <= 9998, "must be in the years 1970 to 9998"
@@ -39,16 +40,40 @@ fn check_airside(tables: Airport, field: Str, area: Str) {
 // No route between these flights starts before this.
 fn Flights.earliest_start(self) -> Moment { max(@arrival.at, @departure.at - 24h * max_days) }
 
+// `seen_in` is where people were last scanned. Until then, they're in their arrival area.
+fn Flights.trip(self, seen_in: Id?, start: Moment) -> Trip {
+  Trip { from: seen_in else @arrival.area, start, to: @departure.area, end: @departure.at }
+}
+
+spec fn Flights.span(self) -> Period { Period { from: @earliest_start(), until: @departure.at } }
+
+// Whether `legs` are an open way to the gate, from where people are and not before they've landed.
+pub spec fn Flights.are_joined_by(self, legs: [Leg], seen_in: Id?, tables: Airport) -> Bool {
+  start = legs.first()?.from else return false
+  trip = Trip { from: seen_in else @arrival.area, start, to: @departure.area, end: @departure.at }
+  start >= @arrival.at and start >= @span().from and is_open_way(tables, @span(), trip, legs)
+}
+
+// The date on the airport's clocks.
+pub spec fn local_day(tables: Airport, at: Moment) -> Date? {
+  (try tzdata.load(tables.time_zone)).to_local(at).date
+}
+
 // What's needed to plan one party's way at one moment.
 pub type Layover {
   pub readonly tables: Airport,
-  flights: Flights,
+  pub readonly flights: Flights,
   now: Moment,
   local: Zone,
   times: Timetable,
   // Those who set out from the same area share one search.
   routes_from: Map<Id, List<Leg>?> = Map(),
 }
+  claim identical(tzdata.load(@tables.time_zone), some(@local))
+  claim @times.is_of(@tables, @flights.span())
+  claim every from, route in @routes_from {
+    if route is some(legs) { @flights.are_joined_by(legs, from, @tables) }
+  }
 
 pub fn Layover.new(take tables: Airport, take flights: Flights, now: Moment) -> Layover {
   local = tables.local_zone()
@@ -70,19 +95,11 @@ pub fn Layover.stay(self, stops: [Stop]) -> Stay? {
   none
 }
 
-// `seen_in` is where people were last scanned. Until then, they're in their arrival area.
-fn Layover.trip(self, seen_in: Id?, start: Moment) -> Trip {
-  Trip {
-    from: seen_in else @flights.arrival.area,
-    start,
-    to: @flights.departure.area,
-    end: @flights.departure.at,
-  }
-}
-
 // The best route from now on, or from the arrival if that's still to come.
 pub fn Layover.fresh_route(edit self, seen_in: Id?) -> List<Leg>? {
-  trip = @trip(seen_in, max(@now, @flights.earliest_start()))
+  claim if result is some(legs) { @flights.are_joined_by(legs, seen_in, @tables) }
+
+  trip = @flights.trip(seen_in, max(@now, @flights.earliest_start()))
   if @routes_from.get(trip.from) is some(known) { return known }
   legs = best_route(@times, trip)
   @routes_from[trip.from] = legs
@@ -91,8 +108,10 @@ pub fn Layover.fresh_route(edit self, seen_in: Id?) -> List<Leg>? {
 
 // Whether a route that was issued earlier is still permitted, from its own start.
 pub fn Layover.still_permits(self, seen_in: Id?, legs: [Leg]) -> Bool {
+  claim result == @flights.are_joined_by(legs, seen_in, @tables)
+
   start = legs.first()?.from else return false
-  start >= @flights.earliest_start() and is_permitted(@times, @trip(seen_in, start), legs)
+  start >= @flights.earliest_start() and is_permitted(@times, @flights.trip(seen_in, start), legs)
 }
 
 // Fails with 409 unless people may come into this leg's area now. The leg is of a permitted route.
@@ -117,7 +136,9 @@ pub fn too_late() -> error.Error {
 // A permitted route as one traveler is to take it. `is_watched` says that their documents don't let
 // them change terminals alone.
 pub fn Layover.stops(self, legs: [Leg], is_watched: Bool) -> List<Stop> {
-  claim result.size == legs.size and every i, stop in result { stop.leg == legs[i] }
+  claim result.size == legs.size and every i, stop in result {
+    stop.leg == legs[i] and @tables.area(stop.leg.area)?.side == stop.side
+  }
 
   var stops = List<Stop>()
   for leg in legs {

@@ -105,7 +105,8 @@ fn ways_in_on(document: Document, tables: Airport, stay: Stay, taken: [Code]) ->
   }
 }
 
-spec fn admits(
+// Whether this document, and the permit in it if it needs one, let its holder in for the stay.
+pub spec fn admits(
   document: Document,
   entry: Entry,
   tables: Airport,
