@@ -3,8 +3,8 @@ import time { Date }
 import server/store
 import ./airport { Airport, Code, Id, Label }
 import ./journey { Journey, Stop }
-import ./layover { Flights, Layover }
-import ./papers { DocumentId, Documents }
+import ./layover { Flights, Layover, local_day }
+import ./papers { DocumentId, Documents, Entry, Stay, admits }
 import ./route { Leg }
 
 // What staff have to arrange for a traveler.
@@ -59,12 +59,49 @@ pub spec fn Group.carries_on(self, travelers: [Traveler], seen_in: Id?) -> Bool 
     and every i, traveler in @travelers { traveler.carries_on(travelers[i]) }
 }
 
-// Whether everyone who has passes has an open way to their flight.
-pub spec fn Group.is_routed(self, tables: Airport, flights: Flights) -> Bool {
+// Whether everyone who has passes has an open way to their flight, and the papers for it.
+pub spec fn Group.is_permitted(self, tables: Airport, flights: Flights, taken: [Code]) -> Bool {
   every traveler in @travelers {
-    traveler.journey.passes.is_empty()
-      or flights.are_joined_by(traveler.journey.passes.map(pass => pass.stop.leg), @seen_in, tables)
+    legs = traveler.journey.passes.map(pass => pass.stop.leg)
+    (legs.is_empty() or flights.are_joined_by(legs, @seen_in, tables))
+      and traveler.has_papers(tables, flights, taken)
   }
+}
+
+// Whether the passes cross the border just where the tables have it, end airside, and enter only on
+// papers that let the traveler in.
+pub spec fn Traveler.has_papers(self, tables: Airport, flights: Flights, taken: [Code]) -> Bool {
+  every i, pass in @journey.passes {
+    (pass.border.entry() is not none) == (tables.area(pass.stop.leg.area)?.side == :landside)
+      and (i > 0 or pass.border is :airside | :inside(_))
+      and (i < @journey.passes.size - 1 or pass.border.entry() is none)
+      and if pass.border is :enter(entry) {
+        @may_enter(entry, pass.stop.leg, tables, flights, taken)
+      }
+  }
+}
+
+// Whether `entry` is on the traveler's own papers, which are good from the local day of this leg's
+// walk to that of the onward flight.
+spec fn Traveler.may_enter(
+  self,
+  entry: Entry,
+  leg: Leg,
+  tables: Airport,
+  flights: Flights,
+  taken: [Code],
+) -> Bool {
+  walk = leg.walk else return false
+  first_day = local_day(tables, walk.sets_off) else return false
+  last_day = local_day(tables, flights.departure.at) else return false
+  any document in @documents {
+    admits(document, entry, tables, Stay { first_day, last_day }, taken)
+  }
+}
+
+// Nobody is to be left without passes unless staff are told that something is needed.
+spec fn Group.has_passes_or_needs(self) -> Bool {
+  @has_passes() or any traveler in @travelers { not traveler.lacks.is_empty() }
 }
 
 // What a rework keeps, so long as it's still permitted. With `keep_route` each traveler gets the
@@ -75,7 +112,8 @@ pub type Rework = keep_route_and_papers | keep_route | start_afresh
 // the permits that are spent or promised elsewhere.
 pub fn Group.rework(edit self, edit layover: Layover, taken: [Code], how: Rework) {
   claim @carries_on(old @travelers, old @seen_in)
-  claim @is_routed(layover.tables, layover.flights)
+  claim @is_permitted(layover.tables, layover.flights, taken)
+  claim @has_passes_or_needs()
 
   self = planned(@travelers, @seen_in, edit layover, taken, how)
 }
@@ -89,7 +127,8 @@ fn planned(
 ) -> Group {
   require travelers.size >= 1
   claim result.carries_on(travelers, seen_in)
-  claim result.is_routed(layover.tables, layover.flights)
+  claim result.is_permitted(layover.tables, layover.flights, taken)
+  claim result.has_passes_or_needs()
 
   current = travelers[0].journey.route()
   if how is not :start_afresh and layover.still_permits(seen_in, current) {
@@ -114,7 +153,11 @@ fn sent_along(
   require travelers.size >= 1
   proved require legs.is_empty() or layover.flights.are_joined_by(legs, seen_in, layover.tables)
   claim result.carries_on(travelers, seen_in)
-  claim result.is_routed(layover.tables, layover.flights)
+  claim result.is_permitted(layover.tables, layover.flights, taken)
+  claim result.has_passes_or_needs()
+  claim if every traveler in travelers { traveler.is_welcome(legs, layover) } {
+    result.has_passes()
+  }
 
   each_alone = travelers.map(traveler => traveler.along(legs, layover, taken, how))
   if each_alone.all(traveler => not traveler.journey.passes.is_empty()) {
@@ -133,10 +176,31 @@ fn sent_along(
   Group { travelers: held_back, seen_in }
 }
 
+// Whether the route starts on the traveler's side of the border and ends airside, and they need no
+// permit.
+spec fn Traveler.is_welcome(self, legs: [Leg], layover: Layover) -> Bool {
+  first = legs.first() else return false
+  (layover.tables.area(first.area)?.side == :landside) == (@journey.entered_on is not none)
+    and layover.tables.area(legs[legs.size - 1].area)?.side == :airside
+    and @needs_no_permit(layover)
+}
+
+spec fn Traveler.needs_no_permit(self, layover: Layover) -> Bool {
+  last_day = local_day(layover.tables, layover.flights.departure.at) else return false
+  any document in @documents {
+    last_day <= document.expires
+      and layover.tables.acceptance(document.kind, document.issuer)?.entry == :free
+  }
+}
+
 // Returns the traveler with passes for `legs`, or else with none, and with what they lack. There
 // are no legs if there's no route.
 fn Traveler.along(self, legs: [Leg], layover: Layover, taken: [Code], how: Rework) -> Traveler {
+  proved require every i in 1..legs.size { legs[i].walk?.sets_off == legs[i - 1].until }
   claim result.carries_on(self)
+  claim if @is_welcome(legs, layover) { not result.journey.passes.is_empty() }
+  claim result.has_papers(layover.tables, layover.flights, taken)
+  claim not result.journey.passes.is_empty() or not result.lacks.is_empty()
   claim result.journey.passes.is_empty()
     or (result.journey.passes.size == legs.size
       and every i, pass in result.journey.passes { pass.stop.leg == legs[i] })
@@ -144,18 +208,10 @@ fn Traveler.along(self, legs: [Leg], layover: Layover, taken: [Code], how: Rewor
   last_day = layover.last_day()
   transit = papers.transit(@documents, layover.tables, last_day)
   stops = layover.stops(legs, transit is some(:escorted))
-  ways_in = if layover.stay(stops) is some(stay) {
-    ways = papers.ways_in(@documents, layover.tables, stay, taken)
-    if how is :keep_route_and_papers {
-      @journey.planned_entries().filter(entry => ways.has(entry)) + ways
-    } else {
-      ways
-    }
-  } else {
-    List<papers.Entry>()
-  }
+  ways_in = @ways_in(stops, layover, taken, how)
 
   has_route = @can_take(stops)
+  prove if @is_welcome(legs, layover) { has_route and transit is not none }
   issued = if has_route and transit is not none { @journey.reissued(stops, ways_in) } else { none }
 
   is_kept_out = has_route and issued is none
@@ -165,6 +221,29 @@ fn Traveler.along(self, legs: [Leg], layover: Layover, taken: [Code], how: Rewor
   if transit is none or (is_kept_out and not permit_would_help) { lacks.push(:document) }
   if (is_kept_out and permit_would_help) or @outstays_permit(last_day) { lacks.push(:entry_permit) }
   Traveler { ..self, journey: issued else @journey.withdrawn(), lacks }
+}
+
+// The papers on which the traveler may make any of the entries among `stops`, best first.
+fn Traveler.ways_in(
+  self,
+  stops: [Stop],
+  layover: Layover,
+  taken: [Code],
+  how: Rework,
+) -> List<Entry> {
+  proved require every i in 1..stops.size { stops[i].leg.walk?.sets_off == stops[i - 1].leg.until }
+  claim every i in 1..stops.size {
+    if stops[i - 1].side is :airside and stops[i].side is :landside {
+      (every entry in result {
+        @may_enter(entry, stops[i].leg, layover.tables, layover.flights, taken)
+      }) and if @needs_no_permit(layover) { result.any(entry => entry.permit is none) }
+    }
+  }
+
+  stay = layover.stay(stops) else return []
+  ways = papers.ways_in(@documents, layover.tables, stay, taken)
+  if how is not :keep_route_and_papers { return ways }
+  @journey.planned_entries().filter(entry => ways.has(entry)) + ways
 }
 
 // A delay can keep someone in the country after their permit ends. They keep their passes, since
@@ -217,7 +296,7 @@ pub fn Group.release(edit self, member: Size) -> Traveler {
 // Takes in a child who is where the group is, and gives them the same route as the adult.
 pub fn Group.adopt(edit self, child: Traveler, edit layover: Layover, taken: [Code]) {
   claim @carries_on(old @travelers + [child], old @seen_in)
-  claim @is_routed(layover.tables, layover.flights)
+  claim @is_permitted(layover.tables, layover.flights, taken)
 
   self = planned(@travelers + [child], @seen_in, edit layover, taken, :keep_route)
 }

@@ -99,6 +99,14 @@ pub fn Journey.reissued(self, stops: [Stop], ways_in: [Entry]) -> Journey? {
   // The number of a pass that was withdrawn or used is never valid again.
   claim if result is some(next) { next.numbers_follow(self) }
 
+  // It's refused only if it enters the country, and no way in can be used again.
+  claim if result is none {
+    ways_in.all(entry => entry.single_permit() is not none) and any i, stop in stops {
+      stop.side is :landside
+        and if i == 0 { @entered_on is none } else { stops[i - 1].side is :airside }
+    }
+  }
+
   borders = try crossings(@entered_on, stops.map(stop => stop.side), ways_in)
   var passes = List<Pass>(), issued = @issued, unmatched = 0
   for i, stop in stops {

@@ -82,17 +82,40 @@ pub fn Layover.new(take tables: Airport, take flights: Flights, now: Moment) -> 
 }
 
 // The day until which papers have to be valid.
-pub fn Layover.last_day(self) -> Date { @local.to_local(@flights.departure.at).date }
+pub fn Layover.last_day(self) -> Date {
+  claim local_day(@tables, @flights.departure.at) == result
+
+  @local.to_local(@flights.departure.at).date
+}
 
 // Returns none if these stops don't enter the country.
 pub fn Layover.stay(self, stops: [Stop]) -> Stay? {
-  for i in 1..stops.size {
+  // It takes in the day of each entry.
+  claim every i in 1..stops.size {
     if stops[i - 1].side is :airside and stops[i].side is :landside {
-      return Stay { first_day: @local.to_local(stops[i - 1].leg.until).date, last_day: @last_day() }
+      result is some(stay)
+        and local_day(@tables, stops[i - 1].leg.until) is some(day)
+        and stay.first_day <= day
     }
   }
 
-  none
+  claim if result is some(stay) { local_day(@tables, @flights.departure.at) == stay.last_day }
+
+  // The first entry's day needn't be the earliest, since clocks have been put back past midnight.
+  var days = List<Date>()
+  for i in 1..stops.size {
+    invariant every j in 1..min(i, stops.size) {
+      if stops[j - 1].side is :airside and stops[j].side is :landside {
+        local_day(@tables, stops[j - 1].leg.until) is some(day) and days.has(day)
+      }
+    }
+
+    if stops[i - 1].side is :airside and stops[i].side is :landside {
+      days.push(@local.to_local(stops[i - 1].leg.until).date)
+    }
+  }
+
+  Stay { first_day: try days.min(), last_day: @last_day() }
 }
 
 // The best route from now on, or from the arrival if that's still to come.

@@ -76,6 +76,13 @@ pub fn ways_in(documents: [Document], tables: Airport, stay: Stay, taken: [Code]
     }
   }
 
+  claim every document in documents {
+    if stay.last_day <= document.expires
+        and tables.acceptance(document.kind, document.issuer)?.entry == :free {
+      result.any(entry => entry.permit is none)
+    }
+  }
+
   var ways = List<Entry>()
   for document in documents { ways.extend(ways_in_on(document, tables, stay, taken)) }
   ways.sorted_by(entry => match entry.permit {
