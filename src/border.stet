@@ -43,6 +43,15 @@ pub fn may_follow(entered_on: Entry?, next: Border) -> Bool {
   }
 }
 
+// Whether someone who was in the country on `before`, or wasn't, may be on `after` once they've
+// shown this document.
+pub spec fn may_cross(before: Entry?, after: Entry?, shown: DocumentId?) -> Bool {
+  match (before, after) {
+    (some(entry), none) | (none, some(entry)) => shown == entry.document
+    else => before == after
+  }
+}
+
 // Takes a traveler through areas on these sides. Each entry uses the first of `ways_in` that an
 // earlier one hasn't used up. Returns none if they run out.
 pub fn crossings(entered_on: Entry?, sides: [Side], ways_in: [Entry]) -> List<Border>? {

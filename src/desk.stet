@@ -3,12 +3,14 @@
 import error
 import server/saved_state { Tx }
 import ./airport { Id }
-import ./group { Rework }
+import ./border { may_cross }
+import ./group { Group, Rework, Traveler }
 import ./history { Cause, Change, Event }
 import ./layover { Flight, Flights, Layover, too_late }
 import ./papers { DocumentId, Documents, Entry }
 import ./party { Party }
-import ./state { State }
+import ./permits { Register }
+import ./state { State, keeps_entries, keeps_numbers }
 
 pub fn find(state: State, id: Str) -> Party { error.found(state.parties.get(id)) }
 
@@ -25,6 +27,8 @@ pub fn register(edit state: State, edit tx: Tx, party: Party) -> Outcome {
 
 // A flight that's left out stays as it is.
 pub fn rebook(edit state: State, tx: Tx, id: Str, arrival: Flight?, departure: Flight?) -> Outcome {
+  claim if succeeds { state.follows(old state, id) }
+
   var party = find(state, id)
   has_arrived = party.groups.any(group => group.seen_in is not none)
   if has_arrived and arrival is some(flight) and flight != party.flights.arrival {
@@ -52,6 +56,8 @@ pub fn set_documents(
   traveler: Str,
   documents: Documents,
 ) -> Outcome {
+  claim if succeeds { state.follows(old state, id) }
+
   var party = find(state, id)
   (group, member) = party.locate(traveler)
   party.groups[group].set_documents(member, documents)
@@ -60,6 +66,8 @@ pub fn set_documents(
 }
 
 pub fn hand_over(edit state: State, tx: Tx, id: Str, child: Str, adult: Str) -> Outcome {
+  claim if succeeds { state.follows(old state, id) }
+
   party = find(state, id)
   var layover = Layover(state.airport(), party.flights, this_minute(tx)), reworked = copy party
   reworked.hand_over(id, child, adult, edit layover, state.permits)
@@ -69,6 +77,8 @@ pub fn hand_over(edit state: State, tx: Tx, id: Str, child: Str, adult: Str) -> 
 // Amends the passes that the tables or the register of permits no longer allow, and takes the party
 // off the list of those that wait for that.
 pub fn review(edit state: State, tx: Tx, id: Str) -> Outcome {
+  claim if succeeds { state.follows(old state, id) }
+
   state.reviews.remove(id)
   rework(edit state, tx, id, find(state, id), :keep_route, :reviewed)
 }
@@ -83,6 +93,23 @@ pub fn scan(
   number: Int,
   shown: Map<Id, DocumentId>,
 ) -> Outcome {
+  spec earlier = old state.parties.row(id)
+
+  // A pass that has been withdrawn lets nobody through.
+  claim if succeeds {
+    earlier is some(party) and any group in party.groups {
+      any holder in group.travelers { holder.id == traveler and not holder.journey.is_void(number) }
+    }
+  }
+
+  claim if succeeds {
+    earlier is some(party)
+      and state.parties.row(id) is some(later)
+      and crossed_on(later, party, shown)
+  }
+
+  claim if succeeds { state.follows(old state, id) }
+
   // The tables may have changed since the passes were issued, and the job may not have got here
   // yet. This mustn't choose better papers, or it would refuse the ones that the pass names.
   Outcome { party: reviewed, changes: review_changes, .. } =
@@ -94,6 +121,10 @@ pub fn scan(
     "This pass has been withdrawn or used, or was never issued.",
     code: "pass_not_valid",
   )
+  prove earlier is some(party)
+    and party.groups.get(group)?.travelers.get(member) is some(holder)
+    and holder.id == traveler
+    and not holder.journey.is_void(number)
   if position == 0 and before.seen_in is not none {
     fail error.conflict("This pass has been scanned already.", code: "already_scanned")
   }
@@ -102,22 +133,70 @@ pub fn scan(
   layover.check_can_reach(passes[position].stop.leg)
   moved.groups[group].advance(position, this_minute(tx), shown)
 
-  var scanned = List<Change>()
-  for each_traveler in before.travelers {
-    pass = each_traveler.journey.passes[position]
-    if pass.border is :enter(Entry { permit: some(permit), .. }) {
-      // allow(slow-guard): The check is one lookup, and it stops a permit from being spent twice.
-      state.permits.use_up(permit, id)
-    }
+  use_up_permits(edit state.permits, id, before, position)
+  scanned = before.travelers.map(it => Change {
+    traveler: it.id,
+    action: :scanned,
+    pass: it.journey.passes[position],
+  })
 
-    scanned.push(Change { traveler: each_traveler.id, action: :scanned, pass })
-  }
+  prove is_in_place(moved, reviewed, scanned) and crossed_on(moved, reviewed, shown)
 
   var reworked = copy moved
   reworked.rework(id, edit layover, state.permits, :keep_route)
   if not reworked.groups[group].has_passes() { fail too_late() }
+  prove earlier is some(party)
+    and is_in_place(reworked, party, scanned)
+    and crossed_on(reworked, party, shown)
+  spec scans = scanned
   saved = save(edit state, tx, id, reworked, :scanned, scanned + history.changes(moved, reworked))
+  prove every change in scans { state.recorded_since(old state, id).has(change) }
+  proof if earlier is some(party) {
+    in_place_is_kept(reworked, party, state.recorded_since(old state, id))
+  }
+
   Outcome { ..saved, changes: review_changes + saved.changes }
+}
+
+// Whether everyone is in their place in the party, with no void pass back, and whoever has crossed
+// the border has that scan among `changes`.
+spec fn is_in_place(party: Party, earlier: Party, changes: [Change]) -> Bool {
+  party.groups.size == earlier.groups.size and every i, group in party.groups {
+    group.travelers.size == earlier.groups[i].travelers.size and every j, now in group.travelers {
+      then = earlier.groups[i].travelers[j]
+      now.id == then.id
+        and now.journey.numbers_follow(then.journey)
+        and (now.journey.entered_on == then.journey.entered_on
+          or any change in changes { change.accounts_for(then, now) })
+    }
+  }
+}
+
+proof fn in_place_is_kept(party: Party, earlier: Party, changes: [Change]) {
+  require is_in_place(party, earlier, changes)
+
+  claim keeps_entries(earlier, party, changes) and keeps_numbers(earlier, party)
+}
+
+// Whether whoever has entered or left the country since `earlier` has shown that entry's document.
+spec fn crossed_on(party: Party, earlier: Party, shown: Map<Id, DocumentId>) -> Bool {
+  every i, group in earlier.groups {
+    every j, then in group.travelers {
+      party.groups.get(i)?.travelers.get(j) is some(now)
+        and now.id == then.id
+        and may_cross(then.journey.entered_on, now.journey.entered_on, shown.get(now.id))
+    }
+  }
+}
+
+// Records the entries that a group makes by its passes at `position`.
+fn use_up_permits(edit permits: Register, id: Str, group: Group, position: Size) {
+  for traveler in group.travelers {
+    if traveler.journey.passes[position].border is :enter(Entry { permit: some(permit), .. }) {
+      // allow(slow-guard): The check is one lookup, and it stops a permit from being spent twice.
+      permits.use_up(permit, id)
+    }
+  }
 }
 
 // Erases a party that has flown or won't come. Only the permits that it used stay on record.
@@ -133,10 +212,40 @@ pub fn close(edit state: State, id: Str) {
   _ = state.history.remove_range(:under(id))
 }
 
+spec fn same_journeys(party: Party, earlier: Party) -> Bool {
+  party.groups.size == earlier.groups.size and every i, group in party.groups {
+    group.travelers.size == earlier.groups[i].travelers.size and every j, now in group.travelers {
+      then = earlier.groups[i].travelers[j]
+      now.id == then.id and identical(now.journey, then.journey)
+    }
+  }
+}
+
 fn rework(edit state: State, tx: Tx, id: Str, party: Party, how: Rework, cause: Cause) -> Outcome {
+  claim if succeeds {
+    has_saved(state, old state, id, result.party) and result.party.carries_on(party)
+  }
+
+  claim if succeeds
+      and old state.parties.row(id) is some(earlier)
+      and same_journeys(party, earlier) {
+    state.follows(old state, id)
+  }
+
   var layover = Layover(state.airport(), party.flights, this_minute(tx)), reworked = copy party
   reworked.rework(id, edit layover, state.permits, how)
+  proof if state.parties.row(id) is some(earlier) and same_journeys(party, earlier) {
+    in_place_is_kept(reworked, earlier, [])
+  }
+
   save(edit state, tx, id, reworked, cause, history.changes(party, reworked))
+}
+
+// Whether `party` is saved under `id`, no other party has changed, and its history is no shorter.
+spec fn has_saved(state: State, before: State, id: Str, party: Party) -> Bool {
+  identical(state.parties.row(id), some(party))
+    and state.parties.differs_only_at(before.parties, id)
+    and state.history.count_in(:under(id)) >= before.history.count_in(:under(id))
 }
 
 // Saves a party along with the permits that its passes count on, and adds to its history.
@@ -148,6 +257,9 @@ fn save(
   cause: Cause,
   changes: List<Change>,
 ) -> Outcome {
+  claim has_saved(state, old state, id, party) and identical(result.party, party)
+  claim if cause is not :reviewed { state.recorded_since(old state, id) == changes }
+
   promised_before = state.parties.get(id)?.promised_permits() else []
   state.permits.replace_promises(id, promised_before, party.promised_permits())
   state.parties.put(id, party)

@@ -2,6 +2,7 @@
 import time { Date }
 import server/store
 import ./airport { Airport, Code, Id, Label }
+import ./border { may_cross, may_follow }
 import ./journey { Journey, Stop }
 import ./layover { Flights, Layover, local_day }
 import ./papers { DocumentId, Documents, Entry, Stay, admits }
@@ -268,6 +269,12 @@ fn Traveler.can_take(self, stops: [Stop]) -> Bool {
 pub fn Group.advance(edit self, position: Size, now: Moment, shown: Map<Id, DocumentId>) {
   require position < @travelers[0].journey.passes.size
 
+  claim if succeeds {
+    @travelers.size == old @travelers.size and every i, traveler in @travelers {
+      traveler.has_used((old @travelers)[i], position, shown.get(traveler.id))
+    }
+  }
+
   var travelers = List<Traveler>()
   for traveler in @travelers {
     travelers.push(Traveler {
@@ -277,6 +284,18 @@ pub fn Group.advance(edit self, position: Size, now: Moment, shown: Map<Id, Docu
   }
 
   self = Group { travelers, seen_in: @travelers[0].journey.passes[position].stop.leg.area }
+}
+
+// Whether this is `earlier` after a scan of their pass at `position`. If that took them across the
+// border, they've `shown` the document of the entry that they made or ended.
+pub spec fn Traveler.has_used(self, earlier: Traveler, position: Int, shown: DocumentId?) -> Bool {
+  pass = earlier.journey.passes.get(position) else return false
+  @id == earlier.id
+    and @documents == earlier.documents
+    and @journey.numbers_follow(earlier.journey)
+    and may_follow(earlier.journey.entered_on, pass.border)
+    and @journey.entered_on == pass.border.entry()
+    and may_cross(earlier.journey.entered_on, @journey.entered_on, shown)
 }
 
 // The passes may no longer be right afterward, so rework the group before it's saved.

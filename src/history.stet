@@ -1,6 +1,8 @@
 // What happened to a party's passes, and why.
 import json { Json }
 import ./airport { Id }
+import ./border { may_follow }
+import ./group { Traveler }
 import ./journey { Pass }
 import ./party { Party }
 
@@ -12,6 +14,15 @@ pub Action is Json
 
 // `pass` is as it was after the change, or just before it was withdrawn or scanned.
 pub data Change { traveler: Id, action: Action, pass: Pass }
+
+// Whether this is a scan of the traveler's pass, which takes them from one side of the border to
+// the other as they are `earlier` and `later`. An exit has to be on the entry's document.
+pub fn Change.accounts_for(self, earlier: Traveler, later: Traveler) -> Bool {
+  @action is :scanned
+    and @traveler == earlier.id
+    and may_follow(earlier.journey.entered_on, @pass.border)
+    and later.journey.entered_on == @pass.border.entry()
+}
 
 // `by` is the name of the member of staff, and none if new tables made the server act by itself.
 pub data Event { at: Moment, by: Text?, cause: Cause, changes: List<Change> }

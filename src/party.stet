@@ -12,8 +12,35 @@ pub data Party { flights: Flights, groups: List<Group> }
 
 pub fn Party.travelers(self) -> List<Traveler> { @groups.flat_map(group => group.travelers) }
 
+// Whether everyone who was in `earlier` is still in the party, and `rule` holds of them then and
+// now.
+pub inline fn Party.keeps_everyone(
+  self,
+  earlier: Party,
+  rule: fn(Traveler, Traveler) -> Bool,
+) -> Bool {
+  earlier.groups.all(old_group => old_group.travelers.all(was => {
+    @groups.any(
+      group => group.travelers.any(traveler => traveler.id == was.id and rule(was, traveler))
+    )
+  }))
+}
+
+// The same groups of the same people, none of whom has moved.
+pub spec fn Party.carries_on(self, earlier: Party) -> Bool {
+  @flights == earlier.flights
+    and @groups.size == earlier.groups.size
+    and every i, group in @groups {
+      group.carries_on(earlier.groups[i].travelers, earlier.groups[i].seen_in)
+    }
+}
+
 // The positions of a traveler's group, and of the traveler in it. Fails with 404.
 pub fn Party.locate(self, traveler: Str) -> (Size, Size) {
+  claim if succeeds {
+    @groups.get(result.0)?.travelers.get(result.1) is some(found) and found.id == traveler
+  }
+
   for i, group in @groups {
     if group.travelers.find_where(it => it.id == traveler) is some(j) { return (i, j) }
   }
@@ -64,6 +91,8 @@ fn Party.taken_permits(self, id: Str, register: Register) -> List<Code> {
 }
 
 pub fn Party.rework(edit self, id: Str, edit layover: Layover, register: Register, how: Rework) {
+  claim @carries_on(old self)
+
   taken = @taken_permits(id, register)
   for edit group in @groups { group.rework(edit layover, taken, how) }
 }
@@ -77,6 +106,10 @@ pub fn Party.hand_over(
   edit layover: Layover,
   register: Register,
 ) {
+  claim if succeeds {
+    @keeps_everyone(old self, (was, traveler) => traveler.carries_on(was))
+  }
+
   (from, member) = @locate(child)
   (to, adult_member) = @locate(adult)
   if member == 0 or adult_member != 0 {
@@ -95,4 +128,19 @@ pub fn Party.hand_over(
   released = @groups[from].release(member)
   @groups[to].adopt(released, edit layover, taken)
   @groups[from].rework(edit layover, taken, :keep_route)
+
+  // Where each traveler has ended up.
+  prove @groups.size == old @groups.size and every i, group in old @groups {
+    every j, was in group.travelers {
+      (k, l) = if i == from and j == member {
+        (to, @groups[to].travelers.size - 1)
+      } else if i == from and j > member {
+        (i, j - 1)
+      } else {
+        (i, j)
+      }
+
+      0 <= l < @groups[k].travelers.size and @groups[k].travelers[l].carries_on(was)
+    }
+  }
 }

@@ -4,7 +4,7 @@ import server/saved_state { Tx }
 import server/store
 import ./airport { Airport }
 import ./group { Need }
-import ./history { Event }
+import ./history { Change, Event }
 import ./party { Party }
 import ./permits { Register }
 
@@ -62,6 +62,42 @@ pub fn State.set_airport(edit self, take tables: Airport, now: Moment) {
   }
 }
 
+// What the party's latest event did to its passes, if that event was added since `before`.
+pub spec fn State.recorded_since(self, before: State, id: Str) -> [Change] {
+  count = @history.count_in(:under(id))
+  if not (before.history.count_in(:under(id)) < count <= Int.max_value()) { return [] }
+  event = @history.row((id, count - 1)) else return []
+  event.changes
+}
+
+fn State.latest_changes(self, before: State, id: Str) -> List<Change> {
+  claim result == @recorded_since(before, id)
+
+  count = @history.count_under(id)
+  if count <= before.history.count_under(id) { return [] }
+  @history.get((id, count - 1))?.changes else []
+}
+
+// Whether no party but this one has changed, and everyone who was in it still is, with no void pass
+// back, and across the border only by a scan that has been recorded.
+pub spec fn State.follows(self, before: State, id: Str) -> Bool {
+  (some(earlier), some(later)) = (before.parties.row(id), @parties.row(id)) else return false
+  @parties.differs_only_at(before.parties, id)
+    and keeps_entries(earlier, later, @recorded_since(before, id))
+    and keeps_numbers(earlier, later)
+}
+
+pub fn keeps_entries(earlier: Party, later: Party, changes: [Change]) -> Bool {
+  later.keeps_everyone(earlier, (then, now) => {
+    now.journey.entered_on == then.journey.entered_on
+      or changes.any(change => change.accounts_for(then, now))
+  })
+}
+
+pub fn keeps_numbers(earlier: Party, later: Party) -> Bool {
+  later.keeps_everyone(earlier, (then, now) => now.journey.numbers_follow(then.journey))
+}
+
 pub State is saved_state.Stored {
   keeps_members = true
 
@@ -72,7 +108,8 @@ pub State is saved_state.Stored {
     State { tables, parties, reviews: _, history, permits } = after
 
     by_supervisor = tables.all_changes(before.tables, (_, _, _) => tx.role >= supervisor)
-    tx.guard_rule("only a supervisor changes the tables", by_supervisor)
+    kept_by_supervisor = tx.keeps_rule("only a supervisor changes the tables", by_supervisor)
+    proved require kept_by_supervisor
 
     // Together, these three mean that a single-entry permit is on one pass at most, and on none
     // once it's spent.
@@ -93,7 +130,8 @@ pub State is saved_state.Stored {
     tx.guard_rule("a permit stays promised while passes count on it", promises_kept)
 
     stays_spent = permits.rows.all_old_rows(before.permits.rows, standing => standing is not :spent)
-    tx.guard_rule("a spent permit stays spent", stays_spent)
+    kept_stays_spent = tx.keeps_rule("a spent permit stays spent", stays_spent)
+    proved require kept_stays_spent
 
     spent_on_entry = parties.all_changes(before.parties, (_, _, party) => {
       (party?.travelers() else []).all(traveler => {
@@ -108,10 +146,31 @@ pub State is saved_state.Stored {
       before.parties,
       (_, was, party) => party is not none or was?.has_anyone_inside() != true,
     )
-    tx.guard_rule("a party is kept while any of it is in the country", is_remembered)
+    kept_is_remembered =
+      tx.keeps_rule("a party is kept while any of it is in the country", is_remembered)
+    proved require kept_is_remembered
+
+    same_entries = parties.all_changes(before.parties, (id, was, party) => {
+      (some(earlier), some(later)) = (was, party) else return true
+      keeps_entries(earlier, later, after.latest_changes(before, id))
+    })
+
+    kept_same_entries =
+      tx.keeps_rule("people stay in their party, and cross the border only by a scan", same_entries)
+    proved require kept_same_entries
+
+    stays_void = parties.all_changes(before.parties, (_, was, party) => {
+      (some(earlier), some(later)) = (was, party) else return true
+      keeps_numbers(earlier, later)
+    })
+
+    kept_stays_void = tx.keeps_rule("a withdrawn pass is never valid again", stays_void)
+    proved require kept_stays_void
 
     is_fixed =
       history.all_changes(before.history, ((id, _), was, _) => was is none or not parties.has(id))
-    tx.guard_rule("a party's history is only added to, until the party is closed", is_fixed)
+    kept_is_fixed =
+      tx.keeps_rule("a party's history is only added to, until the party is closed", is_fixed)
+    proved require kept_is_fixed
   }
 }

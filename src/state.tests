@@ -57,6 +57,40 @@ test "an entry spends its permit for good, and isn't forgotten" {
   expect refusal(inside, 0, state => state.parties.remove(id)).contains("is kept while")
 }
 
+// Ann's party once she has left the country again.
+fn after_leaving(inside: State, id: Str) -> Party {
+  var state = copy inside
+  tx = saved_state.fake_tx("agent", at("02T05:00"))
+  ann = desk.find(state, id).travelers()[0]
+  desk.scan(edit state, tx, id, "ann", 3, Map.of_pairs([(ann.id, passport("VISA").id())])).party
+}
+
+test "nobody in the country is dropped or made new, and nobody crosses the border without a scan" {
+  (inside, id) = one_party(has_entered: true)
+  party = desk.find(inside, id)
+  forged = each(
+    Party { ..party, groups: [] },
+    Party { ..party, groups: [Group(traveler("ann", [passport("FREE")]), [])] },
+    after_leaving(inside, id),
+  )
+  expect refusal(inside, 0, state => state.parties.put(id, forged)).contains("only by a scan")
+
+  // The scan of her first entry doesn't account for a second.
+  var left = copy inside
+  left.parties.put(id, after_leaving(inside, id))
+  expect refusal(left, 0, state => state.parties.put(id, party)).contains("only by a scan")
+}
+
+test "a withdrawn pass can't be put back, and its number can't be issued again" {
+  (registered, id) = one_party()
+  var state = copy registered
+  tx = saved_state.fake_tx("agent", at("01T22:30"))
+  with_passes = desk.set_documents(edit state, tx, id, "ann", [passport("FREE")]).party
+  _ = desk.set_documents(edit state, tx, id, "ann", [])
+  forged = each(with_passes, Party { ..with_passes, groups: [Group(traveler("ann", []), [])] })
+  expect refusal(state, 0, after => after.parties.put(id, forged)).contains("never valid again")
+}
+
 test "history can't be edited or removed" {
   (before, id) = one_party()
   expect refusal(before, 0, state => state.history.remove((id, 0))).contains("only added to")
