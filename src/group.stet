@@ -24,6 +24,17 @@ pub fn Traveler.needs(self) -> List<Need> {
   if @journey.passes.any(pass => pass.needs_escort()) { @lacks + [Need.escort] } else { @lacks }
 }
 
+pub spec fn Traveler.lists(self, number: Code) -> Bool {
+  any document in @documents {
+    any permit in document.permits { permit.number == number }
+  }
+}
+
+// Whether the two have different ids, and no permit in common.
+pub spec fn Traveler.is_apart_from(self, other: Traveler) -> Bool {
+  @id != other.id and every number: Code { not (@lists(number) and other.lists(number)) }
+}
+
 // The first traveler is the adult. `seen_in` is the area of the group's last scan.
 pub type Group { pub readonly travelers: List<Traveler>, pub readonly seen_in: Id? }
   claim @travelers.size >= 1
@@ -49,7 +60,7 @@ pub fn Group.new(adult: Traveler, children: [Traveler]) -> Group {
 // no pass that had become void.
 pub spec fn Traveler.carries_on(self, earlier: Traveler) -> Bool {
   @id == earlier.id
-    and @documents == earlier.documents
+    and identical(@documents, earlier.documents)
     and @journey.entered_on == earlier.journey.entered_on
     and @journey.numbers_follow(earlier.journey)
 }
@@ -291,7 +302,7 @@ pub fn Group.advance(edit self, position: Size, now: Moment, shown: Map<Id, Docu
 pub spec fn Traveler.has_used(self, earlier: Traveler, position: Int, shown: DocumentId?) -> Bool {
   pass = earlier.journey.passes.get(position) else return false
   @id == earlier.id
-    and @documents == earlier.documents
+    and identical(@documents, earlier.documents)
     and @journey.numbers_follow(earlier.journey)
     and may_follow(earlier.journey.entered_on, pass.border)
     and @journey.entered_on == pass.border.entry()

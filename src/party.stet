@@ -3,8 +3,8 @@ import error
 import ./airport { Code, Id }
 import ./group { Group, Rework, Traveler }
 import ./layover { Flights, Layover }
-import ./papers { Permit }
-import ./permits { Register }
+import ./papers { Document, Entry, Permit }
+import ./permits { Register, is_beyond }
 
 const max_travelers = 100
 
@@ -49,13 +49,79 @@ pub fn Party.locate(self, traveler: Str) -> (Size, Size) {
 }
 
 fn Party.permits(self) -> List<Permit> {
-  @travelers().flat_map(traveler => traveler.documents.flat_map(document => document.permits))
+  claim every group in @groups {
+    every traveler in group.travelers {
+      every document in traveler.documents {
+        every permit in document.permits { result.has(permit) }
+      }
+    }
+  }
+
+  travelers = @travelers()
+  prove every group in @groups {
+    every one in group.travelers {
+      any other in travelers { identical(one, other) }
+    }
+  }
+
+  prove every traveler in travelers {
+    every document in traveler.documents {
+      every permit in document.permits { traveler.documents.flat_map(it => it.permits).has(permit) }
+    }
+  }
+
+  travelers.flat_map(traveler => traveler.documents.flat_map(document => document.permits))
 }
 
 // The single-entry permits that the party's passes count on.
 pub fn Party.promised_permits(self) -> List<Code> {
+  claim every number: Code { result.has(number) == @counts_on(number) }
+
   @travelers()
     .flat_map(traveler => traveler.journey.passes.filter_map(pass => pass.border.single_permit()))
+}
+
+pub spec fn Party.counts_on(self, number: Code) -> Bool {
+  any group in @groups {
+    any traveler in group.travelers {
+      any pass in traveler.journey.passes { pass.border.single_permit() == number }
+    }
+  }
+}
+
+// Whether each single-entry permit on a pass is its traveler's own, and is free or this party's.
+pub spec fn Party.may_count_permits(self, id: Str, register: Register) -> Bool {
+  every group in @groups {
+    every traveler in group.travelers {
+      every pass in traveler.journey.passes {
+        if pass.border.single_permit() is some(number) {
+          traveler.lists(number) and not is_beyond(register.rows.row(number), id)
+        }
+      }
+    }
+  }
+}
+
+// Whether each single-entry permit on which someone is in the country has been spent.
+pub spec fn Party.has_spent_permits(self, register: Register) -> Bool {
+  every group in @groups {
+    every traveler in group.travelers {
+      if traveler.journey.entered_on?.single_permit() is some(number) {
+        register.rows.row(number) is some(:spent)
+      }
+    }
+  }
+}
+
+// Whether no two travelers share an id or a permit.
+pub spec fn Party.lists_once(self) -> Bool {
+  every i, group in @groups {
+    every j, one in group.travelers {
+      every k, other_group in @groups {
+        every l, other in other_group.travelers { (i == k and j == l) or one.is_apart_from(other) }
+      }
+    }
+  }
 }
 
 pub fn Party.has_anyone_inside(self) -> Bool {
@@ -64,6 +130,8 @@ pub fn Party.has_anyone_inside(self) -> Bool {
 
 // Fails with 400 unless each traveler and each permit is listed once.
 pub fn Party.validate(self) {
+  claim if succeeds { @lists_once() }
+
   ids = @travelers().map(traveler => traveler.id)
   error.check(
     1 <= ids.size <= max_travelers,
@@ -82,19 +150,139 @@ pub fn Party.validate(self) {
     "A permit is listed twice.",
     code: "duplicate_permit",
   )
+
+  proof listed_once(self)
+}
+
+proof fn listed_once(party: Party) {
+  spec travelers = party.groups.flat_map(group => group.travelers)
+
+  require travelers.all_distinct(traveler => traveler.id)
+  require travelers
+    .flat_map(traveler => traveler.documents.flat_map(document => document.permits))
+    .all_distinct(permit => permit.number)
+
+  claim party.lists_once()
+
+  pieces_are_distinct(party.groups, group => group.travelers, traveler => traveler.id)
+  pieces_are_distinct(
+    travelers,
+    traveler => traveler.documents.flat_map(document => document.permits),
+    permit => permit.number,
+  )
+  prove every traveler in travelers {
+    every number: Code {
+      if traveler.lists(number) {
+        any permit in traveler.documents.flat_map(document => document.permits) {
+          permit.number == number
+        }
+      }
+    }
+  }
+
+  prove every one in travelers {
+    every other in travelers { one.id == other.id or one.is_apart_from(other) }
+  }
+
+  prove every group in party.groups {
+    every one in group.travelers {
+      any other in travelers { identical(one, other) }
+    }
+  }
+}
+
+proof fn pieces_are_distinct<T: Exact, U: Exact, K: Exact>(
+  xs: [T],
+  piece: fn(T) -> List<U>,
+  key: fn(U) -> K,
+) {
+  require xs.flat_map(piece).all_distinct(key)
+
+  claim every i, x in xs {
+    piece(x).all_distinct(key) and every j in 0..i {
+      every one in piece(x) {
+        every other in piece(xs[j]) { key(one) != key(other) }
+      }
+    }
+  }
+
+  if xs.last() is some(last) {
+    rest = xs[..xs.size - 1]
+    prove identical(xs.flat_map(piece), rest.flat_map(piece) + piece(last))
+    prove every i, one in piece(last) {
+      identical(xs.flat_map(piece)[rest.flat_map(piece).size + i], one)
+    }
+
+    prove every one in piece(last) {
+      every other in rest.flat_map(piece) { key(one) != key(other) }
+    }
+
+    prove every x in rest {
+      every one in piece(x) {
+        any other in rest.flat_map(piece) { identical(one, other) }
+      }
+    }
+
+    pieces_are_distinct(rest, piece, key)
+  }
+}
+
+// Whether `taken` has each permit in these documents that isn't available to the party.
+spec fn are_all_taken(taken: [Code], documents: [Document], id: Str, register: Register) -> Bool {
+  every document in documents {
+    every permit in document.permits {
+      register.is_available(permit, id) or taken.has(permit.number)
+    }
+  }
 }
 
 // The numbers of the party's permits that are spent or promised elsewhere. Here and below, `id` is
 // the party's own.
 fn Party.taken_permits(self, id: Str, register: Register) -> List<Code> {
+  claim every group in @groups {
+    every traveler in group.travelers { are_all_taken(result, traveler.documents, id, register) }
+  }
+
   @permits().filter(permit => not register.is_available(permit, id)).map(permit => permit.number)
+}
+
+// Whether each permit on the group's passes is its traveler's own, and available to the party.
+pub spec fn has_permits(group: Group, id: Str, register: Register) -> Bool {
+  every traveler in group.travelers {
+    every pass in traveler.journey.passes {
+      if pass.border is :enter(Entry { permit: some(permit), .. }) {
+        traveler.lists(permit.number) and register.is_available(permit, id)
+      }
+    }
+  }
+}
+
+proof fn permitted_has_permits(
+  group: Group,
+  layover: Layover,
+  taken: [Code],
+  id: Str,
+  register: Register,
+) {
+  require group.is_permitted(layover.tables, layover.flights, taken)
+  require every traveler in group.travelers {
+    are_all_taken(taken, traveler.documents, id, register)
+  }
+
+  claim has_permits(group, id, register)
 }
 
 pub fn Party.rework(edit self, id: Str, edit layover: Layover, register: Register, how: Rework) {
   claim @carries_on(old self)
+  claim every group in @groups { has_permits(group, id, register) }
 
   taken = @taken_permits(id, register)
-  for edit group in @groups { group.rework(edit layover, taken, how) }
+  for i, edit group in @groups {
+    invariant every done in @groups[..i] { has_permits(done, id, register) }
+
+    group.rework(edit layover, taken, how)
+    proof permitted_has_permits(group, layover, taken, id, register)
+  }
 }
 
 // Puts a child with another of the party's adults, who has to be in the same area.
@@ -109,6 +297,13 @@ pub fn Party.hand_over(
   claim if succeeds {
     @keeps_everyone(old self, (was, traveler) => traveler.carries_on(was))
   }
+
+  claim if succeeds and (old self).lists_once() { @lists_once() }
+  claim if succeeds and (old self).may_count_permits(id, register) {
+    @may_count_permits(id, register)
+  }
+
+  claim if succeeds and (old self).has_spent_permits(register) { @has_spent_permits(register) }
 
   (from, member) = @locate(child)
   (to, adult_member) = @locate(adult)
@@ -126,8 +321,34 @@ pub fn Party.hand_over(
 
   taken = @taken_permits(id, register)
   released = @groups[from].release(member)
+  prove if (old self).lists_once() {
+    @lists_once() and every group in @groups {
+      every other in group.travelers {
+        other.is_apart_from(released) and released.is_apart_from(other)
+      }
+    }
+  }
+
   @groups[to].adopt(released, edit layover, taken)
+  proof permitted_has_permits(@groups[to], layover, taken, id, register)
+  prove if (old self).lists_once() { @lists_once() }
   @groups[from].rework(edit layover, taken, :keep_route)
+  proof permitted_has_permits(@groups[from], layover, taken, id, register)
+
+  // Where each traveler has come from.
+  prove @groups.size == old @groups.size and every i, group in @groups {
+    every j, traveler in group.travelers {
+      (k, l) = if i == to and j == group.travelers.size - 1 {
+        (from, member)
+      } else if i == from and j >= member {
+        (i, j + 1)
+      } else {
+        (i, j)
+      }
+
+      l < (old @groups)[k].travelers.size and traveler.carries_on((old @groups)[k].travelers[l])
+    }
+  }
 
   // Where each traveler has ended up.
   prove @groups.size == old @groups.size and every i, group in old @groups {

@@ -16,6 +16,8 @@ pub fn Register.new() -> Register { Register {} }
 pub fn Register.is_available(self, permit: Permit, party: Str) -> Bool {
   claim if @rows.row(permit.number) is some(:spent) { not result }
   claim if @rows.row(permit.number) is some(:promised(holder)) { result == (holder == party) }
+  claim if @rows.row(permit.number) is some(:reusable) { result == (permit.entries is :multiple) }
+  claim if @rows.row(permit.number) is none { result }
 
   match @rows.get(permit.number) {
     none => true
@@ -32,14 +34,27 @@ pub fn Register.replace_promises(edit self, party: Str, before: [Code], after: [
     if is_beyond(old @rows.row(number), party) { @rows.row(number) == old @rows.row(number) }
   }
 
+  // Each of `after` that was free or the party's is now the party's.
+  claim every number in after {
+    is_beyond(old @rows.row(number), party) or @is_promised(number, party)
+  }
+
   for number in before {
     if @rows.get(number) == :promised(party) { @rows.remove(number) }
   }
 
-  for number in after { @rows.insert(number, :promised(party)) }
+  // A panic here would let the proofs off showing that these are free. `State.rules` checks it.
+  for number in after {
+    if not @rows.has(number) { @rows.put(number, :promised(party)) }
+  }
 }
 
-spec fn is_beyond(standing: Standing?, party: Str) -> Bool {
+pub spec fn Register.is_promised(self, number: Code, party: Str) -> Bool {
+  @rows.row(number) is some(:promised(holder)) and holder == party
+}
+
+// Whether a permit has been used, or is promised to another party.
+pub spec fn is_beyond(standing: Standing?, party: Str) -> Bool {
   standing is some(:spent | :reusable) or (standing is some(:promised(holder)) and holder != party)
 }
 
