@@ -2,14 +2,14 @@
 // change.
 import error
 import server/saved_state { Tx }
-import ./airport { Id }
+import ./airport { Code, Id }
 import ./border { may_cross }
 import ./group { Group, Rework, Traveler }
 import ./history { Cause, Change, Event }
 import ./layover { Flight, Flights, Layover, too_late }
-import ./papers { DocumentId, Documents, Entry }
-import ./party { Party }
-import ./permits { Register }
+import ./papers { DocumentId, Documents, Entry, Permit }
+import ./party { Party, has_permits }
+import ./permits { Register, is_beyond }
 import ./state { State, keeps_entries, keeps_numbers }
 
 pub fn find(state: State, id: Str) -> Party { error.found(state.parties.get(id)) }
@@ -18,6 +18,12 @@ pub fn find(state: State, id: Str) -> Party { error.found(state.parties.get(id))
 pub data Outcome { id: Text, party: Party, changes: List<Change> }
 
 pub fn register(edit state: State, edit tx: Tx, party: Party) -> Outcome {
+  proved require every group in party.groups {
+    every traveler in group.travelers { traveler.journey.entered_on is none }
+  }
+
+  claim if succeeds and (old state).counts_once() { state.counts_once() }
+
   party.validate()
   party.flights.validate(state.airport(), this_minute(tx))
   id = tx.new_id()
@@ -28,6 +34,7 @@ pub fn register(edit state: State, edit tx: Tx, party: Party) -> Outcome {
 // A flight that's left out stays as it is.
 pub fn rebook(edit state: State, tx: Tx, id: Str, arrival: Flight?, departure: Flight?) -> Outcome {
   claim if succeeds { state.follows(old state, id) }
+  claim if succeeds and (old state).counts_once() { state.counts_once() }
 
   var party = find(state, id)
   has_arrived = party.groups.any(group => group.seen_in is not none)
@@ -57,6 +64,7 @@ pub fn set_documents(
   documents: Documents,
 ) -> Outcome {
   claim if succeeds { state.follows(old state, id) }
+  claim if succeeds and (old state).counts_once() { state.counts_once() }
 
   var party = find(state, id)
   (group, member) = party.locate(traveler)
@@ -67,6 +75,7 @@ pub fn set_documents(
 
 pub fn hand_over(edit state: State, tx: Tx, id: Str, child: Str, adult: Str) -> Outcome {
   claim if succeeds { state.follows(old state, id) }
+  claim if succeeds and (old state).counts_once() { state.counts_once() }
 
   party = find(state, id)
   var layover = Layover(state.airport(), party.flights, this_minute(tx)), reworked = copy party
@@ -78,6 +87,7 @@ pub fn hand_over(edit state: State, tx: Tx, id: Str, child: Str, adult: Str) -> 
 // off the list of those that wait for that.
 pub fn review(edit state: State, tx: Tx, id: Str) -> Outcome {
   claim if succeeds { state.follows(old state, id) }
+  claim if succeeds and (old state).counts_once() { state.counts_once() }
 
   state.reviews.remove(id)
   rework(edit state, tx, id, find(state, id), :keep_route, :reviewed)
@@ -109,14 +119,14 @@ pub fn scan(
   }
 
   claim if succeeds { state.follows(old state, id) }
+  claim if succeeds and (old state).counts_once() { state.counts_once() }
 
   // The tables may have changed since the passes were issued, and the job may not have got here
   // yet. This mustn't choose better papers, or it would refuse the ones that the pass names.
   Outcome { party: reviewed, changes: review_changes, .. } =
     rework(edit state, tx, id, find(state, id), :keep_route_and_papers, :reviewed)
   (group, member) = reviewed.locate(traveler)
-  before = reviewed.groups[group]
-  passes = before.travelers[member].journey.passes
+  passes = reviewed.groups[group].travelers[member].journey.passes
   position = passes.find_where(pass => pass.number == number) else fail error.conflict(
     "This pass has been withdrawn or used, or was never issued.",
     code: "pass_not_valid",
@@ -125,37 +135,103 @@ pub fn scan(
     and party.groups.get(group)?.travelers.get(member) is some(holder)
     and holder.id == traveler
     and not holder.journey.is_void(number)
-  if position == 0 and before.seen_in is not none {
+  if position == 0 and reviewed.groups[group].seen_in is not none {
     fail error.conflict("This pass has been scanned already.", code: "already_scanned")
   }
 
-  var layover = Layover(state.airport(), reviewed.flights, this_minute(tx)), moved = copy reviewed
-  layover.check_can_reach(passes[position].stop.leg)
+  saved = move_group(edit state, tx, id, reviewed, group, position, shown)
+  proof if earlier is some(party) {
+    after_a_rework(party, reviewed, saved.party, state.recorded_since(old state, id), shown)
+    in_place_is_kept(saved.party, party, state.recorded_since(old state, id))
+  }
+
+  Outcome { ..saved, changes: review_changes + saved.changes }
+}
+
+// Moves one group of a party that has just been reviewed to the area of its passes at `position`.
+fn move_group(
+  edit state: State,
+  tx: Tx,
+  id: Str,
+  party: Party,
+  group: Size,
+  position: Size,
+  shown: Map<Id, DocumentId>,
+) -> Outcome {
+  spec was_sound = (old state).counts_once()
+  proved require identical(state.parties.row(id), some(party))
+  proved require group < party.groups.size and has_permits(party.groups[group], id, state.permits)
+  claim if succeeds {
+    has_saved(state, old state, id, result.party)
+      and state.history.count_in(:under(id)) > old state.history.count_in(:under(id))
+      and is_in_place(result.party, party, state.recorded_since(old state, id))
+      and crossed_on(result.party, party, shown)
+  }
+
+  claim if succeeds and was_sound { state.counts_once() }
+  claim before use_up_permits(permits, holder, entering, _) {
+    if was_sound { may_use_up(entering, holder, permits) }
+  }
+
+  before = party.groups[group]
+  var layover = Layover(state.airport(), party.flights, this_minute(tx)), moved = copy party
+  layover.check_can_reach(before.travelers[0].journey.passes[position].stop.leg)
   moved.groups[group].advance(position, this_minute(tx), shown)
 
+  prove if was_sound { party.agrees_with(state.permits, id) }
+  prove if was_sound { moved.lists_once() }
   use_up_permits(edit state.permits, id, before, position)
+  prove if was_sound {
+    others_count_once(state, id) and moved.has_spent_permits(state.permits)
+  }
+
   scanned = before.travelers.map(it => Change {
     traveler: it.id,
     action: :scanned,
     pass: it.journey.passes[position],
   })
 
-  prove is_in_place(moved, reviewed, scanned) and crossed_on(moved, reviewed, shown)
+  prove is_in_place(moved, party, scanned) and crossed_on(moved, party, shown)
 
   var reworked = copy moved
   reworked.rework(id, edit layover, state.permits, :keep_route)
   if not reworked.groups[group].has_passes() { fail too_late() }
-  prove earlier is some(party)
-    and is_in_place(reworked, party, scanned)
-    and crossed_on(reworked, party, shown)
-  spec scans = scanned
-  saved = save(edit state, tx, id, reworked, :scanned, scanned + history.changes(moved, reworked))
-  prove every change in scans { state.recorded_since(old state, id).has(change) }
-  proof if earlier is some(party) {
-    in_place_is_kept(reworked, party, state.recorded_since(old state, id))
-  }
+  amended = history.changes(moved, reworked)
+  proof before_a_rework(party, moved, reworked, scanned, amended, shown)
+  save(edit state, tx, id, reworked, :scanned, scanned + amended)
+}
 
-  Outcome { ..saved, changes: review_changes + saved.changes }
+proof fn after_a_rework(
+  earlier: Party,
+  reworked: Party,
+  moved: Party,
+  changes: [Change],
+  shown: Map<Id, DocumentId>,
+) {
+  require reworked.carries_on(earlier)
+  require is_in_place(moved, reworked, changes) and crossed_on(moved, reworked, shown)
+
+  claim is_in_place(moved, earlier, changes) and crossed_on(moved, earlier, shown)
+}
+
+proof fn before_a_rework(
+  earlier: Party,
+  moved: Party,
+  reworked: Party,
+  changes: [Change],
+  more: [Change],
+  shown: Map<Id, DocumentId>,
+) {
+  require is_in_place(moved, earlier, changes) and crossed_on(moved, earlier, shown)
+  require reworked.carries_on(moved)
+
+  claim is_in_place(reworked, earlier, changes + more) and crossed_on(reworked, earlier, shown)
+}
+
+spec fn may_use_up(group: Group, id: Str, permits: Register) -> Bool {
+  has_permits(group, id, permits) and every i, one in group.travelers {
+    every j in 0..i { one.is_apart_from(group.travelers[j]) }
+  }
 }
 
 // Whether everyone is in their place in the party, with no void pass back, and whoever has crossed
@@ -191,7 +267,36 @@ spec fn crossed_on(party: Party, earlier: Party, shown: Map<Id, DocumentId>) -> 
 
 // Records the entries that a group makes by its passes at `position`.
 fn use_up_permits(edit permits: Register, id: Str, group: Group, position: Size) {
-  for traveler in group.travelers {
+  // Each single-entry permit is spent, and nothing that was spent or another party's changes.
+  claim every traveler in group.travelers {
+    if traveler.journey.passes.get(position)?.border.single_permit() is some(number) {
+      permits.rows.row(number) is some(:spent)
+    }
+  }
+
+  claim every number: Text {
+    if is_beyond(old permits.rows.row(number), id) {
+      permits.rows.row(number) == old permits.rows.row(number)
+    }
+  }
+
+  // Nobody enters on a permit that's spent or another party's, so the check in `use_up` never
+  // fails.
+  claim before Register.use_up(register, permit, holder) {
+    if may_use_up(group, id, old permits) { register.is_available(permit, holder) }
+  }
+
+  for i, traveler in group.travelers {
+    invariant if may_use_up(group, id, old permits) {
+      every j in i..group.travelers.size {
+        every number: Code {
+          if group.travelers[j].lists(number) {
+            permits.rows.row(number) == old permits.rows.row(number)
+          }
+        }
+      }
+    }
+
     if traveler.journey.passes[position].border is :enter(Entry { permit: some(permit), .. }) {
       // allow(slow-guard): The check is one lookup, and it stops a permit from being spent twice.
       permits.use_up(permit, id)
@@ -201,6 +306,8 @@ fn use_up_permits(edit permits: Register, id: Str, group: Group, position: Size)
 
 // Erases a party that has flown or won't come. Only the permits that it used stay on record.
 pub fn close(edit state: State, id: Str) {
+  claim if succeeds and (old state).counts_once() { state.counts_once() }
+
   party = find(state, id)
   if party.has_anyone_inside() {
     fail error.conflict("Someone in this party is still in the country.", code: "still_inside")
@@ -232,6 +339,17 @@ fn rework(edit state: State, tx: Tx, id: Str, party: Party, how: Rework, cause: 
     state.follows(old state, id)
   }
 
+  claim if succeeds
+      and (old state).counts_once()
+      and party.lists_once()
+      and party.has_spent_permits(old state.permits) {
+    state.counts_once()
+  }
+
+  claim if succeeds {
+    every group in result.party.groups { has_permits(group, id, state.permits) }
+  }
+
   var layover = Layover(state.airport(), party.flights, this_minute(tx)), reworked = copy party
   reworked.rework(id, edit layover, state.permits, how)
   proof if state.parties.row(id) is some(earlier) and same_journeys(party, earlier) {
@@ -248,6 +366,10 @@ spec fn has_saved(state: State, before: State, id: Str, party: Party) -> Bool {
     and state.history.count_in(:under(id)) >= before.history.count_in(:under(id))
 }
 
+spec fn others_count_once(state: State, id: Str) -> Bool {
+  every other: Text { other == id or state.counts_once_in(other) }
+}
+
 // Saves a party along with the permits that its passes count on, and adds to its history.
 fn save(
   edit state: State,
@@ -259,6 +381,13 @@ fn save(
 ) -> Outcome {
   claim has_saved(state, old state, id, party) and identical(result.party, party)
   claim if cause is not :reviewed { state.recorded_since(old state, id) == changes }
+  claim every permit: Permit {
+    state.permits.is_available(permit, id) == (old state.permits).is_available(permit, id)
+  }
+
+  claim if party.agrees_with(old state.permits, id) and others_count_once(old state, id) {
+    state.counts_once()
+  }
 
   promised_before = state.parties.get(id)?.promised_permits() else []
   state.permits.replace_promises(id, promised_before, party.promised_permits())

@@ -113,6 +113,10 @@ pub spec fn Party.has_spent_permits(self, register: Register) -> Bool {
   }
 }
 
+pub spec fn Party.agrees_with(self, register: Register, id: Str) -> Bool {
+  @lists_once() and @may_count_permits(id, register) and @has_spent_permits(register)
+}
+
 // Whether no two travelers share an id or a permit.
 pub spec fn Party.lists_once(self) -> Bool {
   every i, group in @groups {
@@ -274,6 +278,10 @@ proof fn permitted_has_permits(
 
 pub fn Party.rework(edit self, id: Str, edit layover: Layover, register: Register, how: Rework) {
   claim @carries_on(old self)
+  claim if (old self).lists_once() and (old self).has_spent_permits(register) {
+    @agrees_with(register, id)
+  }
+
   claim every group in @groups { has_permits(group, id, register) }
 
   taken = @taken_permits(id, register)

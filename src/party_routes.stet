@@ -79,8 +79,8 @@ fn NewAdult.group(self) -> Group {
 
 fn register(caller: SignedIn<Text>, request: Request, new: NewParty) -> Response {
   flights = Flights { arrival: new.arrival, departure: new.departure }
-  party = Party { flights, groups: new.adults.map(adult => adult.group()) }
   database.write(request, caller, (state, tx) => {
+    party = Party { flights, groups: new.adults.map(adult => adult.group()) }
     http.json_of(201, views.of_outcome(desk.register(edit state, edit tx, party)))
   })
 }

@@ -34,6 +34,10 @@ pub fn Register.replace_promises(edit self, party: Str, before: [Code], after: [
     if is_beyond(old @rows.row(number), party) { @rows.row(number) == old @rows.row(number) }
   }
 
+  claim every number: Text {
+    is_beyond(@rows.row(number), party) == is_beyond(old @rows.row(number), party)
+  }
+
   // Each of `after` that was free or the party's is now the party's.
   claim every number in after {
     is_beyond(old @rows.row(number), party) or @is_promised(number, party)

@@ -2,7 +2,7 @@
 import error
 import server/saved_state { Tx }
 import server/store
-import ./airport { Airport }
+import ./airport { Airport, Code }
 import ./group { Need }
 import ./history { Change, Event }
 import ./party { Party }
@@ -98,6 +98,39 @@ pub fn keeps_numbers(earlier: Party, later: Party) -> Bool {
   later.keeps_everyone(earlier, (then, now) => now.journey.numbers_follow(then.journey))
 }
 
+// Whether the register agrees with every party.
+pub spec fn State.counts_once(self) -> Bool {
+  every id: Text { @counts_once_in(id) }
+}
+
+pub spec fn State.counts_once_in(self, id: Str) -> Bool {
+  party = @parties.row(id) else return true
+  party.agrees_with(@permits, id) and every number: Code {
+    if party.counts_on(number) { @permits.is_promised(number, id) }
+  }
+}
+
+pub proof fn new_state_is_sound() { claim State {}.counts_once() }
+
+// Where a pass is among all that are saved.
+pub data PassPlace { party: Text, group: Size, traveler: Size, pass: Size }
+
+spec fn State.single_permit_at(self, place: PassPlace) -> Code? {
+  traveler = try @parties.row(place.party)?.groups.get(place.group)?.travelers.get(place.traveler)
+  traveler.journey.passes.get(place.pass)?.border.single_permit()
+}
+
+// A single-entry permit that's on a pass is on no other, of any traveler in any party, and hasn't
+// been used.
+pub proof fn never_counted_twice(state: State, one: PassPlace, other: PassPlace) {
+  require state.counts_once()
+
+  claim if state.single_permit_at(one) is some(number) {
+    state.permits.rows.row(number) is not some(:spent | :reusable)
+      and (one == other or state.single_permit_at(other) != number)
+  }
+}
+
 pub State is saved_state.Stored {
   keeps_members = true
 
@@ -172,5 +205,10 @@ pub State is saved_state.Stored {
     kept_is_fixed =
       tx.keeps_rule("a party's history is only added to, until the party is closed", is_fixed)
     proved require kept_is_fixed
+
+    // This is about all the rows, so it's only proved, and never runs.
+    if not tx.skips_proof {
+      proved require if before.counts_once() { after.counts_once() }
+    }
   }
 }
