@@ -23,6 +23,10 @@ pub fn register(edit state: State, edit tx: Tx, party: Party) -> Outcome {
   }
 
   claim if succeeds and (old state).counts_once() { state.counts_once() }
+  claim if succeeds {
+    state.permits_passes_of(result.id)
+      and state.parties.differs_only_at(old state.parties, result.id)
+  }
 
   party.validate()
   party.flights.validate(state.airport(), this_minute(tx))
@@ -35,6 +39,7 @@ pub fn register(edit state: State, edit tx: Tx, party: Party) -> Outcome {
 pub fn rebook(edit state: State, tx: Tx, id: Str, arrival: Flight?, departure: Flight?) -> Outcome {
   claim if succeeds { state.follows(old state, id) }
   claim if succeeds and (old state).counts_once() { state.counts_once() }
+  claim if succeeds { state.permits_passes_of(id) }
 
   var party = find(state, id)
   has_arrived = party.groups.any(group => group.seen_in is not none)
@@ -65,6 +70,7 @@ pub fn set_documents(
 ) -> Outcome {
   claim if succeeds { state.follows(old state, id) }
   claim if succeeds and (old state).counts_once() { state.counts_once() }
+  claim if succeeds { state.permits_passes_of(id) }
 
   var party = find(state, id)
   (group, member) = party.locate(traveler)
@@ -76,6 +82,10 @@ pub fn set_documents(
 pub fn hand_over(edit state: State, tx: Tx, id: Str, child: Str, adult: Str) -> Outcome {
   claim if succeeds { state.follows(old state, id) }
   claim if succeeds and (old state).counts_once() { state.counts_once() }
+  claim if succeeds and (old state).permits_passes_of(id) { state.permits_passes_of(id) }
+  claim if succeeds {
+    state.parties.row(id)?.flights == (old state).parties.row(id)?.flights
+  }
 
   party = find(state, id)
   var layover = Layover(state.airport(), party.flights, this_minute(tx)), reworked = copy party
@@ -88,6 +98,7 @@ pub fn hand_over(edit state: State, tx: Tx, id: Str, child: Str, adult: Str) -> 
 pub fn review(edit state: State, tx: Tx, id: Str) -> Outcome {
   claim if succeeds { state.follows(old state, id) }
   claim if succeeds and (old state).counts_once() { state.counts_once() }
+  claim if succeeds { state.permits_passes_of(id) }
 
   state.reviews.remove(id)
   rework(edit state, tx, id, find(state, id), :keep_route, :reviewed)
@@ -120,6 +131,7 @@ pub fn scan(
 
   claim if succeeds { state.follows(old state, id) }
   claim if succeeds and (old state).counts_once() { state.counts_once() }
+  claim if succeeds { state.permits_passes_of(id) }
 
   // The tables may have changed since the passes were issued, and the job may not have got here
   // yet. This mustn't choose better papers, or it would refuse the ones that the pass names.
@@ -159,7 +171,7 @@ fn move_group(
   shown: Map<Id, DocumentId>,
 ) -> Outcome {
   spec was_sound = (old state).counts_once()
-  proved require identical(state.parties.row(id), some(party))
+  proved require identical(state.parties.row(id), some(party)) and state.permits_passes_of(id)
   proved require group < party.groups.size and has_permits(party.groups[group], id, state.permits)
   claim if succeeds {
     has_saved(state, old state, id, result.party)
@@ -168,6 +180,7 @@ fn move_group(
       and crossed_on(result.party, party, shown)
   }
 
+  claim if succeeds { state.permits_passes_of(id) }
   claim if succeeds and was_sound { state.counts_once() }
   claim before use_up_permits(permits, holder, entering, _) {
     if was_sound { may_use_up(entering, holder, permits) }
@@ -329,6 +342,7 @@ spec fn same_journeys(party: Party, earlier: Party) -> Bool {
 }
 
 fn rework(edit state: State, tx: Tx, id: Str, party: Party, how: Rework, cause: Cause) -> Outcome {
+  claim if succeeds { state.permits_passes_of(id) and result.id == id }
   claim if succeeds {
     has_saved(state, old state, id, result.party) and result.party.carries_on(party)
   }

@@ -1,6 +1,7 @@
 // People who travel on the same flights.
 import error
-import ./airport { Code, Id }
+import tzdata
+import ./airport { Airport, Code, Id }
 import ./group { Group, Rework, Traveler }
 import ./layover { Flights, Layover }
 import ./papers { Document, Entry, Permit }
@@ -33,6 +34,15 @@ pub spec fn Party.carries_on(self, earlier: Party) -> Bool {
     and every i, group in @groups {
       group.carries_on(earlier.groups[i].travelers, earlier.groups[i].seen_in)
     }
+}
+
+// Whether everyone who has passes has an open way to their flight, and the papers for it.
+pub spec fn Party.is_permitted(self, tables: Airport) -> Bool {
+  // The store's rules may only use calls that are known to return, and this one could run out of
+  // memory.
+  if tzdata.load(tables.time_zone) returns _ {
+    every group in @groups { group.is_permitted(tables, @flights, []) }
+  }
 }
 
 // The positions of a traveler's group, and of the traveler in it. Fails with 404.
@@ -273,11 +283,12 @@ proof fn permitted_has_permits(
     are_all_taken(taken, traveler.documents, id, register)
   }
 
-  claim has_permits(group, id, register)
+  claim has_permits(group, id, register) and group.is_permitted(layover.tables, layover.flights, [])
 }
 
 pub fn Party.rework(edit self, id: Str, edit layover: Layover, register: Register, how: Rework) {
-  claim @carries_on(old self)
+  proved require layover.flights == @flights
+  claim @carries_on(old self) and @is_permitted(layover.tables)
   claim if (old self).lists_once() and (old self).has_spent_permits(register) {
     @agrees_with(register, id)
   }
@@ -286,7 +297,9 @@ pub fn Party.rework(edit self, id: Str, edit layover: Layover, register: Registe
 
   taken = @taken_permits(id, register)
   for i, edit group in @groups {
-    invariant every done in @groups[..i] { has_permits(done, id, register) }
+    invariant every done in @groups[..i] {
+      has_permits(done, id, register) and done.is_permitted(layover.tables, layover.flights, [])
+    }
 
     group.rework(edit layover, taken, how)
     proof permitted_has_permits(group, layover, taken, id, register)
@@ -302,6 +315,8 @@ pub fn Party.hand_over(
   edit layover: Layover,
   register: Register,
 ) {
+  proved require layover.flights == @flights
+  claim if succeeds and (old self).is_permitted(layover.tables) { @is_permitted(layover.tables) }
   claim if succeeds {
     @keeps_everyone(old self, (was, traveler) => traveler.carries_on(was))
   }

@@ -70,6 +70,14 @@ pub fn is_permitted(times: Timetable, trip: Trip, legs: [Leg]) -> Bool {
 
   for i, leg in legs {
     place = times.places[times.position(leg.area) else return false]
+    prove every tables: Airport {
+      every span: Period {
+        if times.is_of(tables, span) {
+          tables.area(leg.area) is some(area)
+            and closed_during(area.closed, tables, span) == place.closed
+        }
+      }
+    }
 
     // People who find themselves in a closed area, as after a late flight, may leave it at once.
     leaves_at_once = i == 0 and leg.until == leg.from

@@ -17,6 +17,8 @@ pub data PartyIndexes { departure: store.Index<Moment>, need: store.Index<(Text,
 
 pub PartyIndexes is store.Indexes<Text, Party> {
   fn add_keys(edit self, _id: Text, party: Party) {
+    claim @departure.has(party.flights.departure.at)
+
     @departure.add(party.flights.departure.at)
     needs = party.travelers().flat_map(traveler => traveler.needs())
     for need in Need.all {
@@ -55,6 +57,14 @@ pub fn State.airport(self) -> Airport {
 // Each party whose flight is still to go is then reviewed in a change of its own, since all of them
 // at once would hold up the desk.
 pub fn State.set_airport(edit self, take tables: Airport, now: Moment) {
+  claim if succeeds {
+    every id: Text {
+      if @parties.row(id) is some(party) and party.flights.departure.at >= now {
+        @reviews.row(id) is not none
+      }
+    }
+  }
+
   tables.validate()
   @tables.put(tables_key, tables)
   for id in @parties.all_by(it => it.departure).from(now).keys() {
@@ -110,7 +120,25 @@ pub spec fn State.counts_once_in(self, id: Str) -> Bool {
   }
 }
 
-pub proof fn new_state_is_sound() { claim State {}.counts_once() }
+// Whether the party's passes are permitted by the tables as they now are.
+pub spec fn State.permits_passes_of(self, id: Str) -> Bool {
+  party = @parties.row(id) else return true
+  @tables.row(tables_key) is some(tables) and party.is_permitted(tables)
+}
+
+// Whether that's so of every party whose flight is still to go, unless it's waiting for its review.
+spec fn State.is_up_to_date(self, now: Moment) -> Bool {
+  every id: Text {
+    if @parties.row(id) is some(party) and party.flights.departure.at >= now {
+      (@tables.row(tables_key) is some(tables) and party.is_permitted(tables))
+        or @reviews.row(id) is not none
+    }
+  }
+}
+
+pub proof fn new_state_is_sound(now: Moment) {
+  claim State {}.counts_once() and State {}.is_up_to_date(now)
+}
 
 // Where a pass is among all that are saved.
 pub data PassPlace { party: Text, group: Size, traveler: Size, pass: Size }
@@ -209,6 +237,9 @@ pub State is saved_state.Stored {
     // This is about all the rows, so it's only proved, and never runs.
     if not tx.skips_proof {
       proved require if before.counts_once() { after.counts_once() }
+      proved require every now: Moment {
+        if now >= tx.now and before.is_up_to_date(now) { after.is_up_to_date(now) }
+      }
     }
   }
 }

@@ -1,7 +1,7 @@
 // The airport during one layover, with its daily closing hours turned into instants.
 import tzdata
 import zone { LocalTime, Zone }
-import ./airport { Airport, Area, Closing, Closings, Id, Link }
+import ./airport { Airport, Area, Closings, Id, Link }
 
 // It includes `from`, and not `until`.
 pub data Period { from: Moment, until: Moment }
@@ -61,7 +61,8 @@ pub fn Timetable.new(tables: Airport, from: Moment, until: Moment) -> Timetable 
 
 // Whether this has just the areas and links of `tables`, each with its own closings during `span`.
 pub spec fn Timetable.is_of(self, tables: Airport, span: Period) -> Bool {
-  @places.size == tables.areas.size
+  tzdata.load(tables.time_zone) is not none
+    and @places.size == tables.areas.size
     and are_paths_of(@paths, @places, tables.links, tables, span)
     and every i, place in @places {
       place.area == tables.areas[i]
@@ -117,13 +118,18 @@ pub fn Timetable.position(self, area: Str) -> Size? {
 }
 
 // Where a change of the clocks repeats or skips a time, the closing takes its longer reading.
-fn closed_periods(closings: [Closing], local: Zone, from: Moment, until: Moment) -> List<Period> {
+fn closed_periods(closings: Closings, local: Zone, from: Moment, until: Moment) -> List<Period> {
   var periods = List<Period>()
 
   // A closing that began the day before may still last, and a day may have 25 hours.
-  for date in local.to_local(from - 48h).date.through(local.to_local(until + 24h).date) {
-    next_date = date.plus_days(1) else panic("flights are before the year 9999")
-    for closing in closings {
+  dates = local.to_local(from - 48h).date.through(local.to_local(until + 48h).date)
+  for day in 1..dates.size {
+    invariant periods.size <= 6 * day
+
+    (date, next_date) = (dates[day - 1], dates[day])
+    for i, closing in closings {
+      invariant periods.size <= 6 * day + i
+
       last_date = if closing.from < closing.until { date } else { next_date }
       periods.push(Period {
         from: instants(local, LocalTime { date, time: closing.from }).0,

@@ -1,5 +1,6 @@
 import random
 import time
+import ./airport { Closing }
 import ./samples { at, sample_airport }
 
 // The open periods of an area with these closing hours.
