@@ -15,6 +15,13 @@ import ./state { database, supervisor }
 import ./table_routes
 
 fn add_routes(edit router: http.Router<Text>) {
+  // Only the staff get any further than these two routes.
+  claim before http.Router.adds(_, route, _) {
+    route.entry is :credential | :staff
+      or route.text == "POST /login"
+      or route.text == "GET /healthz"
+  }
+
   accounts.add_routes(edit router)
   party_routes.add_routes(edit router)
   table_routes.add_routes(edit router)

@@ -5,6 +5,7 @@ import tasks
 import server/access_test { Customer }
 import server/request_search
 import server/scenarios { Reply, TestClient, anonymous, as_user, kill, power_loss, start, wait }
+import server/two_worlds
 import ./airport { Code }
 import ./layover { Flights }
 import ./papers { Document, Permit }
@@ -588,6 +589,54 @@ fn set_up_staff(name: Str) -> Customer {
 test "a stranger can use no route, and an agent none of the supervisor's" with scenarios {
   set_time_limit(5m)
   access_test.run(with_server, set_up_staff, [:shared("/*")])
+}
+
+fn spy() -> Adult {
+  document = Document { ..passport("VISA", [permit("SECRETPERMIT")]), number: "SECRETPASSPORT" }
+  Adult { id: "ann", name: "Secret Name", documents: [document] }
+}
+
+test "neither a stranger nor a former agent can tell that a party exists" with scenarios {
+  two_worlds.run(with_server, worlds => {
+    (agent, boss) = (open_desk(), log_in("boss"))
+    id = add_agent(boss, "former")
+    former = log_in("former")
+    expect boss.delete("/staff/{id}").status() == 204
+    party = worlds.secretly(
+      owner: agent,
+      outsiders: [anonymous(), former],
+      () => register(agent, overnight(), [spy()]),
+    )
+    for outsider in [anonymous(), former] {
+      _ = scan(outsider, party, 1)
+      _ = hand_over(outsider, party, "kid", "ann")
+    }
+  })
+}
+
+test "a traveler's name and papers stay out of the log, even when a request is refused"
+    with scenarios {
+  with_server(() => {
+    agent = open_desk()
+    since = scenarios.checkpoint()
+    party = register(agent, flights("01T09:00", "02T07:00"), [spy()])
+    expect register(agent, overnight(), [spy(), Adult { ..spy(), id: "bo" }]).status() == 400
+    expect agent.put(
+      "{path_of(party)}/travelers/ann/documents",
+      `{"documents":[{"number":"SECRETPASSPORT "}]}`,
+    ).status() == 400
+    expect scan(agent, party, 2).text_at("error") == "wrong_document"
+
+    shown = json.object().put("ann", spy().documents[0].id())
+    entry = json.object().put("traveler", "ann").put("pass", 2).object("shown", shown).finish()
+    expect agent.post("{path_of(party)}/scans", entry).status() == 200
+    expect agent.delete(path_of(party)).text_at("error") == "still_inside"
+
+    expect since.was_logged("/parties/:id/scans")
+    for secret in ["Secret Name", "SECRETPASSPORT", "SECRETPERMIT"] {
+      expect since.places_reached(secret).is_empty()
+    }
+  })
 }
 
 test "no sequence of requests breaks a rule or causes a panic" (seed: request_search.Seed)
