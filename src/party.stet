@@ -1,4 +1,6 @@
 // People who travel on the same flights.
+part proofs/party
+
 import error
 import tzdata
 import ./airport { Airport, Code, Id }
@@ -168,88 +170,6 @@ pub fn Party.validate(self) {
   proof listed_once(self)
 }
 
-proof fn listed_once(party: Party) {
-  spec travelers = party.groups.flat_map(group => group.travelers)
-
-  require travelers.all_distinct(traveler => traveler.id)
-  require travelers
-    .flat_map(traveler => traveler.documents.flat_map(document => document.permits))
-    .all_distinct(permit => permit.number)
-
-  claim party.lists_once()
-
-  pieces_are_distinct(party.groups, group => group.travelers, traveler => traveler.id)
-  pieces_are_distinct(
-    travelers,
-    traveler => traveler.documents.flat_map(document => document.permits),
-    permit => permit.number,
-  )
-  prove every traveler in travelers {
-    every number: Code {
-      if traveler.lists(number) {
-        any permit in traveler.documents.flat_map(document => document.permits) {
-          permit.number == number
-        }
-      }
-    }
-  }
-
-  prove every one in travelers {
-    every other in travelers { one.id == other.id or one.is_apart_from(other) }
-  }
-
-  prove every group in party.groups {
-    every one in group.travelers {
-      any other in travelers { identical(one, other) }
-    }
-  }
-}
-
-proof fn pieces_are_distinct<T: Exact, U: Exact, K: Exact>(
-  xs: [T],
-  piece: fn(T) -> List<U>,
-  key: fn(U) -> K,
-) {
-  require xs.flat_map(piece).all_distinct(key)
-
-  claim every i, x in xs {
-    piece(x).all_distinct(key) and every j in 0..i {
-      every one in piece(x) {
-        every other in piece(xs[j]) { key(one) != key(other) }
-      }
-    }
-  }
-
-  if xs.last() is some(last) {
-    rest = xs[..xs.size - 1]
-    prove identical(xs.flat_map(piece), rest.flat_map(piece) + piece(last))
-    prove every i, one in piece(last) {
-      identical(xs.flat_map(piece)[rest.flat_map(piece).size + i], one)
-    }
-
-    prove every one in piece(last) {
-      every other in rest.flat_map(piece) { key(one) != key(other) }
-    }
-
-    prove every x in rest {
-      every one in piece(x) {
-        any other in rest.flat_map(piece) { identical(one, other) }
-      }
-    }
-
-    pieces_are_distinct(rest, piece, key)
-  }
-}
-
-// Whether `taken` has each permit in these documents that isn't available to the party.
-spec fn are_all_taken(taken: [Code], documents: [Document], id: Str, register: Register) -> Bool {
-  every document in documents {
-    every permit in document.permits {
-      register.is_available(permit, id) or taken.has(permit.number)
-    }
-  }
-}
-
 // The numbers of the party's permits that are spent or promised elsewhere. Here and below, `id` is
 // the party's own.
 fn Party.taken_permits(self, id: Str, register: Register) -> List<Code> {
@@ -269,21 +189,6 @@ pub spec fn has_permits(group: Group, id: Str, register: Register) -> Bool {
       }
     }
   }
-}
-
-proof fn permitted_has_permits(
-  group: Group,
-  layover: Layover,
-  taken: [Code],
-  id: Str,
-  register: Register,
-) {
-  require group.is_permitted(layover.tables, layover.flights, taken)
-  require every traveler in group.travelers {
-    are_all_taken(taken, traveler.documents, id, register)
-  }
-
-  claim has_permits(group, id, register) and group.is_permitted(layover.tables, layover.flights, [])
 }
 
 pub fn Party.rework(edit self, id: Str, edit layover: Layover, register: Register, how: Rework) {

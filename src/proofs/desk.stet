@@ -1,0 +1,75 @@
+// The terms and lemmas that the proofs of desk's helpers use.
+part of desk
+
+// Whether `party` is saved under `id`, no other party has changed, and its history is no shorter.
+spec fn has_saved(state: State, before: State, id: Str, party: Party) -> Bool {
+  identical(state.parties.row(id), some(party))
+    and state.parties.differs_only_at(before.parties, id)
+    and state.history.count_in(:under(id)) >= before.history.count_in(:under(id))
+}
+
+spec fn others_count_once(state: State, id: Str) -> Bool {
+  every other: Text { other == id or state.counts_once_in(other) }
+}
+
+spec fn may_use_up(group: Group, id: Str, permits: Register) -> Bool {
+  has_permits(group, id, permits) and every i, one in group.travelers {
+    every j in 0..i { one.is_apart_from(group.travelers[j]) }
+  }
+}
+
+spec fn same_journeys(party: Party, earlier: Party) -> Bool {
+  party.groups.size == earlier.groups.size and every i, group in party.groups {
+    group.travelers.size == earlier.groups[i].travelers.size and every j, now in group.travelers {
+      then = earlier.groups[i].travelers[j]
+      now.id == then.id and identical(now.journey, then.journey)
+    }
+  }
+}
+
+// Whether everyone is in their place in the party, with no void pass back, and whoever has crossed
+// the border has that scan among `changes`.
+spec fn is_in_place(party: Party, earlier: Party, changes: [Change]) -> Bool {
+  party.groups.size == earlier.groups.size and every i, group in party.groups {
+    group.travelers.size == earlier.groups[i].travelers.size and every j, now in group.travelers {
+      then = earlier.groups[i].travelers[j]
+      now.id == then.id
+        and now.journey.numbers_follow(then.journey)
+        and (now.journey.entered_on == then.journey.entered_on
+          or any change in changes { change.accounts_for(then, now) })
+    }
+  }
+}
+
+proof fn in_place_is_kept(party: Party, earlier: Party, changes: [Change]) {
+  require is_in_place(party, earlier, changes)
+
+  claim keeps_entries(earlier, party, changes) and keeps_numbers(earlier, party)
+}
+
+proof fn after_a_rework(
+  earlier: Party,
+  reworked: Party,
+  moved: Party,
+  changes: [Change],
+  shown: Map<Id, DocumentId>,
+) {
+  require reworked.carries_on(earlier)
+  require is_in_place(moved, reworked, changes) and crossed_on(moved, reworked, shown)
+
+  claim is_in_place(moved, earlier, changes) and crossed_on(moved, earlier, shown)
+}
+
+proof fn before_a_rework(
+  earlier: Party,
+  moved: Party,
+  reworked: Party,
+  changes: [Change],
+  more: [Change],
+  shown: Map<Id, DocumentId>,
+) {
+  require is_in_place(moved, earlier, changes) and crossed_on(moved, earlier, shown)
+  require reworked.carries_on(moved)
+
+  claim is_in_place(reworked, earlier, changes + more) and crossed_on(reworked, earlier, shown)
+}
