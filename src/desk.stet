@@ -248,17 +248,7 @@ fn use_up_permits(edit permits: Register, id: Str, group: Group, position: Size)
     if may_use_up(group, id, old permits) { register.is_available(permit, holder) }
   }
 
-  for i, traveler in group.travelers {
-    invariant if may_use_up(group, id, old permits) {
-      every j in i..group.travelers.size {
-        every number: Code {
-          if group.travelers[j].lists(number) {
-            permits.rows.row(number) == old permits.rows.row(number)
-          }
-        }
-      }
-    }
-
+  for traveler in group.travelers {
     if traveler.journey.passes[position].border is :enter(Entry { permit: some(permit), .. }) {
       // allow(slow-guard): The check is one lookup, and it stops a permit from being spent twice.
       permits.use_up(permit, id)

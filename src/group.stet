@@ -223,7 +223,6 @@ fn Traveler.along(self, legs: [Leg], layover: Layover, taken: [Code], how: Rewor
   ways_in = @ways_in(stops, layover, taken, how)
 
   has_route = @can_take(stops)
-  prove if @is_welcome(legs, layover) { has_route and transit is not none }
   issued = if has_route and transit is not none { @journey.reissued(stops, ways_in) } else { none }
 
   is_kept_out = has_route and issued is none

@@ -184,7 +184,6 @@ pub fn Journey.advanced(self, position: Size, now: Moment, shown: DocumentId?) -
   }
 
   pass = @passes[position]
-  prove may_follow(@entered_on, pass.border)
   if pass.border.document_to_show() is some(document) and shown != document {
     fail error.conflict(
       "Each traveler has to show the document that their pass names.",

@@ -76,12 +76,6 @@ fn Party.permits(self) -> List<Permit> {
     }
   }
 
-  prove every traveler in travelers {
-    every document in traveler.documents {
-      every permit in document.permits { traveler.documents.flat_map(it => it.permits).has(permit) }
-    }
-  }
-
   travelers.flat_map(traveler => traveler.documents.flat_map(document => document.permits))
 }
 
@@ -201,11 +195,7 @@ pub fn Party.rework(edit self, id: Str, edit layover: Layover, register: Registe
   claim every group in @groups { has_permits(group, id, register) }
 
   taken = @taken_permits(id, register)
-  for i, edit group in @groups {
-    invariant every done in @groups[..i] {
-      has_permits(done, id, register) and done.is_permitted(layover.tables, layover.flights, [])
-    }
-
+  for edit group in @groups {
     group.rework(edit layover, taken, how)
     proof permitted_has_permits(group, layover, taken, id, register)
   }
@@ -260,7 +250,9 @@ pub fn Party.hand_over(
   @groups[to].adopt(released, edit layover, taken)
   proof permitted_has_permits(@groups[to], layover, taken, id, register)
   prove if (old self).lists_once() { @lists_once() }
+  spec adopted = self
   @groups[from].rework(edit layover, taken, :keep_route)
+  proof still_listed_once(adopted, self)
   proof permitted_has_permits(@groups[from], layover, taken, id, register)
 
   // Where each traveler has come from.

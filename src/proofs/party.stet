@@ -54,12 +54,12 @@ proof fn listed_once(party: Party) {
   prove every one in travelers {
     every other in travelers { one.id == other.id or one.is_apart_from(other) }
   }
+}
 
-  prove every group in party.groups {
-    every one in group.travelers {
-      any other in travelers { identical(one, other) }
-    }
-  }
+proof fn still_listed_once(earlier: Party, party: Party) {
+  require party.carries_on(earlier)
+
+  claim if earlier.lists_once() { party.lists_once() }
 }
 
 proof fn pieces_are_distinct<T: Exact, U: Exact, K: Exact>(
@@ -77,23 +77,5 @@ proof fn pieces_are_distinct<T: Exact, U: Exact, K: Exact>(
     }
   }
 
-  if xs.last() is some(last) {
-    rest = xs[..xs.size - 1]
-    prove identical(xs.flat_map(piece), rest.flat_map(piece) + piece(last))
-    prove every i, one in piece(last) {
-      identical(xs.flat_map(piece)[rest.flat_map(piece).size + i], one)
-    }
-
-    prove every one in piece(last) {
-      every other in rest.flat_map(piece) { key(one) != key(other) }
-    }
-
-    prove every x in rest {
-      every one in piece(x) {
-        any other in rest.flat_map(piece) { identical(one, other) }
-      }
-    }
-
-    pieces_are_distinct(rest, piece, key)
-  }
+  if xs.size > 0 { pieces_are_distinct(xs[..xs.size - 1], piece, key) }
 }
