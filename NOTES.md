@@ -12,7 +12,8 @@
 - **Can one permit cover several people?** Here it can't. A party may list a permit's number once, and
   staff are trusted on whether it's for a single entry.
 - **How long should records be kept?** Here until staff close the party, which erases its names,
-  documents and history. The numbers of the permits that it used are kept for good.
+  documents and history. The numbers of the permits that it used are kept for good. The reply to a
+  write that had an `idempotency-key` is kept for a day, so whoever sent it can see it again even then.
 
 ## Rules that must always hold
 
