@@ -535,6 +535,22 @@ test "a scan takes the papers on the pass, even if a better permit has since com
   })
 }
 
+test "passes that take a permit as multiple are withdrawn once it's promised as single"
+    with scenarios {
+  with_server(() => {
+    agent = open_desk()
+    first =
+      register(agent, overnight(), [adult("ann", passport("VISA", [permit("V1", :multiple)]))])
+    expect areas(first) == "pier-a hall pier-b"
+    expect areas(register(agent, overnight(), family())) == "pier-a hall pier-b"
+
+    wait(1m)
+    reviewed = agent.get(path_of(first))
+    expect areas(reviewed) == "" and needs(reviewed) == `["entry_permit"]`
+    expect listed(agent.get("/parties?need=entry_permit")) == [first.text_at("id")]
+  })
+}
+
 // This runs many times, each with a different fault: a crash, a power loss, a full disk or a failed
 // sync, at each write and sync in turn.
 test "whatever fails, an entry and its permit are saved together, and a retry counts once"
