@@ -170,8 +170,9 @@ fn Run.try_scan(edit self, tx: Tx, edit rng: Rng, id: Str, person: Traveler) {
       passport("AA").id()
     }
 
-    // A multiple-entry permit isn't promised, so another party may since have taken its number.
-    may_be_taken = other.journey.planned_entries().any(entry => entry.permit?.entries == :multiple)
+    // If another party has taken a multiple-entry permit's number, this one is up for review.
+    may_be_taken = @state.reviews.has(id)
+      and other.journey.planned_entries().any(entry => entry.permit?.entries == :multiple)
     if may_be_taken or (named is not none and named != shown.get(other.id)) { is_in_order = false }
   }
 

@@ -66,6 +66,7 @@ pub fn Onlooker.watch(edit self, outcome: Outcome, shown: Map<Id, DocumentId>, n
 // Looks at all that's saved.
 pub fn Onlooker.inspect(edit self, state: State) {
   var counted = @spent_permits + @reusable_permits.keys()
+  var taken_as_multiple = Set<Text>()
   var inside = Map<(Text, Text), DocumentId>(), valid = Set<(Text, Text, Int)>()
   for (id, party) in state.parties.all().to_list() {
     may_be_stale = not @up_to_date.has(id)
@@ -77,9 +78,11 @@ pub fn Onlooker.inspect(edit self, state: State) {
         if not may_be_stale { @expect_open_way(person, group.seen_in, party.flights) }
         for pass in person.journey.passes {
           expect valid.add((id, person.id, pass.number))
-          if pass.border is :enter(Entry { permit: some(permit), .. })
-              and permit.entries is :single {
+          :enter(Entry { permit: some(permit), .. }) = pass.border else continue
+          if permit.entries is :single {
             counted.push(permit.number)
+          } else if not state.reviews.has(id) {
+            taken_as_multiple.add(permit.number)
           }
         }
       }
@@ -91,6 +94,9 @@ pub fn Onlooker.inspect(edit self, state: State) {
 
   expect inside == @entered_on
   expect Set.of(counted).size == counted.size
+
+  // Nor does it help to call a permit multiple, if it's counted as single anywhere.
+  expect not taken_as_multiple.difference(@reusable_permits).has_any(Set.of(counted))
   expect not valid.any(pass => @void_passes.has(pass))
   @void_passes.add_all(@valid_passes.difference(valid))
   @valid_passes = valid
