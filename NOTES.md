@@ -43,7 +43,8 @@
   has gone, until the passes change or the party is closed. Another party that was waiting for it gets
   it at its next rework.
 - A permit's number that's spent or promised elsewhere doesn't count even if it's declared `multiple`,
-  and one that was used as `multiple` doesn't count as `single`.
+  and one that was used as `multiple` doesn't count as `single`. Until it's used, a party that lists it
+  as `single` takes it from those that list it as `multiple`, whose passes are then reviewed.
 - Someone in the country whose permit ends before their new flight keeps their passes, and needs an
   `entry_permit` until that permit's `expires` is extended among their documents.
 - Someone leaves on the document that they entered on even if it has since expired or been removed

@@ -323,8 +323,10 @@ fn save(
   }
 
   promised_before = state.parties.get(id)?.promised_permits() else []
-  state.permits.replace_promises(id, promised_before, party.promised_permits())
+  promised = party.promised_permits()
+  state.permits.replace_promises(id, promised_before, promised)
   state.parties.put(id, party)
+  state.ask_to_review_users(promised, tx.now)
 
   if cause is not :reviewed or not changes.is_empty() {
     event = Event { at: tx.now, by: tx.members.get(tx.user_id)?.name, cause, changes }

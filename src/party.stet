@@ -87,6 +87,14 @@ pub fn Party.promised_permits(self) -> List<Code> {
     .flat_map(traveler => traveler.journey.passes.filter_map(pass => pass.border.single_permit()))
 }
 
+// The multiple-entry permits on which the party's passes enter the country. These aren't promised.
+pub fn Party.unpromised_permits(self) -> List<Code> {
+  @travelers()
+    .flat_map(traveler => traveler.journey.planned_entries().filter_map(entry => entry.permit))
+    .filter(permit => permit.entries is :multiple)
+    .map(permit => permit.number)
+}
+
 pub spec fn Party.counts_on(self, number: Code) -> Bool {
   any group in @groups {
     any traveler in group.travelers {

@@ -13,7 +13,11 @@ pub const supervisor = 1
 
 const tables_key = "current"
 
-pub data PartyIndexes { departure: store.Index<Moment>, need: store.Index<(Text, Moment)> }
+pub data PartyIndexes {
+  departure: store.Index<Moment>,
+  need: store.Index<(Text, Moment)>,
+  unpromised_permit: store.Index<Text>,
+}
 
 pub PartyIndexes is store.Indexes<Text, Party> {
   fn add_keys(edit self, _id: Text, party: Party) {
@@ -24,10 +28,12 @@ pub PartyIndexes is store.Indexes<Text, Party> {
     for need in Need.all {
       if needs.has(need) { @need.add((need.name, party.flights.departure.at)) }
     }
+
+    for number in party.unpromised_permits() { @unpromised_permit.add(number) }
   }
 }
 
-// A party that's still to be checked against new tables.
+// A party that's still to be checked against new tables, or against another party's promise.
 pub data Review { asked_at: Moment }
 pub data ReviewIndexes { due: store.Due }
 
@@ -70,6 +76,18 @@ pub fn State.set_airport(edit self, take tables: Airport, now: Moment) {
   for id in @parties.all_by(it => it.departure).from(now).keys() {
     @reviews.put(id, Review { asked_at: now })
   }
+}
+
+// A permit that's promised as single no longer counts for those who listed it as multiple, so they
+// are reviewed.
+pub fn State.ask_to_review_users(edit self, promised: [Code], now: Moment) {
+  claim every id: Text {
+    if old @reviews.row(id) is not none { @reviews.row(id) is not none }
+  }
+
+  users =
+    promised.flat_map(number => @parties.all_with_key(it => it.unpromised_permit, number).keys())
+  for id in users { @reviews.put(id, Review { asked_at: now }) }
 }
 
 // What the party's latest event did to its passes, if that event was added since `before`.

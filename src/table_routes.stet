@@ -1,4 +1,5 @@
-// The routes for the airport's tables, and the job that brings passes into line with new ones.
+// The routes for the airport's tables, and the job that brings passes into line with new ones, or
+// with another party's promise.
 import server/http { Request, Response, SignedIn, Staff }
 import server/jobs
 import server/saved_state { Tx }
