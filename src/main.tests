@@ -516,22 +516,48 @@ test "closing a party frees a permit that was only promised, and waits until eve
   })
 }
 
+// Ann's better permit is V1, since it expires sooner.
+fn dual_national() -> Adult {
+  documents = [
+    passport("AA", [Permit { ..permit("V1"), expires: march(9) }]),
+    passport("BB", [permit("V2")]),
+  ]
+  Adult { id: "ann", name: "Ann", documents }
+}
+
 test "a scan takes the papers on the pass, even if a better permit has since come free"
     with scenarios {
   with_server(() => {
     agent = open_desk()
     rival = register(agent, overnight(), family())
-    documents = [
-      passport("AA", [Permit { ..permit("V1"), expires: march(9) }]),
-      passport("BB", [permit("V2")]),
-    ]
-    party = register(agent, overnight(), [Adult { id: "ann", name: "Ann", documents }])
+    party = register(agent, overnight(), [dual_national()])
     expect agent.delete(path_of(rival)).status() == 204
     expect agent.get(path_of(party)).text_at("travelers.0.passes.1.crossing.permit") == "V2"
 
     wait_until("01T22:30")
     expect changes(scan(agent, party, 2, ann: "BB")) == ["ann scanned 2"]
     expect areas(register(agent, overnight(), family())) == "pier-a hall pier-b"
+  })
+}
+
+test "nor does other work change those papers, so long as they're still good" with scenarios {
+  with_server(() => {
+    agent = open_desk()
+    rival = register(agent, overnight(), family())
+    party = register(agent, overnight(), [dual_national(), adult("bo", passport("FREE"))])
+    expect agent.delete(path_of(rival)).status() == 204
+
+    wait_until("01T22:00")
+    work = each("scan", "documents", "tables")
+    reply = match work {
+      "scan" => agent.post("{path_of(party)}/scans", `{"traveler":"bo","pass":1}`)
+      "documents" => set_documents(agent, party, "bo", [passport("FREE"), passport("AA")])
+      else => log_in("boss").put("/tables", without_bus())
+    }
+
+    expect reply.status() is 200 | 204
+    wait_until("01T22:30")
+    expect changes(scan(agent, party, 2, ann: "BB")) == ["ann scanned 2"]
   })
 }
 
