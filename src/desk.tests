@@ -132,11 +132,12 @@ fn Run.step(edit self, edit tx: Tx, edit rng: Rng) {
   people = find(@state, id).travelers()
   person = people[rng.below(people.size)]
   match rng.below(if @weather is :steady { 10 } else { 12 }) {
-    0 | 1 => @watch(rebook(edit @state, tx, id, none, random_flight(edit rng, tx.now, 30)), tx)
-    2 => @watch(
-      set_documents(edit @state, tx, id, person.id, random_documents(edit rng, @weather)),
-      tx,
-    )
+    0 | 1 => @rebook(tx, id, none, random_flight(edit rng, tx.now, 30))
+    2 => {
+      documents = random_documents(edit rng, @weather)
+      @watch(set_documents(edit @state, tx, id, person.id, documents), tx)
+      _ = @onlooker.planned.swap_remove((id, person.id))
+    }
     // A handover reworks only two groups, so it doesn't bring a party up to date.
     3 => @onlooker.watch(hand_over(edit @state, tx, id, "kid", person.id), Map(), tx.now)
     4..=9 => @try_scan(tx, edit rng, id, person)
@@ -147,7 +148,7 @@ fn Run.step(edit self, edit tx: Tx, edit rng: Rng) {
         @onlooker.see_tables(tables, tx.now)
       }
       2 => @try_closing(id)
-      3 => @watch(rebook(edit @state, tx, id, random_flight(edit rng, tx.now, 2), none), tx)
+      3 => @rebook(tx, id, random_flight(edit rng, tx.now, 2), none)
       else => @do_next_review(tx)
     }
   }
@@ -156,6 +157,11 @@ fn Run.step(edit self, edit tx: Tx, edit rng: Rng) {
 fn Run.watch(edit self, outcome: Outcome, tx: Tx, shown: Map<Id, DocumentId> = Map()) {
   @onlooker.watch(outcome, shown, tx.now)
   @onlooker.up_to_date.add(outcome.id)
+}
+
+fn Run.rebook(edit self, tx: Tx, id: Str, arrival: Flight?, departure: Flight?) {
+  @watch(rebook(edit @state, tx, id, arrival, departure), tx)
+  @onlooker.planned.retain((who, _) => who.0 != id)
 }
 
 fn Run.try_scan(edit self, tx: Tx, edit rng: Rng, id: Str, person: Traveler) {

@@ -21,6 +21,8 @@ pub data Onlooker {
   reusable_permits: Set<Text> = Set(),
   valid_passes: Set<(Text, Text, Int)> = Set(),
   void_passes: Set<(Text, Text, Int)> = Set(),
+  // The papers on which each traveler's passes enter, unless staff have just had them chosen again.
+  planned: Map<(Text, Text), List<Entry>> = Map(),
   exits: Int = 0,
 }
 
@@ -46,7 +48,7 @@ pub fn Onlooker.watch(edit self, outcome: Outcome, shown: Map<Id, DocumentId>, n
       person =
         outcome.party.travelers().first_where(it => it.id == who) else panic("someone vanished")
       expect shown.get(who) == entry.document
-      @expect_admitted(person, entry, now, outcome.party.flights)
+      expect @admits(person, entry, now, outcome.party.flights)
       @entered_on[(outcome.id, who)] = entry.document
       if entry.permit is some(permit) {
         expect not @spent_permits.has(permit.number)
@@ -76,6 +78,7 @@ pub fn Onlooker.inspect(edit self, state: State) {
         expect person.journey.route() == group.travelers[0].journey.route()
         if person.journey.entered_on is some(entry) { inside[(id, person.id)] = entry.document }
         if not may_be_stale { @expect_open_way(person, group.seen_in, party.flights) }
+        @expect_same_papers(state, id, person, party.flights)
         for pass in person.journey.passes {
           expect valid.add((id, person.id, pass.number))
           :enter(Entry { permit: some(permit), .. }) = pass.border else continue
@@ -102,6 +105,22 @@ pub fn Onlooker.inspect(edit self, state: State) {
   @valid_passes = valid
 }
 
+// Passes stay on the papers that they named, if those are all still good and are enough.
+fn Onlooker.expect_same_papers(edit self, state: State, id: Str, person: Traveler, flights: Flights) {
+  entries = person.journey.planned_entries()
+  earlier = @planned.swap_remove((id, person.id)) else []
+  @planned[(id, person.id)] = entries
+  enters =
+    person.journey.passes.first_where(it => it.border is :enter(_))?.stop.leg.walk?.sets_off
+      else return
+  are_good = earlier.all(entry => {
+    @admits(person, entry, enters, flights)
+      and (entry.permit is not some(permit) or state.permits.is_available(permit, id))
+  })
+
+  if are_good and entries.size <= earlier.size { expect entries.all(entry => earlier.has(entry)) }
+}
+
 fn Onlooker.expect_open_way(self, person: Traveler, seen_in: Id?, flights: Flights) {
   passes = person.journey.passes
   (first, last) = (passes.first()?.stop.leg else return, passes[passes.size - 1].stop.leg)
@@ -117,12 +136,7 @@ fn Onlooker.expect_open_way(self, person: Traveler, seen_in: Id?, flights: Fligh
 
     if area.side is :landside and inside_on is none {
       :enter(entry) = pass.border else panic("someone is sent in with no papers")
-      @expect_admitted(
-        person,
-        entry,
-        leg.walk?.sets_off else panic("an entry has no walk"),
-        flights,
-      )
+      expect @admits(person, entry, leg.walk?.sets_off else panic("an entry has no walk"), flights)
       inside_on = entry.document
     } else if area.side is :airside and inside_on.take() is some(document) {
       expect pass.border == :leave(document)
@@ -151,27 +165,19 @@ fn Onlooker.expect_open(self, closings: [Closing], from: Moment, until: Moment) 
   }
 }
 
-fn Onlooker.expect_admitted(
-  self,
-  person: Traveler,
-  entry: Entry,
-  enters: Moment,
-  flights: Flights,
-) {
+fn Onlooker.admits(self, person: Traveler, entry: Entry, enters: Moment, flights: Flights) -> Bool {
   DocumentId { kind, issuer, number } = entry.document
   (first_day, last_day) = (@local_date(enters), @local_date(flights.departure.at))
   rows = @tables.documents.filter(row => row.kind == kind and (row.issuer else issuer) == issuer)
-  row = rows.min_by(it => it.issuer is none) else panic("the document isn't accepted")
+  row = rows.min_by(it => it.issuer is none) else return false
   held = person.documents.filter(
     it => (it.kind, it.issuer, it.number) == (kind, issuer, number) and last_day <= it.expires
   )
 
-  if entry.permit is some(permit) {
-    expect row.entry is :with_permit and held.any(document => document.permits.has(permit))
-    expect permit.valid_from <= first_day <= last_day <= permit.expires
-  } else {
-    expect row.entry is :free and not held.is_empty()
-  }
+  permit = entry.permit else return row.entry is :free and not held.is_empty()
+  row.entry is :with_permit
+    and held.any(document => document.permits.has(permit))
+    and permit.valid_from <= first_day <= last_day <= permit.expires
 }
 
 fn Onlooker.area(self, id: Str) -> Area {
