@@ -37,8 +37,8 @@
 - A document has to be valid through the local day of the onward flight. A permit has to be too, and
   from the day of the route's first entry. An entry isn't put off to wait for a permit to begin.
 - A traveler enters with no permit if they can, else on a multiple-entry one, else on the single-entry
-  one that expires soonest. A scan takes the papers that the pass names while they're still good, even
-  if better ones have come free since.
+  one that expires soonest. Passes then stay on those papers while they're still good, even if better
+  ones come free, until a rebooking or that traveler's own new documents.
 - A single-entry permit is promised to the first party whose passes count on it, even after its flight
   has gone, until the passes change or the party is closed. Another party that was waiting for it gets
   it at its next rework.
@@ -54,8 +54,8 @@
   walk sets off, while the area is open. The link's hours aren't checked again, since the walk is over.
 - A scan after the pass's period plans the rest of the way again. If there's none, it's refused.
 - A party's arrival can't change once anyone in it has been scanned.
-- New tables, new documents and handovers leave passes as they are while they're still permitted, even
-  if there's now a better route. New tables don't touch a party whose flight has gone.
+- New tables, new documents and handovers leave passes on their route while it's still permitted, even
+  if there's now a better one. New tables don't touch a party whose flight has gone.
 - If new tables remove the area where people are, or move it across the border, they need a
   `rebooking`, and get no passes until the area is put back.
 - Only agents can be added and removed by a route. Each supervisor comes from `ADMIN_NAME`.

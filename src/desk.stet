@@ -78,7 +78,8 @@ pub fn set_documents(
   (group, member) = party.locate(traveler)
   party.groups[group].set_documents(member, documents)
   party.validate()
-  rework(edit state, tx, id, party, :keep_route, :new_documents)
+  holder = party.groups[group].travelers[member].id
+  rework(edit state, tx, id, party, :new_documents(holder), :new_documents)
 }
 
 pub fn hand_over(edit state: State, tx: Tx, id: Str, child: Str, adult: Str) -> Outcome {
@@ -103,7 +104,7 @@ pub fn review(edit state: State, tx: Tx, id: Str) -> Outcome {
   claim if succeeds { state.permits_passes_of(id) }
 
   state.reviews.remove(id)
-  rework(edit state, tx, id, find(state, id), :keep_route, :reviewed)
+  rework(edit state, tx, id, find(state, id), :keep_passes, :reviewed)
 }
 
 // Records that a traveler's group has reached the area of one of their passes. If they're late, the
@@ -136,9 +137,9 @@ pub fn scan(
   claim if succeeds { state.permits_passes_of(id) }
 
   // The tables may have changed since the passes were issued, and the job may not have got here
-  // yet. This mustn't choose better papers, or it would refuse the ones that the pass names.
+  // yet.
   Outcome { party: reviewed, changes: review_changes, .. } =
-    rework(edit state, tx, id, find(state, id), :keep_route_and_papers, :reviewed)
+    rework(edit state, tx, id, find(state, id), :keep_passes, :reviewed)
   (group, member) = reviewed.locate(traveler)
   passes = reviewed.groups[group].travelers[member].journey.passes
   position = passes.find_where(pass => pass.number == number) else fail error.conflict(
@@ -209,7 +210,7 @@ fn move_group(
   prove is_in_place(moved, party, scanned) and crossed_on(moved, party, shown)
 
   var reworked = copy moved
-  reworked.rework(id, edit layover, state.permits, :keep_route)
+  reworked.rework(id, edit layover, state.permits, :keep_passes)
   if not reworked.groups[group].has_passes() { fail too_late() }
   amended = history.changes(moved, reworked)
   proof before_a_rework(party, moved, reworked, scanned, amended, shown)

@@ -116,9 +116,9 @@ spec fn Group.has_passes_or_needs(self) -> Bool {
   @has_passes() or any traveler in @travelers { not traveler.lacks.is_empty() }
 }
 
-// What a rework keeps, so long as it's still permitted. With `keep_route` each traveler gets the
-// best of their papers, and with `keep_route_and_papers` those that their passes already name.
-pub type Rework = keep_route_and_papers | keep_route | start_afresh
+// Unless a rework starts afresh, it keeps the route and the papers that the passes name, so long as
+// they're still permitted. Only a traveler who has `new_documents` gets the best of theirs again.
+pub type Rework = keep_passes | new_documents(Id) | start_afresh
 
 // Issues passes to everyone in the group, or else withdraws everyone's. `taken` has the numbers of
 // the permits that are spent or promised elsewhere.
@@ -253,7 +253,7 @@ fn Traveler.ways_in(
 
   stay = layover.stay(stops) else return []
   ways = papers.ways_in(@documents, layover.tables, stay, taken)
-  if how is not :keep_route_and_papers { return ways }
+  if how is :start_afresh or how == :new_documents(@id) { return ways }
   @journey.planned_entries().filter(entry => ways.has(entry)) + ways
 }
 
@@ -327,5 +327,5 @@ pub fn Group.adopt(edit self, child: Traveler, edit layover: Layover, taken: [Co
   claim @carries_on(old @travelers + [child], old @seen_in)
   claim @is_permitted(layover.tables, layover.flights, taken)
 
-  self = planned(@travelers + [child], @seen_in, edit layover, taken, :keep_route)
+  self = planned(@travelers + [child], @seen_in, edit layover, taken, :keep_passes)
 }

@@ -67,11 +67,11 @@ test "passes that are still permitted are kept, and others are planned again fro
   var group = family([passport("FREE")], [passport("FREE")]), tables = sample_airport()
   group.book(by_day())
   before = copy group
-  group.book(by_day(), "01T13:55", :keep_route)
+  group.book(by_day(), "01T13:55", :keep_passes)
   expect group == before
 
   _ = tables.links.remove(0)
-  group.book(by_day(), "01T11:00", :keep_route, tables)
+  group.book(by_day(), "01T11:00", :keep_passes, tables)
   expect group.areas() == ["pier-a", "hall", "pier-b"]
   expect group.travelers[0].journey.route()[0].from == at("01T11:00")
 }

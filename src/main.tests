@@ -561,6 +561,17 @@ test "nor does other work change those papers, so long as they're still good" wi
   })
 }
 
+test "a traveler's own new documents get them the best of their papers again" with scenarios {
+  with_server(() => {
+    agent = open_desk()
+    party = register(agent, overnight(), family())
+    better =
+      set_documents(agent, party, "kid", [passport("VISA", [permit("V1")]), passport("FREE")])
+    expect better.text_at("travelers.1.passes.1.crossing.document.issuer") == "FREE"
+    expect areas(register(agent, overnight(), family())) == "pier-a hall pier-b"
+  })
+}
+
 test "passes that take a permit as multiple are withdrawn once it's promised as single"
     with scenarios {
   with_server(() => {

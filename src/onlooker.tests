@@ -106,13 +106,18 @@ pub fn Onlooker.inspect(edit self, state: State) {
 }
 
 // Passes stay on the papers that they named, if those are all still good and are enough.
-fn Onlooker.expect_same_papers(edit self, state: State, id: Str, person: Traveler, flights: Flights) {
+fn Onlooker.expect_same_papers(
+  edit self,
+  state: State,
+  id: Str,
+  person: Traveler,
+  flights: Flights,
+) {
   entries = person.journey.planned_entries()
   earlier = @planned.swap_remove((id, person.id)) else []
   @planned[(id, person.id)] = entries
-  enters =
-    person.journey.passes.first_where(it => it.border is :enter(_))?.stop.leg.walk?.sets_off
-      else return
+  enters = person.journey.passes.first_where(it => it.border is :enter(_))?.stop.leg.walk?.sets_off
+    else return
   are_good = earlier.all(entry => {
     @admits(person, entry, enters, flights)
       and (entry.permit is not some(permit) or state.permits.is_available(permit, id))

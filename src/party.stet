@@ -259,7 +259,7 @@ pub fn Party.hand_over(
   proof permitted_has_permits(@groups[to], layover, taken, id, register)
   prove if (old self).lists_once() { @lists_once() }
   spec adopted = self
-  @groups[from].rework(edit layover, taken, :keep_route)
+  @groups[from].rework(edit layover, taken, :keep_passes)
   proof still_listed_once(adopted, self)
   proof permitted_has_permits(@groups[from], layover, taken, id, register)
 
