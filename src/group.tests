@@ -1,5 +1,5 @@
 import error
-import ./airport { Airport }
+import ./airport { Airport, Area, Link }
 import ./layover { Flights }
 import ./papers { Document }
 import ./samples { at, flights, march, passport, permit, sample_airport, traveler }
@@ -74,6 +74,30 @@ test "passes that are still permitted are kept, and others are planned again fro
   group.book(by_day(), "01T11:00", :keep_passes, tables)
   expect group.areas() == ["pier-a", "hall", "pier-b"]
   expect group.travelers[0].journey.route()[0].from == at("01T11:00")
+}
+
+// The piers are in one terminal, 30 minutes apart. A short cut of 10 leads through another.
+fn with_short_cut() -> Airport {
+  var tables = sample_airport()
+  tables.areas[1].terminal = "1"
+  tables.areas.push(Area { id: "pier-c", terminal: "2", side: :airside })
+  tables.links = [
+    Link { id: "corridor", from: "pier-a", to: "pier-b", minutes: 30 },
+    Link { id: "a-c", from: "pier-a", to: "pier-c", minutes: 5 },
+    Link { id: "c-b", from: "pier-c", to: "pier-b", minutes: 5 },
+  ]
+
+  tables
+}
+
+test "a group avoids a change of terminals if one of them would need an escort for it" {
+  var free = family([passport("FREE")], [passport("FREE")])
+  var watched = family([passport("FREE")], [Document { ..passport("UN"), kind: "laissez-passer" }])
+  var layover = Layover(with_short_cut(), by_day(), at("01T09:00"))
+  free.rework(edit layover, [], :start_afresh)
+  watched.rework(edit layover, [], :start_afresh)
+  expect free.areas() == ["pier-a", "pier-c", "pier-b"]
+  expect watched.areas() == ["pier-a", "pier-b"] and watched.needs() == [[], []]
 }
 
 test "nobody crosses the border because the tables moved it" {
