@@ -1,7 +1,10 @@
 import random
 import time
-import ./airport { Airport, Area, Closing, Link }
-import ./samples { at, sample_airport }
+import ./airport { AcceptedDocument, Airport, Area, Closing, Link }
+import ./group { Group }
+import ./layover { Flight, Flights, Layover }
+import ./papers { Document }
+import ./samples { at, passport, sample_airport, traveler }
 
 // Each leg's area and times, from pier A to pier B.
 fn way(start: Str, end: Str, to: Str = "pier-b") -> List<(Text, Moment, Moment)>? {
@@ -34,9 +37,11 @@ type Spot = Int where 0 <= it <= 3
 type Hour = Int where 0 <= it <= 23
 type Hours = Int where 1 <= it <= 3
 type Shut = List<(Hour, Hour)> where it.size <= 2
-data SmallArea { is_landside: Bool, escorted: Bool, shut: Shut }
+data SmallArea { is_landside: Bool, escorted: Bool, shut: Shut, terminal: Int = 1 }
 data SmallLink { from: Spot, to: Spot, hours: Hours, one_way: Bool, escorted: Bool, shut: Shut }
-data World { areas: List<SmallArea>, links: List<SmallLink> }
+
+// `is_watched` says that someone in the group needs an escort to change terminals airside.
+data World { areas: List<SmallArea>, links: List<SmallLink>, is_watched: Bool = false }
 
 fn random_world(edit rng: random.Rng) -> World {
   var world = World { areas: [], links: [] }
@@ -81,11 +86,16 @@ fn closings(shut: Shut) -> List<Closing> {
 }
 
 fn World.tables(self) -> Airport {
-  var tables = Airport { time_zone: "UTC", areas: [], links: [], documents: [] }
+  documents = [
+    AcceptedDocument { kind: "passport", issuer: "FREE", transit: :alone, entry: :free },
+    AcceptedDocument { kind: "passport", transit: :escorted, entry: :free },
+  ]
+
+  var tables = Airport { time_zone: "UTC", areas: [], links: [], documents }
   for i, area in @areas {
     tables.areas.push(Area {
       id: "{i}",
-      terminal: "1",
+      terminal: "{area.terminal}",
       side: if area.is_landside { :landside } else { :airside },
       escorted: area.escorted,
       closed: closings(area.shut),
@@ -121,7 +131,11 @@ type Price = (Int, Int, Int)
 
 fn World.price_after(self, price: Price, link: SmallLink, from: Int, to: Int) -> Price {
   enters = @areas[to].is_landside and not @areas[from].is_landside
-  (price.0 + Int(enters), price.1 + Int(link.escorted or @areas[to].escorted), price.2 + link.hours)
+  is_airside = not @areas[to].is_landside and not @areas[from].is_landside
+  is_escorted = link.escorted
+    or @areas[to].escorted
+    or (@is_watched and is_airside and @areas[from].terminal != @areas[to].terminal)
+  (price.0 + Int(enters), price.1 + Int(is_escorted), price.2 + link.hours)
 }
 
 // The model. Each hour, a traveler either waits or sets off along a link.
@@ -187,4 +201,64 @@ test "the search finds a route whenever a model does, and one that's as good" {
 
   // The worlds are neither too easy nor too hard.
   expect 1_000 < found < 4_000 and entering_twice > 50
+}
+
+// A world with several terminals, and the hours and the gate of a layover in it.
+data Visitors { world: World, start: Int, end: Int, gate: Int }
+
+fn random_visitors(edit rng: random.Rng) -> Visitors {
+  var world = random_world(edit rng)
+  (start, gate) = (rng.below(24), rng.below(4))
+  world.is_watched = rng.below(2) == 0
+  for i, edit area in world.areas {
+    area.terminal = rng.below(3)
+    if i == 0 or i == gate { area.is_landside = false }
+  }
+
+  Visitors { world, start, end: start + rng.below(60), gate }
+}
+
+fn Visitors.layover(self) -> Layover {
+  midnight = at("01T00:00")
+  flights = Flights {
+    arrival: Flight { flight: "IN 1", area: "0", at: midnight + 1h * @start },
+    departure: Flight { flight: "OUT 2", area: "{@gate}", at: midnight + 1h * @end },
+  }
+
+  Layover(@world.tables(), flights, midnight)
+}
+
+fn Visitors.with_passes(self) -> Group {
+  child = traveler("kid", [passport(if @world.is_watched { "UN" } else { "FREE" })])
+  var group = Group(traveler("ann", [passport("FREE")]), [child]), layover = @layover()
+  group.rework(edit layover, [], :start_afresh)
+  group
+}
+
+// The price that staff would read off a group's passes.
+fn price_on_passes(group: Group) -> Price? {
+  if not group.has_passes() { return none }
+  journey = group.travelers[0].journey
+  var escorts = 0, walking = 0s
+  for i in 1..journey.passes.size {
+    escorts += Int(group.travelers.any(it => it.journey.passes[i].needs_escort()))
+    walking += journey.passes[i].stop.leg.from - journey.passes[i - 1].stop.leg.until
+  }
+
+  (journey.planned_entries().size, escorts, walking.seconds() / 3600)
+}
+
+test "a group's passes show as few entries, escorts and hours of walking as the model's best" {
+  var rng = random.new(2), dearer_if_watched = 0
+  for _ in 0..3_000 {
+    visitors = random_visitors(edit rng)
+    Visitors { world, start, end, gate } = visitors
+    price = world.lowest_price(start, end, gate)
+    expect price_on_passes(visitors.with_passes()) == price
+    dearer_if_watched += Int(
+      price != World { ..world, is_watched: false }.lowest_price(start, end, gate)
+    )
+  }
+
+  expect dearer_if_watched > 100
 }
