@@ -29,6 +29,11 @@ pub type Closings = List<Closing> where it.size <= 6
 
 pub data Area { id: Id, terminal: Label, side: Side, escorted: Bool = false, closed: Closings = [] }
 
+// Some documents don't let their holder make such a change without an escort.
+pub fn Area.changes_terminal_airside(self, next: Area) -> Bool {
+  @terminal != next.terminal and @side is :airside and next.side is :airside
+}
+
 pub type LinkMinutes = Int where 1 <= it <= 1440
 
 // A link between an airside and a landside area crosses the border.

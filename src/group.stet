@@ -1,7 +1,7 @@
 // An adult and the children who are with them, who always share one route.
 import time { Date }
 import server/store
-import ./airport { Airport, Code, Id, Label }
+import ./airport { Airport, Code, Id, Label, Transit }
 import ./border { may_cross, may_follow }
 import ./journey { Journey, Stop }
 import ./layover { Flights, Layover, local_day }
@@ -148,7 +148,8 @@ fn planned(
     if kept.has_passes() { return kept }
   }
 
-  legs = layover.fresh_route(seen_in) else []
+  is_watched = travelers.any(traveler => traveler.transit(layover) is some(:escorted))
+  legs = layover.fresh_route(seen_in, is_watched) else []
   sent_along(travelers, seen_in, legs, layover, taken, how)
 }
 
@@ -218,7 +219,7 @@ fn Traveler.along(self, legs: [Leg], layover: Layover, taken: [Code], how: Rewor
       and every i, pass in result.journey.passes { pass.stop.leg == legs[i] })
 
   last_day = layover.last_day()
-  transit = papers.transit(@documents, layover.tables, last_day)
+  transit = @transit(layover)
   stops = layover.stops(legs, transit is some(:escorted))
   ways_in = @ways_in(stops, layover, taken, how)
 
@@ -232,6 +233,11 @@ fn Traveler.along(self, legs: [Leg], layover: Layover, taken: [Code], how: Rewor
   if transit is none or (is_kept_out and not permit_would_help) { lacks.push(:document) }
   if (is_kept_out and permit_would_help) or @outstays_permit(last_day) { lacks.push(:entry_permit) }
   Traveler { ..self, journey: issued else @journey.withdrawn(), lacks }
+}
+
+// Returns none if the traveler has no document that's accepted for this layover.
+fn Traveler.transit(self, layover: Layover) -> Transit? {
+  papers.transit(@documents, layover.tables, layover.last_day())
 }
 
 // The papers on which the traveler may make any of the entries among `stops`, best first.

@@ -66,13 +66,13 @@ pub type Layover {
   now: Moment,
   local: Zone,
   times: Timetable,
-  // Those who set out from the same area share one search.
-  routes_from: Map<Id, List<Leg>?> = Map(),
+  // Groups share one search if they set out from the same area, and both or neither are watched.
+  routes: Map<(Id, Bool), List<Leg>?> = Map(),
 }
   claim identical(tzdata.load(@tables.time_zone), some(@local))
   claim @times.is_of(@tables, @flights.span())
-  claim every from, route in @routes_from {
-    if route is some(legs) { @flights.are_joined_by(legs, from, @tables) }
+  claim every key, route in @routes {
+    if route is some(legs) { @flights.are_joined_by(legs, key.0, @tables) }
   }
 
 pub fn Layover.new(take tables: Airport, take flights: Flights, now: Moment) -> Layover {
@@ -118,14 +118,16 @@ pub fn Layover.stay(self, stops: [Stop]) -> Stay? {
   Stay { first_day: try days.min(), last_day: @last_day() }
 }
 
-// The best route from now on, or from the arrival if that's still to come.
-pub fn Layover.fresh_route(edit self, seen_in: Id?) -> List<Leg>? {
+// The best route from now on, or from the arrival if that's still to come. `is_watched` says that
+// someone on it may not change terminals alone.
+pub fn Layover.fresh_route(edit self, seen_in: Id?, is_watched: Bool) -> List<Leg>? {
   claim if result is some(legs) { @flights.are_joined_by(legs, seen_in, @tables) }
 
   trip = @flights.trip(seen_in, max(@now, @flights.earliest_start()))
-  if @routes_from.get(trip.from) is some(known) { return known }
-  legs = best_route(@times, trip)
-  @routes_from[trip.from] = legs
+  key = (trip.from, is_watched)
+  if @routes.get(key) is some(known) { return known }
+  legs = best_route(@times, trip, is_watched)
+  @routes[key] = legs
   legs
 }
 
@@ -169,9 +171,7 @@ pub fn Layover.stops(self, legs: [Leg], is_watched: Bool) -> List<Stop> {
     by_escorted_link =
       leg.walk is some(walk) and @tables.links.any(link => link.id == walk.link and link.escorted)
     changes_terminal_airside = stops.last() is some(previous)
-      and previous.terminal != area.terminal
-      and previous.side is :airside
-      and area.side is :airside
+      and @tables.area(previous.leg.area)?.changes_terminal_airside(area) == true
     stops.push(Stop {
       leg,
       terminal: area.terminal,

@@ -16,11 +16,11 @@ test "flights are between airside areas, and leave at most two weeks of layover"
 test "a route starts at the arrival or now, whichever is later, and where people were last seen" {
   var early = Layover(sample_airport(), flights("01T10:00", "01T14:00"), at("01T09:00"))
   var late = Layover(sample_airport(), flights("01T10:00", "01T14:00"), at("01T11:00"))
-  expect early.fresh_route(none)?.first()?.from == at("01T10:00")
-  expect late.fresh_route(none)?.first()?.from == at("01T11:00")
-  expect late.fresh_route("hall")?.first()?.area == "hall"
+  expect early.fresh_route(none, is_watched: false)?.first()?.from == at("01T10:00")
+  expect late.fresh_route(none, is_watched: false)?.first()?.from == at("01T11:00")
+  expect late.fresh_route("hall", is_watched: false)?.first()?.area == "hall"
 
-  issued = early.fresh_route(none) else panic("the bus runs")
+  issued = early.fresh_route(none, is_watched: false) else panic("the bus runs")
   expect late.still_permits(none, issued) and not late.still_permits("hall", issued)
   expect not Layover(sample_airport(), flights("01T10:30", "01T14:00"), at("01T09:00"))
     .still_permits(none, issued)
@@ -36,7 +36,7 @@ test "an escort is needed where the tables say, and by a watched traveler betwee
   tables.areas[1].terminal = terminal
 
   var layover = Layover(tables, flights("01T10:00", "01T14:00"), at("01T09:00"))
-  legs = layover.fresh_route(none) else panic("the bus runs")
+  legs = layover.fresh_route(none, is_watched) else panic("the bus runs")
   expect layover.stops(legs, is_watched).map(stop => (stop.escorted_walk, stop.escorted_stay))
     == [(false, false), (link_escorted or (is_watched and terminal == "2"), area_escorted)]
   expect layover.stay(layover.stops(legs, is_watched)) is none
@@ -45,7 +45,7 @@ test "an escort is needed where the tables say, and by a watched traveler betwee
 test "a stay's days are those of the airport's time zone" {
   tables = Airport { ..sample_airport(), time_zone: "Asia/Tokyo" }
   var layover = Layover(tables, flights("01T16:00", "02T22:00"), at("01T09:00"))
-  legs = layover.fresh_route(none) else panic("the hall is open")
+  legs = layover.fresh_route(none, is_watched: false) else panic("the hall is open")
   expect layover.stay(layover.stops(legs, true)) == Stay { first_day: march(2), last_day: march(3) }
   expect not layover.stops(legs, true).any(stop => stop.escorted_walk)
 }
@@ -57,7 +57,7 @@ test "a party that's stranded can always be rebooked, even if its arrival area h
   booked.validate(tables, at("20T10:00"), has_arrived: true)
 
   var layover = Layover(tables, booked, at("20T10:00"))
-  legs = layover.fresh_route("hall") else panic("the hall is open")
+  legs = layover.fresh_route("hall", is_watched: false) else panic("the hall is open")
   expect legs.map(leg => leg.from) == [at("20T10:00"), at("30T05:00")]
     and layover.still_permits("hall", legs)
 }

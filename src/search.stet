@@ -1,5 +1,5 @@
-// Finds the best route through a layover. It doesn't look at anyone's papers: the best route enters
-// the country as seldom as any can, so someone with too few permits for it has too few for any.
+// Finds the best route through a layover. It doesn't look at anyone's permits: the best route
+// enters the country as seldom as any can, so no other would take fewer of them.
 //
 // This is Dijkstra's search, over each area's open periods. Someone who reaches an open period
 // sooner can wait in it, so a dearer way there is only followed if it's sooner than every cheaper
@@ -36,16 +36,17 @@ fn Opening.offer(edit self, visit: Visit) -> Bool {
 }
 
 // Of the permitted routes, returns one with the fewest entries into the country, then the fewest
-// escorted legs, and then the least walking. Each of its walks begins as early as it can.
-pub fn best_route(times: Timetable, trip: Trip) -> List<Leg>? {
+// escorted legs, and then the least walking. Each of its walks begins as early as it can. If
+// someone `is_watched`, a leg that changes terminals airside is escorted too.
+pub fn best_route(times: Timetable, trip: Trip, is_watched: Bool) -> List<Leg>? {
   claim if result is some(found) { is_permitted(times, trip, found) }
 
-  legs = try search(times, trip)
+  legs = try search(times, trip, is_watched)
   if not is_permitted(times, trip, legs) { panic("the search found a route that isn't permitted") }
   legs
 }
 
-fn search(times: Timetable, trip: Trip) -> List<Leg>? {
+fn search(times: Timetable, trip: Trip, is_watched: Bool) -> List<Leg>? {
   if trip.end < trip.start { return none }
   (start, gate) = (try times.position(trip.from), try times.position(trip.to))
 
@@ -79,7 +80,7 @@ fn search(times: Timetable, trip: Trip) -> List<Leg>? {
 
     for i in paths_from[visit.place] {
       path = times.paths[i]
-      cost = cost_after(visit.cost, times, path)
+      cost = cost_after(visit.cost, times, path, is_watched)
       first = openings[path.to].partition_point(
         opening => opening.period.until <= visit.arrives + path.takes
       )
@@ -107,11 +108,13 @@ fn search(times: Timetable, trip: Trip) -> List<Leg>? {
   none
 }
 
-fn cost_after(cost: Cost, times: Timetable, path: Path) -> Cost {
-  (from, to) = (times.places[path.from].area.side, times.places[path.to].area.side)
+fn cost_after(cost: Cost, times: Timetable, path: Path, is_watched: Bool) -> Cost {
+  from = times.places[path.from].area
+  to = times.places[path.to].area
+  is_escorted = path.escorted or to.escorted or (is_watched and from.changes_terminal_airside(to))
   Cost {
-    entries: cost.entries + Int(from is :airside and to is :landside),
-    escorts: cost.escorts + Int(path.escorted or times.places[path.to].area.escorted),
+    entries: cost.entries + Int(from.side is :airside and to.side is :landside),
+    escorts: cost.escorts + Int(is_escorted),
     walking: cost.walking + path.takes,
   }
 }

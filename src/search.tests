@@ -3,13 +3,12 @@ import time
 import ./airport { AcceptedDocument, Airport, Area, Closing, Link }
 import ./group { Group }
 import ./layover { Flight, Flights, Layover }
-import ./papers { Document }
 import ./samples { at, passport, sample_airport, traveler }
 
 // Each leg's area and times, from pier A to pier B.
 fn way(start: Str, end: Str, to: Str = "pier-b") -> List<(Text, Moment, Moment)>? {
   trip = Trip { from: "pier-a", start: at(start), to, end: at(end) }
-  legs = try best_route(Timetable(sample_airport(), trip.start, trip.end), trip)
+  legs = try best_route(Timetable(sample_airport(), trip.start, trip.end), trip, is_watched: false)
   legs.map(leg => ("{leg.area}", leg.from, leg.until))
 }
 
@@ -189,7 +188,7 @@ test "the search finds a route whenever a model does, and one that's as good" {
     end = start + rng.below(60)
     midnight = at("01T00:00")
     trip = Trip { from: "0", start: midnight + 1h * start, to: "{gate}", end: midnight + 1h * end }
-    price = best_route(Timetable(world.tables(), trip.start, trip.end), trip)
+    price = best_route(Timetable(world.tables(), trip.start, trip.end), trip, is_watched: false)
       .map(legs => world.price_of(legs))
     expect price == world.lowest_price(start, end, gate)
 
