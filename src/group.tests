@@ -120,3 +120,14 @@ test "nobody crosses the border unless the whole group shows its documents" {
   group.advance(1, at("01T22:30"), shown)
   expect group.seen_in == "hall" and group.areas() == ["hall", "pier-b"]
 }
+
+test "a route isn't kept if the tables have moved part of it across the border" {
+  var group = family([passport("FREE")], [passport("VISA", [permit("V1")])])
+  var tables = with_short_cut()
+  group.book(by_day(), tables: tables)
+  expect group.areas() == ["pier-a", "pier-c", "pier-b"]
+
+  tables.areas[3].side = :landside
+  group.book(by_day(), "01T09:30", :keep_passes, tables)
+  expect group.areas() == ["pier-a", "pier-b"]
+}
