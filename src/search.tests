@@ -261,3 +261,31 @@ test "a group's passes show as few entries, escorts and hours of walking as the 
 
   expect dearer_if_watched > 100
 }
+
+test "new tables add an entry to a group's passes only if no route does without it" {
+  var rng = random.new(3), added = 0
+  for _ in 0..3_000 {
+    var visitors = random_visitors(edit rng), group = visitors.with_passes()
+    (entries_before, _, _) = price_on_passes(group) else continue
+
+    // Any area but the two gates may be replaced, and any link.
+    other = random_world(edit rng)
+    for i, edit area in visitors.world.areas {
+      if i != 0 and i != visitors.gate and rng.below(2) == 0 { area = other.areas[i] }
+    }
+
+    if rng.below(2) == 0 { visitors.world.links[0] = other.links[0] }
+
+    var layover = visitors.layover()
+    group.rework(edit layover, [], :keep_passes)
+    lowest = visitors.world.lowest_price(visitors.start, visitors.end, visitors.gate)
+    entries = price_on_passes(group)?.0
+    expect group.has_passes() == (lowest is not none)
+    if (entries else 0) > entries_before {
+      expect entries == lowest?.0
+      added += 1
+    }
+  }
+
+  expect added > 30
+}
