@@ -55,7 +55,8 @@
 - A scan after the pass's period plans the rest of the way again. If there's none, it's refused.
 - A party's arrival can't change once anyone in it has been scanned.
 - New tables, new documents and handovers leave passes on their route while it's still permitted, even
-  if there's now a better one. New tables don't touch a party whose flight has gone.
+  if there's now a better one. A route is planned again if part of it has moved across the border. New
+  tables don't touch a party whose flight has gone.
 - If new tables remove the area where people are, or move it across the border, they need a
   `rebooking`, and get no passes until the area is put back.
 - Only agents can be added and removed by a route. Each supervisor comes from `ADMIN_NAME`.

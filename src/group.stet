@@ -143,7 +143,8 @@ fn planned(
   claim result.has_passes_or_needs()
 
   current = travelers[0].journey.route()
-  if how is not :start_afresh and layover.still_permits(seen_in, current) {
+  may_keep = how is not :start_afresh and not travelers[0].journey.has_border_moved(layover.tables)
+  if may_keep and layover.still_permits(seen_in, current) {
     kept = sent_along(travelers, seen_in, current, layover, taken, how)
     if kept.has_passes() { return kept }
   }

@@ -1,7 +1,7 @@
 // One traveler's passes, and which side of the border they're on.
 import error
 import server/store
-import ./airport { Label, Side }
+import ./airport { Airport, Label, Side }
 import ./border { Border, crossings, may_follow }
 import ./papers { DocumentId, Entry }
 import ./route { Leg }
@@ -51,6 +51,11 @@ pub fn Journey.route(self) -> List<Leg> { @passes.map(pass => pass.stop.leg) }
 // The papers on which the passes enter the country, in order.
 pub fn Journey.planned_entries(self) -> List<Entry> {
   @passes.filter_map(pass => if pass.border is :enter(entry) { entry } else { none })
+}
+
+// Whether any pass's area is no longer on the side that it was issued for.
+pub fn Journey.has_border_moved(self, tables: Airport) -> Bool {
+  @passes.any(pass => tables.area(pass.stop.leg.area)?.side != pass.stop.side)
 }
 
 // Whether each pass's number was still valid in `earlier`, or has been issued since.
