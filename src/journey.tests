@@ -37,6 +37,12 @@ test "two stays in one area have two passes" {
   expect Journey().reissued(night, []) is none
 }
 
+test "a pass keeps its number when the route takes its areas in another order" {
+  direct = [stop("a", "01T11:00"), stop("hall", "01T12:00"), stop("b", "01T14:00")]
+  by_way_of_b = [direct[0], stop("b", "01T11:30"), direct[1], direct[2]]
+  expect Journey().along(direct).along(by_way_of_b).passes[2].number == 2
+}
+
 fn night() -> Journey {
   Journey().along([
     stop("a", "01T11:00"),
