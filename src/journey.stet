@@ -104,6 +104,19 @@ pub fn Journey.reissued(self, stops: [Stop], ways_in: [Entry]) -> Journey? {
   // The number of a pass that was withdrawn or used is never valid again.
   claim if result is some(next) { next.numbers_follow(self) }
 
+  // A number stays with its area, and no area has one pass withdrawn and another issued.
+  claim if result is some(next) {
+    every was in @passes {
+      every pass in next.passes {
+        if pass.stop.leg.area == was.stop.leg.area {
+          pass.number <= @issued or next.has_pass(was.number)
+        } else {
+          pass.number != was.number
+        }
+      }
+    }
+  }
+
   // It's refused only if it enters the country, and no way in can be used again.
   claim if result is none {
     ways_in.all(entry => entry.single_permit() is not none) and any i, stop in stops {
