@@ -126,22 +126,21 @@ pub fn Journey.reissued(self, stops: [Stop], ways_in: [Entry]) -> Journey? {
   }
 
   borders = try crossings(@entered_on, stops.map(stop => stop.side), ways_in)
-  var passes = List<Pass>(), issued = @issued, unmatched = 0
+  kept = @kept_for(stops)
+  var passes = List<Pass>(), issued = @issued
   for i, stop in stops {
     invariant passes.size == i
       and issued >= @issued
       and every j, pass in passes { pass.stop == stops[j] and pass.border == borders[j] }
 
-    invariant 0 <= unmatched <= @passes.size and every j, pass in passes {
+    invariant every j, pass in passes {
       pass.number <= issued
-        and (pass.number > @issued or any k in 0..unmatched { @passes[k].number == pass.number })
+        and (if kept[j] is some(was) { pass.number == was.number } else { pass.number > @issued })
         and every k in 0..j { passes[k].number != pass.number }
     }
 
-    if @passes[unmatched..].find_where(pass => pass.stop.leg.area == stop.leg.area)
-        is some(offset) {
-      passes.push(@passes[unmatched + offset].amended(stop, borders[i]))
-      unmatched += offset + 1
+    if kept[i] is some(was) {
+      passes.push(was.amended(stop, borders[i]))
     } else {
       issued += 1
       passes.push(Pass { number: issued, revision: 1, stop, border: borders[i] })
@@ -149,6 +148,56 @@ pub fn Journey.reissued(self, stops: [Stop], ways_in: [Entry]) -> Journey? {
   }
 
   Journey { entered_on: @entered_on, passes, issued }
+}
+
+// The pass that each of `stops` keeps, if there's one left for its area. Stops that come by a
+// pass's own link choose first, so that in an area that's visited twice, the exit's pass stays the
+// exit's.
+fn Journey.kept_for(self, stops: [Stop]) -> List<Pass?> {
+  claim @are_kept(result, stops)
+  claim every i, stop in stops { result[i] is not none or @has_none_left(result, stop) }
+
+  var kept = List<Pass?>()
+  for i, stop in stops {
+    invariant @are_kept(kept, stops[..i])
+
+    kept.push(
+      @spare_passes(kept, stop).first_where(pass => pass.stop.leg.walk?.link == stop.leg.walk?.link)
+    )
+  }
+
+  for i, stop in stops {
+    invariant @are_kept(kept, stops)
+    invariant every j in 0..i { kept[j] is not none or @has_none_left(kept, stops[j]) }
+
+    if kept[i] is none { kept[i] = @spare_passes(kept, stop).first() }
+  }
+
+  kept
+}
+
+// The passes for this stop's area that aren't among `kept`.
+fn Journey.spare_passes(self, kept: [Pass?], stop: Stop) -> List<Pass> {
+  @passes.filter(
+    pass => pass.stop.leg.area == stop.leg.area and not kept.any(it => it?.number == pass.number)
+  )
+}
+
+// Whether each of `kept` is a different one of the passes, and is for its stop's area.
+spec fn Journey.are_kept(self, kept: [Pass?], stops: [Stop]) -> Bool {
+  kept.size == stops.size and every i, one in kept {
+    if one is some(pass) {
+      @passes.has(pass)
+        and pass.stop.leg.area == stops[i].leg.area
+        and every j in 0..i { kept[j]?.number != pass.number }
+    }
+  }
+}
+
+spec fn Journey.has_none_left(self, kept: [Pass?], stop: Stop) -> Bool {
+  every pass in @passes {
+    pass.stop.leg.area != stop.leg.area or any one in kept { one?.number == pass.number }
+  }
 }
 
 fn Pass.amended(self, stop: Stop, border: Border) -> Pass {

@@ -1,4 +1,5 @@
 import ./airport { Id }
+import ./route { Walk }
 import ./samples { at, passport, permit }
 
 fn stop(area: Id, until: Str) -> Stop {
@@ -41,6 +42,22 @@ test "a pass keeps its number when the route takes its areas in another order" {
   direct = [stop("a", "01T11:00"), stop("hall", "01T12:00"), stop("b", "01T14:00")]
   by_way_of_b = [direct[0], stop("b", "01T11:30"), direct[1], direct[2]]
   expect Journey().along(direct).along(by_way_of_b).passes[2].number == 2
+}
+
+fn Stop.by(self, link: Id) -> Stop {
+  Stop { ..self, leg: Leg { ..@leg, walk: Walk { link, sets_off: at("01T10:00") } } }
+}
+
+test "of two stays in one area, the one that comes by the same link keeps the pass" {
+  direct = [
+    stop("a", "01T11:00"),
+    stop("hall", "01T12:00").by("in"),
+    stop("b", "01T14:00").by("out"),
+  ]
+  by_way_of_b = [direct[0], stop("b", "01T11:30").by("bus"), direct[1].by("out"), direct[2]]
+  longer = Journey().along(direct).along(by_way_of_b)
+  expect longer.numbers() == [(1, 1), (4, 1), (2, 2), (3, 1)]
+  expect longer.along(direct).numbers() == [(1, 1), (2, 3), (3, 1)]
 }
 
 fn night() -> Journey {
