@@ -80,16 +80,25 @@ pub spec fn Group.is_permitted(self, tables: Airport, flights: Flights, taken: [
   }
 }
 
-// Whether the passes cross the border just where the tables have it, end airside, and enter only on
-// papers that let the traveler in.
+// Whether the passes are those of someone with an accepted document, cross the border just where
+// the tables have it, end airside, and enter only on papers that let the traveler in.
 pub spec fn Traveler.has_papers(self, tables: Airport, flights: Flights, taken: [Code]) -> Bool {
   every i, pass in @journey.passes {
-    (pass.border.entry() is not none) == (tables.area(pass.stop.leg.area)?.side == :landside)
+    @may_transit(tables, flights)
+      and (pass.border.entry() is not none) == (tables.area(pass.stop.leg.area)?.side == :landside)
       and (i > 0 or pass.border is :airside | :inside(_))
       and (i < @journey.passes.size - 1 or pass.border.entry() is none)
       and if pass.border is :enter(entry) {
         @may_enter(entry, pass.stop.leg, tables, flights, taken)
       }
+  }
+}
+
+// Whether the airport accepts one of the traveler's documents that lasts until the onward flight.
+spec fn Traveler.may_transit(self, tables: Airport, flights: Flights) -> Bool {
+  last_day = local_day(tables, flights.departure.at) else return false
+  any document in @documents {
+    last_day <= document.expires and tables.acceptance(document.kind, document.issuer) is not none
   }
 }
 

@@ -56,6 +56,15 @@ test "someone needs another document if theirs has expired, or can't carry a per
   expect not group.has_passes() and group.needs() == [[:document], [:document]]
 }
 
+test "even those who stay airside need a document that's accepted and hasn't expired" {
+  var group = family(
+    [Document { ..passport("FREE"), kind: "library-card" }],
+    [Document { ..passport("FREE"), expires: march(1) }],
+  )
+  group.book(flights("02T10:00", "02T14:00"))
+  expect not group.has_passes() and group.needs() == [[:document], [:document]]
+}
+
 test "a missed connection withdraws the passes, and needs a rebooking" {
   var group = family([passport("FREE")], [passport("FREE")])
   group.book(by_day())
