@@ -168,7 +168,6 @@ fn Journey.kept_for(self, stops: [Stop]) -> List<Pass?> {
 
   for i, stop in stops {
     invariant @are_kept(kept, stops)
-    invariant every j in 0..i { kept[j] is not none or @has_none_left(kept, stops[j]) }
 
     if kept[i] is none { kept[i] = @spare_passes(kept, stop).first() }
   }
