@@ -5,6 +5,24 @@
 - **How does the service learn where people are?** The spec doesn't say. Here staff scan passes, and
   the service goes by scans alone, never by the clock. A crossing that isn't scanned hasn't happened:
   its permit isn't spent, and a rebooking starts from the last scan.
+- **May someone leave the country on their only passport once it has expired?** Here they can't. If a
+  rebooking goes past its last day, they need a `document`, and neither they nor their children have
+  passes out until staff list one. The alternative is to keep their passes and only show the need, as
+  for a permit that ends.
+- **How is someone recorded who stays in the country, or leaves it another way?** Here they can't be, so
+  their party can never be closed or erased. The same goes for someone whose area new tables have
+  removed or renamed, until it's put back. A supervisor could be given a way to settle such cases.
+- **Should an entry wait for a permit to begin?** Here it doesn't. Someone whose permit begins at
+  midnight, and whose pier is open until 01:00, is told that they need a permit, until staff rebook
+  them after midnight. Nor does a permit count that ends after they would leave but before their
+  flight's day.
+- **Should a late scan be refused if its link has closed?** Here it's taken, even at the border, since
+  the walk may have been made in time. Refusing it would leave people recorded on the wrong side.
+- **Should a permit come free when its party's flight has gone?** Here it waits for staff to rebook or
+  close that party, since an entry may have gone unscanned. Another party that lists it needs an
+  `entry_permit`, isn't told which party has it, and isn't reworked when it comes free.
+- **Can one person be in two parties at once?** Here nothing notices. Someone who's in the country, and
+  is registered afresh instead of being rebooked, gets passes that may name another of their passports.
 - **Who is a child?** Whoever staff list under an adult. The service keeps no ages. A child has one
   adult at a time, and a child who flies alone can't be registered as one.
 - **Must a whole party stay together?** Here only an adult and their children must. One adult may get
@@ -12,8 +30,9 @@
 - **Can one permit cover several people?** Here it can't. A party may list a permit's number once, and
   staff are trusted on whether it's for a single entry.
 - **How long should records be kept?** Here until staff close the party, which erases its names,
-  documents and history. The numbers of the permits that it used are kept for good. The reply to a
-  write that had an `idempotency-key` is kept for a day, so whoever sent it can see it again even then.
+  documents and history, though they can stay in the store's files for a day. The numbers of the
+  permits that it used are kept for good. The reply to a write that had an `idempotency-key` is kept
+  for a day, so whoever sent it can see it again even then.
 
 ## Rules that must always hold
 
@@ -35,7 +54,7 @@
 - If a change of the clocks skips or repeats a closing's time, the closing takes its longer reading.
 - Each walk begins as early as it can, so people wait as far along their route as they can get.
 - A document has to be valid through the local day of the onward flight. A permit has to be too, and
-  from the day of the route's first entry. An entry isn't put off to wait for a permit to begin.
+  from the day of the route's first entry.
 - A traveler enters with no permit if they can, else on a multiple-entry one, else on the single-entry
   one that expires soonest. Passes then stay on those papers while they're still good, even if better
   ones come free, until a rebooking or that traveler's own new documents.
