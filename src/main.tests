@@ -69,9 +69,9 @@ test "a new password or a removal ends an agent's sessions" with scenarios {
 }
 
 // Sets up the airport, and returns an agent.
-fn open_desk() -> TestClient {
+fn open_desk(tables: Str = tables_json) -> TestClient {
   boss = log_in("boss")
-  expect boss.put("/tables", tables_json).status() == 204
+  expect boss.put("/tables", tables).status() == 204
   _ = add_agent(boss, "agent")
   log_in("agent")
 }
@@ -585,6 +585,102 @@ test "passes that take a permit as multiple are withdrawn once it's promised as 
     reviewed = agent.get(path_of(first))
     expect areas(reviewed) == "" and needs(reviewed) == `["entry_permit"]`
     expect listed(agent.get("/parties?need=entry_permit")) == [first.text_at("id")]
+  })
+}
+
+// README.md's tables in UTC, with piers that close at `closes`. Returns an agent.
+fn open_readme_desk(closes: Str = "23:00") -> TestClient {
+  tables = `
+    {
+      "time_zone": "UTC",
+      "areas": [
+        {"id": "pier-a", "terminal": "1", "side": "airside", "closed": [{"from": "23:00", "until": "05:00"}]},
+        {"id": "pier-b", "terminal": "2", "side": "airside", "closed": [{"from": "23:00", "until": "05:00"}]},
+        {"id": "hotel", "terminal": "1", "side": "landside"}],
+      "links": [
+        {"id": "bus", "from": "pier-a", "to": "pier-b", "minutes": 20, "escorted": true},
+        {"id": "border-1", "from": "pier-a", "to": "hotel", "minutes": 30},
+        {"id": "border-2", "from": "hotel", "to": "pier-b", "minutes": 40}],
+      "documents": [
+        {"kind": "passport", "issuer": "CAN", "transit": "alone", "entry": "free"},
+        {"kind": "passport", "transit": "alone", "entry": "with_permit"}]
+    }
+    `
+  open_desk(tables.replace("23:00", closes))
+}
+
+fn leaving(departs: Str) -> Flights { flights("01T18:00", departs) }
+
+// One traveler's passes in March 2027, as in "hotel 01T18:30 02T04:20".
+fn periods(party: Reply, traveler: Int = 0) -> List<Text> {
+  passes = "travelers.{traveler}.passes"
+  List.filled_by(party.int_at("{passes}.size"), i => {
+    [
+      party.text_at("{passes}.{i}.area"),
+      party.text_at("{passes}.{i}.from"),
+      party.text_at("{passes}.{i}.until"),
+    ]
+      .map(text => text.replace("2027-03-", "").replace(":00.000Z", ""))
+      .join(" ")
+  })
+}
+
+// Ann's only passport ends on the day of her first onward flight.
+fn family_with_short_passport() -> List<Adult> {
+  kid = Child { id: "kid", name: "Raj", documents: [Document { ..passport("CAN"), number: "R1" }] }
+  [Adult { ..adult("ann", Document { ..passport("CAN"), expires: march(2) }), children: [kid] }]
+}
+
+// Scans a pass of the first of these adults, who shows their first document, as their children do.
+fn scan_first(agent: TestClient, party: Reply, pass: Int, adults: List<Adult>) -> Reply {
+  var shown = json.object().put(adults[0].id, adults[0].documents[0].id())
+  for child in adults[0].children { shown = shown.put(child.id, child.documents[0].id()) }
+  agent.post(
+    "{path_of(party)}/scans",
+    json.object().put("traveler", adults[0].id).put("pass", pass).object("shown", shown).finish(),
+  )
+}
+
+test "a family in the country keeps its way out when it's rebooked past a passport's last day"
+    with scenarios {
+  with_server(() => {
+    (agent, adults) = (open_readme_desk(), family_with_short_passport())
+    party = register(agent, leaving("02T07:00"), adults)
+    wait_until("01T18:30")
+    expect scan_first(agent, party, 2, adults).status() == 200
+
+    wait_until("01T19:00")
+    longer = rebook(agent, party, leaving("03T07:00"))
+    expect periods(longer, 0) == ["hotel 01T19:00 03T04:20", "pier-b 03T05:00 03T07:00"]
+    expect periods(longer, 1) == periods(longer, 0)
+    expect longer.json_at("travelers.0.passes.1.crossing.document")
+      == json.encode(passport("CAN").id())
+    expect needs(longer, 0) == `["document"]` and needs(longer, 1) == "[]"
+
+    wait_until("03T05:00")
+    left = scan_first(agent, party, 3, adults)
+    expect periods(left, 0) == ["pier-b 03T05:00 03T07:00"] and periods(left, 1) == periods(left, 0)
+
+    power_loss()
+    start([])
+    later = rebook(agent, party, leaving("03T12:00"))
+    expect changes(later) == ["ann amended 3", "kid amended 3"]
+      and needs(later, 0) == `["document"]`
+
+    another_night = rebook(agent, party, leaving("04T07:00"))
+    expect areas(another_night, 0) == "" and areas(another_night, 1) == ""
+    expect needs(another_night, 0) == `["document"]` and needs(another_night, 1) == "[]"
+    expect areas(rebook(agent, party, leaving("03T12:00")), 1) == "pier-b"
+  })
+}
+
+test "a family that has never entered gets no passes on such a passport" with scenarios {
+  with_server(() => {
+    agent = open_readme_desk()
+    party = register(agent, leaving("02T07:00"), family_with_short_passport())
+    longer = rebook(agent, party, leaving("03T07:00"))
+    expect areas(longer, 0) == "" and areas(longer, 1) == ""
+    expect needs(longer, 0) == `["document"]` and needs(longer, 1) == "[]"
   })
 }
 
