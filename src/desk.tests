@@ -157,6 +157,24 @@ fn Run.step(edit self, edit tx: Tx, edit rng: Rng) {
 fn Run.watch(edit self, outcome: Outcome, tx: Tx, shown: Map<Id, DocumentId> = Map()) {
   @onlooker.watch(outcome, shown, tx.now)
   @onlooker.up_to_date.add(outcome.id)
+  for group in outcome.party.groups {
+    if not group.has_passes() {
+      @expect_no_way_out(outcome.id, group, outcome.party.flights, tx.now)
+    }
+  }
+}
+
+// The papers of those who have entered aren't why this group has no passes, unless it would have to
+// enter again: with the best of passports for them, it would get no route that does without an
+// entry.
+fn Run.expect_no_way_out(self, id: Str, group: Group, flights: Flights, now: Moment) {
+  var luckier = copy group, layover = Layover(@onlooker.tables, flights, now)
+  for i, person in group.travelers {
+    if @onlooker.ever_entered.has((id, person.id)) { luckier.set_documents(i, [passport("FREE")]) }
+  }
+
+  luckier.rework(edit layover, [], :start_afresh)
+  expect not luckier.has_passes() or not luckier.travelers[0].journey.planned_entries().is_empty()
 }
 
 fn Run.rebook(edit self, tx: Tx, id: Str, arrival: Flight?, departure: Flight?) {
@@ -231,6 +249,7 @@ test "nor does a run that also changes the tables, closes parties and lets paper
   expect runs.sum(it => it.onlooker.exits) > 100
     and runs.sum(it => it.onlooker.spent_permits.size) > 100
   expect runs.sum(it => it.amending_reviews) > 100 and runs.sum(it => it.closed_parties) > 100
+  expect runs.sum(it => it.onlooker.passes_with_no_document) > 100
 }
 
 // `stet test --for 5m` goes on to new seeds.

@@ -17,6 +17,7 @@ pub data Onlooker {
   // The parties that have been reworked since the tables were set.
   up_to_date: Set<Text> = Set(),
   entered_on: Map<(Text, Text), DocumentId> = Map(),
+  ever_entered: Set<(Text, Text)> = Set(),
   spent_permits: List<Text> = [],
   reusable_permits: Set<Text> = Set(),
   valid_passes: Set<(Text, Text, Int)> = Set(),
@@ -24,6 +25,7 @@ pub data Onlooker {
   // The papers on which each traveler's passes enter, unless staff have just had them chosen again.
   planned: Map<(Text, Text), List<Entry>> = Map(),
   exits: Int = 0,
+  passes_with_no_document: Int = 0,
 }
 
 pub fn Onlooker.see_tables(edit self, tables: Airport, now: Moment) {
@@ -50,6 +52,7 @@ pub fn Onlooker.watch(edit self, outcome: Outcome, shown: Map<Id, DocumentId>, n
       expect shown.get(who) == entry.document
       expect @admits(person, entry, now, outcome.party.flights)
       @entered_on[(outcome.id, who)] = entry.document
+      @ever_entered.add((outcome.id, who))
       if entry.permit is some(permit) {
         expect not @spent_permits.has(permit.number)
         if permit.entries is :single {
@@ -77,7 +80,11 @@ pub fn Onlooker.inspect(edit self, state: State) {
       for person in group.travelers {
         expect person.journey.route() == group.travelers[0].journey.route()
         if person.journey.entered_on is some(entry) { inside[(id, person.id)] = entry.document }
-        if not may_be_stale { @expect_open_way(person, group.seen_in, party.flights) }
+        if not may_be_stale {
+          @expect_open_way(person, group.seen_in, party.flights)
+          @expect_document(id, person, party.flights)
+        }
+
         @expect_same_papers(state, id, person, party.flights)
         for pass in person.journey.passes {
           expect valid.add((id, person.id, pass.number))
@@ -124,6 +131,22 @@ fn Onlooker.expect_same_papers(
   })
 
   if are_good and entries.size <= earlier.size { expect entries.all(entry => earlier.has(entry)) }
+}
+
+// Only someone who has entered has passes without a good document. Staff are then told, and that
+// traveler doesn't change terminals alone. In these tests, the tables accept every passport.
+fn Onlooker.expect_document(edit self, id: Str, person: Traveler, flights: Flights) {
+  if person.documents.any(it => @local_date(flights.departure.at) <= it.expires) { return }
+  passes = person.journey.passes
+  expect person.needs().has(:document)
+  expect passes.is_empty() or @ever_entered.has((id, person.id))
+  @passes_with_no_document += passes.size
+  for i in 1..passes.size {
+    (from, to) = (@area(passes[i - 1].stop.leg.area), @area(passes[i].stop.leg.area))
+    if from.side is :airside and to.side is :airside and from.terminal != to.terminal {
+      expect passes[i].stop.escorted_walk
+    }
+  }
 }
 
 fn Onlooker.expect_open_way(self, person: Traveler, seen_in: Id?, flights: Flights) {
