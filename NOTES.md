@@ -2,10 +2,6 @@
 
 ## Open questions
 
-- **May someone leave the country on their only passport once it has expired?** Here they can't. If a
-  rebooking goes past its last day, they need a `document`, and neither they nor their children have
-  passes out until staff list one. The alternative is to keep their passes and only show the need, as
-  for a permit that ends.
 - **Should an entry wait for a permit to begin?** Here it doesn't. Someone whose permit begins at
   midnight, and whose pier is open until 01:00, is told that they need a permit, until staff rebook
   them after midnight.
@@ -24,6 +20,8 @@
 6. A pass that has been withdrawn lets nobody through.
 7. Only the airport's staff see my papers, and only supervisors change the airport's tables.
 8. A party with someone in the country is closed only by a supervisor, after its flight has gone.
+9. Once I'm in the country, my papers never cost me or my children our passes for a route with no
+   further entry.
 
 ## Other rules
 
@@ -55,7 +53,10 @@
 - Someone in the country whose permit ends before their new flight keeps their passes, and needs an
   `entry_permit` until that permit's `expires` is extended among their documents.
 - Someone leaves on the document that they entered on even if it has since expired or been removed
-  from their list. They still need some accepted document to be given passes.
+  from their list.
+- Passes take an accepted document that lasts to the flight, unless their holder has been scanned into
+  the country in this party, even if they've left it since. While such a traveler has no such document,
+  they need a `document`, and count as `transit: escorted`. A further entry still takes good papers.
 - A pass keeps its number as long as its area stays on the route. Numbers are never used again.
 - A scan may skip earlier passes, unless one of them crosses the border. It's taken from the time its
   walk sets off, while the area is open. It's taken even if its link has closed, and even at the border,

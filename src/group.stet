@@ -62,6 +62,7 @@ pub spec fn Traveler.carries_on(self, earlier: Traveler) -> Bool {
   @id == earlier.id
     and identical(@documents, earlier.documents)
     and @journey.entered_on == earlier.journey.entered_on
+    and @journey.has_left == earlier.journey.has_left
     and @journey.numbers_follow(earlier.journey)
 }
 
@@ -80,8 +81,9 @@ pub spec fn Group.is_permitted(self, tables: Airport, flights: Flights, taken: [
   }
 }
 
-// Whether the passes are those of someone with an accepted document, cross the border just where
-// the tables have it, end airside, and enter only on papers that let the traveler in.
+// Whether the passes are those of someone who has entered or has an accepted document, cross the
+// border just where the tables have it, end airside, and enter only on papers that let the traveler
+// in.
 pub spec fn Traveler.has_papers(self, tables: Airport, flights: Flights, taken: [Code]) -> Bool {
   every i, pass in @journey.passes {
     @may_transit(tables, flights)
@@ -94,10 +96,11 @@ pub spec fn Traveler.has_papers(self, tables: Airport, flights: Flights, taken: 
   }
 }
 
-// Whether the airport accepts one of the traveler's documents that lasts until the onward flight.
+// Whether the traveler has entered the country, or else the airport accepts one of their documents
+// that lasts until the onward flight.
 spec fn Traveler.may_transit(self, tables: Airport, flights: Flights) -> Bool {
   last_day = local_day(tables, flights.departure.at) else return false
-  any document in @documents {
+  @journey.has_entered() or any document in @documents {
     last_day <= document.expires and tables.acceptance(document.kind, document.issuer) is not none
   }
 }
@@ -158,7 +161,7 @@ fn planned(
     if kept.has_passes() { return kept }
   }
 
-  is_watched = travelers.any(traveler => traveler.transit(layover) is some(:escorted))
+  is_watched = travelers.any(traveler => traveler.is_watched(layover))
   legs = layover.fresh_route(seen_in, is_watched) else []
   sent_along(travelers, seen_in, legs, layover, taken, how)
 }
@@ -199,13 +202,19 @@ fn sent_along(
   Group { travelers: held_back, seen_in }
 }
 
-// Whether the route starts on the traveler's side of the border and ends airside, and they need no
-// permit.
+// Whether the route starts on the traveler's side of the border and ends airside, and either they
+// need no permit, or it makes no entry and they may be in transit.
 spec fn Traveler.is_welcome(self, legs: [Leg], layover: Layover) -> Bool {
   first = legs.first() else return false
+  makes_no_entry = every i in 1..legs.size {
+    layover.tables.area(legs[i - 1].area)?.side != :airside
+      or layover.tables.area(legs[i].area)?.side != :landside
+  }
+
   (layover.tables.area(first.area)?.side == :landside) == (@journey.entered_on is not none)
     and layover.tables.area(legs[legs.size - 1].area)?.side == :airside
-    and @needs_no_permit(layover)
+    and (@needs_no_permit(layover)
+      or (makes_no_entry and @may_transit(layover.tables, layover.flights)))
 }
 
 spec fn Traveler.needs_no_permit(self, layover: Layover) -> Bool {
@@ -229,7 +238,8 @@ fn Traveler.along(self, legs: [Leg], layover: Layover, taken: [Code], how: Rewor
       and every i, pass in result.journey.passes { pass.stop.leg == legs[i] })
 
   last_day = layover.last_day()
-  transit = @transit(layover)
+  by_documents = papers.transit(@documents, layover.tables, last_day)
+  transit = @transit(by_documents)
   stops = layover.stops(legs, transit is some(:escorted))
   ways_in = @ways_in(stops, layover, taken, how)
 
@@ -240,14 +250,19 @@ fn Traveler.along(self, legs: [Leg], layover: Layover, taken: [Code], how: Rewor
   permit_would_help = papers.could_use_permit(@documents, layover.tables, last_day)
   var lacks = List<Need>()
   if not has_route { lacks.push(:rebooking) }
-  if transit is none or (is_kept_out and not permit_would_help) { lacks.push(:document) }
+  if by_documents is none or (is_kept_out and not permit_would_help) { lacks.push(:document) }
   if (is_kept_out and permit_would_help) or @outstays_permit(last_day) { lacks.push(:entry_permit) }
   Traveler { ..self, journey: issued else @journey.withdrawn(), lacks }
 }
 
-// Returns none if the traveler has no document that's accepted for this layover.
-fn Traveler.transit(self, layover: Layover) -> Transit? {
-  papers.transit(@documents, layover.tables, layover.last_day())
+// Someone who has entered the country has to be able to reach their flight, so if their documents
+// don't allow that, they're escorted.
+fn Traveler.transit(self, by_documents: Transit?) -> Transit? {
+  if by_documents is none and @journey.has_entered() { :escorted } else { by_documents }
+}
+
+fn Traveler.is_watched(self, layover: Layover) -> Bool {
+  @transit(papers.transit(@documents, layover.tables, layover.last_day())) is some(:escorted)
 }
 
 // The papers on which the traveler may make any of the entries among `stops`, best first.
@@ -321,6 +336,7 @@ pub spec fn Traveler.has_used(self, earlier: Traveler, position: Int, shown: Doc
     and @journey.numbers_follow(earlier.journey)
     and may_follow(earlier.journey.entered_on, pass.border)
     and @journey.entered_on == pass.border.entry()
+    and @journey.has_entered() == (earlier.journey.has_entered() or @journey.entered_on is not none)
     and may_cross(earlier.journey.entered_on, @journey.entered_on, shown)
 }
 

@@ -109,6 +109,23 @@ test "a group avoids a change of terminals if one of them would need an escort f
   expect watched.areas() == ["pier-a", "pier-b"] and watched.needs() == [[], []]
 }
 
+test "someone who has entered and has no good document counts as escorted, even after their exit" {
+  var group = family([passport("FREE")], [passport("FREE")]), tables = with_short_cut()
+  shown = Map.of(group.travelers, it => (it.id, passport("FREE").id()))
+  group.book(flights("01T22:00", "02T07:00", "pier-a"))
+  group.advance(1, at("01T22:30"), shown)
+  group.advance(1, at("02T05:00"), shown)
+  if each(true, false) { group.set_documents(1, []) } else { tables.documents = [] }
+
+  group.book(overnight(), "02T05:00", tables: tables)
+  expect group.areas() == ["pier-a", "pier-b"] and group.needs()[1] == [:document]
+
+  _ = tables.links.remove(0)
+  group.book(overnight(), "02T05:00", :keep_passes, tables)
+  expect group.areas() == ["pier-a", "pier-c", "pier-b"]
+    and group.needs()[1] == [:document, :escort]
+}
+
 test "nobody crosses the border because the tables moved it" {
   var group = family([passport("FREE")], [passport("FREE")]), tables = sample_airport()
   tables.areas[each(0, 1)].side = :landside

@@ -14,13 +14,15 @@ pub data Pass { number: Int, revision: Int, stop: Stop, border: Border }
 
 pub fn Pass.needs_escort(self) -> Bool { @stop.escorted_walk or @stop.escorted_stay }
 
-// `entered_on` is set while the traveler is in the country, and only a scan changes it. `passes`
-// are those that are valid, in order, from the one for the area where the traveler is. `issued` is
-// the highest number that they've been given.
+// `entered_on` is set while the traveler is in the country, and only a scan changes it. `has_left`
+// is set for good once they've been scanned out. `passes` are those that are valid, in order, from
+// the one for the area where the traveler is. `issued` is the highest number that they've been
+// given.
 pub type Journey {
   pub readonly entered_on: Entry? = none,
   pub readonly passes: List<Pass> = [],
   issued: Int = 0,
+  pub readonly has_left: Bool = false,
 }
   // Each exit is on the document of the entry before it, whether that's made or only planned.
   claim every i, pass in @passes {
@@ -45,6 +47,9 @@ pub type Journey {
 pub Journey is store.Row, Equal
 
 pub fn Journey.new() -> Journey { Journey {} }
+
+// Whether the traveler has been scanned into the country, even if they've left it since.
+pub fn Journey.has_entered(self) -> Bool { @entered_on is not none or @has_left }
 
 pub fn Journey.route(self) -> List<Leg> { @passes.map(pass => pass.stop.leg) }
 
@@ -84,6 +89,7 @@ pub proof fn void_for_good(earlier: Journey, later: Journey, number: Int) {
 
 pub fn Journey.withdrawn(self) -> Journey {
   claim result.passes.is_empty() and result.entered_on == @entered_on and result.issued == @issued
+  claim result.has_left == @has_left
 
   Journey { ..self, passes: [] }
 }
@@ -93,6 +99,7 @@ pub fn Journey.withdrawn(self) -> Journey {
 pub fn Journey.reissued(self, stops: [Stop], ways_in: [Entry]) -> Journey? {
   claim if result is some(next) {
     next.entered_on == @entered_on
+      and next.has_left == @has_left
       and next.passes.size == stops.size
       and every i, pass in next.passes {
         pass.stop == stops[i]
@@ -147,7 +154,7 @@ pub fn Journey.reissued(self, stops: [Stop], ways_in: [Entry]) -> Journey? {
     }
   }
 
-  Journey { entered_on: @entered_on, passes, issued }
+  Journey { ..self, passes, issued }
 }
 
 // The pass that each of `stops` keeps, if there's one left for its area. Stops that come by a
@@ -232,6 +239,11 @@ pub fn Journey.advanced(self, position: Size, now: Moment, shown: DocumentId?) -
 
   claim if succeeds { result.numbers_follow(self) }
 
+  // An entry is never forgotten, or made up.
+  claim if succeeds {
+    result.has_entered() == (@has_entered() or result.entered_on is not none)
+  }
+
   // The scan makes just the crossing that its pass names.
   claim if succeeds {
     may_follow(@entered_on, @passes[position].border)
@@ -261,5 +273,5 @@ pub fn Journey.advanced(self, position: Size, now: Moment, shown: DocumentId?) -
   var passes = copy @passes[position..]
   passes[0].stop = Stop { ..pass.stop, leg: pass.stop.leg.reached(now), escorted_walk: false }
   passes[0].border = if entered_on is some(entry) { :inside(entry) } else { :airside }
-  Journey { entered_on, passes, issued: @issued }
+  Journey { ..self, entered_on, passes, has_left: @has_left or pass.border is :leave(_) }
 }

@@ -79,6 +79,7 @@ pub fn Onlooker.inspect(edit self, state: State) {
     for group in party.groups {
       for person in group.travelers {
         expect person.journey.route() == group.travelers[0].journey.route()
+        expect person.journey.has_entered() == @ever_entered.has((id, person.id))
         if person.journey.entered_on is some(entry) { inside[(id, person.id)] = entry.document }
         if not may_be_stale {
           @expect_open_way(person, group.seen_in, party.flights)
