@@ -7,3 +7,6 @@ limits src/main.stet
   // `including` lets an operator link a subfolder to another disk, which they name in MORE_DATA.
   may edit ($DATA or data) including $MORE_DATA
   nobody may use saved_state.Tx.skip_proof
+  // Otherwise only a scan says that someone has been in the country.
+  only src/group may use src/journey.Journey.record_exit
+  only src/upgrade may use src/group.Group.record_exits

@@ -347,6 +347,13 @@ pub fn Group.set_documents(edit self, member: Size, take documents: Documents) {
   @travelers[member].documents = documents
 }
 
+// This is only for exits that an older release scanned.
+pub fn Group.record_exits(edit self, left: [Id]) {
+  for edit traveler in @travelers {
+    if left.has(traveler.id) { traveler.journey.record_exit() }
+  }
+}
+
 // Removes one of the children, and returns them with the passes that they had.
 pub fn Group.release(edit self, member: Size) -> Traveler {
   require 1 <= member < @travelers.size

@@ -87,6 +87,9 @@ pub proof fn void_for_good(earlier: Journey, later: Journey, number: Int) {
   claim if earlier.is_void(number) { later.is_void(number) }
 }
 
+// This is only for an exit that an older release scanned.
+pub fn Journey.record_exit(edit self) { @has_left = true }
+
 pub fn Journey.withdrawn(self) -> Journey {
   claim result.passes.is_empty() and result.entered_on == @entered_on and result.issued == @issued
   claim result.has_left == @has_left

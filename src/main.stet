@@ -13,6 +13,7 @@ import ./accounts
 import ./party_routes
 import ./state { database, supervisor }
 import ./table_routes
+import ./upgrade
 
 fn add_routes(edit router: http.Router<Text>) {
   // Only the staff get any further than these two routes.
@@ -42,6 +43,7 @@ fn main() {
   http_config.validate(host)
   with saved_state.Store = database.open() {
     members.add_admin_from_env("ADMIN_NAME", "ADMIN_PASSWORD", database, role: supervisor)
+    upgrade.run()
     cores.each(config.core_count(port), _ => {
       http.serve(
         host,
