@@ -684,6 +684,54 @@ test "a family that has never entered gets no passes on such a passport" with sc
   })
 }
 
+// Eve's first party enters on this.
+fn x1() -> Document { Document { ..passport("IND", [permit("V1")]), number: "X1" } }
+
+// Someone who enters on a passport that needs no permit, and lists `other` too.
+fn with_second_passport(other: Document) -> Adult {
+  Adult { id: "eve", name: "Eve", documents: [Document { ..passport("CAN"), number: "Y1" }, other] }
+}
+
+// Returns her party.
+fn let_eve_in(agent: TestClient) -> Reply {
+  party = register(agent, leaving("02T07:00"), [adult("eve", x1())])
+  wait_until("01T18:30")
+  expect scan_first(agent, party, 2, [adult("eve", x1())]).status() == 200
+  party
+}
+
+test "no other party lets in someone who lists a document that's in the country, until it has left"
+    with scenarios {
+  with_server(() => {
+    (agent, eve) = (open_readme_desk(), [with_second_passport(x1())])
+    first = let_eve_in(agent)
+    second = register(agent, leaving("02T07:00"), eve)
+    expect second.status() == 201
+      and second.text_at("travelers.0.passes.1.crossing.document.number") == "Y1"
+
+    history = agent.get("{path_of(second)}/history").body
+    for _ in 0..2 {
+      refused = scan_first(agent, second, 2, eve)
+      expect refused.status() == 409 and refused.text_at("error") == "already_inside"
+      expect refused.text_at("message").contains(first.text_at("id"))
+      expect agent.get("{path_of(second)}/history").body == history
+      expect agent.get(path_of(second)).json_at("travelers") == second.json_at("travelers")
+      kill()
+      start([])
+    }
+
+    kid = Child { id: "kid", name: "Kid", documents: eve[0].documents }
+    with_child = [Adult { ..adult("ann", passport("CAN")), children: [kid] }]
+    third = register(agent, leaving("02T07:00"), with_child)
+    expect scan_first(agent, third, 2, with_child).text_at("error") == "already_inside"
+
+    wait_until("02T05:00")
+    expect scan_first(agent, first, 3, [adult("eve", x1())]).status() == 200
+    entry = rebook(agent, second, leaving("03T07:00")).int_at("travelers.0.passes.1.number")
+    expect scan_first(agent, second, entry, eve).text_at("travelers.0.entered_on.number") == "Y1"
+  })
+}
+
 // This runs many times, each with a different fault: a crash, a power loss, a full disk or a failed
 // sync, at each write and sync in turn.
 test "whatever fails, an entry and its permit are saved together, and a retry counts once"
