@@ -1,5 +1,5 @@
-// Long runs of random work at the desk, by parties that share a few permits. An onlooker, who knows
-// only the rules in NOTES.md, watches the passes and the border.
+// Long runs of random work at the desk, by parties that share a few passports and permits. An
+// onlooker, who knows only the rules in NOTES.md, watches the passes and the border.
 import random { Rng }
 import time
 import server/saved_state
@@ -23,8 +23,9 @@ fn random_documents(edit rng: Rng, weather: Weather) -> Documents {
   }
 
   if rng.below(4) == 0 { documents.push(passport("FREE")) }
-  if weather is :shifting {
-    for edit document in documents { document.expires = march(1 + rng.below(20)) }
+  for edit document in documents {
+    document.number = "P{rng.below(10)}"
+    if weather is :shifting { document.expires = march(1 + rng.below(20)) }
   }
 
   documents
@@ -96,6 +97,7 @@ type Run {
   state: State = State(),
   amending_reviews: Int = 0,
   closed_parties: Int = 0,
+  second_entries: Int = 0,
 }
 
 fn run(edit rng: Rng, weather: Weather) -> Run {
@@ -207,11 +209,22 @@ fn Run.try_scan(edit self, tx: Tx, edit rng: Rng, id: Str, person: Traveler) {
       expect e.code != "pass_not_valid" and e.code != "wrong_document"
     }
 
+    if e.code == "already_inside" { @expect_already_inside(id, person, "{e.reason}") }
     fail e
   }
 
   expect not @onlooker.void_passes.has((id, person.id, number))
   @watch(outcome, tx, shown)
+}
+
+// The refusal is of a group that's outside, and names a party that's inside on one of its
+// documents.
+fn Run.expect_already_inside(edit self, id: Str, person: Traveler, message: Str) {
+  party = find(@state, id)
+  members = party.groups[party.locate(person.id).0].travelers
+  expect not @onlooker.entered_on.has((id, person.id))
+  expect members.flat_map(it => @onlooker.parties_inside_on(it, id)).any(it => message.contains(it))
+  @second_entries += 1
 }
 
 fn Run.try_closing(edit self, id: Str) {
@@ -250,6 +263,7 @@ test "nor does a run that also changes the tables, closes parties and lets paper
     and runs.sum(it => it.onlooker.spent_permits.size) > 100
   expect runs.sum(it => it.amending_reviews) > 100 and runs.sum(it => it.closed_parties) > 100
   expect runs.sum(it => it.onlooker.passes_with_no_document) > 100
+  expect runs.sum(it => it.second_entries) > 30
 }
 
 // `stet test --for 5m` goes on to new seeds.

@@ -36,6 +36,16 @@ pub fn Onlooker.has_anyone_inside(self, party: Str) -> Bool {
   @entered_on.any((who, _) => who.0 == party)
 }
 
+// The parties other than `own` in which someone is in the country on a document that `person` lists.
+pub fn Onlooker.parties_inside_on(self, person: Traveler, own: Str) -> List<Text> {
+  @entered_on.filter_map((who, used) => {
+    is_listed = person.documents.any(
+      it => (it.kind, it.issuer, it.number) == (used.kind, used.issuer, used.number)
+    )
+    if is_listed and who.0 != own { who.0 } else { none }
+  })
+}
+
 // Follows the changes that staff are told of.
 pub fn Onlooker.watch(edit self, outcome: Outcome, shown: Map<Id, DocumentId>, now: Moment) {
   for Change { traveler: who, action, pass } in outcome.changes {
@@ -50,6 +60,7 @@ pub fn Onlooker.watch(edit self, outcome: Outcome, shown: Map<Id, DocumentId>, n
       person =
         outcome.party.travelers().first_where(it => it.id == who) else panic("someone vanished")
       expect shown.get(who) == entry.document
+      expect @parties_inside_on(person, outcome.id).is_empty()
       expect @admits(person, entry, now, outcome.party.flights)
       @entered_on[(outcome.id, who)] = entry.document
       @ever_entered.add((outcome.id, who))
