@@ -5,8 +5,6 @@
 - **Should an entry wait for a permit to begin?** Here it doesn't. Someone whose permit begins at
   midnight, and whose pier is open until 01:00, is told that they need a permit, until staff rebook
   them after midnight.
-- **Can one person be in two parties at once?** Here nothing notices. Someone who's in the country, and
-  is registered afresh instead of being rebooked, gets passes that may name another of their passports.
 
 ## Rules that must always hold
 
@@ -22,6 +20,7 @@
 8. A party with someone in the country is closed only by a supervisor, after its flight has gone.
 9. Once I'm in the country, my papers never cost me or my children our passes for a route with no
    further entry.
+10. While I'm in the country, no other party lets in anyone who lists the document that I entered on.
 
 ## Other rules
 
@@ -61,6 +60,9 @@
 - A scan may skip earlier passes, unless one of them crosses the border. It's taken from the time its
   walk sets off, while the area is open. It's taken even if its link has closed, and even at the border,
   since the walk may have been made in time.
+- One person may be registered and given passes in several parties, since a return trip may be booked
+  ahead. A scan gets `already_inside` only if it would otherwise be taken as an entry. Documents match by
+  kind, issuer and number, whether or not they're still good.
 - A scan after the pass's period plans the rest of the way again. If there's none, it's refused.
 - A party's arrival can't change once anyone in it has been scanned.
 - New tables, new documents and handovers leave passes on their route while it's still permitted, even

@@ -212,9 +212,27 @@ fn move_group(
   var reworked = copy moved
   reworked.rework(id, edit layover, state.permits, :keep_passes)
   if not reworked.groups[group].has_passes() { fail too_late() }
+  check_not_already_inside(state, id, before, position)
   amended = history.changes(moved, reworked)
   proof before_a_rework(party, moved, reworked, scanned, amended, shown)
   save(edit state, tx, id, reworked, :scanned, scanned + amended)
+}
+
+// Fails with 409 if someone who enters by their pass at `position` lists a document on which
+// someone is in the country in another party.
+fn check_not_already_inside(state: State, id: Str, group: Group, position: Size) {
+  for traveler in group.travelers {
+    if traveler.journey.passes[position].border is not :enter(_) { continue }
+    other = state.other_party_inside_on(traveler.documents, id) else continue
+
+    // A party's id is the server's own text, so it's safe in a reply and in the log.
+    fail error.conflict(
+      error.any_text(
+        "Someone in party {other} is in the country on a document that this group lists."
+      ),
+      code: "already_inside",
+    )
+  }
 }
 
 // Whether whoever has entered or left the country since `earlier` has shown that entry's document.

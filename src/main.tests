@@ -732,6 +732,45 @@ test "no other party lets in someone who lists a document that's in the country,
   })
 }
 
+test "only an entry that would be taken is refused as already_inside, and only for the same document"
+    with scenarios {
+  with_server(() => {
+    (agent, eve) = (open_readme_desk(), [with_second_passport(x1())])
+    first = let_eve_in(agent)
+
+    // It goes by the document that she entered on, and not by those that her party now lists.
+    expect set_documents(agent, first, "eve", [passport("CAN")]).status() == 200
+    second = register(agent, leaving("02T07:00"), eve)
+    expect scan_first(agent, second, 1, eve).status() == 200
+    expect scan_first(agent, second, 2, [adult("eve", x1())]).text_at("error") == "wrong_document"
+    expect scan_first(agent, second, 2, eve).text_at("error") == "already_inside"
+
+    // Eve's being in this party too doesn't keep its other adult out.
+    other = each(
+      Document { ..x1(), kind: "visa" },
+      Document { ..x1(), issuer: "IN" },
+      Document { ..x1(), number: "X2" },
+      passport("CAN"),
+    )
+    adults = [Adult { ..with_second_passport(Document { ..other, permits: [] }), id: "bo" }, eve[0]]
+    expect scan_first(agent, register(agent, leaving("02T07:00"), adults), 2, adults).status()
+      == 200
+
+    wait_until("02T06:50")
+    expect scan_first(agent, second, 2, eve).text_at("error") == "too_late"
+  })
+}
+
+test "of three parties that scan one person in at once, one does" with scenarios {
+  with_server(() => {
+    (agent, adults) = (open_desk(), [adult("ann", passport("FREE"))])
+    parties = List.filled_by(3, _ => register(agent, flights("01T09:00", "02T07:00"), adults))
+    replies = simulate(only: [], () => tasks.map_index(3, i => scan(agent, parties[i], 2)))
+    expect replies.count(reply => reply.status() == 200) == 1
+    expect replies.count(reply => reply.contains("already_inside")) == 2
+  })
+}
+
 // This runs many times, each with a different fault: a crash, a power loss, a full disk or a failed
 // sync, at each write and sync in turn.
 test "whatever fails, an entry and its permit are saved together, and a retry counts once"
@@ -769,9 +808,16 @@ fn set_up_staff(name: Str) -> Customer {
     )
   )
 
-  kid = Child { id: "kid", name, documents: [passport("VISA", [permit(name.upper_ascii())])] }
+  // Each customer leaves a family in the country, so each family has papers of its own.
+  number: Code = name.upper_ascii()
+  kid = Child {
+    id: "kid",
+    name,
+    documents: [Document { ..passport("VISA", [permit(number)]), number }],
+  }
+
   adults = [
-    Adult { ..adult("ann", passport("FREE")), children: [kid] },
+    Adult { ..adult("ann", Document { ..passport("FREE"), number }), children: [kid] },
     adult("bo", passport("VISA")),
   ]
   _ = agent.delete(path_of(register(agent, by_day(), adults)))
@@ -779,7 +825,7 @@ fn set_up_staff(name: Str) -> Customer {
   _ = rebook(agent, party, flights("01T09:00", "02T07:00"))
   _ = set_documents(agent, party, "bo", [passport("FREE")])
   _ = hand_over(agent, party, "kid", "ann")
-  expect scan(agent, party, 3).status() == 200
+  expect scan_first(agent, party, 3, adults).status() == 200
   Customer { people: [boss, agent], refused: [(agent, "PUT /tables"), (agent, "/staff/*")] }
 }
 

@@ -36,7 +36,8 @@ pub fn Onlooker.has_anyone_inside(self, party: Str) -> Bool {
   @entered_on.any((who, _) => who.0 == party)
 }
 
-// The parties other than `own` in which someone is in the country on a document that `person` lists.
+// The parties other than `own` in which someone is in the country on a document that `person`
+// lists.
 pub fn Onlooker.parties_inside_on(self, person: Traveler, own: Str) -> List<Text> {
   @entered_on.filter_map((who, used) => {
     is_listed = person.documents.any(

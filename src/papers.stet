@@ -4,7 +4,7 @@ import time { Date }
 import ./airport { Airport, Code, Id, Transit }
 
 pub data DocumentId { kind: Id, issuer: Code, number: Code }
-pub DocumentId is Json
+pub DocumentId is Json, Ordered
 
 pub type Entries = single | multiple
 

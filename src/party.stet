@@ -6,7 +6,7 @@ import tzdata
 import ./airport { Airport, Code, Id }
 import ./group { Group, Rework, Traveler }
 import ./layover { Flights, Layover }
-import ./papers { Document, Entry, Permit }
+import ./papers { Document, DocumentId, Entry, Permit }
 import ./permits { Register, is_beyond }
 
 const max_travelers = 100
@@ -144,6 +144,19 @@ pub spec fn Party.lists_once(self) -> Bool {
 
 pub fn Party.has_anyone_inside(self) -> Bool {
   @travelers().any(traveler => traveler.journey.entered_on is not none)
+}
+
+// The documents on which people in the party are in the country.
+pub fn Party.inside_on(self) -> List<DocumentId> {
+  claim every document: DocumentId { result.has(document) == @is_inside_on(document) }
+
+  @travelers().filter_map(traveler => traveler.journey.entered_on?.document)
+}
+
+pub spec fn Party.is_inside_on(self, document: DocumentId) -> Bool {
+  any group in @groups {
+    any traveler in group.travelers { traveler.journey.entered_on?.document == document }
+  }
 }
 
 // Fails with 400 unless each traveler and each permit is listed once.

@@ -5,6 +5,7 @@ import server/store
 import ./airport { Airport, Code }
 import ./group { Need }
 import ./history { Change, Event }
+import ./papers { Document, DocumentId }
 import ./party { Party }
 import ./permits { Register }
 
@@ -17,11 +18,15 @@ pub data PartyIndexes {
   departure: store.Index<Moment>,
   need: store.Index<(Text, Moment)>,
   unpromised_permit: store.Index<Text>,
+  inside_on: store.Index<DocumentId>,
 }
 
 pub PartyIndexes is store.Indexes<Text, Party> {
   fn add_keys(edit self, _id: Text, party: Party) {
     claim @departure.has(party.flights.departure.at)
+    claim every document: DocumentId {
+      if party.is_inside_on(document) { @inside_on.has(document) }
+    }
 
     @departure.add(party.flights.departure.at)
     needs = party.travelers().flat_map(traveler => traveler.needs())
@@ -30,6 +35,7 @@ pub PartyIndexes is store.Indexes<Text, Party> {
     }
 
     for number in party.unpromised_permits() { @unpromised_permit.add(number) }
+    for document in party.inside_on() { @inside_on.add(document) }
   }
 }
 
@@ -88,6 +94,23 @@ pub fn State.ask_to_review_users(edit self, promised: [Code], now: Moment) {
   users =
     promised.flat_map(number => @parties.all_with_key(it => it.unpromised_permit, number).keys())
   for id in users { @reviews.put(id, Review { asked_at: now }) }
+}
+
+// A party other than `own` in which someone is in the country on one of these documents.
+pub fn State.other_party_inside_on(self, documents: [Document], own: Str) -> Text? {
+  claim if result is none { @is_nobody_inside_on(documents, own) }
+
+  documents
+    .flat_map(document => @parties.all_with_key(it => it.inside_on, document.id()).keys())
+    .first_where(id => id != own)
+}
+
+pub spec fn State.is_nobody_inside_on(self, documents: [Document], own: Str) -> Bool {
+  every id: Text {
+    if id != own and @parties.row(id) is some(party) {
+      every document in documents { not party.is_inside_on(document.id()) }
+    }
+  }
 }
 
 // What the party's latest event did to its passes, if that event was added since `before`.
@@ -245,6 +268,20 @@ pub State is saved_state.Stored {
 
     kept_stays_void = tx.keeps_rule("a withdrawn pass is never valid again", stays_void)
     proved require kept_stays_void
+
+    enters_once = parties.all_changes(before.parties, (id, was, party) => {
+      (some(earlier), some(later)) = (was, party) else return true
+      later.keeps_everyone(earlier, (then, now) => {
+        then.journey.entered_on is not none
+          or now.journey.entered_on is none
+          or after.other_party_inside_on(now.documents, id) is none
+      })
+    })
+
+    tx.guard_rule(
+      "nobody enters who lists a document that's in the country in another party",
+      enters_once,
+    )
 
     is_fixed =
       history.all_changes(before.history, ((id, _), was, _) => was is none or not parties.has(id))

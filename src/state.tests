@@ -81,6 +81,30 @@ test "nobody in the country is dropped or made new, and nobody crosses the borde
   expect refusal(left, 0, state => state.parties.put(id, party)).contains("only by a scan")
 }
 
+test "no change lets in someone who lists a document that's in the country in another party" {
+  var (state, _) = one_party(has_entered: true)
+  var tx = saved_state.fake_tx("agent", at("01T22:31"))
+  eve = traveler("eve", [passport("FREE"), passport("VISA")])
+  party = Party { flights: flights("01T22:00", "02T07:00"), groups: [Group(eve, [])] }
+
+  // She's scanned in where the first party isn't known.
+  var elsewhere = State {}
+  elsewhere.set_airport(sample_airport(), tx.now)
+  id = desk.register(edit elsewhere, edit tx, party).id
+  state.parties.put(id, desk.find(elsewhere, id))
+  entered =
+    desk.scan(edit elsewhere, tx, id, "eve", 2, Map.of_pairs([(eve.id, passport("FREE").id())]))
+  expect refusal(state, 0, after => {
+    after.parties.put(id, entered.party)
+    after.history.put((id, 0), Event {
+      at: tx.now,
+      by: none,
+      cause: :scanned,
+      changes: entered.changes,
+    })
+  }).contains("in another party")
+}
+
 test "a withdrawn pass can't be put back, and its number can't be issued again" {
   (registered, id) = one_party()
   var state = copy registered
