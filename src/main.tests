@@ -771,6 +771,51 @@ test "of three parties that scan one person in at once, one does" with scenarios
   })
 }
 
+// Raj's permit begins at midnight, and nobody else needs one.
+fn waiting_for_midnight() -> List<Adult> {
+  from_tomorrow = Permit { ..permit("V1"), valid_from: march(2) }
+  kid = Child { id: "kid", name: "Raj", documents: [passport("IND", [from_tomorrow])] }
+  [
+    Adult { ..adult("ann", passport("CAN")), children: [kid] },
+    adult("bo", Document { ..passport("CAN"), number: "B1" }),
+  ]
+}
+
+const entering_at_once: List<Text> = [
+  "pier-a 01T22:00 01T22:00",
+  "hotel 01T22:30 02T04:20",
+  "pier-b 02T05:00 02T07:00",
+]
+
+test "a family waits for a permit to begin, and the rest of its party doesn't" with scenarios {
+  with_server(() => {
+    (agent, adults) = (open_readme_desk(closes: each("01:00", "00:00")), waiting_for_midnight())
+    party = register(agent, overnight(), adults)
+    for traveler in 0..2 {
+      expect periods(party, traveler)
+        == ["pier-a 01T22:00 02T00:00", "hotel 02T00:30 02T04:20", "pier-b 02T05:00 02T07:00"]
+      expect needs(party, traveler) == "[]"
+    }
+
+    expect periods(party, 2) == entering_at_once
+
+    wait_until("01T23:59")
+    expect changes(scan_first(agent, party, 1, adults)) == ["ann scanned 1", "kid scanned 1"]
+    expect scan_first(agent, party, 2, adults).text_at("error") == "too_early"
+    wait_until("02T00:30")
+    expect scan_first(agent, party, 2, adults).text_at("travelers.1.entered_on.issuer") == "IND"
+  })
+}
+
+test "if the pier closes before the permit begins, it's still needed" with scenarios {
+  with_server(() => {
+    party = register(open_readme_desk(), overnight(), waiting_for_midnight())
+    expect areas(party, 0) == "" and areas(party, 1) == ""
+    expect needs(party, 0) == "[]" and needs(party, 1) == `["entry_permit"]`
+    expect periods(party, 2) == entering_at_once
+  })
+}
+
 // This runs many times, each with a different fault: a crash, a power loss, a full disk or a failed
 // sync, at each write and sync in turn.
 test "whatever fails, an entry and its permit are saved together, and a retry counts once"
