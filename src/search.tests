@@ -3,7 +3,8 @@ import time
 import ./airport { AcceptedDocument, Airport, Area, Closing, Link }
 import ./group { Group }
 import ./layover { Flight, Flights, Layover }
-import ./samples { at, passport, sample_airport, traveler }
+import ./papers { Permit }
+import ./samples { at, march, passport, permit, sample_airport, traveler }
 
 // Each leg's area and times, from pier A to pier B.
 fn way(start: Str, end: Str, to: Str = "pier-b") -> List<(Text, Moment, Moment)>? {
@@ -137,6 +138,12 @@ fn World.price_after(self, price: Price, link: SmallLink, from: Int, to: Int) ->
   (price.0 + Int(enters), price.1 + Int(is_escorted), price.2 + link.hours)
 }
 
+// Whether someone may set off along a link at this hour, and come into the area `there`.
+fn World.is_clear(self, link: SmallLink, hour: Int, there: Int) -> Bool {
+  not is_shut(@areas[there].shut, hour + link.hours)
+    and every walking in hour..hour + link.hours { not is_shut(link.shut, walking) }
+}
+
 // The model. Each hour, a traveler either waits or sets off along a link.
 fn World.lowest_price(self, start: Int, end: Int, gate: Int) -> Price? {
   var lowest = Map<(Int, Int), Price>()
@@ -149,12 +156,7 @@ fn World.lowest_price(self, start: Int, end: Int, gate: Int) -> Price? {
       for link in @links {
         if link.from != here and (link.one_way or link.to != here) { continue }
         there = link.from + link.to - here
-        var is_clear = not is_shut(@areas[there].shut, hour + link.hours)
-        for walking in hour..hour + link.hours {
-          if is_shut(link.shut, walking) { is_clear = false }
-        }
-
-        if is_clear {
+        if @is_clear(link, hour, there) {
           moves.push((hour + link.hours, there, @price_after(price, link, here, there)))
         }
       }
@@ -288,4 +290,117 @@ test "new tables add an entry to a group's passes only if no route does without 
   }
 
   expect added > 30
+}
+
+// The permits of each traveler in a group. Days count from 0, which is the 2nd of March.
+data Wallets { permits: List<List<Permit>> }
+
+fn random_wallets(edit rng: random.Rng) -> Wallets {
+  var permits = List.filled(2, List<Permit>())
+  for who, edit own in permits {
+    for i in 0..1 + rng.below(3) {
+      own.push(Permit {
+        ..permit("V{who}X{i}", if rng.below(5) == 0 { :multiple } else { :single }),
+        valid_from: march(2 + rng.below(4)),
+      })
+    }
+  }
+
+  Wallets { permits }
+}
+
+// Whether everyone can make so many entries, if the first sets off at this hour.
+fn Wallets.cover(self, entries: Int, first_entry: Int) -> Bool {
+  @permits.all(own => {
+    begun = own.filter(it => it.valid_from <= march(2 + first_entry / 24))
+    begun.size >= entries or begun.any(it => it.entries is :multiple)
+  })
+}
+
+// The model for people with permits. It keeps apart the ways that differ in their entries or in the
+// day of the first, and in the end takes the cheapest that the permits cover.
+fn Visitors.lowest_covered_price(self, wallets: Wallets) -> Price? {
+  var ways = List.filled(@end + 4, Map<(Int, Int, Int), Price>())
+  ways[@start][(0, 0, 0)] = (0, 0, 0)
+  for hour in @start..@end {
+    for (here, _, first_day), price in copy ways[hour] {
+      var moves = List<(Int, Int, Price)>()
+      if not is_shut(@world.areas[here].shut, hour) { moves.push((hour + 1, here, price)) }
+      for link in @world.links {
+        if link.from != here and (link.one_way or link.to != here) { continue }
+        there = link.from + link.to - here
+        if @world.is_clear(link, hour, there) {
+          moves.push((hour + link.hours, there, @world.price_after(price, link, here, there)))
+        }
+      }
+
+      for (then, there, total) in moves {
+        key = (there, total.0, if price.0 == 0 and total.0 == 1 { hour / 24 } else { first_day })
+        if total <= (ways[then].get(key) else total) { ways[then][key] = total }
+      }
+    }
+  }
+
+  ways[@end]
+    .filter_map(((here, entries, first_day), price) => {
+      if here == @gate and wallets.cover(entries, first_day * 24) { price } else { none }
+    })
+    .min()
+}
+
+// This airport is in Tokyo, so that its days aren't those of UTC.
+fn tokyo_midnight() -> Moment { at("01T15:00") }
+
+fn Visitors.with_permits(self, wallets: Wallets) -> Group {
+  var tables = Airport { ..@world.tables(), time_zone: "Asia/Tokyo" }, flights = @layover().flights
+  for edit row in tables.documents { row.entry = :with_permit }
+  flights.arrival.at = tokyo_midnight() + 1h * @start
+  flights.departure.at = tokyo_midnight() + 1h * @end
+  child =
+    traveler("kid", [passport(if @world.is_watched { "UN" } else { "FREE" }, wallets.permits[1])])
+  var group = Group(traveler("ann", [passport("FREE", wallets.permits[0])]), [child])
+  var layover = Layover(tables, flights, tokyo_midnight())
+  group.rework(edit layover, [], :start_afresh)
+  group
+}
+
+// No walk could begin at an earlier hour, with the wait at its other end.
+fn World.expect_early_walks(self, group: Group, wallets: Wallets) {
+  journey = group.travelers[0].journey
+  first_entry = journey.passes.find_where(pass => pass.border is :enter(_))
+  legs = journey.route()
+  for i in 1..legs.size {
+    link = @links[number(legs[i].walk?.link else panic("it has a walk"))]
+    there = number(legs[i].area)
+    sets_off = (legs[i - 1].until - tokyo_midnight()).seconds() / 3600
+    for hour in (legs[i - 1].from - tokyo_midnight()).seconds() / 3600..sets_off {
+      expect not @is_clear(link, hour, there)
+        or (any waiting in hour..sets_off { is_shut(@areas[there].shut, waiting + link.hours) })
+        or (first_entry == i and not wallets.cover(journey.planned_entries().size, hour))
+    }
+  }
+}
+
+test "a group with permits gets the best route that they cover, whenever the model finds one" {
+  set_time_limit(120s)
+  var rng = random.new(4), waited = 0, waited_for_dearer = 0
+  for _ in 0..20_000 {
+    var visitors = random_visitors(edit rng)
+    visitors.end += rng.below(24)
+    Visitors { world, start, end, gate } = visitors
+    best = world.lowest_price(start, end, gate) else continue
+    if best.0 == 0 { continue }
+
+    wallets = random_wallets(edit rng)
+    group = visitors.with_permits(wallets)
+    price = visitors.lowest_covered_price(wallets)
+    expect price_on_passes(group) == price
+    world.expect_early_walks(group, wallets)
+    expect group.has_passes() != group.travelers.any(it => it.needs().has(:entry_permit))
+
+    waited += Int(price is not none and not wallets.cover(best.0, start))
+    waited_for_dearer += Int(price is some(found) and found > best)
+  }
+
+  expect waited > 100 and waited_for_dearer > 30
 }
