@@ -2,9 +2,7 @@
 
 ## Open questions
 
-- **Should an entry wait for a permit to begin?** Here it doesn't. Someone whose permit begins at
-  midnight, and whose pier is open until 01:00, is told that they need a permit, until staff rebook
-  them after midnight.
+None.
 
 ## Rules that must always hold
 
@@ -37,6 +35,9 @@
 - Each walk begins as early as it can, so people wait as far along their route as they can get.
 - A document has to be valid through the local day of the onward flight. A permit has to be too, even
   if its holder would leave the day before, and from the day of the route's first entry.
+- If a group's permits don't cover its best route, it gets the best that they do cover of those whose
+  first entry sets off on a later local day. If there's none, its needs are those of the best route. A
+  group that can take its best route doesn't wait for the rest of its party.
 - A permit covers one person. A party may list its number once, and staff are trusted on whether it's
   for a single entry.
 - A traveler enters with no permit if they can, else on a multiple-entry one, else on the single-entry

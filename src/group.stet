@@ -2,7 +2,7 @@
 import time { Date }
 import server/store
 import ./airport { Airport, Code, Id, Label, Transit }
-import ./border { may_cross, may_follow }
+import ./border { crossings, may_cross, may_follow }
 import ./journey { Journey, Stop }
 import ./layover { Flights, Layover, local_day }
 import ./papers { DocumentId, Documents, Entry, Stay, admits }
@@ -162,8 +162,44 @@ fn planned(
   }
 
   is_watched = travelers.any(traveler => traveler.is_watched(layover))
-  legs = layover.fresh_route(seen_in, is_watched) else []
-  sent_along(travelers, seen_in, legs, layover, taken, how)
+  var legs = layover.fresh_route(seen_in, is_watched) else []
+  on_best = sent_along(travelers, seen_in, legs, layover, taken, how)
+  if on_best.has_passes() { return on_best }
+
+  // A route that waits may take more entries than the last, and so have to wait for more permits.
+  var first_day: Date? = none
+  while day_to_wait_for(travelers, legs, layover, taken) is some(day) and first_day != day {
+    first_day = day
+    legs = layover.fresh_route(seen_in, is_watched, first_day) else break
+    waiting = sent_along(travelers, seen_in, legs, layover, taken, how)
+    if waiting.has_passes() { return waiting }
+  }
+
+  on_best
+}
+
+// The first day from which everyone's permits would cover as many entries as `legs` make. Returns
+// none if there's no such day, or they cover them already.
+fn day_to_wait_for(travelers: [Traveler], legs: [Leg], layover: Layover, taken: [Code]) -> Date? {
+  stops = layover.stops(legs, is_watched: false)
+  sides = stops.map(stop => stop.side)
+  Stay { first_day, last_day } = try layover.stay(stops)
+  var day = first_day
+  for traveler in travelers {
+    in_the_end = papers.ways_in(
+      traveler.documents,
+      layover.tables,
+      Stay { first_day: last_day, last_day },
+      taken,
+    )
+    day = try day.through(last_day).first_where(later => {
+      begun =
+        in_the_end.filter(entry => entry.permit is not some(permit) or permit.valid_from <= later)
+      crossings(traveler.journey.entered_on, sides, begun) is not none
+    })
+  }
+
+  if day > first_day { day } else { none }
 }
 
 pub fn Group.has_passes(self) -> Bool { not @travelers[0].journey.passes.is_empty() }

@@ -1,7 +1,7 @@
 import error
 import ./airport { Airport, Area, Link }
 import ./layover { Flights }
-import ./papers { Document }
+import ./papers { Document, Permit }
 import ./samples { at, flights, march, passport, permit, sample_airport, traveler }
 
 fn by_day() -> Flights { flights("01T10:00", "01T14:00") }
@@ -124,6 +124,18 @@ test "someone who has entered and has no good document counts as escorted, even 
   group.book(overnight(), "02T05:00", :keep_passes, tables)
   expect group.areas() == ["pier-a", "pier-c", "pier-b"]
     and group.needs()[1] == [:document, :escort]
+}
+
+test "a wait ends as the permit's day begins, even if the clocks skip its midnight" {
+  var tables = Airport { ..sample_airport(), time_zone: "Atlantic/Azores" }
+  tables.areas[0].closed = []
+  _ = tables.links.remove(0)
+  var group = family(
+    [passport("FREE")],
+    [passport("VISA", [Permit { ..permit("V1"), valid_from: march(28) }])],
+  )
+  group.book(flights("27T20:00", "28T20:00"), tables: tables)
+  expect group.travelers[1].journey.route()[1].walk?.sets_off == at("28T01:00")
 }
 
 test "nobody crosses the border because the tables moved it" {

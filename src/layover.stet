@@ -66,8 +66,9 @@ pub type Layover {
   now: Moment,
   local: Zone,
   times: Timetable,
-  // Groups share one search if they set out from the same area, and both or neither are watched.
-  routes: Map<(Id, Bool), List<Leg>?> = Map(),
+  // Groups share one search if they set out from the same area, both or neither are watched, and
+  // they wait for the same day.
+  routes: Map<(Id, Bool, Date?), List<Leg>?> = Map(),
 }
   claim identical(tzdata.load(@tables.time_zone), some(@local))
   claim @times.is_of(@tables, @flights.span())
@@ -119,14 +120,20 @@ pub fn Layover.stay(self, stops: [Stop]) -> Stay? {
 }
 
 // The best route from now on, or from the arrival if that's still to come. `is_watched` says that
-// someone on it may not change terminals alone.
-pub fn Layover.fresh_route(edit self, seen_in: Id?, is_watched: Bool) -> List<Leg>? {
+// someone on it may not change terminals alone. With a `first_day`, it doesn't set off into the
+// country before that local day.
+pub fn Layover.fresh_route(
+  edit self,
+  seen_in: Id?,
+  is_watched: Bool,
+  first_day: Date? = none,
+) -> List<Leg>? {
   claim if result is some(legs) { @flights.are_joined_by(legs, seen_in, @tables) }
 
   trip = @flights.trip(seen_in, max(@now, @flights.earliest_start()))
-  key = (trip.from, is_watched)
+  key = (trip.from, is_watched, first_day)
   if @routes.get(key) is some(known) { return known }
-  legs = best_route(@times, trip, is_watched)
+  legs = best_route(@times, trip, is_watched, first_day.map(day => @local.start_of_day(day)))
   @routes[key] = legs
   legs
 }

@@ -1,5 +1,6 @@
 // Finds the best route through a layover. It doesn't look at anyone's permits: the best route
-// enters the country as seldom as any can, so no other would take fewer of them.
+// enters the country as seldom as any can, so no other would take fewer of them. Those whose
+// permits have yet to begin ask for one that enters later.
 //
 // This is Dijkstra's search, over each area's open periods. Someone who reaches an open period
 // sooner can wait in it, so a dearer way there is only followed if it's sooner than every cheaper
@@ -37,16 +38,22 @@ fn Opening.offer(edit self, visit: Visit) -> Bool {
 
 // Of the permitted routes, returns one with the fewest entries into the country, then the fewest
 // escorted legs, and then the least walking. Each of its walks begins as early as it can. If
-// someone `is_watched`, a leg that changes terminals airside is escorted too.
-pub fn best_route(times: Timetable, trip: Trip, is_watched: Bool) -> List<Leg>? {
+// someone `is_watched`, a leg that changes terminals airside is escorted too. No walk into the
+// country sets off before `enters_from`.
+pub fn best_route(
+  times: Timetable,
+  trip: Trip,
+  is_watched: Bool,
+  enters_from: Moment? = none,
+) -> List<Leg>? {
   claim if result is some(found) { is_permitted(times, trip, found) }
 
-  legs = try search(times, trip, is_watched)
+  legs = try search(times, trip, is_watched, enters_from else trip.start)
   if not is_permitted(times, trip, legs) { panic("the search found a route that isn't permitted") }
   legs
 }
 
-fn search(times: Timetable, trip: Trip, is_watched: Bool) -> List<Leg>? {
+fn search(times: Timetable, trip: Trip, is_watched: Bool, enters_from: Moment) -> List<Leg>? {
   if trip.end < trip.start { return none }
   (start, gate) = (try times.position(trip.from), try times.position(trip.to))
 
@@ -81,12 +88,13 @@ fn search(times: Timetable, trip: Trip, is_watched: Bool) -> List<Leg>? {
     for i in paths_from[visit.place] {
       path = times.paths[i]
       cost = cost_after(visit.cost, times, path, is_watched)
-      first = openings[path.to].partition_point(
-        opening => opening.period.until <= visit.arrives + path.takes
-      )
+      is_entry = cost.entries > visit.cost.entries
+      soonest = if is_entry { max(visit.arrives, enters_from) } else { visit.arrives }
+      first =
+        openings[path.to].partition_point(opening => opening.period.until <= soonest + path.takes)
       for period in first..openings[path.to].size {
         edit opening = openings[path.to][period]
-        ready = max(visit.arrives, opening.period.from - path.takes)
+        ready = max(soonest, opening.period.from - path.takes)
         sets_off = first_chance(path_periods[i], ready, path.takes) else break
         arrives = sets_off + path.takes
         if sets_off > leave_by or arrives > trip.end { break }

@@ -384,7 +384,7 @@ fn World.expect_early_walks(self, group: Group, wallets: Wallets) {
 test "a group with permits gets the best route that they cover, whenever the model finds one" {
   set_time_limit(120s)
   var rng = random.new(4), waited = 0, waited_for_dearer = 0
-  for _ in 0..20_000 {
+  for _ in 0..30_000 {
     var visitors = random_visitors(edit rng)
     visitors.end += rng.below(24)
     Visitors { world, start, end, gate } = visitors
