@@ -8,7 +8,7 @@ import ./airport { Airport, Id, Label, Side, invalid }
 import ./journey { Stop }
 import ./papers { Stay }
 import ./route { Leg, Trip, is_open_way, is_permitted }
-import ./search { best_route }
+import ./search { Search, best_route, up_to_the_border }
 import ./timetable { Period, Timetable, is_open }
 
 pub type FlightTime = Moment
@@ -69,6 +69,8 @@ pub type Layover {
   // Groups share one search if they set out from the same area, both or neither are watched, and
   // they wait for the same day.
   routes: Map<(Id, Bool, Date?), List<Leg>?> = Map(),
+  // Those that wait for different days still share the part of it that comes before any entry.
+  searches: Map<(Id, Bool), Search> = Map(),
 }
   claim identical(tzdata.load(@tables.time_zone), some(@local))
   claim @times.is_of(@tables, @flights.span())
@@ -121,7 +123,7 @@ pub fn Layover.stay(self, stops: [Stop]) -> Stay? {
 
 // The best route from now on, or from the arrival if that's still to come. `is_watched` says that
 // someone on it may not change terminals alone. With a `first_day`, it doesn't set off into the
-// country before that local day.
+// country before that local day, which may only be asked if the best route makes an entry.
 pub fn Layover.fresh_route(
   edit self,
   seen_in: Id?,
@@ -133,7 +135,14 @@ pub fn Layover.fresh_route(
   trip = @flights.trip(seen_in, max(@now, @flights.earliest_start()))
   key = (trip.from, is_watched, first_day)
   if @routes.get(key) is some(known) { return known }
-  legs = best_route(@times, trip, is_watched, first_day.map(day => @local.start_of_day(day)))
+  legs = if first_day is some(day) {
+    @searches
+      .get_or_insert_by((trip.from, is_watched), () => up_to_the_border(@times, trip, is_watched))
+      .best_route(@times, trip, @local.start_of_day(day))
+  } else {
+    best_route(@times, trip, is_watched)
+  }
+
   @routes[key] = legs
   legs
 }

@@ -38,82 +38,148 @@ fn Opening.offer(edit self, visit: Visit) -> Bool {
 
 // Of the permitted routes, returns one with the fewest entries into the country, then the fewest
 // escorted legs, and then the least walking. Each of its walks begins as early as it can. If
-// someone `is_watched`, a leg that changes terminals airside is escorted too. No walk into the
-// country sets off before `enters_from`.
-pub fn best_route(
-  times: Timetable,
-  trip: Trip,
-  is_watched: Bool,
-  enters_from: Moment? = none,
-) -> List<Leg>? {
+// someone `is_watched`, a leg that changes terminals airside is escorted too.
+pub fn best_route(times: Timetable, trip: Trip, is_watched: Bool) -> List<Leg>? {
   claim if result is some(found) { is_permitted(times, trip, found) }
 
-  legs = try search(times, trip, is_watched, enters_from else trip.start)
+  var search = try Search.begin(times, trip, is_watched)
+  checked(times, trip, try search.run(times, trip, enters_from: trip.start))
+}
+
+// A search that has tried all the ways that make no entry, which are the same however long people
+// wait for their permits. It's only for a trip whose best route makes an entry.
+pub fn up_to_the_border(times: Timetable, trip: Trip, is_watched: Bool) -> Search {
+  var search = Search.begin(times, trip, is_watched) else panic("this trip has a route")
+  if search.run(times, trip, enters_from: trip.end) is not none {
+    panic("this trip takes an entry")
+  }
+
+  search
+}
+
+// Goes on from `up_to_the_border`, to the best of the routes whose walks into the country set off
+// at `enters_from` or later.
+pub fn Search.best_route(self, times: Timetable, trip: Trip, enters_from: Moment) -> List<Leg>? {
+  claim if result is some(found) { is_permitted(times, trip, found) }
+
+  var search = copy self
+  for previous, visit in @visits {
+    if @leave_by(visit) < enters_from { continue }
+    for path in @paths_from[visit.place] {
+      if is_entry(times, times.paths[path]) {
+        search.follow(times, trip, previous, path, enters_from)
+      }
+    }
+  }
+
+  checked(times, trip, try search.run(times, trip, enters_from))
+}
+
+fn checked(times: Timetable, trip: Trip, take legs: List<Leg>) -> List<Leg> {
+  claim is_permitted(times, trip, result)
+
   if not is_permitted(times, trip, legs) { panic("the search found a route that isn't permitted") }
   legs
 }
 
-fn search(times: Timetable, trip: Trip, is_watched: Bool, enters_from: Moment) -> List<Leg>? {
+// Places and paths go by their positions in the timetable.
+pub type Search {
+  gate: Size,
+  is_watched: Bool,
+  paths_from: List<List<Size>>,
+  path_periods: List<List<Period>>,
+  openings: List<List<Opening>>,
+  queue: Heap<Visit>,
+  visits: List<Visit> = [],
+}
+
+fn Search.begin(times: Timetable, trip: Trip, is_watched: Bool) -> Search? {
   if trip.end < trip.start { return none }
   (start, gate) = (try times.position(trip.from), try times.position(trip.to))
 
   // It runs past the end, since reaching the gate just at the end is in time.
   span = Period { from: trip.start, until: trip.end + 1ms }
-  var openings =
+  openings =
     times.places.map(place => open_periods(place.closed, span).map(period => Opening { period }))
   path_periods = times.paths.map(path => open_periods(path.closed, span))
   var paths_from = List.filled(times.places.size, List<Size>())
   for i, path in times.paths { paths_from[path.from].push(i) }
 
-  var queue = Heap<Visit>(), visits = List<Visit>()
+  var queue = Heap<Visit>()
   first_period = openings[start].find_where(opening => opening.period.from == trip.start)
   queue.push(
     Visit { place: start, period: first_period, arrives: trip.start, cost: Cost {}, step: none },
     Visit.comes_before,
   )
 
-  while queue.pop(Visit.comes_before) is some(visit) {
-    var leave_by = visit.arrives
+  Search { gate, is_watched, paths_from, path_periods, openings, queue }
+}
+
+fn Search.run(edit self, times: Timetable, trip: Trip, enters_from: Moment) -> List<Leg>? {
+  while @queue.pop(Visit.comes_before) is some(visit) {
     if visit.period is some(period) {
-      edit opening = openings[visit.place][period]
+      edit opening = @openings[visit.place][period]
       if opening.soonest_visit is some(soonest) and soonest <= visit.arrives { continue }
       opening.soonest_visit = visit.arrives
-      leave_by = opening.period.until
     }
 
-    previous = visits.size
-    visits.push(visit)
-    if visit.place == gate and trip.end <= leave_by { return legs_to_last(visits, times, trip.end) }
+    previous = @visits.size
+    @visits.push(visit)
+    if visit.place == @gate and trip.end <= @leave_by(visit) {
+      return legs_to_last(@visits, times, trip.end)
+    }
 
-    for i in paths_from[visit.place] {
-      path = times.paths[i]
-      cost = cost_after(visit.cost, times, path, is_watched)
-      is_entry = cost.entries > visit.cost.entries
-      soonest = if is_entry { max(visit.arrives, enters_from) } else { visit.arrives }
-      first =
-        openings[path.to].partition_point(opening => opening.period.until <= soonest + path.takes)
-      for period in first..openings[path.to].size {
-        edit opening = openings[path.to][period]
-        ready = max(soonest, opening.period.from - path.takes)
-        sets_off = first_chance(path_periods[i], ready, path.takes) else break
-        arrives = sets_off + path.takes
-        if sets_off > leave_by or arrives > trip.end { break }
-        if arrives >= opening.period.until { continue }
-
-        next = Visit {
-          place: path.to,
-          period,
-          arrives,
-          cost,
-          step: Step { previous, path: i, sets_off },
-        }
-
-        if opening.offer(next) { queue.push(next, Visit.comes_before) }
-      }
+    for i in 0..@paths_from[visit.place].size {
+      @follow(times, trip, previous, @paths_from[visit.place][i], enters_from)
     }
   }
 
   none
+}
+
+fn Search.leave_by(self, visit: Visit) -> Moment {
+  @openings[visit.place][visit.period else return visit.arrives].period.until
+}
+
+// Queues a visit to each open period that can be reached from the visit `previous` along the path
+// `by`.
+fn Search.follow(
+  edit self,
+  times: Timetable,
+  trip: Trip,
+  previous: Size,
+  by: Size,
+  enters_from: Moment,
+) {
+  visit = @visits[previous]
+  path = times.paths[by]
+  leave_by = @leave_by(visit)
+  cost = cost_after(visit.cost, times, path, @is_watched)
+  soonest = if is_entry(times, path) { max(visit.arrives, enters_from) } else { visit.arrives }
+  first =
+    @openings[path.to].partition_point(opening => opening.period.until <= soonest + path.takes)
+  for period in first..@openings[path.to].size {
+    edit opening = @openings[path.to][period]
+    ready = max(soonest, opening.period.from - path.takes)
+    sets_off = first_chance(@path_periods[by], ready, path.takes) else break
+    arrives = sets_off + path.takes
+    if sets_off > leave_by or arrives > trip.end { break }
+    if arrives >= opening.period.until { continue }
+
+    next = Visit {
+      place: path.to,
+      period,
+      arrives,
+      cost,
+      step: Step { previous, path: by, sets_off },
+    }
+
+    if opening.offer(next) { @queue.push(next, Visit.comes_before) }
+  }
+}
+
+fn is_entry(times: Timetable, path: Path) -> Bool {
+  times.places[path.from].area.side is :airside and times.places[path.to].area.side is :landside
 }
 
 fn cost_after(cost: Cost, times: Timetable, path: Path, is_watched: Bool) -> Cost {
@@ -121,7 +187,7 @@ fn cost_after(cost: Cost, times: Timetable, path: Path, is_watched: Bool) -> Cos
   to = times.places[path.to].area
   is_escorted = path.escorted or to.escorted or (is_watched and from.changes_terminal_airside(to))
   Cost {
-    entries: cost.entries + Int(from.side is :airside and to.side is :landside),
+    entries: cost.entries + Int(is_entry(times, path)),
     escorts: cost.escorts + Int(is_escorted),
     walking: cost.walking + path.takes,
   }

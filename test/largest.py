@@ -72,8 +72,8 @@ def tables():
     return {"time_zone": "Europe/Berlin", "areas": areas, "links": links, "documents": documents}
 
 
-def documents(who):
-    dates = {"valid_from": "2000-01-01", "expires": "9999-12-31"}
+def documents(who, valid_from="2000-01-01"):
+    dates = {"valid_from": valid_from, "expires": "9999-12-31"}
     return [
         {"kind": "passport", "issuer": f"C{d}", "number": f"P{who}", "expires": "9999-12-31",
          "permits": [{"number": f"V{who}X{d}X{p}", "entries": "single", **dates} for p in range(PERMITS)]}
@@ -106,6 +106,13 @@ def exercise():
     call("POST", f"{path}/scans", {"traveler": "t0", "pass": 2, "shown": shown})
     call("PUT", f"{path}/travelers/t2/documents", {"documents": documents("NEW")})
     call("PUT", f"{path}/travelers/t3/adult", {"adult": "t4"})
+
+    # Each day on which a group's permits begin takes more searching.
+    days = [(now + datetime.timedelta(days=1 + i % (DAYS - 1))).date().isoformat() for i in range(TRAVELERS)]
+    waiting = [{"id": f"t{i}", "name": "n" * 200, "documents": documents(f"W{i}", day)} for i, day in enumerate(days)]
+    later = call("POST", "/parties", {"arrival": flight("a0", now), "departure": flight("a1", end), "adults": waiting})
+    assert all(len(traveler["passes"]) == 3 for traveler in later["travelers"])
+    call("DELETE", f"/parties/{later['id']}")
 
     # With the gate cut off, the search has to try everything, from both of the party's areas.
     del airport["links"][1]
