@@ -12,7 +12,7 @@ import ./layover { Flight, Flights, Layover, too_late }
 import ./papers { DocumentId, Documents, Entry, Permit }
 import ./party { Party, has_permits }
 import ./permits { Register, is_beyond }
-import ./state { State, keeps_entries, keeps_numbers }
+import ./state { State, keeps_entries, keeps_numbers, supervisor }
 
 pub fn find(state: State, id: Str) -> Party { error.found(state.parties.get(id)) }
 
@@ -275,12 +275,16 @@ fn use_up_permits(edit permits: Register, id: Str, group: Group, position: Size)
   }
 }
 
-// Erases a party that has flown or won't come. Only the permits that it used stay on record.
-pub fn close(edit state: State, id: Str) {
+// Erases a party that has flown or won't come. Only the permits that it used stay on record. If
+// someone stays in the country, a supervisor can close it `even_if_inside` once its flight has
+// gone.
+pub fn close(edit state: State, tx: Tx, id: Str, even_if_inside: Bool = false) {
   claim if succeeds and (old state).counts_once() { state.counts_once() }
 
   party = find(state, id)
-  if party.has_anyone_inside() {
+  is_given_up =
+    even_if_inside and tx.role >= supervisor and party.flights.departure.at < this_minute(tx)
+  if party.has_anyone_inside() and not is_given_up {
     fail error.conflict("Someone in this party is still in the country.", code: "still_inside")
   }
 

@@ -97,6 +97,7 @@ type Run {
   state: State = State(),
   amending_reviews: Int = 0,
   closed_parties: Int = 0,
+  closed_inside: Int = 0,
   second_entries: Int = 0,
 }
 
@@ -149,7 +150,7 @@ fn Run.step(edit self, edit tx: Tx, edit rng: Rng) {
         @state.set_airport(tables, tx.now)
         @onlooker.see_tables(tables, tx.now)
       }
-      2 => @try_closing(id)
+      2 => @try_closing(tx, id, even_if_inside: rng.below(2) == 0)
       3 => @rebook(tx, id, random_flight(edit rng, tx.now, 2), none)
       else => @do_next_review(tx)
     }
@@ -227,12 +228,17 @@ fn Run.expect_already_inside(edit self, id: Str, person: Traveler, message: Str)
   @second_entries += 1
 }
 
-fn Run.try_closing(edit self, id: Str) {
-  close(edit @state, id) catch e {
-    expect @onlooker.has_anyone_inside(id)
+fn Run.try_closing(edit self, tx: Tx, id: Str, even_if_inside: Bool) {
+  may_close = not @onlooker.has_anyone_inside(id)
+    or (even_if_inside and find(@state, id).flights.departure.at < tx.now)
+  close(edit @state, tx, id, even_if_inside) catch e {
+    expect not may_close
     fail e
   }
 
+  expect may_close
+  @closed_inside += Int(@onlooker.has_anyone_inside(id))
+  @onlooker.entered_on.retain((who, _) => who.0 != id)
   @closed_parties += 1
   expect @state.history.count_under(id) == 0 and not @state.reviews.has(id)
   expect not @state.permits.rows.all().values().has(:promised(id))
@@ -263,7 +269,7 @@ test "nor does a run that also changes the tables, closes parties and lets paper
     and runs.sum(it => it.onlooker.spent_permits.size) > 100
   expect runs.sum(it => it.amending_reviews) > 100 and runs.sum(it => it.closed_parties) > 100
   expect runs.sum(it => it.onlooker.passes_with_no_document) > 100
-  expect runs.sum(it => it.second_entries) > 30
+  expect runs.sum(it => it.second_entries) > 30 and runs.sum(it => it.closed_inside) > 3
 }
 
 // `stet test --for 5m` goes on to new seeds.

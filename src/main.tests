@@ -816,6 +816,64 @@ test "if the pier closes before the permit begins, it's still needed" with scena
   })
 }
 
+test "a supervisor closes a party that's still in the country, once its flight has gone"
+    with scenarios {
+  with_server(() => {
+    (agent, boss) = (open_readme_desk(), log_in("boss"))
+    adults = [
+      adult("ann", passport("IND", [permit("V2")])),
+      adult("bo", passport("NPL", [permit("V3")])),
+    ]
+    party = register(agent, leaving("02T07:00"), adults)
+    (plain, inside) = (path_of(party), "{path_of(party)}?inside=true")
+    wait_until("01T18:30")
+    expect scan_first(agent, party, 2, adults).text_at("travelers.1.passes.1.crossing.permit")
+      == "V3"
+
+    for early in ["02T06:00", "02T07:00"] {
+      wait_until(early)
+      expect boss.delete(inside).text_at("error") == "still_inside"
+      expect agent.delete(inside).status() == 403
+    }
+
+    wait_until(each("02T07:01", "02T08:00"))
+    for query in ["", "?inside=false", "?inside=", "?inside=1"] {
+      expect boss.delete(plain + query).text_at("error") == "still_inside"
+      expect agent.delete(plain + query).text_at("error") == "still_inside"
+    }
+
+    expect agent.delete(inside).status() == 403 and boss.delete(inside).status() == 204
+    expect agent.get(plain).status() == 404 and agent.get("{plain}/history").status() == 404
+    expect listed(agent.get("/parties")).is_empty()
+
+    next = register(agent, flights("02T18:00", "03T07:00"), adults)
+    expect areas(next, 0) == "" and needs(next, 0) == `["entry_permit"]`
+    expect areas(next, 1) == "pier-a hotel pier-b"
+  })
+}
+
+test "an agent's inside=true is always refused, and a supervisor's closes any party that's outside"
+    with scenarios {
+  with_server(() => {
+    (agent, boss) = (open_desk(), log_in("boss"))
+    inside = "{path_of(register(agent, overnight(), family()))}?inside=true"
+    expect agent.delete(inside).status() == 403 and boss.delete(inside).status() == 204
+    expect agent.delete(inside).status() == 403 and boss.delete(inside).status() == 404
+  })
+}
+
+test "closing a party that's in the country lets its documents in again" with scenarios {
+  with_server(() => {
+    (agent, eve) = (open_readme_desk(), [with_second_passport(x1())])
+    first = let_eve_in(agent)
+    wait_until("02T18:30")
+    second = register(agent, flights("02T18:00", "03T07:00"), eve)
+    expect scan_first(agent, second, 2, eve).text_at("error") == "already_inside"
+    expect log_in("boss").delete("{path_of(first)}?inside=true").status() == 204
+    expect scan_first(agent, second, 2, eve).status() == 200
+  })
+}
+
 // This runs many times, each with a different fault: a crash, a power loss, a full disk or a failed
 // sync, at each write and sync in turn.
 test "whatever fails, an entry and its permit are saved together, and a retry counts once"

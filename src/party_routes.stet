@@ -9,7 +9,7 @@ import ./group { Group, Need, Traveler }
 import ./layover { Flight, Flights }
 import ./papers { DocumentId, Documents }
 import ./party { Party }
-import ./state { database }
+import ./state { database, supervisor }
 import ./views { EventView, PartySummary, PartyView }
 
 pub fn add_routes(edit router: http.Router<Text>) {
@@ -139,9 +139,17 @@ fn hand_over(
   })
 }
 
-fn close(caller: SignedIn<Text>, request: Request, id: Str) -> Response {
-  database.write(request, caller, (state, _) => {
-    desk.close(edit state, id)
+// Only `inside=true` means anything. Any other value is ignored, as an unknown parameter is.
+data Closure is http.Query { inside: List<Text> = [] }
+
+fn close(caller: SignedIn<Text>, request: Request, id: Str, closure: Closure) -> Response {
+  even_if_inside = closure.inside.has("true")
+  if even_if_inside and caller.role < supervisor {
+    fail error.forbidden("Only a supervisor may close a party with people in the country.")
+  }
+
+  database.write(request, caller, (state, tx) => {
+    desk.close(edit state, tx, id, even_if_inside)
     http.empty(204)
   })
 }

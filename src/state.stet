@@ -244,12 +244,16 @@ pub State is saved_state.Stored {
 
     tx.guard_rule("entering on a single-entry permit spends it", spent_on_entry)
 
-    is_remembered = parties.all_changes(
-      before.parties,
-      (_, was, party) => party is not none or was?.has_anyone_inside() != true,
+    is_remembered = parties.all_changes(before.parties, (_, was, party) => {
+      (some(closed), none) = (was, party) else return true
+      not closed.has_anyone_inside()
+        or (tx.role >= supervisor and closed.flights.departure.at < tx.now)
+    })
+
+    kept_is_remembered = tx.keeps_rule(
+      "a party is kept while any of it is in the country, unless a supervisor closes it after its flight",
+      is_remembered,
     )
-    kept_is_remembered =
-      tx.keeps_rule("a party is kept while any of it is in the country", is_remembered)
     proved require kept_is_remembered
 
     same_entries = parties.all_changes(before.parties, (id, was, party) => {

@@ -22,8 +22,8 @@ fn one_party(has_entered: Bool = false) -> (State, Text) {
 }
 
 // The name of the rule that refuses this edit, or "" if none does.
-fn refusal(before: State, role: Int, make_edit: fn(edit State)) -> Text {
-  var after = copy before, tx = saved_state.fake_tx("agent", at("01T22:30"), role)
+fn refusal(before: State, role: Int, make_edit: fn(edit State), now: Str = "01T22:30") -> Text {
+  var after = copy before, tx = saved_state.fake_tx("agent", at(now), role)
   make_edit(edit after)
   saved_state.run_rules(before, after, edit tx)
   tx.broken_rule.map(broken => "{broken.text()}") else ""
@@ -46,7 +46,8 @@ test "no change can count a promised permit a second time, or free it" {
   })).contains("counts only on")
 
   expect refusal(before, 0, state => state.permits = Register()).contains("stays promised")
-  expect refusal(before, 0, state => desk.close(edit state, id)) == ""
+  tx = saved_state.fake_tx("agent", at("01T22:30"))
+  expect refusal(before, 0, state => desk.close(edit state, tx, id)) == ""
 }
 
 test "an entry spends its permit for good, and isn't forgotten" {
@@ -55,6 +56,17 @@ test "an entry spends its permit for good, and isn't forgotten" {
     .contains("spends it")
   expect refusal(inside, 0, state => state.permits = Register()).contains("stays spent")
   expect refusal(inside, 0, state => state.parties.remove(id)).contains("is kept while")
+}
+
+test "only a supervisor removes a party that's in the country, and only after its flight" {
+  (inside, id) = one_party(has_entered: true)
+  (role, now) = (each(0, supervisor), each("02T06:00", "02T07:00", "02T07:01"))
+  broken = refusal(inside, role, state => state.parties.remove(id), now)
+  expect if role == supervisor and now == "02T07:01" {
+    broken == ""
+  } else {
+    broken.contains("is kept while")
+  }
 }
 
 // Ann's party once she has left the country again.

@@ -134,6 +134,11 @@ try:
     server.wait()
     server = start()
     assert call("GET", f"/parties/{party['id']}")["travelers"] == party["travelers"]
+
+    # Two of it are still in the country, so it's closed only once its flight has gone.
+    gone = datetime.datetime.now(datetime.timezone.utc) - datetime.timedelta(hours=1)
+    call("POST", f"/parties/{party['id']}/rebook", {"departure": flight("a0", gone)})
+    call("DELETE", f"/parties/{party['id']}?inside=true")
     server.terminate()
     assert server.wait(20) == 0
 finally:
