@@ -25,6 +25,7 @@ pub fn register(edit state: State, edit tx: Tx, party: Party) -> Outcome {
   }
 
   claim if succeeds and (old state).counts_once() { state.counts_once() }
+  claim if succeeds { state.keeps_records(old state) }
   claim if succeeds {
     state.permits_passes_of(result.id)
       and state.parties.differs_only_at(old state.parties, result.id)
@@ -132,6 +133,13 @@ pub fn scan(
       and crossed_on(later, party, shown)
   }
 
+  claim if succeeds {
+    earlier is some(party)
+      and state.parties.row(id) is some(later)
+      and entered_once(later, party, state, id)
+  }
+
+  claim if succeeds { state.keeps_records(old state) }
   claim if succeeds { state.follows(old state, id) }
   claim if succeeds and (old state).counts_once() { state.counts_once() }
   claim if succeeds { state.permits_passes_of(id) }
@@ -184,6 +192,8 @@ fn move_group(
   }
 
   claim if succeeds { state.permits_passes_of(id) }
+  claim if succeeds { state.keeps_records(old state) }
+  claim if succeeds { entered_once(result.party, party, state, id) }
   claim if succeeds and was_sound { state.counts_once() }
   claim before use_up_permits(permits, holder, entering, _) {
     if was_sound { may_use_up(entering, holder, permits) }
@@ -221,6 +231,14 @@ fn move_group(
 // Fails with 409 if someone who enters by their pass at `position` lists a document on which
 // someone is in the country in another party.
 fn check_not_already_inside(state: State, id: Str, group: Group, position: Size) {
+  claim if succeeds {
+    every traveler in group.travelers {
+      if traveler.journey.passes.get(position)?.border is some(:enter(_)) {
+        state.is_nobody_inside_on(traveler.documents, id)
+      }
+    }
+  }
+
   for traveler in group.travelers {
     if traveler.journey.passes[position].border is not :enter(_) { continue }
     other = state.other_party_inside_on(traveler.documents, id) else continue
@@ -242,6 +260,19 @@ spec fn crossed_on(party: Party, earlier: Party, shown: Map<Id, DocumentId>) -> 
       party.groups.get(i)?.travelers.get(j) is some(now)
         and now.id == then.id
         and may_cross(then.journey.entered_on, now.journey.entered_on, shown.get(now.id))
+    }
+  }
+}
+
+// Whether nobody who has come into the country since `earlier` lists a document on which someone is
+// in the country in another party.
+spec fn entered_once(party: Party, earlier: Party, state: State, id: Str) -> Bool {
+  every i, group in earlier.groups {
+    every j, then in group.travelers {
+      if then.journey.entered_on is none
+          and party.groups.get(i)?.travelers.get(j)?.journey.entered_on is not none {
+        state.is_nobody_inside_on(then.documents, id)
+      }
     }
   }
 }
@@ -296,6 +327,7 @@ pub fn close(edit state: State, tx: Tx, id: Str, even_if_inside: Bool = false) {
 
 fn rework(edit state: State, tx: Tx, id: Str, party: Party, how: Rework, cause: Cause) -> Outcome {
   claim if succeeds { state.permits_passes_of(id) and result.id == id }
+  claim if succeeds { state.keeps_records(old state) }
   claim if succeeds {
     has_saved(state, old state, id, result.party) and result.party.carries_on(party)
   }
@@ -336,6 +368,7 @@ fn save(
   changes: List<Change>,
 ) -> Outcome {
   claim has_saved(state, old state, id, party) and identical(result.party, party)
+  claim state.keeps_records(old state)
   claim if cause is not :reviewed { state.recorded_since(old state, id) == changes }
   claim every permit: Permit {
     state.permits.is_available(permit, id) == (old state.permits).is_available(permit, id)

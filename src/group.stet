@@ -385,9 +385,25 @@ pub fn Group.set_documents(edit self, member: Size, take documents: Documents) {
 
 // This is only for exits that an older release scanned.
 pub fn Group.record_exits(edit self, left: [Id]) {
+  claim @differs_only_in_exits(old self)
+
   for edit traveler in @travelers {
     if left.has(traveler.id) { traveler.journey.record_exit() }
   }
+}
+
+pub spec fn Group.differs_only_in_exits(self, earlier: Group) -> Bool {
+  @seen_in == earlier.seen_in
+    and @travelers.size == earlier.travelers.size
+    and every i, now in @travelers {
+      then = earlier.travelers[i]
+      now.id == then.id
+        and identical(now.documents, then.documents)
+        and identical(now.journey.entered_on, then.journey.entered_on)
+        and identical(now.journey.passes, then.journey.passes)
+        and now.journey.numbers_follow(then.journey)
+        and (now.journey.has_left or not then.journey.has_left)
+    }
 }
 
 // Removes one of the children, and returns them with the passes that they had.

@@ -35,7 +35,12 @@ pub PartyIndexes is store.Indexes<Text, Party> {
     }
 
     for number in party.unpromised_permits() { @unpromised_permit.add(number) }
-    for document in party.inside_on() { @inside_on.add(document) }
+    documents = party.inside_on()
+    for done, document in documents {
+      invariant every i in 0..done { @inside_on.has(documents[i]) }
+
+      @inside_on.add(document)
+    }
   }
 }
 
@@ -100,9 +105,14 @@ pub fn State.ask_to_review_users(edit self, promised: [Code], now: Moment) {
 pub fn State.other_party_inside_on(self, documents: [Document], own: Str) -> Text? {
   claim if result is none { @is_nobody_inside_on(documents, own) }
 
-  documents
-    .flat_map(document => @parties.all_with_key(it => it.inside_on, document.id()).keys())
-    .first_where(id => id != own)
+  for done, document in documents {
+    invariant @is_nobody_inside_on(documents[..done], own)
+
+    ids = @parties.all_with_key(it => it.inside_on, document.id()).keys()
+    if ids.first_where(id => id != own) is some(other) { return other }
+  }
+
+  none
 }
 
 pub spec fn State.is_nobody_inside_on(self, documents: [Document], own: Str) -> Bool {
@@ -136,6 +146,21 @@ pub spec fn State.follows(self, before: State, id: Str) -> Bool {
   @parties.differs_only_at(before.parties, id)
     and keeps_entries(earlier, later, @recorded_since(before, id))
     and keeps_numbers(earlier, later)
+}
+
+// Whether the tables are as they were, and no spent permit, event or review has been lost.
+pub spec fn State.keeps_records(self, before: State) -> Bool {
+  keeps_spent = every number: Text {
+    if before.permits.rows.row(number) is some(:spent) { @permits.rows.row(number) is some(:spent) }
+  }
+
+  keeps_events = every key: (Text, Int) {
+    before.history.row(key) is none or identical(@history.row(key), before.history.row(key))
+  }
+
+  identical(@tables, before.tables) and keeps_spent and keeps_events and every id: Text {
+    before.reviews.row(id) is none or @reviews.row(id) is not none
+  }
 }
 
 pub fn keeps_entries(earlier: Party, later: Party, changes: [Change]) -> Bool {

@@ -1,9 +1,11 @@
 // Brings up to date the parties that an older release saved. It didn't keep `Journey.has_left`, so
 // their exits are only in their history.
 import server/rules
-import ./airport { Id }
+import ./airport { Airport, Code, Id }
 import ./desk
-import ./state { State, database }
+import ./party { Party }
+import ./permits { Register }
+import ./state { State, database, keeps_entries, keeps_numbers }
 
 // It changes nothing once every party is up to date, so it runs at each start.
 pub fn run() {
@@ -31,7 +33,31 @@ fn unrecorded_exits(state: State, id: Str) -> List<Id> {
 }
 
 fn record_exits(edit state: State, id: Str, left: [Id]) {
+  claim if succeeds { state.follows(old state, id) }
+  claim if succeeds and (old state).counts_once() { state.counts_once() }
+  claim if succeeds and (old state).permits_passes_of(id) { state.permits_passes_of(id) }
+  claim if succeeds {
+    state.parties.row(id)?.flights == (old state).parties.row(id)?.flights
+  }
+
   var party = desk.find(state, id)
+  spec earlier = party
   for edit group in party.groups { group.record_exits(left) }
+  proof nothing_else_changes(party, earlier, state.permits, id)
   state.parties.put(id, party)
+}
+
+proof fn nothing_else_changes(party: Party, earlier: Party, register: Register, id: Str) {
+  require party.flights == earlier.flights and party.groups.size == earlier.groups.size
+  require every i, group in party.groups { group.differs_only_in_exits(earlier.groups[i]) }
+
+  claim keeps_entries(earlier, party, []) and keeps_numbers(earlier, party)
+  claim if earlier.agrees_with(register, id) { party.agrees_with(register, id) }
+  claim every number: Code {
+    if party.counts_on(number) { earlier.counts_on(number) }
+  }
+
+  claim every tables: Airport {
+    if earlier.is_permitted(tables) { party.is_permitted(tables) }
+  }
 }

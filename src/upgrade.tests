@@ -1,6 +1,5 @@
 import server/saved_state
 import ./group { Group }
-import ./party { Party }
 import ./samples { at, flights, passport, sample_airport, traveler }
 
 fn register_two(edit state: State, now: Str) -> Text {
