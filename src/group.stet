@@ -167,6 +167,7 @@ fn planned(
   if on_best.has_passes() { return on_best }
 
   // A route that waits may take more entries than the last, and so have to wait for more permits.
+  // The same day only comes again if the clocks are put back past its midnight.
   var first_day: Date? = none
   while day_to_wait_for(travelers, legs, layover, taken) is some(day) and first_day != day {
     first_day = day
@@ -228,6 +229,9 @@ fn sent_along(
 
   var held_back = List<Traveler>()
   for i, traveler in travelers {
+    invariant held_back.size == i
+      and every j, held in held_back { held.lacks == each_alone[j].lacks }
+
     held_back.push(Traveler {
       ..traveler,
       journey: traveler.journey.withdrawn(),

@@ -1,5 +1,7 @@
 // Brings up to date the parties that an older release saved. It didn't keep `Journey.has_left`, so
 // their exits are only in their history.
+part proofs/upgrade
+
 import server/rules
 import ./airport { Airport, Code, Id }
 import ./desk
@@ -45,19 +47,4 @@ fn record_exits(edit state: State, id: Str, left: [Id]) {
   for edit group in party.groups { group.record_exits(left) }
   proof nothing_else_changes(party, earlier, state.permits, id)
   state.parties.put(id, party)
-}
-
-proof fn nothing_else_changes(party: Party, earlier: Party, register: Register, id: Str) {
-  require party.flights == earlier.flights and party.groups.size == earlier.groups.size
-  require every i, group in party.groups { group.differs_only_in_exits(earlier.groups[i]) }
-
-  claim keeps_entries(earlier, party, []) and keeps_numbers(earlier, party)
-  claim if earlier.agrees_with(register, id) { party.agrees_with(register, id) }
-  claim every number: Code {
-    if party.counts_on(number) { earlier.counts_on(number) }
-  }
-
-  claim every tables: Airport {
-    if earlier.is_permitted(tables) { party.is_permitted(tables) }
-  }
 }
