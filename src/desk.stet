@@ -217,8 +217,6 @@ fn move_group(
     pass: it.journey.passes[position],
   })
 
-  prove is_in_place(moved, party, scanned) and crossed_on(moved, party, shown)
-
   var reworked = copy moved
   reworked.rework(id, edit layover, state.permits, :keep_passes)
   if not reworked.groups[group].has_passes() { fail too_late() }

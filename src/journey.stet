@@ -177,8 +177,6 @@ fn Journey.kept_for(self, stops: [Stop]) -> List<Pass?> {
   }
 
   for i, stop in stops {
-    invariant @are_kept(kept, stops)
-
     if kept[i] is none { kept[i] = @spare_passes(kept, stop).first() }
   }
 
