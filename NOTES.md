@@ -2,7 +2,11 @@
 
 ## Open questions
 
-None.
+- Nobody may come into an area just as it closes, so if the way from a bed leads through one that's
+  about to close, no stay is quite the longest. Is a minute's margin right? For now, the stay ends in
+  time to reach that area a minute before it closes.
+- Should booking or giving up beds choose a traveler's papers again, as a rebooking does? For now it
+  doesn't, so passes stay on the papers that they name while those are good.
 
 ## Rules that must always hold
 
@@ -19,6 +23,8 @@ None.
 9. Once I'm in the country, my papers never cost me or my children our passes for a route with no
    further entry.
 10. While I'm in the country, no other party lets in anyone who lists the document that I entered on.
+11. An area never has more beds booked at once than it has.
+12. My children and I have beds together or not at all, and only where and when our passes have us.
 
 ## Other rules
 
@@ -32,7 +38,8 @@ None.
 - People may arrive as an area opens and leave as it closes. Those who find themselves in a closed
   area, as after a late flight, get a pass of no length, and have to leave it at once.
 - If a change of the clocks skips or repeats a closing's time, the closing takes its longer reading.
-- Each walk begins as early as it can, so people wait as far along their route as they can get.
+- Each walk begins as early as it can without shortening a booked stay, so people wait as far along
+  their route as they can get.
 - A document has to be valid through the local day of the onward flight. A permit has to be too, even
   if its holder would leave the day before, and from the day of the route's first entry.
 - If a group's permits don't cover its best route, it gets the best that they do cover of those whose
@@ -71,6 +78,20 @@ None.
   tables don't touch a party whose flight has gone.
 - If new tables remove the area where people are, or move it across the border, they need a
   `rebooking`, and get no passes until the area is put back.
+- Time that has passed counts for nothing toward beds: not in a stay, not in how many are free, and not
+  against new tables. A period that's all past has every bed free.
+- Of two stays that are as long and cost as much, a group gets the earlier. Which beds are free has no
+  bearing on its route.
+- Booking or giving up beds reworks only that group, whether the path names the adult or a child. It's
+  in the history even if no pass changes.
+- Every rework of a group cuts its booking to the stay that's left, even if its route is kept, and even
+  if it's for another group's scan. Only staff's `PUT` lengthens a booking.
+- If no route with a stay is left that a group's papers cover, its booking is cancelled, and it's
+  planned as if it had none. Its adult needs a `bed` until staff book again or give it up.
+- A booking whose `until` has come is dropped at the group's next rework, with no need. Until then it's
+  shown, `beds_in` lists its party, and giving it up plans the group again.
+- A child who's handed over gives up their bed, and joins any booking that their new adult keeps. If the
+  child's papers don't cover any route with a stay, that booking is cancelled.
 - Records are kept until staff close the party, which erases its names, documents and history, though
   they can stay in the store's files for a day. The numbers of the permits that it used are kept for
   good, and those that were only promised come free. The reply to a write that had an
