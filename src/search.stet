@@ -5,6 +5,9 @@
 // This is Dijkstra's search, over each area's open periods. Someone who reaches an open period
 // sooner can wait in it, so a dearer way there is only followed if it's sooner than every cheaper
 // one.
+part bed_search
+
+import ./beds { Booking }
 import ./route { Leg, Trip, Walk, is_permitted }
 import ./timetable { Path, Period, Timetable, open_periods }
 
@@ -82,9 +85,9 @@ fn checked(times: Timetable, trip: Trip, take legs: List<Leg>) -> List<Leg> {
   legs
 }
 
-// Places and paths go by their positions in the timetable.
+// Places and paths go by their positions in the timetable. With no `gate`, it tries every way.
 pub type Search {
-  gate: Size,
+  gate: Size?,
   is_watched: Bool,
   paths_from: List<List<Size>>,
   path_periods: List<List<Period>>,

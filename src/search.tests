@@ -404,3 +404,108 @@ test "a group with permits gets the best route that they cover, whenever the mod
 
   expect waited > 100 and waited_for_dearer > 30
 }
+
+// A booking, in hours from the same midnight as the visitors' own.
+data Wish { area: Int, from: Int, until: Int }
+
+fn random_wish(edit rng: random.Rng, visitors: Visitors) -> Wish {
+  from = visitors.start - 3 + rng.below(1 + (visitors.end - visitors.start) / 2)
+  Wish { area: rng.below(4), from, until: from + 1 + rng.below(40) }
+}
+
+fn Wish.booking(self, midnight: Moment) -> Booking {
+  Booking { area: "{@area}", from: midnight + 1h * @from, until: midnight + 1h * @until }
+}
+
+// Entries, the stay's half hours as a negative number, escorted legs and hours of walking. A stay
+// that ends a minute early, to reach an area before it closes, loses a whole half.
+type Rank = (Int, Int, Int, Int)
+
+fn rank(price: Price, halves: Int) -> Rank { (price.0, -halves, price.1, price.2) }
+fn halves(stay: Booking) -> Int { (stay.until - stay.from).seconds() / 1800 }
+
+// Where a traveler is, and how many half hours of their stay they've had.
+data Progress { here: Int, stayed: Int = 0, is_over: Bool = false }
+
+// The model for beds. Each half hour, a traveler waits, adds to their stay or sets off along a
+// link.
+fn Visitors.best_rank(self, wish: Wish) -> Rank? {
+  var ways = List.filled(2 * @end + 8, Map<Progress, Price>())
+  ways[2 * @start][Progress { here: 0 }] = (0, 0, 0)
+  for half in 2 * @start..2 * @end {
+    for was, price in copy ways[half] {
+      var moves = List<(Int, Progress, Price)>()
+      broken_off = Progress { ..was, is_over: was.stayed > 0 }
+      if not is_shut(@world.areas[was.here].shut, half / 2) {
+        moves.push((half + 1, broken_off, price))
+        counts = was.here == wish.area and wish.from <= half / 2 < min(wish.until, @end - 2)
+        if counts and not was.is_over {
+          moves.push((half + 1, Progress { ..was, stayed: was.stayed + 1 }, price))
+        }
+      }
+
+      for link in @world.links {
+        if link.from != was.here and (link.one_way or link.to != was.here) { continue }
+        (there, arrives) = (link.from + link.to - was.here, half + 2 * link.hours)
+        if is_shut(@world.areas[there].shut, arrives / 2) { continue }
+        if any walking in half..arrives { is_shut(link.shut, walking / 2) } { continue }
+        total = @world.price_after(price, link, was.here, there)
+        moves.push((arrives, Progress { ..broken_off, here: there }, total))
+      }
+
+      for (then, next, total) in moves {
+        if total <= (ways[then].get(next) else total) { ways[then][next] = total }
+      }
+    }
+  }
+
+  ways[2 * @end]
+    .filter_map((last, price) => {
+      if last.here == @gate and last.stayed > 0 { rank(price, last.stayed) } else { none }
+    })
+    .min()
+}
+
+// No walk could begin at an earlier hour, with the wait at its other end, unless that would cut
+// into the stay.
+fn World.expect_early_walks_around(self, stay: Booking, legs: [Leg], midnight: Moment) {
+  for i in 1..legs.size {
+    link = @links[number(legs[i].walk?.link else panic("it has a walk"))]
+    (there, here) = (number(legs[i].area), legs[i - 1])
+    ready = if here.from <= stay.from < here.until { stay.until } else { here.from }
+    sets_off = (here.until - midnight).seconds().ceil_div(3600)
+    for hour in (ready - midnight).seconds().ceil_div(3600)..sets_off {
+      expect not @is_clear(link, hour, there)
+        or any waiting in hour..sets_off { is_shut(@areas[there].shut, waiting + link.hours) }
+    }
+  }
+}
+
+test "the search finds a route with a stay whenever a model does, and one that's as good" {
+  set_time_limit(120s)
+  var rng = random.new(5), found = 0, dearer = 0, cut_by_a_minute = 0
+  midnight = at("01T00:00")
+  for _ in 0..3_000 {
+    visitors = random_visitors(edit rng)
+    Visitors { world, start, end, gate } = visitors
+    wish = random_wish(edit rng, visitors)
+    trip = Trip { from: "0", start: midnight + 1h * start, to: "{gate}", end: midnight + 1h * end }
+    times = Timetable(world.tables(), trip.start, trip.end)
+    wanted = wish.booking(midnight).usable(midnight, trip.end)
+    there = ways_there(times, trip, world.is_watched, trip.start) else panic("both ends exist")
+    legs = there.best_route(times, trip, there.ways_on(times, trip, trip.start), wanted) else {
+      expect visitors.best_rank(wish) is none
+      continue
+    }
+
+    stay = wanted.stay_on(legs) else panic("the route has no stay")
+    expect rank(world.price_of(legs), halves(stay)) == visitors.best_rank(wish)
+    world.expect_early_walks_around(stay, legs, midnight)
+
+    found += 1
+    dearer += Int(world.price_of(legs) != world.lowest_price(start, end, gate))
+    cut_by_a_minute += Int(stay.until.seconds() % 3600 != 0)
+  }
+
+  expect found > 1_000 and dearer > 300 and cut_by_a_minute > 10
+}
