@@ -25,3 +25,16 @@ pub fn Booking.stay_on(self, legs: [Leg]) -> Booking? {
     .filter(stay => stay.from < stay.until)
     .min_by(stay => stay.from - stay.until)
 }
+
+// A booking is `cancelled` if no route was left for it, until staff book again or give it up.
+pub type Bed = not_booked | booked(Booking) | cancelled
+
+pub fn Bed.booking(self) -> read Booking? {
+  if self is :booked(booking) { booking } else { none }
+}
+
+// Cuts any booking to its stay on `legs` from now on, and drops it if that's over.
+pub fn Bed.cut_to(self, legs: [Leg], now: Moment) -> Bed {
+  booking = @booking() else return self
+  :booked(booking.clipped(now, booking.until).stay_on(legs) else return :not_booked)
+}

@@ -1,14 +1,13 @@
 // Long runs of random work at the desk, by parties that share a few passports and permits. An
 // onlooker, who knows only the rules in NOTES.md, watches the passes and the border.
 import random { Rng }
-import time
 import server/saved_state
 import ./airport { Admission, Airport, Closing, Closings }
 import ./group { Group, Traveler }
 import ./onlooker { Onlooker }
 import ./papers { Document, Permit }
 import ./state { supervisor }
-import ./samples { at, march, passport, permit, sample_airport, traveler }
+import ./samples { at, march, on_the_hour, passport, permit, sample_airport, traveler }
 
 // A `steady` run keeps the sample tables and its four parties, and its permits are for one entry
 // and last the month. A `shifting` one changes all of that, and has fewer permits to go round.
@@ -45,8 +44,6 @@ fn random_closings(edit rng: Rng) -> Closings {
   from = rng.below(24)
   [Closing { from: on_the_hour(from), until: on_the_hour((from + rng.below(9)) % 24) }]
 }
-
-fn on_the_hour(hour: Int) -> time.TimeOfDay { time.TimeOfDay { hour, minute: 0, second: 0, ms: 0 } }
 
 // The sample tables, with up to three things changed.
 fn random_tables(edit rng: Rng) -> Airport {

@@ -1,7 +1,9 @@
 // An adult and the children who are with them, who always share one route.
+import error
 import time { Date }
 import server/store
 import ./airport { Airport, Code, Id, Label, Transit }
+import ./beds { Bed, Booking }
 import ./border { crossings, may_cross, may_follow }
 import ./journey { Journey, Stop }
 import ./layover { Flights, Layover, local_day }
@@ -9,19 +11,15 @@ import ./papers { DocumentId, Documents, Entry, Stay, admits }
 import ./route { Leg }
 
 // What staff have to arrange for a traveler.
-pub type Need = escort | entry_permit | document | rebooking
+pub type Need = escort | entry_permit | document | rebooking | bed
 
-// `lacks` has every need but an escort, which the passes show.
+// `lacks` has every need but an escort, which the passes show, and a bed, which the group does.
 pub data Traveler {
   id: Id,
   name: Label,
   documents: Documents,
   journey: Journey = Journey(),
   lacks: List<Need> = [],
-}
-
-pub fn Traveler.needs(self) -> List<Need> {
-  if @journey.passes.any(pass => pass.needs_escort()) { @lacks + [Need.escort] } else { @lacks }
 }
 
 pub spec fn Traveler.lists(self, number: Code) -> Bool {
@@ -35,8 +33,13 @@ pub spec fn Traveler.is_apart_from(self, other: Traveler) -> Bool {
   @id != other.id and every number: Code { not (@lists(number) and other.lists(number)) }
 }
 
-// The first traveler is the adult. `seen_in` is the area of the group's last scan.
-pub type Group { pub readonly travelers: List<Traveler>, pub readonly seen_in: Id? }
+// The first traveler is the adult. `seen_in` is the area of the group's last scan. A booking
+// is the whole group's, so they have beds together or not at all.
+pub type Group {
+  pub readonly travelers: List<Traveler>,
+  pub readonly seen_in: Id?,
+  pub readonly bed: Bed = :not_booked,
+}
   claim @travelers.size >= 1
 
   // A child's passes are for the same areas, links and times as the adult's.
@@ -54,6 +57,16 @@ pub fn Group.new(adult: Traveler, children: [Traveler]) -> Group {
   proved require adult.journey == Journey() and children.all(child => child.journey == Journey())
 
   Group { travelers: [adult] + children, seen_in: none }
+}
+
+// Each traveler's needs, in order.
+pub fn Group.needs(self) -> List<List<Need>> {
+  List.filled_by(@travelers.size, i => {
+    var needs = copy @travelers[i].lacks
+    if i == 0 and @bed is :cancelled { needs.push(:bed) }
+    if @travelers[i].journey.passes.any(pass => pass.needs_escort()) { needs.push(:escort) }
+    needs
+  })
 }
 
 // The same person, with the same papers, on the same side of the border by the same entry, and with
@@ -129,8 +142,9 @@ spec fn Group.has_passes_or_needs(self) -> Bool {
 }
 
 // Unless a rework starts afresh, it keeps the route and the papers that the passes name, so long as
-// they're still permitted. Only a traveler who has `new_documents` gets the best of theirs again.
-pub type Rework = keep_passes | new_documents(Id) | start_afresh
+// they're still permitted. Only a traveler who has `new_documents` gets the best of theirs again. A
+// `new_route` keeps just the papers.
+pub type Rework = keep_passes | new_documents(Id) | new_route | start_afresh
 
 // Issues passes to everyone in the group, or else withdraws everyone's. `taken` has the numbers of
 // the permits that are spent or promised elsewhere.
@@ -139,12 +153,38 @@ pub fn Group.rework(edit self, edit layover: Layover, taken: [Code], how: Rework
   claim @is_permitted(layover.tables, layover.flights, taken)
   claim @has_passes_or_needs()
 
-  self = planned(@travelers, @seen_in, edit layover, taken, how)
+  self = planned(@travelers, @seen_in, @bed, edit layover, taken, how)
+}
+
+// Plans the group again around a new booking, which is cut to its stay. Fails with 409 if there's
+// no route for it. It doesn't ask whether the beds are free.
+pub fn Group.book_beds(edit self, wanted: Booking, edit layover: Layover, taken: [Code]) {
+  claim @carries_on(old @travelers, old @seen_in)
+  claim if succeeds { @is_permitted(layover.tables, layover.flights, taken) }
+
+  housed = on_best_route(@travelers, @seen_in, wanted, edit layover, taken, :new_route)
+  if housed.travelers[0].lacks.has(:rebooking) {
+    fail error.conflict("No permitted route stays there in that period.", code: "no_route")
+  }
+
+  if not housed.has_passes() {
+    fail error.conflict("The group's papers don't cover the route.", code: "no_papers")
+  }
+
+  self = housed
+}
+
+// With no booking, this only clears the need for one.
+pub fn Group.give_up_beds(edit self, edit layover: Layover, taken: [Code]) {
+  had_booking = @bed is :booked(_)
+  @bed = :not_booked
+  if had_booking { @rework(edit layover, taken, :new_route) }
 }
 
 fn planned(
   travelers: [Traveler],
   seen_in: Id?,
+  bed: Bed,
   edit layover: Layover,
   taken: [Code],
   how: Rework,
@@ -155,25 +195,59 @@ fn planned(
   claim result.has_passes_or_needs()
 
   current = travelers[0].journey.route()
-  may_keep = how is not :start_afresh and not travelers[0].journey.has_border_moved(layover.tables)
+  may_keep = how is :keep_passes | :new_documents(_)
+    and not travelers[0].journey.has_border_moved(layover.tables)
   if may_keep and layover.still_permits(seen_in, current) {
     kept = sent_along(travelers, seen_in, current, layover, taken, how)
-    if kept.has_passes() { return kept }
+    if kept.has_passes() { return kept.with_bed(bed, layover.now) }
   }
 
+  // A booking whose time is up is just dropped.
+  var without: Bed = if bed is :cancelled { :cancelled } else { :not_booked }
+  if bed is :booked(booking) and layover.now < booking.until {
+    housed = on_best_route(travelers, seen_in, booking, edit layover, taken, how)
+    if housed.has_passes() { return housed }
+    without = :cancelled
+  }
+
+  Group { ..on_best_route(travelers, seen_in, none, edit layover, taken, how), bed: without }
+}
+
+fn Group.with_bed(take self, bed: Bed, now: Moment) -> Group {
+  cut = bed.cut_to(@travelers[0].journey.route(), now)
+  Group { ..self, bed: cut }
+}
+
+// Sends people on the best route that their papers cover, or with a `booking`, the best of those
+// with a stay. If there's none, they have no passes, and the needs of the best route.
+fn on_best_route(
+  travelers: [Traveler],
+  seen_in: Id?,
+  booking: Booking?,
+  edit layover: Layover,
+  taken: [Code],
+  how: Rework,
+) -> Group {
+  require travelers.size >= 1
+  claim result.carries_on(travelers, seen_in)
+  claim result.is_permitted(layover.tables, layover.flights, taken)
+  claim result.has_passes_or_needs()
+
+  wanted = booking.map(it => it.usable(layover.now, layover.flights.departure.at))
+  bed: Bed = if wanted is some(it) { :booked(it) } else { :not_booked }
   is_watched = travelers.any(traveler => traveler.is_watched(layover))
-  var legs = layover.fresh_route(seen_in, is_watched) else []
+  var legs = layover.fresh_route(seen_in, is_watched, wanted: wanted) else []
   on_best = sent_along(travelers, seen_in, legs, layover, taken, how)
-  if on_best.has_passes() { return on_best }
+  if on_best.has_passes() { return on_best.with_bed(bed, layover.now) }
 
   // A route that waits may take more entries than the last, and so have to wait for more permits.
   // The same day only comes again if the clocks are put back past its midnight.
   var first_day: Date? = none
   while day_to_wait_for(travelers, legs, layover, taken) is some(day) and first_day != day {
     first_day = day
-    legs = layover.fresh_route(seen_in, is_watched, first_day) else break
+    legs = layover.fresh_route(seen_in, is_watched, first_day, wanted) else break
     waiting = sent_along(travelers, seen_in, legs, layover, taken, how)
-    if waiting.has_passes() { return waiting }
+    if waiting.has_passes() { return waiting.with_bed(bed, layover.now) }
   }
 
   on_best
@@ -364,7 +438,8 @@ pub fn Group.advance(edit self, position: Size, now: Moment, shown: Map<Id, Docu
     })
   }
 
-  self = Group { travelers, seen_in: @travelers[0].journey.passes[position].stop.leg.area }
+  seen_in = @travelers[0].journey.passes[position].stop.leg.area
+  self = Group { travelers, seen_in }.with_bed(@bed, now)
 }
 
 // Whether this is `earlier` after a scan of their pass at `position`. If that took them across the
@@ -417,10 +492,11 @@ pub fn Group.release(edit self, member: Size) -> Traveler {
   @travelers.remove(member)
 }
 
-// Takes in a child who is where the group is, and gives them the same route as the adult.
+// Takes in a child who is where the group is, and gives them the same route as the adult. They
+// join any booking that the group keeps, whether or not there's a free bed.
 pub fn Group.adopt(edit self, child: Traveler, edit layover: Layover, taken: [Code]) {
   claim @carries_on(old @travelers + [child], old @seen_in)
   claim @is_permitted(layover.tables, layover.flights, taken)
 
-  self = planned(@travelers + [child], @seen_in, edit layover, taken, :keep_passes)
+  self = planned(@travelers + [child], @seen_in, @bed, edit layover, taken, :keep_passes)
 }

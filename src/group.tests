@@ -1,8 +1,8 @@
 import error
-import ./airport { Airport, Area, Link }
+import ./airport { Airport, Area, Closing, Link }
 import ./layover { Flights }
 import ./papers { Document, Permit }
-import ./samples { at, flights, march, passport, permit, sample_airport, traveler }
+import ./samples { at, flights, march, on_the_hour, passport, permit, sample_airport, traveler }
 
 fn by_day() -> Flights { flights("01T10:00", "01T14:00") }
 fn overnight() -> Flights { flights("01T22:00", "02T07:00") }
@@ -23,7 +23,6 @@ fn Group.book(
 }
 
 fn Group.areas(self) -> List<Text> { @travelers[1].journey.route().map(leg => "{leg.area}") }
-fn Group.needs(self) -> List<List<Need>> { @travelers.map(it => it.needs()) }
 
 test "a delay turns an escorted bus ride into a night in the country, on each one's own papers" {
   var group = family([passport("FREE")], [passport("VISA", [permit("V1")])])
@@ -168,4 +167,75 @@ test "a route isn't kept if the tables have moved part of it across the border" 
   tables.areas[3].side = :landside
   group.book(by_day(), "01T09:30", :keep_passes, tables)
   expect group.areas() == ["pier-a", "pier-b"]
+}
+
+// The sample tables, with a hotel ten minutes from the hall.
+fn with_hotel() -> Airport {
+  var tables = sample_airport()
+  tables.areas.push(Area { id: "hotel", terminal: "1", side: :landside })
+  tables.links.push(Link { id: "shuttle", from: "hall", to: "hotel", minutes: 10 })
+  tables
+}
+
+fn hotel(from: Str, until: Str) -> Bed {
+  :booked(Booking { area: "hotel", from: at(from), until: at(until) })
+}
+
+fn long_night() -> Flights { flights("01T18:00", "02T12:00") }
+
+fn family_in_beds(tables: Airport = with_hotel()) -> Group {
+  var group = family([passport("FREE")], [passport("VISA", [permit("V1")])])
+  var layover = Layover(tables, long_night(), at("01T09:00"))
+  wanted = Booking { area: "hotel", from: at("01T18:00"), until: at("02T09:00") }
+  group.book_beds(wanted, edit layover, [])
+  group
+}
+
+test "a rework cuts a booking to its stay, whether or not it keeps the route, and never adds to it" {
+  var group = family_in_beds()
+  expect group.bed == hotel("01T18:40", "02T09:00")
+  route = group.travelers[0].journey.route()
+  group.book(long_night(), "01T20:00", :keep_passes, with_hotel())
+  expect group.bed == hotel("01T20:00", "02T09:00") and group.travelers[0].journey.route() == route
+
+  group.book(flights("01T18:00", "02T07:00"), "01T20:00", tables: with_hotel())
+  expect group.bed == hotel("01T20:40", "02T05:00")
+  group.book(long_night(), "01T20:00", tables: with_hotel())
+  expect group.bed == hotel("01T20:40", "02T05:00")
+}
+
+test "a booking that the papers no longer cover is cancelled, and its need lasts until it's given up" {
+  var group = family_in_beds(), layover = Layover(with_hotel(), long_night(), at("01T09:00"))
+  group.set_documents(1, [passport("VISA")])
+  group.book(long_night(), how: :keep_passes, tables: with_hotel())
+  expect not group.has_passes() and group.needs() == [[:bed], [:entry_permit]]
+
+  group.set_documents(1, [passport("FREE")])
+  group.book(long_night(), how: each(:keep_passes, :start_afresh), tables: with_hotel())
+  expect group.areas() == ["pier-a", "hall", "pier-b"] and group.needs() == [[:bed], []]
+  group.give_up_beds(edit layover, [])
+  expect group.needs() == [[], []]
+}
+
+test "a booking whose time is up is dropped with no need, and one that's only too late isn't" {
+  var group = family_in_beds()
+  (now, bed) = each(("02T09:00", Bed.not_booked), ("02T08:59", Bed.cancelled))
+  group.book(long_night(), now, tables: with_hotel())
+  expect group.bed == bed
+}
+
+test "a stay ends in time to pass through an area before it closes" {
+  var tables = with_hotel()
+  tables.areas[2].closed = [Closing { from: on_the_hour(8), until: on_the_hour(13) }]
+  expect family_in_beds(tables).bed == hotel("01T18:40", "02T07:49")
+}
+
+test "booking beds and giving them up leave passes on the papers that they named" {
+  sooner = Permit { ..permit("V1"), expires: march(9) }
+  var group = family([passport("FREE")], [passport("VISA", [sooner, permit("V2")])])
+  var layover = Layover(with_hotel(), long_night(), at("01T09:00"))
+  group.rework(edit layover, ["V1"], :start_afresh)
+  group.book_beds(family_in_beds().bed.booking() else panic("it's booked"), edit layover, [])
+  if each(false, true) { group.give_up_beds(edit layover, []) }
+  expect group.travelers[1].journey.passes[1].border.single_permit() == "V2"
 }

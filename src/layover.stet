@@ -5,10 +5,11 @@ import time { Date }
 import tzdata
 import zone { Zone }
 import ./airport { Airport, Id, Label, Side, invalid }
+import ./beds { Booking }
 import ./journey { Stop }
 import ./papers { Stay }
 import ./route { Leg, Trip, is_open_way, is_permitted }
-import ./search { Search, best_route, up_to_the_border }
+import ./search { Search, WaysOn, WaysThere, best_route, up_to_the_border, ways_there }
 import ./timetable { Period, Timetable, is_open }
 
 pub type FlightTime = Moment
@@ -63,7 +64,7 @@ pub spec fn local_day(tables: Airport, at: Moment) -> Date? {
 pub type Layover {
   pub readonly tables: Airport,
   pub readonly flights: Flights,
-  now: Moment,
+  pub readonly now: Moment,
   local: Zone,
   times: Timetable,
   // Groups share one search if they set out from the same area, both or neither are watched, and
@@ -71,6 +72,9 @@ pub type Layover {
   routes: Map<(Id, Bool, Date?), List<Leg>?> = Map(),
   // Those that wait for different days still share the part of it that comes before any entry.
   searches: Map<(Id, Bool), Search> = Map(),
+  // Groups with beds share their searches in the same way, whatever they've booked.
+  ways_to_beds: Map<(Id, Bool, Date?), WaysThere> = Map(),
+  ways_from_beds: Map<(Bool, Date?), WaysOn> = Map(),
 }
   claim identical(tzdata.load(@tables.time_zone), some(@local))
   claim @times.is_of(@tables, @flights.span())
@@ -123,16 +127,22 @@ pub fn Layover.stay(self, stops: [Stop]) -> Stay? {
 
 // The best route from now on, or from the arrival if that's still to come. `is_watched` says that
 // someone on it may not change terminals alone. With a `first_day`, it doesn't set off into the
-// country before that local day, which may only be asked if the best route makes an entry.
+// country before that local day, which may only be asked if the best route makes an entry. If beds
+// are `wanted`, only the routes with a stay count.
 pub fn Layover.fresh_route(
   edit self,
   seen_in: Id?,
   is_watched: Bool,
   first_day: Date? = none,
+  wanted: Booking? = none,
 ) -> List<Leg>? {
   claim if result is some(legs) { @flights.are_joined_by(legs, seen_in, @tables) }
 
   trip = @flights.trip(seen_in, max(@now, @flights.earliest_start()))
+  if wanted is some(booking) {
+    return @route_with_stay(trip, is_watched, first_day, booking)
+  }
+
   key = (trip.from, is_watched, first_day)
   if @routes.get(key) is some(known) { return known }
   legs = if first_day is some(day) {
@@ -145,6 +155,29 @@ pub fn Layover.fresh_route(
 
   @routes[key] = legs
   legs
+}
+
+fn Layover.route_with_stay(
+  edit self,
+  trip: Trip,
+  is_watched: Bool,
+  first_day: Date?,
+  wanted: Booking,
+) -> List<Leg>? {
+  claim if result is some(legs) { is_permitted(@times, trip, legs) }
+
+  enters_from = first_day.map(day => @local.start_of_day(day)) else trip.start
+  key = (trip.from, is_watched, first_day)
+  if not @ways_to_beds.has(key) {
+    @ways_to_beds[key] = try ways_there(@times, trip, is_watched, enters_from)
+  }
+
+  there = @ways_to_beds.get(key) else panic("it has just been added")
+  ways_on = @ways_from_beds.get_or_insert_by(
+    (is_watched, first_day),
+    () => there.ways_on(@times, trip, enters_from),
+  )
+  there.best_route(@times, trip, ways_on, wanted)
 }
 
 // Whether a route that was issued earlier is still permitted, from its own start.

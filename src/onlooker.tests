@@ -111,7 +111,7 @@ pub fn Onlooker.inspect(edit self, state: State) {
       }
 
       // Nobody is left without passes unless staff are told what's needed.
-      expect group.has_passes() or group.travelers.any(person => not person.needs().is_empty())
+      expect group.has_passes() or group.needs().any(own => not own.is_empty())
     }
   }
 
@@ -151,7 +151,7 @@ fn Onlooker.expect_same_papers(
 fn Onlooker.expect_document(edit self, id: Str, person: Traveler, flights: Flights) {
   if person.documents.any(it => @local_date(flights.departure.at) <= it.expires) { return }
   passes = person.journey.passes
-  expect person.needs().has(:document)
+  expect person.lacks.has(:document)
   expect passes.is_empty() or @ever_entered.has((id, person.id))
   @passes_with_no_document += passes.size
   for i in 1..passes.size {

@@ -40,6 +40,10 @@ pub fn at(day_and_time: Str) -> Moment {
 
 pub fn march(day: Int) -> time.Date { time.Date.of(2027, 3, day) else panic("that isn't a day") }
 
+pub fn on_the_hour(hour: Int) -> time.TimeOfDay {
+  time.TimeOfDay { hour, minute: 0, second: 0, ms: 0 }
+}
+
 // One that's valid throughout March 2027. The airport lets in FREE's without a permit.
 pub fn passport(issuer: Code, take permits: Permits = []) -> Document {
   Document { kind: "passport", issuer, number: "P1", expires: march(31), permits }

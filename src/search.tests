@@ -351,15 +351,20 @@ fn Visitors.lowest_covered_price(self, wallets: Wallets) -> Price? {
 // This airport is in Tokyo, so that its days aren't those of UTC.
 fn tokyo_midnight() -> Moment { at("01T15:00") }
 
-fn Visitors.with_permits(self, wallets: Wallets) -> Group {
+// A group that has no passes yet, and its layover.
+fn Visitors.in_tokyo(self, wallets: Wallets) -> (Group, Layover) {
   var tables = Airport { ..@world.tables(), time_zone: "Asia/Tokyo" }, flights = @layover().flights
   for edit row in tables.documents { row.entry = :with_permit }
   flights.arrival.at = tokyo_midnight() + 1h * @start
   flights.departure.at = tokyo_midnight() + 1h * @end
   child =
     traveler("kid", [passport(if @world.is_watched { "UN" } else { "FREE" }, wallets.permits[1])])
-  var group = Group(traveler("ann", [passport("FREE", wallets.permits[0])]), [child])
-  var layover = Layover(tables, flights, tokyo_midnight())
+  group = Group(traveler("ann", [passport("FREE", wallets.permits[0])]), [child])
+  (group, Layover(tables, flights, tokyo_midnight()))
+}
+
+fn Visitors.with_permits(self, wallets: Wallets) -> Group {
+  var (group, layover) = @in_tokyo(wallets)
   group.rework(edit layover, [], :start_afresh)
   group
 }
@@ -396,7 +401,7 @@ test "a group with permits gets the best route that they cover, whenever the mod
     price = visitors.lowest_covered_price(wallets)
     expect price_on_passes(group) == price
     world.expect_early_walks(group, wallets)
-    expect group.has_passes() != group.travelers.any(it => it.needs().has(:entry_permit))
+    expect group.has_passes() != group.needs().any(own => own.has(:entry_permit))
 
     waited += Int(price is not none and not wallets.cover(best.0, start))
     waited_for_dearer += Int(price is some(found) and found > best)
@@ -424,12 +429,13 @@ type Rank = (Int, Int, Int, Int)
 fn rank(price: Price, halves: Int) -> Rank { (price.0, -halves, price.1, price.2) }
 fn halves(stay: Booking) -> Int { (stay.until - stay.from).seconds() / 1800 }
 
-// Where a traveler is, and how many half hours of their stay they've had.
-data Progress { here: Int, stayed: Int = 0, is_over: Bool = false }
+// Where a traveler is, how many half hours of their stay they've had, and the day of their first
+// entry, if they need permits.
+data Progress { here: Int, stayed: Int = 0, is_over: Bool = false, first_day: Int = 0 }
 
 // The model for beds. Each half hour, a traveler waits, adds to their stay or sets off along a
 // link.
-fn Visitors.best_rank(self, wish: Wish) -> Rank? {
+fn Visitors.best_rank(self, wish: Wish, wallets: Wallets? = none) -> Rank? {
   var ways = List.filled(2 * @end + 8, Map<Progress, Price>())
   ways[2 * @start][Progress { here: 0 }] = (0, 0, 0)
   for half in 2 * @start..2 * @end {
@@ -450,7 +456,9 @@ fn Visitors.best_rank(self, wish: Wish) -> Rank? {
         if is_shut(@world.areas[there].shut, arrives / 2) { continue }
         if any walking in half..arrives { is_shut(link.shut, walking / 2) } { continue }
         total = @world.price_after(price, link, was.here, there)
-        moves.push((arrives, Progress { ..broken_off, here: there }, total))
+        is_first_entry = wallets is not none and price.0 == 0 and total.0 == 1
+        first_day = if is_first_entry { half / 48 } else { was.first_day }
+        moves.push((arrives, Progress { ..broken_off, here: there, first_day }, total))
       }
 
       for (then, next, total) in moves {
@@ -461,6 +469,7 @@ fn Visitors.best_rank(self, wish: Wish) -> Rank? {
 
   ways[2 * @end]
     .filter_map((last, price) => {
+      if wallets is some(held) and not held.cover(price.0, last.first_day * 24) { return none }
       if last.here == @gate and last.stayed > 0 { rank(price, last.stayed) } else { none }
     })
     .min()
@@ -508,4 +517,31 @@ test "the search finds a route with a stay whenever a model does, and one that's
   }
 
   expect found > 1_000 and dearer > 300 and cut_by_a_minute > 10
+}
+
+test "a group with permits gets the best stay that they cover, and is told why if there's none" {
+  set_time_limit(120s)
+  var rng = random.new(6), waited = 0, without_papers = 0
+  for _ in 0..4_000 {
+    var visitors = random_visitors(edit rng)
+    visitors.end += rng.below(24)
+    (wish, wallets) = (random_wish(edit rng, visitors), random_wallets(edit rng))
+    if not visitors.world.areas.any(area => area.is_landside) { continue }
+
+    covered = visitors.best_rank(wish, wallets)
+    var (group, layover) = visitors.in_tokyo(wallets)
+    group.book_beds(wish.booking(tokyo_midnight()), edit layover, []) catch e {
+      best = visitors.best_rank(wish)
+      expect covered is none and e.code == if best is none { "no_route" } else { "no_papers" }
+      without_papers += Int(best is not none)
+      continue
+    }
+
+    stay = group.bed.booking() else panic("it was booked")
+    price = price_on_passes(group) else panic("it has passes")
+    expect rank(price, halves(stay)) == covered
+    waited += Int(not wallets.cover(price.0, visitors.start))
+  }
+
+  expect waited > 50 and without_papers > 100
 }

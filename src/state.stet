@@ -29,9 +29,9 @@ pub PartyIndexes is store.Indexes<Text, Party> {
     }
 
     @departure.add(party.flights.departure.at)
-    needs = party.travelers().flat_map(traveler => traveler.needs())
+    needs = party.groups.flat_map(group => group.needs())
     for need in Need.all {
-      if needs.has(need) { @need.add((need.name, party.flights.departure.at)) }
+      if needs.any(own => own.has(need)) { @need.add((need.name, party.flights.departure.at)) }
     }
 
     for number in party.unpromised_permits() { @unpromised_permit.add(number) }

@@ -79,6 +79,7 @@ pub PartyView is Json
 pub fn of_party(id: Str, party: Party) -> PartyView {
   var travelers = List<TravelerView>()
   for group in party.groups {
+    needs = group.needs()
     for i, traveler in group.travelers {
       travelers.push(TravelerView {
         id: traveler.id,
@@ -87,7 +88,7 @@ pub fn of_party(id: Str, party: Party) -> PartyView {
         documents: traveler.documents,
         seen_in: group.seen_in,
         entered_on: traveler.journey.entered_on?.document,
-        needs: traveler.needs(),
+        needs: needs[i],
         passes: traveler.journey.passes.map(of_pass),
       })
     }
@@ -130,7 +131,13 @@ pub data PartySummary {
 pub PartySummary is Json
 
 pub fn summary(id: Str, party: Party) -> PartySummary {
-  travelers =
-    party.travelers().map(it => TravelerSummary { id: it.id, name: it.name, needs: it.needs() })
+  var travelers = List<TravelerSummary>()
+  for group in party.groups {
+    needs = group.needs()
+    for i, traveler in group.travelers {
+      travelers.push(TravelerSummary { id: traveler.id, name: traveler.name, needs: needs[i] })
+    }
+  }
+
   PartySummary { id, arrival: party.flights.arrival, departure: party.flights.departure, travelers }
 }
