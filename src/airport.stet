@@ -27,7 +27,16 @@ pub type Side = airside | landside
 pub data Closing { from: TimeOfDay, until: TimeOfDay }
 pub type Closings = List<Closing> where it.size <= 6
 
-pub data Area { id: Id, terminal: Label, side: Side, escorted: Bool = false, closed: Closings = [] }
+pub type BedCount = Int where 0 <= it <= 5_000
+
+pub data Area {
+  id: Id,
+  terminal: Label,
+  side: Side,
+  escorted: Bool = false,
+  closed: Closings = [],
+  beds: BedCount = 0,
+}
 
 // Some documents don't let their holder make such a change without an escort.
 pub fn Area.changes_terminal_airside(self, next: Area) -> Bool {
@@ -72,6 +81,9 @@ pub fn Airport.area(self, id: Str) -> read Area? {
 
   @areas.first_where(area => area.id == id)
 }
+
+// An area that isn't in the tables has none.
+pub fn Airport.beds_in(self, area: Str) -> BedCount { @area(area)?.beds else 0 }
 
 pub fn Airport.local_zone(self) -> zone.Zone {
   tzdata.load(@time_zone) else panic("the tables' time zone was validated")

@@ -1,9 +1,21 @@
 // The beds that are booked for a group, and the stay that they're booked for.
-import ./airport { Id }
+import json { Json }
+import ./airport { Airport, Id, invalid }
 import ./route { Leg }
 
 // A bed each for everyone in a group. It includes `from`, and not `until`.
 pub data Booking { area: Id, from: Moment, until: Moment }
+pub Booking is Json
+
+// Fails with 400 unless staff may ask for this.
+pub fn Booking.validate(self, tables: Airport) {
+  if tables.area(@area) is none { fail invalid("area", "isn't an area") }
+  if @until <= @from { fail invalid("until", "isn't after from") }
+}
+
+pub fn Booking.covers(self, other: Booking) -> Bool {
+  @area == other.area and @from <= other.from and other.until <= @until
+}
 
 // The part that can count toward a stay, which leaves out the past and the last two hours before
 // the flight.
@@ -37,4 +49,26 @@ pub fn Bed.booking(self) -> read Booking? {
 pub fn Bed.cut_to(self, legs: [Leg], now: Moment) -> Bed {
   booking = @booking() else return self
   :booked(booking.clipped(now, booking.until).stay_on(legs) else return :not_booked)
+}
+
+// Some of an area's beds, for a period.
+pub data Hold { beds: Size, from: Moment, until: Moment }
+
+// The most beds that are held at any one moment from `from` up to `until`.
+pub fn most_at_once(holds: [Hold], from: Moment, until: Moment) -> Int {
+  var changes = List<(Moment, Int)>()
+  for hold in holds {
+    (starts, ends) = (max(hold.from, from), min(hold.until, until))
+    if starts < ends { changes.extend([(starts, hold.beds), (ends, -hold.beds)]) }
+  }
+
+  // At one moment, the beds that come free sort before those that are taken.
+  changes.sort()
+  var held = 0, most = 0
+  for (_, change) in changes {
+    held += change
+    most = max(most, held)
+  }
+
+  most
 }

@@ -24,3 +24,21 @@ test "a stay is the longest unbroken time in the area, and the first of two that
   expect hotel("01T14:00", "01T20:10").stay_on(legs) is none
   expect hotel("01T13:00", "01T11:00").stay_on(legs) is none
 }
+
+type Tick = Int where 0 <= it <= 9
+
+fn tick(n: Tick) -> Moment { Moment.from_seconds(n) }
+
+test "the most beds at once is the largest count at any moment of the period" (
+  drawn: List<(Tick, Tick, Tick)>,
+  from: Tick,
+  until: Tick,
+) {
+  holds = drawn.map(((beds, starts, ends)) => Hold { beds, from: tick(starts), until: tick(ends) })
+  var most = 0
+  for now in from..until {
+    most = max(most, drawn.filter(it => it.1 <= now < it.2).sum(it => it.0))
+  }
+
+  expect most_at_once(holds, tick(from), tick(until)) == most
+}

@@ -5,6 +5,7 @@ part proofs/desk
 import error
 import server/saved_state { Tx }
 import ./airport { Code, Id }
+import ./beds { Booking }
 import ./border { may_cross }
 import ./group { Group, Rework, Traveler }
 import ./history { Cause, Change, Event }
@@ -95,6 +96,24 @@ pub fn hand_over(edit state: State, tx: Tx, id: Str, child: Str, adult: Str) -> 
   var layover = Layover(state.airport(), party.flights, this_minute(tx)), reworked = copy party
   reworked.hand_over(id, child, adult, edit layover, state.permits)
   save(edit state, tx, id, reworked, :handed_over, history.changes(party, reworked))
+}
+
+// Books beds for a traveler's group, in place of any that it had. If none are `wanted`, it gives
+// them up.
+pub fn set_beds(edit state: State, tx: Tx, id: Str, traveler: Str, wanted: Booking?) -> Outcome {
+  party = find(state, id)
+  var layover = Layover(state.airport(), party.flights, this_minute(tx)), reworked = copy party
+  reworked.set_beds(id, traveler, wanted, edit layover, state.permits)
+  outcome = save(edit state, tx, id, reworked, :bed, history.changes(party, reworked))
+  check_beds(state, reworked, party)
+  outcome
+}
+
+// Fails with 409, and so undoes the change, if the party that it saved has overfilled an area.
+fn check_beds(state: State, saved: Party, earlier: Party) {
+  if not state.has_beds_for(saved, earlier) {
+    fail error.conflict("There aren't enough free beds throughout the stay.", code: "no_beds")
+  }
 }
 
 // Amends the passes that the tables or the register of permits no longer allow, and takes the party

@@ -6,7 +6,7 @@ import ./group { Traveler }
 import ./journey { Pass }
 import ./party { Party }
 
-pub type Cause = registered | rebooked | scanned | reviewed | new_documents | handed_over
+pub type Cause = registered | rebooked | scanned | reviewed | new_documents | handed_over | bed
 pub Cause is Json
 
 pub type Action = issued | amended | withdrawn | scanned

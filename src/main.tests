@@ -614,15 +614,13 @@ fn leaving(departs: Str) -> Flights { flights("01T18:00", departs) }
 // One traveler's passes in March 2027, as in "hotel 01T18:30 02T04:20".
 fn periods(party: Reply, traveler: Int = 0) -> List<Text> {
   passes = "travelers.{traveler}.passes"
-  List.filled_by(party.int_at("{passes}.size"), i => {
-    [
-      party.text_at("{passes}.{i}.area"),
-      party.text_at("{passes}.{i}.from"),
-      party.text_at("{passes}.{i}.until"),
-    ]
-      .map(text => text.replace("2027-03-", "").replace(":00.000Z", ""))
-      .join(" ")
-  })
+  List.filled_by(party.int_at("{passes}.size"), i => period(party, "{passes}.{i}"))
+}
+
+fn period(reply: Reply, path: Str) -> Text {
+  ["area", "from", "until"]
+    .map(field => reply.text_at("{path}.{field}").replace("2027-03-", "").replace(":00.000Z", ""))
+    .join(" ")
 }
 
 // Ann's only passport ends on the day of her first onward flight.
@@ -874,6 +872,216 @@ test "closing a party that's in the country lets its documents in again" with sc
   })
 }
 
+// An airport whose hotel has three beds, and is ten minutes from the hall.
+const hotel_tables: Str = `
+  {
+    "time_zone": "UTC",
+    "areas": [
+      {"id": "pier-a", "terminal": "1", "side": "airside", "closed": [{"from": "23:00", "until": "05:00"}]},
+      {"id": "pier-b", "terminal": "2", "side": "airside", "closed": [{"from": "23:00", "until": "05:00"}]},
+      {"id": "hall", "terminal": "1", "side": "landside"},
+      {"id": "hotel", "terminal": "1", "side": "landside", "beds": 3}],
+    "links": [
+      {"id": "bus", "from": "pier-a", "to": "pier-b", "minutes": 20, "escorted": true},
+      {"id": "in", "from": "pier-a", "to": "hall", "minutes": 30},
+      {"id": "out", "from": "hall", "to": "pier-b", "minutes": 40},
+      {"id": "shuttle", "from": "hall", "to": "hotel", "minutes": 10}],
+    "documents": [
+      {"kind": "passport", "issuer": "CAN", "transit": "alone", "entry": "free"},
+      {"kind": "passport", "transit": "alone", "entry": "with_permit"}]
+  }
+  `
+
+// An adult and their children, each with a passport of their own that needs no permit.
+fn canadians(id: Str, children: [Str] = []) -> Adult {
+  Adult {
+    ..adult(id, canadian_passport(id)),
+    children: children.map(it => Child { id: it, name: it, documents: [canadian_passport(it)] }),
+  }
+}
+
+fn canadian_passport(holder: Str) -> Document {
+  Document { ..passport("CAN"), number: holder.upper_ascii() }
+}
+
+fn strand(agent: TestClient, adults: List<Adult>) -> Reply {
+  register(agent, leaving("02T12:00"), adults)
+}
+
+fn bed_path(party: Reply, traveler: Str) -> Text { "{path_of(party)}/travelers/{traveler}/bed" }
+
+fn book(
+  agent: TestClient,
+  party: Reply,
+  traveler: Str,
+  from: Str = "01T18:00",
+  until: Str = "02T09:00",
+  area: Str = "hotel",
+) -> Reply {
+  agent.put(
+    bed_path(party, traveler),
+    json.object().put("area", area).put("from", at(from)).put("until", at(until)).finish(),
+  )
+}
+
+// One traveler's booking, written as `periods` writes a pass, or "" if they have none.
+fn bed(party: Reply, traveler: Int = 0) -> Text {
+  if not party.json_at("travelers.{traveler}").contains(`"bed":`) { return "" }
+  period(party, "travelers.{traveler}.bed")
+}
+
+fn ann_raj_and_bo() -> List<Adult> { [canadians("ann", ["raj"]), canadians("bo")] }
+
+// Returns the party once Ann and Raj have two of the hotel's beds.
+fn book_ann(agent: TestClient) -> Reply { book(agent, strand(agent, ann_raj_and_bo()), "ann") }
+
+test "a family that's booked spends the night at the hotel, and the rest of its party doesn't"
+    with scenarios {
+  with_server(() => {
+    agent = open_desk(hotel_tables)
+    party = strand(agent, ann_raj_and_bo())
+    for traveler in 0..3 {
+      expect periods(party, traveler)[1] == "hall 01T18:30 02T04:20"
+    }
+
+    booked = book(agent, party, each("ann", "raj"))
+    for traveler in 0..2 {
+      expect periods(booked, traveler) == [
+        "pier-a 01T18:00 01T18:00",
+        "hall 01T18:30 01T18:30",
+        "hotel 01T18:40 02T09:00",
+        "hall 02T09:10 02T09:10",
+        "pier-b 02T09:50 02T12:00",
+      ]
+      expect bed(booked, traveler) == "hotel 01T18:40 02T09:00"
+    }
+
+    expect booked.json_at("travelers.2") == party.json_at("travelers.2") and bed(booked, 2) == ""
+    history = agent.get("{path_of(party)}/history")
+    expect history.text_at("events.1.cause") == "bed"
+      and changes(history, "events.1.changes") == changes(booked)
+
+    // Their own beds count as free.
+    expect bed(book(agent, party, "ann", until: "02T09:30")) == "hotel 01T18:40 02T09:30"
+  })
+}
+
+test "a booking is refused unless it has beds throughout, and of twelve at once one gets the last"
+    with scenarios {
+  with_server(() => {
+    agent = open_desk(hotel_tables)
+    _ = book_ann(agent)
+    party = strand(agent, [canadians("cy", ["di"])])
+    refused = book(agent, party, "cy", "01T22:00")
+    expect refused.status() == 409 and refused.text_at("error") == "no_beds"
+    expect book(agent, party, "cy", area: "hall").text_at("error") == "no_beds"
+    expect agent.get(path_of(party)).json_at("travelers") == party.json_at("travelers")
+    expect agent.get("{path_of(party)}/history").int_at("events.size") == 1
+
+    morning = book(agent, party, "cy", "02T09:00", "02T11:00")
+    expect bed(morning) == "hotel 02T09:00 02T10:00"
+      and periods(morning)[2] == "hotel 01T18:40 02T10:00"
+
+    alone = List.filled_by(12, _ => strand(agent, [canadians("lee")]))
+    replies = simulate(only: [], () => {
+      tasks.map_index(12, i => book(agent, alone[i], "lee", "01T22:00", "02T06:00"))
+    })
+
+    expect replies.count(reply => reply.status() == 200) == 1
+    expect replies.count(reply => reply.status() == 409 and reply.contains("no_beds")) == 11
+  })
+}
+
+test "a rebooking cuts a booking, and only staff lengthen it" with scenarios {
+  with_server(() => {
+    agent = open_desk(hotel_tables)
+    party = book_ann(agent)
+    scan_next(agent, party, "01T18:30", ann_raj_and_bo())
+    scan_next(agent, party, "01T18:40", ann_raj_and_bo())
+
+    wait_until("01T20:00")
+    sooner = rebook(agent, party, leaving("02T07:00"))
+    expect bed(sooner) == "hotel 01T20:00 02T05:00"
+      and periods(sooner).last() == "pier-b 02T05:50 02T07:00"
+    expect bed(rebook(agent, party, leaving("03T12:00")), 1) == "hotel 01T20:00 02T05:00"
+
+    longer = book(agent, party, "ann", until: "03T09:00")
+    expect bed(longer) == "hotel 01T20:00 03T09:00"
+    for traveler, id in ["ann", "raj"] {
+      expect longer.json_at("travelers.{traveler}.passes.2.crossing.document")
+        == json.encode(canadian_passport(id).id())
+    }
+  })
+}
+
+// Waits until `when`, and scans the first adult's next pass.
+fn scan_next(agent: TestClient, party: Reply, when: Str, adults: List<Adult>) {
+  wait_until(when)
+  pass = agent.get(path_of(party)).int_at("travelers.0.passes.1.number")
+  expect scan_first(agent, party, pass, adults).status() == 200
+}
+
+test "entering for a bed takes a permit, which comes free when the bed is given up" with scenarios {
+  with_server(() => {
+    (agent, day) = (open_desk(hotel_tables), flights("02T08:00", "02T20:00"))
+    eve = register(agent, day, [adult("eve", x1())])
+    booked = book(agent, eve, "eve", "02T09:00", "02T17:00")
+    expect areas(eve) == "pier-a pier-b"
+      and booked.text_at("travelers.0.passes.1.crossing.permit") == "V1"
+    expect periods(booked)[2] == "hotel 02T08:40 02T17:00"
+      and bed(booked) == "hotel 02T09:00 02T17:00"
+
+    rival = register(agent, day, [adult("joe", passport("IND", [permit("V1")]))])
+    refused = book(agent, rival, "joe", "02T09:00", "02T17:00", area: each("hotel", "hall"))
+    expect refused.status() == 409 and refused.text_at("error") == "no_papers"
+    expect areas(agent.get(path_of(rival))) == "pier-a pier-b"
+
+    given_up = agent.delete(bed_path(eve, "eve"))
+    expect periods(given_up) == periods(eve) and bed(given_up) == ""
+    expect agent.get("{path_of(eve)}/history").text_at("events.2.cause") == "bed"
+    expect book(agent, rival, "joe", "02T09:00", "02T17:00").status() == 200
+  })
+}
+
+test "a booking with no route left is cancelled, and is a need until it's given up" with scenarios {
+  with_server(() => {
+    agent = open_desk(hotel_tables)
+    party = book(agent, strand(agent, [canadians("fay")]), "fay")
+    sooner = rebook(agent, party, leaving("01T20:00"))
+    expect areas(sooner) == "pier-a pier-b" and bed(sooner) == ""
+    expect needs(sooner) == `["bed","escort"]`
+    expect listed(agent.get("/parties?need=bed")) == [party.text_at("id")]
+
+    refused = book(agent, party, "fay")
+    expect refused.status() == 409 and refused.text_at("error") == "no_route"
+    expect book(agent, party, "fay", area: "spa").status() == 400
+    expect book(agent, party, "fay", "01T22:00", "01T22:00").status() == 400
+    expect book(agent, party, "gus").status() == 404
+    expect needs(agent.get(path_of(party))) == `["bed","escort"]`
+
+    // Planning her again from now would amend her passes.
+    wait_until("01T18:10")
+    given_up = agent.delete(bed_path(party, "fay"))
+    expect changes(given_up).is_empty() and needs(given_up) == `["escort"]`
+    expect listed(agent.get("/parties?need=bed")).is_empty()
+  })
+}
+
+test "someone waits for their permit on the way to a bed, and has no need once the night is over"
+    with scenarios {
+  with_server(() => {
+    agent = open_desk(hotel_tables.replace("23:00", "01:00"))
+    ivy = [adult("ivy", passport("IND", [Permit { ..permit("V1"), valid_from: march(2) }]))]
+    party = book(agent, register(agent, flights("01T22:00", "02T12:00"), ivy), "ivy", "01T22:00")
+    expect periods(party)[0] == "pier-a 01T22:00 02T00:00"
+      and bed(party) == "hotel 02T00:40 02T09:00"
+
+    for when in ["02T00:30", "02T00:40", "02T09:10"] { scan_next(agent, party, when, ivy) }
+    morning = agent.get(path_of(party))
+    expect areas(morning) == "hall pier-b" and bed(morning) == "" and needs(morning) == "[]"
+  })
+}
+
 // This runs many times, each with a different fault: a crash, a power loss, a full disk or a failed
 // sync, at each write and sync in turn.
 test "whatever fails, an entry and its permit are saved together, and a retry counts once"
@@ -897,7 +1105,7 @@ fn set_up_staff(name: Str) -> Customer {
   boss = log_in("boss")
   with_every_field = tables_json
     .replace(`"minutes": 20`, `"minutes": 20, "one_way": true`)
-    .replace(`"side": "landside"`, `"side": "landside", "escorted": true`)
+    .replace(`"side": "landside"`, `"side": "landside", "escorted": true, "beds": 5`)
   expect boss.put("/tables", with_every_field).status() == 204
   _ = add_agent(boss, name)
   _ = boss.delete("/staff/{add_agent(boss, "{name}-temp")}")
@@ -928,6 +1136,9 @@ fn set_up_staff(name: Str) -> Customer {
   _ = rebook(agent, party, flights("01T09:00", "02T07:00"))
   _ = set_documents(agent, party, "bo", [passport("FREE")])
   _ = hand_over(agent, party, "kid", "ann")
+  expect book(agent, party, "bo", area: "hall").status() == 200
+  _ = agent.delete(bed_path(party, "bo"))
+  expect book(agent, party, "ann", area: "hall").status() == 200
   expect scan_first(agent, party, 3, adults).status() == 200
   Customer { people: [boss, agent], refused: [(agent, "PUT /tables"), (agent, "/staff/*")] }
 }
@@ -956,6 +1167,7 @@ test "neither a stranger nor a former agent can tell that a party exists" with s
     for outsider in [anonymous(), former] {
       _ = scan(outsider, party, 1)
       _ = hand_over(outsider, party, "kid", "ann")
+      _ = book(outsider, party, "ann", area: "hall")
     }
   })
 }

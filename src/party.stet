@@ -4,6 +4,7 @@ part proofs/party
 import error
 import tzdata
 import ./airport { Airport, Code, Id }
+import ./beds { Booking, Hold }
 import ./group { Group, Rework, Traveler }
 import ./layover { Flights, Layover }
 import ./papers { Document, DocumentId, Entry, Permit }
@@ -159,6 +160,29 @@ pub spec fn Party.is_inside_on(self, document: DocumentId) -> Bool {
   }
 }
 
+// The beds that the party's groups have booked in an area.
+pub fn Party.holds_in(self, area: Str) -> List<Hold> {
+  @groups.filter_map(group => {
+    booking = try group.bed.booking()
+    if booking.area != area { return none }
+    Hold { beds: group.travelers.size, from: booking.from, until: booking.until }
+  })
+}
+
+// The bookings that take any bed which their group didn't have in `earlier`.
+pub fn Party.new_bookings(self, earlier: Party?) -> List<Booking> {
+  var found = List<Booking>()
+  for i, group in @groups {
+    booking = group.bed.booking() else continue
+    was_held = earlier?.groups.get(i) is some(was)
+      and group.travelers.size <= was.travelers.size
+      and was.bed.booking()?.covers(booking) == true
+    if not was_held { found.push(booking) }
+  }
+
+  found
+}
+
 // Fails with 400 unless each traveler and each permit is listed once.
 pub fn Party.validate(self) {
   claim if succeeds { @lists_once() }
@@ -219,6 +243,27 @@ pub fn Party.rework(edit self, id: Str, edit layover: Layover, register: Registe
   for edit group in @groups {
     group.rework(edit layover, taken, how)
     proof permitted_has_permits(group, layover, taken, id, register)
+  }
+}
+
+// Books beds for one traveler's group, or else gives them up. The other groups stay as they are.
+pub fn Party.set_beds(
+  edit self,
+  id: Str,
+  traveler: Str,
+  wanted: Booking?,
+  edit layover: Layover,
+  register: Register,
+) {
+  proved require layover.flights == @flights
+
+  (group, _) = @locate(traveler)
+  taken = @taken_permits(id, register)
+  if wanted is some(booking) {
+    booking.validate(layover.tables)
+    @groups[group].book_beds(booking, edit layover, taken)
+  } else {
+    @groups[group].give_up_beds(edit layover, taken)
   }
 }
 

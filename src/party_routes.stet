@@ -4,6 +4,7 @@ import json { Json }
 import server/http { Request, Response, SignedIn }
 import server/verbs { Verbs }
 import ./airport { Id, Label }
+import ./beds { Booking }
 import ./desk
 import ./group { Group, Need, Traveler }
 import ./layover { Flight, Flights }
@@ -25,6 +26,8 @@ pub fn add_routes(edit router: http.Router<Text>) {
     group.write("POST /parties/:id/scans", scan)
     group.write("PUT /parties/:id/travelers/:traveler/documents", set_documents)
     group.write("PUT /parties/:id/travelers/:traveler/adult", hand_over)
+    group.write("PUT /parties/:id/travelers/:traveler/bed", book_beds)
+    group.write("DELETE /parties/:id/travelers/:traveler/bed", give_up_beds)
   })
 }
 
@@ -136,6 +139,24 @@ fn hand_over(
 ) -> Response {
   database.write(request, caller, (state, tx) => {
     http.json_of(200, views.of_outcome(desk.hand_over(edit state, tx, id, traveler, sent.adult)))
+  })
+}
+
+fn book_beds(
+  caller: SignedIn<Text>,
+  request: Request,
+  id: Str,
+  traveler: Str,
+  sent: Booking,
+) -> Response {
+  database.write(request, caller, (state, tx) => {
+    http.json_of(200, views.of_outcome(desk.set_beds(edit state, tx, id, traveler, sent)))
+  })
+}
+
+fn give_up_beds(caller: SignedIn<Text>, request: Request, id: Str, traveler: Str) -> Response {
+  database.write(request, caller, (state, tx) => {
+    http.json_of(200, views.of_outcome(desk.set_beds(edit state, tx, id, traveler, none)))
   })
 }
 

@@ -3,6 +3,7 @@ import error
 import server/saved_state { Tx }
 import server/store
 import ./airport { Airport, Code }
+import ./beds { Hold, most_at_once }
 import ./group { Need }
 import ./history { Change, Event }
 import ./papers { Document, DocumentId }
@@ -19,6 +20,7 @@ pub data PartyIndexes {
   need: store.Index<(Text, Moment)>,
   unpromised_permit: store.Index<Text>,
   inside_on: store.Index<DocumentId>,
+  beds_in: store.Index<(Text, Moment)>,
 }
 
 pub PartyIndexes is store.Indexes<Text, Party> {
@@ -32,6 +34,10 @@ pub PartyIndexes is store.Indexes<Text, Party> {
     needs = party.groups.flat_map(group => group.needs())
     for need in Need.all {
       if needs.any(own => own.has(need)) { @need.add((need.name, party.flights.departure.at)) }
+    }
+
+    for group in party.groups {
+      if group.bed is :booked(booking) { @beds_in.add((booking.area, party.flights.departure.at)) }
     }
 
     for number in party.unpromised_permits() { @unpromised_permit.add(number) }
@@ -121,6 +127,26 @@ pub spec fn State.is_nobody_inside_on(self, documents: [Document], own: Str) -> 
       every document in documents { not party.is_inside_on(document.id()) }
     }
   }
+}
+
+// The most beds that are booked in an area at any one moment from `from` up to `until`.
+pub fn State.most_booked(self, area: Str, from: Moment, until: Moment) -> Int {
+  // No booking lasts beyond its party's flight.
+  var holds = List<Hold>()
+  for row in @parties.all_by(it => it.beds_in).under(area).from((area, from)) {
+    holds.append(row.read(party => party.holds_in(area)))
+  }
+
+  most_at_once(holds, from, until)
+}
+
+// Whether the areas have all the beds that are booked, wherever `party` takes any that it didn't
+// have `earlier`. It has to be saved already.
+pub fn State.has_beds_for(self, party: Party, earlier: Party?) -> Bool {
+  party.new_bookings(earlier).all(booking => {
+    @tables.read(tables_key, tables => tables.beds_in(booking.area)) is some(beds)
+      and @most_booked(booking.area, booking.from, booking.until) <= beds
+  })
 }
 
 // What the party's latest event did to its passes, if that event was added since `before`.

@@ -1,6 +1,7 @@
 // What clients are sent. These types are apart from the stored ones, so that either can change.
 import json { Json }
 import ./airport { Code, Id, Label, Side }
+import ./beds { Booking }
 import ./desk { Outcome }
 import ./group { Need, Traveler }
 import ./history { Action, Cause, Change, Event }
@@ -61,6 +62,7 @@ pub data TravelerView {
   documents: Documents,
   seen_in: Id?,
   entered_on: DocumentId?,
+  bed: Booking?,
   needs: List<Need>,
   passes: List<PassView>,
 }
@@ -88,6 +90,7 @@ pub fn of_party(id: Str, party: Party) -> PartyView {
         documents: traveler.documents,
         seen_in: group.seen_in,
         entered_on: traveler.journey.entered_on?.document,
+        bed: group.bed.booking(),
         needs: needs[i],
         passes: traveler.journey.passes.map(of_pass),
       })
