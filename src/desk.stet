@@ -13,7 +13,7 @@ import ./layover { Flight, Flights, Layover, too_late }
 import ./papers { DocumentId, Documents, Entry, Permit }
 import ./party { Party, has_permits }
 import ./permits { Register, is_beyond }
-import ./state { State, keeps_entries, keeps_numbers, supervisor }
+import ./state { State, keeps_entries, keeps_numbers, minute_of, supervisor }
 
 pub fn find(state: State, id: Str) -> Party { error.found(state.parties.get(id)) }
 
@@ -409,4 +409,4 @@ fn save(
   Outcome { id, party, changes }
 }
 
-fn this_minute(tx: Tx) -> Moment { Moment.from_seconds(tx.now.seconds().floor_div(60) * 60) }
+fn this_minute(tx: Tx) -> Moment { minute_of(tx.now) }

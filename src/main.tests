@@ -930,6 +930,11 @@ fn bed(party: Reply, traveler: Int = 0) -> Text {
   period(party, "travelers.{traveler}.bed")
 }
 
+// How many of the hotel's beds are free throughout a period.
+fn free(agent: TestClient, from: Str = "01T18:00", until: Str = "02T12:00") -> Int {
+  agent.get("/beds?from={at(from)}&until={at(until)}").int_at("areas.0.free")
+}
+
 fn ann_raj_and_bo() -> List<Adult> { [canadians("ann", ["raj"]), canadians("bo")] }
 
 // Returns the party once Ann and Raj have two of the hotel's beds.
@@ -957,6 +962,8 @@ test "a family that's booked spends the night at the hotel, and the rest of its 
     }
 
     expect booked.json_at("travelers.2") == party.json_at("travelers.2") and bed(booked, 2) == ""
+    expect free(agent, "01T20:00", "02T06:00") == 1
+    expect listed(agent.get("/parties?beds_in=hotel")) == [party.text_at("id")]
     history = agent.get("{path_of(party)}/history")
     expect history.text_at("events.1.cause") == "bed"
       and changes(history, "events.1.changes") == changes(booked)
@@ -1050,7 +1057,7 @@ test "a booking with no route left is cancelled, and is a need until it's given 
     sooner = rebook(agent, party, leaving("01T20:00"))
     expect areas(sooner) == "pier-a pier-b" and bed(sooner) == ""
     expect needs(sooner) == `["bed","escort"]`
-    expect listed(agent.get("/parties?need=bed")) == [party.text_at("id")]
+    expect listed(agent.get("/parties?need=bed")) == [party.text_at("id")] and free(agent) == 3
 
     refused = book(agent, party, "fay")
     expect refused.status() == 409 and refused.text_at("error") == "no_route"
@@ -1079,6 +1086,37 @@ test "someone waits for their permit on the way to a bed, and has no need once t
     for when in ["02T00:30", "02T00:40", "02T09:10"] { scan_next(agent, party, when, ivy) }
     morning = agent.get(path_of(party))
     expect areas(morning) == "hall pier-b" and bed(morning) == "" and needs(morning) == "[]"
+  })
+}
+
+test "staff see each area's free beds from now on, and who has booked there" with scenarios {
+  with_server(() => {
+    agent = open_desk(hotel_tables.replace(`"id": "pier-b",`, `"id": "pier-b", "beds": 5000,`))
+    (later, sooner) =
+      (strand(agent, ann_raj_and_bo()), register(agent, overnight(), [canadians("cy")]))
+    _ = book(agent, later, "ann", until: "02T02:00")
+    _ = book(agent, later, "bo", "02T02:00")
+    _ = book(agent, sooner, "cy", "02T01:00")
+    expect agent.get("/beds?from={at("01T18:00")}&until={at("02T12:00")}").json_at("areas")
+      == `[{"area":"pier-b","beds":5000,"free":5000},{"area":"hotel","beds":3,"free":0}]`
+    expect listed(agent.get("/parties?beds_in=hotel"))
+      == [sooner.text_at("id"), later.text_at("id")]
+    expect listed(agent.get("/parties?beds_in=pier-b")).is_empty()
+
+    expect log_in("boss").put("/tables", hotel_tables).status() == 204
+    expect free(agent, until: "01T18:40") == 3 and free(agent, until: "02T01:00") == 1
+    expect free(agent, "02T02:00") == 1 and free(agent, "02T05:00") == 2
+    wait_until("02T05:00")
+    expect free(agent) == 2 and free(agent, until: "02T05:00") == 3
+
+    noon = at("02T12:00")
+    for query in ["", "from={noon}", "until={noon}", "from={noon}&until={noon}", "from=&until="] {
+      expect agent.get("/beds?{query}").status() == 400
+    }
+
+    expect agent.get("/parties?beds_in=hotel&need=bed").status() == 400
+    too_many = hotel_tables.replace(`"beds": 3`, each(`"beds": 5001`, `"beds": -1`))
+    expect log_in("boss").put("/tables", too_many).status() == 400
   })
 }
 

@@ -3,14 +3,14 @@ import error
 import json { Json }
 import server/http { Request, Response, SignedIn }
 import server/verbs { Verbs }
-import ./airport { Id, Label }
+import ./airport { Id, Label, invalid }
 import ./beds { Booking }
 import ./desk
 import ./group { Group, Need, Traveler }
 import ./layover { Flight, Flights }
 import ./papers { DocumentId, Documents }
 import ./party { Party }
-import ./state { database, supervisor }
+import ./state { database, minute_of, supervisor }
 import ./views { EventView, PartySummary, PartyView }
 
 pub fn add_routes(edit router: http.Router<Text>) {
@@ -18,6 +18,7 @@ pub fn add_routes(edit router: http.Router<Text>) {
   router.read("GET /parties/:id", show)
   router.write("DELETE /parties/:id", close)
   router.read("GET /parties/:id/history", show_history)
+  router.read("GET /beds", show_beds)
 
   // These may search for routes, which at the largest sizes takes near the usual limit of 250 ms.
   router.with(http.Options { max_body: 2_000_000, cpu: 1s }, group => {
@@ -36,23 +37,46 @@ fn show(_: SignedIn<Text>, request: Request, id: Str) -> PartyView {
 }
 
 type PageSize = Int where 1 <= it <= 200
-data Search is http.Query { need: Need?, from: Text = "", limit: PageSize = 50 }
+data Search is http.Query { need: Need?, beds_in: Id?, from: Text = "", limit: PageSize = 50 }
 data Parties is Json { parties: List<PartySummary>, next: Text? }
 
 // The soonest departure comes first.
 fn list(_: SignedIn<Text>, request: Request, search: Search) -> Parties {
   database.read(request, state => {
-    page = match search.need {
-      some(need) => state.parties
+    page = match (search.need, search.beds_in) {
+      (some(_), some(_)) => fail invalid("beds_in", "can't be given with need")
+      (none, some(area)) => state.parties
+        .all_by(it => it.beds_in)
+        .under(area)
+        .page(search.from, search.limit, (id, party) => views.summary(id, party))
+      (some(need), none) => state.parties
         .all_by(it => it.need)
         .under(need.name)
         .page(search.from, search.limit, (id, party) => views.summary(id, party))
-      none => state.parties
+      (none, none) => state.parties
         .all_by(it => it.departure)
         .page(search.from, search.limit, (id, party) => views.summary(id, party))
     }
 
     Parties { parties: page.items, next: page.next }
+  })
+}
+
+data BedsWanted is http.Query { from: Moment, until: Moment }
+data AreaBeds { area: Id, beds: Int, free: Int }
+data Beds is Json { areas: List<AreaBeds> }
+
+fn show_beds(_: SignedIn<Text>, request: Request, wanted: BedsWanted) -> Beds {
+  if wanted.until <= wanted.from { fail invalid("until", "isn't after from") }
+  from = max(wanted.from, minute_of(Clock.now()))
+  database.read(request, state => {
+    areas = state.airport().areas.filter(area => area.beds > 0).map(area => AreaBeds {
+      area: area.id,
+      beds: area.beds,
+      free: area.beds - state.most_booked(area.id, from, wanted.until),
+    })
+
+    Beds { areas }
   })
 }
 

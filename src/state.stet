@@ -15,6 +15,9 @@ pub const supervisor = 1
 
 const tables_key = "current"
 
+// The present time is taken to the minute.
+pub fn minute_of(now: Moment) -> Moment { Moment.from_seconds(now.seconds().floor_div(60) * 60) }
+
 pub data PartyIndexes {
   departure: store.Index<Moment>,
   need: store.Index<(Text, Moment)>,
