@@ -10,5 +10,5 @@ limits src/main.stet
   // Otherwise only a scan says that someone has been in the country.
   only src/group may use src/journey.Journey.record_exit
   only src/upgrade may use src/group.Group.record_exits
-  // It's for a party's id in a message. Names and papers have to stay out of the log.
+  // It's for a party's or an area's id in a message. Names and papers have to stay out of the log.
   only src/desk may use error.any_text

@@ -4,7 +4,7 @@ part proofs/desk
 
 import error
 import server/saved_state { Tx }
-import ./airport { Code, Id }
+import ./airport { Airport, Code, Id }
 import ./beds { Booking }
 import ./border { may_cross }
 import ./group { Group, Rework, Traveler }
@@ -95,7 +95,9 @@ pub fn hand_over(edit state: State, tx: Tx, id: Str, child: Str, adult: Str) -> 
   party = find(state, id)
   var layover = Layover(state.airport(), party.flights, this_minute(tx)), reworked = copy party
   reworked.hand_over(id, child, adult, edit layover, state.permits)
-  save(edit state, tx, id, reworked, :handed_over, history.changes(party, reworked))
+  outcome = save(edit state, tx, id, reworked, :handed_over, history.changes(party, reworked))
+  check_beds(state, reworked, party)
+  outcome
 }
 
 // Books beds for a traveler's group, in place of any that it had. If none are `wanted`, it gives
@@ -113,6 +115,20 @@ pub fn set_beds(edit state: State, tx: Tx, id: Str, traveler: Str, wanted: Booki
 fn check_beds(state: State, saved: Party, earlier: Party) {
   if not state.has_beds_for(saved, earlier) {
     fail error.conflict("There aren't enough free beds throughout the stay.", code: "no_beds")
+  }
+}
+
+// Replaces the airport's tables, unless they would take away beds that are booked.
+pub fn set_tables(edit state: State, tx: Tx, tables: Airport) {
+  short = state.area_short_of_beds(tables, this_minute(tx))
+  state.set_airport(tables, tx.now)
+
+  // This comes after any 400. A saved area's id is safe in a reply and in the log.
+  if short is some(area) {
+    fail error.conflict(
+      error.any_text("The area {area} would have fewer beds than are booked there."),
+      code: "beds_in_use",
+    )
   }
 }
 

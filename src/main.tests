@@ -6,7 +6,7 @@ import server/access_test { Customer }
 import server/request_search
 import server/scenarios { Reply, TestClient, anonymous, as_user, kill, power_loss, start, wait }
 import server/two_worlds
-import ./airport { Code }
+import ./airport { Airport, Code }
 import ./layover { Flights }
 import ./papers { Document, Permit }
 import ./samples { at, flights, march, passport, permit, tables_json }
@@ -1117,6 +1117,104 @@ test "staff see each area's free beds from now on, and who has booked there" wit
     expect agent.get("/parties?beds_in=hotel&need=bed").status() == 400
     too_many = hotel_tables.replace(`"beds": 3`, each(`"beds": 5001`, `"beds": -1`))
     expect log_in("boss").put("/tables", too_many).status() == 400
+  })
+}
+
+test "a child who's handed over gives up their bed, and needs a free one to join a booking"
+    with scenarios {
+  with_server(() => {
+    agent = open_desk(hotel_tables)
+    party = strand(agent, ann_raj_and_bo() + [canadians("gil", ["hal"])])
+    _ = book(agent, party, "ann")
+    full = book(agent, party, "bo")
+    expect free(agent) == 0 and listed(agent.get("/parties?beds_in=hotel")).size == 1
+    refused = hand_over(agent, party, "hal", "ann")
+    expect refused.status() == 409 and refused.text_at("error") == "no_beds"
+    expect agent.get(path_of(party)).json_at("travelers") == full.json_at("travelers")
+
+    with_bo = hand_over(agent, party, "raj", "bo")
+    expect with_bo.text_at("travelers.2.id") == "raj"
+      and bed(with_bo, 2) == "hotel 01T18:40 02T09:00"
+    with_gil = hand_over(agent, party, "raj", "gil")
+    expect with_gil.text_at("travelers.4.id") == "raj" and bed(with_gil, 4) == ""
+    expect periods(with_gil, 4) == periods(with_gil, 2)
+      and areas(with_gil, 4) == "pier-a hall pier-b"
+    expect bed(hand_over(agent, party, "hal", "ann"), 1) == "hotel 01T18:40 02T09:00"
+  })
+}
+
+test "a child who can't enter costs their new adult the booking, even if the hotel is full"
+    with scenarios {
+  with_server(() => {
+    agent = open_desk(hotel_tables.replace(`"beds": 3`, `"beds": 1`))
+    kid = Child { id: "kid", name: "Kid", documents: [passport("IND")] }
+    party = strand(agent, [canadians("bo"), Adult { ..canadians("gil"), children: [kid] }])
+    _ = book(agent, party, "bo")
+    handed = hand_over(agent, party, "kid", "bo")
+    expect needs(handed, 0) == `["bed"]` and needs(handed, 1) == `["entry_permit"]`
+    expect free(agent) == 1 and needs(hand_over(agent, party, "kid", "gil")) == `["bed"]`
+    expect needs(book(agent, party, "bo")) == "[]"
+  })
+}
+
+fn without_hotel() -> Text {
+  var tables = json.decode<Airport>(hotel_tables)
+  _ = (tables.areas.pop(), tables.links.pop())
+  json.encode(tables)
+}
+
+test "new tables can't take away booked beds, but can cut a stay, and closing a party frees them"
+    with scenarios {
+  with_server(() => {
+    agent = open_desk(hotel_tables)
+    party = book_ann(agent)
+    kill()
+    start([])
+
+    boss = log_in("boss")
+    one_bed = hotel_tables.replace(`"beds": 3`, `"beds": 1`)
+    for tables in [one_bed, without_hotel()] {
+      refused = boss.put("/tables", tables)
+      expect refused.status() == 409 and refused.text_at("error") == "beds_in_use"
+      expect refused.text_at("message").contains("hotel") and free(agent) == 1
+    }
+
+    expect boss.put("/tables", one_bed.replace("UTC", "Mars/Olympus")).status() == 400
+    smaller = hotel_tables
+      .replace(`"beds": 3`, `"beds": 2`)
+      .replace(`"minutes": 10`, `"minutes": 10, "closed": [{"from": "08:00", "until": "12:00"}]`)
+    expect boss.put("/tables", smaller).status() == 204
+    wait(1m)
+    reviewed = agent.get(path_of(party))
+    expect bed(reviewed) == "hotel 01T18:40 02T07:50"
+      and periods(reviewed).last() == "pier-b 02T08:40 02T12:00"
+    expect agent.delete(path_of(party)).status() == 204 and free(agent) == 2
+  })
+}
+
+test "a booking holds back new tables until its last minute has passed" with scenarios {
+  with_server(() => {
+    agent = open_desk(hotel_tables)
+    party = book_ann(agent)
+    wait_until("02T08:59")
+    expect log_in("boss").put("/tables", without_hotel()).status() == 409
+    wait_until("02T09:00")
+    expect log_in("boss").put("/tables", without_hotel()).status() == 204
+    wait(1m)
+    reviewed = agent.get(path_of(party))
+    expect bed(reviewed) == "" and needs(reviewed) == `["escort"]`
+  })
+}
+
+test "when smaller tables race with a booking, just one of them is taken" with scenarios {
+  with_server(() => {
+    (agent, boss) = (open_desk(hotel_tables), log_in("boss"))
+    party = strand(agent, ann_raj_and_bo())
+    replies = simulate(only: [], () => tasks.map_index(2, i => {
+      if i == 0 { book(agent, party, "ann") } else { boss.put("/tables", without_hotel()) }
+    }))
+
+    expect (replies[0].status(), replies[1].status()) is (200, 409) | (400, 204)
   })
 }
 

@@ -2,7 +2,7 @@
 import error
 import server/saved_state { Tx }
 import server/store
-import ./airport { Airport, Code }
+import ./airport { Airport, Code, Id }
 import ./beds { Hold, most_at_once }
 import ./group { Need }
 import ./history { Change, Event }
@@ -150,6 +150,17 @@ pub fn State.has_beds_for(self, party: Party, earlier: Party?) -> Bool {
     @tables.read(tables_key, tables => tables.beds_in(booking.area)) is some(beds)
       and @most_booked(booking.area, booking.from, booking.until) <= beds
   })
+}
+
+// An area that has more beds booked, at some moment from `now` on, than new `tables` would leave
+// it.
+pub fn State.area_short_of_beds(self, tables: Airport, now: Moment) -> Id? {
+  for area in try @tables.read(tables_key, current => current.areas) {
+    left = tables.beds_in(area.id)
+    if left < area.beds and @most_booked(area.id, now, now + forever) > left { return area.id }
+  }
+
+  none
 }
 
 // What the party's latest event did to its passes, if that event was added since `before`.
@@ -340,6 +351,19 @@ pub State is saved_state.Stored {
       "nobody enters who lists a document that's in the country in another party",
       enters_once,
     )
+
+    // Between them, these two mean that an area never has more beds booked at once than it has.
+    beds_are_free = parties.all_changes(before.parties, (_, was, party) => {
+      after.has_beds_for(party else return true, was)
+    })
+
+    tx.guard_rule("only free beds are booked", beds_are_free)
+
+    beds_are_kept = tables.all_changes(before.tables, (_, _, new) => {
+      before.area_short_of_beds(new else return false, minute_of(tx.now)) is none
+    })
+
+    tx.guard_rule("the tables keep the beds that are booked", beds_are_kept)
 
     is_fixed =
       history.all_changes(before.history, ((id, _), was, _) => was is none or not parties.has(id))

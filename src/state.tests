@@ -1,5 +1,6 @@
 // These tests break each rule in `State.rules` on purpose. The routes never do, so nothing else
 // would notice if a rule were weakened or removed.
+import ./beds { Booking }
 import ./desk
 import ./group { Group }
 import ./samples { at, flights, passport, permit, sample_airport, traveler }
@@ -135,4 +136,19 @@ test "history can't be edited or removed" {
     0,
     state => _ = state.history.update((id, 0), event => event.by = "someone else"),
   ).contains("only added to")
+}
+
+test "no change can book a bed twice, or take away one that's booked" {
+  var (state, id) = one_party()
+  var tables = sample_airport()
+  tables.areas[2].beds = 1
+  tx = saved_state.fake_tx("agent", at("01T22:30"))
+  state.set_airport(tables, tx.now)
+  _ = desk.set_documents(edit state, tx, id, "ann", [passport("FREE")])
+  wanted = Booking { area: "hall", from: at("01T22:00"), until: at("02T04:00") }
+  party = desk.set_beds(edit state, tx, id, "ann", wanted).party
+
+  expect refusal(state, 0, after => after.parties.put("other", party)).contains("only free beds")
+  expect refusal(state, supervisor, after => after.set_airport(sample_airport(), tx.now))
+    .contains("keep the beds")
 }

@@ -20,7 +20,7 @@ pub fn add_routes(edit router: http.Router<Text>) {
 
 fn replace_tables(caller: Staff<Text>, request: Request, tables: Airport) -> Response {
   database.write(request, caller, (state, tx) => {
-    state.set_airport(tables, tx.now)
+    desk.set_tables(edit state, tx, tables)
     http.empty(204)
   })
 }
