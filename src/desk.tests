@@ -4,7 +4,7 @@ import random { Rng }
 import server/saved_state
 import ./airport { Admission, Airport, Closing, Closings }
 import ./group { Group, Traveler }
-import ./onlooker { Onlooker }
+import ./onlooker { Onlooker, overfull_areas }
 import ./papers { Document, Permit }
 import ./state { supervisor }
 import ./samples { at, march, on_the_hour, passport, permit, sample_airport, traveler }
@@ -69,6 +69,10 @@ fn random_tables(edit rng: Rng) -> Airport {
   tables
 }
 
+fn add_beds(edit tables: Airport, edit rng: Rng) {
+  for edit area in tables.areas { area.beds = rng.below(5) }
+}
+
 fn random_flight(edit rng: Rng, after: Moment, hours: Int) -> Flight {
   Flight {
     flight: "XX 1",
@@ -90,18 +94,23 @@ fn random_party(edit rng: Rng, weather: Weather, now: Moment) -> Party {
 
 type Run {
   weather: Weather,
+  has_beds: Bool,
   onlooker: Onlooker,
   state: State = State(),
   amending_reviews: Int = 0,
   closed_parties: Int = 0,
   closed_inside: Int = 0,
   second_entries: Int = 0,
+  bookings: Int = 0,
+  refused_for_beds: Int = 0,
+  refused_tables: Int = 0,
 }
 
-fn run(edit rng: Rng, weather: Weather) -> Run {
-  var now = at("01T09:00")
-  var run = Run { weather, onlooker: Onlooker { tables: sample_airport(), tables_set_at: now } }
-  run.state.set_airport(sample_airport(), now)
+fn run(edit rng: Rng, weather: Weather, has_beds: Bool = false) -> Run {
+  var now = at("01T09:00"), tables = sample_airport()
+  if has_beds { add_beds(edit tables, edit rng) }
+  var run = Run { weather, has_beds, onlooker: Onlooker { tables, tables_set_at: now } }
+  run.state.set_airport(tables, now)
   for _ in 0..250 {
     // A fake Tx's ids come from its time alone, so each registration needs a time of its own.
     now += 10m * (rng.below(6) + Int(run.state.parties.size() < 4))
@@ -116,6 +125,7 @@ fn run(edit rng: Rng, weather: Weather) -> Run {
     saved_state.run_rules(before, run.state, edit tx)
     expect tx.broken_rule is none
     run.onlooker.inspect(run.state)
+    run.onlooker.inspect_beds(run.state, now)
   }
 
   run
@@ -131,6 +141,7 @@ fn Run.step(edit self, edit tx: Tx, edit rng: Rng) {
   id = ids[rng.below(ids.size)]
   people = find(@state, id).travelers()
   person = people[rng.below(people.size)]
+  if @has_beds and rng.below(3) == 0 { return @try_booking(tx, edit rng, id, person) }
   match rng.below(if @weather is :steady { 10 } else { 12 }) {
     0 | 1 => @rebook(tx, id, none, random_flight(edit rng, tx.now, 30))
     2 => {
@@ -142,11 +153,7 @@ fn Run.step(edit self, edit tx: Tx, edit rng: Rng) {
     3 => @onlooker.watch(hand_over(edit @state, tx, id, "kid", person.id), Map(), tx.now)
     4..=9 => @try_scan(tx, edit rng, id, person)
     else => match rng.below(8) {
-      0 | 1 => {
-        tables = random_tables(edit rng)
-        @state.set_airport(tables, tx.now)
-        @onlooker.see_tables(tables, tx.now)
-      }
+      0 | 1 => @try_tables(tx, edit rng)
       2 => @try_closing(tx, id, even_if_inside: rng.below(2) == 0)
       3 => @rebook(tx, id, random_flight(edit rng, tx.now, 2), none)
       else => @do_next_review(tx)
@@ -225,6 +232,50 @@ fn Run.expect_already_inside(edit self, id: Str, person: Traveler, message: Str)
   @second_entries += 1
 }
 
+// Tables are refused just if they'd leave an area overfull, and that area is named.
+fn Run.try_tables(edit self, tx: Tx, edit rng: Rng) {
+  var tables = random_tables(edit rng)
+  if @has_beds { add_beds(edit tables, edit rng) }
+  overfull = overfull_areas(@state, tables, tx.now)
+  set_tables(edit @state, tx, tables) catch e {
+    expect e.code == "beds_in_use" and overfull.any(area => "{e.reason}".contains(area))
+    @refused_tables += 1
+    fail e
+  }
+
+  @onlooker.see_tables(tables, tx.now)
+}
+
+// Books beds, or now and then gives them up. No other group is touched.
+fn Run.try_booking(edit self, tx: Tx, edit rng: Rng, id: Str, person: Traveler) {
+  (area, from) = (sample_airport().areas[rng.below(3)].id, tx.now + 10m * (rng.below(60) - 12))
+  booking = Booking { area, from, until: from + 10m * (1 + rng.below(120)) }
+  wanted = if rng.below(6) > 0 { booking } else { none }
+  before = find(@state, id)
+  outcome = set_beds(edit @state, tx, id, person.id, wanted) catch e {
+    // The refused booking is still in the State, until the run undoes it.
+    if e.code == "no_beds" {
+      expect overfull_areas(@state, @onlooker.tables, tx.now).has(area)
+      @refused_for_beds += 1
+    }
+
+    fail e
+  }
+
+  own = before.locate(person.id).0
+  for i, group in outcome.party.groups {
+    expect if i == own {
+      (group.bed is :booked(_)) == (wanted is not none)
+    } else {
+      group == before.groups[i]
+    }
+  }
+
+  @bookings += Int(wanted is not none)
+  @onlooker.see_booking(id, before.groups[own].travelers[0].id, wanted)
+  @onlooker.watch(outcome, Map(), tx.now)
+}
+
 fn Run.try_closing(edit self, tx: Tx, id: Str, even_if_inside: Bool) {
   may_close = not @onlooker.has_anyone_inside(id)
     or (even_if_inside and find(@state, id).flights.departure.at < tx.now)
@@ -269,8 +320,16 @@ test "nor does a run that also changes the tables, closes parties and lets paper
   expect runs.sum(it => it.second_entries) > 30 and runs.sum(it => it.closed_inside) > 3
 }
 
+test "nor does a run that also books beds, of which there are few" {
+  set_time_limit(120s)
+  var rng = random.new(4)
+  runs = List.filled_by(60, i => run(edit rng, if i % 3 == 0 { :steady } else { :shifting }, true))
+  expect runs.sum(it => it.bookings) > 300 and runs.sum(it => it.onlooker.cancelled_bookings) > 50
+  expect runs.sum(it => it.refused_for_beds) > 100 and runs.sum(it => it.refused_tables) > 10
+}
+
 // `stet test --for 5m` goes on to new seeds.
 test "nor does such a run from any other seed" (seed: u32) {
   var rng = random.new(seed)
-  _ = run(edit rng, :shifting)
+  _ = run(edit rng, :shifting, has_beds: each(false, true))
 }

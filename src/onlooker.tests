@@ -2,8 +2,9 @@
 // It calls none of the code that plans or checks a route, so it doesn't share that code's mistakes.
 import time { Date }
 import ./airport { Airport, Area, Closing, Id }
+import ./beds { Booking }
 import ./desk { Outcome }
-import ./group { Traveler }
+import ./group { Group, Traveler }
 import ./history { Change }
 import ./journey { Pass }
 import ./layover { Flights }
@@ -24,6 +25,11 @@ pub data Onlooker {
   void_passes: Set<(Text, Text, Int)> = Set(),
   // The papers on which each traveler's passes enter, unless staff have just had them chosen again.
   planned: Map<(Text, Text), List<Entry>> = Map(),
+  // Each adult's booking when it was last seen, or what staff have just asked for.
+  bookings: Map<(Text, Text), Booking> = Map(),
+  // The adults who have lost a booking, and haven't been booked again or given it up.
+  without_beds: Set<(Text, Text)> = Set(),
+  cancelled_bookings: Int = 0,
   exits: Int = 0,
   passes_with_no_document: Int = 0,
 }
@@ -123,6 +129,58 @@ pub fn Onlooker.inspect(edit self, state: State) {
   expect not valid.any(pass => @void_passes.has(pass))
   @void_passes.add_all(@valid_passes.difference(valid))
   @valid_passes = valid
+}
+
+// Staff have booked beds for this adult's group, or else given them up.
+pub fn Onlooker.see_booking(edit self, party: Str, adult: Str, wanted: Booking?) {
+  _ = (@without_beds.swap_remove((party, adult)), @bookings.swap_remove((party, adult)))
+  if wanted is some(booking) { @bookings[(party, adult)] = booking }
+}
+
+pub fn Onlooker.inspect_beds(edit self, state: State, now: Moment) {
+  expect overfull_areas(state, @tables, now).is_empty()
+  for (id, party) in state.parties.all().to_list() {
+    for group in party.groups { @expect_same_booking(id, group, party.flights, now) }
+  }
+}
+
+// A booking only shrinks, and is within everyone's passes. If it goes early, the adult needs a bed.
+fn Onlooker.expect_same_booking(edit self, id: Str, group: Group, flights: Flights, now: Moment) {
+  adult: (Text, Text) = (id, group.travelers[0].id)
+  earlier = @bookings.swap_remove(adult)
+  if group.bed is :booked(bed) {
+    expect earlier is some(was)
+      and was.area == bed.area
+      and was.from <= bed.from < bed.until <= min(was.until, flights.departure.at - 2h)
+    expect earlier == bed or now <= bed.from
+    expect group.travelers.all(person => person.journey.route().any(leg => {
+      leg.area == bed.area and leg.from <= bed.from and bed.until <= leg.until
+    }))
+
+    @bookings[adult] = bed
+  } else if earlier is some(was) and now < was.until {
+    @without_beds.add(adult)
+    @cancelled_bookings += 1
+  }
+
+  for i, needs in group.needs() {
+    expect needs.has(:bed) == (i == 0 and @without_beds.has(adult))
+  }
+}
+
+// The areas in which, at some moment from now on, more people are booked than `tables` have beds.
+pub fn overfull_areas(state: State, tables: Airport, now: Moment) -> List<Text> {
+  var sleepers = List<Booking>()
+  for group in state.parties.all().values().flat_map(party => party.groups) {
+    if group.bed is :booked(bed) { sleepers.extend(group.travelers.map(_ => bed)) }
+  }
+
+  sleepers.filter_map(one => {
+    moment = max(one.from, now)
+    count = sleepers.count(it => it.area == one.area and it.from <= moment < it.until)
+    beds = tables.areas.filter(area => area.id == one.area).sum(area => area.beds)
+    if count > beds { "{one.area}" } else { none }
+  })
 }
 
 // Passes stay on the papers that they named, if those are all still good and are enough.
