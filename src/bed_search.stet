@@ -7,15 +7,23 @@ part of search
 // A search that has found, for every open period and each cost, the soonest way there.
 pub type WaysThere { search: Search }
 
-// Here and below, no walk into the country sets off before `enters_from`.
-pub fn ways_there(
-  times: Timetable,
-  trip: Trip,
-  is_watched: Bool,
-  enters_from: Moment,
-) -> WaysThere? {
+// Just the ways that make no entry, which are the same however long people wait for their permits.
+pub fn ways_without_entry(times: Timetable, trip: Trip, is_watched: Bool) -> WaysThere? {
   var search = try Search.begin(times, trip, is_watched)
   search.gate = none
+  _ = search.run(times, trip, enters_from: trip.end)
+  WaysThere { search }
+}
+
+// Goes on from `ways_without_entry`. Here and below, no walk into the country sets off before
+// `enters_from`.
+pub fn WaysThere.with_entries(
+  self,
+  times: Timetable,
+  trip: Trip,
+  enters_from: Moment,
+) -> WaysThere {
+  var search = @search.over_the_border(times, trip, enters_from)
   _ = search.run(times, trip, enters_from)
   WaysThere { search }
 }
@@ -27,8 +35,27 @@ fn WayOn.comes_before(self, other: WayOn) -> Bool {
   (@cost, other.leave_by) < (other.cost, @leave_by)
 }
 
-// `from` goes by place and then by open period. Each way there is dearer and later than the last.
-pub type WaysOn { enters_from: Moment, from: List<List<List<WayOn>>> }
+// What's known of the ways on from one open period. Each of `ways` is dearer and later than the
+// last.
+data Exits { ways: List<WayOn> = [], latest: Moment? = none, best_queued: WayOn? = none }
+
+// Returns whether a way is worth queueing, and if so takes note of it.
+fn Exits.offer(edit self, way: WayOn) -> Bool {
+  if @has_one_as_late(way) { return false }
+  if @best_queued is some(best) and not way.comes_before(best) {
+    return way.leave_by > best.leave_by
+  }
+
+  @best_queued = way
+  true
+}
+
+fn Exits.has_one_as_late(self, way: WayOn) -> Bool {
+  @latest is some(latest) and way.leave_by <= latest
+}
+
+// `from` goes by place, and then by open period.
+pub type WaysOn { enters_from: Moment, from: List<List<Exits>> }
 
 pub fn WaysThere.ways_on(self, times: Timetable, trip: Trip, enters_from: Moment) -> WaysOn {
   var paths_to = List.filled(times.places.size, List<Size>())
@@ -42,20 +69,20 @@ pub fn WaysThere.ways_on(self, times: Timetable, trip: Trip, enters_from: Moment
 
   var ways = WaysOn {
     enters_from,
-    from: @search.openings.map(openings => List.filled(openings.size, List<WayOn>())),
+    from: @search.openings.map(openings => List.filled(openings.size, Exits {})),
   }
 
   while queue.pop(WayOn.comes_before) is some(way) {
-    if ways.has_one_as_late(way) { continue }
-    ways.from[way.place][way.period].push(way)
-    for by in paths_to[way.place] { @search.follow_back(times, trip, way, by, ways, edit queue) }
+    edit exits = ways.from[way.place][way.period]
+    if exits.has_one_as_late(way) { continue }
+    exits.ways.push(way)
+    exits.latest = way.leave_by
+    for by in paths_to[way.place] {
+      @search.follow_back(times, trip, way, by, edit ways, edit queue)
+    }
   }
 
   ways
-}
-
-fn WaysOn.has_one_as_late(self, way: WayOn) -> Bool {
-  @from[way.place][way.period].last() is some(latest) and way.leave_by <= latest.leave_by
 }
 
 // Queues a way on from each open period that leads to `next` along the path `by`.
@@ -65,7 +92,7 @@ fn Search.follow_back(
   trip: Trip,
   next: WayOn,
   by: Size,
-  found: WaysOn,
+  edit found: WaysOn,
   edit queue: Heap<WayOn>,
 ) {
   path = times.paths[by]
@@ -87,7 +114,7 @@ fn Search.follow_back(
     if is_entry(times, path) and leave_by < found.enters_from { break }
 
     way = WayOn { place: path.from, period, cost, leave_by }
-    if here.from <= leave_by and not found.has_one_as_late(way) {
+    if here.from <= leave_by and found.from[path.from][period].offer(way) {
       queue.push(way, WayOn.comes_before)
     }
   }
@@ -119,7 +146,7 @@ pub fn WaysThere.best_route(
   var stays = List<Stay>()
   for i, visit in @search.visits {
     if visit.place != place { continue }
-    for way in ways_on.from[place][visit.period else continue] {
+    for way in ways_on.from[place][visit.period else continue].ways {
       (from, until) = (max(visit.arrives, wanted.from), min(way.leave_by, wanted.until))
       if from < until {
         stays.push(Stay { visit: i, from, until, cost: visit.cost.plus(way.cost) })
@@ -188,7 +215,8 @@ fn Search.first_step_on(
       if sets_off > @leave_by(visit) { break }
       if arrives >= opening.period.until { continue }
 
-      rest = ways_on.from[path.to][period].first_where(it => arrives <= it.leave_by) else continue
+      rest =
+        ways_on.from[path.to][period].ways.first_where(it => arrives <= it.leave_by) else continue
       step = Step { previous, path: by, sets_off }
       next = Visit { place: path.to, period, arrives, cost, step }
       choices.push((cost.plus(rest.cost), sets_off, next))

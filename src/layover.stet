@@ -9,7 +9,7 @@ import ./beds { Booking }
 import ./journey { Stop }
 import ./papers { Stay }
 import ./route { Leg, Trip, is_open_way, is_permitted }
-import ./search { Search, WaysOn, WaysThere, best_route, up_to_the_border, ways_there }
+import ./search { Search, WaysOn, WaysThere, best_route, up_to_the_border, ways_without_entry }
 import ./timetable { Period, Timetable, is_open }
 
 pub type FlightTime = Moment
@@ -73,8 +73,9 @@ pub type Layover {
   // Those that wait for different days still share the part of it that comes before any entry.
   searches: Map<(Id, Bool), Search> = Map(),
   // Groups with beds share their searches in the same way, whatever they've booked.
+  ways_without_entry: Map<(Id, Bool), WaysThere> = Map(),
   ways_to_beds: Map<(Id, Bool, Date?), WaysThere> = Map(),
-  ways_from_beds: Map<(Bool, Date?), WaysOn> = Map(),
+  ways_from_beds: Map<(Bool, Moment), WaysOn> = Map(),
 }
   claim identical(tzdata.load(@tables.time_zone), some(@local))
   claim @times.is_of(@tables, @flights.span())
@@ -166,17 +167,27 @@ fn Layover.route_with_stay(
 ) -> List<Leg>? {
   claim if result is some(legs) { is_permitted(@times, trip, legs) }
 
-  enters_from = first_day.map(day => @local.start_of_day(day)) else trip.start
-  key = (trip.from, is_watched, first_day)
-  if not @ways_to_beds.has(key) {
-    @ways_to_beds[key] = try ways_there(@times, trip, is_watched, enters_from)
+  area = (trip.from, is_watched)
+  if not @ways_without_entry.has(area) {
+    @ways_without_entry[area] = try ways_without_entry(@times, trip, is_watched)
   }
 
-  there = @ways_to_beds.get(key) else panic("it has just been added")
-  ways_on = @ways_from_beds.get_or_insert_by(
-    (is_watched, first_day),
-    () => there.ways_on(@times, trip, enters_from),
+  nearby = @ways_without_entry.get(area) else panic("it has just been added")
+  enters_from = first_day.map(day => @local.start_of_day(day)) else trip.start
+  there = @ways_to_beds.get_or_insert_by(
+    (trip.from, is_watched, first_day),
+    () => nearby.with_entries(@times, trip, enters_from),
   )
+
+  // Those who enter the country on the way to their beds have done their waiting by then.
+  enters_first =
+    @tables.area(trip.from)?.side == :airside and @tables.area(wanted.area)?.side == :landside
+  enters_later_from = if enters_first { trip.start } else { enters_from }
+  ways_on = @ways_from_beds.get_or_insert_by(
+    (is_watched, enters_later_from),
+    () => nearby.ways_on(@times, trip, enters_later_from),
+  )
+
   there.best_route(@times, trip, ways_on, wanted)
 }
 

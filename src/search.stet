@@ -65,6 +65,12 @@ pub fn up_to_the_border(times: Timetable, trip: Trip, is_watched: Bool) -> Searc
 pub fn Search.best_route(self, times: Timetable, trip: Trip, enters_from: Moment) -> List<Leg>? {
   claim if result is some(found) { is_permitted(times, trip, found) }
 
+  var search = @over_the_border(times, trip, enters_from)
+  checked(times, trip, try search.run(times, trip, enters_from))
+}
+
+// A copy of a search that has made no entry, with its entries from `enters_from` on queued.
+fn Search.over_the_border(self, times: Timetable, trip: Trip, enters_from: Moment) -> Search {
   var search = copy self
   for previous, visit in @visits {
     if @leave_by(visit) < enters_from { continue }
@@ -75,7 +81,7 @@ pub fn Search.best_route(self, times: Timetable, trip: Trip, enters_from: Moment
     }
   }
 
-  checked(times, trip, try search.run(times, trip, enters_from))
+  search
 }
 
 fn checked(times: Timetable, trip: Trip, take legs: List<Leg>) -> List<Leg> {

@@ -501,7 +501,8 @@ test "the search finds a route with a stay whenever a model does, and one that's
     trip = Trip { from: "0", start: midnight + 1h * start, to: "{gate}", end: midnight + 1h * end }
     times = Timetable(world.tables(), trip.start, trip.end)
     wanted = wish.booking(midnight).usable(midnight, trip.end)
-    there = ways_there(times, trip, world.is_watched, trip.start) else panic("both ends exist")
+    nearby = ways_without_entry(times, trip, world.is_watched) else panic("both ends exist")
+    there = nearby.with_entries(times, trip, trip.start)
     legs = there.best_route(times, trip, there.ways_on(times, trip, trip.start), wanted) else {
       expect visitors.best_rank(wish) is none
       continue
