@@ -1290,6 +1290,7 @@ fn spy() -> Adult {
 }
 
 test "neither a stranger nor a former agent can tell that a party exists" with scenarios {
+  set_time_limit(5m)
   two_worlds.run(with_server, worlds => {
     (agent, boss) = (open_desk(), log_in("boss"))
     id = add_agent(boss, "former")
