@@ -52,7 +52,7 @@ pub fn Bed.cut_to(self, legs: [Leg], now: Moment) -> Bed {
 }
 
 // Some of an area's beds, for a period.
-pub data Hold { beds: Size, from: Moment, until: Moment }
+pub data Hold { beds: Int, from: Moment, until: Moment }
 
 // The most beds that are held at any one moment from `from` up to `until`.
 pub fn most_at_once(holds: [Hold], from: Moment, until: Moment) -> Int {

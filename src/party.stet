@@ -4,7 +4,7 @@ part proofs/party
 import error
 import tzdata
 import ./airport { Airport, Code, Id }
-import ./beds { Booking, Hold }
+import ./beds { Booking }
 import ./group { Group, Rework, Traveler }
 import ./layover { Flights, Layover }
 import ./papers { Document, DocumentId, Entry, Permit }
@@ -158,15 +158,6 @@ pub spec fn Party.is_inside_on(self, document: DocumentId) -> Bool {
   any group in @groups {
     any traveler in group.travelers { traveler.journey.entered_on?.document == document }
   }
-}
-
-// The beds that the party's groups have booked in an area.
-pub fn Party.holds_in(self, area: Str) -> List<Hold> {
-  @groups.filter_map(group => {
-    booking = try group.bed.booking()
-    if booking.area != area { return none }
-    Hold { beds: group.travelers.size, from: booking.from, until: booking.until }
-  })
 }
 
 // The bookings that take any bed which their group didn't have in `earlier`.

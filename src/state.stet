@@ -3,7 +3,7 @@ import error
 import server/saved_state { Tx }
 import server/store
 import ./airport { Airport, Code, Id }
-import ./beds { Hold, most_at_once }
+import ./beds { Booking, Hold, most_at_once }
 import ./group { Need }
 import ./history { Change, Event }
 import ./papers { Document, DocumentId }
@@ -24,6 +24,9 @@ pub data PartyIndexes {
   unpromised_permit: store.Index<Text>,
   inside_on: store.Index<DocumentId>,
   beds_in: store.Index<(Text, Moment)>,
+  // A booking's area, end, start and beds, and its group's position. Counting by these keys alone
+  // is much faster than reading each party.
+  booking: store.Index<(Text, Moment, Moment, Int, Int)>,
 }
 
 pub PartyIndexes is store.Indexes<Text, Party> {
@@ -39,8 +42,10 @@ pub PartyIndexes is store.Indexes<Text, Party> {
       if needs.any(own => own.has(need)) { @need.add((need.name, party.flights.departure.at)) }
     }
 
-    for group in party.groups {
-      if group.bed is :booked(booking) { @beds_in.add((booking.area, party.flights.departure.at)) }
+    for i, group in party.groups {
+      Booking { area, from, until } = group.bed.booking() else continue
+      @beds_in.add((area, party.flights.departure.at))
+      @booking.add((area, until, from, group.travelers.size, i))
     }
 
     for number in party.unpromised_permits() { @unpromised_permit.add(number) }
@@ -134,11 +139,10 @@ pub spec fn State.is_nobody_inside_on(self, documents: [Document], own: Str) -> 
 
 // The most beds that are booked in an area at any one moment from `from` up to `until`.
 pub fn State.most_booked(self, area: Str, from: Moment, until: Moment) -> Int {
-  // No booking lasts beyond its party's flight.
-  var holds = List<Hold>()
-  for row in @parties.all_by(it => it.beds_in).under(area).from((area, from)) {
-    holds.append(row.read(party => party.holds_in(area)))
-  }
+  holds = @parties.all_by(it => it.booking).under(area).after((area, from)).map(row => {
+    (_, ends, starts, beds, _) = row.walk_key()
+    Hold { beds, from: starts, until: ends }
+  })
 
   most_at_once(holds, from, until)
 }
