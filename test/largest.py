@@ -7,9 +7,10 @@ import random
 import subprocess
 import time
 import urllib.error
+import urllib.parse
 import urllib.request
 
-AREAS, LINKS, CLOSINGS, ACCEPTED = 200, 1000, 6, 5000
+AREAS, LINKS, CLOSINGS, ACCEPTED, BEDS = 200, 1000, 6, 5000, 5000
 TRAVELERS, DOCUMENTS, PERMITS, DAYS = 100, 10, 10, 14
 PASSWORD = "a long password"
 rng = random.Random(1)
@@ -51,7 +52,7 @@ def tables():
     """The first two areas are the gates. They never close, nor does the landside area that joins them."""
     areas = [
         {"id": f"a{i}", "terminal": str(i % 7), "side": "landside" if i % 4 == 3 else "airside",
-         "escorted": i % 5 == 4, "closed": closings()}
+         "escorted": i % 5 == 4, "closed": closings(), "beds": BEDS}
         for i in range(AREAS)
     ]
     areas[-1]["closed"] = []
@@ -85,6 +86,28 @@ def flight(area, when):
     return {"flight": "XX 1", "area": area, "at": when.isoformat(timespec="seconds")}
 
 
+def families(prefix=""):
+    people = [{"id": f"t{i}", "name": "n" * 200, "documents": documents(f"{prefix}{i}")} for i in range(TRAVELERS)]
+    return [{**people[i], "children": [people[i + 1]]} for i in range(0, TRAVELERS, 2)]
+
+
+def book_everyone(start, end):
+    """Books each family in another area, for the whole layover, and then has them all planned again."""
+    adults = families("B")
+    party = call("POST", "/parties", {"arrival": flight("a0", start), "departure": flight("a1", end), "adults": adults})
+    path = f"/parties/{party['id']}"
+    period = {"from": start.isoformat(), "until": end.isoformat()}
+    for i, adult in enumerate(adults):
+        call("PUT", f"{path}/travelers/{adult['id']}/bed", {"area": f"a{AREAS - 1 - i}", **period})
+    assert all("bed" in traveler for traveler in call("POST", f"{path}/rebook", {})["travelers"])
+
+    areas = call("GET", f"/beds?{urllib.parse.urlencode(period)}")["areas"]
+    assert sum(BEDS - area["free"] for area in areas) == TRAVELERS
+    assert len(call("GET", f"/parties?beds_in=a{AREAS - 1}")["parties"]) == 1
+    call("DELETE", f"{path}/travelers/t0/bed")
+    call("DELETE", path)
+
+
 def exercise():
     """Returns the party, which is left in the country."""
     global token
@@ -96,8 +119,7 @@ def exercise():
     # The gate can only be reached through the country, so the search first tries all of the airside.
     now = datetime.datetime.now(datetime.timezone.utc).replace(second=0, microsecond=0)
     end = now + datetime.timedelta(days=DAYS)
-    people = [{"id": f"t{i}", "name": "n" * 200, "documents": documents(i)} for i in range(TRAVELERS)]
-    adults = [{**people[i], "children": [people[i + 1]]} for i in range(0, TRAVELERS, 2)]
+    adults = families()
     party = call("POST", "/parties", {"arrival": flight("a0", now), "departure": flight("a1", end), "adults": adults})
     path = f"/parties/{party['id']}"
     assert all(len(traveler["passes"]) == 3 for traveler in party["travelers"])
@@ -112,7 +134,10 @@ def exercise():
     waiting = [{"id": f"t{i}", "name": "n" * 200, "documents": documents(f"W{i}", day)} for i, day in enumerate(days)]
     later = call("POST", "/parties", {"arrival": flight("a0", now), "departure": flight("a1", end), "adults": waiting})
     assert all(len(traveler["passes"]) == 3 for traveler in later["travelers"])
+    bed = {"area": "a2", "from": now.isoformat(), "until": end.isoformat()}
+    assert "bed" in call("PUT", f"/parties/{later['id']}/travelers/t5/bed", bed)["travelers"][5]
     call("DELETE", f"/parties/{later['id']}")
+    book_everyone(now, end)
 
     # With the gate cut off, the search has to try everything, from both of the party's areas.
     del airport["links"][1]
