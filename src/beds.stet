@@ -17,6 +17,11 @@ pub fn Booking.covers(self, other: Booking) -> Bool {
   @area == other.area and @from <= other.from and other.until <= @until
 }
 
+// Whether this is for some time, all of which the leg spends in its area.
+pub fn Booking.is_during(self, leg: Leg) -> Bool {
+  leg.area == @area and leg.from <= @from < @until <= leg.until
+}
+
 // The part that can count toward a stay, which leaves out the past and the last two hours before
 // the flight.
 pub fn Booking.usable(self, now: Moment, departure: Moment) -> Booking {
@@ -31,6 +36,17 @@ pub fn Booking.clipped(self, from: Moment, until: Moment) -> Booking {
 // The longest unbroken part that `legs` spend in the area, or the first of several. Returns none if
 // they spend no time there.
 pub fn Booking.stay_on(self, legs: [Leg]) -> Booking? {
+  claim if result is some(stay) {
+    @covers(stay) and any leg in legs { stay.is_during(leg) }
+  }
+
+  claim every leg in legs {
+    (from, until) = (max(@from, leg.from), min(@until, leg.until))
+    if leg.area == @area and from < until {
+      result is some(stay) and until - from <= stay.until - stay.from
+    }
+  }
+
   legs
     .filter(leg => leg.area == @area)
     .map(leg => @clipped(leg.from, leg.until))
@@ -45,8 +61,22 @@ pub fn Bed.booking(self) -> read Booking? {
   if self is :booked(booking) { booking } else { none }
 }
 
+// Whether this books nothing that `earlier` didn't.
+pub spec fn Bed.is_within(self, earlier: Bed) -> Bool {
+  :booked(now) = self else return true
+  earlier is :booked(then)
+    and now.area == then.area
+    and then.from <= now.from
+    and now.until <= then.until
+}
+
 // Cuts any booking to its stay on `legs` from now on, and drops it if that's over.
 pub fn Bed.cut_to(self, legs: [Leg], now: Moment) -> Bed {
+  claim result.is_within(self)
+  claim if result is :booked(stay) {
+    any leg in legs { stay.is_during(leg) }
+  }
+
   booking = @booking() else return self
   :booked(booking.clipped(now, booking.until).stay_on(legs) else return :not_booked)
 }

@@ -103,9 +103,17 @@ pub fn hand_over(edit state: State, tx: Tx, id: Str, child: Str, adult: Str) -> 
 // Books beds for a traveler's group, in place of any that it had. If none are `wanted`, it gives
 // them up.
 pub fn set_beds(edit state: State, tx: Tx, id: Str, traveler: Str, wanted: Booking?) -> Outcome {
+  claim if succeeds { state.follows(old state, id) }
+  claim if succeeds and (old state).counts_once() { state.counts_once() }
+  claim if succeeds and (old state).permits_passes_of(id) { state.permits_passes_of(id) }
+  claim if succeeds {
+    state.parties.row(id)?.flights == (old state).parties.row(id)?.flights
+  }
+
   party = find(state, id)
   var layover = Layover(state.airport(), party.flights, this_minute(tx)), reworked = copy party
   reworked.set_beds(id, traveler, wanted, edit layover, state.permits)
+  proof in_place_is_kept(reworked, party, [])
   outcome = save(edit state, tx, id, reworked, :bed, history.changes(party, reworked))
   check_beds(state, reworked, party)
   outcome

@@ -45,6 +45,11 @@ pub type Group {
   // A child's passes are for the same areas, links and times as the adult's.
   claim every traveler in @travelers { same_route(traveler.journey, @travelers[0].journey) }
 
+  // They have beds only where and when their passes have them.
+  claim if @bed is :booked(booking) {
+    any pass in @travelers[0].journey.passes { booking.is_during(pass.stop.leg) }
+  }
+
 pub Group is store.Row, Equal
 
 fn same_route(a: Journey, b: Journey) -> Bool {
@@ -152,6 +157,7 @@ pub fn Group.rework(edit self, edit layover: Layover, taken: [Code], how: Rework
   claim @carries_on(old @travelers, old @seen_in)
   claim @is_permitted(layover.tables, layover.flights, taken)
   claim @has_passes_or_needs()
+  claim @bed.is_within(old @bed)
 
   self = planned(@travelers, @seen_in, @bed, edit layover, taken, how)
 }
@@ -161,6 +167,7 @@ pub fn Group.rework(edit self, edit layover: Layover, taken: [Code], how: Rework
 pub fn Group.book_beds(edit self, wanted: Booking, edit layover: Layover, taken: [Code]) {
   claim @carries_on(old @travelers, old @seen_in)
   claim if succeeds { @is_permitted(layover.tables, layover.flights, taken) }
+  claim if succeeds { @bed.is_within(:booked(wanted)) }
 
   housed = on_best_route(@travelers, @seen_in, wanted, edit layover, taken, :new_route)
   if housed.travelers[0].lacks.has(:rebooking) {
@@ -176,6 +183,10 @@ pub fn Group.book_beds(edit self, wanted: Booking, edit layover: Layover, taken:
 
 // With no booking, this only clears the need for one.
 pub fn Group.give_up_beds(edit self, edit layover: Layover, taken: [Code]) {
+  claim @carries_on(old @travelers, old @seen_in)
+  claim identical(@travelers, old @travelers)
+    or @is_permitted(layover.tables, layover.flights, taken)
+
   had_booking = @bed is :booked(_)
   @bed = :not_booked
   if had_booking { @rework(edit layover, taken, :new_route) }
@@ -193,6 +204,7 @@ fn planned(
   claim result.carries_on(travelers, seen_in)
   claim result.is_permitted(layover.tables, layover.flights, taken)
   claim result.has_passes_or_needs()
+  claim result.bed.is_within(bed)
 
   current = travelers[0].journey.route()
   may_keep = how is :keep_passes | :new_documents(_)
@@ -214,6 +226,9 @@ fn planned(
 }
 
 fn Group.with_bed(take self, bed: Bed, now: Moment) -> Group {
+  claim identical(result.travelers, @travelers) and result.seen_in == @seen_in
+  claim result.bed.is_within(bed)
+
   cut = bed.cut_to(@travelers[0].journey.route(), now)
   Group { ..self, bed: cut }
 }
@@ -232,6 +247,7 @@ fn on_best_route(
   claim result.carries_on(travelers, seen_in)
   claim result.is_permitted(layover.tables, layover.flights, taken)
   claim result.has_passes_or_needs()
+  claim result.bed.is_within(if booking is some(it) { :booked(it) } else { :not_booked })
 
   wanted = booking.map(it => it.usable(layover.now, layover.flights.departure.at))
   bed: Bed = if wanted is some(it) { :booked(it) } else { :not_booked }
@@ -291,7 +307,7 @@ fn sent_along(
   proved require legs.is_empty() or layover.flights.are_joined_by(legs, seen_in, layover.tables)
   claim result.carries_on(travelers, seen_in)
   claim result.is_permitted(layover.tables, layover.flights, taken)
-  claim result.has_passes_or_needs()
+  claim result.has_passes_or_needs() and result.bed is :not_booked
   claim if every traveler in travelers { traveler.is_welcome(legs, layover) } {
     result.has_passes()
   }
@@ -430,6 +446,8 @@ pub fn Group.advance(edit self, position: Size, now: Moment, shown: Map<Id, Docu
     }
   }
 
+  claim @bed.is_within(old @bed)
+
   var travelers = List<Traveler>()
   for traveler in @travelers {
     travelers.push(Traveler {
@@ -497,6 +515,7 @@ pub fn Group.release(edit self, member: Size) -> Traveler {
 pub fn Group.adopt(edit self, child: Traveler, edit layover: Layover, taken: [Code]) {
   claim @carries_on(old @travelers + [child], old @seen_in)
   claim @is_permitted(layover.tables, layover.flights, taken)
+  claim @bed.is_within(old @bed)
 
   self = planned(@travelers + [child], @seen_in, @bed, edit layover, taken, :keep_passes)
 }

@@ -247,6 +247,9 @@ pub fn Party.set_beds(
   register: Register,
 ) {
   proved require layover.flights == @flights
+  claim if succeeds { @carries_on(old self) }
+  claim if succeeds and (old self).is_permitted(layover.tables) { @is_permitted(layover.tables) }
+  claim if succeeds and (old self).agrees_with(register, id) { @agrees_with(register, id) }
 
   (group, _) = @locate(traveler)
   taken = @taken_permits(id, register)
@@ -255,6 +258,11 @@ pub fn Party.set_beds(
     @groups[group].book_beds(booking, edit layover, taken)
   } else {
     @groups[group].give_up_beds(edit layover, taken)
+  }
+
+  proof still_listed_once(old self, self)
+  proof if @groups[group].is_permitted(layover.tables, layover.flights, taken) {
+    permitted_has_permits(@groups[group], layover, taken, id, register)
   }
 }
 
