@@ -2,11 +2,10 @@
 
 ## Open questions
 
-- Nobody may come into an area just as it closes, so if the way from a bed leads through one that's
-  about to close, no stay is quite the longest. Is a minute's margin right? For now, the stay ends in
-  time to reach that area a minute before it closes.
-- Should booking or giving up beds choose a traveler's papers again, as a rebooking does? For now it
-  doesn't, so passes stay on the papers that they name while those are good.
+- Should a child be added to a group that's in the country? No scan has checked that child's papers, so
+  there's no entry for them to leave on (rules 1 and 5), and without one the whole group would lose its
+  way out. For now it gets 409 `group_inside`, and the child can be added once the group is scanned out.
+  Allowing it would take a way for staff to record the child's entry.
 
 ## Rules that must always hold
 
@@ -25,6 +24,8 @@
 10. While I'm in the country, no other party lets in anyone who lists the document that I entered on.
 11. An area never has more beds booked at once than it has.
 12. My children and I have beds together or not at all, and only where and when our passes have us.
+13. Later rebookings, scans and handovers treat my added child like any other child.
+14. Adding my child changes nothing for the party's other groups.
 
 ## Other rules
 
@@ -37,6 +38,8 @@
 - The present time is taken to the minute, rounded down. A flight has gone once that's past its `at`.
 - People may arrive as an area opens and leave as it closes. Those who find themselves in a closed
   area, as after a late flight, get a pass of no length, and have to leave it at once.
+- Nobody may come into an area just as it closes. If the way from a bed leads through one that's about
+  to close, the stay ends in time to reach it a minute before.
 - If a change of the clocks skips or repeats a closing's time, the closing takes its longer reading.
 - Each walk begins as early as it can without shortening a booked stay, so people wait as far along
   their route as they can get.
@@ -73,25 +76,29 @@
   kind, issuer and number, whether or not they're still good.
 - A scan after the pass's period plans the rest of the way again. If there's none, it's refused.
 - A party's arrival can't change once anyone in it has been scanned.
-- New tables, new documents and handovers leave passes on their route while it's still permitted, even
-  if there's now a better one. A route is planned again if part of it has moved across the border. New
-  tables don't touch a party whose flight has gone.
+- New tables, new documents, handovers and added children leave passes on their route while it's still
+  permitted, even if there's now a better one. A route is planned again if part of it has moved across
+  the border. New tables don't touch a party whose flight has gone.
 - If new tables remove the area where people are, or move it across the border, they need a
   `rebooking`, and get no passes until the area is put back.
 - Time that has passed counts for nothing toward beds: not in a stay, not in how many are free, and not
   against new tables. A period that's all past has every bed free.
 - Of two stays that are as long and cost as much, a group gets the earlier. Which beds are free has no
   bearing on its route.
-- Booking or giving up beds reworks only that group, whether the path names the adult or a child. It's
-  in the history even if no pass changes.
+- Booking or giving up beds reworks only that group, whether the path names the adult or a child. It
+  doesn't choose papers again, and is in the history even if no pass changes.
 - Every rework of a group cuts its booking to the stay that's left, even if its route is kept, and even
   if it's for another group's scan. Only staff's `PUT` lengthens a booking.
 - If no route with a stay is left that a group's papers cover, its booking is cancelled, and it's
   planned as if it had none. Its adult needs a `bed` until staff book again or give it up.
 - A booking whose `until` has come is dropped at the group's next rework, with no need. Until then it's
   shown, `beds_in` lists its party, and giving it up plans the group again.
-- A child who's handed over gives up their bed, and joins any booking that their new adult keeps. If the
-  child's papers don't cover any route with a stay, that booking is cancelled.
+- A child who's handed over gives up their bed. One who's handed over or added joins any booking that
+  their new adult keeps. If the child's papers don't cover any route with a stay, that booking is cancelled.
+- An added child is taken to be where their group was last scanned, and their passes are numbered from 1.
+  If the group has been in the country and left, the child doesn't count as having entered, so none of
+  their permits is spent, and they need a good document.
+- A child may be added even after the party's flight has gone.
 - Records are kept until staff close the party, which erases its names, documents and history, though
   they can stay in the store's files for a day. The numbers of the permits that it used are kept for
   good, and those that were only promised come free. The reply to a write that had an
