@@ -100,6 +100,16 @@ pub fn hand_over(edit state: State, tx: Tx, id: Str, child: Str, adult: Str) -> 
   outcome
 }
 
+// Adds a child who was left off to a traveler's group.
+pub fn add_child(edit state: State, tx: Tx, id: Str, traveler: Str, child: Traveler) -> Outcome {
+  party = find(state, id)
+  var layover = Layover(state.airport(), party.flights, this_minute(tx)), reworked = copy party
+  reworked.add_child(id, traveler, child, edit layover, state.permits)
+  outcome = save(edit state, tx, id, reworked, :child_added, history.changes(party, reworked))
+  check_beds(state, reworked, party)
+  outcome
+}
+
 // Books beds for a traveler's group, in place of any that it had. If none are `wanted`, it gives
 // them up.
 pub fn set_beds(edit state: State, tx: Tx, id: Str, traveler: Str, wanted: Booking?) -> Outcome {

@@ -295,6 +295,10 @@ fn day_to_wait_for(travelers: [Traveler], legs: [Leg], layover: Layover, taken: 
 
 pub fn Group.has_passes(self) -> Bool { not @travelers[0].journey.passes.is_empty() }
 
+pub fn Group.has_anyone_inside(self) -> Bool {
+  @travelers.any(traveler => traveler.journey.entered_on is not none)
+}
+
 fn sent_along(
   travelers: [Traveler],
   seen_in: Id?,

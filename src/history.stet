@@ -6,7 +6,16 @@ import ./group { Traveler }
 import ./journey { Pass }
 import ./party { Party }
 
-pub type Cause = registered | rebooked | scanned | reviewed | new_documents | handed_over | bed
+pub type Cause =
+  | registered
+  | rebooked
+  | scanned
+  | reviewed
+  | new_documents
+  | handed_over
+  | bed
+  | child_added
+
 pub Cause is Json
 
 pub type Action = issued | amended | withdrawn | scanned
@@ -27,12 +36,12 @@ pub fn Change.accounts_for(self, earlier: Traveler, later: Traveler) -> Bool {
 // `by` is the name of the member of staff, and none if new tables made the server act by itself.
 pub data Event { at: Moment, by: Text?, cause: Cause, changes: List<Change> }
 
-// What a rework did to each traveler's passes.
+// What a rework did to each traveler's passes. A child who has just been added had none before.
 pub fn changes(before: Party, after: Party) -> List<Change> {
   earlier = Map.of(before.travelers(), traveler => (traveler.id, traveler.journey.passes))
   var found = List<Change>()
   for traveler in after.travelers() {
-    old_passes = earlier.get(traveler.id) else panic("a rework adds no traveler")
+    old_passes = earlier.get(traveler.id) else []
     new_passes = traveler.journey.passes
     for pass in old_passes {
       if new_passes.any(it => it.number == pass.number) { continue }

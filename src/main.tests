@@ -8,7 +8,7 @@ import server/scenarios { Reply, TestClient, anonymous, as_user, kill, power_los
 import server/two_worlds
 import ./airport { Airport, Code }
 import ./layover { Flights }
-import ./papers { Document, Permit }
+import ./papers { Document, Permit, Permits }
 import ./samples { at, flights, march, passport, permit, tables_json }
 
 fn with_server(scene: fn()) {
@@ -894,11 +894,10 @@ const hotel_tables: Str = `
 
 // An adult and their children, each with a passport of their own that needs no permit.
 fn canadians(id: Str, children: [Str] = []) -> Adult {
-  Adult {
-    ..adult(id, canadian_passport(id)),
-    children: children.map(it => Child { id: it, name: it, documents: [canadian_passport(it)] }),
-  }
+  Adult { ..adult(id, canadian_passport(id)), children: children.map(it => canadian_child(it)) }
 }
+
+fn canadian_child(id: Str) -> Child { Child { id, name: id, documents: [canadian_passport(id)] } }
 
 fn canadian_passport(holder: Str) -> Document {
   Document { ..passport("CAN"), number: holder.upper_ascii() }
@@ -1218,6 +1217,173 @@ test "when smaller tables race with a booking, just one of them is taken" with s
   })
 }
 
+fn add_child(agent: TestClient, party: Reply, to: Str, child: Child) -> Reply {
+  agent.post("{path_of(party)}/travelers/{to}/children", json.encode(child))
+}
+
+fn ann_and_bo() -> List<Adult> { [canadians("ann"), canadians("bo")] }
+fn raj() -> Child { canadian_child("raj") }
+
+fn indian_raj(permits: Permits = []) -> Child {
+  Child { ..raj(), documents: [passport("IND", permits)] }
+}
+
+// One field of each item in a list, with spaces between them.
+fn column(reply: Reply, list: Str, field: Str) -> Text {
+  List.filled_by(reply.int_at("{list}.size"), i => reply.text_at("{list}.{i}.{field}")).join(" ")
+}
+
+// Returns the refusal's status and code, having checked that the party and its history are as they
+// were.
+fn refusal_of(agent: TestClient, party: Reply, send: fn() -> Reply) -> Text {
+  paths = [path_of(party), "{path_of(party)}/history"]
+  before = paths.map(path => agent.get(path).body)
+  refused = send()
+  expect paths.map(path => agent.get(path).body) == before
+  "{refused.status()} {refused.text_at("error")}"
+}
+
+test "a child who was left off is listed last in their group, and gets its passes" with scenarios {
+  with_server(() => {
+    agent = open_desk(hotel_tables)
+    party = register(agent, leaving("01T20:00"), ann_and_bo())
+    added = add_child(agent, party, "ann", raj())
+    expect added.status() == 200 and column(added, "travelers", "id") == "ann raj bo"
+    expect added.text_at("travelers.1.accompanied_by") == "ann"
+    expect periods(added, 1) == ["pier-a 01T18:00 01T18:00", "pier-b 01T18:20 01T20:00"]
+    expect needs(added, 1) == `["escort"]` and changes(added) == ["raj issued 1", "raj issued 2"]
+
+    power_loss()
+    start([])
+    expect agent.get(path_of(party)).json_at("travelers") == added.json_at("travelers")
+    history = agent.get("{path_of(party)}/history")
+    expect column(history, "events", "cause") == "registered child_added"
+    expect changes(history, "events.1.changes") == changes(added)
+
+    with_mia = add_child(agent, party, "raj", canadian_child("mia"))
+    expect column(with_mia, "travelers", "id") == "ann raj mia bo"
+    expect with_mia.text_at("travelers.2.accompanied_by") == "ann"
+    expect hand_over(agent, party, "mia", "bo").text_at("travelers.3.accompanied_by") == "bo"
+  })
+}
+
+test "an added child who needs a permit holds back their own group, and no other" with scenarios {
+  with_server(() => {
+    agent = open_desk(hotel_tables)
+    party = strand(agent, ann_and_bo())
+    for traveler in 0..2 {
+      expect periods(party, traveler)[1] == "hall 01T18:30 02T04:20"
+    }
+
+    added = add_child(agent, party, "ann", indian_raj())
+    expect changes(added) == ["ann withdrawn 1", "ann withdrawn 2", "ann withdrawn 3"]
+    expect areas(added, 1) == "" and needs(added, 1) == `["entry_permit"]`
+    expect added.json_at("travelers.2") == party.json_at("travelers.1")
+
+    granted = set_documents(agent, party, "raj", indian_raj([permit("V1")]).documents)
+    for traveler in 0..2 {
+      expect periods(granted, traveler)[1] == "hall 01T18:30 02T04:20"
+    }
+  })
+}
+
+test "an added child shares their group's booking, if there's a bed for them" with scenarios {
+  with_server(() => {
+    agent = open_desk(hotel_tables)
+    party = book(agent, strand(agent, ann_and_bo()), "ann")
+    added = add_child(agent, party, "ann", raj())
+    expect added.json_at("travelers.0") == party.json_at("travelers.0")
+    expect periods(added, 1)[2] == "hotel 01T18:40 02T09:00"
+    expect bed(added, 1) == "hotel 01T18:40 02T09:00" and bed(added, 0) == bed(added, 1)
+    expect free(agent, "01T20:00", "02T06:00") == 1
+
+    _ = book(agent, party, "bo", "02T08:59")
+    expect refusal_of(agent, party, () => add_child(agent, party, "ann", canadian_child("mia")))
+      == "409 no_beds"
+  })
+}
+
+test "a child who's added after a scan starts from there, and is rebooked with their adult"
+    with scenarios {
+  with_server(() => {
+    agent = open_desk(hotel_tables)
+    party = register(agent, leaving("01T20:00"), ann_and_bo())
+    scan_next(agent, party, "01T18:20", ann_and_bo())
+    wait_until("01T18:30")
+    added = add_child(agent, party, "ann", raj())
+    expect added.text_at("travelers.1.seen_in") == "pier-b"
+    expect periods(added, 1) == ["pier-b 01T18:20 01T20:00"]
+
+    later = rebook(agent, party, leaving("02T12:00"))
+    for traveler in 0..2 {
+      expect periods(later, traveler)
+        == ["pier-b 01T18:30 01T18:30", "hall 01T19:10 02T04:20", "pier-b 02T05:00 02T12:00"]
+    }
+
+    // His passes have other numbers than hers, and either's takes both across the border.
+    wait_until("01T19:10")
+    pass = later.int_at("travelers.1.passes.1.number")
+    expect pass != later.int_at("travelers.0.passes.1.number")
+    expect scan_first(agent, party, pass, [canadians("raj")]).text_at("error") == "wrong_document"
+    entered = scan_first(agent, party, pass, [canadians("raj", ["ann"])])
+    expect entered.text_at("travelers.0.entered_on.number") == "ANN"
+    expect entered.text_at("travelers.1.entered_on.number") == "RAJ"
+  })
+}
+
+test "a child is refused as at registration, or for an unknown party, traveler or caller"
+    with scenarios {
+  with_server(() => {
+    agent = open_desk(hotel_tables)
+    (ann, bo) = (canadians("ann"), adult("bo", passport("IND", [permit("V1")])))
+    party = strand(agent, [ann, bo])
+    (caller, to, child, refusal) = each(
+      (agent, "ann", canadian_child("bo"), "400 duplicate_traveler"),
+      (agent, "ann", indian_raj([permit("V1")]), "400 duplicate_permit"),
+      (agent, "ann", indian_raj([permit("V2"), permit("V2")]), "400 duplicate_permit"),
+      (agent, "ann", Child { ..raj(), name: "" }, "400 bad_request"),
+      (agent, "zed", raj(), "404 not_found"),
+      (agent, "raj", raj(), "404 not_found"),
+      (anonymous(), "ann", raj(), "401 bad_key"),
+    )
+    expect refusal_of(agent, party, () => add_child(caller, party, to, child)) == refusal
+    if refusal.starts_with("400") {
+      expect refusal
+        == "400 {strand(agent, [Adult { ..ann, children: [child] }, bo]).text_at("error")}"
+    }
+
+    expect agent.post("/parties/none/travelers/ann/children", json.encode(raj())).status() == 404
+  })
+}
+
+test "a party takes its hundredth traveler, and no more" with scenarios {
+  with_server(() => {
+    agent = open_desk(hotel_tables)
+    party = strand(agent, List.filled_by(99, i => canadians("t{i}")))
+    expect add_child(agent, party, "t0", raj()).int_at("travelers.size") == 100
+    expect refusal_of(agent, party, () => add_child(agent, party, "t1", canadian_child("mia")))
+      == "400 party_size"
+  })
+}
+
+test "a group takes no child while it's in the country, though the rest of its party does"
+    with scenarios {
+  with_server(() => {
+    agent = open_desk(hotel_tables)
+    party = strand(agent, ann_and_bo())
+    scan_next(agent, party, "01T18:30", ann_and_bo())
+    expect refusal_of(agent, party, () => add_child(agent, party, "ann", raj()))
+      == "409 group_inside"
+    expect add_child(agent, party, "ann", canadian_child("bo")).status() == 400
+    expect areas(add_child(agent, party, "bo", canadian_child("mia")), 2) == "pier-a hall pier-b"
+
+    // He was never scanned in, so he needs no permit for the night that's over.
+    scan_next(agent, party, "02T05:00", ann_and_bo())
+    added = add_child(agent, party, "ann", indian_raj())
+    expect changes(added) == ["raj issued 1"] and periods(added, 1) == ["pier-b 02T05:00 02T12:00"]
+  })
+}
+
 // This runs many times, each with a different fault: a crash, a power loss, a full disk or a failed
 // sync, at each write and sync in turn.
 test "whatever fails, an entry and its permit are saved together, and a retry counts once"
@@ -1272,6 +1438,9 @@ fn set_up_staff(name: Str) -> Customer {
   _ = rebook(agent, party, flights("01T09:00", "02T07:00"))
   _ = set_documents(agent, party, "bo", [passport("FREE")])
   _ = hand_over(agent, party, "kid", "ann")
+  expect add_child(agent, party, "bo", Child { ..kid, id: "baby", documents: [passport("FREE")] })
+      .status()
+    == 200
   expect book(agent, party, "bo", area: "hall").status() == 200
   _ = agent.delete(bed_path(party, "bo"))
   expect book(agent, party, "ann", area: "hall").status() == 200
@@ -1304,6 +1473,7 @@ test "neither a stranger nor a former agent can tell that a party exists" with s
     for outsider in [anonymous(), former] {
       _ = scan(outsider, party, 1)
       _ = hand_over(outsider, party, "kid", "ann")
+      _ = add_child(outsider, party, "ann", raj())
       _ = book(outsider, party, "ann", area: "hall")
     }
   })

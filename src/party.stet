@@ -266,6 +266,31 @@ pub fn Party.set_beds(
   }
 }
 
+// Puts a newcomer last in one traveler's group. The other groups stay as they are.
+pub fn Party.add_child(
+  edit self,
+  id: Str,
+  traveler: Str,
+  child: Traveler,
+  edit layover: Layover,
+  register: Register,
+) {
+  (to, _) = @locate(traveler)
+
+  // The child's id and permits have to be checked with everyone else's, before any planning.
+  everyone = Party { ..self, groups: @groups + [Group(child, [])] }
+  everyone.validate()
+  if @groups[to].has_anyone_inside() {
+    fail error.conflict(
+      "The group is in the country, and the child has no entry. Add them once it's scanned out.",
+      code: "group_inside",
+    )
+  }
+
+  taken = everyone.taken_permits(id, register)
+  @groups[to].adopt(child, edit layover, taken)
+}
+
 // Puts a child with another of the party's adults, who has to be in the same area.
 pub fn Party.hand_over(
   edit self,

@@ -27,6 +27,7 @@ pub fn add_routes(edit router: http.Router<Text>) {
     group.write("POST /parties/:id/scans", scan)
     group.write("PUT /parties/:id/travelers/:traveler/documents", set_documents)
     group.write("PUT /parties/:id/travelers/:traveler/adult", hand_over)
+    group.write("POST /parties/:id/travelers/:traveler/children", add_child)
     group.write("PUT /parties/:id/travelers/:traveler/bed", book_beds)
     group.write("DELETE /parties/:id/travelers/:traveler/bed", give_up_beds)
   })
@@ -94,13 +95,14 @@ fn show_history(_: SignedIn<Text>, request: Request, id: Str, wanted: Wanted) ->
 }
 
 // A child is listed under an adult, so there's no way to register one alone.
-data NewChild { id: Id, name: Label, documents: Documents }
+data NewChild is Json { id: Id, name: Label, documents: Documents }
 data NewAdult { id: Id, name: Label, documents: Documents, children: List<NewChild> = [] }
 data NewParty is Json { arrival: Flight, departure: Flight, adults: List<NewAdult> }
 
+fn NewChild.traveler(self) -> Traveler { Traveler { id: @id, name: @name, documents: @documents } }
+
 fn NewAdult.group(self) -> Group {
-  children =
-    @children.map(child => Traveler { id: child.id, name: child.name, documents: child.documents })
+  children = @children.map(child => child.traveler())
   Group(Traveler { id: @id, name: @name, documents: @documents }, children)
 }
 
@@ -163,6 +165,21 @@ fn hand_over(
 ) -> Response {
   database.write(request, caller, (state, tx) => {
     http.json_of(200, views.of_outcome(desk.hand_over(edit state, tx, id, traveler, sent.adult)))
+  })
+}
+
+fn add_child(
+  caller: SignedIn<Text>,
+  request: Request,
+  id: Str,
+  traveler: Str,
+  sent: NewChild,
+) -> Response {
+  database.write(request, caller, (state, tx) => {
+    http.json_of(
+      200,
+      views.of_outcome(desk.add_child(edit state, tx, id, traveler, sent.traveler())),
+    )
   })
 }
 
