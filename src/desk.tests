@@ -95,6 +95,7 @@ fn random_party(edit rng: Rng, weather: Weather, now: Moment) -> Party {
 type Run {
   weather: Weather,
   has_beds: Bool,
+  adds_children: Bool,
   onlooker: Onlooker,
   state: State = State(),
   amending_reviews: Int = 0,
@@ -104,12 +105,27 @@ type Run {
   bookings: Int = 0,
   refused_for_beds: Int = 0,
   refused_tables: Int = 0,
+  added_children: Int = 0,
+  added_after_scan: Int = 0,
+  added_to_beds: Int = 0,
+  refused_inside: Int = 0,
 }
 
-fn run(edit rng: Rng, weather: Weather, has_beds: Bool = false) -> Run {
+fn run(
+  edit rng: Rng,
+  weather: Weather,
+  has_beds: Bool = false,
+  adds_children: Bool = false,
+) -> Run {
   var now = at("01T09:00"), tables = sample_airport()
   if has_beds { add_beds(edit tables, edit rng) }
-  var run = Run { weather, has_beds, onlooker: Onlooker { tables, tables_set_at: now } }
+  var run = Run {
+    weather,
+    has_beds,
+    adds_children,
+    onlooker: Onlooker { tables, tables_set_at: now },
+  }
+
   run.state.set_airport(tables, now)
   for _ in 0..250 {
     // A fake Tx's ids come from its time alone, so each registration needs a time of its own.
@@ -142,6 +158,13 @@ fn Run.step(edit self, edit tx: Tx, edit rng: Rng) {
   people = find(@state, id).travelers()
   person = people[rng.below(people.size)]
   if @has_beds and rng.below(3) == 0 { return @try_booking(tx, edit rng, id, person) }
+
+  // Few groups hold a booking at any one time, so those get children more often.
+  if @adds_children
+      and rng.below(if @onlooker.bookings.has((id, person.id)) { 2 } else { 12 }) == 0 {
+    return @try_adding(tx, edit rng, id, person)
+  }
+
   match rng.below(if @weather is :steady { 10 } else { 12 }) {
     0 | 1 => @rebook(tx, id, none, random_flight(edit rng, tx.now, 30))
     2 => {
@@ -150,7 +173,10 @@ fn Run.step(edit self, edit tx: Tx, edit rng: Rng) {
       _ = @onlooker.planned.swap_remove((id, person.id))
     }
     // A handover reworks only two groups, so it doesn't bring a party up to date.
-    3 => @onlooker.watch(hand_over(edit @state, tx, id, "kid", person.id), Map(), tx.now)
+    3 => {
+      child: Id = if @adds_children { people[rng.below(people.size)].id } else { "kid" }
+      @onlooker.watch(hand_over(edit @state, tx, id, child, person.id), Map(), tx.now)
+    }
     4..=9 => @try_scan(tx, edit rng, id, person)
     else => match rng.below(8) {
       0 | 1 => @try_tables(tx, edit rng)
@@ -276,6 +302,39 @@ fn Run.try_booking(edit self, tx: Tx, edit rng: Rng, id: Str, person: Traveler) 
   @onlooker.watch(outcome, Map(), tx.now)
 }
 
+// Adds one of a few children, who may be in the party already. No other group is touched.
+fn Run.try_adding(edit self, tx: Tx, edit rng: Rng, id: Str, person: Traveler) {
+  child = traveler("baby-{rng.below(3)}", random_documents(edit rng, @weather))
+  before = find(@state, id)
+  own = before.locate(person.id).0
+  members = before.groups[own].travelers.map(it => it.id)
+  is_inside = members.any(member => @onlooker.entered_on.has((id, member)))
+  outcome = add_child(edit @state, tx, id, person.id, child) catch e {
+    if e.code == "no_beds" {
+      expect not overfull_areas(@state, @onlooker.tables, tx.now).is_empty()
+    } else if e.status == 409 {
+      expect e.code == "group_inside" and is_inside
+      @refused_inside += 1
+    }
+
+    fail e
+  }
+
+  expect not is_inside
+  for i, group in outcome.party.groups {
+    expect if i == own {
+      group.travelers.map(it => it.id) == members + [child.id]
+    } else {
+      group == before.groups[i]
+    }
+  }
+
+  @added_children += 1
+  @added_after_scan += Int(before.groups[own].seen_in is not none)
+  @added_to_beds += Int(outcome.party.groups[own].bed is :booked(_))
+  @onlooker.watch(outcome, Map(), tx.now)
+}
+
 fn Run.try_closing(edit self, tx: Tx, id: Str, even_if_inside: Bool) {
   may_close = not @onlooker.has_anyone_inside(id)
     or (even_if_inside and find(@state, id).flights.departure.at < tx.now)
@@ -328,8 +387,18 @@ test "nor does a run that also books beds, of which there are few" {
   expect runs.sum(it => it.refused_for_beds) > 100 and runs.sum(it => it.refused_tables) > 10
 }
 
+test "nor does a run that also adds children" {
+  set_time_limit(120s)
+  var rng = random.new(5)
+  runs =
+    List.filled_by(60, i => run(edit rng, if i % 3 == 0 { :steady } else { :shifting }, true, true))
+  expect runs.sum(it => it.added_children) > 200 and runs.sum(it => it.added_after_scan) > 40
+  expect runs.sum(it => it.added_to_beds) > 10 and runs.sum(it => it.refused_inside) > 30
+  expect runs.sum(it => it.onlooker.ever_entered.count(who => who.1.starts_with("baby"))) > 15
+}
+
 // `stet test --for 5m` goes on to new seeds.
 test "nor does such a run from any other seed" (seed: u32) {
   var rng = random.new(seed)
-  _ = run(edit rng, :shifting, has_beds: each(false, true))
+  _ = run(edit rng, :shifting, has_beds: each(false, true), adds_children: each(false, true))
 }

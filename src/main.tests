@@ -1384,6 +1384,79 @@ test "a group takes no child while it's in the country, though the rest of its p
   })
 }
 
+test "an added child's permit counts only if it's free, and is then promised" with scenarios {
+  with_server(() => {
+    (agent, child) = (open_desk(hotel_tables), indian_raj([permit("V1")]))
+    (first, second) = (strand(agent, ann_and_bo()), strand(agent, ann_and_bo()))
+    expect add_child(agent, first, "ann", child).text_at("travelers.1.passes.1.crossing.permit")
+      == "V1"
+    expect needs(add_child(agent, second, "ann", child), 1) == `["entry_permit"]`
+
+    scan_next(agent, first, "01T18:30", [Adult { ..canadians("ann"), children: [child] }])
+    expect needs(add_child(agent, strand(agent, ann_and_bo()), "ann", child), 1)
+      == `["entry_permit"]`
+  })
+}
+
+test "a group waits for its added child's permit to begin, or loses its beds if there's none"
+    with scenarios {
+  with_server(() => {
+    agent = open_desk(hotel_tables.replace("23:00", "01:00"))
+    party = strand(agent, ann_and_bo())
+    _ = book(agent, party, "bo")
+    booked = book(agent, party, "ann")
+
+    // A rework of Bo's group would now cut his booking.
+    wait_until("01T20:00")
+    waiting =
+      add_child(agent, party, "ann", indian_raj([Permit { ..permit("V1"), valid_from: march(2) }]))
+    for traveler in 0..2 {
+      expect periods(waiting, traveler)[0] == "pier-a 01T20:00 02T00:00"
+      expect bed(waiting, traveler) == "hotel 02T00:40 02T09:00"
+    }
+
+    kept_out = add_child(agent, party, "ann", Child { ..indian_raj(), id: "mia" })
+    expect needs(kept_out, 0) == `["bed"]` and needs(kept_out, 2) == `["entry_permit"]`
+    expect kept_out.json_at("travelers.3") == booked.json_at("travelers.1") and free(agent) == 2
+  })
+}
+
+test "of children who are added at once, one gets an id, and one the last bed" with scenarios {
+  with_server(() => {
+    agent = open_desk(hotel_tables)
+    party = book_ann(agent)
+    (to, ids, refusal) = each(
+      ("bo", ["mia", "mia", "mia"], "duplicate_traveler"),
+      ("ann", ["mia", "noa", "oli"], "no_beds"),
+    )
+    replies = simulate(only: [], () => {
+      tasks.map_index(3, i => add_child(agent, party, to, canadian_child(ids[i])))
+    })
+
+    expect replies.count(reply => reply.status() == 200) == 1
+    expect replies.count(reply => reply.contains(refusal)) == 2
+    expect agent.get(path_of(party)).int_at("travelers.size") == 4
+  })
+}
+
+test "when adding a child races with their adult's entry, just one of them is taken"
+    with scenarios {
+  with_server(() => {
+    agent = open_desk(hotel_tables)
+    party = strand(agent, ann_and_bo())
+    wait_until("01T18:30")
+    replies = simulate(only: [], () => tasks.map_index(2, i => {
+      if i == 0 {
+        add_child(agent, party, "ann", raj())
+      } else {
+        scan_first(agent, party, 2, ann_and_bo())
+      }
+    }))
+
+    expect (replies[0].status(), replies[1].status()) is (200, 409) | (409, 200)
+  })
+}
+
 // This runs many times, each with a different fault: a crash, a power loss, a full disk or a failed
 // sync, at each write and sync in turn.
 test "whatever fails, an entry and its permit are saved together, and a retry counts once"
