@@ -108,6 +108,23 @@ def book_everyone(start, end):
     call("DELETE", path)
 
 
+def add_last_child(start, end):
+    """Fills the party with a child whose permits begin late, so that one group of all of it is planned again."""
+    people = [{"id": f"t{i}", "name": "n" * 200, "documents": documents(f"C{i}")} for i in range(TRAVELERS - 1)]
+    adults = [{**people[0], "children": people[1:]}]
+    party = call("POST", "/parties", {"arrival": flight("a0", start), "departure": flight("a1", end), "adults": adults})
+    path = f"/parties/{party['id']}"
+    bed = {"area": f"a{AREAS - 1}", "from": start.isoformat(), "until": end.isoformat()}
+    call("PUT", f"{path}/travelers/t0/bed", bed)
+
+    late = (end - datetime.timedelta(days=2)).date().isoformat()
+    child = {"id": "last", "name": "n" * 200, "documents": documents("LAST", late)}
+    party = call("POST", f"{path}/travelers/t1/children", child)
+    assert len(party["travelers"]) == TRAVELERS and all("bed" in traveler for traveler in party["travelers"])
+    assert len({change["traveler"] for change in party["changes"]}) == TRAVELERS
+    call("DELETE", path)
+
+
 def exercise():
     """Returns the party, which is left in the country."""
     global token
@@ -138,6 +155,7 @@ def exercise():
     assert "bed" in call("PUT", f"/parties/{later['id']}/travelers/t5/bed", bed)["travelers"][5]
     call("DELETE", f"/parties/{later['id']}")
     book_everyone(now, end)
+    add_last_child(now, end)
 
     # With the gate cut off, the search has to try everything, from both of the party's areas.
     del airport["links"][1]
