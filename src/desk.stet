@@ -9,6 +9,7 @@ import ./beds { Booking }
 import ./border { may_cross }
 import ./group { Group, Rework, Traveler }
 import ./history { Cause, Change, Event }
+import ./journey { Journey }
 import ./layover { Flight, Flights, Layover, too_late }
 import ./papers { DocumentId, Documents, Entry, Permit }
 import ./party { Party, has_permits }
@@ -102,6 +103,17 @@ pub fn hand_over(edit state: State, tx: Tx, id: Str, child: Str, adult: Str) -> 
 
 // Adds a child who was left off to a traveler's group.
 pub fn add_child(edit state: State, tx: Tx, id: Str, traveler: Str, child: Traveler) -> Outcome {
+  proved require child.journey == Journey()
+  claim if succeeds {
+    old state.parties.row(id) is some(earlier)
+      and state.parties.row(id) is some(later)
+      and later.adds_child(earlier, traveler, child)
+  }
+
+  claim if succeeds { state.follows(old state, id) }
+  claim if succeeds and (old state).counts_once() { state.counts_once() }
+  claim if succeeds and (old state).permits_passes_of(id) { state.permits_passes_of(id) }
+
   party = find(state, id)
   var layover = Layover(state.airport(), party.flights, this_minute(tx)), reworked = copy party
   reworked.add_child(id, traveler, child, edit layover, state.permits)

@@ -6,6 +6,7 @@ import tzdata
 import ./airport { Airport, Code, Id }
 import ./beds { Booking }
 import ./group { Group, Rework, Traveler }
+import ./journey { Journey }
 import ./layover { Flights, Layover }
 import ./papers { Document, DocumentId, Entry, Permit }
 import ./permits { Register, is_beyond }
@@ -275,6 +276,13 @@ pub fn Party.add_child(
   edit layover: Layover,
   register: Register,
 ) {
+  proved require layover.flights == @flights and child.journey == Journey()
+  claim if succeeds { @adds_child(old self, traveler, child) }
+  claim if succeeds { @keeps_everyone(old self, (was, now) => now.carries_on(was)) }
+
+  claim if succeeds and (old self).is_permitted(layover.tables) { @is_permitted(layover.tables) }
+  claim if succeeds and (old self).agrees_with(register, id) { @agrees_with(register, id) }
+
   (to, _) = @locate(traveler)
 
   // The child's id and permits have to be checked with everyone else's, before any planning.
@@ -287,8 +295,24 @@ pub fn Party.add_child(
     )
   }
 
+  proof newcomer_is_apart(self, child, everyone)
   taken = everyone.taken_permits(id, register)
   @groups[to].adopt(child, edit layover, taken)
+  proof permitted_has_permits(@groups[to], layover, taken, id, register)
+  proof listed_once_with(old self, self, to, child)
+}
+
+// Whether this is `earlier` with `child` last in the group that has `traveler`, none of which is in
+// the country, and with every other group just as it was.
+pub spec fn Party.adds_child(self, earlier: Party, traveler: Str, child: Traveler) -> Bool {
+  @flights == earlier.flights
+    and @groups.size == earlier.groups.size
+    and any to, was in earlier.groups {
+      was.travelers.any(it => it.id == traveler)
+        and @groups[to].carries_on(was.travelers + [child], was.seen_in)
+        and (every member in @groups[to].travelers { member.journey.entered_on is none })
+        and every i, group in @groups { i == to or identical(group, earlier.groups[i]) }
+    }
 }
 
 // Puts a child with another of the party's adults, who has to be in the same area.

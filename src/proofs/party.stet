@@ -62,6 +62,34 @@ proof fn still_listed_once(earlier: Party, party: Party) {
   claim if earlier.lists_once() { party.lists_once() }
 }
 
+// Whether no two travelers would share an id or a permit, if `newcomer` joined them.
+spec fn Party.lists_once_with(self, newcomer: Traveler) -> Bool {
+  @lists_once() and every group in @groups {
+    every other in group.travelers {
+      other.is_apart_from(newcomer) and newcomer.is_apart_from(other)
+    }
+  }
+}
+
+proof fn newcomer_is_apart(party: Party, child: Traveler, everyone: Party) {
+  require everyone.lists_once() and everyone.groups.size == party.groups.size + 1
+  require every i, group in party.groups { identical(group, everyone.groups[i]) }
+  require identical(everyone.groups[party.groups.size].travelers[0], child)
+
+  claim party.lists_once_with(child)
+}
+
+proof fn listed_once_with(earlier: Party, party: Party, to: Size, child: Traveler) {
+  require earlier.lists_once_with(child) and to < party.groups.size == earlier.groups.size
+  require party.groups[to].carries_on(
+    earlier.groups[to].travelers + [child],
+    earlier.groups[to].seen_in,
+  )
+  require every i, group in party.groups { i == to or identical(group, earlier.groups[i]) }
+
+  claim party.lists_once()
+}
+
 proof fn pieces_are_distinct<T: Exact, U: Exact, K: Exact>(
   xs: [T],
   piece: fn(T) -> List<U>,
