@@ -295,7 +295,6 @@ pub fn Party.add_child(
     )
   }
 
-  proof newcomer_is_apart(self, child, everyone)
   taken = everyone.taken_permits(id, register)
   @groups[to].adopt(child, edit layover, taken)
   proof permitted_has_permits(@groups[to], layover, taken, id, register)

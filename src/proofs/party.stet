@@ -71,14 +71,6 @@ spec fn Party.lists_once_with(self, newcomer: Traveler) -> Bool {
   }
 }
 
-proof fn newcomer_is_apart(party: Party, child: Traveler, everyone: Party) {
-  require everyone.lists_once() and everyone.groups.size == party.groups.size + 1
-  require every i, group in party.groups { identical(group, everyone.groups[i]) }
-  require identical(everyone.groups[party.groups.size].travelers[0], child)
-
-  claim party.lists_once_with(child)
-}
-
 proof fn listed_once_with(earlier: Party, party: Party, to: Size, child: Traveler) {
   require earlier.lists_once_with(child) and to < party.groups.size == earlier.groups.size
   require party.groups[to].carries_on(
