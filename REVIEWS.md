@@ -44,3 +44,45 @@ Each of these was seen, and is as README.md or NOTES.md says, but could hurt som
 These gaps are as described too, and the owner has had them before: a late entry scan over a closed link,
 a permit that comes free without reworking the party that waits for it, a second entry in a party that doesn't
 list the passport used for the first, and a closed party's papers in the reply to a repeated `idempotency-key`.
+
+## 2027-01-08, of 91cd352
+
+**No bug found.** This looked where the review above didn't.
+- Clock changes and late scans, on a scratch copy whose only change was a clock that can be set. It ran
+  3,900 random layovers, each beginning in the day before a change of the clocks, in eight zones, some of
+  which change at midnight, by half an hour or by two. Of their 127,000 writes, 15,000 were scans that were
+  taken, and 5,000 of those were an hour or more late. A new model that steps by minutes agreed on each
+  scan's answer, whether a route was kept, each new route's cost and stay, who needs an escort or a bed, and
+  the free beds.
+- On the program as it's committed, in simulated time: an entry five hours late, the clock put back eight
+  hours, and a closed party's name and passport, which were gone from the files after a day with six kills.
+- On the built server: the data of all three earlier releases, with people in the country, people who had
+  left it, and the third's bookings. Also misspelled and doubled fields, odd times and zones, a key that's
+  reused for another request or retried after a refusal, and an agent's name as `ADMIN_NAME`.
+- Pages through 500 parties on two flights, closing some on the way, and lists of 260 agents and of 200 of
+  the largest parties. Reading and closing a party of 100 after 600 rebookings. Routes of up to 914 passes.
+
+### For the owner to decide
+
+Each of these was seen on the built server, and could hurt someone. The worst is first. The seven above still stand.
+
+1. **A scan ignores the documents of people who aren't in the group.** Raj is listed under Bo, but crosses
+   with Ann, and her entry scan has `shown` for both. It gets 200, and only Ann is recorded. Raj's
+   single-entry permit isn't spent, and handing him to Ann then gets `not_together`. It's the same for a
+   baby who isn't in the party, who then gets `group_inside`. Should such a scan be refused? That would
+   catch a baby who was left off while they can still be added.
+2. **Two people can enter on one multiple-entry permit.** Ann and Bo are in different parties, with
+   different IND passports, and both list M1 as `multiple`. Both get passes, and are in the country at once.
+   NOTES.md says that a permit covers one person, but for such a permit that's only checked within a party.
+   Should it be tied to the document that it was first used with, though a renewed passport would then need
+   an override?
+3. **A leftover booking can cost a single-entry permit, for a minute in bed.** On TICKET.md's tables, Ann
+   has an IND passport with such a permit, and the hotel from 18:40 to 09:00. She's rebooked to 20:41 that
+   evening. Her passes still enter the country, for a bed from 18:40 to 18:41, and she has no need that
+   would warn staff. Once the bed is given up she takes the bus, and keeps her permit. That's README.md's
+   rule. Should a stay have a least length?
+4. **A party can be registered that's too slow to scan.** It took 100 adults, 14 days, and six areas in a
+   row whose closings send them back and forth three times a day, for 416 passes each. Registering got 201,
+   and the first scan got 422 after a second. With twelve areas, rebooking got 422 too, and its review after
+   new tables held up another party's write for 3.8 s. With six areas and two such trips a day, each write
+   took under 0.5 s.
