@@ -68,6 +68,40 @@ test "a new password or a removal ends an agent's sessions" with scenarios {
   })
 }
 
+fn restart_with(name: Str) {
+  start(["ADMIN_NAME={name}", "ADMIN_PASSWORD={name} password"])
+}
+
+fn try_password(name: Str, password: Str) -> Reply {
+  anonymous().post("/login", json.object().put("name", name).put("password", password).finish())
+}
+
+fn staff_path(name: Str) -> Text {
+  "/staff/{try_password(name, "{name} password").text_at("id")}"
+}
+
+test "a new supervisor shuts out the one who has left, for good" with scenarios {
+  with_server(() => {
+    party = path_of(register(open_desk(), overnight(), family()))
+    boss = log_in("boss")
+    restart_with("chief")
+    (chief, old_account) = (log_in("chief"), staff_path("boss"))
+    for caller in [boss, chief] { expect caller.delete(staff_path("chief")).status() == 403 }
+    expect boss.delete(old_account).status() == 403 and boss.get(party).status() == 200
+
+    expect chief.delete(old_account).status() == 204
+    for name in ["boss", "BOSS", "chief"] {
+      expect boss.get(party).status() == 401 and boss.put("/tables", tables_json).status() == 401
+      expect try_password("boss", "boss password").status() == 401
+      start(["ADMIN_NAME={name}", "ADMIN_PASSWORD=boss password"])
+    }
+
+    expect try_password("chief", "boss password").status() == 401
+    expect log_in("chief").put("/tables", tables_json).status() == 204
+    expect chief.delete("/staff/{add_agent(chief, "temp")}").status() == 204
+  })
+}
+
 // Sets up the airport, and returns an agent.
 fn open_desk(tables: Str = tables_json) -> TestClient {
   boss = log_in("boss")
