@@ -1,6 +1,7 @@
 // These tests run the real server on a simulated network, disk and clock. Each begins on Monday
 // 2027-03-01, just after 09:00 UTC.
 import json
+import random
 import tasks
 import server/access_test { Customer }
 import server/request_search
@@ -99,6 +100,47 @@ test "a new supervisor shuts out the one who has left, for good" with scenarios 
     expect try_password("chief", "boss password").status() == 401
     expect log_in("chief").put("/tables", tables_json).status() == 204
     expect chief.delete("/staff/{add_agent(chief, "temp")}").status() == 204
+  })
+}
+
+test "however supervisors come and go, each removes just the earlier ones, who stay out"
+    with scenarios {
+  set_time_limit(120s)
+  with_server(() => {
+    var rng = random.new(each(0..4)), removed = Set<Text>()
+    party = path_of(register(open_desk(), overnight(), family()))
+
+    // Each supervisor's name, path and session, in the order that they were added.
+    var added: List<(Text, Text, TestClient)> = [("boss", staff_path("boss"), log_in("boss"))]
+    for _ in 0..20 {
+      (by, of) = (rng.below(added.size), rng.below(added.size))
+      ((remover, _, session), (name, path, _)) = (copy added[by], copy added[of])
+      match rng.below(5) {
+        0 => restart_with(name)
+        1 => {
+          new = "chief-{added.size}"
+          restart_with(new)
+          added.push((new, staff_path(new), log_in(new)))
+        }
+        else => {
+          status = session.delete(path).status()
+          expect status == match (removed.has(remover), removed.has(name)) {
+            (true, _) => 401
+            (false, true) => 404
+            (false, false) => if of < by { 204 } else { 403 }
+          }
+
+          if status == 204 { removed.add(name) }
+        }
+      }
+
+      for (who, _, client) in added {
+        expect client.get(party).status() == if removed.has(who) { 401 } else { 200 }
+      }
+    }
+
+    for name in removed { expect try_password(name, "{name} password").status() == 401 }
+    expect not removed.is_empty()
   })
 }
 
