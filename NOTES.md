@@ -26,6 +26,7 @@
 12. My children and I have beds together or not at all, and only where and when our passes have us.
 13. Later rebookings, scans and handovers treat my added child like any other child.
 14. Adding my child changes nothing for the party's other groups.
+15. Once a supervisor is removed, they never see my papers again.
 
 ## Other rules
 
@@ -105,4 +106,5 @@
   `idempotency-key` is kept for a day, so whoever sent it can see it again even then.
 - If someone stays in the country, or leaves it another way, a supervisor closes their party with
   `inside=true`. An agent who sends that gets 403, whoever is in the country.
-- Only agents can be added and removed by a route. Each supervisor comes from `ADMIN_NAME`.
+- Only agents can be added by a route. Each supervisor comes from `ADMIN_NAME`, with a `role` one higher
+  than anyone else's. Those whom older releases added all have role 1, so none of them can remove another.

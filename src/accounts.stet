@@ -1,11 +1,10 @@
-// The staff's accounts. Nobody joins by themselves, and the first supervisor comes from the
-// settings.
+// The staff's accounts. Nobody joins by themselves, and each supervisor comes from the settings.
 import json { Json }
 import server/account
 import server/http { Anyone, NoLimit, Request, Response, SignedIn, Staff }
 import server/members
 import server/verbs { Verbs }
-import ./state { database }
+import ./state { database, supervisor }
 
 pub fn add_routes(edit router: http.Router<Text>) {
   router.write("POST /logout", log_out)
@@ -18,6 +17,13 @@ pub fn add_routes(edit router: http.Router<Text>) {
     group.write("POST /password", change_password)
     group.write("POST /staff", add_staff)
   })
+}
+
+// Staff can remove only those with a lower role, so a new supervisor's is above everyone else's. A
+// name that has been used before adds nobody, even if its supervisor has been removed.
+pub fn add_supervisor_from_env() {
+  role = database.members().list().items.map(member => member.role + 1).max() else supervisor
+  members.add_admin_from_env("ADMIN_NAME", "ADMIN_PASSWORD", database, role: role)
 }
 
 // server/members limits this itself.
@@ -55,7 +61,7 @@ data StaffList is Json { staff: List<members.Member> }
 
 fn list_staff(_: Staff<Text>) -> StaffList { StaffList { staff: database.members().list().items } }
 
-// A supervisor can remove an agent, but not a supervisor.
+// A supervisor can remove an agent, or a supervisor who was added before them.
 fn remove_staff(caller: Staff<Text>, request: Request, id: Str) -> Response {
   permission = members.as_staff(caller)
   database.write(request, caller, (_, tx) => {

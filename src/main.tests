@@ -99,7 +99,7 @@ test "a new supervisor shuts out the one who has left, for good" with scenarios 
 
     expect try_password("chief", "boss password").status() == 401
     expect log_in("chief").put("/tables", tables_json).status() == 204
-    expect chief.delete("/staff/{add_agent(chief, "temp")}").status() == 204
+    expect chief.delete("/staff/{add_agent(chief, "agent-2")}").status() == 204
   })
 }
 

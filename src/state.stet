@@ -10,7 +10,7 @@ import ./papers { Document, DocumentId }
 import ./party { Party }
 import ./permits { Register }
 
-// The role of those who set the tables and manage accounts. Agents have role 0.
+// The lowest role of those who set the tables and manage accounts. Agents have role 0.
 pub const supervisor = 1
 
 const tables_key = "current"
