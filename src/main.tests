@@ -1533,6 +1533,51 @@ test "when adding a child races with their adult's entry, just one of them is ta
   })
 }
 
+// README.md's tables, with a hall in place of the hotel.
+fn open_hall_desk() -> TestClient { open_desk(without_hotel()) }
+
+test "a scan that shows another adult's child is refused until the child is handed over"
+    with scenarios {
+  with_server(() => {
+    (agent, child) = (open_hall_desk(), indian_raj([permit("V2")]))
+    party = strand(agent, [canadians("ann"), Adult { ..canadians("bo"), children: [child] }])
+    (together, pass) = ([Adult { ..canadians("ann"), children: [child] }], each(1, 2))
+    wait_until("01T18:00")
+    expect refusal_of(agent, party, () => scan_first(agent, party, pass, together))
+      == "409 not_in_group"
+    expect scan_first(agent, party, pass, together).text_at("message").contains("Hand a child over")
+
+    expect hand_over(agent, party, "raj", "ann").status() == 200
+    entered = scan_first(agent, party, 2, together)
+    for traveler in 0..2 {
+      expect entered.text_at("travelers.{traveler}.seen_in") == "hall"
+    }
+
+    expect needs(strand(agent, together), 1) == `["entry_permit"]`
+  })
+}
+
+test "so is one that shows a baby who was left off, unless it's refused for another reason"
+    with scenarios {
+  with_server(() => {
+    agent = open_hall_desk()
+    (party, with_mia) = (strand(agent, ann_and_bo()), [canadians("ann", ["mia"])])
+    expect scan_first(agent, party, 2, with_mia).text_at("error") == "too_early"
+    wait_until("01T18:00")
+    expect refusal_of(agent, party, () => scan_first(agent, party, 2, with_mia))
+      == "409 not_in_group"
+    expect add_child(agent, party, "ann", canadian_child("mia")).status() == 200
+    expect changes(scan_first(agent, party, 2, with_mia)) == ["ann scanned 2", "mia scanned 2"]
+
+    wrong = [Adult { ..canadians("bo", ["ann"]), documents: [canadian_passport("cy")] }]
+    expect scan_first(agent, party, 2, wrong).text_at("error") == "wrong_document"
+    expect scan_first(agent, strand(agent, ann_and_bo()), 2, with_mia).text_at("error")
+      == "already_inside"
+    wait_until("02T11:50")
+    expect scan_first(agent, party, 2, [canadians("bo", ["ann"])]).text_at("error") == "too_late"
+  })
+}
+
 // This runs many times, each with a different fault: a crash, a power loss, a full disk or a failed
 // sync, at each write and sync in turn.
 test "whatever fails, an entry and its permit are saved together, and a retry counts once"
