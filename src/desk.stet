@@ -204,6 +204,7 @@ pub fn scan(
       and entered_once(later, party, state, id)
   }
 
+  claim if succeeds { scans_everyone(state.recorded_since(old state, id), shown) }
   claim if succeeds { state.keeps_records(old state) }
   claim if succeeds { state.follows(old state, id) }
   claim if succeeds and (old state).counts_once() { state.counts_once() }
@@ -324,6 +325,13 @@ spec fn crossed_on(party: Party, earlier: Party, shown: Map<Id, DocumentId>) -> 
         and now.id == then.id
         and may_cross(then.journey.entered_on, now.journey.entered_on, shown.get(now.id))
     }
+  }
+}
+
+// Whether `changes` have a scan of everyone for whom a document was shown.
+spec fn scans_everyone(changes: [Change], shown: Map<Id, DocumentId>) -> Bool {
+  every who, _ in shown {
+    any change in changes { change.action is :scanned and change.traveler == who }
   }
 }
 

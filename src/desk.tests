@@ -219,7 +219,13 @@ fn Run.try_scan(edit self, tx: Tx, edit rng: Rng, id: Str, person: Traveler) {
   position = rng.below(3)
   var shown = Map<Id, DocumentId>()
   var is_in_order = @onlooker.up_to_date.has(id) and position < person.journey.passes.size
-  for other in find(@state, id).travelers() {
+  party = find(@state, id)
+  members = party.groups[party.locate(person.id).0].travelers.map(it => it.id)
+
+  // Now and then, someone from another group comes along, or someone who isn't in the party.
+  if rng.below(30) == 0 { shown["stranger"] = passport("FREE").id() }
+  for other in party.travelers() {
+    if not members.has(other.id) and rng.below(30) > 0 { continue }
     named = other.journey.passes.get(position)?.border.document_to_show()
     shown[other.id] = if rng.below(8) > 0 and named is some(document) {
       document
@@ -240,6 +246,7 @@ fn Run.try_scan(edit self, tx: Tx, edit rng: Rng, id: Str, person: Traveler) {
       expect e.code != "pass_not_valid" and e.code != "wrong_document"
     }
 
+    if e.code == "not_in_group" { expect shown.any((who, _) => not members.has(who)) }
     if e.code == "already_inside" { @expect_already_inside(id, person, "{e.reason}") }
     fail e
   }

@@ -55,6 +55,10 @@ pub fn Onlooker.parties_inside_on(self, person: Traveler, own: Str) -> List<Text
 
 // Follows the changes that staff are told of.
 pub fn Onlooker.watch(edit self, outcome: Outcome, shown: Map<Id, DocumentId>, now: Moment) {
+  for who, _ in shown {
+    expect outcome.changes.any(change => change.action is :scanned and change.traveler == who)
+  }
+
   for Change { traveler: who, action, pass } in outcome.changes {
     expect not @void_passes.has((outcome.id, who, pass.number))
     if action is :withdrawn { @void_passes.add((outcome.id, who, pass.number)) }
