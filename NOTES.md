@@ -27,6 +27,7 @@
 13. Later rebookings, scans and handovers treat my added child like any other child.
 14. Adding my child changes nothing for the party's other groups.
 15. Once a supervisor is removed, they never see my papers again.
+16. No scan is taken that leaves out someone whose document was shown.
 
 ## Other rules
 

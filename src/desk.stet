@@ -260,6 +260,7 @@ fn move_group(
   claim if succeeds { state.permits_passes_of(id) }
   claim if succeeds { state.keeps_records(old state) }
   claim if succeeds { entered_once(result.party, party, state, id) }
+  claim if succeeds { scans_everyone(state.recorded_since(old state, id), shown) }
   claim if succeeds and was_sound { state.counts_once() }
   claim before use_up_permits(permits, holder, entering, _) {
     if was_sound { may_use_up(entering, holder, permits) }
@@ -287,6 +288,7 @@ fn move_group(
   reworked.rework(id, edit layover, state.permits, :keep_passes)
   if not reworked.groups[group].has_passes() { fail too_late() }
   check_not_already_inside(state, id, before, position)
+  check_all_in_group(before, shown)
   amended = history.changes(moved, reworked)
   proof before_a_rework(party, moved, reworked, scanned, amended, shown)
   save(edit state, tx, id, reworked, :scanned, scanned + amended)
@@ -314,6 +316,22 @@ fn check_not_already_inside(state: State, id: Str, group: Group, position: Size)
       ),
       code: "already_inside",
     )
+  }
+}
+
+// Fails with 409 if a document was shown for someone whom the group's scan wouldn't record.
+fn check_all_in_group(group: Group, shown: Map<Id, DocumentId>) {
+  claim succeeds == every who, _ in shown {
+    any traveler in group.travelers { traveler.id == who }
+  }
+
+  for who, _ in shown {
+    if not group.travelers.any(traveler => traveler.id == who) {
+      fail error.conflict(
+        "Someone who was shown isn't in this group. Hand the child over or add them first.",
+        code: "not_in_group",
+      )
+    }
   }
 }
 

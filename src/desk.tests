@@ -378,7 +378,7 @@ test "no run of rebookings, scans, handovers and new documents breaks a rule" {
 test "nor does a run that also changes the tables, closes parties and lets papers expire" {
   set_time_limit(120s)
   var rng = random.new(3)
-  runs = List.filled_by(80, _ => run(edit rng, :shifting))
+  runs = List.filled_by(110, _ => run(edit rng, :shifting))
   expect runs.sum(it => it.onlooker.exits) > 100
     and runs.sum(it => it.onlooker.spent_permits.size) > 100
   expect runs.sum(it => it.amending_reviews) > 100 and runs.sum(it => it.closed_parties) > 100

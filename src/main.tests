@@ -312,7 +312,7 @@ test "a permit moves with a rebooking, and is free again once no pass counts on 
 // A long wait can end a millisecond short, so this aims a second into the minute.
 fn wait_until(day_and_time: Str) { wait(at(day_and_time) + 1s - Clock.now()) }
 
-// Scans one of Ann's passes. The issuers are those of the passports that she and her child show.
+// Scans one of Ann's passes. The issuers are those of the passports that she and any child show.
 fn scan(
   agent: TestClient,
   party: Reply,
@@ -320,7 +320,8 @@ fn scan(
   ann: Code = "FREE",
   kid: Code = "VISA",
 ) -> Reply {
-  shown = json.object().put("ann", passport(ann).id()).put("kid", passport(kid).id())
+  var shown = json.object().put("ann", passport(ann).id())
+  if party.body.contains(`"id":"kid"`) { shown = shown.put("kid", passport(kid).id()) }
   agent.post(
     "{path_of(party)}/scans",
     json.object().put("traveler", "ann").put("pass", pass).object("shown", shown).finish(),
@@ -1545,7 +1546,9 @@ test "a scan that shows another adult's child is refused until the child is hand
     wait_until("01T18:00")
     expect refusal_of(agent, party, () => scan_first(agent, party, pass, together))
       == "409 not_in_group"
-    expect scan_first(agent, party, pass, together).text_at("message").contains("Hand a child over")
+    expect scan_first(agent, party, pass, together)
+      .text_at("message")
+      .contains("Hand the child over or add them first")
 
     expect hand_over(agent, party, "raj", "ann").status() == 200
     entered = scan_first(agent, party, 2, together)

@@ -125,7 +125,8 @@ fn rebook(caller: SignedIn<Text>, request: Request, id: Str, sent: Rebooking) ->
   })
 }
 
-// At the border, `shown` has a document for everyone in the group, by their ids.
+// At the border, `shown` has a document for everyone in the group, by their ids. It never has one
+// for anyone else.
 data Scan is Json { traveler: Id, pass: Int, shown: Map<Id, DocumentId> = Map() }
 
 fn scan(caller: SignedIn<Text>, request: Request, id: Str, sent: Scan) -> Response {

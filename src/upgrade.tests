@@ -14,7 +14,7 @@ test "an exit that's only in a party's history is recorded, for just that travel
   var state = State()
   state.set_airport(sample_airport(), at("01T09:00"))
   (id, older) = (register_two(edit state, "01T09:00"), register_two(edit state, "01T09:01"))
-  shown = Map.of(desk.find(state, id).travelers(), it => (it.id, passport("FREE").id()))
+  shown = Map.of(desk.find(state, id).groups[0].travelers, it => (it.id, passport("FREE").id()))
   _ = desk.scan(edit state, saved_state.fake_tx("agent", at("01T22:30")), id, "ann", 2, shown)
   var tx = saved_state.fake_tx("agent", at("02T05:00"))
   _ = desk.scan(edit state, tx, id, "ann", 3, shown)
