@@ -1581,6 +1581,55 @@ test "so is one that shows a baby who was left off, unless it's refused for anot
   })
 }
 
+fn all_needs(party: Reply) -> Text {
+  List.filled_by(party.int_at("travelers.size"), i => needs(party, i)).join(" ")
+}
+
+fn to_rebook(agent: TestClient) -> List<Text> { listed(agent.get("/parties?need=rebooking")) }
+
+test "whoever is in the country when their flight goes needs a rebooking, until they have one"
+    with scenarios {
+  with_server(() => {
+    (agent, adults) = (open_hall_desk(), ann_raj_and_bo())
+    party = strand(agent, adults)
+    wait_until("01T18:30")
+    for i in 0..2 {
+      expect scan_first(agent, party, 2, [adults[i]]).status() == 200
+    }
+
+    wait_until("02T05:00")
+    before = scan_first(agent, party, 3, [adults[1]])
+    history = agent.get("{path_of(party)}/history").body
+
+    if each(false, true) {
+      wait_until("02T11:00")
+      kill()
+      wait_until("02T12:01")
+      start([])
+    } else {
+      wait_until("02T12:00")
+      wait(58s)
+      expect all_needs(agent.get(path_of(party))) == "[] [] []" and to_rebook(agent).is_empty()
+    }
+
+    wait_until("02T12:02")
+    missed = agent.get(path_of(party))
+    expect all_needs(missed) == `["rebooking"] ["rebooking"] []`
+    expect missed.json_at("travelers").replace(`["rebooking"]`, "[]") == before.json_at("travelers")
+    expect agent.get("{path_of(party)}/history").body == history
+    expect to_rebook(agent) == [party.text_at("id")]
+    expect agent.get("/parties").json_at("parties.0.travelers.1.needs") == `["rebooking"]`
+    expect scan_first(agent, party, 3, adults).text_at("error") == "too_late"
+    expect all_needs(set_documents(agent, party, "raj", []))
+      == `["rebooking"] ["rebooking","document"] []`
+    expect all_needs(set_documents(agent, party, "raj", raj().documents)) == all_needs(missed)
+
+    rebooked = rebook(agent, party, leaving("02T18:00"))
+    expect areas(rebooked, 0) == "hall pier-b" and areas(rebooked, 1) == "hall pier-b"
+    expect all_needs(rebooked) == "[] [] []" and to_rebook(agent).is_empty()
+  })
+}
+
 // This runs many times, each with a different fault: a crash, a power loss, a full disk or a failed
 // sync, at each write and sync in turn.
 test "whatever fails, an entry and its permit are saved together, and a retry counts once"
