@@ -28,11 +28,13 @@
 14. Adding my child changes nothing for the party's other groups.
 15. Once a supervisor is removed, they never see my papers again.
 16. No scan is taken that leaves out someone whose document was shown.
+17. If my flight goes while I'm in the country, staff are told within a minute that I need a rebooking.
 
 ## Other rules
 
 - The service learns where people are by scans alone, never by the clock. A crossing that isn't scanned
-  hasn't happened: its permit isn't spent, and a rebooking starts from the last scan.
+  hasn't happened: its permit isn't spent, a rebooking starts from the last scan, and someone whose exit
+  wasn't scanned has missed their flight.
 - A child is whoever staff list under an adult, and no ages are kept. A child has one adult at a time,
   and one who flies alone can't be registered as a child.
 - Only an adult and their children have to stay together. One adult may get passes for a night in the

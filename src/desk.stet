@@ -55,6 +55,10 @@ pub fn rebook(edit state: State, tx: Tx, id: Str, arrival: Flight?, departure: F
     )
   }
 
+  // The job may not have got here yet.
+  spec earlier = party
+  party.note_missed_flight(this_minute(tx))
+  proof nothing_else_changes(party, earlier, state.permits, id)
   party.flights = Flights {
     arrival: arrival else party.flights.arrival,
     departure: departure else party.flights.departure,
@@ -171,6 +175,24 @@ pub fn review(edit state: State, tx: Tx, id: Str) -> Outcome {
 
   state.reviews.remove(id)
   rework(edit state, tx, id, find(state, id), :keep_passes, :reviewed)
+}
+
+// Gives a need to whoever is still in the country once their flight has gone. It reworks nothing.
+pub fn note_missed_flight(edit state: State, tx: Tx, id: Str) {
+  claim if succeeds { state.follows(old state, id) }
+  claim if succeeds and (old state).counts_once() { state.counts_once() }
+  claim if succeeds and (old state).permits_passes_of(id) { state.permits_passes_of(id) }
+  claim if succeeds {
+    old state.parties.row(id) is some(earlier)
+      and state.parties.row(id) is some(later)
+      and later.keeps_passes_and_papers(earlier)
+  }
+
+  var party = find(state, id)
+  spec earlier = party
+  party.note_missed_flight(this_minute(tx))
+  proof nothing_else_changes(party, earlier, state.permits, id)
+  state.parties.put(id, party)
 }
 
 // Records that a traveler's group has reached the area of one of their passes. If they're late, the
@@ -402,8 +424,7 @@ pub fn close(edit state: State, tx: Tx, id: Str, even_if_inside: Bool = false) {
   claim if succeeds and (old state).counts_once() { state.counts_once() }
 
   party = find(state, id)
-  is_given_up =
-    even_if_inside and tx.role >= supervisor and party.flights.departure.at < this_minute(tx)
+  is_given_up = even_if_inside and tx.role >= supervisor and party.flights.has_gone(this_minute(tx))
   if party.has_anyone_inside() and not is_given_up {
     fail error.conflict("Someone in this party is still in the country.", code: "still_inside")
   }

@@ -7,7 +7,7 @@ import ./group { Group, Traveler }
 import ./onlooker { Onlooker, overfull_areas }
 import ./papers { Document, Permit }
 import ./state { supervisor }
-import ./samples { at, march, on_the_hour, passport, permit, sample_airport, traveler }
+import ./samples { at, flights, march, on_the_hour, passport, permit, sample_airport, traveler }
 
 // A `steady` run keeps the sample tables and its four parties, and its permits are for one entry
 // and last the month. A `shifting` one changes all of that, and has fewer permits to go round.
@@ -402,6 +402,26 @@ test "nor does a run that also adds children" {
   expect runs.sum(it => it.added_children) > 200 and runs.sum(it => it.added_after_scan) > 40
   expect runs.sum(it => it.added_to_beds) > 10 and runs.sum(it => it.refused_inside) > 30
   expect runs.sum(it => it.onlooker.ever_entered.count(who => who.1.starts_with("baby"))) > 15
+}
+
+test "a rebooking that comes before the job still notices who has missed their flight" {
+  var state = State(), tx = saved_state.fake_tx("agent", at("01T22:30"))
+  state.set_airport(sample_airport(), tx.now)
+  ann = traveler("ann", [passport("FREE")])
+  party = Party { flights: flights("01T22:00", "02T07:00"), groups: [Group(ann, [])] }
+  id = register(edit state, edit tx, party).id
+  _ = scan(edit state, tx, id, "ann", 2, Map.of_pairs([(ann.id, passport("FREE").id())]))
+  _ = set_documents(edit state, tx, id, "ann", [])
+
+  // With the hall closed for an hour, another night would take another entry.
+  var tables = sample_airport()
+  tables.areas[2].closed = [Closing { from: on_the_hour(12), until: on_the_hour(13) }]
+  state.set_airport(tables, tx.now)
+  (now, needs) = each(("02T07:00", "document"), ("02T07:01", "rebooking document"))
+  tx = saved_state.fake_tx("agent", at(now))
+  group =
+    rebook(edit state, tx, id, none, flights("01T22:00", "03T07:00").departure).party.groups[0]
+  expect not group.has_passes() and group.needs()[0].map(it => it.name).join(" ") == needs
 }
 
 // `stet test --for 5m` goes on to new seeds.

@@ -14,12 +14,15 @@ import ./route { Leg }
 pub type Need = escort | entry_permit | document | rebooking | bed
 
 // `lacks` has every need but an escort, which the passes show, and a bed, which the group does.
+// Someone who was in the country when their flight went has `missed_flight`, and so needs a
+// rebooking, until they have passes for one that hasn't gone.
 pub data Traveler {
   id: Id,
   name: Label,
   documents: Documents,
   journey: Journey = Journey(),
   lacks: List<Need> = [],
+  missed_flight: Bool = false,
 }
 
 pub spec fn Traveler.lists(self, number: Code) -> Bool {
@@ -68,6 +71,7 @@ pub fn Group.new(adult: Traveler, children: [Traveler]) -> Group {
 pub fn Group.needs(self) -> List<List<Need>> {
   List.filled_by(@travelers.size, i => {
     var needs = copy @travelers[i].lacks
+    if @travelers[i].missed_flight and not needs.has(:rebooking) { needs.insert(0, :rebooking) }
     if i == 0 and @bed is :cancelled { needs.push(:bed) }
     if @travelers[i].journey.passes.any(pass => pass.needs_escort()) { needs.push(:escort) }
     needs
@@ -386,7 +390,8 @@ fn Traveler.along(self, legs: [Leg], layover: Layover, taken: [Code], how: Rewor
   if not has_route { lacks.push(:rebooking) }
   if by_documents is none or (is_kept_out and not permit_would_help) { lacks.push(:document) }
   if (is_kept_out and permit_would_help) or @outstays_permit(last_day) { lacks.push(:entry_permit) }
-  Traveler { ..self, journey: issued else @journey.withdrawn(), lacks }
+  missed_flight = @missed_flight and (issued is none or layover.flights.has_gone(layover.now))
+  Traveler { ..self, journey: issued else @journey.withdrawn(), lacks, missed_flight }
 }
 
 // Someone who has entered the country has to be able to reach their flight, so if their documents
@@ -484,16 +489,25 @@ pub fn Group.set_documents(edit self, member: Size, take documents: Documents) {
   @travelers[member].documents = documents
 }
 
+// Records that the flight has gone without those who are in the country.
+pub fn Group.miss_flight(edit self) {
+  claim @keeps_passes_and_papers(old self)
+
+  for edit traveler in @travelers {
+    if traveler.journey.entered_on is not none { traveler.missed_flight = true }
+  }
+}
+
 // This is only for exits that an older release scanned.
 pub fn Group.record_exits(edit self, left: [Id]) {
-  claim @differs_only_in_exits(old self)
+  claim @keeps_passes_and_papers(old self)
 
   for edit traveler in @travelers {
     if left.has(traveler.id) { traveler.journey.record_exit() }
   }
 }
 
-pub spec fn Group.differs_only_in_exits(self, earlier: Group) -> Bool {
+pub spec fn Group.keeps_passes_and_papers(self, earlier: Group) -> Bool {
   @seen_in == earlier.seen_in
     and @travelers.size == earlier.travelers.size
     and every i, now in @travelers {

@@ -38,6 +38,9 @@ fn check_airside(tables: Airport, field: Str, area: Str) {
   if tables.area(area)?.side != :airside { fail invalid(field, "isn't an airside area") }
 }
 
+// `now` is taken to the minute.
+pub fn Flights.has_gone(self, now: Moment) -> Bool { @departure.at < now }
+
 // No route between these flights starts before this.
 fn Flights.earliest_start(self) -> Moment { max(@arrival.at, @departure.at - 24h * max_days) }
 
@@ -205,7 +208,7 @@ pub fn Layover.check_can_reach(self, leg: Leg) {
     fail error.conflict("This pass's time hasn't come.", code: "too_early")
   }
 
-  if @now > @flights.departure.at { fail too_late() }
+  if @flights.has_gone(@now) { fail too_late() }
 
   // People can't help where their flight has left them.
   place = @times.position(leg.area) else panic("a permitted route's areas exist")

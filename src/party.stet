@@ -40,6 +40,12 @@ pub spec fn Party.carries_on(self, earlier: Party) -> Bool {
     }
 }
 
+pub spec fn Party.keeps_passes_and_papers(self, earlier: Party) -> Bool {
+  @flights == earlier.flights
+    and @groups.size == earlier.groups.size
+    and every i, group in @groups { group.keeps_passes_and_papers(earlier.groups[i]) }
+}
+
 // Whether everyone who has passes has an open way to their flight, and the papers for it.
 pub spec fn Party.is_permitted(self, tables: Airport) -> Bool {
   // The store's rules may only use calls that are known to return, and this one could run out of
@@ -146,6 +152,21 @@ pub spec fn Party.lists_once(self) -> Bool {
 
 pub fn Party.has_anyone_inside(self) -> Bool {
   @travelers().any(traveler => traveler.journey.entered_on is not none)
+}
+
+// Once the flight has gone, whoever is still in the country has missed it.
+pub fn Party.note_missed_flight(edit self, now: Moment) {
+  claim @keeps_passes_and_papers(old self)
+
+  if not @flights.has_gone(now) { return }
+  for edit group in @groups { group.miss_flight() }
+}
+
+// Whether `note_missed_flight` would find anyone new, if the flight had gone.
+pub fn Party.may_miss_flight(self) -> Bool {
+  @groups.any(group => {
+    group.travelers.any(it => it.journey.entered_on is not none and not it.missed_flight)
+  })
 }
 
 // The documents on which people in the party are in the country.

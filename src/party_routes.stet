@@ -1,7 +1,10 @@
-// The routes for parties and their passes. All of the staff may use them.
+// The routes for parties and their passes, which all of the staff may use, and the job that notices
+// a missed flight.
 import error
 import json { Json }
 import server/http { Request, Response, SignedIn }
+import server/jobs
+import server/saved_state { Tx }
 import server/verbs { Verbs }
 import ./airport { Id, Label, invalid }
 import ./beds { Booking }
@@ -10,7 +13,7 @@ import ./group { Group, Need, Traveler }
 import ./layover { Flight, Flights }
 import ./papers { DocumentId, Documents }
 import ./party { Party }
-import ./state { database, minute_of, supervisor }
+import ./state { State, database, minute_of, supervisor }
 import ./views { EventView, PartySummary, PartyView }
 
 pub fn add_routes(edit router: http.Router<Text>) {
@@ -19,6 +22,9 @@ pub fn add_routes(edit router: http.Router<Text>) {
   router.write("DELETE /parties/:id", close)
   router.read("GET /parties/:id/history", show_history)
   router.read("GET /beds", show_beds)
+  router.background(
+    () => jobs.when_due(database, s => s.parties.times(it => it.missed), miss_flight)
+  )
 
   // These may search for routes, which at the largest sizes takes near the usual limit of 250 ms.
   router.with(http.Options { max_body: 2_000_000, cpu: 1s }, group => {
@@ -31,6 +37,10 @@ pub fn add_routes(edit router: http.Router<Text>) {
     group.write("PUT /parties/:id/travelers/:traveler/bed", book_beds)
     group.write("DELETE /parties/:id/travelers/:traveler/bed", give_up_beds)
   })
+}
+
+fn miss_flight(edit state: State, edit tx: Tx, id: Str) {
+  desk.note_missed_flight(edit state, tx, id)
 }
 
 fn show(_: SignedIn<Text>, request: Request, id: Str) -> PartyView {

@@ -27,6 +27,8 @@ pub data PartyIndexes {
   // A booking's area, end, start and beds, and its group's position. Counting by these keys alone
   // is much faster than reading each party.
   booking: store.Index<(Text, Moment, Moment, Int, Int)>,
+  // When the flight will have gone without someone who's in the country.
+  missed: store.Due,
 }
 
 pub PartyIndexes is store.Indexes<Text, Party> {
@@ -37,6 +39,7 @@ pub PartyIndexes is store.Indexes<Text, Party> {
     }
 
     @departure.add(party.flights.departure.at)
+    if party.may_miss_flight() { @missed.add(minute_of(party.flights.departure.at) + 1m) }
     needs = party.groups.flat_map(group => group.needs())
     for need in Need.all {
       if needs.any(own => own.has(need)) { @need.add((need.name, party.flights.departure.at)) }

@@ -1,12 +1,10 @@
 // Brings up to date the parties that an older release saved. It didn't keep `Journey.has_left`, so
 // their exits are only in their history.
-part proofs/upgrade
 
 import server/rules
 import ./airport { Airport, Code, Id }
 import ./desk
 import ./party { Party }
-import ./permits { Register }
 import ./state { State, database, keeps_entries, keeps_numbers }
 
 // It changes nothing once every party is up to date, so it runs at each start.
@@ -45,6 +43,6 @@ fn record_exits(edit state: State, id: Str, left: [Id]) {
   var party = desk.find(state, id)
   spec earlier = party
   for edit group in party.groups { group.record_exits(left) }
-  proof nothing_else_changes(party, earlier, state.permits, id)
+  proof desk.nothing_else_changes(party, earlier, state.permits, id)
   state.parties.put(id, party)
 }

@@ -73,3 +73,17 @@ proof fn before_a_rework(
 
   claim is_in_place(reworked, earlier, changes + more) and crossed_on(reworked, earlier, shown)
 }
+
+pub proof fn nothing_else_changes(party: Party, earlier: Party, register: Register, id: Str) {
+  require party.keeps_passes_and_papers(earlier)
+
+  claim keeps_entries(earlier, party, []) and keeps_numbers(earlier, party)
+  claim if earlier.agrees_with(register, id) { party.agrees_with(register, id) }
+  claim every number: Code {
+    if party.counts_on(number) { earlier.counts_on(number) }
+  }
+
+  claim every tables: Airport {
+    if earlier.is_permitted(tables) { party.is_permitted(tables) }
+  }
+}
