@@ -424,6 +424,36 @@ test "a rebooking that comes before the job still notices who has missed their f
   expect not group.has_passes() and group.needs()[0].map(it => it.name).join(" ") == needs
 }
 
+test "a party that was saved with bad papers goes on, and is corrected one traveler at a time" {
+  var state = State()
+  (tx, shared) = (saved_state.fake_tx("agent", at("01T22:30")), passport("FREE"))
+  state.set_airport(sample_airport(), tx.now)
+  backward = passport("VISA", [Permit { ..permit("V1"), valid_from: march(9), expires: march(2) }])
+  [ann, kid, bo] =
+    ["ann", "kid", "bo"].map(id => traveler(id, [shared])) else panic("there are three")
+  groups = [Group(ann, [kid]), Group(bo, []), Group(traveler("cy", [backward]), [])]
+  party = Party { flights: flights("01T22:00", "02T07:00"), groups }
+  _ = rework(edit state, tx, "old", party, :start_afresh, :registered)
+  _ = rebook(edit state, tx, "old", none, none)
+  _ = add_child(edit state, tx, "old", "cy", traveler("baby", [passport("AA")]))
+
+  var (refused, shown) = (copy state, Map.of([ann, kid], it => (it.id, shared.id())))
+  expect scan(edit refused, tx, "old", "ann", 2, shown) fails error.Error {
+    code: "already_inside",
+    ..,
+  }
+
+  expect set_documents(edit refused, tx, "old", "bo", [shared]) fails error.Error {
+    code: "duplicate_document",
+    ..,
+  }
+
+  own = Document { ..shared, number: "K1" }
+  _ = set_documents(edit state, tx, "old", "kid", [own])
+  shown["kid"] = own.id()
+  expect scan(edit state, tx, "old", "ann", 2, shown).party.inside_on() == [shared.id(), own.id()]
+}
+
 // `stet test --for 5m` goes on to new seeds.
 test "nor does such a run from any other seed" (seed: u32) {
   var rng = random.new(seed)

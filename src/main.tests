@@ -1696,6 +1696,70 @@ test "whatever staff do or leave undone, those who miss a flight are listed unti
   })
 }
 
+// Sends a document for someone other than Ann, by each of the three routes that take one.
+fn send_document(agent: TestClient, party: Reply, document: Document) -> Reply {
+  child = Child { ..raj(), documents: [document] }
+  match each("adult", "child", "documents", "added child") {
+    "adult" => strand(agent, [canadians("ann"), adult("bo", document)])
+    "child" => strand(agent, [Adult { ..canadians("ann"), children: [child] }])
+    "documents" => set_documents(agent, party, "bo", [document])
+    else => add_child(agent, party, each("ann", "bo"), child)
+  }
+}
+
+fn with_permit(valid_from: Int, expires: Int) -> Document {
+  passport("IND", [
+    Permit { ..permit("V1"), valid_from: march(valid_from), expires: march(expires) },
+  ])
+}
+
+test "papers are refused if they're another traveler's, or a permit ends before it begins"
+    with scenarios {
+  with_server(() => {
+    agent = open_hall_desk()
+    party = strand(agent, ann_and_bo())
+    (document, refusal) = each(
+      (canadian_passport("ann"), "400 duplicate_document"),
+      (Document { ..canadian_passport("ann"), expires: march(9) }, "400 duplicate_document"),
+      (with_permit(3, 1), "400 permit_dates"),
+      (with_permit(2, 1), "400 permit_dates"),
+    )
+    expect refusal_of(agent, party, () => send_document(agent, party, document)) == refusal
+    expect listed(agent.get("/parties")) == [party.text_at("id")]
+  })
+}
+
+test "papers that only share a number are taken, and so are a permit for one day and one's own"
+    with scenarios {
+  with_server(() => {
+    (agent, own) = (open_hall_desk(), canadian_passport("ann"))
+    party = strand(agent, ann_and_bo())
+    expect set_documents(agent, party, "ann", [own, own]).status() == 200
+    document =
+      each(Document { ..own, issuer: "IND" }, Document { ..own, kind: "visa" }, with_permit(1, 1))
+    expect send_document(agent, party, document).status() is 200 | 201
+  })
+}
+
+test "nobody enters on a document on which someone in their own party is in the country"
+    with scenarios {
+  with_server(() => {
+    (agent, a1) = (open_hall_desk(), canadian_passport("ann"))
+    party = strand(agent, ann_and_bo())
+    scan_next(agent, party, "01T18:30", ann_and_bo())
+    expect set_documents(agent, party, "ann", [canadian_passport("a2")]).status() == 200
+    expect set_documents(agent, party, "bo", [a1]).status() == 200
+
+    bo = adult("bo", a1)
+    expect refusal_of(agent, party, () => scan_first(agent, party, 2, [bo])) == "409 already_inside"
+    expect scan_first(agent, party, 2, [Adult { ..bo, children: [raj()] }]).text_at("error")
+      == "not_in_group"
+
+    scan_next(agent, party, "02T05:00", ann_and_bo())
+    expect scan_first(agent, party, 2, [bo]).text_at("travelers.1.entered_on.number") == "ANN"
+  })
+}
+
 // This runs many times, each with a different fault: a crash, a power loss, a full disk or a failed
 // sync, at each write and sync in turn.
 test "whatever fails, an entry and its permit are saved together, and a retry counts once"
