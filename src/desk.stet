@@ -376,13 +376,14 @@ spec fn scans_everyone(changes: [Change], shown: Map<Id, DocumentId>) -> Bool {
 }
 
 // Whether nobody who has come into the country since `earlier` lists a document on which someone is
-// in the country in another party.
+// in the country in another party, or came in on one on which someone else in their own is.
 spec fn entered_once(party: Party, earlier: Party, state: State, id: Str) -> Bool {
   every i, group in earlier.groups {
     every j, then in group.travelers {
       if then.journey.entered_on is none
-          and party.groups.get(i)?.travelers.get(j)?.journey.entered_on is not none {
+          and party.groups.get(i)?.travelers.get(j)?.journey.entered_on is some(entry) {
         state.is_nobody_inside_on(then.documents, id)
+          and party.is_nobody_else_inside_on(entry.document, then.id)
       }
     }
   }

@@ -4,7 +4,7 @@ import random { Rng }
 import server/saved_state
 import ./airport { Admission, Airport, Closing, Closings }
 import ./group { Group, Traveler }
-import ./onlooker { Onlooker, overfull_areas }
+import ./onlooker { Onlooker, faults_in, overfull_areas }
 import ./papers { Document, Permit }
 import ./state { supervisor }
 import ./samples { at, flights, march, on_the_hour, passport, permit, sample_airport, traveler }
@@ -102,6 +102,7 @@ type Run {
   closed_parties: Int = 0,
   closed_inside: Int = 0,
   second_entries: Int = 0,
+  shared_entries: Int = 0,
   bookings: Int = 0,
   refused_for_beds: Int = 0,
   refused_tables: Int = 0,
@@ -150,9 +151,7 @@ fn run(
 // Makes one change.
 fn Run.step(edit self, edit tx: Tx, edit rng: Rng) {
   ids = @state.parties.all().keys()
-  if ids.size < 4 {
-    return @watch(register(edit @state, edit tx, random_party(edit rng, @weather, tx.now)), tx)
-  }
+  if ids.size < 4 { return @try_registering(edit tx, edit rng) }
 
   id = ids[rng.below(ids.size)]
   people = find(@state, id).travelers()
@@ -169,7 +168,11 @@ fn Run.step(edit self, edit tx: Tx, edit rng: Rng) {
     0 | 1 => @rebook(tx, id, none, random_flight(edit rng, tx.now, 30))
     2 => {
       documents = random_documents(edit rng, @weather)
-      @watch(set_documents(edit @state, tx, id, person.id, documents), tx)
+      outcome = judged(
+        faults_in(documents, person.id, people),
+        () => set_documents(edit @state, tx, id, person.id, documents),
+      )
+      @watch(outcome, tx)
       _ = @onlooker.planned.swap_remove((id, person.id))
     }
     // A handover reworks only two groups, so it doesn't bring a party up to date.
@@ -185,6 +188,32 @@ fn Run.step(edit self, edit tx: Tx, edit rng: Rng) {
       else => @do_next_review(tx)
     }
   }
+}
+
+// Documents are taken only if they have no `faults`, and are blamed only for those that they have.
+fn judged(faults: [Text], send: fn() -> Outcome fails error.Error) -> Outcome {
+  outcome = send() catch e {
+    if e.code is "duplicate_document" | "permit_dates" { expect faults.has("{e.code}") }
+    fail e
+  }
+
+  expect faults.is_empty()
+  outcome
+}
+
+// Some parties are saved as an older release would have, which took any papers.
+fn Run.try_registering(edit self, edit tx: Tx, edit rng: Rng) {
+  party = random_party(edit rng, @weather, tx.now)
+  if rng.below(2) == 0 {
+    party.validate()
+    party.flights.validate(@state.airport(), tx.now)
+    id = tx.new_id()
+    return @watch(rework(edit @state, tx, id, party, :start_afresh, :registered), tx)
+  }
+
+  faults = party.travelers().flat_map(it => faults_in(it.documents, it.id, party.travelers()))
+  outcome = judged(faults, () => register(edit @state, edit tx, party))
+  @watch(outcome, tx)
 }
 
 fn Run.watch(edit self, outcome: Outcome, tx: Tx, shown: Map<Id, DocumentId> = Map()) {
@@ -247,7 +276,7 @@ fn Run.try_scan(edit self, tx: Tx, edit rng: Rng, id: Str, person: Traveler) {
     }
 
     if e.code == "not_in_group" { expect shown.any((who, _) => not members.has(who)) }
-    if e.code == "already_inside" { @expect_already_inside(id, person, "{e.reason}") }
+    if e.code == "already_inside" { @expect_already_inside(id, person, shown, "{e.reason}") }
     fail e
   }
 
@@ -255,14 +284,31 @@ fn Run.try_scan(edit self, tx: Tx, edit rng: Rng, id: Str, person: Traveler) {
   @watch(outcome, tx, shown)
 }
 
-// The refusal is of a group that's outside, and names a party that's inside on one of its
-// documents.
-fn Run.expect_already_inside(edit self, id: Str, person: Traveler, message: Str) {
+// The refusal is of a group that's outside. It names another party that's inside on one of its
+// documents, or else its own, two of which would be inside on one.
+fn Run.expect_already_inside(
+  edit self,
+  id: Str,
+  person: Traveler,
+  shown: Map<Id, DocumentId>,
+  message: Str,
+) {
   party = find(@state, id)
   members = party.groups[party.locate(person.id).0].travelers
   expect not @onlooker.entered_on.has((id, person.id))
-  expect members.flat_map(it => @onlooker.parties_inside_on(it, id)).any(it => message.contains(it))
-  @second_entries += 1
+  others = members.flat_map(it => @onlooker.parties_inside_on(it, id))
+  if not others.is_empty() {
+    expect others.any(it => message.contains(it))
+    @second_entries += 1
+    return
+  }
+
+  entering = members.filter_map(it => shown.get(it.id))
+  expect message.contains(id) and entering.any(document => {
+    entering.count(it => it == document) > 1 or @onlooker.entered_on.values().has(document)
+  })
+
+  @shared_entries += 1
 }
 
 // Tables are refused just if they'd leave an area overfull, and that area is named.
@@ -316,7 +362,8 @@ fn Run.try_adding(edit self, tx: Tx, edit rng: Rng, id: Str, person: Traveler) {
   own = before.locate(person.id).0
   members = before.groups[own].travelers.map(it => it.id)
   is_inside = members.any(member => @onlooker.entered_on.has((id, member)))
-  outcome = add_child(edit @state, tx, id, person.id, child) catch e {
+  faults = faults_in(child.documents, child.id, before.travelers())
+  outcome = judged(faults, () => add_child(edit @state, tx, id, person.id, child)) catch e {
     if e.code == "no_beds" {
       expect not overfull_areas(@state, @onlooker.tables, tx.now).is_empty()
     } else if e.status == 409 {
@@ -369,10 +416,12 @@ fn Run.do_next_review(edit self, tx: Tx) {
 test "no run of rebookings, scans, handovers and new documents breaks a rule" {
   set_time_limit(120s)
   var rng = random.new(2)
-  onlookers = List.filled_by(40, _ => run(edit rng, :steady).onlooker)
+  runs = List.filled_by(40, _ => run(edit rng, :steady))
+  onlookers = runs.map(it => it.onlooker)
 
   // The runs really do cross the border.
   expect onlookers.sum(it => it.exits) > 100 and onlookers.sum(it => it.spent_permits.size) > 100
+  expect runs.sum(it => it.shared_entries) > 3
 }
 
 test "nor does a run that also changes the tables, closes parties and lets papers expire" {

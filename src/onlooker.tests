@@ -8,7 +8,7 @@ import ./group { Group, Traveler }
 import ./history { Change }
 import ./journey { Pass }
 import ./layover { Flights }
-import ./papers { DocumentId, Entry }
+import ./papers { Document, DocumentId, Entry }
 import ./state { State }
 
 // Travelers are known by their party's id and their own.
@@ -53,6 +53,21 @@ pub fn Onlooker.parties_inside_on(self, person: Traveler, own: Str) -> List<Text
   })
 }
 
+// The refusals that `sent` documents deserve, if `holder` is to have them in a party of `people`.
+pub fn faults_in(sent: [Document], holder: Str, people: [Traveler]) -> List<Text> {
+  var faults = List<Text>()
+  for own in sent {
+    if own.permits.any(it => it.expires < it.valid_from) { faults.push("permit_dates") }
+    for it in people.filter(other => other.id != holder).flat_map(other => other.documents) {
+      if (it.kind, it.issuer, it.number) == (own.kind, own.issuer, own.number) {
+        faults.push("duplicate_document")
+      }
+    }
+  }
+
+  faults
+}
+
 // Follows the changes that staff are told of.
 pub fn Onlooker.watch(edit self, outcome: Outcome, shown: Map<Id, DocumentId>, now: Moment) {
   for who, _ in shown {
@@ -72,6 +87,7 @@ pub fn Onlooker.watch(edit self, outcome: Outcome, shown: Map<Id, DocumentId>, n
         outcome.party.travelers().first_where(it => it.id == who) else panic("someone vanished")
       expect shown.get(who) == entry.document
       expect @parties_inside_on(person, outcome.id).is_empty()
+      expect not @entered_on.values().has(entry.document)
       expect @admits(person, entry, now, outcome.party.flights)
       @entered_on[(outcome.id, who)] = entry.document
       @ever_entered.add((outcome.id, who))

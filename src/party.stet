@@ -182,6 +182,18 @@ pub spec fn Party.is_inside_on(self, document: DocumentId) -> Bool {
   }
 }
 
+pub fn Party.is_nobody_else_inside_on(self, document: DocumentId, traveler: Str) -> Bool {
+  claim result == every group in @groups {
+    every other in group.travelers {
+      if other.journey.entered_on is some(entry) and entry.document == document { other.id == traveler }
+    }
+  }
+
+  @groups.all(group => {
+    group.travelers.all(it => it.id == traveler or it.journey.entered_on?.document != document)
+  })
+}
+
 // The bookings that take any bed which their group didn't have in `earlier`.
 pub fn Party.new_bookings(self, earlier: Party?) -> List<Booking> {
   var found = List<Booking>()

@@ -359,6 +359,19 @@ pub State is saved_state.Stored {
       enters_once,
     )
 
+    enters_alone = parties.all_changes(before.parties, (_, was, party) => {
+      (some(earlier), some(later)) = (was, party) else return true
+      later.keeps_everyone(earlier, (then, now) => {
+        (none, some(entry)) = (then.journey.entered_on, now.journey.entered_on) else return true
+        later.is_nobody_else_inside_on(entry.document, now.id)
+      })
+    })
+
+    tx.guard_rule(
+      "nobody enters on a document that's in the country in their own party",
+      enters_alone,
+    )
+
     // Between them, these two mean that an area never has more beds booked at once than it has.
     beds_are_free = parties.all_changes(before.parties, (_, was, party) => {
       after.has_beds_for(party else return true, was)

@@ -118,6 +118,34 @@ test "no change lets in someone who lists a document that's in the country in an
   }).contains("in another party")
 }
 
+test "no change lets two of one party in on one document" {
+  var state = State {}, tx = saved_state.fake_tx("agent", at("01T22:30"))
+  state.set_airport(sample_airport(), tx.now)
+  groups = [Group(traveler("ann", [passport("FREE")]), []), Group(traveler("bo", []), [])]
+  party = Party { flights: flights("01T22:00", "02T07:00"), groups }
+  id = desk.register(edit state, edit tx, party).id
+
+  // Bo is scanned in where Ann hasn't entered, and has given him her passport.
+  var elsewhere = copy state
+  _ = desk.scan(edit state, tx, id, "ann", 2, Map.of_pairs([
+    (groups[0].travelers[0].id, passport("FREE").id()),
+  ]))
+  _ = desk.set_documents(edit elsewhere, tx, id, "ann", [])
+  _ = desk.set_documents(edit elsewhere, tx, id, "bo", [passport("FREE")])
+  entered = desk.scan(edit elsewhere, tx, id, "bo", 2, Map.of_pairs([
+    (groups[1].travelers[0].id, passport("FREE").id()),
+  ]))
+  expect refusal(state, 0, after => {
+    _ = after.parties.update(id, both => both.groups[1] = entered.party.groups[1])
+    after.history.put((id, 2), Event {
+      at: tx.now,
+      by: none,
+      cause: :scanned,
+      changes: entered.changes,
+    })
+  }).contains("in their own party")
+}
+
 test "a withdrawn pass can't be put back, and its number can't be issued again" {
   (registered, id) = one_party()
   var state = copy registered
