@@ -2,10 +2,7 @@
 
 ## Open questions
 
-- Should a child be added to a group that's in the country? No scan has checked that child's papers, so
-  there's no entry for them to leave on (rules 1 and 5), and without one the whole group would lose its
-  way out. For now it gets 409 `group_inside`, and the child can be added once the group is scanned out.
-  Allowing it would take a way for staff to record the child's entry.
+None.
 
 ## Rules that must always hold
 
@@ -29,6 +26,7 @@
 15. Once a supervisor is removed, they never see my papers again.
 16. No scan is taken that leaves out someone whose document was shown.
 17. If my flight goes while I'm in the country, staff are told within a minute that I need a rebooking.
+18. Two people are never let into the country on one document at once.
 
 ## Other rules
 
@@ -78,6 +76,8 @@
 - One person may be registered and given passes in several parties, since a return trip may be booked
   ahead. A scan gets `already_inside` only if it would otherwise be taken as an entry. Documents match by
   kind, issuer and number, whether or not they're still good.
+- Within a party, `already_inside` goes by the documents that people enter on, and not by all that they
+  list. One traveler may list a document twice.
 - A scan after the pass's period plans the rest of the way again. If there's none, it's refused.
 - A party's arrival can't change once anyone in it has been scanned.
 - New tables, new documents, handovers and added children leave passes on their route while it's still

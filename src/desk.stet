@@ -35,6 +35,7 @@ pub fn register(edit state: State, edit tx: Tx, party: Party) -> Outcome {
 
   party.validate()
   party.flights.validate(state.airport(), this_minute(tx))
+  party.validate_papers(party.travelers().flat_map(traveler => traveler.documents))
   id = tx.new_id()
   if state.parties.has(id) { panic("a new id isn't in use") }
   rework(edit state, tx, id, party, :start_afresh, :registered)
@@ -85,6 +86,7 @@ pub fn set_documents(
   (group, member) = party.locate(traveler)
   party.groups[group].set_documents(member, documents)
   party.validate()
+  party.validate_papers(documents)
   holder = party.groups[group].travelers[member].id
   rework(edit state, tx, id, party, :new_documents(holder), :new_documents)
 }
@@ -311,6 +313,7 @@ fn move_group(
   if not reworked.groups[group].has_passes() { fail too_late() }
   check_not_already_inside(state, id, before, position)
   check_all_in_group(before, shown)
+  check_one_on_each_document(reworked, id, before, position)
   amended = history.changes(moved, reworked)
   proof before_a_rework(party, moved, reworked, scanned, amended, shown)
   save(edit state, tx, id, reworked, :scanned, scanned + amended)
@@ -338,6 +341,28 @@ fn check_not_already_inside(state: State, id: Str, group: Group, position: Size)
       ),
       code: "already_inside",
     )
+  }
+}
+
+// Fails with 409 if someone who has entered by their pass at `position` isn't the only one of the
+// party who's in the country on that document. `group` is as it was before the scan.
+fn check_one_on_each_document(party: Party, id: Str, group: Group, position: Size) {
+  claim if succeeds {
+    every traveler in group.travelers {
+      if traveler.journey.passes.get(position)?.border is some(:enter(entry)) {
+        party.is_nobody_else_inside_on(entry.document, traveler.id)
+      }
+    }
+  }
+
+  for traveler in group.travelers {
+    :enter(entry) = traveler.journey.passes[position].border else continue
+    if not party.is_nobody_else_inside_on(entry.document, traveler.id) {
+      fail error.conflict(
+        error.any_text("Two people in party {id} would be in the country on one document."),
+        code: "already_inside",
+      )
+    }
   }
 }
 

@@ -13,7 +13,8 @@ import ./samples { at, flights, march, on_the_hour, passport, permit, sample_air
 // and last the month. A `shifting` one changes all of that, and has fewer permits to go round.
 type Weather = steady | shifting
 
-fn random_documents(edit rng: Rng, weather: Weather) -> Documents {
+// Each passport has one of so many `numbers`.
+fn random_documents(edit rng: Rng, weather: Weather, numbers: Int = 10) -> Documents {
   var documents = List<Document>()
   for issuer in ["AA", "BB"] {
     if rng.below(4) > 0 {
@@ -23,7 +24,7 @@ fn random_documents(edit rng: Rng, weather: Weather) -> Documents {
 
   if rng.below(4) == 0 { documents.push(passport("FREE")) }
   for edit document in documents {
-    document.number = "P{rng.below(10)}"
+    document.number = "P{rng.below(numbers)}"
     if weather is :shifting { document.expires = march(1 + rng.below(20)) }
   }
 
@@ -81,9 +82,10 @@ fn random_flight(edit rng: Rng, after: Moment, hours: Int) -> Flight {
   }
 }
 
-fn random_party(edit rng: Rng, weather: Weather, now: Moment) -> Party {
-  [ann, kid, bo] = ["ann", "kid", "bo"].map(id => traveler(id, random_documents(edit rng, weather)))
-    else panic("there are three")
+fn random_party(edit rng: Rng, weather: Weather, now: Moment, numbers: Int) -> Party {
+  [ann, kid, bo] = ["ann", "kid", "bo"].map(
+    id => traveler(id, random_documents(edit rng, weather, numbers))
+  ) else panic("there are three")
   flights = Flights {
     arrival: random_flight(edit rng, now, 2),
     departure: random_flight(edit rng, now, 30),
@@ -201,10 +203,12 @@ fn judged(faults: [Text], send: fn() -> Outcome fails error.Error) -> Outcome {
   outcome
 }
 
-// Some parties are saved as an older release would have, which took any papers.
+// Some parties are saved as an older release would have, which took any papers. Their travelers
+// often share a passport.
 fn Run.try_registering(edit self, edit tx: Tx, edit rng: Rng) {
-  party = random_party(edit rng, @weather, tx.now)
-  if rng.below(2) == 0 {
+  is_old = rng.below(2) == 0
+  party = random_party(edit rng, @weather, tx.now, numbers: if is_old { 4 } else { 10 })
+  if is_old {
     party.validate()
     party.flights.validate(@state.airport(), tx.now)
     id = tx.new_id()

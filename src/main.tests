@@ -11,7 +11,7 @@ import server/two_worlds
 import ./airport { Airport, Code }
 import ./layover { Flights }
 import ./papers { Document, Permit, Permits }
-import ./samples { at, flights, march, passport, permit, tables_json }
+import ./samples { at, flights, march, other_passport, passport, permit, tables_json }
 
 fn with_server(scene: fn()) {
   scenarios.run(main, settings: ["ADMIN_NAME=boss", "ADMIN_PASSWORD=boss password"], scene)
@@ -433,13 +433,14 @@ fn set_documents(
 test "passes follow a permit as it's granted and taken away" with scenarios {
   with_server(() => {
     agent = open_desk()
-    party = register(agent, overnight(), family() + [adult("bo", passport("VISA"))])
+    party = register(agent, overnight(), family() + [adult("bo", other_passport("VISA"))])
     expect needs(party, 2) == `["entry_permit"]`
-    expect set_documents(agent, party, "bo", [passport("VISA", [permit("V1")])]).text_at("error")
+    expect set_documents(agent, party, "bo", [other_passport("VISA", [permit("V1")])])
+        .text_at("error")
       == "duplicate_permit"
     expect set_documents(agent, party, "cy", []).status() == 404
 
-    granted = set_documents(agent, party, "bo", [passport("VISA", [permit("V2")])])
+    granted = set_documents(agent, party, "bo", [other_passport("VISA", [permit("V2")])])
     expect changes(granted) == ["bo issued 1", "bo issued 2", "bo issued 3"]
       and needs(granted, 2) == "[]"
 
@@ -457,13 +458,15 @@ test "someone leaves on the document they entered on, even after it's replaced b
     party = register(agent, overnight(), family())
     wait_until("01T22:30")
     expect scan(agent, party, 2).status() == 200
-    expect changes(set_documents(agent, party, "kid", [passport("FREE")])).is_empty()
+    expect changes(set_documents(agent, party, "kid", [other_passport("FREE")])).is_empty()
 
     // That holds even if the passes are withdrawn, and new ones issued.
     expect areas(rebook(agent, party, flights("01T22:00", "01T22:40"))) == ""
     expect changes(rebook(agent, party, overnight())).has("kid issued 5")
     wait_until("02T05:00")
-    expect scan(agent, party, 5, kid: "FREE").text_at("error") == "wrong_document"
+    kid = Child { id: "kid", name: "Kid", documents: [other_passport("FREE")] }
+    expect scan_first(agent, party, 5, [Adult { ..family()[0], children: [kid] }]).text_at("error")
+      == "wrong_document"
     expect scan(agent, party, 5, kid: "VISA").status() == 200
   })
 }
@@ -491,7 +494,7 @@ test "a child who's handed to another adult shares that adult's route, or lack o
     with scenarios {
   with_server(() => {
     agent = open_desk()
-    party = register(agent, overnight(), family() + [adult("bo", passport("VISA"))])
+    party = register(agent, overnight(), family() + [adult("bo", other_passport("VISA"))])
     with_bo = hand_over(agent, party, "kid", "bo")
     expect changes(with_bo) == ["kid withdrawn 1", "kid withdrawn 2", "kid withdrawn 3"]
     expect with_bo.text_at("travelers.2.accompanied_by") == "bo"
@@ -629,7 +632,7 @@ test "nor does other work change those papers, so long as they're still good" wi
     work = each("scan", "documents", "tables")
     reply = match work {
       "scan" => agent.post("{path_of(party)}/scans", `{"traveler":"bo","pass":1}`)
-      "documents" => set_documents(agent, party, "bo", [passport("FREE"), passport("AA")])
+      "documents" => set_documents(agent, party, "bo", [passport("FREE"), other_passport("AA")])
       else => log_in("boss").put("/tables", without_bus())
     }
 
@@ -644,7 +647,7 @@ test "a traveler's own new documents get them the best of their papers again" wi
     agent = open_desk()
     party = register(agent, overnight(), family())
     better =
-      set_documents(agent, party, "kid", [passport("VISA", [permit("V1")]), passport("FREE")])
+      set_documents(agent, party, "kid", [passport("VISA", [permit("V1")]), other_passport("FREE")])
     expect better.text_at("travelers.1.passes.1.crossing.document.issuer") == "FREE"
     expect areas(register(agent, overnight(), family())) == "pier-a hall pier-b"
   })
@@ -828,7 +831,8 @@ test "only an entry that would be taken is refused as already_inside, and only f
       Document { ..x1(), number: "X2" },
       passport("CAN"),
     )
-    adults = [Adult { ..with_second_passport(Document { ..other, permits: [] }), id: "bo" }, eve[0]]
+    documents: List<Document> = [canadian_passport("bo"), Document { ..other, permits: [] }]
+    adults = [Adult { id: "bo", name: "Bo", documents }, eve[0]]
     expect scan_first(agent, register(agent, leaving("02T07:00"), adults), 2, adults).status()
       == 200
 
@@ -1493,7 +1497,12 @@ test "a group waits for its added child's permit to begin, or loses its beds if 
       expect bed(waiting, traveler) == "hotel 02T00:40 02T09:00"
     }
 
-    kept_out = add_child(agent, party, "ann", Child { ..indian_raj(), id: "mia" })
+    kept_out = add_child(agent, party, "ann", Child {
+      id: "mia",
+      name: "Mia",
+      documents: [other_passport("IND")],
+    })
+
     expect needs(kept_out, 0) == `["bed"]` and needs(kept_out, 2) == `["entry_permit"]`
     expect kept_out.json_at("travelers.3") == booked.json_at("travelers.1") and free(agent) == 2
   })
@@ -1814,9 +1823,12 @@ fn set_up_staff(name: Str) -> Customer {
   _ = rebook(agent, party, flights("01T09:00", "02T07:00"))
   _ = set_documents(agent, party, "bo", [passport("FREE")])
   _ = hand_over(agent, party, "kid", "ann")
-  expect add_child(agent, party, "bo", Child { ..kid, id: "baby", documents: [passport("FREE")] })
-      .status()
-    == 200
+  expect add_child(agent, party, "bo", Child {
+    ..kid,
+    id: "baby",
+    documents: [other_passport("FREE")],
+  }).status() == 200
+
   expect book(agent, party, "bo", area: "hall").status() == 200
   _ = agent.delete(bed_path(party, "bo"))
   expect book(agent, party, "ann", area: "hall").status() == 200

@@ -185,7 +185,9 @@ pub spec fn Party.is_inside_on(self, document: DocumentId) -> Bool {
 pub fn Party.is_nobody_else_inside_on(self, document: DocumentId, traveler: Str) -> Bool {
   claim result == every group in @groups {
     every other in group.travelers {
-      if other.journey.entered_on is some(entry) and entry.document == document { other.id == traveler }
+      if other.journey.entered_on is some(entry) and entry.document == document {
+        other.id == traveler
+      }
     }
   }
 
@@ -232,6 +234,28 @@ pub fn Party.validate(self) {
   )
 
   proof listed_once(self)
+}
+
+// Fails with 400 if any of the party's documents that have just been `sent` can't be right. The
+// rest aren't judged, since an older release may have saved them.
+pub fn Party.validate_papers(self, sent: [Document]) {
+  var holders = Map<DocumentId, Int>()
+  for group in @groups {
+    for traveler in group.travelers {
+      for id in Set.of(traveler.documents.map(document => document.id())) { holders.increment(id) }
+    }
+  }
+
+  error.check(
+    sent.all(document => holders.get(document.id()) == 1),
+    "Two travelers list the same document.",
+    code: "duplicate_document",
+  )
+  error.check(
+    sent.all(document => document.permits.all(permit => permit.valid_from <= permit.expires)),
+    "A permit expires before it's valid.",
+    code: "permit_dates",
+  )
 }
 
 // The numbers of the party's permits that are spent or promised elsewhere. Here and below, `id` is
@@ -318,9 +342,10 @@ pub fn Party.add_child(
 
   (to, _) = @locate(traveler)
 
-  // The child's id and permits have to be checked with everyone else's, before any planning.
+  // The child's id and papers have to be checked with everyone else's, before any planning.
   everyone = Party { ..self, groups: @groups + [Group(child, [])] }
   everyone.validate()
+  everyone.validate_papers(child.documents)
   if @groups[to].has_anyone_inside() {
     fail error.conflict(
       "The group is in the country, and the child has no entry. Add them once it's scanned out.",

@@ -49,6 +49,11 @@ pub fn passport(issuer: Code, take permits: Permits = []) -> Document {
   Document { kind: "passport", issuer, number: "P1", expires: march(31), permits }
 }
 
+// The same for a second traveler from that issuer, since no two in a party may list one document.
+pub fn other_passport(issuer: Code, take permits: Permits = []) -> Document {
+  Document { ..passport(issuer, permits), number: "P2" }
+}
+
 pub fn permit(number: Code, entries: Entries = :single) -> Permit {
   Permit { number, entries, valid_from: march(1), expires: march(31) }
 }

@@ -1,12 +1,15 @@
 import server/saved_state
 import ./group { Group }
-import ./samples { at, flights, passport, sample_airport, traveler }
+import ./samples { at, flights, other_passport, passport, sample_airport, traveler }
 
 fn register_two(edit state: State, now: Str) -> Text {
   var tx = saved_state.fake_tx("agent", at(now))
   desk.register(edit state, edit tx, Party {
     flights: flights("01T22:00", "02T07:00"),
-    groups: ["ann", "bo"].map(id => Group(traveler(id, [passport("FREE")]), [])),
+    groups: [
+      Group(traveler("ann", [passport("FREE")]), []),
+      Group(traveler("bo", [other_passport("FREE")]), []),
+    ],
   }).id
 }
 
