@@ -125,16 +125,79 @@ def add_last_child(start, end):
     call("DELETE", path)
 
 
+def this_minute():
+    return datetime.datetime.now(datetime.timezone.utc).replace(second=0, microsecond=0)
+
+
+def register(arrival, departure, adults):
+    party = call("POST", "/parties", {"arrival": arrival, "departure": departure, "adults": adults})
+    return f"/parties/{party['id']}", party
+
+
+def back_and_forth(areas, travelers):
+    """Registers a party that has to walk along a row of areas and back, three times a day."""
+    now = this_minute()
+    turns = [*range(areas), *range(areas - 2, 0, -1)] * 3
+    minutes = 1440 // len(turns)
+    start, margin = now.hour * 60 + now.minute, min(5, minutes // 4)
+
+    def closed(area):
+        own = [start + i * minutes for i, turn in enumerate(turns) if turn == area]
+        return [{"from": clock(a + minutes + margin), "until": clock(b - margin)} for a, b in zip(own, own[1:] + own)]
+
+    call("PUT", "/tables", {
+        "time_zone": "UTC",
+        "areas": [{"id": f"a{i}", "terminal": "1", "side": "airside", "closed": closed(i), "beds": BEDS} for i in range(areas)],
+        "links": [{"id": f"l{i}", "from": f"a{i}", "to": f"a{i + 1}", "minutes": 1} for i in range(areas - 1)],
+        "documents": [{"kind": "passport", "transit": "alone", "entry": "free"}],
+    })
+    adults = [{"id": f"t{i}", "name": "n", "documents": documents(f"L{i}")[:1]} for i in range(travelers)]
+    end = now + datetime.timedelta(days=13, hours=16, minutes=10 if minutes > 10 else 1)
+    return register(flight("a0", now), flight("a0", end), adults)
+
+
+def spread_out(airport, count, adults):
+    """Registers a party, and scans `count` of its adults into an area each. It's left with no flight ahead, on `airport`."""
+    airside = [area["id"] for area in airport["areas"][2:] if area["side"] == "airside"][:count]
+    call("PUT", "/tables", {
+        **airport,
+        "areas": [{**area, "closed": []} for area in airport["areas"]],
+        "links": [{"id": area, "from": "a0", "to": area, "minutes": 1} for area in airside],
+    })
+    now = this_minute()
+    soon = now + datetime.timedelta(hours=1)
+    path, party = register(flight("a0", now), flight("a0", soon), adults)
+    for i, area in enumerate(airside):
+        traveler = call("POST", f"{path}/rebook", {"departure": flight(area, soon)})["travelers"][i]
+        call("POST", f"{path}/scans", {"traveler": traveler["id"], "pass": traveler["passes"][1]["number"]})
+    call("POST", f"{path}/rebook", {"departure": flight("a0", now - datetime.timedelta(hours=1))})
+    call("PUT", "/tables", airport)
+    return path
+
+
+def scan_long_routes():
+    path, party = back_and_forth(6, TRAVELERS)
+    assert all(len(traveler["passes"]) == 411 for traveler in party["travelers"])
+    assert call("POST", f"{path}/scans", {"traveler": "t0", "pass": 1})["travelers"][0]["seen_in"] == "a0"
+    call("DELETE", path)
+
+
+def rebook_from_many_areas():
+    adults = [{"id": f"t{i}", "name": "n" * 200, "documents": documents(f"S{i}")} for i in range(TRAVELERS)]
+    path = spread_out(tables(), 30, adults)
+    party = call("POST", f"{path}/rebook", {"departure": flight("a1", this_minute() + datetime.timedelta(days=DAYS))})
+    assert len({traveler["passes"][0]["area"] for traveler in party["travelers"]}) == 31
+    call("DELETE", path)
+
+
 def exercise():
     """Returns the party, which is left in the country."""
-    global token
-    token = call("POST", "/login", {"name": "boss", "password": PASSWORD})["token"]
     airport = tables()
     call("PUT", "/tables", airport)
     assert len(call("GET", "/tables")["links"]) == LINKS
 
     # The gate can only be reached through the country, so the search first tries all of the airside.
-    now = datetime.datetime.now(datetime.timezone.utc).replace(second=0, microsecond=0)
+    now = this_minute()
     end = now + datetime.timedelta(days=DAYS)
     adults = families()
     party = call("POST", "/parties", {"arrival": flight("a0", now), "departure": flight("a1", end), "adults": adults})
@@ -172,6 +235,7 @@ def exercise():
 
 server = start()
 try:
+    token = call("POST", "/login", {"name": "boss", "password": PASSWORD})["token"]
     party = exercise()
     server.kill()
     server.wait()
@@ -182,6 +246,9 @@ try:
     gone = datetime.datetime.now(datetime.timezone.utc) - datetime.timedelta(hours=1)
     call("POST", f"/parties/{party['id']}/rebook", {"departure": flight("a0", gone)})
     call("DELETE", f"/parties/{party['id']}?inside=true")
+
+    scan_long_routes()
+    rebook_from_many_areas()
     server.terminate()
     assert server.wait(20) == 0
 finally:
