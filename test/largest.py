@@ -190,6 +190,66 @@ def rebook_from_many_areas():
     call("DELETE", path)
 
 
+def go_on(path):
+    """A party that was taken has to take every kind of request, and end up with passes for everyone."""
+    party = call("POST", f"{path}/rebook", {})
+    assert all(traveler["passes"] for traveler in party["travelers"])
+    departure, last = party["departure"], party["travelers"][-1]
+    call("POST", f"{path}/scans", {"traveler": last["id"], "pass": last["passes"][0]["number"]})
+    call("PUT", f"{path}/travelers/t0/documents", {"documents": documents("NEW")})
+    call("POST", f"{path}/travelers/{last['id']}/children", {"id": "kid", "name": "n", "documents": documents("KID")})
+    call("PUT", f"{path}/travelers/kid/adult", {"adult": party["travelers"][-2]["id"]})
+    stay = {"area": last["passes"][-1]["area"], "from": party["arrival"]["at"], "until": departure["at"]}
+    call("PUT", f"{path}/travelers/t0/bed", stay)
+    call("DELETE", f"{path}/travelers/t0/bed")
+
+    sooner = datetime.datetime.fromisoformat(departure["at"].replace("Z", "+00:00")) - datetime.timedelta(days=1)
+    call("POST", f"{path}/rebook", {"departure": flight(departure["area"], sooner)})
+    assert all(traveler["passes"] for traveler in call("GET", path)["travelers"])
+    call("GET", f"{path}/history")
+    call("GET", "/parties")
+    call("DELETE", path)
+
+
+def with_longest_routes():
+    path, party = back_and_forth(61, 5)
+    assert len(party["travelers"][0]["passes"]) > 4900
+    return path
+
+
+def with_most_entries():
+    """Each of the two areas closes six times a day, and each entry takes a permit of its own."""
+    now = this_minute()
+    start = now.hour * 60 + now.minute
+
+    def area(name, side, first):
+        closed = [{"from": clock(start + first + i * 240), "until": clock(start + first + i * 240 + 60)} for i in range(CLOSINGS)]
+        return {"id": name, "terminal": "1", "side": side, "closed": closed, "beds": BEDS}
+
+    call("PUT", "/tables", {
+        "time_zone": "UTC",
+        "areas": [area("pier", "airside", 30), area("hall", "landside", 150)],
+        "links": [{"id": "border", "from": "pier", "to": "hall", "minutes": 5}],
+        "documents": [{"kind": "passport", "transit": "alone", "entry": "with_permit"}],
+    })
+    adults = [{"id": f"t{i}", "name": "n", "documents": documents(f"E{i}")} for i in range(TRAVELERS - 1)]
+    path, party = register(flight("pier", now), flight("pier", now + datetime.timedelta(days=DAYS)), adults)
+    assert len(party["travelers"][0]["passes"]) == 1 + 2 * CLOSINGS * DAYS
+    return path
+
+
+def with_most_searches():
+    """Each of the groups that are spread out has a bed, and waits for its permits."""
+    now, count = this_minute(), 12
+    begins = [(now + datetime.timedelta(days=1 + i % 6)).date().isoformat() for i in range(TRAVELERS - 1)]
+    adults = [{"id": f"t{i}", "name": "n", "documents": documents(f"M{i}", day)} for i, day in enumerate(begins)]
+    path, end = spread_out(tables(), count, adults), now + datetime.timedelta(days=DAYS)
+    call("POST", f"{path}/rebook", {"departure": flight("a1", end)})
+    for i in range(count):
+        call("PUT", f"{path}/travelers/t{i}/bed", {"area": "a0", "from": now.isoformat(), "until": end.isoformat()})
+    return path
+
+
 def exercise():
     """Returns the party, which is left in the country."""
     airport = tables()
@@ -249,6 +309,8 @@ try:
 
     scan_long_routes()
     rebook_from_many_areas()
+    for largest in [with_longest_routes, with_most_entries, with_most_searches]:
+        go_on(largest())
     server.terminate()
     assert server.wait(20) == 0
 finally:
