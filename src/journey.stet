@@ -167,27 +167,38 @@ fn Journey.kept_for(self, stops: [Stop]) -> List<Pass?> {
   claim @are_kept(result, stops)
   claim every i, stop in stops { result[i] is not none or @has_none_left(result, stop) }
 
-  var kept = List<Pass?>()
+  var kept = List<Pass?>(), numbers = Set<Int>()
   for i, stop in stops {
-    invariant @are_kept(kept, stops[..i])
+    invariant @are_kept(kept, stops[..i]) and are_numbers_of(numbers, kept)
 
-    kept.push(
-      @spare_passes(kept, stop).first_where(pass => pass.stop.leg.walk?.link == stop.leg.walk?.link)
+    spare = @passes.first_where(
+      pass => pass.is_spare(stop, numbers) and pass.stop.leg.walk?.link == stop.leg.walk?.link
     )
+    if spare is some(pass) { numbers.add(pass.number) }
+    kept.push(spare)
   }
 
   for i, stop in stops {
-    if kept[i] is none { kept[i] = @spare_passes(kept, stop).first() }
+    invariant @are_kept(kept, stops) and are_numbers_of(numbers, kept)
+
+    if kept[i] is not none { continue }
+    spare = @passes.first_where(pass => pass.is_spare(stop, numbers)) else continue
+    numbers.add(spare.number)
+    kept[i] = spare
   }
 
   kept
 }
 
-// The passes for this stop's area that aren't among `kept`.
-fn Journey.spare_passes(self, kept: [Pass?], stop: Stop) -> List<Pass> {
-  @passes.filter(
-    pass => pass.stop.leg.area == stop.leg.area and not kept.any(it => it?.number == pass.number)
-  )
+// Whether this pass is for the stop's area, and its number isn't among those that are `kept`.
+fn Pass.is_spare(self, stop: Stop, kept: Set<Int>) -> Bool {
+  @stop.leg.area == stop.leg.area and not kept.has(@number)
+}
+
+spec fn are_numbers_of(numbers: Set<Int>, kept: [Pass?]) -> Bool {
+  every number: Int {
+    numbers.has(number) == any one in kept { one?.number == number }
+  }
 }
 
 // Whether each of `kept` is a different one of the passes, and is for its stop's area.
