@@ -295,10 +295,14 @@ pub State is saved_state.Stored {
 
     tx.guard_rule("a party counts only on permits that are promised to it, and once", counted_once)
 
+    // A large party may give up thousands of permits at once, so each party is read just once.
+    var counted_on = Map<Text, Set<Code>>()
     promises_kept = permits.rows.all_changes(before.permits.rows, (number, was, _) => {
       some(:promised(id)) = was else return true
       permits.rows.get(number) == was
-        or not (parties.get(id)?.promised_permits() else []).any(it => it == number)
+        or not counted_on
+          .get_or_insert_by(id, () => Set.of(parties.get(id)?.promised_permits() else []))
+          .has(number)
     })
 
     tx.guard_rule("a permit stays promised while passes count on it", promises_kept)
