@@ -63,6 +63,10 @@ pub spec fn local_day(tables: Airport, at: Moment) -> Date? {
   (try tzdata.load(tables.time_zone)).to_local(at).date
 }
 
+// On the largest tables a search takes about 8 MB, so a party in many areas can't keep them all.
+// This is enough for each day that groups in one area may wait for.
+const max_kept_searches = 16
+
 // What's needed to plan one party's way at one moment.
 pub type Layover {
   pub readonly tables: Airport,
@@ -141,6 +145,12 @@ pub fn Layover.fresh_route(
   wanted: Booking? = none,
 ) -> List<Leg>? {
   claim if result is some(legs) { @flights.are_joined_by(legs, seen_in, @tables) }
+
+  if @searches.size + @ways_without_entry.size + @ways_to_beds.size > max_kept_searches {
+    (@searches, @ways_without_entry, @ways_to_beds) = (Map(), Map(), Map())
+  }
+
+  if @ways_from_beds.size > max_kept_searches { @ways_from_beds = Map() }
 
   trip = @flights.trip(seen_in, max(@now, @flights.earliest_start()))
   if wanted is some(booking) {
