@@ -19,16 +19,17 @@ import ./views { EventView, PartySummary, PartyView }
 pub fn add_routes(edit router: http.Router<Text>) {
   router.read("GET /parties", list)
   router.read("GET /parties/:id", show)
-  router.write("DELETE /parties/:id", close)
   router.read("GET /parties/:id/history", show_history)
   router.read("GET /beds", show_beds)
   router.background(
     () => jobs.when_due(database, s => s.parties.times(it => it.missed), miss_flight)
   )
 
-  // These may search for routes, which at the largest sizes takes near the usual limit of 250 ms.
-  router.with(http.Options { max_body: 2_000_000, cpu: 1s }, group => {
+  // At the largest sizes these take seconds, and a party that was taken has to be able to go on.
+  // The limit is just under the 30 s for which a request lasts, or another write waits.
+  router.with(http.Options { max_body: 2_000_000, cpu: 25s }, group => {
     group.write("POST /parties", register)
+    group.write("DELETE /parties/:id", close)
     group.write("POST /parties/:id/rebook", rebook)
     group.write("POST /parties/:id/scans", scan)
     group.write("PUT /parties/:id/travelers/:traveler/documents", set_documents)
