@@ -1750,6 +1750,20 @@ test "papers that only share a number are taken, and so are a permit for one day
   })
 }
 
+test "of travelers who are given one passport at once, one gets it" with scenarios {
+  with_server(() => {
+    (agent, child) = (open_hall_desk(), raj())
+    party = strand(agent, ann_and_bo())
+    replies = simulate(only: [], () => tasks.map_index(3, i => {
+      if i == 2 { return add_child(agent, party, "ann", child) }
+      set_documents(agent, party, ann_and_bo()[i].id, child.documents)
+    }))
+
+    expect replies.count(reply => reply.status() == 200) == 1
+    expect replies.count(reply => reply.contains("duplicate_document")) == 2
+  })
+}
+
 test "nobody enters on a document on which someone in their own party is in the country"
     with scenarios {
   with_server(() => {
