@@ -2,7 +2,9 @@
 
 ## Open questions
 
-None.
+- Should removing a supervisor also shut out the agents whom they added? They chose those agents' first
+  passwords, so they could sign in as one who hasn't changed it (rule 15). For now the agents stay, and
+  README.md tells the new supervisor to remove any such account.
 
 ## Rules that must always hold
 
@@ -74,8 +76,8 @@ None.
   walk sets off, while the area is open. It's taken even if its link has closed, and even at the border,
   since the walk may have been made in time.
 - One person may be registered and given passes in several parties, since a return trip may be booked
-  ahead. A scan gets `already_inside` only if it would otherwise be taken as an entry. Documents match by
-  kind, issuer and number, whether or not they're still good.
+  ahead. A scan gets `already_inside` only if it would otherwise be taken as an entry, or get
+  `not_in_group`. Documents match by kind, issuer and number, whether or not they're still good.
 - Within a party, `already_inside` goes by the documents that people enter on, and not by all that they
   list. One traveler may list a document twice.
 - A scan after the pass's period plans the rest of the way again. If there's none, it's refused.
