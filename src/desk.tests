@@ -501,7 +501,7 @@ test "a party that was saved with bad papers goes on, and is corrected one trave
     ..,
   }
 
-  own = Document { ..shared, number: "K1" }
+  own = passport("FREE", number: "K1")
   _ = set_documents(edit state, tx, "old", "kid", [own])
   shown["kid"] = own.id()
   expect scan(edit state, tx, "old", "ann", 2, shown).party.inside_on() == [shared.id(), own.id()]

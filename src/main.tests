@@ -11,7 +11,7 @@ import server/two_worlds
 import ./airport { Airport, Code }
 import ./layover { Flights }
 import ./papers { Document, Permit, Permits }
-import ./samples { at, flights, march, other_passport, passport, permit, tables_json }
+import ./samples { at, flights, march, passport, permit, tables_json }
 
 fn with_server(scene: fn()) {
   scenarios.run(main, settings: ["ADMIN_NAME=boss", "ADMIN_PASSWORD=boss password"], scene)
@@ -433,14 +433,14 @@ fn set_documents(
 test "passes follow a permit as it's granted and taken away" with scenarios {
   with_server(() => {
     agent = open_desk()
-    party = register(agent, overnight(), family() + [adult("bo", other_passport("VISA"))])
+    party = register(agent, overnight(), family() + [adult("bo", passport("VISA", number: "P2"))])
     expect needs(party, 2) == `["entry_permit"]`
-    expect set_documents(agent, party, "bo", [other_passport("VISA", [permit("V1")])])
+    expect set_documents(agent, party, "bo", [passport("VISA", [permit("V1")], number: "P2")])
         .text_at("error")
       == "duplicate_permit"
     expect set_documents(agent, party, "cy", []).status() == 404
 
-    granted = set_documents(agent, party, "bo", [other_passport("VISA", [permit("V2")])])
+    granted = set_documents(agent, party, "bo", [passport("VISA", [permit("V2")], number: "P2")])
     expect changes(granted) == ["bo issued 1", "bo issued 2", "bo issued 3"]
       and needs(granted, 2) == "[]"
 
@@ -458,13 +458,13 @@ test "someone leaves on the document they entered on, even after it's replaced b
     party = register(agent, overnight(), family())
     wait_until("01T22:30")
     expect scan(agent, party, 2).status() == 200
-    expect changes(set_documents(agent, party, "kid", [other_passport("FREE")])).is_empty()
+    expect changes(set_documents(agent, party, "kid", [passport("FREE", number: "P2")])).is_empty()
 
     // That holds even if the passes are withdrawn, and new ones issued.
     expect areas(rebook(agent, party, flights("01T22:00", "01T22:40"))) == ""
     expect changes(rebook(agent, party, overnight())).has("kid issued 5")
     wait_until("02T05:00")
-    kid = Child { id: "kid", name: "Kid", documents: [other_passport("FREE")] }
+    kid = Child { id: "kid", name: "Kid", documents: [passport("FREE", number: "P2")] }
     expect scan_first(agent, party, 5, [Adult { ..family()[0], children: [kid] }]).text_at("error")
       == "wrong_document"
     expect scan(agent, party, 5, kid: "VISA").status() == 200
@@ -494,7 +494,7 @@ test "a child who's handed to another adult shares that adult's route, or lack o
     with scenarios {
   with_server(() => {
     agent = open_desk()
-    party = register(agent, overnight(), family() + [adult("bo", other_passport("VISA"))])
+    party = register(agent, overnight(), family() + [adult("bo", passport("VISA", number: "P2"))])
     with_bo = hand_over(agent, party, "kid", "bo")
     expect changes(with_bo) == ["kid withdrawn 1", "kid withdrawn 2", "kid withdrawn 3"]
     expect with_bo.text_at("travelers.2.accompanied_by") == "bo"
@@ -632,7 +632,8 @@ test "nor does other work change those papers, so long as they're still good" wi
     work = each("scan", "documents", "tables")
     reply = match work {
       "scan" => agent.post("{path_of(party)}/scans", `{"traveler":"bo","pass":1}`)
-      "documents" => set_documents(agent, party, "bo", [passport("FREE"), other_passport("AA")])
+      "documents" =>
+        set_documents(agent, party, "bo", [passport("FREE"), passport("AA", number: "P2")])
       else => log_in("boss").put("/tables", without_bus())
     }
 
@@ -646,8 +647,10 @@ test "a traveler's own new documents get them the best of their papers again" wi
   with_server(() => {
     agent = open_desk()
     party = register(agent, overnight(), family())
-    better =
-      set_documents(agent, party, "kid", [passport("VISA", [permit("V1")]), other_passport("FREE")])
+    better = set_documents(agent, party, "kid", [
+      passport("VISA", [permit("V1")]),
+      passport("FREE", number: "P2"),
+    ])
     expect better.text_at("travelers.1.passes.1.crossing.document.issuer") == "FREE"
     expect areas(register(agent, overnight(), family())) == "pier-a hall pier-b"
   })
@@ -706,7 +709,7 @@ fn period(reply: Reply, path: Str) -> Text {
 
 // Ann's only passport ends on the day of her first onward flight.
 fn family_with_short_passport() -> List<Adult> {
-  kid = Child { id: "kid", name: "Raj", documents: [Document { ..passport("CAN"), number: "R1" }] }
+  kid = Child { id: "kid", name: "Raj", documents: [passport("CAN", number: "R1")] }
   [Adult { ..adult("ann", Document { ..passport("CAN"), expires: march(2) }), children: [kid] }]
 }
 
@@ -763,34 +766,34 @@ test "a family that has never entered gets no passes on such a passport" with sc
   })
 }
 
-// Eve's first party enters on this.
-fn x1() -> Document { Document { ..passport("IND", [permit("V1")]), number: "X1" } }
+// Eve as her first party lists her.
+fn eve() -> Adult { adult("eve", passport("IND", [permit("V1")], number: "X1")) }
 
-// Someone who enters on a passport that needs no permit, and lists `other` too.
-fn with_second_passport(other: Document) -> Adult {
-  Adult { id: "eve", name: "Eve", documents: [Document { ..passport("CAN"), number: "Y1" }, other] }
+// Eve as another party lists her. There she enters on a second passport, which needs no permit.
+fn eve_again() -> Adult {
+  Adult { ..eve(), documents: [passport("CAN", number: "Y1"), eve().documents[0]] }
 }
 
 // Returns her party.
 fn let_eve_in(agent: TestClient) -> Reply {
-  party = register(agent, leaving("02T07:00"), [adult("eve", x1())])
+  party = register(agent, leaving("02T07:00"), [eve()])
   wait_until("01T18:30")
-  expect scan_first(agent, party, 2, [adult("eve", x1())]).status() == 200
+  expect scan_first(agent, party, 2, [eve()]).status() == 200
   party
 }
 
 test "no other party lets in someone who lists a document that's in the country, until it has left"
     with scenarios {
   with_server(() => {
-    (agent, eve) = (open_readme_desk(), [with_second_passport(x1())])
+    agent = open_readme_desk()
     first = let_eve_in(agent)
-    second = register(agent, leaving("02T07:00"), eve)
+    second = register(agent, leaving("02T07:00"), [eve_again()])
     expect second.status() == 201
       and second.text_at("travelers.0.passes.1.crossing.document.number") == "Y1"
 
     history = agent.get("{path_of(second)}/history").body
     for _ in 0..2 {
-      refused = scan_first(agent, second, 2, eve)
+      refused = scan_first(agent, second, 2, [eve_again()])
       expect refused.status() == 409 and refused.text_at("error") == "already_inside"
       expect refused.text_at("message").contains(first.text_at("id"))
       expect agent.get("{path_of(second)}/history").body == history
@@ -799,45 +802,47 @@ test "no other party lets in someone who lists a document that's in the country,
       start([])
     }
 
-    kid = Child { id: "kid", name: "Kid", documents: eve[0].documents }
+    kid = Child { id: "kid", name: "Kid", documents: eve_again().documents }
     with_child = [Adult { ..adult("ann", passport("CAN")), children: [kid] }]
     third = register(agent, leaving("02T07:00"), with_child)
     expect scan_first(agent, third, 2, with_child).text_at("error") == "already_inside"
 
     wait_until("02T05:00")
-    expect scan_first(agent, first, 3, [adult("eve", x1())]).status() == 200
+    expect scan_first(agent, first, 3, [eve()]).status() == 200
     entry = rebook(agent, second, leaving("03T07:00")).int_at("travelers.0.passes.1.number")
-    expect scan_first(agent, second, entry, eve).text_at("travelers.0.entered_on.number") == "Y1"
+    expect scan_first(agent, second, entry, [eve_again()]).text_at("travelers.0.entered_on.number")
+      == "Y1"
   })
 }
 
 test "only an entry that would be taken is refused as already_inside, and only for the same document"
     with scenarios {
   with_server(() => {
-    (agent, eve) = (open_readme_desk(), [with_second_passport(x1())])
+    agent = open_readme_desk()
     first = let_eve_in(agent)
 
     // It goes by the document that she entered on, and not by those that her party now lists.
     expect set_documents(agent, first, "eve", [passport("CAN")]).status() == 200
-    second = register(agent, leaving("02T07:00"), eve)
-    expect scan_first(agent, second, 1, eve).status() == 200
-    expect scan_first(agent, second, 2, [adult("eve", x1())]).text_at("error") == "wrong_document"
-    expect scan_first(agent, second, 2, eve).text_at("error") == "already_inside"
+    second = register(agent, leaving("02T07:00"), [eve_again()])
+    expect scan_first(agent, second, 1, [eve_again()]).status() == 200
+    expect scan_first(agent, second, 2, [eve()]).text_at("error") == "wrong_document"
+    expect scan_first(agent, second, 2, [eve_again()]).text_at("error") == "already_inside"
 
     // Eve's being in this party too doesn't keep its other adult out.
+    inside = eve().documents[0]
     other = each(
-      Document { ..x1(), kind: "visa" },
-      Document { ..x1(), issuer: "IN" },
-      Document { ..x1(), number: "X2" },
+      Document { ..inside, kind: "visa" },
+      Document { ..inside, issuer: "IN" },
+      Document { ..inside, number: "X2" },
       passport("CAN"),
     )
-    documents: List<Document> = [canadian_passport("bo"), Document { ..other, permits: [] }]
-    adults = [Adult { id: "bo", name: "Bo", documents }, eve[0]]
+    documents: List<Document> = [passport("CAN", number: "BO"), Document { ..other, permits: [] }]
+    adults = [Adult { id: "bo", name: "Bo", documents }, eve_again()]
     expect scan_first(agent, register(agent, leaving("02T07:00"), adults), 2, adults).status()
       == 200
 
     wait_until("02T06:50")
-    expect scan_first(agent, second, 2, eve).text_at("error") == "too_late"
+    expect scan_first(agent, second, 2, [eve_again()]).text_at("error") == "too_late"
   })
 }
 
@@ -857,7 +862,7 @@ fn waiting_for_midnight() -> List<Adult> {
   kid = Child { id: "kid", name: "Raj", documents: [passport("IND", [from_tomorrow])] }
   [
     Adult { ..adult("ann", passport("CAN")), children: [kid] },
-    adult("bo", Document { ..passport("CAN"), number: "B1" }),
+    adult("bo", passport("CAN", number: "B1")),
   ]
 }
 
@@ -944,13 +949,13 @@ test "an agent's inside=true is always refused, and a supervisor's closes any pa
 
 test "closing a party that's in the country lets its documents in again" with scenarios {
   with_server(() => {
-    (agent, eve) = (open_readme_desk(), [with_second_passport(x1())])
+    agent = open_readme_desk()
     first = let_eve_in(agent)
     wait_until("02T18:30")
-    second = register(agent, flights("02T18:00", "03T07:00"), eve)
-    expect scan_first(agent, second, 2, eve).text_at("error") == "already_inside"
+    second = register(agent, flights("02T18:00", "03T07:00"), [eve_again()])
+    expect scan_first(agent, second, 2, [eve_again()]).text_at("error") == "already_inside"
     expect log_in("boss").delete("{path_of(first)}?inside=true").status() == 204
-    expect scan_first(agent, second, 2, eve).status() == 200
+    expect scan_first(agent, second, 2, [eve_again()]).status() == 200
   })
 }
 
@@ -976,13 +981,12 @@ const hotel_tables: Str = `
 
 // An adult and their children, each with a passport of their own that needs no permit.
 fn canadians(id: Str, children: [Str] = []) -> Adult {
-  Adult { ..adult(id, canadian_passport(id)), children: children.map(it => canadian_child(it)) }
+  own = passport("CAN", number: id.upper_ascii())
+  Adult { ..adult(id, own), children: children.map(it => canadian_child(it)) }
 }
 
-fn canadian_child(id: Str) -> Child { Child { id, name: id, documents: [canadian_passport(id)] } }
-
-fn canadian_passport(holder: Str) -> Document {
-  Document { ..passport("CAN"), number: holder.upper_ascii() }
+fn canadian_child(id: Str) -> Child {
+  Child { id, name: id, documents: [passport("CAN", number: id.upper_ascii())] }
 }
 
 fn strand(agent: TestClient, adults: List<Adult>) -> Reply {
@@ -1097,7 +1101,7 @@ test "a rebooking cuts a booking, and only staff lengthen it" with scenarios {
     expect bed(longer) == "hotel 01T20:00 03T09:00"
     for traveler, id in ["ann", "raj"] {
       expect longer.json_at("travelers.{traveler}.passes.2.crossing.document")
-        == json.encode(canadian_passport(id).id())
+        == json.encode(passport("CAN", number: id.upper_ascii()).id())
     }
   })
 }
@@ -1112,9 +1116,9 @@ fn scan_next(agent: TestClient, party: Reply, when: Str, adults: List<Adult>) {
 test "entering for a bed takes a permit, which comes free when the bed is given up" with scenarios {
   with_server(() => {
     (agent, day) = (open_desk(hotel_tables), flights("02T08:00", "02T20:00"))
-    eve = register(agent, day, [adult("eve", x1())])
-    booked = book(agent, eve, "eve", "02T09:00", "02T17:00")
-    expect areas(eve) == "pier-a pier-b"
+    party = register(agent, day, [adult("eve", passport("IND", [permit("V1")], number: "X1"))])
+    booked = book(agent, party, "eve", "02T09:00", "02T17:00")
+    expect areas(party) == "pier-a pier-b"
       and booked.text_at("travelers.0.passes.1.crossing.permit") == "V1"
     expect periods(booked)[2] == "hotel 02T08:40 02T17:00"
       and bed(booked) == "hotel 02T09:00 02T17:00"
@@ -1124,9 +1128,9 @@ test "entering for a bed takes a permit, which comes free when the bed is given 
     expect refused.status() == 409 and refused.text_at("error") == "no_papers"
     expect areas(agent.get(path_of(rival))) == "pier-a pier-b"
 
-    given_up = agent.delete(bed_path(eve, "eve"))
-    expect periods(given_up) == periods(eve) and bed(given_up) == ""
-    expect agent.get("{path_of(eve)}/history").text_at("events.2.cause") == "bed"
+    given_up = agent.delete(bed_path(party, "eve"))
+    expect periods(given_up) == periods(party) and bed(given_up) == ""
+    expect agent.get("{path_of(party)}/history").text_at("events.2.cause") == "bed"
     expect book(agent, rival, "joe", "02T09:00", "02T17:00").status() == 200
   })
 }
@@ -1500,7 +1504,7 @@ test "a group waits for its added child's permit to begin, or loses its beds if 
     kept_out = add_child(agent, party, "ann", Child {
       id: "mia",
       name: "Mia",
-      documents: [other_passport("IND")],
+      documents: [passport("IND", number: "P2")],
     })
 
     expect needs(kept_out, 0) == `["bed"]` and needs(kept_out, 2) == `["entry_permit"]`
@@ -1582,7 +1586,7 @@ test "so is one that shows a baby who was left off, unless it's refused for anot
     expect add_child(agent, party, "ann", canadian_child("mia")).status() == 200
     expect changes(scan_first(agent, party, 2, with_mia)) == ["ann scanned 2", "mia scanned 2"]
 
-    wrong = [Adult { ..canadians("bo", ["ann"]), documents: [canadian_passport("cy")] }]
+    wrong = [Adult { ..canadians("bo", ["ann"]), documents: [passport("CAN", number: "CY")] }]
     expect scan_first(agent, party, 2, wrong).text_at("error") == "wrong_document"
     expect scan_first(agent, strand(agent, ann_and_bo()), 2, with_mia).text_at("error")
       == "already_inside"
@@ -1668,7 +1672,7 @@ test "whatever staff do or leave undone, those who miss a flight are listed unti
     agent = open_desk(hotel_tables.replace(`"side": "landside"`, noon))
     var rng = random.new(1), rebooked_without_passes = 0
     for round in 0..8 {
-      child = Child { ..raj(), documents: [Document { ..x1(), permits: [permit("V{round}")] }] }
+      child = Child { ..raj(), documents: [passport("IND", [permit("V{round}")])] }
       adults = [Adult { ..canadians("ann"), children: [child] }, canadians("bo")]
       wait_until("{(1 + 3 * round).zero_pad(2)}T18:02")
       var booked = by_day(), missing = Set<Text>()
@@ -1728,8 +1732,8 @@ test "papers are refused if they're another traveler's, or a permit ends before 
     agent = open_hall_desk()
     party = strand(agent, ann_and_bo())
     (document, refusal) = each(
-      (canadian_passport("ann"), "400 duplicate_document"),
-      (Document { ..canadian_passport("ann"), expires: march(9) }, "400 duplicate_document"),
+      (passport("CAN", number: "ANN"), "400 duplicate_document"),
+      (Document { ..passport("CAN", number: "ANN"), expires: march(9) }, "400 duplicate_document"),
       (with_permit(3, 1), "400 permit_dates"),
       (with_permit(2, 1), "400 permit_dates"),
     )
@@ -1741,7 +1745,7 @@ test "papers are refused if they're another traveler's, or a permit ends before 
 test "papers that only share a number are taken, and so are a permit for one day and one's own"
     with scenarios {
   with_server(() => {
-    (agent, own) = (open_hall_desk(), canadian_passport("ann"))
+    (agent, own) = (open_hall_desk(), passport("CAN", number: "ANN"))
     party = strand(agent, ann_and_bo())
     expect set_documents(agent, party, "ann", [own, own]).status() == 200
     document =
@@ -1767,10 +1771,10 @@ test "of travelers who are given one passport at once, one gets it" with scenari
 test "nobody enters on a document on which someone in their own party is in the country"
     with scenarios {
   with_server(() => {
-    (agent, a1) = (open_hall_desk(), canadian_passport("ann"))
+    (agent, a1) = (open_hall_desk(), passport("CAN", number: "ANN"))
     party = strand(agent, ann_and_bo())
     scan_next(agent, party, "01T18:30", ann_and_bo())
-    expect set_documents(agent, party, "ann", [canadian_passport("a2")]).status() == 200
+    expect set_documents(agent, party, "ann", [passport("CAN", number: "A2")]).status() == 200
     expect set_documents(agent, party, "bo", [a1]).status() == 200
 
     bo = adult("bo", a1)
@@ -1822,14 +1826,10 @@ fn set_up_staff(name: Str) -> Customer {
 
   // Each customer leaves a family in the country, so each family has papers of its own.
   number: Code = name.upper_ascii()
-  kid = Child {
-    id: "kid",
-    name,
-    documents: [Document { ..passport("VISA", [permit(number)]), number }],
-  }
+  kid = Child { id: "kid", name, documents: [passport("VISA", [permit(number)], number)] }
 
   adults = [
-    Adult { ..adult("ann", Document { ..passport("FREE"), number }), children: [kid] },
+    Adult { ..adult("ann", passport("FREE", number: number)), children: [kid] },
     adult("bo", passport("VISA")),
   ]
   _ = agent.delete(path_of(register(agent, by_day(), adults)))
@@ -1840,7 +1840,7 @@ fn set_up_staff(name: Str) -> Customer {
   expect add_child(agent, party, "bo", Child {
     ..kid,
     id: "baby",
-    documents: [other_passport("FREE")],
+    documents: [passport("FREE", number: "P2")],
   }).status() == 200
 
   expect book(agent, party, "bo", area: "hall").status() == 200
@@ -1856,7 +1856,7 @@ test "a stranger can use no route, and an agent none of the supervisor's" with s
 }
 
 fn spy() -> Adult {
-  document = Document { ..passport("VISA", [permit("SECRETPERMIT")]), number: "SECRETPASSPORT" }
+  document = passport("VISA", [permit("SECRETPERMIT")], number: "SECRETPASSPORT")
   Adult { id: "ann", name: "Secret Name", documents: [document] }
 }
 

@@ -44,14 +44,10 @@ pub fn on_the_hour(hour: Int) -> time.TimeOfDay {
   time.TimeOfDay { hour, minute: 0, second: 0, ms: 0 }
 }
 
-// One that's valid throughout March 2027. The airport lets in FREE's without a permit.
-pub fn passport(issuer: Code, take permits: Permits = []) -> Document {
-  Document { kind: "passport", issuer, number: "P1", expires: march(31), permits }
-}
-
-// The same for a second traveler from that issuer, since no two in a party may list one document.
-pub fn other_passport(issuer: Code, take permits: Permits = []) -> Document {
-  Document { ..passport(issuer, permits), number: "P2" }
+// One that's valid throughout March 2027. The airport lets in FREE's without a permit. No two
+// travelers in a party may list one document, so a second from the same issuer needs a `number`.
+pub fn passport(issuer: Code, take permits: Permits = [], number: Code = "P1") -> Document {
+  Document { kind: "passport", issuer, number, expires: march(31), permits }
 }
 
 pub fn permit(number: Code, entries: Entries = :single) -> Permit {

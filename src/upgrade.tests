@@ -1,6 +1,6 @@
 import server/saved_state
 import ./group { Group }
-import ./samples { at, flights, other_passport, passport, sample_airport, traveler }
+import ./samples { at, flights, passport, sample_airport, traveler }
 
 fn register_two(edit state: State, now: Str) -> Text {
   var tx = saved_state.fake_tx("agent", at(now))
@@ -8,7 +8,7 @@ fn register_two(edit state: State, now: Str) -> Text {
     flights: flights("01T22:00", "02T07:00"),
     groups: [
       Group(traveler("ann", [passport("FREE")]), []),
-      Group(traveler("bo", [other_passport("FREE")]), []),
+      Group(traveler("bo", [passport("FREE", number: "P2")]), []),
     ],
   }).id
 }
