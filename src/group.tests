@@ -2,10 +2,9 @@ import error
 import ./airport { Airport, Area, Closing, Link }
 import ./layover { Flights }
 import ./papers { Document, Permit }
-import ./samples { at, flights, march, on_the_hour, passport, permit, sample_airport, traveler }
-
-fn by_day() -> Flights { flights("01T10:00", "01T14:00") }
-fn overnight() -> Flights { flights("01T22:00", "02T07:00") }
+import ./samples {
+  at, by_day, overnight, flights, march, on_the_hour, passport, permit, sample_airport, traveler,
+}
 
 fn family(adult: Documents, child: Documents) -> Group {
   Group(traveler("ann", adult), [traveler("kid", child)])

@@ -11,7 +11,7 @@ import server/two_worlds
 import ./airport { Airport, Code }
 import ./layover { Flights }
 import ./papers { Document, Permit, Permits }
-import ./samples { at, flights, march, passport, permit, tables_json }
+import ./samples { at, by_day, overnight, flights, march, passport, permit, tables_json }
 
 fn with_server(scene: fn()) {
   scenarios.run(main, settings: ["ADMIN_NAME=boss", "ADMIN_PASSWORD=boss password"], scene)
@@ -169,9 +169,6 @@ fn family() -> List<Adult> {
   kid = Child { id: "kid", name: "Kid", documents: [passport("VISA", [permit("V1")])] }
   [Adult { ..adult("ann", passport("FREE")), children: [kid] }]
 }
-
-fn by_day() -> Flights { flights("01T10:00", "01T14:00") }
-fn overnight() -> Flights { flights("01T22:00", "02T07:00") }
 
 fn register(agent: TestClient, booked: Flights, adults: List<Adult>) -> Reply {
   agent.post(
@@ -672,26 +669,28 @@ test "passes that take a permit as multiple are withdrawn once it's promised as 
   })
 }
 
-// README.md's tables in UTC, with piers that close at `closes`. Returns an agent.
-fn open_readme_desk(closes: Str = "23:00") -> TestClient {
-  tables = `
-    {
-      "time_zone": "UTC",
-      "areas": [
-        {"id": "pier-a", "terminal": "1", "side": "airside", "closed": [{"from": "23:00", "until": "05:00"}]},
-        {"id": "pier-b", "terminal": "2", "side": "airside", "closed": [{"from": "23:00", "until": "05:00"}]},
-        {"id": "hotel", "terminal": "1", "side": "landside"}],
-      "links": [
-        {"id": "bus", "from": "pier-a", "to": "pier-b", "minutes": 20, "escorted": true},
-        {"id": "border-1", "from": "pier-a", "to": "hotel", "minutes": 30},
-        {"id": "border-2", "from": "hotel", "to": "pier-b", "minutes": 40}],
-      "documents": [
-        {"kind": "passport", "issuer": "CAN", "transit": "alone", "entry": "free"},
-        {"kind": "passport", "transit": "alone", "entry": "with_permit"}]
-    }
-    `
-  open_desk(tables.replace("23:00", closes))
-}
+// An airport like the sample, but its bus runs at all hours, CAN's passports enter freely, and a
+// hotel with three beds is ten minutes from the hall.
+const hotel_tables: Str = `
+  {
+    "time_zone": "UTC",
+    "areas": [
+      {"id": "pier-a", "terminal": "1", "side": "airside", "closed": [{"from": "23:00", "until": "05:00"}]},
+      {"id": "pier-b", "terminal": "2", "side": "airside", "closed": [{"from": "23:00", "until": "05:00"}]},
+      {"id": "hall", "terminal": "1", "side": "landside"},
+      {"id": "hotel", "terminal": "1", "side": "landside", "beds": 3}],
+    "links": [
+      {"id": "bus", "from": "pier-a", "to": "pier-b", "minutes": 20, "escorted": true},
+      {"id": "in", "from": "pier-a", "to": "hall", "minutes": 30},
+      {"id": "out", "from": "hall", "to": "pier-b", "minutes": 40},
+      {"id": "shuttle", "from": "hall", "to": "hotel", "minutes": 10}],
+    "documents": [
+      {"kind": "passport", "issuer": "CAN", "transit": "alone", "entry": "free"},
+      {"kind": "passport", "transit": "alone", "entry": "with_permit"}]
+  }
+  `
+
+fn with_piers_closing(at_time: Str) -> Text { hotel_tables.replace("23:00", at_time) }
 
 fn leaving(departs: Str) -> Flights { flights("01T18:00", departs) }
 
@@ -726,14 +725,14 @@ fn scan_first(agent: TestClient, party: Reply, pass: Int, adults: List<Adult>) -
 test "a family in the country keeps its way out when it's rebooked past a passport's last day"
     with scenarios {
   with_server(() => {
-    (agent, adults) = (open_readme_desk(), family_with_short_passport())
+    (agent, adults) = (open_desk(hotel_tables), family_with_short_passport())
     party = register(agent, leaving("02T07:00"), adults)
     wait_until("01T18:30")
     expect scan_first(agent, party, 2, adults).status() == 200
 
     wait_until("01T19:00")
     longer = rebook(agent, party, leaving("03T07:00"))
-    expect periods(longer, 0) == ["hotel 01T19:00 03T04:20", "pier-b 03T05:00 03T07:00"]
+    expect periods(longer, 0) == ["hall 01T19:00 03T04:20", "pier-b 03T05:00 03T07:00"]
     expect periods(longer, 1) == periods(longer, 0)
     expect longer.json_at("travelers.0.passes.1.crossing.document")
       == json.encode(passport("CAN").id())
@@ -758,7 +757,7 @@ test "a family in the country keeps its way out when it's rebooked past a passpo
 
 test "a family that has never entered gets no passes on such a passport" with scenarios {
   with_server(() => {
-    agent = open_readme_desk()
+    agent = open_desk(hotel_tables)
     party = register(agent, leaving("02T07:00"), family_with_short_passport())
     longer = rebook(agent, party, leaving("03T07:00"))
     expect areas(longer, 0) == "" and areas(longer, 1) == ""
@@ -785,7 +784,7 @@ fn let_eve_in(agent: TestClient) -> Reply {
 test "no other party lets in someone who lists a document that's in the country, until it has left"
     with scenarios {
   with_server(() => {
-    agent = open_readme_desk()
+    agent = open_desk(hotel_tables)
     first = let_eve_in(agent)
     second = register(agent, leaving("02T07:00"), [eve_again()])
     expect second.status() == 201
@@ -818,7 +817,7 @@ test "no other party lets in someone who lists a document that's in the country,
 test "only an entry that would be taken is refused as already_inside, and only for the same document"
     with scenarios {
   with_server(() => {
-    agent = open_readme_desk()
+    agent = open_desk(hotel_tables)
     first = let_eve_in(agent)
 
     // It goes by the document that she entered on, and not by those that her party now lists.
@@ -868,17 +867,18 @@ fn waiting_for_midnight() -> List<Adult> {
 
 const entering_at_once: List<Text> = [
   "pier-a 01T22:00 01T22:00",
-  "hotel 01T22:30 02T04:20",
+  "hall 01T22:30 02T04:20",
   "pier-b 02T05:00 02T07:00",
 ]
 
 test "a family waits for a permit to begin, and the rest of its party doesn't" with scenarios {
   with_server(() => {
-    (agent, adults) = (open_readme_desk(closes: each("01:00", "00:00")), waiting_for_midnight())
+    (agent, adults) =
+      (open_desk(with_piers_closing(each("01:00", "00:00"))), waiting_for_midnight())
     party = register(agent, overnight(), adults)
     for traveler in 0..2 {
       expect periods(party, traveler)
-        == ["pier-a 01T22:00 02T00:00", "hotel 02T00:30 02T04:20", "pier-b 02T05:00 02T07:00"]
+        == ["pier-a 01T22:00 02T00:00", "hall 02T00:30 02T04:20", "pier-b 02T05:00 02T07:00"]
       expect needs(party, traveler) == "[]"
     }
 
@@ -894,7 +894,7 @@ test "a family waits for a permit to begin, and the rest of its party doesn't" w
 
 test "if the pier closes before the permit begins, it's still needed" with scenarios {
   with_server(() => {
-    party = register(open_readme_desk(), overnight(), waiting_for_midnight())
+    party = register(open_desk(hotel_tables), overnight(), waiting_for_midnight())
     expect areas(party, 0) == "" and areas(party, 1) == ""
     expect needs(party, 0) == "[]" and needs(party, 1) == `["entry_permit"]`
     expect periods(party, 2) == entering_at_once
@@ -904,7 +904,7 @@ test "if the pier closes before the permit begins, it's still needed" with scena
 test "a supervisor closes a party that's still in the country, once its flight has gone"
     with scenarios {
   with_server(() => {
-    (agent, boss) = (open_readme_desk(), log_in("boss"))
+    (agent, boss) = (open_desk(hotel_tables), log_in("boss"))
     adults = [
       adult("ann", passport("IND", [permit("V2")])),
       adult("bo", passport("NPL", [permit("V3")])),
@@ -933,7 +933,7 @@ test "a supervisor closes a party that's still in the country, once its flight h
 
     next = register(agent, flights("02T18:00", "03T07:00"), adults)
     expect areas(next, 0) == "" and needs(next, 0) == `["entry_permit"]`
-    expect areas(next, 1) == "pier-a hotel pier-b"
+    expect areas(next, 1) == "pier-a hall pier-b"
   })
 }
 
@@ -949,7 +949,7 @@ test "an agent's inside=true is always refused, and a supervisor's closes any pa
 
 test "closing a party that's in the country lets its documents in again" with scenarios {
   with_server(() => {
-    agent = open_readme_desk()
+    agent = open_desk(hotel_tables)
     first = let_eve_in(agent)
     wait_until("02T18:30")
     second = register(agent, flights("02T18:00", "03T07:00"), [eve_again()])
@@ -958,26 +958,6 @@ test "closing a party that's in the country lets its documents in again" with sc
     expect scan_first(agent, second, 2, [eve_again()]).status() == 200
   })
 }
-
-// An airport whose hotel has three beds, and is ten minutes from the hall.
-const hotel_tables: Str = `
-  {
-    "time_zone": "UTC",
-    "areas": [
-      {"id": "pier-a", "terminal": "1", "side": "airside", "closed": [{"from": "23:00", "until": "05:00"}]},
-      {"id": "pier-b", "terminal": "2", "side": "airside", "closed": [{"from": "23:00", "until": "05:00"}]},
-      {"id": "hall", "terminal": "1", "side": "landside"},
-      {"id": "hotel", "terminal": "1", "side": "landside", "beds": 3}],
-    "links": [
-      {"id": "bus", "from": "pier-a", "to": "pier-b", "minutes": 20, "escorted": true},
-      {"id": "in", "from": "pier-a", "to": "hall", "minutes": 30},
-      {"id": "out", "from": "hall", "to": "pier-b", "minutes": 40},
-      {"id": "shuttle", "from": "hall", "to": "hotel", "minutes": 10}],
-    "documents": [
-      {"kind": "passport", "issuer": "CAN", "transit": "alone", "entry": "free"},
-      {"kind": "passport", "transit": "alone", "entry": "with_permit"}]
-  }
-  `
 
 // An adult and their children, each with a passport of their own that needs no permit.
 fn canadians(id: Str, children: [Str] = []) -> Adult {
@@ -1162,7 +1142,7 @@ test "a booking with no route left is cancelled, and is a need until it's given 
 test "someone waits for their permit on the way to a bed, and has no need once the night is over"
     with scenarios {
   with_server(() => {
-    agent = open_desk(hotel_tables.replace("23:00", "01:00"))
+    agent = open_desk(with_piers_closing("01:00"))
     ivy = [adult("ivy", passport("IND", [Permit { ..permit("V1"), valid_from: march(2) }]))]
     party = book(agent, register(agent, flights("01T22:00", "02T12:00"), ivy), "ivy", "01T22:00")
     expect periods(party)[0] == "pier-a 01T22:00 02T00:00"
@@ -1487,7 +1467,7 @@ test "an added child's permit counts only if it's free, and is then promised" wi
 test "a group waits for its added child's permit to begin, or loses its beds if there's none"
     with scenarios {
   with_server(() => {
-    agent = open_desk(hotel_tables.replace("23:00", "01:00"))
+    agent = open_desk(with_piers_closing("01:00"))
     party = strand(agent, ann_and_bo())
     _ = book(agent, party, "bo")
     booked = book(agent, party, "ann")
@@ -1548,13 +1528,10 @@ test "when adding a child races with their adult's entry, just one of them is ta
   })
 }
 
-// README.md's tables, with a hall in place of the hotel.
-fn open_hall_desk() -> TestClient { open_desk(without_hotel()) }
-
 test "a scan that shows another adult's child is refused until the child is handed over"
     with scenarios {
   with_server(() => {
-    (agent, child) = (open_hall_desk(), indian_raj([permit("V2")]))
+    (agent, child) = (open_desk(hotel_tables), indian_raj([permit("V2")]))
     party = strand(agent, [canadians("ann"), Adult { ..canadians("bo"), children: [child] }])
     (together, pass) = ([Adult { ..canadians("ann"), children: [child] }], each(1, 2))
     wait_until("01T18:00")
@@ -1577,7 +1554,7 @@ test "a scan that shows another adult's child is refused until the child is hand
 test "so is one that shows a baby who was left off, unless it's refused for another reason"
     with scenarios {
   with_server(() => {
-    agent = open_hall_desk()
+    agent = open_desk(hotel_tables)
     (party, with_mia) = (strand(agent, ann_and_bo()), [canadians("ann", ["mia"])])
     expect scan_first(agent, party, 2, with_mia).text_at("error") == "too_early"
     wait_until("01T18:00")
@@ -1604,7 +1581,7 @@ fn to_rebook(agent: TestClient) -> List<Text> { listed(agent.get("/parties?need=
 test "whoever is in the country when their flight goes needs a rebooking, until they have one"
     with scenarios {
   with_server(() => {
-    (agent, adults) = (open_hall_desk(), ann_raj_and_bo())
+    (agent, adults) = (open_desk(hotel_tables), ann_raj_and_bo())
     party = strand(agent, adults)
     wait_until("01T18:30")
     for i in 0..2 {
@@ -1729,7 +1706,7 @@ fn with_permit(valid_from: Int, expires: Int) -> Document {
 test "papers are refused if they're another traveler's, or a permit ends before it begins"
     with scenarios {
   with_server(() => {
-    agent = open_hall_desk()
+    agent = open_desk(hotel_tables)
     party = strand(agent, ann_and_bo())
     (document, refusal) = each(
       (passport("CAN", number: "ANN"), "400 duplicate_document"),
@@ -1745,7 +1722,7 @@ test "papers are refused if they're another traveler's, or a permit ends before 
 test "papers that only share a number are taken, and so are a permit for one day and one's own"
     with scenarios {
   with_server(() => {
-    (agent, own) = (open_hall_desk(), passport("CAN", number: "ANN"))
+    (agent, own) = (open_desk(hotel_tables), passport("CAN", number: "ANN"))
     party = strand(agent, ann_and_bo())
     expect set_documents(agent, party, "ann", [own, own]).status() == 200
     document =
@@ -1756,7 +1733,7 @@ test "papers that only share a number are taken, and so are a permit for one day
 
 test "of travelers who are given one passport at once, one gets it" with scenarios {
   with_server(() => {
-    (agent, child) = (open_hall_desk(), raj())
+    (agent, child) = (open_desk(hotel_tables), raj())
     party = strand(agent, ann_and_bo())
     replies = simulate(only: [], () => tasks.map_index(3, i => {
       if i == 2 { return add_child(agent, party, "ann", child) }
@@ -1771,7 +1748,7 @@ test "of travelers who are given one passport at once, one gets it" with scenari
 test "nobody enters on a document on which someone in their own party is in the country"
     with scenarios {
   with_server(() => {
-    (agent, a1) = (open_hall_desk(), passport("CAN", number: "ANN"))
+    (agent, a1) = (open_desk(hotel_tables), passport("CAN", number: "ANN"))
     party = strand(agent, ann_and_bo())
     scan_next(agent, party, "01T18:30", ann_and_bo())
     expect set_documents(agent, party, "ann", [passport("CAN", number: "A2")]).status() == 200

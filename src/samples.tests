@@ -62,6 +62,9 @@ pub fn flights(arrives: Str, departs: Str, gate: Id = "pier-b") -> Flights {
   }
 }
 
+pub fn by_day() -> Flights { flights("01T10:00", "01T14:00") }
+pub fn overnight() -> Flights { flights("01T22:00", "02T07:00") }
+
 pub fn traveler(id: Id, take documents: Documents) -> Traveler {
   Traveler { id, name: id, documents }
 }
