@@ -181,10 +181,19 @@ fn register(agent: TestClient, booked: Flights, adults: List<Adult>) -> Reply {
   )
 }
 
+// The path of each item in one of a reply's lists.
+fn items(reply: Reply, list: Str) -> List<Text> {
+  List.filled_by(reply.int_at("{list}.size"), i => "{list}.{i}")
+}
+
+// One field of each item in a list.
+fn column(reply: Reply, list: Str, field: Str) -> List<Text> {
+  items(reply, list).map(item => reply.text_at("{item}.{field}"))
+}
+
 // The areas of one traveler's passes, with spaces between them.
 fn areas(party: Reply, traveler: Int = 0) -> Text {
-  passes = "travelers.{traveler}.passes"
-  List.filled_by(party.int_at("{passes}.size"), i => party.text_at("{passes}.{i}.area")).join(" ")
+  column(party, "travelers.{traveler}.passes", "area").join(" ")
 }
 
 fn needs(party: Reply, traveler: Int = 0) -> Text { party.json_at("travelers.{traveler}.needs") }
@@ -247,8 +256,9 @@ fn rebook(agent: TestClient, party: Reply, booked: Flights) -> Reply {
 
 // Each change in a reply, as in "ann amended 1".
 fn changes(reply: Reply, list: Str = "changes") -> List<Text> {
-  List.filled_by(reply.int_at("{list}.size"), i => {
-    "{reply.text_at("{list}.{i}.traveler")} {reply.text_at("{list}.{i}.action")} {reply.int_at("{list}.{i}.pass.number")}"
+  items(reply, list).map(change => {
+    number = reply.int_at("{change}.pass.number")
+    "{reply.text_at("{change}.traveler")} {reply.text_at("{change}.action")} {number}"
   })
 }
 
@@ -550,9 +560,7 @@ test "a scan goes by the new tables, even if it comes before the party's review"
   })
 }
 
-fn listed(reply: Reply) -> List<Text> {
-  List.filled_by(reply.int_at("parties.size"), i => reply.text_at("parties.{i}.id"))
-}
+fn listed(reply: Reply) -> List<Text> { column(reply, "parties", "id") }
 
 test "the desk lists who needs an escort or an entry permit, soonest flight first" with scenarios {
   with_server(() => {
@@ -696,8 +704,7 @@ fn leaving(departs: Str) -> Flights { flights("01T18:00", departs) }
 
 // One traveler's passes in March 2027, as in "hotel 01T18:30 02T04:20".
 fn periods(party: Reply, traveler: Int = 0) -> List<Text> {
-  passes = "travelers.{traveler}.passes"
-  List.filled_by(party.int_at("{passes}.size"), i => period(party, "{passes}.{i}"))
+  items(party, "travelers.{traveler}.passes").map(pass => period(party, pass))
 }
 
 fn period(reply: Reply, path: Str) -> Text {
@@ -1294,11 +1301,6 @@ fn indian_raj(permits: Permits = []) -> Child {
   Child { ..raj(), documents: [passport("IND", permits)] }
 }
 
-// One field of each item in a list, with spaces between them.
-fn column(reply: Reply, list: Str, field: Str) -> Text {
-  List.filled_by(reply.int_at("{list}.size"), i => reply.text_at("{list}.{i}.{field}")).join(" ")
-}
-
 // Returns the refusal's status and code, having checked that the party and its history are as they
 // were.
 fn refusal_of(agent: TestClient, party: Reply, send: fn() -> Reply) -> Text {
@@ -1314,7 +1316,7 @@ test "a child who was left off is listed last in their group, and gets its passe
     agent = open_desk(hotel_tables)
     party = register(agent, leaving("01T20:00"), ann_and_bo())
     added = add_child(agent, party, "ann", raj())
-    expect added.status() == 200 and column(added, "travelers", "id") == "ann raj bo"
+    expect added.status() == 200 and column(added, "travelers", "id") == ["ann", "raj", "bo"]
     expect added.text_at("travelers.1.accompanied_by") == "ann"
     expect periods(added, 1) == ["pier-a 01T18:00 01T18:00", "pier-b 01T18:20 01T20:00"]
     expect needs(added, 1) == `["escort"]` and changes(added) == ["raj issued 1", "raj issued 2"]
@@ -1323,11 +1325,11 @@ test "a child who was left off is listed last in their group, and gets its passe
     start([])
     expect agent.get(path_of(party)).json_at("travelers") == added.json_at("travelers")
     history = agent.get("{path_of(party)}/history")
-    expect column(history, "events", "cause") == "registered child_added"
+    expect column(history, "events", "cause") == ["registered", "child_added"]
     expect changes(history, "events.1.changes") == changes(added)
 
     with_mia = add_child(agent, party, "raj", canadian_child("mia"))
-    expect column(with_mia, "travelers", "id") == "ann raj mia bo"
+    expect column(with_mia, "travelers", "id") == ["ann", "raj", "mia", "bo"]
     expect with_mia.text_at("travelers.2.accompanied_by") == "ann"
     expect hand_over(agent, party, "mia", "bo").text_at("travelers.3.accompanied_by") == "bo"
   })
@@ -1573,7 +1575,7 @@ test "so is one that shows a baby who was left off, unless it's refused for anot
 }
 
 fn all_needs(party: Reply) -> Text {
-  List.filled_by(party.int_at("travelers.size"), i => needs(party, i)).join(" ")
+  items(party, "travelers").map(traveler => party.json_at("{traveler}.needs")).join(" ")
 }
 
 fn to_rebook(agent: TestClient) -> List<Text> { listed(agent.get("/parties?need=rebooking")) }
