@@ -84,7 +84,7 @@ fn staff_path(name: Str) -> Text {
 
 test "a new supervisor shuts out the one who has left, for good" with scenarios {
   with_server(() => {
-    party = path_of(register(open_desk(), overnight(), family()))
+    party = path_of(register(open_desk(), overnight(), [family()]))
     boss = log_in("boss")
     restart_with("chief")
     (chief, old_account) = (log_in("chief"), staff_path("boss"))
@@ -109,7 +109,7 @@ test "however supervisors come and go, each removes just the earlier ones, who s
   set_time_limit(120s)
   with_server(() => {
     var rng = random.new(each(0..4)), removed = Set<Text>()
-    party = path_of(register(open_desk(), overnight(), family()))
+    party = path_of(register(open_desk(), overnight(), [family()]))
 
     // Each supervisor's name, path and session, in the order that they were added.
     var added: List<(Text, Text, TestClient)> = [("boss", staff_path("boss"), log_in("boss"))]
@@ -164,10 +164,10 @@ data Adult is json.Json {
 
 fn adult(id: Str, document: Document) -> Adult { Adult { id, name: id, documents: [document] } }
 
-// Ann needs no permit, and her child has one for a single entry.
-fn family() -> List<Adult> {
-  kid = Child { id: "kid", name: "Kid", documents: [passport("VISA", [permit("V1")])] }
-  [Adult { ..adult("ann", passport("FREE")), children: [kid] }]
+// Ann needs no permit. Her child has one for a single entry, unless they're given another document.
+fn family(kids_document: Document = passport("VISA", [permit("V1")])) -> Adult {
+  kid = Child { id: "kid", name: "Kid", documents: [kids_document] }
+  Adult { ..adult("ann", passport("FREE")), children: [kid] }
 }
 
 fn register(agent: TestClient, booked: Flights, adults: List<Adult>) -> Reply {
@@ -202,7 +202,7 @@ test "a party gets a pass for each area and period, and they outlast a power fai
     with scenarios {
   with_server(() => {
     agent = open_desk()
-    party = register(agent, overnight(), family())
+    party = register(agent, overnight(), [family()])
     expect party.status() == 201
     expect areas(party, 0) == "pier-a hall pier-b" and areas(party, 1) == areas(party, 0)
     expect party.text_at("travelers.1.accompanied_by") == "ann"
@@ -224,12 +224,12 @@ test "a party is refused if it's empty, or lists a traveler or a permit twice" w
   with_server(() => {
     agent = open_desk()
     expect register(agent, by_day(), []).text_at("error") == "party_size"
-    expect register(agent, by_day(), family() + [adult("kid", passport("FREE"))]).text_at("error")
+    expect register(agent, by_day(), [family(), adult("kid", passport("FREE"))]).text_at("error")
       == "duplicate_traveler"
-    expect register(agent, by_day(), family() + [adult("bo", passport("VISA", [permit("V1")]))])
+    expect register(agent, by_day(), [family(), adult("bo", passport("VISA", [permit("V1")]))])
         .text_at("error")
       == "duplicate_permit"
-    expect register(agent, flights("01T10:00", "01T14:00", "hall"), family()).text_at("field")
+    expect register(agent, flights("01T10:00", "01T14:00", "hall"), [family()]).text_at("field")
       == "departure.area"
   })
 }
@@ -239,7 +239,7 @@ test "of three parties that present one single-entry permit at once, one gets pa
   with_server(() => {
     agent = open_desk()
     parties =
-      simulate(only: [], () => tasks.map_index(3, _ => register(agent, overnight(), family())))
+      simulate(only: [], () => tasks.map_index(3, _ => register(agent, overnight(), [family()])))
     expect parties.count(party => areas(party) == "pier-a hall pier-b") == 1
     expect parties.count(party => areas(party) == "" and needs(party, 1) == `["entry_permit"]`) == 2
   })
@@ -289,7 +289,7 @@ test "a late arrival alone withdraws the passes, and a refused rebooking changes
     with scenarios {
   with_server(() => {
     agent = open_desk()
-    party = register(agent, by_day(), family())
+    party = register(agent, by_day(), [family()])
     expect rebook(agent, party, flights("01T10:00", "20T10:00")).status() == 400
     expect agent.get(path_of(party)).json_at("travelers") == party.json_at("travelers")
 
@@ -309,7 +309,7 @@ test "a permit moves with a rebooking, and is free again once no pass counts on 
   with_server(() => {
     agent = open_desk()
     (first, second) =
-      (register(agent, overnight(), family()), register(agent, overnight(), family()))
+      (register(agent, overnight(), [family()]), register(agent, overnight(), [family()]))
     expect areas(rebook(agent, first, flights("01T21:00", "02T09:00"))) == "pier-a hall pier-b"
     expect areas(rebook(agent, second, overnight())) == ""
     expect areas(rebook(agent, first, by_day())) == "pier-a pier-b"
@@ -320,51 +320,45 @@ test "a permit moves with a rebooking, and is free again once no pass counts on 
 // A long wait can end a millisecond short, so this aims a second into the minute.
 fn wait_until(day_and_time: Str) { wait(at(day_and_time) + 1s - Clock.now()) }
 
-// Scans one of Ann's passes. The issuers are those of the passports that she and any child show.
-fn scan(
-  agent: TestClient,
-  party: Reply,
-  pass: Int,
-  ann: Code = "FREE",
-  kid: Code = "VISA",
-) -> Reply {
-  var shown = json.object().put("ann", passport(ann).id())
-  if party.body.contains(`"id":"kid"`) { shown = shown.put("kid", passport(kid).id()) }
+// Scans one of an adult's passes. They show their first document, as each of their children does.
+fn scan(agent: TestClient, party: Reply, pass: Int, who: Adult) -> Reply {
+  var shown = json.object().put(who.id, who.documents[0].id())
+  for child in who.children { shown = shown.put(child.id, child.documents[0].id()) }
   agent.post(
     "{path_of(party)}/scans",
-    json.object().put("traveler", "ann").put("pass", pass).object("shown", shown).finish(),
+    json.object().put("traveler", who.id).put("pass", pass).object("shown", shown).finish(),
   )
 }
 
 test "a family goes through a night, and its permit is then spent for good" with scenarios {
   with_server(() => {
     agent = open_desk()
-    party = register(agent, overnight(), family())
-    expect scan(agent, party, 1).text_at("error") == "too_early"
+    party = register(agent, overnight(), [family()])
+    expect scan(agent, party, 1, family()).text_at("error") == "too_early"
 
     wait_until("01T22:00")
-    expect changes(scan(agent, party, 1)) == ["ann scanned 1", "kid scanned 1"]
-    expect scan(agent, party, 1).text_at("error") == "already_scanned"
+    expect changes(scan(agent, party, 1, family())) == ["ann scanned 1", "kid scanned 1"]
+    expect scan(agent, party, 1, family()).text_at("error") == "already_scanned"
     expect rebook(agent, party, flights("01T22:10", "02T07:00")).text_at("error")
       == "already_arrived"
 
     wait_until("01T22:30")
-    expect scan(agent, party, 2, kid: "FREE").text_at("error") == "wrong_document"
-    entered = scan(agent, party, 2)
+    expect scan(agent, party, 2, family(passport("FREE"))).text_at("error") == "wrong_document"
+    entered = scan(agent, party, 2, family())
     expect areas(entered, 1) == "hall pier-b"
       and entered.text_at("travelers.1.entered_on.issuer") == "VISA"
-    expect scan(agent, party, 1).text_at("error") == "pass_not_valid"
+    expect scan(agent, party, 1, family()).text_at("error") == "pass_not_valid"
 
     wait_until("02T04:30")
-    expect scan(agent, party, 3).text_at("error") == "area_closed"
+    expect scan(agent, party, 3, family()).text_at("error") == "area_closed"
     wait_until("02T05:00")
-    left = scan(agent, party, 3)
+    left = scan(agent, party, 3, family())
     expect areas(left, 1) == "pier-b" and not left.contains("entered_on")
 
     // A second night would take a second permit, whether it's for this party or another.
     second_night = rebook(agent, party, flights("01T22:00", "03T07:00"))
     expect areas(second_night) == "" and needs(second_night, 1) == `["entry_permit"]`
-    expect needs(register(agent, flights("08T22:00", "09T07:00"), family()), 1)
+    expect needs(register(agent, flights("08T22:00", "09T07:00"), [family()]), 1)
       == `["entry_permit"]`
   })
 }
@@ -373,55 +367,55 @@ test "a rebooking starts from the last scan, and a longer stay takes no second p
     with scenarios {
   with_server(() => {
     agent = open_desk()
-    party = register(agent, overnight(), family())
+    party = register(agent, overnight(), [family()])
     wait_until("01T22:30")
-    expect scan(agent, party, 2).status() == 200
+    expect scan(agent, party, 2, family()).status() == 200
 
     longer = rebook(agent, party, flights("01T22:00", "04T07:00", "pier-a"))
     expect areas(longer, 1) == "hall pier-a" and needs(longer, 1) == "[]"
     expect longer.text_at("travelers.1.passes.1.crossing.document.issuer") == "VISA"
 
     wait_until("02T06:00")
-    expect scan(agent, party, 3).text_at("error") == "pass_not_valid"
+    expect scan(agent, party, 3, family()).text_at("error") == "pass_not_valid"
   })
 }
 
 test "a late scan amends the passes, unless it leaves no way to the flight" with scenarios {
   with_server(() => {
     agent = open_desk()
-    party = register(agent, overnight(), family())
+    party = register(agent, overnight(), [family()])
     wait_until("02T06:30")
-    expect scan(agent, party, 2).text_at("error") == "too_late"
+    expect scan(agent, party, 2, family()).text_at("error") == "too_late"
 
     // That refusal spent nothing.
     expect areas(rebook(agent, party, flights("02T06:00", "02T07:50")), 1) == "pier-a hall pier-b"
     wait_until("02T07:05")
-    late = scan(agent, party, 2)
+    late = scan(agent, party, 2, family())
     expect changes(late).has("kid amended 3")
       and late.text_at("travelers.1.passes.1.from") == "2027-03-02T07:45:00.000Z"
 
     wait_until("02T07:51")
-    expect scan(agent, party, 3).text_at("error") == "too_late"
+    expect scan(agent, party, 3, family()).text_at("error") == "too_late"
   })
 }
 
 test "when a scan races with a rebooking, the permit is either spent or free" with scenarios {
   with_server(() => {
     agent = open_desk()
-    party = register(agent, flights("01T09:00", "02T07:00"), family())
+    party = register(agent, flights("01T09:00", "02T07:00"), [family()])
     wait_until("01T09:30")
     replies = simulate(only: [], () => tasks.map_index(3, i => {
       if i == 0 {
         rebook(agent, party, flights("01T09:00", "01T14:00"))
       } else {
-        scan(agent, party, 2)
+        scan(agent, party, 2, family())
       }
     }))
 
     entries = replies[1..].count(reply => reply.status() == 200)
     expect replies[0].status() == 200 and entries <= 1
     expect agent.get(path_of(party)).contains("entered_on") == (entries == 1)
-    expect (areas(register(agent, overnight(), family())) == "") == (entries == 1)
+    expect (areas(register(agent, overnight(), [family()])) == "") == (entries == 1)
   })
 }
 
@@ -440,7 +434,7 @@ fn set_documents(
 test "passes follow a permit as it's granted and taken away" with scenarios {
   with_server(() => {
     agent = open_desk()
-    party = register(agent, overnight(), family() + [adult("bo", passport("VISA", number: "P2"))])
+    party = register(agent, overnight(), [family(), adult("bo", passport("VISA", number: "P2"))])
     expect needs(party, 2) == `["entry_permit"]`
     expect set_documents(agent, party, "bo", [passport("VISA", [permit("V1")], number: "P2")])
         .text_at("error")
@@ -454,7 +448,7 @@ test "passes follow a permit as it's granted and taken away" with scenarios {
     revoked = set_documents(agent, party, "kid", [passport("VISA")])
     expect areas(revoked, 0) == "" and areas(revoked, 1) == "" and areas(revoked, 2) != ""
     wait_until("01T22:30")
-    expect scan(agent, party, 2).text_at("error") == "pass_not_valid"
+    expect scan(agent, party, 2, family()).text_at("error") == "pass_not_valid"
   })
 }
 
@@ -462,19 +456,18 @@ test "someone leaves on the document they entered on, even after it's replaced b
     with scenarios {
   with_server(() => {
     agent = open_desk()
-    party = register(agent, overnight(), family())
+    party = register(agent, overnight(), [family()])
     wait_until("01T22:30")
-    expect scan(agent, party, 2).status() == 200
+    expect scan(agent, party, 2, family()).status() == 200
     expect changes(set_documents(agent, party, "kid", [passport("FREE", number: "P2")])).is_empty()
 
     // That holds even if the passes are withdrawn, and new ones issued.
     expect areas(rebook(agent, party, flights("01T22:00", "01T22:40"))) == ""
     expect changes(rebook(agent, party, overnight())).has("kid issued 5")
     wait_until("02T05:00")
-    kid = Child { id: "kid", name: "Kid", documents: [passport("FREE", number: "P2")] }
-    expect scan_first(agent, party, 5, [Adult { ..family()[0], children: [kid] }]).text_at("error")
+    expect scan(agent, party, 5, family(passport("FREE", number: "P2"))).text_at("error")
       == "wrong_document"
-    expect scan(agent, party, 5, kid: "VISA").status() == 200
+    expect scan(agent, party, 5, family()).status() == 200
   })
 }
 
@@ -485,7 +478,7 @@ test "someone whose stay outlasts their permit needs it extended, and can still 
     short = Permit { ..permit("V1"), expires: march(2) }
     party = register(agent, overnight(), [adult("ann", passport("VISA", [short]))])
     wait_until("01T22:30")
-    expect needs(scan(agent, party, 2, ann: "VISA")) == "[]"
+    expect needs(scan(agent, party, 2, adult("ann", passport("VISA")))) == "[]"
 
     longer = rebook(agent, party, flights("01T22:00", "03T07:00"))
     expect areas(longer) == "hall pier-b" and needs(longer) == `["entry_permit"]`
@@ -501,7 +494,7 @@ test "a child who's handed to another adult shares that adult's route, or lack o
     with scenarios {
   with_server(() => {
     agent = open_desk()
-    party = register(agent, overnight(), family() + [adult("bo", passport("VISA", number: "P2"))])
+    party = register(agent, overnight(), [family(), adult("bo", passport("VISA", number: "P2"))])
     with_bo = hand_over(agent, party, "kid", "bo")
     expect changes(with_bo) == ["kid withdrawn 1", "kid withdrawn 2", "kid withdrawn 3"]
     expect with_bo.text_at("travelers.2.accompanied_by") == "bo"
@@ -512,7 +505,7 @@ test "a child who's handed to another adult shares that adult's route, or lack o
     expect hand_over(agent, party, "kid", "kid").text_at("error") == "not_child_and_adult"
 
     wait_until("01T22:30")
-    expect scan(agent, party, 2).status() == 200
+    expect scan(agent, party, 2, family()).status() == 200
     expect hand_over(agent, party, "kid", "bo").text_at("error") == "not_together"
   })
 }
@@ -528,8 +521,8 @@ test "new tables rework the passes that they don't permit, and no others, despit
       adult("ann", passport("FREE")),
       adult("bo", passport("VISA")),
     ])
-    on_foot = register(agent, flights("01T09:00", "02T07:00"), family())
-    gone = register(agent, flights("01T09:00", "01T09:30"), family())
+    on_foot = register(agent, flights("01T09:00", "02T07:00"), [family()])
+    gone = register(agent, flights("01T09:00", "01T09:30"), [family()])
 
     wait_until("01T10:00")
     expect log_in("boss").put("/tables", without_bus()).status() == 204
@@ -550,10 +543,10 @@ test "new tables rework the passes that they don't permit, and no others, despit
 test "a scan goes by the new tables, even if it comes before the party's review" with scenarios {
   with_server(() => {
     (agent, boss) = (open_desk(), log_in("boss"))
-    party = register(agent, flights("01T09:00", "02T07:00"), family())
+    party = register(agent, flights("01T09:00", "02T07:00"), [family()])
     refusal = simulate(only: [], () => {
       expect boss.put("/tables", tables_json.replace(`"with_permit"`, `"refused"`)).status() == 204
-      scan(agent, party, 2)
+      scan(agent, party, 2, family())
     })
 
     expect refusal.text_at("error") == "pass_not_valid"
@@ -566,7 +559,7 @@ test "the desk lists who needs an escort or an entry permit, soonest flight firs
   with_server(() => {
     agent = open_desk()
     night = register(agent, overnight(), [adult("bo", passport("VISA"))])
-    day = register(agent, by_day(), family())
+    day = register(agent, by_day(), [family()])
     (night_id, day_id) = (night.text_at("id"), day.text_at("id"))
     expect listed(agent.get("/parties")) == [day_id, night_id]
     expect listed(agent.get("/parties?from={agent.get("/parties?limit=1").text_at("next")}"))
@@ -586,18 +579,19 @@ test "closing a party frees a permit that was only promised, and waits until eve
     with scenarios {
   with_server(() => {
     agent = open_desk()
-    canceled = register(agent, overnight(), family())
+    canceled = register(agent, overnight(), [family()])
     expect agent.delete(path_of(canceled)).status() == 204
     expect agent.get(path_of(canceled)).status() == 404 and listed(agent.get("/parties")).is_empty()
 
-    party = register(agent, overnight(), family())
+    party = register(agent, overnight(), [family()])
     wait_until("01T22:30")
-    expect scan(agent, party, 2).status() == 200
+    expect scan(agent, party, 2, family()).status() == 200
     expect agent.delete(path_of(party)).text_at("error") == "still_inside"
 
     wait_until("02T05:00")
-    expect scan(agent, party, 3).status() == 200 and agent.delete(path_of(party)).status() == 204
-    expect needs(register(agent, flights("08T22:00", "09T07:00"), family()), 1)
+    expect scan(agent, party, 3, family()).status() == 200
+      and agent.delete(path_of(party)).status() == 204
+    expect needs(register(agent, flights("08T22:00", "09T07:00"), [family()]), 1)
       == `["entry_permit"]`
   })
 }
@@ -615,21 +609,21 @@ test "a scan takes the papers on the pass, even if a better permit has since com
     with scenarios {
   with_server(() => {
     agent = open_desk()
-    rival = register(agent, overnight(), family())
+    rival = register(agent, overnight(), [family()])
     party = register(agent, overnight(), [dual_national()])
     expect agent.delete(path_of(rival)).status() == 204
     expect agent.get(path_of(party)).text_at("travelers.0.passes.1.crossing.permit") == "V2"
 
     wait_until("01T22:30")
-    expect changes(scan(agent, party, 2, ann: "BB")) == ["ann scanned 2"]
-    expect areas(register(agent, overnight(), family())) == "pier-a hall pier-b"
+    expect changes(scan(agent, party, 2, adult("ann", passport("BB")))) == ["ann scanned 2"]
+    expect areas(register(agent, overnight(), [family()])) == "pier-a hall pier-b"
   })
 }
 
 test "nor does other work change those papers, so long as they're still good" with scenarios {
   with_server(() => {
     agent = open_desk()
-    rival = register(agent, overnight(), family())
+    rival = register(agent, overnight(), [family()])
     party = register(agent, overnight(), [dual_national(), adult("bo", passport("FREE"))])
     expect agent.delete(path_of(rival)).status() == 204
 
@@ -644,20 +638,20 @@ test "nor does other work change those papers, so long as they're still good" wi
 
     expect reply.status() is 200 | 204
     wait_until("01T22:30")
-    expect changes(scan(agent, party, 2, ann: "BB")) == ["ann scanned 2"]
+    expect changes(scan(agent, party, 2, adult("ann", passport("BB")))) == ["ann scanned 2"]
   })
 }
 
 test "a traveler's own new documents get them the best of their papers again" with scenarios {
   with_server(() => {
     agent = open_desk()
-    party = register(agent, overnight(), family())
+    party = register(agent, overnight(), [family()])
     better = set_documents(agent, party, "kid", [
       passport("VISA", [permit("V1")]),
       passport("FREE", number: "P2"),
     ])
     expect better.text_at("travelers.1.passes.1.crossing.document.issuer") == "FREE"
-    expect areas(register(agent, overnight(), family())) == "pier-a hall pier-b"
+    expect areas(register(agent, overnight(), [family()])) == "pier-a hall pier-b"
   })
 }
 
@@ -668,7 +662,7 @@ test "passes that take a permit as multiple are withdrawn once it's promised as 
     first =
       register(agent, overnight(), [adult("ann", passport("VISA", [permit("V1", :multiple)]))])
     expect areas(first) == "pier-a hall pier-b"
-    expect areas(register(agent, overnight(), family())) == "pier-a hall pier-b"
+    expect areas(register(agent, overnight(), [family()])) == "pier-a hall pier-b"
 
     wait(1m)
     reviewed = agent.get(path_of(first))
@@ -719,23 +713,13 @@ fn family_with_short_passport() -> List<Adult> {
   [Adult { ..adult("ann", Document { ..passport("CAN"), expires: march(2) }), children: [kid] }]
 }
 
-// Scans a pass of the first of these adults, who shows their first document, as their children do.
-fn scan_first(agent: TestClient, party: Reply, pass: Int, adults: List<Adult>) -> Reply {
-  var shown = json.object().put(adults[0].id, adults[0].documents[0].id())
-  for child in adults[0].children { shown = shown.put(child.id, child.documents[0].id()) }
-  agent.post(
-    "{path_of(party)}/scans",
-    json.object().put("traveler", adults[0].id).put("pass", pass).object("shown", shown).finish(),
-  )
-}
-
 test "a family in the country keeps its way out when it's rebooked past a passport's last day"
     with scenarios {
   with_server(() => {
     (agent, adults) = (open_desk(hotel_tables), family_with_short_passport())
     party = register(agent, leaving("02T07:00"), adults)
     wait_until("01T18:30")
-    expect scan_first(agent, party, 2, adults).status() == 200
+    expect scan(agent, party, 2, adults[0]).status() == 200
 
     wait_until("01T19:00")
     longer = rebook(agent, party, leaving("03T07:00"))
@@ -746,7 +730,7 @@ test "a family in the country keeps its way out when it's rebooked past a passpo
     expect needs(longer, 0) == `["document"]` and needs(longer, 1) == "[]"
 
     wait_until("03T05:00")
-    left = scan_first(agent, party, 3, adults)
+    left = scan(agent, party, 3, adults[0])
     expect periods(left, 0) == ["pier-b 03T05:00 03T07:00"] and periods(left, 1) == periods(left, 0)
 
     power_loss()
@@ -784,7 +768,7 @@ fn eve_again() -> Adult {
 fn let_eve_in(agent: TestClient) -> Reply {
   party = register(agent, leaving("02T07:00"), [eve()])
   wait_until("01T18:30")
-  expect scan_first(agent, party, 2, [eve()]).status() == 200
+  expect scan(agent, party, 2, eve()).status() == 200
   party
 }
 
@@ -799,7 +783,7 @@ test "no other party lets in someone who lists a document that's in the country,
 
     history = agent.get("{path_of(second)}/history").body
     for _ in 0..2 {
-      refused = scan_first(agent, second, 2, [eve_again()])
+      refused = scan(agent, second, 2, eve_again())
       expect refused.status() == 409 and refused.text_at("error") == "already_inside"
       expect refused.text_at("message").contains(first.text_at("id"))
       expect agent.get("{path_of(second)}/history").body == history
@@ -809,15 +793,14 @@ test "no other party lets in someone who lists a document that's in the country,
     }
 
     kid = Child { id: "kid", name: "Kid", documents: eve_again().documents }
-    with_child = [Adult { ..adult("ann", passport("CAN")), children: [kid] }]
-    third = register(agent, leaving("02T07:00"), with_child)
-    expect scan_first(agent, third, 2, with_child).text_at("error") == "already_inside"
+    with_child = Adult { ..adult("ann", passport("CAN")), children: [kid] }
+    third = register(agent, leaving("02T07:00"), [with_child])
+    expect scan(agent, third, 2, with_child).text_at("error") == "already_inside"
 
     wait_until("02T05:00")
-    expect scan_first(agent, first, 3, [eve()]).status() == 200
+    expect scan(agent, first, 3, eve()).status() == 200
     entry = rebook(agent, second, leaving("03T07:00")).int_at("travelers.0.passes.1.number")
-    expect scan_first(agent, second, entry, [eve_again()]).text_at("travelers.0.entered_on.number")
-      == "Y1"
+    expect scan(agent, second, entry, eve_again()).text_at("travelers.0.entered_on.number") == "Y1"
   })
 }
 
@@ -830,9 +813,9 @@ test "only an entry that would be taken is refused as already_inside, and only f
     // It goes by the document that she entered on, and not by those that her party now lists.
     expect set_documents(agent, first, "eve", [passport("CAN")]).status() == 200
     second = register(agent, leaving("02T07:00"), [eve_again()])
-    expect scan_first(agent, second, 1, [eve_again()]).status() == 200
-    expect scan_first(agent, second, 2, [eve()]).text_at("error") == "wrong_document"
-    expect scan_first(agent, second, 2, [eve_again()]).text_at("error") == "already_inside"
+    expect scan(agent, second, 1, eve_again()).status() == 200
+    expect scan(agent, second, 2, eve()).text_at("error") == "wrong_document"
+    expect scan(agent, second, 2, eve_again()).text_at("error") == "already_inside"
 
     // Eve's being in this party too doesn't keep its other adult out.
     inside = eve().documents[0]
@@ -844,11 +827,10 @@ test "only an entry that would be taken is refused as already_inside, and only f
     )
     documents: List<Document> = [passport("CAN", number: "BO"), Document { ..other, permits: [] }]
     adults = [Adult { id: "bo", name: "Bo", documents }, eve_again()]
-    expect scan_first(agent, register(agent, leaving("02T07:00"), adults), 2, adults).status()
-      == 200
+    expect scan(agent, register(agent, leaving("02T07:00"), adults), 2, adults[0]).status() == 200
 
     wait_until("02T06:50")
-    expect scan_first(agent, second, 2, [eve_again()]).text_at("error") == "too_late"
+    expect scan(agent, second, 2, eve_again()).text_at("error") == "too_late"
   })
 }
 
@@ -856,7 +838,8 @@ test "of three parties that scan one person in at once, one does" with scenarios
   with_server(() => {
     (agent, adults) = (open_desk(), [adult("ann", passport("FREE"))])
     parties = List.filled_by(3, _ => register(agent, flights("01T09:00", "02T07:00"), adults))
-    replies = simulate(only: [], () => tasks.map_index(3, i => scan(agent, parties[i], 2)))
+    replies =
+      simulate(only: [], () => tasks.map_index(3, i => scan(agent, parties[i], 2, adults[0])))
     expect replies.count(reply => reply.status() == 200) == 1
     expect replies.count(reply => reply.contains("already_inside")) == 2
   })
@@ -892,10 +875,10 @@ test "a family waits for a permit to begin, and the rest of its party doesn't" w
     expect periods(party, 2) == entering_at_once
 
     wait_until("01T23:59")
-    expect changes(scan_first(agent, party, 1, adults)) == ["ann scanned 1", "kid scanned 1"]
-    expect scan_first(agent, party, 2, adults).text_at("error") == "too_early"
+    expect changes(scan(agent, party, 1, adults[0])) == ["ann scanned 1", "kid scanned 1"]
+    expect scan(agent, party, 2, adults[0]).text_at("error") == "too_early"
     wait_until("02T00:30")
-    expect scan_first(agent, party, 2, adults).text_at("travelers.1.entered_on.issuer") == "IND"
+    expect scan(agent, party, 2, adults[0]).text_at("travelers.1.entered_on.issuer") == "IND"
   })
 }
 
@@ -919,8 +902,7 @@ test "a supervisor closes a party that's still in the country, once its flight h
     party = register(agent, leaving("02T07:00"), adults)
     (plain, inside) = (path_of(party), "{path_of(party)}?inside=true")
     wait_until("01T18:30")
-    expect scan_first(agent, party, 2, adults).text_at("travelers.1.passes.1.crossing.permit")
-      == "V3"
+    expect scan(agent, party, 2, adults[0]).text_at("travelers.1.passes.1.crossing.permit") == "V3"
 
     for early in ["02T06:00", "02T07:00"] {
       wait_until(early)
@@ -948,7 +930,7 @@ test "an agent's inside=true is always refused, and a supervisor's closes any pa
     with scenarios {
   with_server(() => {
     (agent, boss) = (open_desk(), log_in("boss"))
-    inside = "{path_of(register(agent, overnight(), family()))}?inside=true"
+    inside = "{path_of(register(agent, overnight(), [family()]))}?inside=true"
     expect agent.delete(inside).status() == 403 and boss.delete(inside).status() == 204
     expect agent.delete(inside).status() == 403 and boss.delete(inside).status() == 404
   })
@@ -960,9 +942,9 @@ test "closing a party that's in the country lets its documents in again" with sc
     first = let_eve_in(agent)
     wait_until("02T18:30")
     second = register(agent, flights("02T18:00", "03T07:00"), [eve_again()])
-    expect scan_first(agent, second, 2, [eve_again()]).text_at("error") == "already_inside"
+    expect scan(agent, second, 2, eve_again()).text_at("error") == "already_inside"
     expect log_in("boss").delete("{path_of(first)}?inside=true").status() == 204
-    expect scan_first(agent, second, 2, [eve_again()]).status() == 200
+    expect scan(agent, second, 2, eve_again()).status() == 200
   })
 }
 
@@ -1075,8 +1057,8 @@ test "a rebooking cuts a booking, and only staff lengthen it" with scenarios {
   with_server(() => {
     agent = open_desk(hotel_tables)
     party = book_ann(agent)
-    scan_next(agent, party, "01T18:30", ann_raj_and_bo())
-    scan_next(agent, party, "01T18:40", ann_raj_and_bo())
+    scan_next(agent, party, "01T18:30", canadians("ann", ["raj"]))
+    scan_next(agent, party, "01T18:40", canadians("ann", ["raj"]))
 
     wait_until("01T20:00")
     sooner = rebook(agent, party, leaving("02T07:00"))
@@ -1093,11 +1075,11 @@ test "a rebooking cuts a booking, and only staff lengthen it" with scenarios {
   })
 }
 
-// Waits until `when`, and scans the first adult's next pass.
-fn scan_next(agent: TestClient, party: Reply, when: Str, adults: List<Adult>) {
+// Waits until `when`, and scans the next pass of the party's first adult, who is `who`.
+fn scan_next(agent: TestClient, party: Reply, when: Str, who: Adult) {
   wait_until(when)
   pass = agent.get(path_of(party)).int_at("travelers.0.passes.1.number")
-  expect scan_first(agent, party, pass, adults).status() == 200
+  expect scan(agent, party, pass, who).status() == 200
 }
 
 test "entering for a bed takes a permit, which comes free when the bed is given up" with scenarios {
@@ -1150,8 +1132,8 @@ test "someone waits for their permit on the way to a bed, and has no need once t
     with scenarios {
   with_server(() => {
     agent = open_desk(with_piers_closing("01:00"))
-    ivy = [adult("ivy", passport("IND", [Permit { ..permit("V1"), valid_from: march(2) }]))]
-    party = book(agent, register(agent, flights("01T22:00", "02T12:00"), ivy), "ivy", "01T22:00")
+    ivy = adult("ivy", passport("IND", [Permit { ..permit("V1"), valid_from: march(2) }]))
+    party = book(agent, register(agent, flights("01T22:00", "02T12:00"), [ivy]), "ivy", "01T22:00")
     expect periods(party)[0] == "pier-a 01T22:00 02T00:00"
       and bed(party) == "hotel 02T00:40 02T09:00"
 
@@ -1376,7 +1358,7 @@ test "a child who's added after a scan starts from there, and is rebooked with t
   with_server(() => {
     agent = open_desk(hotel_tables)
     party = register(agent, leaving("01T20:00"), ann_and_bo())
-    scan_next(agent, party, "01T18:20", ann_and_bo())
+    scan_next(agent, party, "01T18:20", canadians("ann"))
     wait_until("01T18:30")
     added = add_child(agent, party, "ann", raj())
     expect added.text_at("travelers.1.seen_in") == "pier-b"
@@ -1392,8 +1374,8 @@ test "a child who's added after a scan starts from there, and is rebooked with t
     wait_until("01T19:10")
     pass = later.int_at("travelers.1.passes.1.number")
     expect pass != later.int_at("travelers.0.passes.1.number")
-    expect scan_first(agent, party, pass, [canadians("raj")]).text_at("error") == "wrong_document"
-    entered = scan_first(agent, party, pass, [canadians("raj", ["ann"])])
+    expect scan(agent, party, pass, canadians("raj")).text_at("error") == "wrong_document"
+    entered = scan(agent, party, pass, canadians("raj", ["ann"]))
     expect entered.text_at("travelers.0.entered_on.number") == "ANN"
     expect entered.text_at("travelers.1.entered_on.number") == "RAJ"
   })
@@ -1439,14 +1421,14 @@ test "a group takes no child while it's in the country, though the rest of its p
   with_server(() => {
     agent = open_desk(hotel_tables)
     party = strand(agent, ann_and_bo())
-    scan_next(agent, party, "01T18:30", ann_and_bo())
+    scan_next(agent, party, "01T18:30", canadians("ann"))
     expect refusal_of(agent, party, () => add_child(agent, party, "ann", raj()))
       == "409 group_inside"
     expect add_child(agent, party, "ann", canadian_child("bo")).status() == 400
     expect areas(add_child(agent, party, "bo", canadian_child("mia")), 2) == "pier-a hall pier-b"
 
     // He was never scanned in, so he needs no permit for the night that's over.
-    scan_next(agent, party, "02T05:00", ann_and_bo())
+    scan_next(agent, party, "02T05:00", canadians("ann"))
     added = add_child(agent, party, "ann", indian_raj())
     expect changes(added) == ["raj issued 1"] and periods(added, 1) == ["pier-b 02T05:00 02T12:00"]
   })
@@ -1460,7 +1442,7 @@ test "an added child's permit counts only if it's free, and is then promised" wi
       == "V1"
     expect needs(add_child(agent, second, "ann", child), 1) == `["entry_permit"]`
 
-    scan_next(agent, first, "01T18:30", [Adult { ..canadians("ann"), children: [child] }])
+    scan_next(agent, first, "01T18:30", Adult { ..canadians("ann"), children: [child] })
     expect needs(add_child(agent, strand(agent, ann_and_bo()), "ann", child), 1)
       == `["entry_permit"]`
   })
@@ -1522,7 +1504,7 @@ test "when adding a child races with their adult's entry, just one of them is ta
       if i == 0 {
         add_child(agent, party, "ann", raj())
       } else {
-        scan_first(agent, party, 2, ann_and_bo())
+        scan(agent, party, 2, canadians("ann"))
       }
     }))
 
@@ -1535,21 +1517,20 @@ test "a scan that shows another adult's child is refused until the child is hand
   with_server(() => {
     (agent, child) = (open_desk(hotel_tables), indian_raj([permit("V2")]))
     party = strand(agent, [canadians("ann"), Adult { ..canadians("bo"), children: [child] }])
-    (together, pass) = ([Adult { ..canadians("ann"), children: [child] }], each(1, 2))
+    (together, pass) = (Adult { ..canadians("ann"), children: [child] }, each(1, 2))
     wait_until("01T18:00")
-    expect refusal_of(agent, party, () => scan_first(agent, party, pass, together))
-      == "409 not_in_group"
-    expect scan_first(agent, party, pass, together)
+    expect refusal_of(agent, party, () => scan(agent, party, pass, together)) == "409 not_in_group"
+    expect scan(agent, party, pass, together)
       .text_at("message")
       .contains("Hand the child over or add them first")
 
     expect hand_over(agent, party, "raj", "ann").status() == 200
-    entered = scan_first(agent, party, 2, together)
+    entered = scan(agent, party, 2, together)
     for traveler in 0..2 {
       expect entered.text_at("travelers.{traveler}.seen_in") == "hall"
     }
 
-    expect needs(strand(agent, together), 1) == `["entry_permit"]`
+    expect needs(strand(agent, [together]), 1) == `["entry_permit"]`
   })
 }
 
@@ -1557,20 +1538,19 @@ test "so is one that shows a baby who was left off, unless it's refused for anot
     with scenarios {
   with_server(() => {
     agent = open_desk(hotel_tables)
-    (party, with_mia) = (strand(agent, ann_and_bo()), [canadians("ann", ["mia"])])
-    expect scan_first(agent, party, 2, with_mia).text_at("error") == "too_early"
+    (party, with_mia) = (strand(agent, ann_and_bo()), canadians("ann", ["mia"]))
+    expect scan(agent, party, 2, with_mia).text_at("error") == "too_early"
     wait_until("01T18:00")
-    expect refusal_of(agent, party, () => scan_first(agent, party, 2, with_mia))
-      == "409 not_in_group"
+    expect refusal_of(agent, party, () => scan(agent, party, 2, with_mia)) == "409 not_in_group"
     expect add_child(agent, party, "ann", canadian_child("mia")).status() == 200
-    expect changes(scan_first(agent, party, 2, with_mia)) == ["ann scanned 2", "mia scanned 2"]
+    expect changes(scan(agent, party, 2, with_mia)) == ["ann scanned 2", "mia scanned 2"]
 
-    wrong = [Adult { ..canadians("bo", ["ann"]), documents: [passport("CAN", number: "CY")] }]
-    expect scan_first(agent, party, 2, wrong).text_at("error") == "wrong_document"
-    expect scan_first(agent, strand(agent, ann_and_bo()), 2, with_mia).text_at("error")
+    wrong = Adult { ..canadians("bo", ["ann"]), documents: [passport("CAN", number: "CY")] }
+    expect scan(agent, party, 2, wrong).text_at("error") == "wrong_document"
+    expect scan(agent, strand(agent, ann_and_bo()), 2, with_mia).text_at("error")
       == "already_inside"
     wait_until("02T11:50")
-    expect scan_first(agent, party, 2, [canadians("bo", ["ann"])]).text_at("error") == "too_late"
+    expect scan(agent, party, 2, canadians("bo", ["ann"])).text_at("error") == "too_late"
   })
 }
 
@@ -1586,12 +1566,10 @@ test "whoever is in the country when their flight goes needs a rebooking, until 
     (agent, adults) = (open_desk(hotel_tables), ann_raj_and_bo())
     party = strand(agent, adults)
     wait_until("01T18:30")
-    for i in 0..2 {
-      expect scan_first(agent, party, 2, [adults[i]]).status() == 200
-    }
+    for i in 0..2 { expect scan(agent, party, 2, adults[i]).status() == 200 }
 
     wait_until("02T05:00")
-    before = scan_first(agent, party, 3, [adults[1]])
+    before = scan(agent, party, 3, adults[1])
     history = agent.get("{path_of(party)}/history").body
 
     if each(false, true) {
@@ -1612,7 +1590,7 @@ test "whoever is in the country when their flight goes needs a rebooking, until 
     expect agent.get("{path_of(party)}/history").body == history
     expect to_rebook(agent) == [party.text_at("id")]
     expect agent.get("/parties").json_at("parties.0.travelers.1.needs") == `["rebooking"]`
-    expect scan_first(agent, party, 3, adults).text_at("error") == "too_late"
+    expect scan(agent, party, 3, adults[0]).text_at("error") == "too_late"
     expect all_needs(set_documents(agent, party, "raj", []))
       == `["rebooking"] ["rebooking","document"] []`
     expect all_needs(set_documents(agent, party, "raj", raj().documents)) == all_needs(missed)
@@ -1657,9 +1635,7 @@ test "whatever staff do or leave undone, those who miss a flight are listed unti
       var booked = by_day(), missing = Set<Text>()
       (booked.arrival.at, booked.departure.at) = (Clock.now() - 1h, Clock.now() + 14h)
       party = register(agent, booked, adults)
-      for i in 0..=rng.below(2) {
-        expect scan_first(agent, party, 2, [adults[i]]).status() == 200
-      }
+      for i in 0..=rng.below(2) { expect scan(agent, party, 2, adults[i]).status() == 200 }
 
       for _ in 0..15 {
         wait(1h * (1 + rng.below(4)))
@@ -1671,7 +1647,7 @@ test "whatever staff do or leave undone, those who miss a flight are listed unti
           }
           2 => _ = hand_over(agent, party, "raj", adults[rng.below(2)].id)
           3 => _ = set_documents(agent, party, "bo", adults[1].documents[..rng.below(2)])
-          4 => _ = scan_first(agent, party, 3, [adults[rng.below(2)]])
+          4 => _ = scan(agent, party, 3, adults[rng.below(2)])
           5 => start([])
           else => {}
         }
@@ -1752,17 +1728,17 @@ test "nobody enters on a document on which someone in their own party is in the 
   with_server(() => {
     (agent, a1) = (open_desk(hotel_tables), passport("CAN", number: "ANN"))
     party = strand(agent, ann_and_bo())
-    scan_next(agent, party, "01T18:30", ann_and_bo())
+    scan_next(agent, party, "01T18:30", canadians("ann"))
     expect set_documents(agent, party, "ann", [passport("CAN", number: "A2")]).status() == 200
     expect set_documents(agent, party, "bo", [a1]).status() == 200
 
     bo = adult("bo", a1)
-    expect refusal_of(agent, party, () => scan_first(agent, party, 2, [bo])) == "409 already_inside"
-    expect scan_first(agent, party, 2, [Adult { ..bo, children: [raj()] }]).text_at("error")
+    expect refusal_of(agent, party, () => scan(agent, party, 2, bo)) == "409 already_inside"
+    expect scan(agent, party, 2, Adult { ..bo, children: [raj()] }).text_at("error")
       == "not_in_group"
 
-    scan_next(agent, party, "02T05:00", ann_and_bo())
-    expect scan_first(agent, party, 2, [bo]).text_at("travelers.1.entered_on.number") == "ANN"
+    scan_next(agent, party, "02T05:00", canadians("ann"))
+    expect scan(agent, party, 2, bo).text_at("travelers.1.entered_on.number") == "ANN"
   })
 }
 
@@ -1772,14 +1748,14 @@ test "whatever fails, an entry and its permit are saved together, and a retry co
     with scenarios {
   with_server(() => {
     agent = open_desk()
-    party = register(agent, flights("01T09:00", "02T07:00"), family())
+    party = register(agent, flights("01T09:00", "02T07:00"), [family()])
     officer = agent.with_header("idempotency-key", "entry")
-    first_try = simulate(() => scan(officer, party, 2))
+    first_try = simulate(() => scan(officer, party, 2, family()))
     if first_try.end is :status(200) { expect agent.get(path_of(party)).contains("entered_on") }
 
-    expect scan(officer, party, 2).status() == 200
+    expect scan(officer, party, 2, family()).status() == 200
     expect agent.get("{path_of(party)}/history").int_at("events.size") == 2
-    expect areas(register(agent, overnight(), family())) == ""
+    expect areas(register(agent, overnight(), [family()])) == ""
   })
 }
 
@@ -1825,7 +1801,7 @@ fn set_up_staff(name: Str) -> Customer {
   expect book(agent, party, "bo", area: "hall").status() == 200
   _ = agent.delete(bed_path(party, "bo"))
   expect book(agent, party, "ann", area: "hall").status() == 200
-  expect scan_first(agent, party, 3, adults).status() == 200
+  expect scan(agent, party, 3, adults[0]).status() == 200
   Customer { people: [boss, agent], refused: [(agent, "PUT /tables"), (agent, "/staff/*")] }
 }
 
@@ -1852,7 +1828,7 @@ test "neither a stranger nor a former agent can tell that a party exists" with s
       () => register(agent, overnight(), [spy()]),
     )
     for outsider in [anonymous(), former] {
-      _ = scan(outsider, party, 1)
+      _ = scan(outsider, party, 1, adult("ann", passport("FREE")))
       _ = hand_over(outsider, party, "kid", "ann")
       _ = add_child(outsider, party, "ann", raj())
       _ = book(outsider, party, "ann", area: "hall")
@@ -1871,11 +1847,9 @@ test "a traveler's name and papers stay out of the log, even when a request is r
       "{path_of(party)}/travelers/ann/documents",
       `{"documents":[{"number":"SECRETPASSPORT "}]}`,
     ).status() == 400
-    expect scan(agent, party, 2).text_at("error") == "wrong_document"
-
-    shown = json.object().put("ann", spy().documents[0].id())
-    entry = json.object().put("traveler", "ann").put("pass", 2).object("shown", shown).finish()
-    expect agent.post("{path_of(party)}/scans", entry).status() == 200
+    expect scan(agent, party, 2, adult("ann", passport("FREE"))).text_at("error")
+      == "wrong_document"
+    expect scan(agent, party, 2, spy()).status() == 200
     expect agent.delete(path_of(party)).text_at("error") == "still_inside"
 
     expect since.was_logged("/parties/:id/scans")
