@@ -13,6 +13,10 @@ import ./samples { at, flights, march, on_the_hour, passport, permit, sample_air
 // and last the month. A `shifting` one changes all of that, and has fewer permits to go round.
 type Weather = steady | shifting
 
+fn mostly_shifting(nth_run: Int) -> Weather {
+  if nth_run % 3 == 0 { :steady } else { :shifting }
+}
+
 // Each passport has one of so many `numbers`.
 fn random_documents(edit rng: Rng, weather: Weather, numbers: Int = 10) -> Documents {
   var documents = List<Document>()
@@ -428,7 +432,7 @@ test "no run of rebookings, scans, handovers and new documents breaks a rule" {
   expect runs.sum(it => it.shared_entries) > 3
 }
 
-test "nor does a run that also changes the tables, closes parties and lets papers expire" {
+test "no run that changes the tables, closes parties and lets papers expire breaks a rule" {
   set_time_limit(120s)
   var rng = random.new(3)
   runs = List.filled_by(110, _ => run(edit rng, :shifting))
@@ -439,22 +443,28 @@ test "nor does a run that also changes the tables, closes parties and lets paper
   expect runs.sum(it => it.second_entries) > 30 and runs.sum(it => it.closed_inside) > 3
 }
 
-test "nor does a run that also books beds, of which there are few" {
+test "no run that books beds, of which there are few, breaks a rule" {
   set_time_limit(120s)
   var rng = random.new(4)
-  runs = List.filled_by(60, i => run(edit rng, if i % 3 == 0 { :steady } else { :shifting }, true))
+  runs = List.filled_by(60, i => run(edit rng, mostly_shifting(i), has_beds: true))
   expect runs.sum(it => it.bookings) > 300 and runs.sum(it => it.onlooker.cancelled_bookings) > 50
   expect runs.sum(it => it.refused_for_beds) > 100 and runs.sum(it => it.refused_tables) > 10
 }
 
-test "nor does a run that also adds children" {
+test "no run that adds children, and books beds for them, breaks a rule" {
   set_time_limit(120s)
   var rng = random.new(5)
   runs =
-    List.filled_by(60, i => run(edit rng, if i % 3 == 0 { :steady } else { :shifting }, true, true))
+    List.filled_by(60, i => run(edit rng, mostly_shifting(i), has_beds: true, adds_children: true))
   expect runs.sum(it => it.added_children) > 200 and runs.sum(it => it.added_after_scan) > 40
   expect runs.sum(it => it.added_to_beds) > 10 and runs.sum(it => it.refused_inside) > 30
   expect runs.sum(it => it.onlooker.ever_entered.count(who => who.1.starts_with("baby"))) > 15
+}
+
+// `stet test --for 5m` goes on to new seeds.
+test "no run breaks a rule, whatever its seed" (seed: u32) {
+  var rng = random.new(seed)
+  _ = run(edit rng, :shifting, has_beds: each(false, true), adds_children: each(false, true))
 }
 
 test "a rebooking that comes before the job still notices who has missed their flight" {
@@ -505,10 +515,4 @@ test "a party that was saved with bad papers goes on, and is corrected one trave
   _ = set_documents(edit state, tx, "old", "kid", [own])
   shown["kid"] = own.id()
   expect scan(edit state, tx, "old", "ann", 2, shown).party.inside_on() == [shared.id(), own.id()]
-}
-
-// `stet test --for 5m` goes on to new seeds.
-test "nor does such a run from any other seed" (seed: u32) {
-  var rng = random.new(seed)
-  _ = run(edit rng, :shifting, has_beds: each(false, true), adds_children: each(false, true))
 }

@@ -620,7 +620,8 @@ test "a scan takes the papers on the pass, even if a better permit has since com
   })
 }
 
-test "nor does other work change those papers, so long as they're still good" with scenarios {
+test "a pass stays on its papers through another's scan or documents, and through new tables"
+    with scenarios {
   with_server(() => {
     agent = open_desk()
     rival = register(agent, overnight(), [family()])
@@ -746,7 +747,8 @@ test "a family in the country keeps its way out when it's rebooked past a passpo
   })
 }
 
-test "a family that has never entered gets no passes on such a passport" with scenarios {
+test "a family that has never entered gets no passes on a passport that ends before its flight"
+    with scenarios {
   with_server(() => {
     agent = open_desk(hotel_tables)
     party = register(agent, leaving("02T07:00"), family_with_short_passport())
@@ -882,7 +884,7 @@ test "a family waits for a permit to begin, and the rest of its party doesn't" w
   })
 }
 
-test "if the pier closes before the permit begins, it's still needed" with scenarios {
+test "a permit that begins only after the pier has closed is still a need" with scenarios {
   with_server(() => {
     party = register(open_desk(hotel_tables), overnight(), waiting_for_midnight())
     expect areas(party, 0) == "" and areas(party, 1) == ""
@@ -1534,7 +1536,7 @@ test "a scan that shows another adult's child is refused until the child is hand
   })
 }
 
-test "so is one that shows a baby who was left off, unless it's refused for another reason"
+test "a scan that shows a baby who was left off gets not_in_group, unless another refusal is due"
     with scenarios {
   with_server(() => {
     agent = open_desk(hotel_tables)
