@@ -8,18 +8,26 @@ import server/access_test { Customer }
 import server/request_search
 import server/scenarios { Reply, TestClient, anonymous, as_user, kill, power_loss, start, wait }
 import server/two_worlds
-import ./airport { Airport, Code }
-import ./layover { Flights }
-import ./papers { Document, Permit, Permits }
-import ./samples { at, by_day, overnight, flights, march, passport, permit, tables_json }
-
-fn with_server(scene: fn()) {
-  scenarios.run(main, settings: ["ADMIN_NAME=boss", "ADMIN_PASSWORD=boss password"], scene)
+import ./airport { Code }
+import ./papers { Document, Permit }
+import ./samples {
+  at, by_day, flights, march, overnight, passport, permit, tables_json, without_bus,
+}
+import ./scenes/helpers/hotel { hotel_tables, leaving, with_piers_closing, without_hotel }
+import ./scenes/helpers/people {
+  Adult, Child, adult, ann_and_bo, ann_raj_and_bo, canadian_child, canadians, eve, eve_again,
+  family, indian_raj, raj,
+}
+import ./scenes/helpers/replies {
+  all_needs, areas, bed, bed_path, changes, column, listed, needs, path_of, periods,
+}
+import ./scenes/helpers/requests {
+  add_agent, add_child, book, book_ann, free, hand_over, let_eve_in, log_in, open_desk, rebook,
+  refusal_of, register, scan, scan_next, set_documents, strand, wait_until,
 }
 
-fn log_in(name: Str) -> TestClient {
-  as_user(name)
-    .with_login(anonymous().post("/login", "name={name}&password={name}+password", :form))
+pub fn with_server(scene: fn()) {
+  scenarios.run(main, settings: ["ADMIN_NAME=boss", "ADMIN_PASSWORD=boss password"], scene)
 }
 
 test "a supervisor supplies the tables, and a stranger can't" with scenarios {
@@ -31,11 +39,6 @@ test "a supervisor supplies the tables, and a stranger can't" with scenarios {
     refused = boss.put("/tables", tables_json.replace(`"to": "hall"`, `"to": "moon"`))
     expect refused.status() == 400 and refused.text_at("field") == "links[1].to"
   })
-}
-
-fn add_agent(boss: TestClient, name: Str) -> Text {
-  boss.post("/staff", json.object().put("name", name).put("password", "{name} password").finish())
-    .text_at("id")
 }
 
 test "an agent reads the tables, but can't change them or the staff" with scenarios {
@@ -145,59 +148,6 @@ test "however supervisors come and go, each removes just the earlier ones, who s
   })
 }
 
-// Sets up the airport, and returns an agent.
-fn open_desk(tables: Str = tables_json) -> TestClient {
-  boss = log_in("boss")
-  expect boss.put("/tables", tables).status() == 204
-  _ = add_agent(boss, "agent")
-  log_in("agent")
-}
-
-data Child is json.Json { id: Text, name: Text, documents: List<Document> }
-
-data Adult is json.Json {
-  id: Text,
-  name: Text,
-  documents: List<Document>,
-  children: List<Child> = [],
-}
-
-fn adult(id: Str, document: Document) -> Adult { Adult { id, name: id, documents: [document] } }
-
-// Ann needs no permit. Her child has one for a single entry, unless they're given another document.
-fn family(kids_document: Document = passport("VISA", [permit("V1")])) -> Adult {
-  kid = Child { id: "kid", name: "Kid", documents: [kids_document] }
-  Adult { ..adult("ann", passport("FREE")), children: [kid] }
-}
-
-fn register(agent: TestClient, booked: Flights, adults: List<Adult>) -> Reply {
-  agent.post(
-    "/parties",
-    json.object()
-      .put("arrival", booked.arrival)
-      .put("departure", booked.departure)
-      .put("adults", adults)
-      .finish(),
-  )
-}
-
-// The path of each item in one of a reply's lists.
-fn items(reply: Reply, list: Str) -> List<Text> {
-  List.filled_by(reply.int_at("{list}.size"), i => "{list}.{i}")
-}
-
-// One field of each item in a list.
-fn column(reply: Reply, list: Str, field: Str) -> List<Text> {
-  items(reply, list).map(item => reply.text_at("{item}.{field}"))
-}
-
-// The areas of one traveler's passes, with spaces between them.
-fn areas(party: Reply, traveler: Int = 0) -> Text {
-  column(party, "travelers.{traveler}.passes", "area").join(" ")
-}
-
-fn needs(party: Reply, traveler: Int = 0) -> Text { party.json_at("travelers.{traveler}.needs") }
-
 test "a party gets a pass for each area and period, and they outlast a power failure"
     with scenarios {
   with_server(() => {
@@ -242,23 +192,6 @@ test "of three parties that present one single-entry permit at once, one gets pa
       simulate(only: [], () => tasks.map_index(3, _ => register(agent, overnight(), [family()])))
     expect parties.count(party => areas(party) == "pier-a hall pier-b") == 1
     expect parties.count(party => areas(party) == "" and needs(party, 1) == `["entry_permit"]`) == 2
-  })
-}
-
-fn path_of(party: Reply) -> Text { "/parties/{party.text_at("id")}" }
-
-fn rebook(agent: TestClient, party: Reply, booked: Flights) -> Reply {
-  agent.post(
-    "{path_of(party)}/rebook",
-    json.object().put("arrival", booked.arrival).put("departure", booked.departure).finish(),
-  )
-}
-
-// Each change in a reply, as in "ann amended 1".
-fn changes(reply: Reply, list: Str = "changes") -> List<Text> {
-  items(reply, list).map(change => {
-    number = reply.int_at("{change}.pass.number")
-    "{reply.text_at("{change}.traveler")} {reply.text_at("{change}.action")} {number}"
   })
 }
 
@@ -315,19 +248,6 @@ test "a permit moves with a rebooking, and is free again once no pass counts on 
     expect areas(rebook(agent, first, by_day())) == "pier-a pier-b"
     expect areas(rebook(agent, second, overnight())) == "pier-a hall pier-b"
   })
-}
-
-// A long wait can end a millisecond short, so this aims a second into the minute.
-fn wait_until(day_and_time: Str) { wait(at(day_and_time) + 1s - Clock.now()) }
-
-// Scans one of an adult's passes. They show their first document, as each of their children does.
-fn scan(agent: TestClient, party: Reply, pass: Int, who: Adult) -> Reply {
-  var shown = json.object().put(who.id, who.documents[0].id())
-  for child in who.children { shown = shown.put(child.id, child.documents[0].id()) }
-  agent.post(
-    "{path_of(party)}/scans",
-    json.object().put("traveler", who.id).put("pass", pass).object("shown", shown).finish(),
-  )
 }
 
 test "a family goes through a night, and its permit is then spent for good" with scenarios {
@@ -419,18 +339,6 @@ test "when a scan races with a rebooking, the permit is either spent or free" wi
   })
 }
 
-fn set_documents(
-  agent: TestClient,
-  party: Reply,
-  traveler: Str,
-  documents: List<Document>,
-) -> Reply {
-  agent.put(
-    "{path_of(party)}/travelers/{traveler}/documents",
-    json.object().put("documents", documents).finish(),
-  )
-}
-
 test "passes follow a permit as it's granted and taken away" with scenarios {
   with_server(() => {
     agent = open_desk()
@@ -486,10 +394,6 @@ test "someone whose stay outlasts their permit needs it extended, and can still 
   })
 }
 
-fn hand_over(agent: TestClient, party: Reply, child: Str, to: Str) -> Reply {
-  agent.put("{path_of(party)}/travelers/{child}/adult", json.object().put("adult", to).finish())
-}
-
 test "a child who's handed to another adult shares that adult's route, or lack of one"
     with scenarios {
   with_server(() => {
@@ -509,9 +413,6 @@ test "a child who's handed to another adult shares that adult's route, or lack o
     expect hand_over(agent, party, "kid", "bo").text_at("error") == "not_together"
   })
 }
-
-// The sample tables, with the bus out of service.
-fn without_bus() -> Text { tables_json.replace(`"20:00"`, `"08:00"`) }
 
 test "new tables rework the passes that they don't permit, and no others, despite a crash"
     with scenarios {
@@ -552,8 +453,6 @@ test "a scan goes by the new tables, even if it comes before the party's review"
     expect refusal.text_at("error") == "pass_not_valid"
   })
 }
-
-fn listed(reply: Reply) -> List<Text> { column(reply, "parties", "id") }
 
 test "the desk lists who needs an escort or an entry permit, soonest flight first" with scenarios {
   with_server(() => {
@@ -672,42 +571,6 @@ test "passes that take a permit as multiple are withdrawn once it's promised as 
   })
 }
 
-// An airport like the sample, but its bus runs at all hours, CAN's passports enter freely, and a
-// hotel with three beds is ten minutes from the hall.
-const hotel_tables: Str = `
-  {
-    "time_zone": "UTC",
-    "areas": [
-      {"id": "pier-a", "terminal": "1", "side": "airside", "closed": [{"from": "23:00", "until": "05:00"}]},
-      {"id": "pier-b", "terminal": "2", "side": "airside", "closed": [{"from": "23:00", "until": "05:00"}]},
-      {"id": "hall", "terminal": "1", "side": "landside"},
-      {"id": "hotel", "terminal": "1", "side": "landside", "beds": 3}],
-    "links": [
-      {"id": "bus", "from": "pier-a", "to": "pier-b", "minutes": 20, "escorted": true},
-      {"id": "in", "from": "pier-a", "to": "hall", "minutes": 30},
-      {"id": "out", "from": "hall", "to": "pier-b", "minutes": 40},
-      {"id": "shuttle", "from": "hall", "to": "hotel", "minutes": 10}],
-    "documents": [
-      {"kind": "passport", "issuer": "CAN", "transit": "alone", "entry": "free"},
-      {"kind": "passport", "transit": "alone", "entry": "with_permit"}]
-  }
-  `
-
-fn with_piers_closing(at_time: Str) -> Text { hotel_tables.replace("23:00", at_time) }
-
-fn leaving(departs: Str) -> Flights { flights("01T18:00", departs) }
-
-// One traveler's passes in March 2027, as in "hotel 01T18:30 02T04:20".
-fn periods(party: Reply, traveler: Int = 0) -> List<Text> {
-  items(party, "travelers.{traveler}.passes").map(pass => period(party, pass))
-}
-
-fn period(reply: Reply, path: Str) -> Text {
-  ["area", "from", "until"]
-    .map(field => reply.text_at("{path}.{field}").replace("2027-03-", "").replace(":00.000Z", ""))
-    .join(" ")
-}
-
 // Ann's only passport ends on the day of her first onward flight.
 fn family_with_short_passport() -> List<Adult> {
   kid = Child { id: "kid", name: "Raj", documents: [passport("CAN", number: "R1")] }
@@ -756,22 +619,6 @@ test "a family that has never entered gets no passes on a passport that ends bef
     expect areas(longer, 0) == "" and areas(longer, 1) == ""
     expect needs(longer, 0) == `["document"]` and needs(longer, 1) == "[]"
   })
-}
-
-// Eve as her first party lists her.
-fn eve() -> Adult { adult("eve", passport("IND", [permit("V1")], number: "X1")) }
-
-// Eve as another party lists her. There she enters on a second passport, which needs no permit.
-fn eve_again() -> Adult {
-  Adult { ..eve(), documents: [passport("CAN", number: "Y1"), eve().documents[0]] }
-}
-
-// Returns her party.
-fn let_eve_in(agent: TestClient) -> Reply {
-  party = register(agent, leaving("02T07:00"), [eve()])
-  wait_until("01T18:30")
-  expect scan(agent, party, 2, eve()).status() == 200
-  party
 }
 
 test "no other party lets in someone who lists a document that's in the country, until it has left"
@@ -950,52 +797,6 @@ test "closing a party that's in the country lets its documents in again" with sc
   })
 }
 
-// An adult and their children, each with a passport of their own that needs no permit.
-fn canadians(id: Str, children: [Str] = []) -> Adult {
-  own = passport("CAN", number: id.upper_ascii())
-  Adult { ..adult(id, own), children: children.map(it => canadian_child(it)) }
-}
-
-fn canadian_child(id: Str) -> Child {
-  Child { id, name: id, documents: [passport("CAN", number: id.upper_ascii())] }
-}
-
-fn strand(agent: TestClient, adults: List<Adult>) -> Reply {
-  register(agent, leaving("02T12:00"), adults)
-}
-
-fn bed_path(party: Reply, traveler: Str) -> Text { "{path_of(party)}/travelers/{traveler}/bed" }
-
-fn book(
-  agent: TestClient,
-  party: Reply,
-  traveler: Str,
-  from: Str = "01T18:00",
-  until: Str = "02T09:00",
-  area: Str = "hotel",
-) -> Reply {
-  agent.put(
-    bed_path(party, traveler),
-    json.object().put("area", area).put("from", at(from)).put("until", at(until)).finish(),
-  )
-}
-
-// One traveler's booking, written as `periods` writes a pass, or "" if they have none.
-fn bed(party: Reply, traveler: Int = 0) -> Text {
-  if not party.json_at("travelers.{traveler}").contains(`"bed":`) { return "" }
-  period(party, "travelers.{traveler}.bed")
-}
-
-// How many of the hotel's beds are free throughout a period.
-fn free(agent: TestClient, from: Str = "01T18:00", until: Str = "02T12:00") -> Int {
-  agent.get("/beds?from={at(from)}&until={at(until)}").int_at("areas.0.free")
-}
-
-fn ann_raj_and_bo() -> List<Adult> { [canadians("ann", ["raj"]), canadians("bo")] }
-
-// Returns the party once Ann and Raj have two of the hotel's beds.
-fn book_ann(agent: TestClient) -> Reply { book(agent, strand(agent, ann_raj_and_bo()), "ann") }
-
 test "a family that's booked spends the night at the hotel, and the rest of its party doesn't"
     with scenarios {
   with_server(() => {
@@ -1075,13 +876,6 @@ test "a rebooking cuts a booking, and only staff lengthen it" with scenarios {
         == json.encode(passport("CAN", number: id.upper_ascii()).id())
     }
   })
-}
-
-// Waits until `when`, and scans the next pass of the party's first adult, who is `who`.
-fn scan_next(agent: TestClient, party: Reply, when: Str, who: Adult) {
-  wait_until(when)
-  pass = agent.get(path_of(party)).int_at("travelers.0.passes.1.number")
-  expect scan(agent, party, pass, who).status() == 200
 }
 
 test "entering for a bed takes a permit, which comes free when the bed is given up" with scenarios {
@@ -1213,12 +1007,6 @@ test "a child who can't enter costs their new adult the booking, even if the hot
   })
 }
 
-fn without_hotel() -> Text {
-  var tables = json.decode<Airport>(hotel_tables)
-  _ = (tables.areas.pop(), tables.links.pop())
-  json.encode(tables)
-}
-
 test "new tables can't take away booked beds, but can cut a stay, and closing a party frees them"
     with scenarios {
   with_server(() => {
@@ -1272,27 +1060,6 @@ test "when smaller tables race with a booking, just one of them is taken" with s
 
     expect (replies[0].status(), replies[1].status()) is (200, 409) | (400, 204)
   })
-}
-
-fn add_child(agent: TestClient, party: Reply, to: Str, child: Child) -> Reply {
-  agent.post("{path_of(party)}/travelers/{to}/children", json.encode(child))
-}
-
-fn ann_and_bo() -> List<Adult> { [canadians("ann"), canadians("bo")] }
-fn raj() -> Child { canadian_child("raj") }
-
-fn indian_raj(permits: Permits = []) -> Child {
-  Child { ..raj(), documents: [passport("IND", permits)] }
-}
-
-// Returns the refusal's status and code, having checked that the party and its history are as they
-// were.
-fn refusal_of(agent: TestClient, party: Reply, send: fn() -> Reply) -> Text {
-  paths = [path_of(party), "{path_of(party)}/history"]
-  before = paths.map(path => agent.get(path).body)
-  refused = send()
-  expect paths.map(path => agent.get(path).body) == before
-  "{refused.status()} {refused.text_at("error")}"
 }
 
 test "a child who was left off is listed last in their group, and gets its passes" with scenarios {
@@ -1554,10 +1321,6 @@ test "a scan that shows a baby who was left off gets not_in_group, unless anothe
     wait_until("02T11:50")
     expect scan(agent, party, 2, canadians("bo", ["ann"])).text_at("error") == "too_late"
   })
-}
-
-fn all_needs(party: Reply) -> Text {
-  items(party, "travelers").map(traveler => party.json_at("{traveler}.needs")).join(" ")
 }
 
 fn to_rebook(agent: TestClient) -> List<Text> { listed(agent.get("/parties?need=rebooking")) }

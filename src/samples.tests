@@ -29,6 +29,9 @@ pub const tables_json: Str = `
   }
   `
 
+// The sample tables, with the bus out of service.
+pub fn without_bus() -> Text { tables_json.replace(`"20:00"`, `"08:00"`) }
+
 pub fn sample_airport() -> Airport {
   json.try_decode<Airport>(tables_json) else panic("the sample is valid")
 }
