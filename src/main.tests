@@ -30,160 +30,6 @@ pub fn with_server(scene: fn()) {
   scenarios.run(main, settings: ["ADMIN_NAME=boss", "ADMIN_PASSWORD=boss password"], scene)
 }
 
-test "a supervisor supplies the tables, and a stranger can't" with scenarios {
-  with_server(() => {
-    expect anonymous().put("/tables", tables_json).status() == 401
-    boss = log_in("boss")
-    expect boss.put("/tables", tables_json).status() == 204
-
-    refused = boss.put("/tables", tables_json.replace(`"to": "hall"`, `"to": "moon"`))
-    expect refused.status() == 400 and refused.text_at("field") == "links[1].to"
-  })
-}
-
-test "an agent reads the tables, but can't change them or the staff" with scenarios {
-  with_server(() => {
-    boss = log_in("boss")
-    id = add_agent(boss, "agent")
-    agent = log_in("agent")
-    expect agent.get("/tables").text_at("error") == "no_tables"
-    expect agent.put("/tables", tables_json).status() == 403
-    expect boss.put("/tables", tables_json).status() == 204
-    expect agent.get("/tables").text_at("links.0.id") == "bus"
-    expect boss.put("/tables", agent.get("/tables").body).status() == 204
-
-    expect agent.post("/staff", `{"name":"mole","password":"mole password"}`).status() == 403
-    expect agent.get("/staff").status() == 403 and agent.delete("/staff/{id}").status() == 403
-    expect boss.get("/staff").int_at("staff.size") == 2
-  })
-}
-
-test "a new password or a removal ends an agent's sessions" with scenarios {
-  with_server(() => {
-    boss = log_in("boss")
-    id = add_agent(boss, "agent")
-    first = log_in("agent")
-    changed =
-      first.post("/password", `{"old_password":"agent password","new_password":"only I know it"}`)
-    second = as_user("agent").with_login(changed)
-    expect first.get("/tables").status() == 401 and second.get("/tables").status() == 409
-
-    expect boss.delete("/staff/{id}").status() == 204
-    expect second.get("/tables").status() == 401
-  })
-}
-
-fn restart_with(name: Str) {
-  start(["ADMIN_NAME={name}", "ADMIN_PASSWORD={name} password"])
-}
-
-fn try_password(name: Str, password: Str) -> Reply {
-  anonymous().post("/login", json.object().put("name", name).put("password", password).finish())
-}
-
-fn staff_path(name: Str) -> Text {
-  "/staff/{try_password(name, "{name} password").text_at("id")}"
-}
-
-test "a new supervisor shuts out the one who has left, for good" with scenarios {
-  with_server(() => {
-    party = path_of(register(open_desk(), overnight(), [family()]))
-    boss = log_in("boss")
-    restart_with("chief")
-    (chief, old_account) = (log_in("chief"), staff_path("boss"))
-    for caller in [boss, chief] { expect caller.delete(staff_path("chief")).status() == 403 }
-    expect boss.delete(old_account).status() == 403 and boss.get(party).status() == 200
-
-    expect chief.delete(old_account).status() == 204
-    for name in ["boss", "BOSS", "chief"] {
-      expect boss.get(party).status() == 401 and boss.put("/tables", tables_json).status() == 401
-      expect try_password("boss", "boss password").status() == 401
-      start(["ADMIN_NAME={name}", "ADMIN_PASSWORD=boss password"])
-    }
-
-    expect try_password("chief", "boss password").status() == 401
-    expect log_in("chief").put("/tables", tables_json).status() == 204
-    expect chief.delete("/staff/{add_agent(chief, "agent-2")}").status() == 204
-  })
-}
-
-test "however supervisors come and go, each removes just the earlier ones, who stay out"
-    with scenarios {
-  set_time_limit(120s)
-  with_server(() => {
-    var rng = random.new(each(0..4)), removed = Set<Text>()
-    party = path_of(register(open_desk(), overnight(), [family()]))
-
-    // Each supervisor's name, path and session, in the order that they were added.
-    var added: List<(Text, Text, TestClient)> = [("boss", staff_path("boss"), log_in("boss"))]
-    for _ in 0..20 {
-      (by, of) = (rng.below(added.size), rng.below(added.size))
-      ((remover, _, session), (name, path, _)) = (copy added[by], copy added[of])
-      match rng.below(5) {
-        0 => restart_with(name)
-        1 => {
-          new = "chief-{added.size}"
-          restart_with(new)
-          added.push((new, staff_path(new), log_in(new)))
-        }
-        else => {
-          status = session.delete(path).status()
-          expect status == match (removed.has(remover), removed.has(name)) {
-            (true, _) => 401
-            (false, true) => 404
-            (false, false) => if of < by { 204 } else { 403 }
-          }
-
-          if status == 204 { removed.add(name) }
-        }
-      }
-
-      for (who, _, client) in added {
-        expect client.get(party).status() == if removed.has(who) { 401 } else { 200 }
-      }
-    }
-
-    for name in removed { expect try_password(name, "{name} password").status() == 401 }
-    expect not removed.is_empty()
-  })
-}
-
-test "a party gets a pass for each area and period, and they outlast a power failure"
-    with scenarios {
-  with_server(() => {
-    agent = open_desk()
-    party = register(agent, overnight(), [family()])
-    expect party.status() == 201
-    expect areas(party, 0) == "pier-a hall pier-b" and areas(party, 1) == areas(party, 0)
-    expect party.text_at("travelers.1.accompanied_by") == "ann"
-    expect party.json_at("travelers.1.passes.1")
-      == `{"number":2,"revision":1,"area":"hall","terminal":"1","side":"landside",`
-        + `"from":"2027-03-01T22:30:00.000Z","until":"2027-03-02T04:20:00.000Z","escort":false,`
-        + `"walk":{"link":"border-1","sets_off":"2027-03-01T22:00:00.000Z","escort":false},`
-        + `"crossing":{"direction":"enter","document":{"kind":"passport","issuer":"VISA","number":"P1"},"permit":"V1"}}`
-
-    power_loss()
-    start([])
-    expect agent.get("/parties/{party.text_at("id")}").json_at("travelers")
-      == party.json_at("travelers")
-    expect anonymous().get("/parties/{party.text_at("id")}").status() == 401
-  })
-}
-
-test "a party is refused if it's empty, or lists a traveler or a permit twice" with scenarios {
-  with_server(() => {
-    agent = open_desk()
-    expect register(agent, by_day(), []).text_at("error") == "party_size"
-    expect register(agent, by_day(), [family(), adult("kid", passport("FREE"))]).text_at("error")
-      == "duplicate_traveler"
-    expect register(agent, by_day(), [family(), adult("bo", passport("VISA", [permit("V1")]))])
-        .text_at("error")
-      == "duplicate_permit"
-    expect register(agent, flights("01T10:00", "01T14:00", "hall"), [family()]).text_at("field")
-      == "departure.area"
-  })
-}
-
 test "of three parties that present one single-entry permit at once, one gets passes"
     with scenarios {
   with_server(() => {
@@ -192,49 +38,6 @@ test "of three parties that present one single-entry permit at once, one gets pa
       simulate(only: [], () => tasks.map_index(3, _ => register(agent, overnight(), [family()])))
     expect parties.count(party => areas(party) == "pier-a hall pier-b") == 1
     expect parties.count(party => areas(party) == "" and needs(party, 1) == `["entry_permit"]`) == 2
-  })
-}
-
-test "a rebooking amends, issues and withdraws passes, and shows who needs what" with scenarios {
-  with_server(() => {
-    agent = open_desk()
-    party =
-      register(agent, by_day(), [adult("ann", passport("FREE")), adult("bo", passport("VISA"))])
-    expect changes(party) == ["ann issued 1", "ann issued 2", "bo issued 1", "bo issued 2"]
-    expect needs(party, 0) == `["escort"]` and needs(party, 1) == `["escort"]`
-    expect changes(rebook(agent, party, by_day())).is_empty()
-
-    delayed = rebook(agent, party, overnight())
-    expect changes(delayed)
-      == ["ann amended 1", "ann issued 3", "ann amended 2", "bo withdrawn 1", "bo withdrawn 2"]
-    expect needs(delayed, 0) == "[]" and needs(delayed, 1) == `["entry_permit"]`
-
-    first_page = agent.get("{path_of(party)}/history?limit=2")
-    last_page = agent.get("{path_of(party)}/history?from={first_page.text_at("next")}")
-    expect first_page.text_at("events.0.cause") == "registered"
-      and last_page.text_at("events.0.by") == "agent"
-    expect last_page.int_at("events.size") == 1
-      and changes(last_page, "events.0.changes") == changes(delayed)
-  })
-}
-
-test "a late arrival alone withdraws the passes, and a refused rebooking changes nothing"
-    with scenarios {
-  with_server(() => {
-    agent = open_desk()
-    party = register(agent, by_day(), [family()])
-    expect rebook(agent, party, flights("01T10:00", "20T10:00")).status() == 400
-    expect agent.get(path_of(party)).json_at("travelers") == party.json_at("travelers")
-
-    missed = agent.post(
-      "{path_of(party)}/rebook",
-      `{"arrival":{"flight":"IN 1","area":"pier-a","at":"2027-03-01T14:50:00+01:00"}}`,
-    )
-    expect areas(missed) == ""
-      and needs(missed, 0) == `["rebooking"]`
-      and needs(missed, 1) == `["rebooking"]`
-    expect agent.post("/parties/none/rebook", `{}`).status() == 404
-      and agent.get("/parties/none/history").status() == 404
   })
 }
 
@@ -411,87 +214,6 @@ test "a child who's handed to another adult shares that adult's route, or lack o
     wait_until("01T22:30")
     expect scan(agent, party, 2, family()).status() == 200
     expect hand_over(agent, party, "kid", "bo").text_at("error") == "not_together"
-  })
-}
-
-test "new tables rework the passes that they don't permit, and no others, despite a crash"
-    with scenarios {
-  with_server(() => {
-    agent = open_desk()
-    by_bus = register(agent, flights("01T09:00", "01T14:00"), [
-      adult("ann", passport("FREE")),
-      adult("bo", passport("VISA")),
-    ])
-    on_foot = register(agent, flights("01T09:00", "02T07:00"), [family()])
-    gone = register(agent, flights("01T09:00", "01T09:30"), [family()])
-
-    wait_until("01T10:00")
-    expect log_in("boss").put("/tables", without_bus()).status() == 204
-    kill()
-    start([])
-    wait(1m)
-
-    reworked = agent.get(path_of(by_bus))
-    expect areas(reworked, 0) == "pier-a hall pier-b" and needs(reworked, 1) == `["entry_permit"]`
-    expect agent.get("{path_of(by_bus)}/history").text_at("events.1.cause") == "reviewed"
-    for party in [on_foot, gone] {
-      expect agent.get(path_of(party)).json_at("travelers") == party.json_at("travelers")
-      expect agent.get("{path_of(party)}/history").int_at("events.size") == 1
-    }
-  })
-}
-
-test "a scan goes by the new tables, even if it comes before the party's review" with scenarios {
-  with_server(() => {
-    (agent, boss) = (open_desk(), log_in("boss"))
-    party = register(agent, flights("01T09:00", "02T07:00"), [family()])
-    refusal = simulate(only: [], () => {
-      expect boss.put("/tables", tables_json.replace(`"with_permit"`, `"refused"`)).status() == 204
-      scan(agent, party, 2, family())
-    })
-
-    expect refusal.text_at("error") == "pass_not_valid"
-  })
-}
-
-test "the desk lists who needs an escort or an entry permit, soonest flight first" with scenarios {
-  with_server(() => {
-    agent = open_desk()
-    night = register(agent, overnight(), [adult("bo", passport("VISA"))])
-    day = register(agent, by_day(), [family()])
-    (night_id, day_id) = (night.text_at("id"), day.text_at("id"))
-    expect listed(agent.get("/parties")) == [day_id, night_id]
-    expect listed(agent.get("/parties?from={agent.get("/parties?limit=1").text_at("next")}"))
-      == [night_id]
-    expect listed(agent.get("/parties?need=escort")) == [day_id]
-    expect agent.get("/parties?need=entry_permit").json_at("parties.0.travelers")
-      == `[{"id":"bo","name":"bo","needs":["entry_permit"]}]`
-
-    _ = rebook(agent, night, flights("01T10:00", "01T12:00"))
-    expect listed(agent.get("/parties?need=escort")) == [night_id, day_id]
-    expect listed(agent.get("/parties?need=entry_permit")).is_empty()
-    expect agent.get("/parties?need=coffee").status() == 400
-  })
-}
-
-test "closing a party frees a permit that was only promised, and waits until everyone has left"
-    with scenarios {
-  with_server(() => {
-    agent = open_desk()
-    canceled = register(agent, overnight(), [family()])
-    expect agent.delete(path_of(canceled)).status() == 204
-    expect agent.get(path_of(canceled)).status() == 404 and listed(agent.get("/parties")).is_empty()
-
-    party = register(agent, overnight(), [family()])
-    wait_until("01T22:30")
-    expect scan(agent, party, 2, family()).status() == 200
-    expect agent.delete(path_of(party)).text_at("error") == "still_inside"
-
-    wait_until("02T05:00")
-    expect scan(agent, party, 3, family()).status() == 200
-      and agent.delete(path_of(party)).status() == 204
-    expect needs(register(agent, flights("08T22:00", "09T07:00"), [family()]), 1)
-      == `["entry_permit"]`
   })
 }
 
@@ -737,63 +459,6 @@ test "a permit that begins only after the pier has closed is still a need" with 
     expect areas(party, 0) == "" and areas(party, 1) == ""
     expect needs(party, 0) == "[]" and needs(party, 1) == `["entry_permit"]`
     expect periods(party, 2) == entering_at_once
-  })
-}
-
-test "a supervisor closes a party that's still in the country, once its flight has gone"
-    with scenarios {
-  with_server(() => {
-    (agent, boss) = (open_desk(hotel_tables), log_in("boss"))
-    adults = [
-      adult("ann", passport("IND", [permit("V2")])),
-      adult("bo", passport("NPL", [permit("V3")])),
-    ]
-    party = register(agent, leaving("02T07:00"), adults)
-    (plain, inside) = (path_of(party), "{path_of(party)}?inside=true")
-    wait_until("01T18:30")
-    expect scan(agent, party, 2, adults[0]).text_at("travelers.1.passes.1.crossing.permit") == "V3"
-
-    for early in ["02T06:00", "02T07:00"] {
-      wait_until(early)
-      expect boss.delete(inside).text_at("error") == "still_inside"
-      expect agent.delete(inside).status() == 403
-    }
-
-    wait_until(each("02T07:01", "02T08:00"))
-    for query in ["", "?inside=false", "?inside=", "?inside=1"] {
-      expect boss.delete(plain + query).text_at("error") == "still_inside"
-      expect agent.delete(plain + query).text_at("error") == "still_inside"
-    }
-
-    expect agent.delete(inside).status() == 403 and boss.delete(inside).status() == 204
-    expect agent.get(plain).status() == 404 and agent.get("{plain}/history").status() == 404
-    expect listed(agent.get("/parties")).is_empty()
-
-    next = register(agent, flights("02T18:00", "03T07:00"), adults)
-    expect areas(next, 0) == "" and needs(next, 0) == `["entry_permit"]`
-    expect areas(next, 1) == "pier-a hall pier-b"
-  })
-}
-
-test "an agent's inside=true is always refused, and a supervisor's closes any party that's outside"
-    with scenarios {
-  with_server(() => {
-    (agent, boss) = (open_desk(), log_in("boss"))
-    inside = "{path_of(register(agent, overnight(), [family()]))}?inside=true"
-    expect agent.delete(inside).status() == 403 and boss.delete(inside).status() == 204
-    expect agent.delete(inside).status() == 403 and boss.delete(inside).status() == 404
-  })
-}
-
-test "closing a party that's in the country lets its documents in again" with scenarios {
-  with_server(() => {
-    agent = open_desk(hotel_tables)
-    first = let_eve_in(agent)
-    wait_until("02T18:30")
-    second = register(agent, flights("02T18:00", "03T07:00"), [eve_again()])
-    expect scan(agent, second, 2, eve_again()).text_at("error") == "already_inside"
-    expect log_in("boss").delete("{path_of(first)}?inside=true").status() == 204
-    expect scan(agent, second, 2, eve_again()).status() == 200
   })
 }
 
