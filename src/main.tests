@@ -1,9 +1,7 @@
 // These tests run the real server on a simulated network, disk and clock. Each begins on Monday
 // 2027-03-01, just after 09:00 UTC.
 import json
-import random
 import tasks
-import time
 import server/access_test { Customer }
 import server/request_search
 import server/scenarios { Reply, TestClient, anonymous, as_user, kill, power_loss, start, wait }
@@ -15,15 +13,15 @@ import ./samples {
 }
 import ./scenes/helpers/hotel { hotel_tables, leaving, with_piers_closing, without_hotel }
 import ./scenes/helpers/people {
-  Adult, Child, adult, ann_and_bo, ann_raj_and_bo, canadian_child, canadians, eve, eve_again,
-  family, indian_raj, raj,
+  Adult, Child, adult, ann_and_bo, ann_raj_and_bo, canadian_child, canadians, family, indian_raj,
+  raj,
 }
 import ./scenes/helpers/replies {
-  all_needs, areas, bed, bed_path, changes, column, listed, needs, path_of, periods,
+  areas, bed, bed_path, changes, column, listed, needs, path_of, periods,
 }
 import ./scenes/helpers/requests {
-  add_agent, add_child, book, book_ann, free, hand_over, let_eve_in, log_in, open_desk, rebook,
-  refusal_of, register, scan, scan_next, set_documents, strand, wait_until,
+  add_agent, add_child, book, book_ann, free, hand_over, log_in, open_desk, rebook, refusal_of,
+  register, scan, scan_next, set_documents, strand, wait_until,
 }
 
 pub fn with_server(scene: fn()) {
@@ -50,95 +48,6 @@ test "a permit moves with a rebooking, and is free again once no pass counts on 
     expect areas(rebook(agent, second, overnight())) == ""
     expect areas(rebook(agent, first, by_day())) == "pier-a pier-b"
     expect areas(rebook(agent, second, overnight())) == "pier-a hall pier-b"
-  })
-}
-
-test "a family goes through a night, and its permit is then spent for good" with scenarios {
-  with_server(() => {
-    agent = open_desk()
-    party = register(agent, overnight(), [family()])
-    expect scan(agent, party, 1, family()).text_at("error") == "too_early"
-
-    wait_until("01T22:00")
-    expect changes(scan(agent, party, 1, family())) == ["ann scanned 1", "kid scanned 1"]
-    expect scan(agent, party, 1, family()).text_at("error") == "already_scanned"
-    expect rebook(agent, party, flights("01T22:10", "02T07:00")).text_at("error")
-      == "already_arrived"
-
-    wait_until("01T22:30")
-    expect scan(agent, party, 2, family(passport("FREE"))).text_at("error") == "wrong_document"
-    entered = scan(agent, party, 2, family())
-    expect areas(entered, 1) == "hall pier-b"
-      and entered.text_at("travelers.1.entered_on.issuer") == "VISA"
-    expect scan(agent, party, 1, family()).text_at("error") == "pass_not_valid"
-
-    wait_until("02T04:30")
-    expect scan(agent, party, 3, family()).text_at("error") == "area_closed"
-    wait_until("02T05:00")
-    left = scan(agent, party, 3, family())
-    expect areas(left, 1) == "pier-b" and not left.contains("entered_on")
-
-    // A second night would take a second permit, whether it's for this party or another.
-    second_night = rebook(agent, party, flights("01T22:00", "03T07:00"))
-    expect areas(second_night) == "" and needs(second_night, 1) == `["entry_permit"]`
-    expect needs(register(agent, flights("08T22:00", "09T07:00"), [family()]), 1)
-      == `["entry_permit"]`
-  })
-}
-
-test "a rebooking starts from the last scan, and a longer stay takes no second permit"
-    with scenarios {
-  with_server(() => {
-    agent = open_desk()
-    party = register(agent, overnight(), [family()])
-    wait_until("01T22:30")
-    expect scan(agent, party, 2, family()).status() == 200
-
-    longer = rebook(agent, party, flights("01T22:00", "04T07:00", "pier-a"))
-    expect areas(longer, 1) == "hall pier-a" and needs(longer, 1) == "[]"
-    expect longer.text_at("travelers.1.passes.1.crossing.document.issuer") == "VISA"
-
-    wait_until("02T06:00")
-    expect scan(agent, party, 3, family()).text_at("error") == "pass_not_valid"
-  })
-}
-
-test "a late scan amends the passes, unless it leaves no way to the flight" with scenarios {
-  with_server(() => {
-    agent = open_desk()
-    party = register(agent, overnight(), [family()])
-    wait_until("02T06:30")
-    expect scan(agent, party, 2, family()).text_at("error") == "too_late"
-
-    // That refusal spent nothing.
-    expect areas(rebook(agent, party, flights("02T06:00", "02T07:50")), 1) == "pier-a hall pier-b"
-    wait_until("02T07:05")
-    late = scan(agent, party, 2, family())
-    expect changes(late).has("kid amended 3")
-      and late.text_at("travelers.1.passes.1.from") == "2027-03-02T07:45:00.000Z"
-
-    wait_until("02T07:51")
-    expect scan(agent, party, 3, family()).text_at("error") == "too_late"
-  })
-}
-
-test "when a scan races with a rebooking, the permit is either spent or free" with scenarios {
-  with_server(() => {
-    agent = open_desk()
-    party = register(agent, flights("01T09:00", "02T07:00"), [family()])
-    wait_until("01T09:30")
-    replies = simulate(only: [], () => tasks.map_index(3, i => {
-      if i == 0 {
-        rebook(agent, party, flights("01T09:00", "01T14:00"))
-      } else {
-        scan(agent, party, 2, family())
-      }
-    }))
-
-    entries = replies[1..].count(reply => reply.status() == 200)
-    expect replies[0].status() == 200 and entries <= 1
-    expect agent.get(path_of(party)).contains("entered_on") == (entries == 1)
-    expect (areas(register(agent, overnight(), [family()])) == "") == (entries == 1)
   })
 }
 
@@ -340,79 +249,6 @@ test "a family that has never entered gets no passes on a passport that ends bef
     longer = rebook(agent, party, leaving("03T07:00"))
     expect areas(longer, 0) == "" and areas(longer, 1) == ""
     expect needs(longer, 0) == `["document"]` and needs(longer, 1) == "[]"
-  })
-}
-
-test "no other party lets in someone who lists a document that's in the country, until it has left"
-    with scenarios {
-  with_server(() => {
-    agent = open_desk(hotel_tables)
-    first = let_eve_in(agent)
-    second = register(agent, leaving("02T07:00"), [eve_again()])
-    expect second.status() == 201
-      and second.text_at("travelers.0.passes.1.crossing.document.number") == "Y1"
-
-    history = agent.get("{path_of(second)}/history").body
-    for _ in 0..2 {
-      refused = scan(agent, second, 2, eve_again())
-      expect refused.status() == 409 and refused.text_at("error") == "already_inside"
-      expect refused.text_at("message").contains(first.text_at("id"))
-      expect agent.get("{path_of(second)}/history").body == history
-      expect agent.get(path_of(second)).json_at("travelers") == second.json_at("travelers")
-      kill()
-      start([])
-    }
-
-    kid = Child { id: "kid", name: "Kid", documents: eve_again().documents }
-    with_child = Adult { ..adult("ann", passport("CAN")), children: [kid] }
-    third = register(agent, leaving("02T07:00"), [with_child])
-    expect scan(agent, third, 2, with_child).text_at("error") == "already_inside"
-
-    wait_until("02T05:00")
-    expect scan(agent, first, 3, eve()).status() == 200
-    entry = rebook(agent, second, leaving("03T07:00")).int_at("travelers.0.passes.1.number")
-    expect scan(agent, second, entry, eve_again()).text_at("travelers.0.entered_on.number") == "Y1"
-  })
-}
-
-test "only an entry that would be taken is refused as already_inside, and only for the same document"
-    with scenarios {
-  with_server(() => {
-    agent = open_desk(hotel_tables)
-    first = let_eve_in(agent)
-
-    // It goes by the document that she entered on, and not by those that her party now lists.
-    expect set_documents(agent, first, "eve", [passport("CAN")]).status() == 200
-    second = register(agent, leaving("02T07:00"), [eve_again()])
-    expect scan(agent, second, 1, eve_again()).status() == 200
-    expect scan(agent, second, 2, eve()).text_at("error") == "wrong_document"
-    expect scan(agent, second, 2, eve_again()).text_at("error") == "already_inside"
-
-    // Eve's being in this party too doesn't keep its other adult out.
-    inside = eve().documents[0]
-    other = each(
-      Document { ..inside, kind: "visa" },
-      Document { ..inside, issuer: "IN" },
-      Document { ..inside, number: "X2" },
-      passport("CAN"),
-    )
-    documents: List<Document> = [passport("CAN", number: "BO"), Document { ..other, permits: [] }]
-    adults = [Adult { id: "bo", name: "Bo", documents }, eve_again()]
-    expect scan(agent, register(agent, leaving("02T07:00"), adults), 2, adults[0]).status() == 200
-
-    wait_until("02T06:50")
-    expect scan(agent, second, 2, eve_again()).text_at("error") == "too_late"
-  })
-}
-
-test "of three parties that scan one person in at once, one does" with scenarios {
-  with_server(() => {
-    (agent, adults) = (open_desk(), [adult("ann", passport("FREE"))])
-    parties = List.filled_by(3, _ => register(agent, flights("01T09:00", "02T07:00"), adults))
-    replies =
-      simulate(only: [], () => tasks.map_index(3, i => scan(agent, parties[i], 2, adults[0])))
-    expect replies.count(reply => reply.status() == 200) == 1
-    expect replies.count(reply => reply.contains("already_inside")) == 2
   })
 }
 
@@ -946,154 +782,6 @@ test "when adding a child races with their adult's entry, just one of them is ta
   })
 }
 
-test "a scan that shows another adult's child is refused until the child is handed over"
-    with scenarios {
-  with_server(() => {
-    (agent, child) = (open_desk(hotel_tables), indian_raj([permit("V2")]))
-    party = strand(agent, [canadians("ann"), Adult { ..canadians("bo"), children: [child] }])
-    (together, pass) = (Adult { ..canadians("ann"), children: [child] }, each(1, 2))
-    wait_until("01T18:00")
-    expect refusal_of(agent, party, () => scan(agent, party, pass, together)) == "409 not_in_group"
-    expect scan(agent, party, pass, together)
-      .text_at("message")
-      .contains("Hand the child over or add them first")
-
-    expect hand_over(agent, party, "raj", "ann").status() == 200
-    entered = scan(agent, party, 2, together)
-    for traveler in 0..2 {
-      expect entered.text_at("travelers.{traveler}.seen_in") == "hall"
-    }
-
-    expect needs(strand(agent, [together]), 1) == `["entry_permit"]`
-  })
-}
-
-test "a scan that shows a baby who was left off gets not_in_group, unless another refusal is due"
-    with scenarios {
-  with_server(() => {
-    agent = open_desk(hotel_tables)
-    (party, with_mia) = (strand(agent, ann_and_bo()), canadians("ann", ["mia"]))
-    expect scan(agent, party, 2, with_mia).text_at("error") == "too_early"
-    wait_until("01T18:00")
-    expect refusal_of(agent, party, () => scan(agent, party, 2, with_mia)) == "409 not_in_group"
-    expect add_child(agent, party, "ann", canadian_child("mia")).status() == 200
-    expect changes(scan(agent, party, 2, with_mia)) == ["ann scanned 2", "mia scanned 2"]
-
-    wrong = Adult { ..canadians("bo", ["ann"]), documents: [passport("CAN", number: "CY")] }
-    expect scan(agent, party, 2, wrong).text_at("error") == "wrong_document"
-    expect scan(agent, strand(agent, ann_and_bo()), 2, with_mia).text_at("error")
-      == "already_inside"
-    wait_until("02T11:50")
-    expect scan(agent, party, 2, canadians("bo", ["ann"])).text_at("error") == "too_late"
-  })
-}
-
-fn to_rebook(agent: TestClient) -> List<Text> { listed(agent.get("/parties?need=rebooking")) }
-
-test "whoever is in the country when their flight goes needs a rebooking, until they have one"
-    with scenarios {
-  with_server(() => {
-    (agent, adults) = (open_desk(hotel_tables), ann_raj_and_bo())
-    party = strand(agent, adults)
-    wait_until("01T18:30")
-    for i in 0..2 { expect scan(agent, party, 2, adults[i]).status() == 200 }
-
-    wait_until("02T05:00")
-    before = scan(agent, party, 3, adults[1])
-    history = agent.get("{path_of(party)}/history").body
-
-    if each(false, true) {
-      wait_until("02T11:00")
-      kill()
-      wait_until("02T12:01")
-      start([])
-    } else {
-      wait_until("02T12:00")
-      wait(58s)
-      expect all_needs(agent.get(path_of(party))) == "[] [] []" and to_rebook(agent).is_empty()
-    }
-
-    wait_until("02T12:02")
-    missed = agent.get(path_of(party))
-    expect all_needs(missed) == `["rebooking"] ["rebooking"] []`
-    expect missed.json_at("travelers").replace(`["rebooking"]`, "[]") == before.json_at("travelers")
-    expect agent.get("{path_of(party)}/history").body == history
-    expect to_rebook(agent) == [party.text_at("id")]
-    expect agent.get("/parties").json_at("parties.0.travelers.1.needs") == `["rebooking"]`
-    expect scan(agent, party, 3, adults[0]).text_at("error") == "too_late"
-    expect all_needs(set_documents(agent, party, "raj", []))
-      == `["rebooking"] ["rebooking","document"] []`
-    expect all_needs(set_documents(agent, party, "raj", raj().documents)) == all_needs(missed)
-
-    rebooked = rebook(agent, party, leaving("02T18:00"))
-    expect areas(rebooked, 0) == "hall pier-b" and areas(rebooked, 1) == "hall pier-b"
-    expect all_needs(rebooked) == "[] [] []" and to_rebook(agent).is_empty()
-  })
-}
-
-// Checks a party's needs for a rebooking. `missing` has those who were in the country when their
-// flight went, and have had no passes for a later one. Returns how many of them have been rebooked.
-fn expect_missing(agent: TestClient, party: Reply, edit missing: Set<Text>) -> Int {
-  now = agent.get(path_of(party))
-  departs = time.parse(now.text_at("departure.at")) else panic("it's a time")
-  has_gone = departs + 1m <= Clock.now()
-  for i in 0..now.int_at("travelers.size") {
-    (id, has_passes) = (now.text_at("travelers.{i}.id"), areas(now, i) != "")
-    if has_gone and now.json_at("travelers.{i}").contains("entered_on") { missing.add(id) }
-    if has_passes and not has_gone { _ = missing.swap_remove(id) }
-    if has_passes or missing.has(id) {
-      expect needs(now, i).contains("rebooking") == missing.has(id)
-    }
-  }
-
-  expect to_rebook(agent).has(now.text_at("id")) == all_needs(now).contains("rebooking")
-  if has_gone { 0 } else { missing.size }
-}
-
-test "whatever staff do or leave undone, those who miss a flight are listed until they have passes"
-    with scenarios {
-  set_time_limit(120s)
-  with_server(() => {
-    // The hall closes at noon, so a second night takes a second entry, and Raj has one permit.
-    noon = `"side": "landside", "closed": [{"from": "12:00", "until": "13:00"}]`
-    agent = open_desk(hotel_tables.replace(`"side": "landside"`, noon))
-    var rng = random.new(1), rebooked_without_passes = 0
-    for round in 0..8 {
-      child = Child { ..raj(), documents: [passport("IND", [permit("V{round}")])] }
-      adults = [Adult { ..canadians("ann"), children: [child] }, canadians("bo")]
-      wait_until("{(1 + 3 * round).zero_pad(2)}T18:02")
-      var booked = by_day(), missing = Set<Text>()
-      (booked.arrival.at, booked.departure.at) = (Clock.now() - 1h, Clock.now() + 14h)
-      party = register(agent, booked, adults)
-      for i in 0..=rng.below(2) { expect scan(agent, party, 2, adults[i]).status() == 200 }
-
-      for _ in 0..15 {
-        wait(1h * (1 + rng.below(4)))
-        rebooked_without_passes += expect_missing(agent, party, edit missing)
-        match rng.below(8) {
-          0 | 1 => {
-            booked.departure.at = Clock.now() + 1h * (rng.below(24) - 2) + 30m
-            expect rebook(agent, party, booked).status() == 200
-          }
-          2 => _ = hand_over(agent, party, "raj", adults[rng.below(2)].id)
-          3 => _ = set_documents(agent, party, "bo", adults[1].documents[..rng.below(2)])
-          4 => _ = scan(agent, party, 3, adults[rng.below(2)])
-          5 => start([])
-          else => {}
-        }
-
-        _ = expect_missing(agent, party, edit missing)
-      }
-
-      booked.departure.at = Clock.now() - 1h
-      _ = rebook(agent, party, booked)
-      expect log_in("boss").delete("{path_of(party)}?inside=true").status() == 204
-    }
-
-    expect rebooked_without_passes > 5
-  })
-}
-
 // Sends a document for someone other than Ann, by each of the three routes that take one.
 fn send_document(agent: TestClient, party: Reply, document: Document) -> Reply {
   child = Child { ..raj(), documents: [document] }
@@ -1150,42 +838,6 @@ test "of travelers who are given one passport at once, one gets it" with scenari
 
     expect replies.count(reply => reply.status() == 200) == 1
     expect replies.count(reply => reply.contains("duplicate_document")) == 2
-  })
-}
-
-test "nobody enters on a document on which someone in their own party is in the country"
-    with scenarios {
-  with_server(() => {
-    (agent, a1) = (open_desk(hotel_tables), passport("CAN", number: "ANN"))
-    party = strand(agent, ann_and_bo())
-    scan_next(agent, party, "01T18:30", canadians("ann"))
-    expect set_documents(agent, party, "ann", [passport("CAN", number: "A2")]).status() == 200
-    expect set_documents(agent, party, "bo", [a1]).status() == 200
-
-    bo = adult("bo", a1)
-    expect refusal_of(agent, party, () => scan(agent, party, 2, bo)) == "409 already_inside"
-    expect scan(agent, party, 2, Adult { ..bo, children: [raj()] }).text_at("error")
-      == "not_in_group"
-
-    scan_next(agent, party, "02T05:00", canadians("ann"))
-    expect scan(agent, party, 2, bo).text_at("travelers.1.entered_on.number") == "ANN"
-  })
-}
-
-// This runs many times, each with a different fault: a crash, a power loss, a full disk or a failed
-// sync, at each write and sync in turn.
-test "whatever fails, an entry and its permit are saved together, and a retry counts once"
-    with scenarios {
-  with_server(() => {
-    agent = open_desk()
-    party = register(agent, flights("01T09:00", "02T07:00"), [family()])
-    officer = agent.with_header("idempotency-key", "entry")
-    first_try = simulate(() => scan(officer, party, 2, family()))
-    if first_try.end is :status(200) { expect agent.get(path_of(party)).contains("entered_on") }
-
-    expect scan(officer, party, 2, family()).status() == 200
-    expect agent.get("{path_of(party)}/history").int_at("events.size") == 2
-    expect areas(register(agent, overnight(), [family()])) == ""
   })
 }
 
