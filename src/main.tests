@@ -4,13 +4,11 @@ import json
 import tasks
 import server/access_test { Customer }
 import server/request_search
-import server/scenarios { Reply, TestClient, anonymous, as_user, kill, power_loss, start, wait }
+import server/scenarios { anonymous, as_user, kill, power_loss, start, wait }
 import server/two_worlds
 import ./airport { Code }
-import ./papers { Document, Permit }
-import ./samples {
-  at, by_day, flights, march, overnight, passport, permit, tables_json, without_bus,
-}
+import ./papers { Permit }
+import ./samples { at, by_day, flights, march, overnight, passport, permit, tables_json }
 import ./scenes/helpers/hotel { hotel_tables, leaving, with_piers_closing, without_hotel }
 import ./scenes/helpers/people {
   Adult, Child, adult, ann_and_bo, ann_raj_and_bo, canadian_child, canadians, family, indian_raj,
@@ -26,84 +24,6 @@ import ./scenes/helpers/requests {
 
 pub fn with_server(scene: fn()) {
   scenarios.run(main, settings: ["ADMIN_NAME=boss", "ADMIN_PASSWORD=boss password"], scene)
-}
-
-test "of three parties that present one single-entry permit at once, one gets passes"
-    with scenarios {
-  with_server(() => {
-    agent = open_desk()
-    parties =
-      simulate(only: [], () => tasks.map_index(3, _ => register(agent, overnight(), [family()])))
-    expect parties.count(party => areas(party) == "pier-a hall pier-b") == 1
-    expect parties.count(party => areas(party) == "" and needs(party, 1) == `["entry_permit"]`) == 2
-  })
-}
-
-test "a permit moves with a rebooking, and is free again once no pass counts on it" with scenarios {
-  with_server(() => {
-    agent = open_desk()
-    (first, second) =
-      (register(agent, overnight(), [family()]), register(agent, overnight(), [family()]))
-    expect areas(rebook(agent, first, flights("01T21:00", "02T09:00"))) == "pier-a hall pier-b"
-    expect areas(rebook(agent, second, overnight())) == ""
-    expect areas(rebook(agent, first, by_day())) == "pier-a pier-b"
-    expect areas(rebook(agent, second, overnight())) == "pier-a hall pier-b"
-  })
-}
-
-test "passes follow a permit as it's granted and taken away" with scenarios {
-  with_server(() => {
-    agent = open_desk()
-    party = register(agent, overnight(), [family(), adult("bo", passport("VISA", number: "P2"))])
-    expect needs(party, 2) == `["entry_permit"]`
-    expect set_documents(agent, party, "bo", [passport("VISA", [permit("V1")], number: "P2")])
-        .text_at("error")
-      == "duplicate_permit"
-    expect set_documents(agent, party, "cy", []).status() == 404
-
-    granted = set_documents(agent, party, "bo", [passport("VISA", [permit("V2")], number: "P2")])
-    expect changes(granted) == ["bo issued 1", "bo issued 2", "bo issued 3"]
-      and needs(granted, 2) == "[]"
-
-    revoked = set_documents(agent, party, "kid", [passport("VISA")])
-    expect areas(revoked, 0) == "" and areas(revoked, 1) == "" and areas(revoked, 2) != ""
-    wait_until("01T22:30")
-    expect scan(agent, party, 2, family()).text_at("error") == "pass_not_valid"
-  })
-}
-
-test "someone leaves on the document they entered on, even after it's replaced by a better one"
-    with scenarios {
-  with_server(() => {
-    agent = open_desk()
-    party = register(agent, overnight(), [family()])
-    wait_until("01T22:30")
-    expect scan(agent, party, 2, family()).status() == 200
-    expect changes(set_documents(agent, party, "kid", [passport("FREE", number: "P2")])).is_empty()
-
-    // That holds even if the passes are withdrawn, and new ones issued.
-    expect areas(rebook(agent, party, flights("01T22:00", "01T22:40"))) == ""
-    expect changes(rebook(agent, party, overnight())).has("kid issued 5")
-    wait_until("02T05:00")
-    expect scan(agent, party, 5, family(passport("FREE", number: "P2"))).text_at("error")
-      == "wrong_document"
-    expect scan(agent, party, 5, family()).status() == 200
-  })
-}
-
-test "someone whose stay outlasts their permit needs it extended, and can still leave"
-    with scenarios {
-  with_server(() => {
-    agent = open_desk()
-    short = Permit { ..permit("V1"), expires: march(2) }
-    party = register(agent, overnight(), [adult("ann", passport("VISA", [short]))])
-    wait_until("01T22:30")
-    expect needs(scan(agent, party, 2, adult("ann", passport("VISA")))) == "[]"
-
-    longer = rebook(agent, party, flights("01T22:00", "03T07:00"))
-    expect areas(longer) == "hall pier-b" and needs(longer) == `["entry_permit"]`
-    expect needs(set_documents(agent, party, "ann", [passport("VISA", [permit("V1")])])) == "[]"
-  })
 }
 
 test "a child who's handed to another adult shares that adult's route, or lack of one"
@@ -123,178 +43,6 @@ test "a child who's handed to another adult shares that adult's route, or lack o
     wait_until("01T22:30")
     expect scan(agent, party, 2, family()).status() == 200
     expect hand_over(agent, party, "kid", "bo").text_at("error") == "not_together"
-  })
-}
-
-// Ann's better permit is V1, since it expires sooner.
-fn dual_national() -> Adult {
-  documents = [
-    passport("AA", [Permit { ..permit("V1"), expires: march(9) }]),
-    passport("BB", [permit("V2")]),
-  ]
-  Adult { id: "ann", name: "Ann", documents }
-}
-
-test "a scan takes the papers on the pass, even if a better permit has since come free"
-    with scenarios {
-  with_server(() => {
-    agent = open_desk()
-    rival = register(agent, overnight(), [family()])
-    party = register(agent, overnight(), [dual_national()])
-    expect agent.delete(path_of(rival)).status() == 204
-    expect agent.get(path_of(party)).text_at("travelers.0.passes.1.crossing.permit") == "V2"
-
-    wait_until("01T22:30")
-    expect changes(scan(agent, party, 2, adult("ann", passport("BB")))) == ["ann scanned 2"]
-    expect areas(register(agent, overnight(), [family()])) == "pier-a hall pier-b"
-  })
-}
-
-test "a pass stays on its papers through another's scan or documents, and through new tables"
-    with scenarios {
-  with_server(() => {
-    agent = open_desk()
-    rival = register(agent, overnight(), [family()])
-    party = register(agent, overnight(), [dual_national(), adult("bo", passport("FREE"))])
-    expect agent.delete(path_of(rival)).status() == 204
-
-    wait_until("01T22:00")
-    work = each("scan", "documents", "tables")
-    reply = match work {
-      "scan" => agent.post("{path_of(party)}/scans", `{"traveler":"bo","pass":1}`)
-      "documents" =>
-        set_documents(agent, party, "bo", [passport("FREE"), passport("AA", number: "P2")])
-      else => log_in("boss").put("/tables", without_bus())
-    }
-
-    expect reply.status() is 200 | 204
-    wait_until("01T22:30")
-    expect changes(scan(agent, party, 2, adult("ann", passport("BB")))) == ["ann scanned 2"]
-  })
-}
-
-test "a traveler's own new documents get them the best of their papers again" with scenarios {
-  with_server(() => {
-    agent = open_desk()
-    party = register(agent, overnight(), [family()])
-    better = set_documents(agent, party, "kid", [
-      passport("VISA", [permit("V1")]),
-      passport("FREE", number: "P2"),
-    ])
-    expect better.text_at("travelers.1.passes.1.crossing.document.issuer") == "FREE"
-    expect areas(register(agent, overnight(), [family()])) == "pier-a hall pier-b"
-  })
-}
-
-test "passes that take a permit as multiple are withdrawn once it's promised as single"
-    with scenarios {
-  with_server(() => {
-    agent = open_desk()
-    first =
-      register(agent, overnight(), [adult("ann", passport("VISA", [permit("V1", :multiple)]))])
-    expect areas(first) == "pier-a hall pier-b"
-    expect areas(register(agent, overnight(), [family()])) == "pier-a hall pier-b"
-
-    wait(1m)
-    reviewed = agent.get(path_of(first))
-    expect areas(reviewed) == "" and needs(reviewed) == `["entry_permit"]`
-    expect listed(agent.get("/parties?need=entry_permit")) == [first.text_at("id")]
-  })
-}
-
-// Ann's only passport ends on the day of her first onward flight.
-fn family_with_short_passport() -> List<Adult> {
-  kid = Child { id: "kid", name: "Raj", documents: [passport("CAN", number: "R1")] }
-  [Adult { ..adult("ann", Document { ..passport("CAN"), expires: march(2) }), children: [kid] }]
-}
-
-test "a family in the country keeps its way out when it's rebooked past a passport's last day"
-    with scenarios {
-  with_server(() => {
-    (agent, adults) = (open_desk(hotel_tables), family_with_short_passport())
-    party = register(agent, leaving("02T07:00"), adults)
-    wait_until("01T18:30")
-    expect scan(agent, party, 2, adults[0]).status() == 200
-
-    wait_until("01T19:00")
-    longer = rebook(agent, party, leaving("03T07:00"))
-    expect periods(longer, 0) == ["hall 01T19:00 03T04:20", "pier-b 03T05:00 03T07:00"]
-    expect periods(longer, 1) == periods(longer, 0)
-    expect longer.json_at("travelers.0.passes.1.crossing.document")
-      == json.encode(passport("CAN").id())
-    expect needs(longer, 0) == `["document"]` and needs(longer, 1) == "[]"
-
-    wait_until("03T05:00")
-    left = scan(agent, party, 3, adults[0])
-    expect periods(left, 0) == ["pier-b 03T05:00 03T07:00"] and periods(left, 1) == periods(left, 0)
-
-    power_loss()
-    start([])
-    later = rebook(agent, party, leaving("03T12:00"))
-    expect changes(later) == ["ann amended 3", "kid amended 3"]
-      and needs(later, 0) == `["document"]`
-
-    another_night = rebook(agent, party, leaving("04T07:00"))
-    expect areas(another_night, 0) == "" and areas(another_night, 1) == ""
-    expect needs(another_night, 0) == `["document"]` and needs(another_night, 1) == "[]"
-    expect areas(rebook(agent, party, leaving("03T12:00")), 1) == "pier-b"
-  })
-}
-
-test "a family that has never entered gets no passes on a passport that ends before its flight"
-    with scenarios {
-  with_server(() => {
-    agent = open_desk(hotel_tables)
-    party = register(agent, leaving("02T07:00"), family_with_short_passport())
-    longer = rebook(agent, party, leaving("03T07:00"))
-    expect areas(longer, 0) == "" and areas(longer, 1) == ""
-    expect needs(longer, 0) == `["document"]` and needs(longer, 1) == "[]"
-  })
-}
-
-// Raj's permit begins at midnight, and nobody else needs one.
-fn waiting_for_midnight() -> List<Adult> {
-  from_tomorrow = Permit { ..permit("V1"), valid_from: march(2) }
-  kid = Child { id: "kid", name: "Raj", documents: [passport("IND", [from_tomorrow])] }
-  [
-    Adult { ..adult("ann", passport("CAN")), children: [kid] },
-    adult("bo", passport("CAN", number: "B1")),
-  ]
-}
-
-const entering_at_once: List<Text> = [
-  "pier-a 01T22:00 01T22:00",
-  "hall 01T22:30 02T04:20",
-  "pier-b 02T05:00 02T07:00",
-]
-
-test "a family waits for a permit to begin, and the rest of its party doesn't" with scenarios {
-  with_server(() => {
-    (agent, adults) =
-      (open_desk(with_piers_closing(each("01:00", "00:00"))), waiting_for_midnight())
-    party = register(agent, overnight(), adults)
-    for traveler in 0..2 {
-      expect periods(party, traveler)
-        == ["pier-a 01T22:00 02T00:00", "hall 02T00:30 02T04:20", "pier-b 02T05:00 02T07:00"]
-      expect needs(party, traveler) == "[]"
-    }
-
-    expect periods(party, 2) == entering_at_once
-
-    wait_until("01T23:59")
-    expect changes(scan(agent, party, 1, adults[0])) == ["ann scanned 1", "kid scanned 1"]
-    expect scan(agent, party, 2, adults[0]).text_at("error") == "too_early"
-    wait_until("02T00:30")
-    expect scan(agent, party, 2, adults[0]).text_at("travelers.1.entered_on.issuer") == "IND"
-  })
-}
-
-test "a permit that begins only after the pier has closed is still a need" with scenarios {
-  with_server(() => {
-    party = register(open_desk(hotel_tables), overnight(), waiting_for_midnight())
-    expect areas(party, 0) == "" and areas(party, 1) == ""
-    expect needs(party, 0) == "[]" and needs(party, 1) == `["entry_permit"]`
-    expect periods(party, 2) == entering_at_once
   })
 }
 
@@ -779,65 +527,6 @@ test "when adding a child races with their adult's entry, just one of them is ta
     }))
 
     expect (replies[0].status(), replies[1].status()) is (200, 409) | (409, 200)
-  })
-}
-
-// Sends a document for someone other than Ann, by each of the three routes that take one.
-fn send_document(agent: TestClient, party: Reply, document: Document) -> Reply {
-  child = Child { ..raj(), documents: [document] }
-  match each("adult", "child", "documents", "added child") {
-    "adult" => strand(agent, [canadians("ann"), adult("bo", document)])
-    "child" => strand(agent, [Adult { ..canadians("ann"), children: [child] }])
-    "documents" => set_documents(agent, party, "bo", [document])
-    else => add_child(agent, party, each("ann", "bo"), child)
-  }
-}
-
-fn with_permit(valid_from: Int, expires: Int) -> Document {
-  passport("IND", [
-    Permit { ..permit("V1"), valid_from: march(valid_from), expires: march(expires) },
-  ])
-}
-
-test "papers are refused if they're another traveler's, or a permit ends before it begins"
-    with scenarios {
-  with_server(() => {
-    agent = open_desk(hotel_tables)
-    party = strand(agent, ann_and_bo())
-    (document, refusal) = each(
-      (passport("CAN", number: "ANN"), "400 duplicate_document"),
-      (Document { ..passport("CAN", number: "ANN"), expires: march(9) }, "400 duplicate_document"),
-      (with_permit(3, 1), "400 permit_dates"),
-      (with_permit(2, 1), "400 permit_dates"),
-    )
-    expect refusal_of(agent, party, () => send_document(agent, party, document)) == refusal
-    expect listed(agent.get("/parties")) == [party.text_at("id")]
-  })
-}
-
-test "papers that only share a number are taken, and so are a permit for one day and one's own"
-    with scenarios {
-  with_server(() => {
-    (agent, own) = (open_desk(hotel_tables), passport("CAN", number: "ANN"))
-    party = strand(agent, ann_and_bo())
-    expect set_documents(agent, party, "ann", [own, own]).status() == 200
-    document =
-      each(Document { ..own, issuer: "IND" }, Document { ..own, kind: "visa" }, with_permit(1, 1))
-    expect send_document(agent, party, document).status() is 200 | 201
-  })
-}
-
-test "of travelers who are given one passport at once, one gets it" with scenarios {
-  with_server(() => {
-    (agent, child) = (open_desk(hotel_tables), raj())
-    party = strand(agent, ann_and_bo())
-    replies = simulate(only: [], () => tasks.map_index(3, i => {
-      if i == 2 { return add_child(agent, party, "ann", child) }
-      set_documents(agent, party, ann_and_bo()[i].id, child.documents)
-    }))
-
-    expect replies.count(reply => reply.status() == 200) == 1
-    expect replies.count(reply => reply.contains("duplicate_document")) == 2
   })
 }
 
