@@ -9,7 +9,7 @@ import ./helpers/hotel { hotel_tables, leaving, with_piers_closing }
 import ./helpers/people {
   Adult, Child, adult, ann_and_bo, canadian_child, canadians, family, indian_raj, raj,
 }
-import ./helpers/replies { areas, bed, changes, column, needs, path_of, periods }
+import ./helpers/replies { areas, bed, changes, column, needs, path_of, periods, status_and_code }
 import ./helpers/requests {
   add_child, book, book_ann, free, hand_over, open_desk, rebook, refusal_of, register, scan,
   scan_next, set_documents, strand, wait_until,
@@ -173,6 +173,34 @@ test "a group takes no child while it's in the country, though the rest of its p
     scan_next(agent, party, "02T05:00", canadians("ann"))
     added = add_child(agent, party, "ann", indian_raj())
     expect changes(added) == ["raj issued 1"] and periods(added, 1) == ["pier-b 02T05:00 02T12:00"]
+  })
+}
+
+test "a child's papers are refused before their group is for being in the country" with scenarios {
+  with_server(() => {
+    agent = open_desk(hotel_tables)
+    party = strand(agent, ann_and_bo())
+    scan_next(agent, party, "01T18:30", canadians("ann"))
+    with_bos_passport = Child { ..raj(), documents: canadians("bo").documents }
+    expect refusal_of(agent, party, () => add_child(agent, party, "ann", with_bos_passport))
+      == "400 duplicate_document"
+    expect refusal_of(agent, party, () => add_child(agent, party, "ann", raj()))
+      == "409 group_inside"
+  })
+}
+
+test "a child who's added after the flight has gone gets their adult's passes, too late to use"
+    with scenarios {
+  with_server(() => {
+    agent = open_desk(hotel_tables)
+    party = strand(agent, ann_and_bo())
+    wait_until("02T12:02")
+    added = add_child(agent, party, "bo", canadian_child("mia"))
+    expect added.status() == 200
+      and changes(added) == ["mia issued 1", "mia issued 2", "mia issued 3"]
+    expect periods(added, 2) == periods(party, 1) and periods(added, 1) == periods(party, 1)
+    expect needs(added, 1) == "[]" and needs(added, 2) == "[]"
+    expect status_and_code(scan(agent, party, 2, canadians("bo", ["mia"]))) == "409 too_late"
   })
 }
 

@@ -1,10 +1,14 @@
-// Registering, rebooking and listing parties.
-import server/scenarios { anonymous, power_loss, start }
+// Registering, rebooking and listing parties, and reading their history.
+import server/scenarios { anonymous, power_loss, start, wait }
 import ../main { with_server }
-import ../samples { by_day, flights, overnight, passport, permit }
-import ./helpers/people { adult, family }
-import ./helpers/replies { areas, changes, listed, needs, path_of }
-import ./helpers/requests { open_desk, rebook, register }
+import ../papers { Permit }
+import ../samples { by_day, flights, march, overnight, passport, permit }
+import ./helpers/hotel { hotel_tables }
+import ./helpers/people { adult, ann_and_bo, canadians, family }
+import ./helpers/replies {
+  all_needs, areas, bed_path, changes, column, listed, needs, path_of, periods, status_and_code,
+}
+import ./helpers/requests { book_ann, log_in, open_desk, rebook, register, set_documents, strand }
 
 test "a party gets a pass for each area and period, and they outlast a power failure"
     with scenarios {
@@ -39,6 +43,38 @@ test "a party is refused if it's empty, or lists a traveler or a permit twice" w
       == "duplicate_permit"
     expect register(agent, flights("01T10:00", "01T14:00", "hall"), [family()]).text_at("field")
       == "departure.area"
+  })
+}
+
+test "a party's size is checked before there are tables, and its other faults one at a time"
+    with scenarios {
+  with_server(() => {
+    boss = log_in("boss")
+    expect status_and_code(strand(boss, ann_and_bo())) == "409 no_tables"
+    expect status_and_code(strand(boss, [])) == "400 party_size"
+
+    agent = open_desk(hotel_tables)
+    backward = Permit { ..permit("V1"), valid_from: march(3), expires: march(1) }
+    ann = adult("ann", passport("CAN", [backward]))
+    var second = adult("ann", passport("CAN"))
+    from_hall = flights("01T18:00", "02T12:00", gate: "hall")
+    expect status_and_code(register(agent, from_hall, [ann, second])) == "400 duplicate_traveler"
+
+    second.id = "bo"
+    refused = register(agent, from_hall, [ann, second])
+    expect refused.status() == 400 and refused.text_at("field") == "departure.area"
+    expect status_and_code(strand(agent, [ann, second])) == "400 duplicate_document"
+    expect status_and_code(strand(agent, [ann, canadians("bo")])) == "400 permit_dates"
+  })
+}
+
+test "a party that's sent twice with one idempotency key is registered once" with scenarios {
+  with_server(() => {
+    agent = open_desk(hotel_tables)
+    with_key = agent.with_header("idempotency-key", "party")
+    (first, again) = (strand(with_key, ann_and_bo()), strand(with_key, ann_and_bo()))
+    expect first.status() == 201 and again.status() == 201 and again.body == first.body
+    expect listed(agent.get("/parties")) == [first.text_at("id")]
   })
 }
 
@@ -102,5 +138,60 @@ test "the desk lists who needs an escort or an entry permit, soonest flight firs
     expect listed(agent.get("/parties?need=escort")) == [night_id, day_id]
     expect listed(agent.get("/parties?need=entry_permit")).is_empty()
     expect agent.get("/parties?need=coffee").status() == 400
+  })
+}
+
+test "needs come in a fixed order, and a party is listed under each one that it has"
+    with scenarios {
+  with_server(() => {
+    agent = open_desk(hotel_tables)
+    party = book_ann(agent)
+    expect set_documents(agent, party, "bo", []).status() == 200
+    missed = rebook(agent, party, flights("02T13:00", "02T12:00"))
+    for traveler in 0..3 { expect areas(missed, traveler) == "" }
+    expect all_needs(missed) == `["rebooking","bed"] ["rebooking"] ["rebooking","document"]`
+
+    for need in ["rebooking", "bed", "document"] {
+      expect listed(agent.get("/parties?need={need}")) == [party.text_at("id")]
+    }
+
+    for need in ["escort", "entry_permit"] {
+      expect listed(agent.get("/parties?need={need}")).is_empty()
+    }
+  })
+}
+
+test "a page of the list or of a history has 1 to 200 items" with scenarios {
+  with_server(() => {
+    agent = open_desk(hotel_tables)
+    for path in ["/parties", "{path_of(strand(agent, ann_and_bo()))}/history"] {
+      expect agent.get("{path}?limit=200").status() == 200
+      for limit in [0, 201] { expect agent.get("{path}?limit={limit}").status() == 400 }
+    }
+  })
+}
+
+test "the history has each of staff's writes, and only the reviews that change a pass"
+    with scenarios {
+  with_server(() => {
+    agent = open_desk(hotel_tables)
+    party = strand(agent, ann_and_bo())
+    given_up = agent.delete(bed_path(party, "ann"))
+    expect given_up.status() == 200 and changes(given_up).is_empty()
+
+    slower = hotel_tables.replace(`"minutes": 30`, `"minutes": 45`)
+    for _ in 0..2 {
+      expect log_in("boss").put("/tables", slower).status() == 204
+      wait(1m)
+      for traveler in 0..2 {
+        expect periods(agent.get(path_of(party)), traveler)[1] == "hall 01T18:45 02T04:20"
+      }
+    }
+
+    history = agent.get("{path_of(party)}/history")
+    expect column(history, "events", "cause") == ["registered", "bed", "reviewed"]
+    expect [0, 1, 2].map(i => changes(history, "events.{i}.changes").size) == [6, 0, 2]
+    expect history.text_at("events.0.by") == "agent" and history.text_at("events.1.by") == "agent"
+    expect not history.json_at("events.2").contains(`"by":`)
   })
 }

@@ -2,7 +2,7 @@
 import tasks
 import server/scenarios
 import ../main { with_server }
-import ../samples { flights, overnight, passport, permit }
+import ../samples { at, flights, overnight, passport, permit }
 import ./helpers/hotel { hotel_tables }
 import ./helpers/people { Adult, ann_and_bo, canadian_child, canadians, family, indian_raj }
 import ./helpers/replies { areas, changes, needs, path_of }
@@ -155,5 +155,22 @@ test "a scan that shows a baby who was left off gets not_in_group, unless anothe
       == "already_inside"
     wait_until("02T11:50")
     expect scan(agent, party, 2, canadians("bo", ["ann"])).text_at("error") == "too_late"
+  })
+}
+
+test "a scan is refused for its time, then its area, then a border before it, then who was shown"
+    with scenarios {
+  with_server(() => {
+    agent = open_desk(hotel_tables)
+    (party, with_bo) = (strand(agent, ann_and_bo()), canadians("ann", ["bo"]))
+    for (now, pass, refusal) in [
+      ("02T04:00", 3, "409 too_early"),
+      ("02T04:30", 3, "409 area_closed"),
+      ("02T05:00", 3, "409 border_first"),
+      ("02T05:00", 2, "409 not_in_group"),
+    ] {
+      if Clock.now() < at(now) { wait_until(now) }
+      expect refusal_of(agent, party, () => scan(agent, party, pass, with_bo)) == refusal
+    }
   })
 }

@@ -4,9 +4,10 @@ import random
 import server/scenarios { Reply, TestClient, anonymous, as_user, start }
 import ../main { with_server }
 import ../samples { overnight, tables_json }
-import ./helpers/people { family }
+import ./helpers/hotel { hotel_tables }
+import ./helpers/people { ann_and_bo, family }
 import ./helpers/replies { path_of }
-import ./helpers/requests { add_agent, log_in, open_desk, register }
+import ./helpers/requests { add_agent, log_in, open_desk, register, strand }
 
 test "a supervisor supplies the tables, and a stranger can't" with scenarios {
   with_server(() => {
@@ -82,6 +83,20 @@ test "a new supervisor shuts out the one who has left, for good" with scenarios 
     expect try_password("chief", "boss password").status() == 401
     expect log_in("chief").put("/tables", tables_json).status() == 204
     expect chief.delete("/staff/{add_agent(chief, "agent-2")}").status() == 204
+  })
+}
+
+test "a removed supervisor's agent stays signed in, and signing out ends only that session"
+    with scenarios {
+  with_server(() => {
+    (first, second) = (open_desk(hotel_tables), log_in("agent"))
+    party = path_of(strand(first, ann_and_bo()))
+    restart_with("chief")
+    expect log_in("chief").delete(staff_path("boss")).status() == 204
+    expect first.get(party).status() == 200 and second.get(party).status() == 200
+
+    expect first.post("/logout", "").status() == 204
+    expect first.get(party).status() == 401 and second.get(party).status() == 200
   })
 }
 

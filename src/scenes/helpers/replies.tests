@@ -15,6 +15,9 @@ pub fn path_of(party: Reply) -> Text { "/parties/{party.text_at("id")}" }
 
 pub fn bed_path(party: Reply, traveler: Str) -> Text { "{path_of(party)}/travelers/{traveler}/bed" }
 
+// A refusal's status and code, as in "409 too_late".
+pub fn status_and_code(reply: Reply) -> Text { "{reply.status()} {reply.text_at("error")}" }
+
 // The ids in a list of parties.
 pub fn listed(reply: Reply) -> List<Text> { column(reply, "parties", "id") }
 

@@ -3,7 +3,7 @@ import json
 import server/scenarios { Reply, TestClient, anonymous, as_user, wait }
 import ./hotel { leaving }
 import ./people { Adult, Child, ann_raj_and_bo, eve }
-import ./replies { bed_path, path_of }
+import ./replies { bed_path, path_of, status_and_code }
 import /src/layover { Flights }
 import /src/papers { Document }
 import /src/samples { at, tables_json }
@@ -126,5 +126,5 @@ pub fn refusal_of(agent: TestClient, party: Reply, send: fn() -> Reply) -> Text 
   before = paths.map(path => agent.get(path).body)
   refused = send()
   expect paths.map(path => agent.get(path).body) == before
-  "{refused.status()} {refused.text_at("error")}"
+  status_and_code(refused)
 }
