@@ -7,7 +7,10 @@ import ./group { Group, Traveler }
 import ./onlooker { Onlooker, faults_in, overfull_areas }
 import ./papers { Document, Permit }
 import ./state { supervisor }
-import ./samples { at, flights, march, on_the_hour, passport, permit, sample_airport, traveler }
+import ./sample_desk { agent_tx, register_overnight, sample_state }
+import ./samples {
+  at, flights, march, on_the_hour, overnight, passport, permit, sample_airport, shown_by, traveler,
+}
 
 // A `steady` run keeps the sample tables and its four parties, and its permits are for one entry
 // and last the month. A `shifting` one changes all of that, and has fewer permits to go round.
@@ -468,12 +471,10 @@ test "no run breaks a rule, whatever its seed" (seed: u32) {
 }
 
 test "a rebooking that comes before the job still notices who has missed their flight" {
-  var state = State(), tx = saved_state.fake_tx("agent", at("01T22:30"))
-  state.set_airport(sample_airport(), tx.now)
+  var state = sample_state(), tx = agent_tx()
   ann = traveler("ann", [passport("FREE")])
-  party = Party { flights: flights("01T22:00", "02T07:00"), groups: [Group(ann, [])] }
-  id = register(edit state, edit tx, party).id
-  _ = scan(edit state, tx, id, "ann", 2, Map.of_pairs([(ann.id, passport("FREE").id())]))
+  id = register_overnight(edit state, [Group(ann, [])])
+  _ = scan(edit state, tx, id, "ann", 2, shown_by([ann]))
   _ = set_documents(edit state, tx, id, "ann", [])
 
   // With the hall closed for an hour, another night would take another entry.
@@ -481,26 +482,25 @@ test "a rebooking that comes before the job still notices who has missed their f
   tables.areas[2].closed = [Closing { from: on_the_hour(12), until: on_the_hour(13) }]
   state.set_airport(tables, tx.now)
   (now, needs) = each(("02T07:00", "document"), ("02T07:01", "rebooking document"))
-  tx = saved_state.fake_tx("agent", at(now))
+  tx = agent_tx(now)
   group =
     rebook(edit state, tx, id, none, flights("01T22:00", "03T07:00").departure).party.groups[0]
   expect not group.has_passes() and group.needs()[0].map(it => it.name).join(" ") == needs
 }
 
 test "a party that was saved with bad papers goes on, and is corrected one traveler at a time" {
-  var state = State()
-  (tx, shared) = (saved_state.fake_tx("agent", at("01T22:30")), passport("FREE"))
-  state.set_airport(sample_airport(), tx.now)
+  var state = sample_state()
+  (tx, shared) = (agent_tx(), passport("FREE"))
   backward = passport("VISA", [Permit { ..permit("V1"), valid_from: march(9), expires: march(2) }])
   [ann, kid, bo] =
     ["ann", "kid", "bo"].map(id => traveler(id, [shared])) else panic("there are three")
   groups = [Group(ann, [kid]), Group(bo, []), Group(traveler("cy", [backward]), [])]
-  party = Party { flights: flights("01T22:00", "02T07:00"), groups }
+  party = Party { flights: overnight(), groups }
   _ = rework(edit state, tx, "old", party, :start_afresh, :registered)
   _ = rebook(edit state, tx, "old", none, none)
   _ = add_child(edit state, tx, "old", "cy", traveler("baby", [passport("AA")]))
 
-  var (refused, shown) = (copy state, Map.of([ann, kid], it => (it.id, shared.id())))
+  var (refused, shown) = (copy state, shown_by([ann, kid]))
   expect scan(edit refused, tx, "old", "ann", 2, shown) fails error.Error {
     code: "already_inside",
     ..,

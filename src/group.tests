@@ -3,7 +3,8 @@ import ./airport { Airport, Area, Closing, Link }
 import ./layover { Flights }
 import ./papers { Document, Permit }
 import ./samples {
-  at, by_day, overnight, flights, march, on_the_hour, passport, permit, sample_airport, traveler,
+  at, by_day, overnight, flights, march, on_the_hour, passport, permit, sample_airport, shown_by,
+  traveler,
 }
 
 fn family(adult: Documents, child: Documents) -> Group {
@@ -109,7 +110,7 @@ test "a group avoids a change of terminals if one of them would need an escort f
 
 test "someone who has entered and has no good document counts as escorted, even after their exit" {
   var group = family([passport("FREE")], [passport("FREE")]), tables = with_short_cut()
-  shown = Map.of(group.travelers, it => (it.id, passport("FREE").id()))
+  shown = shown_by(group.travelers)
   group.book(flights("01T22:00", "02T07:00", "pier-a"))
   group.advance(1, at("01T22:30"), shown)
   group.advance(1, at("02T05:00"), shown)

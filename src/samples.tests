@@ -5,7 +5,7 @@ import time
 import ./airport { Airport, Code, Id }
 import ./group { Traveler }
 import ./layover { Flight, Flights }
-import ./papers { Document, Documents, Entries, Permit, Permits }
+import ./papers { Document, DocumentId, Documents, Entries, Permit, Permits }
 
 pub const tables_json: Str = `
   {
@@ -70,4 +70,9 @@ pub fn overnight() -> Flights { flights("01T22:00", "02T07:00") }
 
 pub fn traveler(id: Id, take documents: Documents) -> Traveler {
   Traveler { id, name: id, documents }
+}
+
+// What a scan has when each of these travelers shows their first document.
+pub fn shown_by(travelers: [Traveler]) -> Map<Id, DocumentId> {
+  Map.of(travelers, traveler => (traveler.id, traveler.documents[0].id()))
 }

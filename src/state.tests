@@ -2,21 +2,18 @@
 // would notice if a rule were weakened or removed.
 import ./beds { Booking }
 import ./desk
-import ./group { Group }
-import ./samples { at, flights, passport, permit, sample_airport, traveler }
+import ./group { Group, Traveler }
+import ./sample_desk { agent_tx, register_overnight, sample_state }
+import ./samples { at, passport, permit, sample_airport, shown_by, traveler }
+
+fn ann() -> Traveler { traveler("ann", [passport("VISA", [permit("V1")])]) }
 
 // A State with one party, whose passes count on the permit V1. Returns the party's id too.
 fn one_party(has_entered: Bool = false) -> (State, Text) {
-  var state = State {}, tx = saved_state.fake_tx("agent", at("01T22:30"))
-  state.set_airport(sample_airport(), tx.now)
-  ann = traveler("ann", [passport("VISA", [permit("V1")])])
-  id = desk.register(edit state, edit tx, Party {
-    flights: flights("01T22:00", "02T07:00"),
-    groups: [Group(ann, [])],
-  }).id
-
+  var state = sample_state()
+  id = register_overnight(edit state, [Group(ann(), [])])
   if has_entered {
-    _ = desk.scan(edit state, tx, id, "ann", 2, Map.of_pairs([(ann.id, passport("VISA").id())]))
+    _ = desk.scan(edit state, agent_tx(), id, "ann", 2, shown_by([ann()]))
   }
 
   (state, id)
@@ -47,8 +44,7 @@ test "no change can count a promised permit a second time, or free it" {
   })).contains("counts only on")
 
   expect refusal(before, 0, state => state.permits = Register()).contains("stays promised")
-  tx = saved_state.fake_tx("agent", at("01T22:30"))
-  expect refusal(before, 0, state => desk.close(edit state, tx, id)) == ""
+  expect refusal(before, 0, state => desk.close(edit state, agent_tx(), id)) == ""
 }
 
 test "an entry spends its permit for good, and isn't forgotten" {
@@ -73,9 +69,7 @@ test "only a supervisor removes a party that's in the country, and only after it
 // Ann's party once she has left the country again.
 fn after_leaving(inside: State, id: Str) -> Party {
   var state = copy inside
-  tx = saved_state.fake_tx("agent", at("02T05:00"))
-  ann = desk.find(state, id).travelers()[0]
-  desk.scan(edit state, tx, id, "ann", 3, Map.of_pairs([(ann.id, passport("VISA").id())])).party
+  desk.scan(edit state, agent_tx("02T05:00"), id, "ann", 3, shown_by([ann()])).party
 }
 
 test "nobody in the country is dropped or made new, and nobody crosses the border without a scan" {
@@ -94,62 +88,48 @@ test "nobody in the country is dropped or made new, and nobody crosses the borde
   expect refusal(left, 0, state => state.parties.put(id, party)).contains("only by a scan")
 }
 
+// The event for a scan that was made in another State.
+fn event_of(scan: desk.Outcome) -> Event {
+  Event { at: agent_tx().now, by: none, cause: :scanned, changes: scan.changes }
+}
+
 test "no change lets in someone who lists a document that's in the country in another party" {
   var (state, _) = one_party(has_entered: true)
-  var tx = saved_state.fake_tx("agent", at("01T22:31"))
   eve = traveler("eve", [passport("FREE"), passport("VISA")])
-  party = Party { flights: flights("01T22:00", "02T07:00"), groups: [Group(eve, [])] }
 
   // She's scanned in where the first party isn't known.
-  var elsewhere = State {}
-  elsewhere.set_airport(sample_airport(), tx.now)
-  id = desk.register(edit elsewhere, edit tx, party).id
+  var elsewhere = sample_state()
+  id = register_overnight(edit elsewhere, [Group(eve, [])], "01T22:31")
   state.parties.put(id, desk.find(elsewhere, id))
-  entered =
-    desk.scan(edit elsewhere, tx, id, "eve", 2, Map.of_pairs([(eve.id, passport("FREE").id())]))
+  entered = desk.scan(edit elsewhere, agent_tx("01T22:31"), id, "eve", 2, shown_by([eve]))
   expect refusal(state, 0, after => {
     after.parties.put(id, entered.party)
-    after.history.put((id, 0), Event {
-      at: tx.now,
-      by: none,
-      cause: :scanned,
-      changes: entered.changes,
-    })
+    after.history.put((id, 0), event_of(entered))
   }).contains("in another party")
 }
 
 test "no change lets two of one party in on one document" {
-  var state = State {}, tx = saved_state.fake_tx("agent", at("01T22:30"))
-  state.set_airport(sample_airport(), tx.now)
-  groups = [Group(traveler("ann", [passport("FREE")]), []), Group(traveler("bo", []), [])]
-  party = Party { flights: flights("01T22:00", "02T07:00"), groups }
-  id = desk.register(edit state, edit tx, party).id
+  var state = sample_state()
+  (tx, shared) = (agent_tx(), passport("FREE"))
+  holder = traveler("ann", [shared])
+  id = register_overnight(edit state, [Group(holder, []), Group(traveler("bo", []), [])])
 
   // Bo is scanned in where Ann hasn't entered, and has given him her passport.
   var elsewhere = copy state
-  _ = desk.scan(edit state, tx, id, "ann", 2, Map.of_pairs([
-    (groups[0].travelers[0].id, passport("FREE").id()),
-  ]))
+  _ = desk.scan(edit state, tx, id, "ann", 2, shown_by([holder]))
   _ = desk.set_documents(edit elsewhere, tx, id, "ann", [])
-  _ = desk.set_documents(edit elsewhere, tx, id, "bo", [passport("FREE")])
-  entered = desk.scan(edit elsewhere, tx, id, "bo", 2, Map.of_pairs([
-    (groups[1].travelers[0].id, passport("FREE").id()),
-  ]))
+  _ = desk.set_documents(edit elsewhere, tx, id, "bo", [shared])
+  entered = desk.scan(edit elsewhere, tx, id, "bo", 2, shown_by([traveler("bo", [shared])]))
   expect refusal(state, 0, after => {
     _ = after.parties.update(id, both => both.groups[1] = entered.party.groups[1])
-    after.history.put((id, 2), Event {
-      at: tx.now,
-      by: none,
-      cause: :scanned,
-      changes: entered.changes,
-    })
+    after.history.put((id, 2), event_of(entered))
   }).contains("in their own party")
 }
 
 test "a withdrawn pass can't be put back, and its number can't be issued again" {
   (registered, id) = one_party()
   var state = copy registered
-  tx = saved_state.fake_tx("agent", at("01T22:30"))
+  tx = agent_tx()
   with_passes = desk.set_documents(edit state, tx, id, "ann", [passport("FREE")]).party
   _ = desk.set_documents(edit state, tx, id, "ann", [])
   forged = each(with_passes, Party { ..with_passes, groups: [Group(traveler("ann", []), [])] })
@@ -170,7 +150,7 @@ test "no change can book a bed twice, or take away one that's booked" {
   var (state, id) = one_party()
   var tables = sample_airport()
   tables.areas[2].beds = 1
-  tx = saved_state.fake_tx("agent", at("01T22:30"))
+  tx = agent_tx()
   state.set_airport(tables, tx.now)
   _ = desk.set_documents(edit state, tx, id, "ann", [passport("FREE")])
   wanted = Booking { area: "hall", from: at("01T22:00"), until: at("02T04:00") }
