@@ -1,8 +1,8 @@
 #!/usr/bin/env python3
-"""Checks on the built server that a party which was taken isn't too large to go on with."""
+"""Checks on the built server that a party which was registered isn't too large for any later request."""
 import datetime
 
-from largest import BEDS, CLOSINGS, DAYS, TRAVELERS, call, clock, documents, flight, log_in, start, tables, this_minute
+from helpers import BEDS, CLOSINGS, DAYS, TRAVELERS, call, clock, documents, flight, log_in, start, tables, this_minute
 
 
 def register(arrival, departure, adults):
@@ -66,7 +66,7 @@ def rebook_from_many_areas():
     call("DELETE", path)
 
 
-def go_on(path):
+def send_every_request(path):
     """A party that was taken has to take every kind of request, and end up with passes for everyone."""
     party = call("POST", f"{path}/rebook", {})
     assert all(traveler["passes"] for traveler in party["travelers"])
@@ -132,7 +132,7 @@ try:
     scan_long_routes()
     rebook_from_many_areas()
     for largest in [with_longest_routes, with_most_entries, with_most_searches]:
-        go_on(largest())
+        send_every_request(largest())
     server.terminate()
     assert server.wait(20) == 0
 finally:
