@@ -99,12 +99,9 @@ pub fn hand_over(edit state: State, tx: Tx, id: Str, child: Str, adult: Str) -> 
     state.parties.row(id)?.flights == (old state).parties.row(id)?.flights
   }
 
-  party = find(state, id)
-  var layover = Layover(state.airport(), party.flights, this_minute(tx)), reworked = copy party
-  reworked.hand_over(id, child, adult, edit layover, state.permits)
-  outcome = save(edit state, tx, id, reworked, :handed_over, history.changes(party, reworked))
-  check_beds(state, reworked, party)
-  outcome
+  change_groups(edit state, tx, id, :handed_over, (party, layover, permits) => {
+    party.hand_over(id, child, adult, edit layover, permits)
+  })
 }
 
 // Adds a child who was left off to a traveler's group.
@@ -120,12 +117,9 @@ pub fn add_child(edit state: State, tx: Tx, id: Str, traveler: Str, child: Trave
   claim if succeeds and (old state).counts_once() { state.counts_once() }
   claim if succeeds and (old state).permits_passes_of(id) { state.permits_passes_of(id) }
 
-  party = find(state, id)
-  var layover = Layover(state.airport(), party.flights, this_minute(tx)), reworked = copy party
-  reworked.add_child(id, traveler, child, edit layover, state.permits)
-  outcome = save(edit state, tx, id, reworked, :child_added, history.changes(party, reworked))
-  check_beds(state, reworked, party)
-  outcome
+  change_groups(edit state, tx, id, :child_added, (party, layover, permits) => {
+    party.add_child(id, traveler, child, edit layover, permits)
+  })
 }
 
 // Books beds for a traveler's group, in place of any that it had. If none are `wanted`, it gives
@@ -138,20 +132,34 @@ pub fn set_beds(edit state: State, tx: Tx, id: Str, traveler: Str, wanted: Booki
     state.parties.row(id)?.flights == (old state).parties.row(id)?.flights
   }
 
-  party = find(state, id)
-  var layover = Layover(state.airport(), party.flights, this_minute(tx)), reworked = copy party
-  reworked.set_beds(id, traveler, wanted, edit layover, state.permits)
-  proof in_place_is_kept(reworked, party, [])
-  outcome = save(edit state, tx, id, reworked, :bed, history.changes(party, reworked))
-  check_beds(state, reworked, party)
-  outcome
+  change_groups(edit state, tx, id, :bed, (party, layover, permits) => {
+    spec earlier = party
+    party.set_beds(id, traveler, wanted, edit layover, permits)
+    proof in_place_is_kept(party, earlier, [])
+  })
 }
 
-// Fails with 409, and so undoes the change, if the party that it saved has overfilled an area.
-fn check_beds(state: State, saved: Party, earlier: Party) {
-  if not state.has_beds_for(saved, earlier) {
+// Makes a change to some of a party's groups, and saves it. Such a change may take beds, so this
+// fails with 409, and so undoes it, if it has overfilled an area. It's inline so that each caller's
+// claims are proved of its own `change`.
+inline fn change_groups(
+  edit state: State,
+  tx: Tx,
+  id: Str,
+  cause: Cause,
+  change: fn(edit Party, edit Layover, Register) fails error.Error,
+) -> Outcome {
+  earlier = find(state, id)
+  var layover = Layover(state.airport(), earlier.flights, this_minute(tx)), party = copy earlier
+  change(edit party, edit layover, state.permits)
+  outcome = save(edit state, tx, id, party, cause, history.changes(earlier, party))
+
+  // The beds are counted from what's saved.
+  if not state.has_beds_for(party, earlier) {
     fail error.conflict("There aren't enough free beds throughout the stay.", code: "no_beds")
   }
+
+  outcome
 }
 
 // Replaces the airport's tables, unless they would take away beds that are booked.
@@ -378,38 +386,6 @@ fn check_all_in_group(group: Group, shown: Map<Id, DocumentId>) {
         "Someone who was shown isn't in this group. Hand the child over or add them first.",
         code: "not_in_group",
       )
-    }
-  }
-}
-
-// Whether whoever has entered or left the country since `earlier` has shown that entry's document.
-spec fn crossed_on(party: Party, earlier: Party, shown: Map<Id, DocumentId>) -> Bool {
-  every i, group in earlier.groups {
-    every j, then in group.travelers {
-      party.groups.get(i)?.travelers.get(j) is some(now)
-        and now.id == then.id
-        and may_cross(then.journey.entered_on, now.journey.entered_on, shown.get(now.id))
-    }
-  }
-}
-
-// Whether `changes` have a scan of everyone for whom a document was shown.
-spec fn scans_everyone(changes: [Change], shown: Map<Id, DocumentId>) -> Bool {
-  every who, _ in shown {
-    any change in changes { change.action is :scanned and change.traveler == who }
-  }
-}
-
-// Whether nobody who has come into the country since `earlier` lists a document on which someone is
-// in the country in another party, or came in on one on which someone else in their own is.
-spec fn entered_once(party: Party, earlier: Party, state: State, id: Str) -> Bool {
-  every i, group in earlier.groups {
-    every j, then in group.travelers {
-      if then.journey.entered_on is none
-          and party.groups.get(i)?.travelers.get(j)?.journey.entered_on is some(entry) {
-        state.is_nobody_inside_on(then.documents, id)
-          and party.is_nobody_else_inside_on(entry.document, then.id)
-      }
     }
   }
 }

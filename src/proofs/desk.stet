@@ -1,4 +1,4 @@
-// The terms and lemmas that the proofs of desk's helpers use.
+// The terms and lemmas that desk's claims and proofs use.
 part of desk
 
 // Whether `party` is saved under `id`, no other party has changed, and its history is no shorter.
@@ -6,6 +6,38 @@ spec fn has_saved(state: State, before: State, id: Str, party: Party) -> Bool {
   identical(state.parties.row(id), some(party))
     and state.parties.differs_only_at(before.parties, id)
     and state.history.count_in(:under(id)) >= before.history.count_in(:under(id))
+}
+
+// Whether whoever has entered or left the country since `earlier` has shown that entry's document.
+spec fn crossed_on(party: Party, earlier: Party, shown: Map<Id, DocumentId>) -> Bool {
+  every i, group in earlier.groups {
+    every j, then in group.travelers {
+      party.groups.get(i)?.travelers.get(j) is some(now)
+        and now.id == then.id
+        and may_cross(then.journey.entered_on, now.journey.entered_on, shown.get(now.id))
+    }
+  }
+}
+
+// Whether `changes` have a scan of everyone for whom a document was shown.
+spec fn scans_everyone(changes: [Change], shown: Map<Id, DocumentId>) -> Bool {
+  every who, _ in shown {
+    any change in changes { change.action is :scanned and change.traveler == who }
+  }
+}
+
+// Whether nobody who has come into the country since `earlier` lists a document on which someone is
+// in the country in another party, or came in on one on which someone else in their own is.
+spec fn entered_once(party: Party, earlier: Party, state: State, id: Str) -> Bool {
+  every i, group in earlier.groups {
+    every j, then in group.travelers {
+      if then.journey.entered_on is none
+          and party.groups.get(i)?.travelers.get(j)?.journey.entered_on is some(entry) {
+        state.is_nobody_inside_on(then.documents, id)
+          and party.is_nobody_else_inside_on(entry.document, then.id)
+      }
+    }
+  }
 }
 
 spec fn others_count_once(state: State, id: Str) -> Bool {
