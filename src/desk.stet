@@ -260,9 +260,10 @@ pub fn scan(
     fail error.conflict("This pass has been scanned already.", code: "already_scanned")
   }
 
+  spec unmoved = reviewed
   saved = move_group(edit state, tx, id, reviewed, group, position, shown)
   proof if earlier is some(party) {
-    after_a_rework(party, reviewed, saved.party, state.recorded_since(old state, id), shown)
+    after_a_rework(party, unmoved, saved.party, state.recorded_since(old state, id), shown)
     in_place_is_kept(saved.party, party, state.recorded_since(old state, id))
   }
 
@@ -270,11 +271,13 @@ pub fn scan(
 }
 
 // Moves one group of a party that has just been reviewed to the area of its passes at `position`.
+// A scan may be wrong in several ways, and staff are told of the first, so the order of these steps
+// is the order of its refusals.
 fn move_group(
   edit state: State,
   tx: Tx,
   id: Str,
-  party: Party,
+  take party: Party,
   group: Size,
   position: Size,
   shown: Map<Id, DocumentId>,
@@ -298,38 +301,57 @@ fn move_group(
     if was_sound { may_use_up(entering, holder, permits) }
   }
 
-  before = party.groups[group]
-  var layover = Layover(state.airport(), party.flights, this_minute(tx)), moved = copy party
-  layover.check_can_reach(before.travelers[0].journey.passes[position].stop.leg)
-  moved.groups[group].advance(position, this_minute(tx), shown)
+  // The move uses up the passes that are scanned, so this keeps the group as it came to the desk.
+  at_desk = copy party.groups[group]
+  var layover = Layover(state.airport(), party.flights, this_minute(tx))
+  layover.check_can_reach(at_desk.travelers[0].journey.passes[position].stop.leg)
 
-  prove if was_sound { party.agrees_with(state.permits, id) }
-  prove if was_sound { moved.lists_once() }
-  use_up_permits(edit state.permits, id, before, position)
+  spec reviewed = party
+  party.groups[group].advance(position, this_minute(tx), shown)
+  prove if was_sound { reviewed.agrees_with(state.permits, id) }
+  prove if was_sound { party.lists_once() }
+  use_up_permits(edit state.permits, id, at_desk, position)
   prove if was_sound {
-    others_count_once(state, id) and moved.has_spent_permits(state.permits)
+    others_count_once(state, id) and party.has_spent_permits(state.permits)
   }
 
-  scanned = before.travelers.map(it => Change {
+  var reworked = copy party
+  reworked.rework(id, edit layover, state.permits, :keep_passes)
+  if not reworked.groups[group].has_passes() { fail too_late() }
+  check_who_passes(state, id, reworked, at_desk, position, shown)
+
+  scanned = at_desk.travelers.map(it => Change {
     traveler: it.id,
     action: :scanned,
     pass: it.journey.passes[position],
   })
 
-  var reworked = copy moved
-  reworked.rework(id, edit layover, state.permits, :keep_passes)
-  if not reworked.groups[group].has_passes() { fail too_late() }
-  check_not_already_inside(state, id, before, position)
-  check_all_in_group(before, shown)
-  check_one_on_each_document(reworked, id, before, position)
-  amended = history.changes(moved, reworked)
-  proof before_a_rework(party, moved, reworked, scanned, amended, shown)
+  amended = history.changes(party, reworked)
+  proof before_a_rework(reviewed, party, reworked, scanned, amended, shown)
   save(edit state, tx, id, reworked, :scanned, scanned + amended)
+}
+
+// The last refusals of a scan, which are for who is passing. `party` is as the scan would leave it,
+// and `group` is as it came to the desk.
+//
+// The first and the third both give `already_inside`, but they can't be joined, since README.md
+// promises staff that `not_in_group` comes between them.
+inline fn check_who_passes(
+  state: State,
+  id: Str,
+  party: Party,
+  group: Group,
+  position: Size,
+  shown: Map<Id, DocumentId>,
+) {
+  check_not_inside_in_other_party(state, id, group, position)
+  check_all_in_group(group, shown)
+  check_not_inside_in_own_party(party, id, group, position)
 }
 
 // Fails with 409 if someone who enters by their pass at `position` lists a document on which
 // someone is in the country in another party.
-fn check_not_already_inside(state: State, id: Str, group: Group, position: Size) {
+fn check_not_inside_in_other_party(state: State, id: Str, group: Group, position: Size) {
   claim if succeeds {
     every traveler in group.travelers {
       if traveler.journey.passes.get(position)?.border is some(:enter(_)) {
@@ -352,9 +374,25 @@ fn check_not_already_inside(state: State, id: Str, group: Group, position: Size)
   }
 }
 
+// Fails with 409 if a document was shown for someone whom the group's scan wouldn't record.
+fn check_all_in_group(group: Group, shown: Map<Id, DocumentId>) {
+  claim succeeds == every who, _ in shown {
+    any traveler in group.travelers { traveler.id == who }
+  }
+
+  for who, _ in shown {
+    if not group.travelers.any(traveler => traveler.id == who) {
+      fail error.conflict(
+        "Someone who was shown isn't in this group. Hand the child over or add them first.",
+        code: "not_in_group",
+      )
+    }
+  }
+}
+
 // Fails with 409 if someone who has entered by their pass at `position` isn't the only one of the
-// party who's in the country on that document. `group` is as it was before the scan.
-fn check_one_on_each_document(party: Party, id: Str, group: Group, position: Size) {
+// party who's in the country on that document.
+fn check_not_inside_in_own_party(party: Party, id: Str, group: Group, position: Size) {
   claim if succeeds {
     every traveler in group.travelers {
       if traveler.journey.passes.get(position)?.border is some(:enter(entry)) {
@@ -369,22 +407,6 @@ fn check_one_on_each_document(party: Party, id: Str, group: Group, position: Siz
       fail error.conflict(
         error.any_text("Two people in party {id} would be in the country on one document."),
         code: "already_inside",
-      )
-    }
-  }
-}
-
-// Fails with 409 if a document was shown for someone whom the group's scan wouldn't record.
-fn check_all_in_group(group: Group, shown: Map<Id, DocumentId>) {
-  claim succeeds == every who, _ in shown {
-    any traveler in group.travelers { traveler.id == who }
-  }
-
-  for who, _ in shown {
-    if not group.travelers.any(traveler => traveler.id == who) {
-      fail error.conflict(
-        "Someone who was shown isn't in this group. Hand the child over or add them first.",
-        code: "not_in_group",
       )
     }
   }
