@@ -1,4 +1,6 @@
 // An adult and the children who are with them, who always share one route.
+part choose_route
+
 import error
 import time { Date }
 import server/store
@@ -163,7 +165,7 @@ pub fn Group.rework(edit self, edit layover: Layover, taken: [Code], how: Rework
   claim @has_passes_or_needs()
   claim @bed.is_within(old @bed)
 
-  self = planned(@travelers, @seen_in, @bed, edit layover, taken, how)
+  self = on_kept_or_new_route(@travelers, @seen_in, @bed, edit layover, taken, how)
 }
 
 // Plans the group again around a new booking, which is cut to its stay. Fails with 409 if there's
@@ -173,7 +175,7 @@ pub fn Group.book_beds(edit self, wanted: Booking, edit layover: Layover, taken:
   claim if succeeds { @is_permitted(layover.tables, layover.flights, taken) }
   claim if succeeds { @bed.is_within(:booked(wanted)) }
 
-  housed = on_best_route(@travelers, @seen_in, wanted, edit layover, taken, :new_route)
+  housed = on_new_route(@travelers, @seen_in, wanted, edit layover, taken, :new_route)
   if housed.travelers[0].lacks.has(:rebooking) {
     fail error.conflict("No permitted route stays there in that period.", code: "no_route")
   }
@@ -196,39 +198,6 @@ pub fn Group.give_up_beds(edit self, edit layover: Layover, taken: [Code]) {
   if had_booking { @rework(edit layover, taken, :new_route) }
 }
 
-fn planned(
-  travelers: [Traveler],
-  seen_in: Id?,
-  bed: Bed,
-  edit layover: Layover,
-  taken: [Code],
-  how: Rework,
-) -> Group {
-  require travelers.size >= 1
-  claim result.carries_on(travelers, seen_in)
-  claim result.is_permitted(layover.tables, layover.flights, taken)
-  claim result.has_passes_or_needs()
-  claim result.bed.is_within(bed)
-
-  current = travelers[0].journey.route()
-  may_keep = how is :keep_passes | :new_documents(_)
-    and not travelers[0].journey.has_border_moved(layover.tables)
-  if may_keep and layover.still_permits(seen_in, current) {
-    kept = sent_along(travelers, seen_in, current, layover, taken, how)
-    if kept.has_passes() { return kept.with_bed(bed, layover.now) }
-  }
-
-  // A booking whose time is up is just dropped.
-  var without: Bed = if bed is :cancelled { :cancelled } else { :not_booked }
-  if bed is :booked(booking) and layover.now < booking.until {
-    housed = on_best_route(travelers, seen_in, booking, edit layover, taken, how)
-    if housed.has_passes() { return housed }
-    without = :cancelled
-  }
-
-  Group { ..on_best_route(travelers, seen_in, none, edit layover, taken, how), bed: without }
-}
-
 fn Group.with_bed(take self, bed: Bed, now: Moment) -> Group {
   claim identical(result.travelers, @travelers) and result.seen_in == @seen_in
   claim result.bed.is_within(bed)
@@ -237,107 +206,10 @@ fn Group.with_bed(take self, bed: Bed, now: Moment) -> Group {
   Group { ..self, bed: cut }
 }
 
-// Sends people on the best route that their papers cover, or with a `booking`, the best of those
-// with a stay. If there's none, they have no passes, and the needs of the best route.
-fn on_best_route(
-  travelers: [Traveler],
-  seen_in: Id?,
-  booking: Booking?,
-  edit layover: Layover,
-  taken: [Code],
-  how: Rework,
-) -> Group {
-  require travelers.size >= 1
-  claim result.carries_on(travelers, seen_in)
-  claim result.is_permitted(layover.tables, layover.flights, taken)
-  claim result.has_passes_or_needs()
-  claim result.bed.is_within(if booking is some(it) { :booked(it) } else { :not_booked })
-
-  wanted = booking.map(it => it.usable(layover.now, layover.flights.departure.at))
-  bed: Bed = if wanted is some(it) { :booked(it) } else { :not_booked }
-  is_watched = travelers.any(traveler => traveler.is_watched(layover))
-  var legs = layover.fresh_route(seen_in, is_watched, wanted: wanted) else []
-  on_best = sent_along(travelers, seen_in, legs, layover, taken, how)
-  if on_best.has_passes() { return on_best.with_bed(bed, layover.now) }
-
-  // A route that waits may take more entries than the last, and so have to wait for more permits.
-  // The same day only comes again if the clocks are put back past its midnight.
-  var first_day: Date? = none
-  while day_to_wait_for(travelers, legs, layover, taken) is some(day) and first_day != day {
-    first_day = day
-    legs = layover.fresh_route(seen_in, is_watched, first_day, wanted) else break
-    waiting = sent_along(travelers, seen_in, legs, layover, taken, how)
-    if waiting.has_passes() { return waiting.with_bed(bed, layover.now) }
-  }
-
-  on_best
-}
-
-// The first day from which everyone's permits would cover as many entries as `legs` make. Returns
-// none if there's no such day, or they cover them already.
-fn day_to_wait_for(travelers: [Traveler], legs: [Leg], layover: Layover, taken: [Code]) -> Date? {
-  stops = layover.stops(legs, is_watched: false)
-  sides = stops.map(stop => stop.side)
-  Stay { first_day, last_day } = try layover.stay(stops)
-  var day = first_day
-  for traveler in travelers {
-    in_the_end = papers.ways_in(
-      traveler.documents,
-      layover.tables,
-      Stay { first_day: last_day, last_day },
-      taken,
-    )
-    day = try day.through(last_day).first_where(later => {
-      begun =
-        in_the_end.filter(entry => entry.permit is not some(permit) or permit.valid_from <= later)
-      crossings(traveler.journey.entered_on, sides, begun) is not none
-    })
-  }
-
-  if day > first_day { day } else { none }
-}
-
 pub fn Group.has_passes(self) -> Bool { not @travelers[0].journey.passes.is_empty() }
 
 pub fn Group.has_anyone_inside(self) -> Bool {
   @travelers.any(traveler => traveler.journey.entered_on is not none)
-}
-
-fn sent_along(
-  travelers: [Traveler],
-  seen_in: Id?,
-  legs: [Leg],
-  layover: Layover,
-  taken: [Code],
-  how: Rework,
-) -> Group {
-  require travelers.size >= 1
-  proved require legs.is_empty() or layover.flights.are_joined_by(legs, seen_in, layover.tables)
-  claim result.carries_on(travelers, seen_in)
-  claim result.is_permitted(layover.tables, layover.flights, taken)
-  claim result.has_passes_or_needs() and result.bed is :not_booked
-  claim if every traveler in travelers { traveler.is_welcome(legs, layover) } {
-    result.has_passes()
-  }
-
-  each_alone = travelers.map(traveler => traveler.along(legs, layover, taken, how))
-  if each_alone.all(traveler => not traveler.journey.passes.is_empty()) {
-    return Group { travelers: each_alone, seen_in }
-  }
-
-  var held_back = List<Traveler>()
-  for i, traveler in travelers {
-    invariant held_back.size == i
-      and every j, held in held_back { held.lacks == each_alone[j].lacks }
-
-    held_back.push(Traveler {
-      ..traveler,
-      journey: traveler.journey.withdrawn(),
-      lacks: each_alone[i].lacks,
-    })
-  }
-
-  Group { travelers: held_back, seen_in }
 }
 
 // Whether the route starts on the traveler's side of the border and ends airside, and either they
@@ -365,7 +237,13 @@ spec fn Traveler.needs_no_permit(self, layover: Layover) -> Bool {
 
 // Returns the traveler with passes for `legs`, or else with none, and with what they lack. There
 // are no legs if there's no route.
-fn Traveler.along(self, legs: [Leg], layover: Layover, taken: [Code], how: Rework) -> Traveler {
+fn Traveler.with_own_passes(
+  self,
+  legs: [Leg],
+  layover: Layover,
+  taken: [Code],
+  how: Rework,
+) -> Traveler {
   proved require every i in 1..legs.size { legs[i].walk?.sets_off == legs[i - 1].until }
   claim result.carries_on(self)
   claim if @is_welcome(legs, layover) { not result.journey.passes.is_empty() }
@@ -535,5 +413,6 @@ pub fn Group.adopt(edit self, child: Traveler, edit layover: Layover, taken: [Co
   claim @is_permitted(layover.tables, layover.flights, taken)
   claim @bed.is_within(old @bed)
 
-  self = planned(@travelers + [child], @seen_in, @bed, edit layover, taken, :keep_passes)
+  self =
+    on_kept_or_new_route(@travelers + [child], @seen_in, @bed, edit layover, taken, :keep_passes)
 }
