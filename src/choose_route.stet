@@ -116,7 +116,10 @@ fn with_passes_for_all_or_none(
     result.has_passes()
   }
 
-  each_alone = travelers.map(traveler => traveler.with_own_passes(legs, layover, taken, how))
+  each_alone = travelers.map(traveler => {
+    traveler.with_own_passes(legs, layover, taken, how.keeps_papers_of(traveler.id))
+  })
+
   if each_alone.all(traveler => not traveler.journey.passes.is_empty()) {
     return Group { travelers: each_alone, seen_in }
   }

@@ -7,7 +7,7 @@ import server/saved_state { Tx }
 import ./airport { Airport, Code, Id }
 import ./beds { Booking }
 import ./border { may_cross }
-import ./group { Group, Rework, Traveler }
+import ./group { Group, Rework }
 import ./history { Cause, Change, Event }
 import ./journey { Journey }
 import ./layover { Flight, Flights, Layover, too_late }
@@ -15,6 +15,7 @@ import ./papers { DocumentId, Documents, Entry, Permit }
 import ./party { Party, has_permits }
 import ./permits { Register, is_beyond }
 import ./state { State, keeps_entries, keeps_numbers, minute_of, supervisor }
+import ./traveler { Traveler }
 
 pub fn find(state: State, id: Str) -> Party { error.found(state.parties.get(id)) }
 

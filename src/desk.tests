@@ -3,7 +3,7 @@
 import random { Rng }
 import server/saved_state
 import ./airport { Admission, Airport, Closing, Closings }
-import ./group { Group, Traveler }
+import ./group { Group }
 import ./onlooker { Onlooker, faults_in, overfull_areas }
 import ./papers { Document, Permit }
 import ./state { supervisor }

@@ -2,9 +2,9 @@
 import json { Json }
 import ./airport { Id }
 import ./border { may_follow }
-import ./group { Traveler }
 import ./journey { Pass }
 import ./party { Party }
+import ./traveler { Traveler }
 
 pub type Cause =
   | registered

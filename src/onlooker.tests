@@ -4,12 +4,13 @@ import time { Date }
 import ./airport { Airport, Area, Closing, Id }
 import ./beds { Booking }
 import ./desk { Outcome }
-import ./group { Group, Traveler }
+import ./group { Group }
 import ./history { Change }
 import ./journey { Pass }
 import ./layover { Flights }
 import ./papers { Document, DocumentId, Entry }
 import ./state { State }
+import ./traveler { Traveler }
 
 // Travelers are known by their party's id and their own.
 pub data Onlooker {

@@ -5,11 +5,12 @@ import error
 import tzdata
 import ./airport { Airport, Code, Id }
 import ./beds { Booking }
-import ./group { Group, Rework, Traveler }
+import ./group { Group, Rework }
 import ./journey { Journey }
 import ./layover { Flights, Layover }
 import ./papers { Document, DocumentId, Entry, Permit }
 import ./permits { Register, is_beyond }
+import ./traveler { Traveler }
 
 const max_travelers = 100
 

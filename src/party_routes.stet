@@ -9,11 +9,12 @@ import server/verbs { Verbs }
 import ./airport { Id, Label, invalid }
 import ./beds { Booking }
 import ./desk
-import ./group { Group, Need, Traveler }
+import ./group { Group }
 import ./layover { Flight, Flights }
 import ./papers { DocumentId, Documents }
 import ./party { Party }
 import ./state { State, database, minute_of, supervisor }
+import ./traveler { Need, Traveler }
 import ./views { EventView, PartySummary, PartyView }
 
 pub fn add_routes(edit router: http.Router<Text>) {

@@ -3,9 +3,9 @@
 import json
 import time
 import ./airport { Airport, Code, Id }
-import ./group { Traveler }
 import ./layover { Flight, Flights }
 import ./papers { Document, DocumentId, Documents, Entries, Permit, Permits }
+import ./traveler { Traveler }
 
 pub const tables_json: Str = `
   {

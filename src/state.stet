@@ -4,11 +4,11 @@ import server/saved_state { Tx }
 import server/store
 import ./airport { Airport, Code, Id }
 import ./beds { Booking, Hold, most_at_once }
-import ./group { Need }
 import ./history { Change, Event }
 import ./papers { Document, DocumentId }
 import ./party { Party }
 import ./permits { Register }
+import ./traveler { Need }
 
 // The lowest role of those who set the tables and manage accounts. Agents have role 0.
 pub const supervisor = 1

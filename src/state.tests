@@ -2,18 +2,18 @@
 // would notice if a rule were weakened or removed.
 import ./beds { Booking }
 import ./desk
-import ./group { Group, Traveler }
+import ./group { Group }
 import ./sample_desk { agent_tx, register_overnight, sample_state }
 import ./samples { at, passport, permit, sample_airport, shown_by, traveler }
 
-fn ann() -> Traveler { traveler("ann", [passport("VISA", [permit("V1")])]) }
+const ann = traveler("ann", [passport("VISA", [permit("V1")])])
 
 // A State with one party, whose passes count on the permit V1. Returns the party's id too.
 fn one_party(has_entered: Bool = false) -> (State, Text) {
   var state = sample_state()
-  id = register_overnight(edit state, [Group(ann(), [])])
+  id = register_overnight(edit state, [Group(ann, [])])
   if has_entered {
-    _ = desk.scan(edit state, agent_tx(), id, "ann", 2, shown_by([ann()]))
+    _ = desk.scan(edit state, agent_tx(), id, "ann", 2, shown_by([ann]))
   }
 
   (state, id)
@@ -69,7 +69,7 @@ test "only a supervisor removes a party that's in the country, and only after it
 // Ann's party once she has left the country again.
 fn after_leaving(inside: State, id: Str) -> Party {
   var state = copy inside
-  desk.scan(edit state, agent_tx("02T05:00"), id, "ann", 3, shown_by([ann()])).party
+  desk.scan(edit state, agent_tx("02T05:00"), id, "ann", 3, shown_by([ann])).party
 }
 
 test "nobody in the country is dropped or made new, and nobody crosses the border without a scan" {

@@ -3,12 +3,12 @@ import json { Json }
 import ./airport { Code, Id, Label, Side }
 import ./beds { Booking }
 import ./desk { Outcome }
-import ./group { Need, Traveler }
 import ./history { Action, Cause, Change, Event }
 import ./journey { Pass }
 import ./layover { Flight }
 import ./papers { DocumentId, Documents }
 import ./party { Party }
+import ./traveler { Need, Traveler }
 
 pub data WalkView { link: Id, sets_off: Moment, escort: Bool }
 pub type Direction = enter | leave
