@@ -43,23 +43,16 @@ pub fn Traveler.with_own_passes(
     or (result.journey.passes.size == legs.size
       and every i, pass in result.journey.passes { pass.stop.leg == legs[i] })
 
-  last_day = layover.last_day()
-  by_documents = papers.transit(@documents, layover.tables, last_day)
+  by_documents = papers.transit(@documents, layover.tables, layover.last_day())
   transit = @transit(by_documents)
   stops = layover.stops(legs, transit is some(:escorted))
   ways_in = @ways_in(stops, layover, taken, keeps_papers)
 
   has_route = @can_take(stops)
   issued = if has_route and transit is not none { @journey.reissued(stops, ways_in) } else { none }
-
-  is_kept_out = has_route and issued is none
-  permit_would_help = papers.could_use_permit(@documents, layover.tables, last_day)
-  var lacks = List<Need>()
-  if not has_route { lacks.push(:rebooking) }
-  if by_documents is none or (is_kept_out and not permit_would_help) { lacks.push(:document) }
-  if (is_kept_out and permit_would_help) or @outstays_permit(last_day) { lacks.push(:entry_permit) }
-  missed_flight = @missed_flight and (issued is none or layover.flights.has_gone(layover.now))
-  Traveler { ..self, journey: issued else @journey.withdrawn(), lacks, missed_flight }
+  var planned = Traveler { ..self, journey: issued else @journey.withdrawn() }
+  planned.update_needs(layover, has_route, has_document: by_documents is not none)
+  planned
 }
 
 // Someone who has entered the country has to be able to reach their flight, so if their documents
@@ -93,15 +86,6 @@ fn Traveler.ways_in(
   ways = papers.ways_in(@documents, layover.tables, stay, taken)
   if not keeps_papers { return ways }
   @journey.planned_entries().filter(entry => ways.has(entry)) + ways
-}
-
-// A delay can keep someone in the country after their permit ends. They keep their passes, since
-// they have to be able to leave, and staff can extend the permit among their documents.
-fn Traveler.outstays_permit(self, last_day: Date) -> Bool {
-  used = @journey.entered_on?.permit else return false
-  listed =
-    @documents.flat_map(document => document.permits).filter(permit => permit.number == used.number)
-  (listed.first()?.expires else used.expires) < last_day
 }
 
 // New tables may have moved an area to the other side of the border, and nobody crosses it that

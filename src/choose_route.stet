@@ -129,11 +129,7 @@ fn with_passes_for_all_or_none(
     invariant held_back.size == i
       and every j, held in held_back { held.lacks == each_alone[j].lacks }
 
-    held_back.push(Traveler {
-      ..traveler,
-      journey: traveler.journey.withdrawn(),
-      lacks: each_alone[i].lacks,
-    })
+    held_back.push(traveler.held_back(alone: each_alone[i]))
   }
 
   Group { travelers: held_back, seen_in }

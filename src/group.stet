@@ -44,15 +44,12 @@ pub fn Group.new(adult: Traveler, children: [Traveler]) -> Group {
   Group { travelers: [adult] + children, seen_in: none }
 }
 
-// Each traveler's needs, in order.
+// Each traveler's needs, in order. Only the adult is shown as needing a bed.
 pub fn Group.needs(self) -> List<List<Need>> {
-  List.filled_by(@travelers.size, i => {
-    var needs = copy @travelers[i].lacks
-    if @travelers[i].missed_flight and not needs.has(:rebooking) { needs.insert(0, :rebooking) }
-    if i == 0 and @bed is :cancelled { needs.push(:bed) }
-    if @travelers[i].journey.passes.any(pass => pass.needs_escort()) { needs.push(:escort) }
-    needs
-  })
+  List.filled_by(
+    @travelers.size,
+    i => @travelers[i].needs(has_lost_beds: i == 0 and @bed is :cancelled),
+  )
 }
 
 pub spec fn Group.carries_on(self, travelers: [Traveler], seen_in: Id?) -> Bool {
@@ -103,7 +100,7 @@ pub fn Group.book_beds(edit self, wanted: Booking, edit layover: Layover, taken:
   claim if succeeds { @bed.is_within(:booked(wanted)) }
 
   housed = on_new_route(@travelers, @seen_in, wanted, edit layover, taken, :new_route)
-  if housed.travelers[0].lacks.has(:rebooking) {
+  if housed.travelers[0].has_no_route() {
     fail error.conflict("No permitted route stays there in that period.", code: "no_route")
   }
 
@@ -175,9 +172,7 @@ pub fn Group.set_documents(edit self, member: Size, take documents: Documents) {
 pub fn Group.miss_flight(edit self) {
   claim @keeps_passes_and_papers(old self)
 
-  for edit traveler in @travelers {
-    if traveler.journey.entered_on is not none { traveler.missed_flight = true }
-  }
+  for edit traveler in @travelers { traveler.miss_flight() }
 }
 
 // This is only for exits that an older release scanned.

@@ -165,9 +165,7 @@ pub fn Party.note_missed_flight(edit self, now: Moment) {
 
 // Whether `note_missed_flight` would find anyone new, if the flight had gone.
 pub fn Party.may_miss_flight(self) -> Bool {
-  @groups.any(group => {
-    group.travelers.any(it => it.journey.entered_on is not none and not it.missed_flight)
-  })
+  @groups.any(group => group.travelers.any(traveler => traveler.may_miss_flight()))
 }
 
 // The documents on which people in the party are in the country.

@@ -1,5 +1,5 @@
 // One person in a party: their papers, their passes and what they need.
-part choose_papers
+part choose_papers, needs
 
 import time { Date }
 import ./airport { Airport, Code, Id, Label, Transit }
@@ -9,12 +9,7 @@ import ./layover { Flights, Layover, local_day }
 import ./papers { DocumentId, Documents, Entry, Stay, admits }
 import ./route { Leg }
 
-// What staff have to arrange for a traveler.
-pub type Need = escort | entry_permit | document | rebooking | bed
-
-// `lacks` has every need but an escort, which the passes show, and a bed, which the group does.
-// Someone who was in the country when their flight went has `missed_flight`, and so needs a
-// rebooking, until they have passes for one that hasn't gone.
+// needs.stet says what the last two fields mean, and is the only place that changes them.
 pub data Traveler {
   id: Id,
   name: Label,
