@@ -82,8 +82,8 @@ fn Traveler.ways_in(
     }
   }
 
-  stay = layover.stay(stops) else return []
-  ways = papers.ways_in(@documents, layover.tables, stay, taken)
+  days = layover.days_in_country(stops) else return []
+  ways = papers.ways_in(@documents, layover.tables, days, taken)
   if not keeps_papers { return ways }
   @journey.planned_entries().filter(entry => ways.has(entry)) + ways
 }

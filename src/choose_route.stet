@@ -78,13 +78,13 @@ fn on_new_route(
 fn day_to_wait_for(travelers: [Traveler], legs: [Leg], layover: Layover, taken: [Code]) -> Date? {
   stops = layover.stops(legs, is_watched: false)
   sides = stops.map(stop => stop.side)
-  Stay { first_day, last_day } = try layover.stay(stops)
+  DaysInCountry { first_day, last_day } = try layover.days_in_country(stops)
   var day = first_day
   for traveler in travelers {
     in_the_end = papers.ways_in(
       traveler.documents,
       layover.tables,
-      Stay { first_day: last_day, last_day },
+      DaysInCountry { first_day: last_day, last_day },
       taken,
     )
     day = try day.through(last_day).first_where(later => {

@@ -7,7 +7,7 @@ import zone { Zone }
 import ./airport { Airport, Id, Label, Side, invalid }
 import ./beds { Booking }
 import ./journey { Stop }
-import ./papers { Stay }
+import ./papers { DaysInCountry }
 import ./route { Leg, Trip, is_open_way, is_permitted }
 import ./search { Search, WaysOn, WaysThere, best_route, up_to_the_border, ways_without_entry }
 import ./timetable { Period, Timetable, is_open }
@@ -104,33 +104,33 @@ pub fn Layover.last_day(self) -> Date {
 }
 
 // Returns none if these stops don't enter the country.
-pub fn Layover.stay(self, stops: [Stop]) -> Stay? {
+pub fn Layover.days_in_country(self, stops: [Stop]) -> DaysInCountry? {
   // It takes in the day of each entry.
   claim every i in 1..stops.size {
     if stops[i - 1].side is :airside and stops[i].side is :landside {
-      result is some(stay)
+      result is some(days)
         and local_day(@tables, stops[i - 1].leg.until) is some(day)
-        and stay.first_day <= day
+        and days.first_day <= day
     }
   }
 
-  claim if result is some(stay) { local_day(@tables, @flights.departure.at) == stay.last_day }
+  claim if result is some(days) { local_day(@tables, @flights.departure.at) == days.last_day }
 
   // The first entry's day needn't be the earliest, since clocks have been put back past midnight.
-  var days = List<Date>()
+  var entry_days = List<Date>()
   for i in 1..stops.size {
     invariant every j in 1..min(i, stops.size) {
       if stops[j - 1].side is :airside and stops[j].side is :landside {
-        local_day(@tables, stops[j - 1].leg.until) is some(day) and days.has(day)
+        local_day(@tables, stops[j - 1].leg.until) is some(day) and entry_days.has(day)
       }
     }
 
     if stops[i - 1].side is :airside and stops[i].side is :landside {
-      days.push(@local.to_local(stops[i - 1].leg.until).date)
+      entry_days.push(@local.to_local(stops[i - 1].leg.until).date)
     }
   }
 
-  Stay { first_day: try days.min(), last_day: @last_day() }
+  DaysInCountry { first_day: try entry_days.min(), last_day: @last_day() }
 }
 
 // The best route from now on, or from the arrival if that's still to come. `is_watched` says that

@@ -39,14 +39,15 @@ test "an escort is needed where the tables say, and by a watched traveler betwee
   legs = layover.fresh_route(none, is_watched) else panic("the bus runs")
   expect layover.stops(legs, is_watched).map(stop => (stop.escorted_walk, stop.escorted_stay))
     == [(false, false), (link_escorted or (is_watched and terminal == "2"), area_escorted)]
-  expect layover.stay(layover.stops(legs, is_watched)) is none
+  expect layover.days_in_country(layover.stops(legs, is_watched)) is none
 }
 
 test "a stay's days are those of the airport's time zone" {
   tables = Airport { ..sample_airport(), time_zone: "Asia/Tokyo" }
   var layover = Layover(tables, flights("01T16:00", "02T22:00"), at("01T09:00"))
   legs = layover.fresh_route(none, is_watched: false) else panic("the hall is open")
-  expect layover.stay(layover.stops(legs, true)) == Stay { first_day: march(2), last_day: march(3) }
+  expect layover.days_in_country(layover.stops(legs, true))
+    == DaysInCountry { first_day: march(2), last_day: march(3) }
   expect not layover.stops(legs, true).any(stop => stop.escorted_walk)
 }
 

@@ -35,8 +35,8 @@ pub fn Entry.single_permit(self) -> Code? {
   if permit.entries is :single { permit.number } else { none }
 }
 
-// The local days of a stay in the country, from the first entry to the onward flight.
-pub data Stay { first_day: Date, last_day: Date }
+// The local days that papers have to cover, from the first entry to the onward flight.
+pub data DaysInCountry { first_day: Date, last_day: Date }
 
 // Returns none if the airport accepts none of the documents that last until `last_day`.
 pub fn transit(documents: [Document], tables: Airport, last_day: Date) -> Transit? {
@@ -64,72 +64,82 @@ pub fn could_use_permit(documents: [Document], tables: Airport, last_day: Date) 
 // The ways in which the holder may enter the country, best first: with no permit, on one for
 // multiple entries, and then on the single-entry permit that expires soonest. `taken` has the
 // numbers of the permits that are spent or promised elsewhere.
-pub fn ways_in(documents: [Document], tables: Airport, stay: Stay, taken: [Code]) -> List<Entry> {
+pub fn ways_in(
+  documents: [Document],
+  tables: Airport,
+  days: DaysInCountry,
+  taken: [Code],
+) -> List<Entry> {
   claim every entry in result {
-    any document in documents { admits(document, entry, tables, stay, taken) }
+    any document in documents { admits(document, entry, tables, days, taken) }
   }
 
   // No way is left out.
   claim every document in documents {
     every entry: Entry {
-      if admits(document, entry, tables, stay, taken) { result.has(entry) }
+      if admits(document, entry, tables, days, taken) { result.has(entry) }
     }
   }
 
   claim every document in documents {
-    if stay.last_day <= document.expires
+    if days.last_day <= document.expires
         and tables.acceptance(document.kind, document.issuer)?.entry == :free {
       result.any(entry => entry.permit is none)
     }
   }
 
   var ways = List<Entry>()
-  for document in documents { ways.extend(ways_in_on(document, tables, stay, taken)) }
+  for document in documents { ways.extend(ways_in_on(document, tables, days, taken)) }
   ways.sorted_by(entry => match entry.permit {
-    none => (0, stay.last_day)
+    none => (0, days.last_day)
     some(permit) => (if permit.entries is :multiple { 1 } else { 2 }, permit.expires)
   })
 }
 
-fn ways_in_on(document: Document, tables: Airport, stay: Stay, taken: [Code]) -> List<Entry> {
-  claim every entry in result { admits(document, entry, tables, stay, taken) }
+fn ways_in_on(
+  document: Document,
+  tables: Airport,
+  days: DaysInCountry,
+  taken: [Code],
+) -> List<Entry> {
+  claim every entry in result { admits(document, entry, tables, days, taken) }
   claim every entry: Entry {
-    if admits(document, entry, tables, stay, taken) { result.has(entry) }
+    if admits(document, entry, tables, days, taken) { result.has(entry) }
   }
 
   row = tables.acceptance(document.kind, document.issuer) else return []
-  if document.expires < stay.last_day { return [] }
+  if document.expires < days.last_day { return [] }
   match row.entry {
     :refused => []
     :free => [Entry { document: document.id(), permit: none }]
     :with_permit => document.permits
       .filter(
-        permit => permit.valid_from <= stay.first_day
-          and stay.last_day <= permit.expires
+        permit => permit.valid_from <= days.first_day
+          and days.last_day <= permit.expires
           and not taken.has(permit.number)
       )
       .map(permit => Entry { document: document.id(), permit })
   }
 }
 
-// Whether this document, and the permit in it if it needs one, let its holder in for the stay.
+// Whether this document, and the permit in it if it needs one, let its holder in for these days.
 pub spec fn admits(
   document: Document,
   entry: Entry,
   tables: Airport,
-  stay: Stay,
+  days: DaysInCountry,
   taken: [Code],
 ) -> Bool {
   row = tables.acceptance(document.kind, document.issuer) else return false
   is_this_one = entry.document.kind == document.kind
     and entry.document.issuer == document.issuer
     and entry.document.number == document.number
-  is_this_one and stay.last_day <= document.expires and match entry.permit {
+  is_this_one and days.last_day <= document.expires and match entry.permit {
     none => row.entry is :free
     some(permit) => row.entry is :with_permit
       and document.permits.has(permit)
       and not taken.has(permit.number)
-      and permit.valid_from <= stay.first_day
-      and stay.last_day <= permit.expires
+      and permit.valid_from <= days.first_day
+      and days.last_day <= permit.expires
   }
 }

@@ -2,8 +2,8 @@ import ./samples { march, passport, permit, sample_airport }
 
 // The permit of each way in, or else its document's issuer, for a stay from March 2 to 3.
 fn ways(documents: [Document], taken: [Code] = []) -> List<Text> {
-  stay = Stay { first_day: march(2), last_day: march(3) }
-  ways_in(documents, sample_airport(), stay, taken)
+  days = DaysInCountry { first_day: march(2), last_day: march(3) }
+  ways_in(documents, sample_airport(), days, taken)
     .map(entry => "{entry.permit?.number else entry.document.issuer}")
 }
 

@@ -6,7 +6,7 @@ import ./airport { Airport, Code, Id, Label, Transit }
 import ./border { may_cross, may_follow }
 import ./journey { Journey, Stop }
 import ./layover { Flights, Layover, local_day }
-import ./papers { DocumentId, Documents, Entry, Stay, admits }
+import ./papers { DocumentId, Documents, Entry, DaysInCountry, admits }
 import ./route { Leg }
 
 // needs.stet says what the last two fields mean, and is the only place that changes them.
@@ -91,6 +91,6 @@ spec fn Traveler.may_enter(
   first_day = local_day(tables, walk.sets_off) else return false
   last_day = local_day(tables, flights.departure.at) else return false
   any document in @documents {
-    admits(document, entry, tables, Stay { first_day, last_day }, taken)
+    admits(document, entry, tables, DaysInCountry { first_day, last_day }, taken)
   }
 }
