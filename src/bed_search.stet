@@ -11,7 +11,7 @@ pub type WaysThere { search: Search }
 pub fn ways_without_entry(times: Timetable, trip: Trip, is_watched: Bool) -> WaysThere? {
   var search = try Search.begin(times, trip, is_watched)
   search.gate = none
-  _ = search.run(times, trip, enters_from: trip.end)
+  _ = search.run(times, trip, entering: :not_at_all)
   WaysThere { search }
 }
 
@@ -24,7 +24,7 @@ pub fn WaysThere.with_entries(
   enters_from: Moment,
 ) -> WaysThere {
   var search = @search.over_the_border(times, trip, enters_from)
-  _ = search.run(times, trip, enters_from)
+  _ = search.run(times, trip, :from(enters_from))
   WaysThere { search }
 }
 
@@ -157,7 +157,7 @@ pub fn WaysThere.best_route(
   best = try stays.min_by(it => (it.cost.entries, it.from - it.until, it.cost, it.from))
   var visits = way_to(@search.visits, best.visit), ready = best.until
   while not @search.is_at_flight(times, trip, visits[visits.size - 1]) {
-    next = @search.first_step_on(times, visits, ready, ways_on)
+    next = @search.first_step_on(times, trip, visits, ready, ways_on)
     visits.push(next)
     ready = next.arrives
   }
@@ -197,6 +197,7 @@ fn Search.is_at_flight(self, times: Timetable, trip: Trip, visit: Visit) -> Bool
 fn Search.first_step_on(
   self,
   times: Timetable,
+  trip: Trip,
   visits: [Visit],
   ready: Moment,
   ways_on: WaysOn,
@@ -205,21 +206,12 @@ fn Search.first_step_on(
   visit = visits[previous]
   var choices = List<(Cost, Moment, Visit)>()
   for by in @paths_from[visit.place] {
-    path = times.paths[by]
-    cost = cost_after(visit.cost, times, path, @is_watched)
-    soonest = if is_entry(times, path) { max(ready, ways_on.enters_from) } else { ready }
-    for period, opening in @openings[path.to] {
-      in_time = max(soonest, opening.period.from - path.takes)
-      sets_off = first_chance(@path_periods[by], in_time, path.takes) else break
-      arrives = sets_off + path.takes
-      if sets_off > @leave_by(visit) { break }
-      if arrives >= opening.period.until { continue }
-
-      rest =
-        ways_on.from[path.to][period].ways.first_where(it => arrives <= it.leave_by) else continue
-      step = Step { previous, path: by, sets_off }
-      next = Visit { place: path.to, period, arrives, cost, step }
-      choices.push((cost.plus(rest.cost), sets_off, next))
+    var steps =
+      @steps_from(times, visit, previous, by, ready, :from(ways_on.enters_from)) else continue
+    while @next_step(edit steps, trip) is some((period, next)) {
+      ways = ways_on.from[next.place][period].ways
+      rest = ways.first_where(it => next.arrives <= it.leave_by) else continue
+      choices.push((next.cost.plus(rest.cost), next.arrives - steps.takes, next))
     }
   }
 

@@ -25,6 +25,9 @@ fn Visit.comes_before(self, other: Visit) -> Bool {
   (@cost, @arrives) < (other.cost, other.arrives)
 }
 
+// Whether a search may take a walk into the country, and how soon that may set off.
+type Entering = not_at_all | from(Moment)
+
 // An open period of a place, and what the search knows of it.
 data Opening { period: Period, soonest_visit: Moment? = none, best_queued: Visit? = none }
 
@@ -46,14 +49,14 @@ pub fn best_route(times: Timetable, trip: Trip, is_watched: Bool) -> List<Leg>? 
   claim if result is some(found) { is_permitted(times, trip, found) }
 
   var search = try Search.begin(times, trip, is_watched)
-  checked(times, trip, try search.run(times, trip, enters_from: trip.start))
+  checked(times, trip, try search.run(times, trip, :from(trip.start)))
 }
 
 // A search that has tried all the ways that make no entry, which are the same however long people
 // wait for their permits. It's only for a trip whose best route makes an entry.
 pub fn up_to_the_border(times: Timetable, trip: Trip, is_watched: Bool) -> Search {
   var search = Search.begin(times, trip, is_watched) else panic("this trip has a route")
-  if search.run(times, trip, enters_from: trip.end) is not none {
+  if search.run(times, trip, entering: :not_at_all) is not none {
     panic("this trip takes an entry")
   }
 
@@ -66,7 +69,7 @@ pub fn Search.best_route(self, times: Timetable, trip: Trip, enters_from: Moment
   claim if result is some(found) { is_permitted(times, trip, found) }
 
   var search = @over_the_border(times, trip, enters_from)
-  checked(times, trip, try search.run(times, trip, enters_from))
+  checked(times, trip, try search.run(times, trip, :from(enters_from)))
 }
 
 // A copy of a search that has made no entry, with its entries from `enters_from` on queued.
@@ -76,7 +79,7 @@ fn Search.over_the_border(self, times: Timetable, trip: Trip, enters_from: Momen
     if @leave_by(visit) < enters_from { continue }
     for path in @paths_from[visit.place] {
       if is_entry(times, times.paths[path]) {
-        search.follow(times, trip, previous, path, enters_from)
+        search.follow(times, trip, previous, path, :from(enters_from))
       }
     }
   }
@@ -124,7 +127,7 @@ fn Search.begin(times: Timetable, trip: Trip, is_watched: Bool) -> Search? {
   Search { gate, is_watched, paths_from, path_periods, openings, queue }
 }
 
-fn Search.run(edit self, times: Timetable, trip: Trip, enters_from: Moment) -> List<Leg>? {
+fn Search.run(edit self, times: Timetable, trip: Trip, entering: Entering) -> List<Leg>? {
   while @queue.pop(Visit.comes_before) is some(visit) {
     if visit.period is some(period) {
       edit opening = @openings[visit.place][period]
@@ -139,7 +142,7 @@ fn Search.run(edit self, times: Timetable, trip: Trip, enters_from: Moment) -> L
     }
 
     for i in 0..@paths_from[visit.place].size {
-      @follow(times, trip, previous, @paths_from[visit.place][i], enters_from)
+      @follow(times, trip, previous, @paths_from[visit.place][i], entering)
     }
   }
 
@@ -158,33 +161,76 @@ fn Search.follow(
   trip: Trip,
   previous: Size,
   by: Size,
-  enters_from: Moment,
+  entering: Entering,
 ) {
   visit = @visits[previous]
-  path = times.paths[by]
-  leave_by = @leave_by(visit)
-  cost = cost_after(visit.cost, times, path, @is_watched)
-  soonest = if is_entry(times, path) { max(visit.arrives, enters_from) } else { visit.arrives }
-  first =
-    @openings[path.to].partition_point(opening => opening.period.until <= soonest + path.takes)
-  for period in first..@openings[path.to].size {
-    edit opening = @openings[path.to][period]
-    ready = max(soonest, opening.period.from - path.takes)
-    sets_off = first_chance(@path_periods[by], ready, path.takes) else break
-    arrives = sets_off + path.takes
-    if sets_off > leave_by or arrives > trip.end { break }
-    if arrives >= opening.period.until { continue }
-
-    next = Visit {
-      place: path.to,
-      period,
-      arrives,
-      cost,
-      step: Step { previous, path: by, sets_off },
-    }
-
-    if opening.offer(next) { @queue.push(next, Visit.comes_before) }
+  var steps = @steps_from(times, visit, previous, by, visit.arrives, entering) else return
+  while @next_step(edit steps, trip) is some((period, next)) {
+    if @openings[next.place][period].offer(next) { @queue.push(next, Visit.comes_before) }
   }
+}
+
+// The walks from the visit `previous` along the path `by`, of which there's one for each open
+// period that they can reach at the place `to`. They set off from `soonest` to `leave_by`, and
+// `period` is the next to try.
+data Steps {
+  previous: Size,
+  by: Size,
+  to: Size,
+  takes: Duration,
+  cost: Cost,
+  soonest: Moment,
+  leave_by: Moment,
+  period: Size,
+}
+
+// The steps of someone who may leave `visit` from `ready` on. Returns none if the path is an entry,
+// and they may make none.
+inline fn Search.steps_from(
+  self,
+  times: Timetable,
+  visit: Visit,
+  previous: Size,
+  by: Size,
+  ready: Moment,
+  entering: Entering,
+) -> Steps? {
+  path = times.paths[by]
+  var soonest = ready
+  if is_entry(times, path) {
+    :from(enters_from) = entering else return none
+    soonest = max(ready, enters_from)
+  }
+
+  Steps {
+    previous,
+    by,
+    to: path.to,
+    takes: path.takes,
+    cost: cost_after(visit.cost, times, path, @is_watched),
+    soonest,
+    leave_by: @leave_by(visit),
+    period: @openings[path.to].partition_point(it => it.period.until <= soonest + path.takes),
+  }
+}
+
+// The next open period that the steps reach, and the soonest visit to it.
+inline fn Search.next_step(self, edit steps: Steps, trip: Trip) -> (Size, Visit)? {
+  while steps.period < @openings[steps.to].size {
+    period = steps.period
+    steps.period += 1
+    open = @openings[steps.to][period].period
+    ready = max(steps.soonest, open.from - steps.takes)
+    sets_off = try first_chance(@path_periods[steps.by], ready, steps.takes)
+    arrives = sets_off + steps.takes
+    if sets_off > steps.leave_by or arrives > trip.end { return none }
+    if arrives >= open.until { continue }
+
+    step = Step { previous: steps.previous, path: steps.by, sets_off }
+    return (period, Visit { place: steps.to, period, arrives, cost: steps.cost, step })
+  }
+
+  none
 }
 
 fn is_entry(times: Timetable, path: Path) -> Bool {
