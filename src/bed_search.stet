@@ -4,17 +4,6 @@
 // serve for any booking.
 part of search
 
-// A search that has found, for every open period and each cost, the soonest way there.
-pub type WaysThere { search: Search }
-
-// Just the ways that make no entry, which are the same however long people wait for their permits.
-pub fn ways_without_entry(times: Timetable, trip: Trip, is_watched: Bool) -> WaysThere? {
-  var search = try Search.begin(times, trip, is_watched)
-  search.gate = none
-  _ = search.run(times, trip, entering: :not_at_all)
-  WaysThere { search }
-}
-
 // Goes on from `ways_without_entry`. Here and below, no walk into the country sets off before
 // `enters_from`.
 pub fn WaysThere.with_entries(

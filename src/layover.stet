@@ -7,9 +7,10 @@ import zone { Zone }
 import ./airport { Airport, Id, Label, Side, invalid }
 import ./beds { Booking }
 import ./journey { Stop }
+import ./kept_searches { KeptSearches }
 import ./papers { DaysInCountry }
 import ./route { Leg, Trip, is_open_way, is_permitted }
-import ./search { Search, WaysOn, WaysThere, best_route, up_to_the_border, ways_without_entry }
+import ./search { best_route }
 import ./timetable { Period, Timetable, is_open }
 
 pub type FlightTime = Moment
@@ -63,9 +64,8 @@ pub spec fn local_day(tables: Airport, at: Moment) -> Date? {
   (try tzdata.load(tables.time_zone)).to_local(at).date
 }
 
-// On the largest tables a search takes about 8 MB, so a party in many areas can't keep them all.
-// This is enough for each day that groups in one area may wait for.
-const max_kept_searches = 16
+// Groups with no booking have the same route if they ask for it in the same way.
+data RouteRequest { from: Id, is_watched: Bool, first_day: Date? }
 
 // What's needed to plan one party's way at one moment.
 pub type Layover {
@@ -74,20 +74,13 @@ pub type Layover {
   pub readonly now: Moment,
   local: Zone,
   times: Timetable,
-  // Groups share one search if they set out from the same area, both or neither are watched, and
-  // they wait for the same day.
-  routes: Map<(Id, Bool, Date?), List<Leg>?> = Map(),
-  // Those that wait for different days still share the part of it that comes before any entry.
-  searches: Map<(Id, Bool), Search> = Map(),
-  // Groups with beds share their searches in the same way, whatever they've booked.
-  ways_without_entry: Map<(Id, Bool), WaysThere> = Map(),
-  ways_to_beds: Map<(Id, Bool, Date?), WaysThere> = Map(),
-  ways_from_beds: Map<(Bool, Moment), WaysOn> = Map(),
+  routes: Map<RouteRequest, List<Leg>?> = Map(),
+  searches: KeptSearches = KeptSearches(),
 }
   claim identical(tzdata.load(@tables.time_zone), some(@local))
   claim @times.is_of(@tables, @flights.span())
-  claim every key, route in @routes {
-    if route is some(legs) { @flights.are_joined_by(legs, key.0, @tables) }
+  claim every request, route in @routes {
+    if route is some(legs) { @flights.are_joined_by(legs, request.from, @tables) }
   }
 
 pub fn Layover.new(take tables: Airport, take flights: Flights, now: Moment) -> Layover {
@@ -146,62 +139,22 @@ pub fn Layover.fresh_route(
 ) -> List<Leg>? {
   claim if result is some(legs) { @flights.are_joined_by(legs, seen_in, @tables) }
 
-  if @searches.size + @ways_without_entry.size + @ways_to_beds.size > max_kept_searches {
-    (@searches, @ways_without_entry, @ways_to_beds) = (Map(), Map(), Map())
-  }
-
-  if @ways_from_beds.size > max_kept_searches { @ways_from_beds = Map() }
-
   trip = @flights.trip(seen_in, max(@now, @flights.earliest_start()))
-  if wanted is some(booking) {
-    return @route_with_stay(trip, is_watched, first_day, booking)
-  }
-
-  key = (trip.from, is_watched, first_day)
-  if @routes.get(key) is some(known) { return known }
-  legs = if first_day is some(day) {
-    @searches
-      .get_or_insert_by((trip.from, is_watched), () => up_to_the_border(@times, trip, is_watched))
-      .best_route(@times, trip, @local.start_of_day(day))
-  } else {
-    best_route(@times, trip, is_watched)
-  }
-
-  @routes[key] = legs
-  legs
-}
-
-fn Layover.route_with_stay(
-  edit self,
-  trip: Trip,
-  is_watched: Bool,
-  first_day: Date?,
-  wanted: Booking,
-) -> List<Leg>? {
-  claim if result is some(legs) { is_permitted(@times, trip, legs) }
-
-  area = (trip.from, is_watched)
-  if not @ways_without_entry.has(area) {
-    @ways_without_entry[area] = try ways_without_entry(@times, trip, is_watched)
-  }
-
-  nearby = @ways_without_entry.get(area) else panic("it has just been added")
   enters_from = first_day.map(day => @local.start_of_day(day)) else trip.start
-  there = @ways_to_beds.get_or_insert_by(
-    (trip.from, is_watched, first_day),
-    () => nearby.with_entries(@times, trip, enters_from),
-  )
+  if wanted is some(booking) {
+    return @searches.route_with_stay(@times, trip, is_watched, enters_from, booking)
+  }
 
-  // Those who enter the country on the way to their beds have done their waiting by then.
-  enters_first =
-    @tables.area(trip.from)?.side == :airside and @tables.area(wanted.area)?.side == :landside
-  enters_later_from = if enters_first { trip.start } else { enters_from }
-  ways_on = @ways_from_beds.get_or_insert_by(
-    (is_watched, enters_later_from),
-    () => nearby.ways_on(@times, trip, enters_later_from),
-  )
+  request = RouteRequest { from: trip.from, is_watched, first_day }
+  if @routes.get(request) is some(known) { return known }
+  legs = if first_day is none {
+    best_route(@times, trip, is_watched)
+  } else {
+    @searches.route_with_later_entry(@times, trip, is_watched, enters_from)
+  }
 
-  there.best_route(@times, trip, ways_on, wanted)
+  @routes[request] = legs
+  legs
 }
 
 // Whether a route that was issued earlier is still permitted, from its own start.

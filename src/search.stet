@@ -52,23 +52,34 @@ pub fn best_route(times: Timetable, trip: Trip, is_watched: Bool) -> List<Leg>? 
   checked(times, trip, try search.run(times, trip, :from(trip.start)))
 }
 
-// A search that has tried all the ways that make no entry, which are the same however long people
-// wait for their permits. It's only for a trip whose best route makes an entry.
-pub fn up_to_the_border(times: Timetable, trip: Trip, is_watched: Bool) -> Search {
-  var search = Search.begin(times, trip, is_watched) else panic("this trip has a route")
-  if search.run(times, trip, entering: :not_at_all) is not none {
+// A search that has found, for every open period and each cost, the soonest way there.
+pub type WaysThere { search: Search }
+
+// Just the ways that make no entry, which are the same however long people wait for their permits.
+pub fn ways_without_entry(times: Timetable, trip: Trip, is_watched: Bool) -> WaysThere? {
+  var search = try Search.begin(times, trip, is_watched)
+  search.gate = none
+  _ = search.run(times, trip, entering: :not_at_all)
+  WaysThere { search }
+}
+
+// Goes on from `ways_without_entry`, to the best of the routes whose walks into the country set off
+// at `enters_from` or later. It's only for a trip whose best route makes an entry.
+pub fn WaysThere.best_route_entering(
+  self,
+  times: Timetable,
+  trip: Trip,
+  enters_from: Moment,
+) -> List<Leg>? {
+  claim if result is some(found) { is_permitted(times, trip, found) }
+
+  gate = times.position(trip.to)
+  if @search.visits.any(visit => visit.place == gate and trip.end <= @search.leave_by(visit)) {
     panic("this trip takes an entry")
   }
 
-  search
-}
-
-// Goes on from `up_to_the_border`, to the best of the routes whose walks into the country set off
-// at `enters_from` or later.
-pub fn Search.best_route(self, times: Timetable, trip: Trip, enters_from: Moment) -> List<Leg>? {
-  claim if result is some(found) { is_permitted(times, trip, found) }
-
-  var search = @over_the_border(times, trip, enters_from)
+  var search = @search.over_the_border(times, trip, enters_from)
+  search.gate = gate
   checked(times, trip, try search.run(times, trip, :from(enters_from)))
 }
 
@@ -95,7 +106,7 @@ fn checked(times: Timetable, trip: Trip, take legs: List<Leg>) -> List<Leg> {
 }
 
 // Places and paths go by their positions in the timetable. With no `gate`, it tries every way.
-pub type Search {
+type Search {
   gate: Size?,
   is_watched: Bool,
   paths_from: List<List<Size>>,
