@@ -1,4 +1,6 @@
-// The stored data, and the rules that it follows.
+// The stored data, and what can be asked of it. The rules that it follows are in state_rules.stet.
+part state_rules
+
 import error
 import server/saved_state { Tx }
 import server/store
@@ -269,138 +271,5 @@ pub proof fn never_counted_twice(state: State, one: PassPlace, other: PassPlace)
   claim if state.single_permit_at(one) is some(number) {
     state.permits.rows.row(number) is not some(:spent | :reusable)
       and (one == other or state.single_permit_at(other) != number)
-  }
-}
-
-pub State is saved_state.Stored {
-  keeps_members = true
-
-  // This runs after every change, whichever route or job made it. If a rule is broken, nothing is
-  // saved.
-  fn rules(before: State, after: State, edit tx: Tx) {
-    // A new table won't compile until it's listed here.
-    State { tables, parties, reviews: _, history, permits } = after
-
-    by_supervisor = tables.all_changes(before.tables, (_, _, _) => tx.role >= supervisor)
-    kept_by_supervisor = tx.keeps_rule("only a supervisor changes the tables", by_supervisor)
-    proved require kept_by_supervisor
-
-    // Together, these three mean that a single-entry permit is on one pass at most, and on none
-    // once it's spent.
-    counted_once = parties.all_changes(before.parties, (id, _, party) => {
-      numbers = party?.promised_permits() else []
-      Set.of(numbers).size == numbers.size
-        and numbers.all(number => permits.rows.get(number) == :promised(id))
-    })
-
-    tx.guard_rule("a party counts only on permits that are promised to it, and once", counted_once)
-
-    // A large party may give up thousands of permits at once, so each party is read just once.
-    var counted_on = Map<Text, Set<Code>>()
-    promises_kept = permits.rows.all_changes(before.permits.rows, (number, was, _) => {
-      some(:promised(id)) = was else return true
-      permits.rows.get(number) == was
-        or not counted_on
-          .get_or_insert_by(id, () => Set.of(parties.get(id)?.promised_permits() else []))
-          .has(number)
-    })
-
-    tx.guard_rule("a permit stays promised while passes count on it", promises_kept)
-
-    stays_spent = permits.rows.all_old_rows(before.permits.rows, standing => standing is not :spent)
-    kept_stays_spent = tx.keeps_rule("a spent permit stays spent", stays_spent)
-    proved require kept_stays_spent
-
-    spent_on_entry = parties.all_changes(before.parties, (_, _, party) => {
-      (party?.travelers() else []).all(traveler => {
-        number = traveler.journey.entered_on?.single_permit() else return true
-        permits.rows.get(number) == :spent
-      })
-    })
-
-    tx.guard_rule("entering on a single-entry permit spends it", spent_on_entry)
-
-    is_remembered = parties.all_changes(before.parties, (_, was, party) => {
-      (some(closed), none) = (was, party) else return true
-      not closed.has_anyone_inside()
-        or (tx.role >= supervisor and closed.flights.departure.at < tx.now)
-    })
-
-    kept_is_remembered = tx.keeps_rule(
-      "a party is kept while any of it is in the country, unless a supervisor closes it after its flight",
-      is_remembered,
-    )
-    proved require kept_is_remembered
-
-    same_entries = parties.all_changes(before.parties, (id, was, party) => {
-      (some(earlier), some(later)) = (was, party) else return true
-      keeps_entries(earlier, later, after.latest_changes(before, id))
-    })
-
-    kept_same_entries =
-      tx.keeps_rule("people stay in their party, and cross the border only by a scan", same_entries)
-    proved require kept_same_entries
-
-    stays_void = parties.all_changes(before.parties, (_, was, party) => {
-      (some(earlier), some(later)) = (was, party) else return true
-      keeps_numbers(earlier, later)
-    })
-
-    kept_stays_void = tx.keeps_rule("a withdrawn pass is never valid again", stays_void)
-    proved require kept_stays_void
-
-    enters_once = parties.all_changes(before.parties, (id, was, party) => {
-      (some(earlier), some(later)) = (was, party) else return true
-      later.keeps_everyone(earlier, (then, now) => {
-        then.journey.entered_on is not none
-          or now.journey.entered_on is none
-          or after.other_party_inside_on(now.documents, id) is none
-      })
-    })
-
-    tx.guard_rule(
-      "nobody enters who lists a document that's in the country in another party",
-      enters_once,
-    )
-
-    enters_alone = parties.all_changes(before.parties, (_, was, party) => {
-      (some(earlier), some(later)) = (was, party) else return true
-      later.keeps_everyone(earlier, (then, now) => {
-        (none, some(entry)) = (then.journey.entered_on, now.journey.entered_on) else return true
-        later.is_nobody_else_inside_on(entry.document, now.id)
-      })
-    })
-
-    tx.guard_rule(
-      "nobody enters on a document that's in the country in their own party",
-      enters_alone,
-    )
-
-    // Between them, these two mean that an area never has more beds booked at once than it has.
-    beds_are_free = parties.all_changes(before.parties, (_, was, party) => {
-      after.has_beds_for(party else return true, was)
-    })
-
-    tx.guard_rule("only free beds are booked", beds_are_free)
-
-    beds_are_kept = tables.all_changes(before.tables, (_, _, new) => {
-      before.area_short_of_beds(new else return false, minute_of(tx.now)) is none
-    })
-
-    tx.guard_rule("the tables keep the beds that are booked", beds_are_kept)
-
-    is_fixed =
-      history.all_changes(before.history, ((id, _), was, _) => was is none or not parties.has(id))
-    kept_is_fixed =
-      tx.keeps_rule("a party's history is only added to, until the party is closed", is_fixed)
-    proved require kept_is_fixed
-
-    // This is about all the rows, so it's only proved, and never runs.
-    if not tx.skips_proof {
-      proved require if before.counts_once() { after.counts_once() }
-      proved require every now: Moment {
-        if now >= tx.now and before.is_up_to_date(now) { after.is_up_to_date(now) }
-      }
-    }
   }
 }
