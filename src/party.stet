@@ -409,49 +409,11 @@ pub fn Party.hand_over(
 
   taken = @taken_permits(id, register)
   released = @groups[from].release(member)
-  prove if (old self).lists_once() {
-    @lists_once() and every group in @groups {
-      every other in group.travelers {
-        other.is_apart_from(released) and released.is_apart_from(other)
-      }
-    }
-  }
-
+  spec without_child = self
   @groups[to].adopt(released, edit layover, taken)
   proof permitted_has_permits(@groups[to], layover, taken, id, register)
-  prove if (old self).lists_once() { @lists_once() }
   spec adopted = self
   @groups[from].rework(edit layover, taken, :keep_passes)
-  proof still_listed_once(adopted, self)
   proof permitted_has_permits(@groups[from], layover, taken, id, register)
-
-  // Where each traveler has come from.
-  prove @groups.size == old @groups.size and every i, group in @groups {
-    every j, traveler in group.travelers {
-      (k, l) = if i == to and j == group.travelers.size - 1 {
-        (from, member)
-      } else if i == from and j >= member {
-        (i, j + 1)
-      } else {
-        (i, j)
-      }
-
-      l < (old @groups)[k].travelers.size and traveler.carries_on((old @groups)[k].travelers[l])
-    }
-  }
-
-  // Where each traveler has ended up.
-  prove @groups.size == old @groups.size and every i, group in old @groups {
-    every j, was in group.travelers {
-      (k, l) = if i == from and j == member {
-        (to, @groups[to].travelers.size - 1)
-      } else if i == from and j > member {
-        (i, j - 1)
-      } else {
-        (i, j)
-      }
-
-      0 <= l < @groups[k].travelers.size and @groups[k].travelers[l].carries_on(was)
-    }
-  }
+  proof only_the_child_moves(old self, without_child, adopted, self, from, member, to)
 }
