@@ -101,7 +101,11 @@ pub fn hand_over(edit state: State, tx: Tx, id: Str, child: Str, adult: Str) -> 
   }
 
   change_groups(edit state, tx, id, :handed_over, (party, layover, permits) => {
+    spec earlier = party
     party.hand_over(id, child, adult, edit layover, permits)
+
+    // The proof takes a much longer search without this.
+    prove keeps_entries(earlier, party, []) and keeps_numbers(earlier, party)
   })
 }
 

@@ -9,7 +9,7 @@ import ./beds { Bed, Booking }
 import ./border { crossings }
 import ./journey { Journey }
 import ./layover { Flights, Layover }
-import ./papers { DocumentId, Documents, DaysInCountry }
+import ./papers { DaysInCountry, DocumentId, Documents }
 import ./route { Leg }
 import ./traveler { Need, Traveler }
 

@@ -6,7 +6,7 @@ import ./airport { Airport, Code, Id, Label, Transit }
 import ./border { may_cross, may_follow }
 import ./journey { Journey, Stop }
 import ./layover { Flights, Layover, local_day }
-import ./papers { DocumentId, Documents, Entry, DaysInCountry, admits }
+import ./papers { DaysInCountry, DocumentId, Documents, Entry, admits }
 import ./route { Leg }
 
 // needs.stet says what the last two fields mean, and is the only place that changes them.
