@@ -6,7 +6,7 @@ import ../main { with_server }
 import ../papers { Permit }
 import ../samples { at, flights, march, overnight, passport, permit }
 import ./helpers/hotel { hotel_tables, leaving, with_piers_closing, without_hotel }
-import ./helpers/people { Adult, Child, adult, ann_raj_and_bo, canadians }
+import ./helpers/people { Adult, Child, adult, ann_raj_and_bo, canadians, eve }
 import ./helpers/replies { areas, bed, bed_path, changes, listed, needs, path_of, periods }
 import ./helpers/requests {
   book, book_ann, free, hand_over, log_in, open_desk, rebook, register, scan_next, strand,
@@ -113,6 +113,18 @@ test "entering for a bed takes a permit, which comes free when the bed is given 
     expect periods(given_up) == periods(party) and bed(given_up) == ""
     expect agent.get("{path_of(party)}/history").text_at("events.2.cause") == "bed"
     expect book(agent, rival, "joe", "02T09:00", "02T17:00").status() == 200
+  })
+}
+
+test "a booking that's left over takes a permit for a minute in bed, until it's given up"
+    with scenarios {
+  with_server(() => {
+    agent = open_desk(hotel_tables)
+    party = book(agent, strand(agent, [eve()]), "eve")
+    sooner = rebook(agent, party, leaving("01T20:41"))
+    expect bed(sooner) == "hotel 01T18:40 01T18:41" and needs(sooner) == "[]"
+    expect sooner.text_at("travelers.0.passes.1.crossing.permit") == "V1"
+    expect areas(agent.delete(bed_path(party, "eve"))) == "pier-a pier-b"
   })
 }
 

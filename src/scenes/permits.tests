@@ -1,13 +1,16 @@
 // Entry permits: which party and pass count on one, and waiting for one to begin.
 import tasks
 import server/scenarios { wait }
+import ../airport { Code }
 import ../main { with_server }
 import ../papers { Permit }
 import ../samples { by_day, flights, march, overnight, passport, permit, without_bus }
 import ./helpers/hotel { hotel_tables, with_piers_closing }
 import ./helpers/people { Adult, Child, adult, family }
 import ./helpers/replies { areas, changes, listed, needs, path_of, periods }
-import ./helpers/requests { log_in, open_desk, rebook, register, scan, set_documents, wait_until }
+import ./helpers/requests {
+  log_in, open_desk, rebook, register, scan, set_documents, strand, wait_until,
+}
 
 test "of three parties that present one single-entry permit at once, one gets passes"
     with scenarios {
@@ -66,6 +69,20 @@ test "passes that take a permit as multiple are withdrawn once it's promised as 
     reviewed = agent.get(path_of(first))
     expect areas(reviewed) == "" and needs(reviewed) == `["entry_permit"]`
     expect listed(agent.get("/parties?need=entry_permit")) == [first.text_at("id")]
+  })
+}
+
+test "two people in different parties can enter on one multiple-entry permit" with scenarios {
+  with_server(() => {
+    agent = open_desk(hotel_tables)
+    wait_until("01T18:30")
+    numbers: List<Code> = ["A1", "B1"]
+    for number in numbers {
+      holder = adult("ann", passport("IND", [permit("M1", :multiple)], number: number))
+      party = strand(agent, [holder])
+      expect party.text_at("travelers.0.passes.1.crossing.permit") == "M1"
+      expect scan(agent, party, 2, holder).text_at("travelers.0.entered_on.number") == number
+    }
   })
 }
 
